@@ -1,0 +1,50 @@
+# Notes
+
+## Open questions
+The brief is silent on these. Each says what the app does today.
+
+1. **Can two authors use it?** Each would have to give the other every point, so they'd always tie. A round needs at least three authors.
+2. **A sheet can't change its author's total, but it can change their place,** since it moves the totals of those next to them. The brief's method allows that. The safeguard is that everyone has to accept the order.
+3. **What if one author did a part alone?** They still have to give its hundred points away. Their sheet suggests splitting those evenly.
+4. **What if an author never answers?** The paper waits. There's no deadline and no override, since either would settle an order without them.
+5. **How secret is a sheet?** It's never shown to anyone else, but totals say something about the sheets behind them. With three authors, each could work out the other two sheets from the credit for each part, so only the overall totals are shown. Those still give away each sheet's weighted average, and the sheet warns of that.
+
+## Rules that always hold
+### Who may see and do what
+- **A visitor** can join and sign in, and sees no paper.
+- **Anyone who is signed in** can start a paper, and is its lead and its first author. They can't tell that anyone else's paper exists.
+- **Someone who is invited** sees the paper's title and its lead, and can join or decline.
+- **An author** sees the paper, its authors and their addresses, its rounds, who has handed in a sheet and who has accepted. They fill in their own sheet, propose equal billing, and accept the order or ask for another round.
+- **The lead** is an author who also sets the parts and their weights, invites people, and opens and calls off rounds. Their sheet and their acceptance count the same as anyone's.
+- **The site's staff and admins** look after accounts. That shows them no paper and no sheet.
+
+### Sheets and totals
+- Nobody gives points to themselves, so an author's own sheet never changes their own total.
+- A sheet gives exactly a hundred points for each part.
+- Only its author sees a sheet, hands it in or changes it.
+- Totals appear only when every sheet is in. After that, no sheet and no total changes.
+- A round's parts, weights and authors don't change once it's open.
+
+### Agreeing
+- An order is final only when all authors have accepted the same round, with the same equal billing.
+- Nobody accepts for someone else.
+- A final order never changes.
+- An earlier round stays on record as it ended.
+
+### Authors
+- Nobody becomes an author without being invited and choosing to join.
+- Only the lead changes the parts and their weights, or opens a round.
+- Once the first round has opened, nobody can be taken off a paper. They can only leave it themselves.
+
+## Other rules
+- A paper has 1 to 12 parts with different names, and up to 30 authors, counting those who are invited. A weight is a whole number from 1 to 100, and counts in proportion to the others.
+- A round can't open while an invitation is unanswered, so that nobody is left out by being slow. The lead can withdraw it.
+- Authors join and leave only between rounds. The lead hands the paper to another author before leaving. Someone who has left sees nothing of it, and someone who joins sees its earlier rounds.
+- An author can change their sheet until the last one is in. A new round's sheet starts from their last one, for each part that's still there, if the authors are the same.
+- A share is an author's part of all the weighted points. It's shown to one decimal place, but the order and the near ties go by the exact totals.
+- A near tie is two neighbors in the order whose shares differ by no more than the paper's margin, which the lead sets from 0 to 5 percentage points.
+- Authors whose totals are exactly equal are listed by the last word of their names, and start with equal billing.
+- Any author can add or remove equal billing for a near tie. Everyone then has to accept again.
+- One request for another round, with a reason, ends the round, even if it's from someone who had accepted. The lead then opens the next.
+- The lead can call off a round until its last sheet is in. Its totals are never worked out.
+- The lead can delete a paper before its first round, or once every other author has left.
