@@ -1,0 +1,64 @@
+import test_tabs { css, open_tab }
+import server/scenarios { anonymous, kill }
+import ../share/plan { Part }
+import ./account { join_by_form, joined }
+import ./main { play }
+
+// The weights add up to 10, and near ties are within 2 percentage points.
+pub fn sample_plan(title: Str = "Moss on Mars") -> Plan {
+  parts: List<Part> = [
+    Part { id: 1, name: "Experiments", weight: 7 },
+    Part { id: 2, name: "Writing", weight: 3 },
+  ]
+
+  Plan { title, parts, margin: 20 }
+}
+
+test "a paper is started once, even if it's sent again after the server is killed" with scenarios {
+  play(() => {
+    ann = joined("ann")
+    same_call = ann.with_header("idempotency-key", "k1")
+    id = same_call.send(Server.papers.start(sample_plan()))
+    kill()
+    scenarios.start([])
+    expect same_call.send(Server.papers.start(sample_plan())) == id
+    expect ann.send(Server.papers.list()).size == 1
+    expect joined("bo").send(Server.papers.list()).is_empty()
+    expect anonymous().send(Server.papers.list()) fails e and e.kind is :signed_out
+  })
+}
+
+test "a newcomer starts two papers, and the newest is listed first" with scenarios, test_tabs {
+  play(() => {
+    tab = open_tab("/")
+    join_by_form(tab, "ann")
+    expect tab.is_visible("No papers yet")
+    for title in ["Moss on Mars", "Lichen on Io"] {
+      tab.click("Start a paper")
+      tab.type("Title", title)
+      tab.click("Start the paper")
+      tab.visit("/")
+    }
+
+    expect tab.texts(css(".papers h2")) == ["Lichen on Io", "Moss on Mars"]
+  })
+}
+
+test "the form shows each weight's share, and explains mistakes" with scenarios, test_tabs {
+  play(() => {
+    tab = joined("ann").open_tab("/new")
+    tab.type("Title", "Moss on Mars")
+    tab.click("Remove part 1")
+    tab.type("Weight of part 1", "50")
+    expect tab.texts(css("output")) == ["50%", "25%", "25%"]
+
+    tab.click("Add a part")
+    tab.type("Name of part 4", "writing")
+    tab.type("Weight of part 4", "0")
+    tab.click("Start the paper")
+    expect tab.is_visible("Enter a whole number from 1 to 100.")
+    tab.type("Weight of part 4", "5")
+    tab.click("Start the paper")
+    expect tab.has_text(css("form"), "Give each part a different name.")
+  })
+}
