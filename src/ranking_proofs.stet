@@ -1,0 +1,88 @@
+// What the claims in ranking.stet mean, and the lemmas that prove them. None of this is built.
+part of ranking
+
+spec fn weight_of(parts: [Part], at: Int) -> Int { parts.get(at)?.weight else 0 }
+
+spec fn given(sheet: Sheet, part: Int, seat: Int) -> Int {
+  sheet.points.get(part)?.get(seat) else 0
+}
+
+spec fn weighted(parts: [Part], sheet: Sheet, seat: Int) -> Int {
+  range_list(0, parts.size).sum(at => weight_of(parts, at) * given(sheet, at, seat))
+}
+
+spec fn credit_from_all(parts: [Part], sheets: [Sheet], seat: Int) -> Int {
+  sheets.sum(sheet => weighted(parts, sheet, seat))
+}
+
+spec fn credit_from_others(parts: [Part], sheets: [Sheet], seat: Int) -> Int {
+  require 0 <= seat < sheets.size
+
+  sheets.without(seat).sum(sheet => weighted(parts, sheet, seat))
+}
+
+// The two shares differ by no more than `margin` thousandths.
+spec fn is_near_tie(standings: [Standing], margin: Margin, place: Int) -> Bool {
+  0 <= place < standings.size - 1
+    and 1000 * (standings[place].total - standings[place + 1].total)
+      <= margin * standings.sum(standing => standing.total)
+}
+
+proof fn own_sheet_counts_for_nothing(parts: [Part], sheets: [Sheet], seat: Int) {
+  require are_complete(parts, sheets.size, sheets) and 0 <= seat < sheets.size
+  claim credit_from_all(parts, sheets, seat) == credit_from_others(parts, sheets, seat)
+
+  prove every at in 0..parts.size { given(sheets[seat], at, seat) == 0 }
+  prove weighted(parts, sheets[seat], seat) == 0
+  proof sum_without(sheets, seat, sheet => weighted(parts, sheet, seat))
+}
+
+proof fn no_credit_is_lost(parts: [Part], sheets: [Sheet]) {
+  require are_complete(parts, sheets.size, sheets)
+  claim range_list(0, sheets.size).sum(seat => credit_from_all(parts, sheets, seat))
+    == sheets.size * 100 * parts.sum(it => it.weight)
+
+  seats = range_list(0, sheets.size)
+  each_gives = 100 * parts.sum(it => it.weight)
+  prove every own in 0..sheets.size {
+    seats.sum(seat => weighted(parts, sheets[own], seat)) == each_gives
+  } by {
+    sheet_gives_all(parts, sheets[own], sheets.size, own)
+  }
+
+  proof sum_by_rows_or_columns(
+    sheets,
+    seats,
+    (sheet, seat) => weighted(parts, sheet, seat),
+    _ => each_gives,
+    seat => credit_from_all(parts, sheets, seat),
+  )
+  proof sum_bounds(sheets, _ => each_gives, each_gives, each_gives)
+}
+
+proof fn sheet_gives_all(parts: [Part], sheet: Sheet, authors: Int, own: Int) {
+  require sheet.is_valid(parts.size, authors, own)
+  claim range_list(0, authors).sum(seat => weighted(parts, sheet, seat))
+    == 100 * parts.sum(it => it.weight)
+
+  seats = range_list(0, authors)
+  prove every at in 0..parts.size {
+    seats.sum(seat => weight_of(parts, at) * given(sheet, at, seat)) == 100 * weight_of(parts, at)
+  } by {
+    prove seats.sum(seat => given(sheet, at, seat)) == 100
+    sum_scaled(
+      seats,
+      weight_of(parts, at),
+      seat => given(sheet, at, seat),
+      seat => weight_of(parts, at) * given(sheet, at, seat),
+    )
+  }
+
+  proof sum_by_rows_or_columns(
+    range_list(0, parts.size),
+    seats,
+    (at, seat) => weight_of(parts, at) * given(sheet, at, seat),
+    at => 100 * weight_of(parts, at),
+    seat => weighted(parts, sheet, seat),
+  )
+}
