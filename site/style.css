@@ -22,3 +22,26 @@ h1, h2 { overflow-wrap: anywhere }
 .sign-in-again > .row { order: -1 }
 .sign-in-again::backdrop { background: var(--background) }
 fieldset[name=code] { display: contents }
+.card > header { display: flex; flex-wrap: wrap; align-items: center; justify-content: space-between; gap: .5rem 1rem }
+.card h2 { font-size: 1.2rem }
+.shell form.card { max-width: none }
+
+/* A paper's screens have what's happening now on the left, and its facts on the right. */
+.with-aside { display: grid; grid-template-columns: minmax(0, 1fr) 20rem; gap: 1.25rem; align-items: start }
+.with-aside > * { display: grid; grid-template-columns: minmax(0, 1fr); gap: 1.25rem }
+@media (width < 60rem) { .with-aside { grid-template-columns: minmax(0, 1fr) } }
+
+/* Each part of the work has the same color wherever it's drawn. */
+.swatch { display: inline-block; flex: none; width: .7em; height: .7em; border-radius: 2px; background: var(--part-color) }
+.part-0 { --part-color: #9c3d50 }
+.part-1 { --part-color: #3f7cac }
+.part-2 { --part-color: #dba13a }
+.part-3 { --part-color: #4f9d7e }
+.part-4 { --part-color: #8570b8 }
+.part-5 { --part-color: #d9784a }
+.part-6 { --part-color: #6fb7c9 }
+.part-7 { --part-color: #9aa545 }
+.part-8 { --part-color: #d489ab }
+.part-9 { --part-color: #5a6b85 }
+.part-10 { --part-color: #a3805a }
+.part-11 { --part-color: #a6a29b }

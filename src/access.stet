@@ -1,8 +1,37 @@
 // Who may see and do what. Queries and mutations get their rows from these functions, and don't
 // test the user themselves.
+import calls
 import server/backend { User }
 import ./paper { Paper }
 import ./state { State }
+
+// To prepare is to do the lead's work before a round, on the plan and the list of authors.
+pub type Action = see | prepare
+
+// Returns why an author may not do this, or none if they may. The first row that matches wins.
+table refusal(action: Action, is_lead: Bool) -> Str? {
+  :prepare | false => "Only the paper's lead can do that."
+  _        | _     => none
+}
+
+// The page asks this, so that it offers only what the server would allow.
+pub fn may(user: User, saved: Paper, action: Action) -> Bool {
+  refusal(action, saved.lead == user.id) is none
+}
+
+// Returns the paper if the user may do `action` to it. A stranger can't tell that it exists.
+pub fn paper(db: State, user: User, id: Str, action: Action) -> Paper {
+  claim if succeeds { result.authors.has(user.id) }
+
+  saved = db.papers.get(id) else fail no_such_paper()
+  if not saved.authors.has(user.id) { fail no_such_paper() }
+  if refusal(action, saved.lead == user.id) is some(reason) { fail calls.forbidden(reason) }
+  saved
+}
+
+fn no_such_paper() -> calls.CallError {
+  calls.not_found("There's no such paper, or you aren't one of its authors.")
+}
 
 // The papers that the user is an author of, with their ids, newest first.
 pub fn own_papers(db: State, user: User) -> List<(Text, Paper)> {

@@ -1,4 +1,5 @@
-// Starting a paper, and listing a user's own.
+// Starting a paper, showing it, changing its plan and deleting it.
+import calls { Edit }
 import server/backend { Tx, User }
 import ../share/plan { Plan }
 import ./access
@@ -16,9 +17,37 @@ export query list(user: User, db: State) -> List<ListedPaper> {
   })
 }
 
+pub data ShownPaper { id: Text, plan: Plan, lead: Text, may_prepare: Bool }
+
+export query get(user: User, db: State, id: Text) -> ShownPaper {
+  paper = access.paper(db, user, id, :see)
+  ShownPaper {
+    id,
+    plan: paper.plan,
+    lead: account.name_of(db, paper.lead),
+    may_prepare: access.may(user, paper, :prepare),
+  }
+}
+
 // Returns the new paper's id.
 export mutation start(user: User, edit db: State, edit tx: Tx, plan: Plan) -> Text {
   id = tx.new_id()
   db.papers.insert(id, Paper { plan, lead: user.id, authors: [user.id] })
   id
+}
+
+export query plan_to_edit(user: User, db: State, id: Text) -> Plan {
+  access.paper(db, user, id, :prepare).plan
+}
+
+export mutation change_plan(user: User, edit db: State, id: Text, change: Edit<Plan>) -> Plan {
+  var paper = access.paper(db, user, id, :prepare)
+  paper.plan = change.over(paper.plan)
+  db.papers.put(id, paper)
+  paper.plan
+}
+
+export mutation delete(user: User, edit db: State, id: Text) {
+  _ = access.paper(db, user, id, :prepare)
+  db.papers.remove(id)
 }

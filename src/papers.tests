@@ -62,3 +62,32 @@ test "the form shows each weight's share, and explains mistakes" with scenarios,
     expect tab.has_text(css("form"), "Give each part a different name.")
   })
 }
+
+test "the lead changes a weight, and later deletes the paper" with scenarios, test_tabs {
+  play(() => {
+    ann = joined("ann")
+    tab = ann.open_tab("/papers/{ann.send(Server.papers.start(sample_plan()))}")
+    expect tab.texts(css(".weights li")) == ["Experiments 70%", "Writing 30%"]
+    tab.click("Edit the plan")
+    tab.type("Weight of part 1", "1")
+    tab.type("Near ties", "5")
+    tab.click("Save")
+    expect tab.texts(css(".weights li")) == ["Experiments 25%", "Writing 75%"]
+    expect tab.is_visible("Near ties: Within 0.5 percentage points")
+
+    tab.click("Delete paper")
+    tab.click("Delete")
+    expect tab.address() == "/" and tab.is_visible("No papers yet")
+  })
+}
+
+test "a plan from an old screen doesn't undo a newer one" with scenarios {
+  play(() => {
+    ann = joined("ann")
+    id = ann.send(Server.papers.start(sample_plan()))
+    _ = ann.send(Server.papers.change_plan(id, Edit.of(sample_plan(), sample_plan("Newer"))))
+    late = Server.papers.change_plan(id, Edit.of(sample_plan(), sample_plan("Older")))
+    expect ann.send(late) fails e and e.code == "changed_elsewhere"
+    expect ann.send(Server.papers.get(id)).plan.title == "Newer"
+  })
+}

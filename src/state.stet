@@ -5,6 +5,7 @@ import server/saved_state
 import server/store
 import ./paper { Paper }
 import ./roles { Role }
+import ./rules
 
 // A form shows the message that follows each `where`.
 pub type UserName = Text
@@ -54,10 +55,13 @@ pub State is saved_state.Stored {
       only_own_name or tx.role >= Role.staff.rank(),
     )
 
-    starts_alone = papers.all_changes(before.papers, (_, was, now) => {
-      was is not none or now?.authors == [tx.user_id]
-    })
-
+    user = copy tx.user_id
+    starts_alone =
+      papers.all_changes(before.papers, (_, was, now) => rules.starts_alone(user, was, now))
     tx.guard_rule("whoever starts a paper is its only author", starts_alone)
+
+    by_lead =
+      papers.all_changes(before.papers, (_, was, now) => rules.only_lead_decides(user, was, now))
+    tx.guard_rule("only the lead changes the plan, or who leads", by_lead)
   }
 }

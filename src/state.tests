@@ -23,3 +23,21 @@ test "whoever starts a paper is its only author" {
   expect not is_allowed(State {}, "bo", db => db.papers.put("p", alone))
   expect not is_allowed(State {}, "ann", db => db.papers.put("p", with_bo))
 }
+
+// Ann leads the paper "p", and Bo and Cy are its other authors.
+fn in_setup() -> State {
+  var db = State {}
+  db.papers.insert("p", Paper { plan: sample_plan(), lead: "ann", authors: ["ann", "bo", "cy"] })
+  db
+}
+
+fn may_edit(before: State, user_id: Str, make_edit: fn(edit Paper)) -> Bool {
+  is_allowed(before, user_id, db => { _ = db.papers.update("p", make_edit) })
+}
+
+test "only the lead changes the plan, or who leads" {
+  user = each("ann", "bo")
+  expect may_edit(in_setup(), user, paper => { paper.plan = sample_plan("New") }) == (user == "ann")
+  expect may_edit(in_setup(), user, paper => { paper.lead = "bo" }) == (user == "ann")
+  expect is_allowed(in_setup(), user, db => db.papers.remove("p")) == (user == "ann")
+}

@@ -1,10 +1,11 @@
-// The form in which a lead sets out a paper's parts and weights.
+// The forms in which a lead sets out a paper's parts and weights.
 import editing { Draft }
 import icons { Icon }
 import locale
 import router
 import ../../share/plan { Part, Plan, max_parts }
 import ../../src/papers
+import ./figures { margin_label }
 import ./layout { BackLink, Narrow }
 
 const usual_parts: List<Part> = [
@@ -42,6 +43,32 @@ view NewPaperScreen() at "/new" in Narrow {
   </form>
 }
 
+view EditPlanScreen(id: Text) at "/papers/{id}/plan" in Narrow {
+  live saved = await Server.papers.plan_to_edit(id)
+  var draft = Draft.of(@saved)
+
+  <title>"Edit the plan"</title>
+  <hgroup>
+    <h1>"Edit the plan"</h1>
+    <p>"Every author sees these weights before filling in their sheet."</p>
+  </hgroup>
+  <form
+    class="card"
+    edits={edit @draft}
+    key={id}
+    on.submit={
+      await Server.papers.change_plan(id, form)
+      router.push("/papers/{id}")
+    }
+  >
+    <PlanFields plan={edit @draft}/>
+    <footer>
+      <button type="button" on.click={router.push("/papers/{id}")}>"Cancel"</button>
+      <button class="primary">"Save"</button>
+    </footer>
+  </form>
+}
+
 view PlanFields(edit plan: Draft<Plan>) {
   <div>
     <label>"Title" <textarea class="title" rows="1" value={edit @plan.title}></textarea></label>
@@ -49,7 +76,7 @@ view PlanFields(edit plan: Draft<Plan>) {
   <PartFields plan={edit @plan}/>
   <label>
     "Near ties"
-    <select value={edit @plan.margin}>
+    <select aria-label="Near ties" value={edit @plan.margin}>
       for margin in margins { <option value={margin}>{margin_label(margin)}</option> }
     </select>
     <small>"Authors whose shares of the credit are this close are offered equal billing."</small>
@@ -74,7 +101,9 @@ view PartFields(edit plan: Draft<Plan>) {
           />
         </div>
         <output>
-          if part.weight.value() is some(weight) { {locale.percent(F64(weight) / F64(@total))} }
+          if part.weight.value() is some(weight) {
+            {locale.percent(F64(weight) / F64(@total), max_decimals: 1)}
+          }
         </output>
         <button
           type="button"
@@ -96,12 +125,4 @@ view PartFields(edit plan: Draft<Plan>) {
       <Icon name={icons.plus}/>"Add a part"
     </button>
   </div>
-}
-
-pub fn margin_label(margin: Int) -> Text {
-  match margin {
-    0 => "Exact ties only"
-    10 => "Within 1 percentage point"
-    else => "Within {locale.number(F64(margin) / 10.0)} percentage points"
-  }
 }

@@ -1,0 +1,53 @@
+// One paper, and where it has got to.
+import icons { Icon }
+import router
+import widgets/dialog
+import ../../src/papers { ShownPaper }
+import ./layout { BackLink, Shell }
+import ./plan_card { PlanCard }
+
+view PaperScreen(id: Text) at "/papers/{id}" in Shell {
+  live paper = await Server.papers.get(id)
+
+  <title>{@paper.plan.title}</title>
+  <main class="flow">
+    <BackLink href="/" label="Your papers"/>
+    <hgroup>
+      <h1>{@paper.plan.title}</h1>
+      <p>"Led by {@paper.lead}"</p>
+    </hgroup>
+    <div class="with-aside">
+      <div></div>
+      <aside>
+        <PlanCard plan={@paper.plan}>
+          if @paper.may_prepare {
+            <a class="button small" href="/papers/{id}/plan">
+              <Icon name={icons.pencil}/>"Edit the plan"
+            </a>
+          }
+        </PlanCard>
+        if @paper.may_prepare { <DeleteButton paper={@paper}/> }
+      </aside>
+    </div>
+  </main>
+}
+
+view DeleteButton(paper: ShownPaper) {
+  <button
+    class="ghost"
+    on.click={
+      detail = "It will be gone for every author, and can't be brought back."
+      if await dialog.confirm(
+        "Delete this paper?",
+        detail,
+        accept: "Delete",
+        is_destructive: true,
+      ) {
+        await Server.papers.delete(paper.id)
+        router.replace("/")
+      }
+    }
+  >
+    <Icon name={icons.trash_2}/>"Delete paper"
+  </button>
+}
