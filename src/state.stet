@@ -1,5 +1,6 @@
 // What the server saves, and the rules that it follows. Rows are held in memory, and each change is
 // synced to a log on disk before the reply is sent.
+import unicode
 import server/members
 import server/saved_state
 import server/store
@@ -11,6 +12,12 @@ import ./rules
 pub type UserName = Text
   where not it.is_blank() and it.char_count() <= 100, "Enter a name of up to 100 characters."
 
+// Coauthors see each other's profiles. `email` is the account's address, as `email_key` gives it.
+pub data Profile { name: UserName, email: Text }
+
+// Addresses that differ only in case belong to the same account.
+pub fn email_key(address: Str) -> Text { unicode.fold_simple(address) }
+
 pub data PaperIndexes { author: store.Index<Text> }
 
 pub PaperIndexes is store.Indexes<Text, Paper> {
@@ -21,7 +28,7 @@ pub PaperIndexes is store.Indexes<Text, Paper> {
 
 // Exports get their rows from access.stet.
 pub type State {
-  pub names: store.Table<Text, UserName> = store.Table(),                              // by user id
+  pub profiles: store.Table<Text, Profile> = store.Table(),                            // by user id
   pub papers: store.Table<Text, Paper, store.InMemory, PaperIndexes> = store.Table(),  // by id
 }
 
@@ -47,13 +54,20 @@ pub State is saved_state.Stored {
   // This runs after every change, whichever mutation, job or sign-up made it. If a rule is broken,
   // nothing is saved.
   fn rules(before: State, after: State, edit tx: saved_state.Tx) {
-    State { names, papers } = after
+    State { profiles, papers } = after
 
-    only_own_name = names.all_changes(before.names, (member_id, _, _) => member_id == tx.user_id)
+    only_own_profile =
+      profiles.all_changes(before.profiles, (member_id, _, _) => member_id == tx.user_id)
     tx.guard_rule(
-      "only staff can set someone else's name",
-      only_own_name or tx.role >= Role.staff.rank(),
+      "only staff can set someone else's profile",
+      only_own_profile or tx.role >= Role.staff.rank(),
     )
+
+    same_email = profiles.all_changes(before.profiles, (_, was, now) => {
+      was is none or now is none or now?.email == was?.email
+    })
+
+    tx.guard_rule("a profile's address never changes", same_email)
 
     user = copy tx.user_id
     starts_alone =

@@ -10,10 +10,25 @@ fn is_allowed(before: State, user_id: Str, role: Int = 0, make_edit: fn(edit Sta
   tx.broken_rule is none
 }
 
-test "only staff can set someone else's name" {
-  expect is_allowed(State {}, "ann", db => db.names.put("ann", "Ann"))
-  expect not is_allowed(State {}, "bo", db => db.names.put("ann", "Ann"))
-  expect is_allowed(State {}, "bo", Role.staff.rank(), db => db.names.put("ann", "Ann"))
+fn profile_of(id: Str) -> Profile { Profile { name: "Someone", email: "{id}@example.com" } }
+
+test "only staff can set someone else's profile" {
+  expect is_allowed(State {}, "ann", db => db.profiles.put("ann", profile_of("ann")))
+  expect not is_allowed(State {}, "bo", db => db.profiles.put("ann", profile_of("ann")))
+  expect is_allowed(
+    State {},
+    "bo",
+    Role.staff.rank(),
+    db => db.profiles.put("ann", profile_of("ann")),
+  )
+}
+
+test "a profile's address never changes" {
+  var before = State {}
+  before.profiles.put("ann", profile_of("ann"))
+  renamed = Profile { ..profile_of("ann"), name: "Ann Lee" }
+  expect is_allowed(before, "ann", db => db.profiles.put("ann", renamed))
+  expect not is_allowed(before, "ann", db => db.profiles.put("ann", profile_of("bo")))
 }
 
 test "whoever starts a paper is its only author" {

@@ -1,17 +1,21 @@
 // A user's own account.
+import editing { Draft }
+import widgets/toasts
 import ../../src/account
-import ./layout { Field, Narrow }
+import ./layout { BackLink, Field, Narrow }
 
 view AccountScreen() at "/account" in Narrow {
   live is_staff = await Server.account.is_staff()
+  live name = await Server.account.my_name()
   var is_changed = false
 
   <title>"Your account"</title>
   <nav class="row">
-    <a href="/">"Back"</a>
-    if @is_staff { <a href="/people">"People"</a> }
+    <BackLink href="/" label="Your papers"/>
+    if @is_staff { <a class="end" href="/people">"People"</a> }
   </nav>
   <h1>"Your account"</h1>
+  <NameForm name={@name}/>
   <form
     class="card"
     on.submit={
@@ -35,9 +39,26 @@ view AccountScreen() at "/account" in Narrow {
       required
       autocomplete="new-password"
     />
-    <button class="primary">"Change password"</button>
+    <button>"Change password"</button>
     <p role="status">
       if @is_changed { "Your password has been changed." }
     </p>
+  </form>
+}
+
+view NameForm(name: account.UserName) {
+  var draft = Draft.of(name)
+
+  <form
+    class="card"
+    edits={edit @draft}
+    key={1}
+    on.submit={
+      await Server.account.rename(form)
+      toasts.show("Your name has been saved.", kind: :success)
+    }
+  >
+    <Field label="Your name, as it appears on papers" value={edit @draft} autocomplete="name"/>
+    <button>"Save name"</button>
   </form>
 }
