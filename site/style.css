@@ -45,3 +45,9 @@ fieldset[name=code] { display: contents }
 .part-9 { --part-color: #5a6b85 }
 .part-10 { --part-color: #a3805a }
 .part-11 { --part-color: #a6a29b }
+
+.people { display: grid; gap: .75rem; padding: 0; list-style: none }
+.people > li { display: flex; align-items: center; gap: .65rem; margin: 0 }
+.people > li > div:first-of-type { display: grid; flex: 1; min-width: 0; line-height: 1.3 }
+.people .name { overflow-wrap: anywhere }
+.people small { overflow: hidden; color: var(--muted-foreground); text-overflow: ellipsis }

@@ -37,3 +37,14 @@ fn no_such_paper() -> calls.CallError {
 pub fn own_papers(db: State, user: User) -> List<(Text, Paper)> {
   db.papers.all_with_key(it => it.author, user.id).reversed().map(row => (row.key(), row.value()))
 }
+
+// The papers that have invited the user, with their ids.
+pub fn invitations(db: State, user: User) -> List<(Text, Paper)> {
+  inviting = db.papers.all_with_key(it => it.invited, db.email_of(user.id))
+  inviting.map(row => (row.key(), row.value()))
+}
+
+pub fn inviting_paper(db: State, user: User, id: Str) -> Paper {
+  if db.papers.get(id) is some(saved) and saved.invited.has(db.email_of(user.id)) { return saved }
+  fail calls.not_found("That invitation is no longer open.")
+}

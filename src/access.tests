@@ -2,7 +2,9 @@ import server/access_test { Customer }
 import server/scenarios { anonymous }
 import server/two_worlds
 import ./account { joined, signed_in }
+import ./invitations { bring_in }
 import ./main { play }
+import ./papers { sample_plan }
 import ./people { invited }
 
 // This fails if a user can see or change what's another's, or use what's only for staff. It finds
@@ -45,8 +47,16 @@ fn set_up_users(name: Str) -> Customer {
   expect signed_out.post("/_calls/sign_out", "").status() == 204
   ((clerk, _), (leaver, leaver_id)) =
     (invited("clerk-{name}", :staff), invited("left-{name}", :staff))
+  coauthor = joined("second-{name}")
+  id = user.send(Server.papers.start(sample_plan("A paper by {name}")))
+  bring_in(user, id, "second-{name}", coauthor)
+  bring_in(user, id, "left-{name}", leaver)
+  open_invitation = coauthor.send(Server.papers.start(sample_plan("A draft by {name}")))
+  coauthor.send(Server.invitations.invite(open_invitation, ["{name}@example.com"]))
+  user.send(Server.invitations.invite(id, ["spare-{name}@example.com"]))
+  user.send(Server.invitations.withdraw(id, "spare-{name}@example.com"))
   Customer {
-    people: [user],
+    people: [user, coauthor],
     staff: [copy admin, copy clerk],  // They may see every user's data.
     staff_only: ["/_calls/people/*"],
     refused: [(signed_out, "/_calls/account/my_name"), (clerk, only_for_admins)],

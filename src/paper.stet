@@ -3,6 +3,6 @@ import ../share/plan { Plan }
 
 pub const max_authors = 30
 
-// `lead` and `authors` are user ids.
-pub data Paper { plan: Plan, lead: Text, authors: List<Text> }
-  where authors.has(lead) and authors.size <= max_authors
+// `lead` and `authors` are user ids, and `invited` has the addresses that haven't answered yet.
+pub data Paper { plan: Plan, lead: Text, authors: List<Text>, invited: List<Text> = [] }
+  where authors.has(lead)

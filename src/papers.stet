@@ -4,6 +4,7 @@ import server/backend { Tx, User }
 import ../share/plan { Plan }
 import ./access
 import ./account
+import ./authors { Author }
 import ./paper { Paper }
 import ./state { State }
 
@@ -17,14 +18,23 @@ export query list(user: User, db: State) -> List<ListedPaper> {
   })
 }
 
-pub data ShownPaper { id: Text, plan: Plan, lead: Text, may_prepare: Bool }
+pub data ShownPaper {
+  id: Text,
+  plan: Plan,
+  lead: Author,
+  authors: List<Author>,
+  invited: List<Text>,
+  may_prepare: Bool,
+}
 
 export query get(user: User, db: State, id: Text) -> ShownPaper {
   paper = access.paper(db, user, id, :see)
   ShownPaper {
     id,
     plan: paper.plan,
-    lead: account.name_of(db, paper.lead),
+    lead: authors.shown(db, user, paper.lead),
+    authors: paper.authors.map(author => authors.shown(db, user, author)),
+    invited: paper.invited,
     may_prepare: access.may(user, paper, :prepare),
   }
 }

@@ -6,7 +6,18 @@ pub fn starts_alone(user: Str, was: Paper?, now: Paper?) -> Bool {
   was is not none or now?.authors == [user]
 }
 
+pub fn joins_by_invitation(user: Str, address: Str, was: Paper?, now: Paper?) -> Bool {
+  (some(earlier), some(later)) = (was, now) else return true
+  later.authors.all(author => {
+    earlier.authors.has(author) or (author == user and earlier.invited.has(address))
+  })
+}
+
 pub fn only_lead_decides(user: Str, was: Paper?, now: Paper?) -> Bool {
   earlier = was else return true
-  earlier.lead == user or (now?.plan == earlier.plan and now?.lead == earlier.lead)
+  if earlier.lead == user { return true }
+  later = now else return false
+  later.plan == earlier.plan
+    and later.lead == earlier.lead
+    and later.invited.all(address => earlier.invited.has(address))
 }

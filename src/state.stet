@@ -18,11 +18,12 @@ pub data Profile { name: UserName, email: Text }
 // Addresses that differ only in case belong to the same account.
 pub fn email_key(address: Str) -> Text { unicode.fold_simple(address) }
 
-pub data PaperIndexes { author: store.Index<Text> }
+pub data PaperIndexes { author: store.Index<Text>, invited: store.Index<Text> }
 
 pub PaperIndexes is store.Indexes<Text, Paper> {
   fn add_keys(edit self, _id: Text, paper: Paper) {
     for author in paper.authors { @author.add(author) }
+    for address in paper.invited { @invited.add(address) }
   }
 }
 
@@ -33,6 +34,8 @@ pub type State {
 }
 
 pub State is store.Tables
+
+pub fn State.email_of(self, user_id: Str) -> Text { @profiles.get(user_id)?.email else "" }
 
 pub const database = saved_state.Database<State>.new()
 
@@ -74,8 +77,18 @@ pub State is saved_state.Stored {
       papers.all_changes(before.papers, (_, was, now) => rules.starts_alone(user, was, now))
     tx.guard_rule("whoever starts a paper is its only author", starts_alone)
 
+    address = before.email_of(user)
+    joins_freely = papers.all_changes(
+      before.papers,
+      (_, was, now) => rules.joins_by_invitation(user, address, was, now),
+    )
+    tx.guard_rule(
+      "nobody becomes an author without being invited and choosing to join",
+      joins_freely,
+    )
+
     by_lead =
       papers.all_changes(before.papers, (_, was, now) => rules.only_lead_decides(user, was, now))
-    tx.guard_rule("only the lead changes the plan, or who leads", by_lead)
+    tx.guard_rule("only the lead changes the plan, invites people or hands over", by_lead)
   }
 }

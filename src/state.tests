@@ -50,9 +50,19 @@ fn may_edit(before: State, user_id: Str, make_edit: fn(edit Paper)) -> Bool {
   is_allowed(before, user_id, db => { _ = db.papers.update("p", make_edit) })
 }
 
-test "only the lead changes the plan, or who leads" {
+test "only the lead changes the plan, invites people or hands over" {
   user = each("ann", "bo")
   expect may_edit(in_setup(), user, paper => { paper.plan = sample_plan("New") }) == (user == "ann")
   expect may_edit(in_setup(), user, paper => { paper.lead = "bo" }) == (user == "ann")
+  expect may_edit(in_setup(), user, paper => paper.invited.push("x@example.com")) == (user == "ann")
   expect is_allowed(in_setup(), user, db => db.papers.remove("p")) == (user == "ann")
+}
+
+test "nobody becomes an author without being invited and choosing to join" {
+  var before = in_setup()
+  for id in ["di", "mal"] { before.profiles.put(id, profile_of(id)) }
+  _ = before.papers.update("p", paper => paper.invited.push("di@example.com"))
+  expect may_edit(before, "di", paper => paper.authors.push("di"))
+  expect not may_edit(before, "ann", paper => paper.authors.push("di"))
+  expect not may_edit(before, "mal", paper => paper.authors.push("mal"))
 }

@@ -2,7 +2,8 @@
 .papers li {
   position: relative; display: flex; flex-wrap: wrap; align-items: center; gap: .75rem 1.5rem; margin: 0;
 }
-.papers li:hover { border-color: var(--ring) }
+.papers .invitation { background: var(--selected) }
+.papers li:has(a):hover { border-color: var(--ring) }
 .papers li > div:first-child { display: grid; flex: 1 1 20rem; gap: .25rem; min-width: 0 }
 .papers h2 { font-size: 1.25rem }
 .papers h2 a { color: inherit; text-decoration: none }

@@ -1,11 +1,15 @@
-// The first screen lists the papers that the user is an author of.
+// The first screen lists the papers that the user is an author of, or is invited to.
 import icons { Icon }
 import locale
+import router
+import widgets/dialog
+import ../../src/invitations { Invitation }
 import ../../src/papers { ListedPaper }
 import ./layout { Shell }
 
 view HomeScreen() at "/" in Shell {
   live listed = await Server.papers.list()
+  live invited = await Server.invitations.mine()
 
   <title>"Your papers"</title>
   <main class="flow">
@@ -13,7 +17,7 @@ view HomeScreen() at "/" in Shell {
       <h1>"Your papers"</h1>
       <a class="button primary" href="/new"><Icon name={icons.plus}/>"Start a paper"</a>
     </header>
-    if @listed.is_empty() {
+    if @listed.is_empty() and @invited.is_empty() {
       <div class="empty">
         <Icon name={icons.scroll_text}/>
         <h2>"No papers yet"</h2>
@@ -21,9 +25,43 @@ view HomeScreen() at "/" in Shell {
       </div>
     }
     <ul class="papers">
+      for invitation in @invited { <InvitationCard invitation={invitation}/> }
       for paper in @listed { <PaperCard paper={paper}/> }
     </ul>
   </main>
+}
+
+view InvitationCard(invitation: Invitation) {
+  <li class="card invitation">
+    <div>
+      <h2>{invitation.title}</h2>
+      <p>"{invitation.lead} has invited you to be an author"</p>
+    </div>
+    <div class="row">
+      <button
+        class="ghost"
+        aria-label="Decline {invitation.title}"
+        on.click={
+          detail = "The order will be settled without you, unless you're invited again."
+          if await dialog.confirm("Decline this invitation?", detail, accept: "Decline") {
+            await Server.invitations.answer(invitation.id, false)
+          }
+        }
+      >
+        "Decline"
+      </button>
+      <button
+        class="primary"
+        aria-label="Join {invitation.title}"
+        on.click={
+          await Server.invitations.answer(invitation.id, true)
+          router.push("/papers/{invitation.id}")
+        }
+      >
+        "Join the paper"
+      </button>
+    </div>
+  </li>
 }
 
 view PaperCard(paper: ListedPaper) {

@@ -3,6 +3,7 @@ import icons { Icon }
 import router
 import widgets/dialog
 import ../../src/papers { ShownPaper }
+import ./authors_card { AuthorsCard }
 import ./layout { BackLink, Shell }
 import ./plan_card { PlanCard }
 
@@ -14,10 +15,10 @@ view PaperScreen(id: Text) at "/papers/{id}" in Shell {
     <BackLink href="/" label="Your papers"/>
     <hgroup>
       <h1>{@paper.plan.title}</h1>
-      <p>"Led by {@paper.lead}"</p>
+      <p>"Led by {@paper.lead.name}"</p>
     </hgroup>
     <div class="with-aside">
-      <div></div>
+      <div><AuthorsCard paper={@paper}/></div>
       <aside>
         <PlanCard plan={@paper.plan}>
           if @paper.may_prepare {

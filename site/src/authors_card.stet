@@ -1,0 +1,85 @@
+// A paper's authors and invitations, before a round.
+import avatar { Avatar }
+import icons { Icon }
+import text_search
+import widgets/combobox { MultiSelect, Option }
+import ../../src/authors { Author }
+import ../../src/invitations
+import ../../src/papers { ShownPaper }
+
+pub view AuthorsCard(paper: ShownPaper) {
+  <section class="card stack">
+    <h2>"Authors"</h2>
+    <ul class="people">
+      for author in paper.authors {
+        <AuthorRow author={author}>
+          if author.id == paper.lead.id { <span class="badge">"Lead"</span> }
+        </AuthorRow>
+      }
+      for address in paper.invited { <InvitedRow paper={paper} address={address}/> }
+    </ul>
+    if paper.may_prepare { <InviteForm paper={paper}/> }
+  </section>
+}
+
+// The address tells apart two authors who have the same name.
+pub view AuthorRow(author: Author, children: view()) {
+  <li class="author">
+    <Avatar name={author.name}/>
+    <div>
+      <span class="name">
+        {author.name} if author.is_you { <span class="muted">" (you)"</span> }
+      </span>
+      <small>{author.email}</small>
+    </div>
+    children()
+  </li>
+}
+
+view InvitedRow(paper: ShownPaper, address: Str) {
+  <li class="invited">
+    <span class="envelope"><Icon name={icons.mail}/></span>
+    <div><span class="name">{address}</span><small>"Invited, and hasn't answered yet"</small></div>
+    if paper.may_prepare {
+      <button
+        class="small ghost"
+        aria-label="Withdraw the invitation to {address}"
+        on.click={await Server.invitations.withdraw(paper.id, address)}
+      >
+        "Withdraw"
+      </button>
+    }
+  </li>
+}
+
+view InviteForm(paper: ShownPaper) {
+  var chosen: List<Option> = []
+  var typed = ""
+  live known = Server.authors.known()
+  live suggestions = @known.map(people => {
+    people
+      .filter(it => not paper.authors.has(it) and not paper.invited.has(it.email))
+      .map(it => Option { value: it.email, label: "{it.name} ({it.email})" })
+      .filter(option => text_search.contains(option.label, @typed))
+  })
+
+  <form
+    class="invite"
+    on.submit={
+      await Server.invitations.invite(paper.id, @chosen.map(option => option.value))
+      @chosen = []
+    }
+  >
+    <MultiSelect
+      aria-label="Invite coauthors"
+      placeholder="Type or paste email addresses"
+      no_options="Type an address, and press Enter."
+      allows_custom={true}
+      options={@suggestions}
+      chosen={@chosen}
+      on.search={@typed = value}
+      on.change={@chosen = value}
+    />
+    <button><Icon name={icons.user_plus}/>"Invite"</button>
+  </form>
+}

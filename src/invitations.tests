@@ -1,0 +1,70 @@
+import test_tabs { css }
+import server/scenarios { TestClient, becomes_true }
+import ./account { joined }
+import ./main { play }
+import ./papers { sample_plan }
+
+// Has the lead invite someone who has an account, and has them join the paper.
+pub fn bring_in(lead: TestClient, id: Str, name: Str, coauthor: TestClient) {
+  lead.send(Server.invitations.invite(id, ["{name}@example.com"]))
+  coauthor.send(Server.invitations.answer(id, true))
+}
+
+test "an address is read however a mail program wrote it" {
+  expect read_address(each(" Bo@Example.com ", "Bo Diaz <bo@example.com>")) == "bo@example.com"
+  expect read_address(each("", "bo", "Bo <bo@example.com")) fails _
+}
+
+test "the lead invites two people who have no account yet, and one joins"
+    with scenarios, test_tabs {
+  play(() => {
+    ann = joined("ann")
+    id = ann.send(Server.papers.start(sample_plan()))
+    lead = ann.open_tab("/papers/{id}")
+    lead.paste("Invite coauthors", "BO@example.com, cy@example.com, ann@example.com")
+    lead.click("Invite")
+    expect lead.texts(css(".invited .name")) == ["bo@example.com", "cy@example.com"]
+
+    (bo, cy) = (joined("bo").open_tab("/"), joined("cy").open_tab("/"))
+    expect bo.is_visible("ann has invited you to be an author")
+    bo.click("Join Moss on Mars")
+    expect bo.address() == "/papers/{id}" and not bo.is_visible("Edit the plan")
+    cy.click("Decline Moss on Mars")
+    cy.click("Decline")
+    expect cy.is_visible("No papers yet")
+
+    expect becomes_true(15s, () => lead.count(css(".invited")) == 0)
+    expect lead.texts(css(".author .name")) == ["ann (you)", "bo"]
+  })
+}
+
+test "an invitation lets in only its addressee, and only until it's withdrawn" with scenarios {
+  play(() => {
+    (ann, bo, mal) = (joined("ann"), joined("bo"), joined("mal"))
+    id = ann.send(Server.papers.start(sample_plan()))
+    ann.send(Server.invitations.invite(id, ["bo@example.com"]))
+    expect mal.send(Server.invitations.mine()).is_empty()
+    expect mal.send(Server.invitations.answer(id, true)) fails e and e.kind is :not_found
+    expect bo.send(Server.papers.get(id)) fails e and e.kind is :not_found
+
+    ann.send(Server.invitations.withdraw(id, "bo@example.com"))
+    expect bo.send(Server.invitations.answer(id, true)) fails e
+      and e.message == "That invitation is no longer open."
+  })
+}
+
+test "a list with a mistake in it, or with too many people, invites nobody" with scenarios {
+  play(() => {
+    ann = joined("ann")
+    id = ann.send(Server.papers.start(sample_plan()))
+    expect ann.send(Server.invitations.invite(id, ["bo@example.com", "cy"])) fails e
+      and e.message == "“cy” isn't an email address."
+    crowd = List.filled_by(30, number => "author{number}@example.com")
+    expect ann.send(Server.invitations.invite(id, crowd)) fails e
+      and e.message == "A paper can have up to 30 authors."
+    expect ann.send(Server.papers.get(id)).invited.is_empty()
+
+    ann.send(Server.invitations.invite(id, crowd[1..]))
+    expect ann.send(Server.papers.get(id)).invited.size == 29
+  })
+}
