@@ -6,17 +6,18 @@ import ./paper { Paper }
 import ./state { State }
 
 // To prepare is to do the lead's work before a round, on the plan and the list of authors.
-pub type Action = see | prepare
+pub type Action = see | prepare | remove_author | leave | delete
 
 // Returns why an author may not do this, or none if they may. The first row that matches wins.
 table refusal(action: Action, is_lead: Bool) -> Str? {
-  :prepare | false => "Only the paper's lead can do that."
-  _        | _     => none
+  :prepare or :remove_author or :delete | false => "Only the paper's lead can do that."
+  :leave                                | true  => "Make another author the lead before you leave."
+  _                                     | _     => none
 }
 
 // The page asks this, so that it offers only what the server would allow.
-pub fn may(user: User, saved: Paper, action: Action) -> Bool {
-  refusal(action, saved.lead == user.id) is none
+pub fn allowed(user: User, saved: Paper) -> List<Action> {
+  Action.all.filter(action => refusal(action, saved.lead == user.id) is none)
 }
 
 // Returns the paper if the user may do `action` to it. A stranger can't tell that it exists.

@@ -6,6 +6,7 @@ import ./invitations { bring_in }
 import ./main { play }
 import ./papers { sample_plan }
 import ./people { invited }
+import ./authors
 
 // This fails if a user can see or change what's another's, or use what's only for staff. It finds
 // each export by itself, so a new one is covered too. If the app is meant to share
@@ -51,6 +52,8 @@ fn set_up_users(name: Str) -> Customer {
   id = user.send(Server.papers.start(sample_plan("A paper by {name}")))
   bring_in(user, id, "second-{name}", coauthor)
   bring_in(user, id, "left-{name}", leaver)
+  user.send(Server.authors.hand_over(id, leaver_id))
+  leaver.send(Server.authors.hand_over(id, user.send(Server.papers.get(id)).authors[0].id))
   open_invitation = coauthor.send(Server.papers.start(sample_plan("A draft by {name}")))
   coauthor.send(Server.invitations.invite(open_invitation, ["{name}@example.com"]))
   user.send(Server.invitations.invite(id, ["spare-{name}@example.com"]))

@@ -1,7 +1,9 @@
-// A paper's authors, as they see each other.
+// A paper's authors: how they see each other, and how they go.
+import calls
 import server/backend { User }
 import ./access
 import ./account
+import ./paper { Paper }
 import ./state { State }
 
 pub data Author { key id: Text, name: Text, email: Text, is_you: Bool }
@@ -19,4 +21,29 @@ export query known(user: User, db: State) -> List<Author> {
   }
 
   others
+}
+
+export mutation remove(user: User, edit db: State, id: Text, author: Text) {
+  var paper = access.paper(db, user, id, :remove_author)
+  check_is_coauthor(paper, author)
+  paper.drop(author)
+  db.papers.put(id, paper)
+}
+
+export mutation leave(user: User, edit db: State, id: Text) {
+  var paper = access.paper(db, user, id, :leave)
+  paper.drop(user.id)
+  db.papers.put(id, paper)
+}
+
+export mutation hand_over(user: User, edit db: State, id: Text, author: Text) {
+  var paper = access.paper(db, user, id, :prepare)
+  check_is_coauthor(paper, author)
+  paper.lead = author
+  db.papers.put(id, paper)
+}
+
+fn check_is_coauthor(paper: Paper, author: Str) {
+  if not paper.authors.has(author) { fail calls.invalid("They aren't an author of this paper.") }
+  if author == paper.lead { fail calls.invalid("Choose an author other than yourself.") }
 }

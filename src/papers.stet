@@ -2,7 +2,7 @@
 import calls { Edit }
 import server/backend { Tx, User }
 import ../share/plan { Plan }
-import ./access
+import ./access { Action }
 import ./account
 import ./authors { Author }
 import ./paper { Paper }
@@ -24,7 +24,7 @@ pub data ShownPaper {
   lead: Author,
   authors: List<Author>,
   invited: List<Text>,
-  may_prepare: Bool,
+  allowed: List<Action>,
 }
 
 export query get(user: User, db: State, id: Text) -> ShownPaper {
@@ -35,7 +35,7 @@ export query get(user: User, db: State, id: Text) -> ShownPaper {
     lead: authors.shown(db, user, paper.lead),
     authors: paper.authors.map(author => authors.shown(db, user, author)),
     invited: paper.invited,
-    may_prepare: access.may(user, paper, :prepare),
+    allowed: access.allowed(user, paper),
   }
 }
 
@@ -58,6 +58,6 @@ export mutation change_plan(user: User, edit db: State, id: Text, change: Edit<P
 }
 
 export mutation delete(user: User, edit db: State, id: Text) {
-  _ = access.paper(db, user, id, :prepare)
+  _ = access.paper(db, user, id, :delete)
   db.papers.remove(id)
 }

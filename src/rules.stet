@@ -21,3 +21,12 @@ pub fn only_lead_decides(user: Str, was: Paper?, now: Paper?) -> Bool {
     and later.lead == earlier.lead
     and later.invited.all(address => earlier.invited.has(address))
 }
+
+// Deleting a paper takes every author off it.
+pub fn nobody_is_pushed_out(user: Str, was: Paper?, now: Paper?) -> Bool {
+  earlier = was else return true
+  earlier.lead == user
+    or earlier.authors.all(
+      author => author == user or (now is some(later) and later.authors.has(author))
+    )
+}

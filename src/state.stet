@@ -87,6 +87,10 @@ pub State is saved_state.Stored {
       joins_freely,
     )
 
+    stay =
+      papers.all_changes(before.papers, (_, was, now) => rules.nobody_is_pushed_out(user, was, now))
+    tx.guard_rule("only the lead takes someone else off a paper", stay)
+
     by_lead =
       papers.all_changes(before.papers, (_, was, now) => rules.only_lead_decides(user, was, now))
     tx.guard_rule("only the lead changes the plan, invites people or hands over", by_lead)

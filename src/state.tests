@@ -66,3 +66,8 @@ test "nobody becomes an author without being invited and choosing to join" {
   expect not may_edit(before, "ann", paper => paper.authors.push("di"))
   expect not may_edit(before, "mal", paper => paper.authors.push("mal"))
 }
+
+test "only the lead takes someone else off a paper" {
+  user = each("ann", "bo", "cy")
+  expect may_edit(in_setup(), user, paper => paper.drop("cy")) == (user != "bo")
+}

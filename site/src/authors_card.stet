@@ -3,6 +3,8 @@ import avatar { Avatar }
 import icons { Icon }
 import text_search
 import widgets/combobox { MultiSelect, Option }
+import widgets/dialog
+import widgets/menus { Menu, MenuItem }
 import ../../src/authors { Author }
 import ../../src/invitations
 import ../../src/papers { ShownPaper }
@@ -14,11 +16,14 @@ pub view AuthorsCard(paper: ShownPaper) {
       for author in paper.authors {
         <AuthorRow author={author}>
           if author.id == paper.lead.id { <span class="badge">"Lead"</span> }
+          if paper.allowed.has(:prepare) and not author.is_you {
+            <AuthorMenu paper={paper} author={author}/>
+          }
         </AuthorRow>
       }
       for address in paper.invited { <InvitedRow paper={paper} address={address}/> }
     </ul>
-    if paper.may_prepare { <InviteForm paper={paper}/> }
+    if paper.allowed.has(:prepare) { <InviteForm paper={paper}/> }
   </section>
 }
 
@@ -36,11 +41,39 @@ pub view AuthorRow(author: Author, children: view()) {
   </li>
 }
 
+view AuthorMenu(paper: ShownPaper, author: Author) {
+  action hand_over() {
+    skip if running
+
+    detail = "They'll set the weights and open the rounds. You'll still be an author."
+    if await dialog.confirm("Make {author.name} the lead?", detail, accept: "Hand over") {
+      await Server.authors.hand_over(paper.id, author.id)
+    }
+  }
+
+  action remove() {
+    skip if running
+
+    question = "Take {author.name} off this paper?"
+    if await dialog.confirm(question, accept: "Remove", is_destructive: true) {
+      await Server.authors.remove(paper.id, author.id)
+    }
+  }
+
+  <Menu class="icon ghost" aria-label="Options for {author.name}">
+    view label() { <Icon name={icons.ellipsis}/> }
+    <MenuItem on.click={hand_over()}>"Make lead"</MenuItem>
+    if paper.allowed.has(:remove_author) {
+      <MenuItem on.click={remove()}>"Remove from paper"</MenuItem>
+    }
+  </Menu>
+}
+
 view InvitedRow(paper: ShownPaper, address: Str) {
   <li class="invited">
     <span class="envelope"><Icon name={icons.mail}/></span>
     <div><span class="name">{address}</span><small>"Invited, and hasn't answered yet"</small></div>
-    if paper.may_prepare {
+    if paper.allowed.has(:prepare) {
       <button
         class="small ghost"
         aria-label="Withdraw the invitation to {address}"

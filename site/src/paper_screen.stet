@@ -2,6 +2,7 @@
 import icons { Icon }
 import router
 import widgets/dialog
+import ../../src/authors
 import ../../src/papers { ShownPaper }
 import ./authors_card { AuthorsCard }
 import ./layout { BackLink, Shell }
@@ -21,13 +22,14 @@ view PaperScreen(id: Text) at "/papers/{id}" in Shell {
       <div><AuthorsCard paper={@paper}/></div>
       <aside>
         <PlanCard plan={@paper.plan}>
-          if @paper.may_prepare {
+          if @paper.allowed.has(:prepare) {
             <a class="button small" href="/papers/{id}/plan">
               <Icon name={icons.pencil}/>"Edit the plan"
             </a>
           }
         </PlanCard>
-        if @paper.may_prepare { <DeleteButton paper={@paper}/> }
+        if @paper.allowed.has(:delete) { <DeleteButton paper={@paper}/> }
+        if @paper.allowed.has(:leave) { <LeaveButton id={id}/> }
       </aside>
     </div>
   </main>
@@ -50,5 +52,20 @@ view DeleteButton(paper: ShownPaper) {
     }
   >
     <Icon name={icons.trash_2}/>"Delete paper"
+  </button>
+}
+
+view LeaveButton(id: Str) {
+  <button
+    class="ghost"
+    on.click={
+      detail = "You'll no longer be an author, and the order will be settled without you."
+      if await dialog.confirm("Leave this paper?", detail, accept: "Leave", is_destructive: true) {
+        await Server.authors.leave(id)
+        router.replace("/")
+      }
+    }
+  >
+    <Icon name={icons.log_out}/>"Leave paper"
   </button>
 }

@@ -1,0 +1,71 @@
+import calls { Edit }
+import test_tabs { css }
+import server/scenarios
+import ./group { gathered }
+import ./main { play }
+import ./papers { sample_plan }
+import ./invitations
+
+test "the lead removes one author, hands over to another, and leaves" with scenarios, test_tabs {
+  play(() => {
+    group = gathered()
+    tab = group.ann.open_tab(group.address())
+    tab.click("Options for di")
+    tab.click("Remove from paper")
+    tab.click("Remove")
+    expect tab.texts(css(".author .name")) == ["ann (you)", "bo", "cy"]
+    expect group.di.send(Server.papers.get(group.id)) fails e and e.kind is :not_found
+
+    expect not tab.is_visible("Leave paper")
+    expect group.ann.send(Server.authors.leave(group.id)) fails e
+      and e.message == "Make another author the lead before you leave."
+    tab.click("Options for bo")
+    tab.click("Make lead")
+    tab.click("Hand over")
+    tab.click("Leave paper")
+    tab.click("Leave")
+    expect tab.is_visible("No papers yet")
+    expect group.bo.send(Server.papers.get(group.id)).lead.is_you
+  })
+}
+
+test "the server refuses an author each thing that only the lead may do" with scenarios {
+  play(() => {
+    group = gathered()
+    (id, cy) = (copy group.id, group.id_of("cy"))
+    for call in [
+      Server.authors.remove(id, cy),
+      Server.authors.hand_over(id, cy),
+      Server.invitations.invite(id, ["mal@example.com"]),
+      Server.invitations.withdraw(id, "mal@example.com"),
+      Server.papers.delete(id),
+    ] {
+      expect group.bo.send(call) fails e and e.message == "Only the paper's lead can do that."
+    }
+
+    change = Server.papers.change_plan(id, Edit.of(sample_plan(), sample_plan("Mine")))
+    expect group.bo.send(change) fails e and e.kind is :forbidden
+  })
+}
+
+test "the lead can't remove themselves, or hand over to someone who has left" with scenarios {
+  play(() => {
+    group = gathered()
+    (ann, bo) = (group.id_of("ann"), group.id_of("bo"))
+    group.bo.send(Server.authors.leave(group.id))
+    expect group.ann.send(Server.authors.hand_over(group.id, bo)) fails e
+      and e.message == "They aren't an author of this paper."
+    expect group.ann.send(Server.authors.remove(group.id, ann)) fails e and e.kind is :invalid
+  })
+}
+
+test "coauthors from one paper are suggested for the next" with scenarios, test_tabs {
+  play(() => {
+    group = gathered()
+    tab = group.bo.open_tab("/papers/{group.bo.send(Server.papers.start(sample_plan("Next")))}")
+    tab.type("Invite coauthors", "cy")
+    tab.click("cy (cy@example.com)")
+    tab.click("Invite")
+    expect group.cy.send(Server.invitations.mine()).map(it => it.title) == ["Next"]
+  })
+}
