@@ -2,22 +2,44 @@
 // test the user themselves.
 import calls
 import server/backend { User }
-import ./paper { Paper }
+import ./paper { Paper, Stage }
+import ./round { Round }
 import ./state { State }
 
 // To prepare is to do the lead's work before a round, on the plan and the list of authors.
-pub type Action = see | prepare | remove_author | leave | delete
+pub type Action = see | prepare | remove_author | leave | delete | call_off
 
-// Returns why an author may not do this, or none if they may. The first row that matches wins.
-table refusal(action: Action, is_lead: Bool) -> Str? {
-  :prepare or :remove_author or :delete | false => "Only the paper's lead can do that."
-  :leave                                | true  => "Make another author the lead before you leave."
-  _                                     | _     => none
+// Returns why an author may not do this, or none if they may.
+fn refusal(user: User, saved: Paper, action: Action) -> Str? {
+  if role_refusal(action, is_lead: saved.lead == user.id) is some(reason) { return reason }
+  if stage_refusal(action, saved.stage()) is some(reason) { return reason }
+
+  // Otherwise a lead could settle the order by dropping whoever objects to it.
+  if action is :remove_author | :delete and saved.rounds_opened > 0 and saved.authors.size > 1 {
+    return "After the first round has opened, only authors can take themselves off the paper."
+  }
+
+  none
+}
+
+// In these tables, the first row that matches wins.
+table role_refusal(action: Action, is_lead: Bool) -> Str? {
+  :prepare or :remove_author or :delete or :call_off | false => "Only the paper's lead can do that."
+  :leave | true => "Make another author the lead before you leave."
+  _      | _    => none
+}
+
+table stage_refusal(action: Action, stage: Stage) -> Str? {
+  :see      | _       => none
+  :call_off | :sheets => none
+  :call_off | :setup  => "No round is open."
+  _         | :setup  => none
+  _         | _       => "A round is under way, so that has to wait until it has ended."
 }
 
 // The page asks this, so that it offers only what the server would allow.
 pub fn allowed(user: User, saved: Paper) -> List<Action> {
-  Action.all.filter(action => refusal(action, saved.lead == user.id) is none)
+  Action.all.filter(action => refusal(user, saved, action) is none)
 }
 
 // Returns the paper if the user may do `action` to it. A stranger can't tell that it exists.
@@ -26,8 +48,20 @@ pub fn paper(db: State, user: User, id: Str, action: Action) -> Paper {
 
   saved = db.papers.get(id) else fail no_such_paper()
   if not saved.authors.has(user.id) { fail no_such_paper() }
-  if refusal(action, saved.lead == user.id) is some(reason) { fail calls.forbidden(reason) }
+  if refusal(user, saved, action) is some(reason) { fail calls.forbidden(reason) }
   saved
+}
+
+// The same, for something that's done to a round. `number` is the round on the user's screen, so
+// that what was meant for one round never lands on the next.
+pub fn round(db: State, user: User, id: Str, number: Int, action: Action) -> (Paper, Round) {
+  saved = paper(db, user, id, :see)
+  if saved.round is some(current) and current.number == number {
+    if refusal(user, saved, action) is some(reason) { fail calls.forbidden(reason) }
+    return (copy saved, current)
+  }
+
+  fail calls.invalid("Round {number} has ended, so nothing was saved.")
 }
 
 fn no_such_paper() -> calls.CallError {

@@ -1,5 +1,6 @@
+import calls { Seen }
 import server/access_test { Customer }
-import server/scenarios { anonymous }
+import server/scenarios { TestClient, anonymous }
 import server/two_worlds
 import ./account { joined, signed_in }
 import ./invitations { bring_in }
@@ -7,6 +8,7 @@ import ./main { play }
 import ./papers { sample_plan }
 import ./people { invited }
 import ./authors
+import ./rounds
 
 // This fails if a user can see or change what's another's, or use what's only for staff. It finds
 // each export by itself, so a new one is covered too. If the app is meant to share
@@ -49,15 +51,8 @@ fn set_up_users(name: Str) -> Customer {
   ((clerk, _), (leaver, leaver_id)) =
     (invited("clerk-{name}", :staff), invited("left-{name}", :staff))
   coauthor = joined("second-{name}")
-  id = user.send(Server.papers.start(sample_plan("A paper by {name}")))
-  bring_in(user, id, "second-{name}", coauthor)
-  bring_in(user, id, "left-{name}", leaver)
-  user.send(Server.authors.hand_over(id, leaver_id))
-  leaver.send(Server.authors.hand_over(id, user.send(Server.papers.get(id)).authors[0].id))
-  open_invitation = coauthor.send(Server.papers.start(sample_plan("A draft by {name}")))
-  coauthor.send(Server.invitations.invite(open_invitation, ["{name}@example.com"]))
-  user.send(Server.invitations.invite(id, ["spare-{name}@example.com"]))
-  user.send(Server.invitations.withdraw(id, "spare-{name}@example.com"))
+  set_up_drafts(name, user, coauthor, leaver)
+  set_up_rounds(name, user, coauthor, leaver)
   Customer {
     people: [user, coauthor],
     staff: [copy admin, copy clerk],  // They may see every user's data.
@@ -65,4 +60,29 @@ fn set_up_users(name: Str) -> Customer {
     refused: [(signed_out, "/_calls/account/my_name"), (clerk, only_for_admins)],
     leavers: [(leaver, admin.new_call(Server.people.set_disabled(leaver_id, true)))],
   }
+}
+
+// In these helpers, `name` is the customer's, and Ann leads a paper with Bo and Cy.
+fn paper_of_three(name: Str, ann: TestClient, bo: TestClient, cy: TestClient) -> Text {
+  id = ann.send(Server.papers.start(sample_plan("A paper by {name}")))
+  bring_in(ann, id, "second-{name}", bo)
+  bring_in(ann, id, "left-{name}", cy)
+  id
+}
+
+fn set_up_drafts(name: Str, ann: TestClient, bo: TestClient, cy: TestClient) {
+  id = paper_of_three(name, ann, bo, cy)
+  ann.send(Server.authors.hand_over(id, ann.send(Server.papers.get(id)).authors[1].id))
+  bo.send(Server.authors.hand_over(id, ann.send(Server.papers.get(id)).authors[0].id))
+  ann.send(Server.invitations.invite(id, ["spare-{name}@example.com"]))
+  ann.send(Server.invitations.withdraw(id, "spare-{name}@example.com"))
+  inviting = bo.send(Server.papers.start(sample_plan("A draft by {name}")))
+  bo.send(Server.invitations.invite(inviting, ["{name}@example.com"]))
+}
+
+fn set_up_rounds(name: Str, ann: TestClient, bo: TestClient, cy: TestClient) {
+  id = paper_of_three(name, ann, bo, cy)
+  ann.send(Server.rounds.open(Seen.of(ann.send(Server.papers.get(id)).lineup)))
+  ann.send(Server.rounds.call_off(id, 1, "A reason from {name}"))
+  ann.send(Server.rounds.open(Seen.of(ann.send(Server.papers.get(id)).lineup)))
 }

@@ -1,4 +1,4 @@
-import calls { Edit }
+import calls { Edit, Seen }
 import test_tabs { css }
 import server/scenarios
 import ./group { gathered }
@@ -38,7 +38,7 @@ test "the server refuses an author each thing that only the lead may do" with sc
       Server.authors.hand_over(id, cy),
       Server.invitations.invite(id, ["mal@example.com"]),
       Server.invitations.withdraw(id, "mal@example.com"),
-      Server.papers.delete(id),
+      Server.papers.delete(Seen.of(group.paper().lineup)),
     ] {
       expect group.bo.send(call) fails e and e.message == "Only the paper's lead can do that."
     }

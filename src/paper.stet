@@ -1,14 +1,34 @@
 // A paper, as it's saved.
 import ../share/plan { Plan }
+import ./round { Round }
 
 pub const max_authors = 30
 
 // `lead` and `authors` are user ids, and `invited` has the addresses that haven't answered yet.
-pub data Paper { plan: Plan, lead: Text, authors: List<Text>, invited: List<Text> = [] }
+// `round` is the latest one, unless that has ended without settling the order.
+pub data Paper {
+  plan: Plan,
+  lead: Text,
+  authors: List<Text>,
+  invited: List<Text> = [],
+  rounds_opened: Size = 0,
+  round: Round? = none,
+}
   where authors.has(lead)
+    and (round is none
+      or (round?.authors == authors
+        and round?.plan == plan
+        and round?.number == rounds_opened
+        and invited.is_empty()))
+
+pub type Stage = setup | sheets
+
+pub fn Paper.stage(self) -> Stage {
+  if @round is none { :setup } else { :sheets }
+}
 
 pub fn Paper.drop(edit self, author: Str) {
-  require author != @lead
+  require author != @lead and @round is none
 
   @authors.retain(other => other != author)
 }

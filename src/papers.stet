@@ -1,11 +1,12 @@
 // Starting a paper, showing it, changing its plan and deleting it.
-import calls { Edit }
+import calls { Edit, Seen }
 import server/backend { Tx, User }
 import ../share/plan { Plan }
 import ./access { Action }
 import ./account
 import ./authors { Author }
-import ./paper { Paper }
+import ./paper { Paper, Stage }
+import ./rounds { Lineup }
 import ./state { State }
 
 pub data ListedPaper { key id: Text, title: Text, authors: List<Text> }
@@ -24,6 +25,9 @@ pub data ShownPaper {
   lead: Author,
   authors: List<Author>,
   invited: List<Text>,
+  stage: Stage,
+  lineup: Lineup,
+  obstacle: Text?,
   allowed: List<Action>,
 }
 
@@ -35,6 +39,9 @@ export query get(user: User, db: State, id: Text) -> ShownPaper {
     lead: authors.shown(db, user, paper.lead),
     authors: paper.authors.map(author => authors.shown(db, user, author)),
     invited: paper.invited,
+    stage: paper.stage(),
+    lineup: rounds.lineup(id, paper),
+    obstacle: rounds.obstacle(paper),
     allowed: access.allowed(user, paper),
   }
 }
@@ -57,7 +64,9 @@ export mutation change_plan(user: User, edit db: State, id: Text, change: Edit<P
   paper.plan
 }
 
-export mutation delete(user: User, edit db: State, id: Text) {
-  _ = access.paper(db, user, id, :delete)
+export mutation delete(user: User, edit db: State, seen: Seen<Lineup>) {
+  id = seen.value.id
+  seen.check_unchanged(rounds.lineup(id, access.paper(db, user, id, :delete)))
+  for key in db.past_rounds.all().under(id).keys() { db.past_rounds.remove(key) }
   db.papers.remove(id)
 }

@@ -19,14 +19,28 @@ pub fn only_lead_decides(user: Str, was: Paper?, now: Paper?) -> Bool {
   later = now else return false
   later.plan == earlier.plan
     and later.lead == earlier.lead
+    and later.rounds_opened == earlier.rounds_opened
     and later.invited.all(address => earlier.invited.has(address))
 }
 
 // Deleting a paper takes every author off it.
 pub fn nobody_is_pushed_out(user: Str, was: Paper?, now: Paper?) -> Bool {
   earlier = was else return true
-  earlier.lead == user
+  (earlier.lead == user and earlier.rounds_opened == 0)
     or earlier.authors.all(
       author => author == user or (now is some(later) and later.authors.has(author))
     )
+}
+
+// A round that appears has the next number, so no number is used twice.
+pub fn round_is_fixed(was: Paper?, now: Paper?) -> Bool {
+  later = now else return true
+  opened_before = was?.rounds_opened else 0
+  match (was?.round, later.round) {
+    (some(earlier), some(round)) => round.number == earlier.number
+      and round.plan == earlier.plan
+      and round.authors == earlier.authors
+    (none, some(round)) => round.number == opened_before + 1
+    (_, none) => later.rounds_opened == opened_before
+  }
 }

@@ -6,6 +6,7 @@ import server/saved_state
 import server/store
 import ./paper { Paper }
 import ./roles { Role }
+import ./round { PastRound }
 import ./rules
 
 // A form shows the message that follows each `where`.
@@ -29,8 +30,9 @@ pub PaperIndexes is store.Indexes<Text, Paper> {
 
 // Exports get their rows from access.stet.
 pub type State {
-  pub profiles: store.Table<Text, Profile> = store.Table(),                            // by user id
+  pub profiles: store.Table<Text, Profile> = store.Table(),  // by user id
   pub papers: store.Table<Text, Paper, store.InMemory, PaperIndexes> = store.Table(),  // by id
+  pub past_rounds: store.Table<(Text, Int), PastRound> = store.Table(),  // by paper and number
 }
 
 pub State is store.Tables
@@ -57,7 +59,7 @@ pub State is saved_state.Stored {
   // This runs after every change, whichever mutation, job or sign-up made it. If a rule is broken,
   // nothing is saved.
   fn rules(before: State, after: State, edit tx: saved_state.Tx) {
-    State { profiles, papers } = after
+    State { profiles, papers, past_rounds } = after
 
     only_own_profile =
       profiles.all_changes(before.profiles, (member_id, _, _) => member_id == tx.user_id)
@@ -89,10 +91,23 @@ pub State is saved_state.Stored {
 
     stay =
       papers.all_changes(before.papers, (_, was, now) => rules.nobody_is_pushed_out(user, was, now))
-    tx.guard_rule("only the lead takes someone else off a paper", stay)
+    tx.guard_rule("after the first round has opened, nobody is taken off a paper", stay)
 
     by_lead =
       papers.all_changes(before.papers, (_, was, now) => rules.only_lead_decides(user, was, now))
-    tx.guard_rule("only the lead changes the plan, invites people or hands over", by_lead)
+    tx.guard_rule("only the lead changes the plan, invites people or opens a round", by_lead)
+
+    is_fixed = papers.all_changes(before.papers, (_, was, now) => rules.round_is_fixed(was, now))
+    tx.guard_rule("a round's parts, weights and authors don't change", is_fixed)
+
+    on_record = past_rounds.all_changes(before.past_rounds, ((id, _), was, now) => {
+      if was is not none {
+        now is none and not papers.has(id)
+      } else {
+        now?.round == before.papers.get(id)?.round
+      }
+    })
+
+    tx.guard_rule("an earlier round stays on record as it ended", on_record)
   }
 }

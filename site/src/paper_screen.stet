@@ -1,4 +1,5 @@
 // One paper, and where it has got to.
+import calls
 import icons { Icon }
 import router
 import widgets/dialog
@@ -36,6 +37,8 @@ view PaperScreen(id: Text) at "/papers/{id}" in Shell {
 }
 
 view DeleteButton(paper: ShownPaper) {
+  live decision = calls.deciding_on(paper.lineup)
+
   <button
     class="ghost"
     on.click={
@@ -46,7 +49,7 @@ view DeleteButton(paper: ShownPaper) {
         accept: "Delete",
         is_destructive: true,
       ) {
-        await Server.papers.delete(paper.id)
+        await Server.papers.delete(@decision.seen)
         router.replace("/")
       }
     }

@@ -1,0 +1,60 @@
+// Opening a round, and ending one so that there can be another.
+import calls { Seen }
+import unicode
+import server/backend { Now, User }
+import ../share/plan { Plan }
+import ./access
+import ./account
+import ./paper { Paper }
+import ./round { min_authors, PastRound, Reason, Round }
+import ./state { State }
+
+// What the lead saw when they chose to open a round or to delete the paper.
+pub data Lineup { id: Text, plan: Plan, authors: List<Text>, rounds_opened: Int }
+
+pub fn lineup(id: Str, paper: Paper) -> Lineup {
+  Lineup { id, plan: paper.plan, authors: paper.authors, rounds_opened: paper.rounds_opened }
+}
+
+// Says what has to happen before a round can open, if anything does.
+pub fn obstacle(paper: Paper) -> Text? {
+  if paper.authors.size + paper.invited.size < min_authors {
+    return "A round needs at least three authors, since two could only give each other every point."
+  }
+
+  if not paper.invited.is_empty() {
+    return "A round can open once every invitation has been answered or withdrawn."
+  }
+
+  none
+}
+
+export mutation open(user: User, edit db: State, now: Now, seen: Seen<Lineup>) {
+  id = seen.value.id
+  paper = access.paper(db, user, id, :prepare)
+  if obstacle(paper) is some(reason) { fail calls.invalid(reason) }
+  seen.check_unchanged(lineup(id, paper))
+
+  authors = paper.authors.sorted_by(author => alphabetical_key(account.name_of(db, author)))
+  number = paper.rounds_opened + 1
+  round = Round { number, plan: paper.plan, authors, opened: now }
+  db.papers.put(id, Paper { ..paper, authors, rounds_opened: number, round })
+}
+
+// Journals sort by family name, which is most often the last word.
+fn alphabetical_key(name: Str) -> (Text, Text) {
+  (unicode.name_key(unicode.words(name).last() else ""), unicode.name_key(name))
+}
+
+export mutation call_off(
+  user: User,
+  edit db: State,
+  now: Now,
+  id: Text,
+  number: Int,
+  reason: Reason,
+) {
+  (paper, round) = access.round(db, user, id, number, :call_off)
+  db.past_rounds.put((id, number), PastRound { round, ended_by: user.id, ended: now, reason })
+  db.papers.put(id, Paper { ..paper, round: none })
+}

@@ -1,0 +1,86 @@
+import calls { Edit }
+import server/scenarios
+import ./account { joined }
+import ./group { gathered }
+import ./invitations { bring_in }
+import ./main { play }
+import ./papers { sample_plan }
+import ./authors
+
+test "names are sorted by their last word, whatever its case" {
+  names = ["Ann Young", "Zoe de Boer", "Bo adams", "Al Young"]
+  expect names.sorted_by(name => alphabetical_key(name))
+    == ["Bo adams", "Zoe de Boer", "Al Young", "Ann Young"]
+}
+
+test "a round waits for a third author, and for every invitation" with scenarios {
+  play(() => {
+    ann = joined("ann")
+    id = ann.send(Server.papers.start(sample_plan()))
+    bring_in(ann, id, "bo", joined("bo"))
+    expect ann.send(Server.rounds.open(Seen.of(ann.send(Server.papers.get(id)).lineup))) fails e
+      and e.message.contains("at least three authors")
+
+    bring_in(ann, id, "cy", joined("cy"))
+    ann.send(Server.invitations.invite(id, ["di@example.com"]))
+    opening = Server.rounds.open(Seen.of(ann.send(Server.papers.get(id)).lineup))
+    expect ann.send(opening) fails e and e.message.contains("every invitation")
+    ann.send(Server.invitations.withdraw(id, "di@example.com"))
+    ann.send(opening)
+  })
+}
+
+test "a round isn't opened by anyone but the lead, or from an old screen" with scenarios {
+  play(() => {
+    group = gathered()
+    opening = Server.rounds.open(Seen.of(group.paper().lineup))
+    expect group.bo.send(opening) fails e and e.kind is :forbidden
+    group.di.send(Server.authors.leave(group.id))
+    expect group.ann.send(opening) fails e and e.code == "changed_elsewhere"
+  })
+}
+
+test "nothing about the plan or the authors changes during a round" with scenarios {
+  play(() => {
+    group = gathered()
+    group.open_round()
+    change = Server.papers.change_plan(group.id, Edit.of(sample_plan(), sample_plan("New")))
+    expect group.ann.send(change) fails e and e.message.contains("is under way")
+    expect group.ann.send(Server.invitations.invite(group.id, ["ed@example.com"])) fails e
+      and e.message.contains("is under way")
+    expect group.bo.send(Server.authors.leave(group.id)) fails e
+      and e.message.contains("is under way")
+  })
+}
+
+test "a late call-off doesn't end the next round" with scenarios {
+  play(() => {
+    group = gathered()
+    group.open_round()
+    calling_off = Server.rounds.call_off(group.id, 1, "Wrong weights")
+    expect group.bo.send(calling_off) fails e and e.kind is :forbidden
+    group.ann.send(calling_off)
+    group.open_round()
+    expect group.ann.send(calling_off) fails e and e.message.contains("Round 1 has ended")
+    expect group.paper().stage is :sheets
+  })
+}
+
+test "after a round, the lead can't get rid of an author, even by deleting" with scenarios {
+  play(() => {
+    group = gathered()
+    group.open_round()
+    group.ann.send(Server.rounds.call_off(group.id, 1, "Wrong weights"))
+    expect group.ann.send(Server.authors.remove(group.id, group.id_of("bo"))) fails e
+      and e.message.contains("take themselves off")
+    expect group.ann.send(Server.papers.delete(Seen.of(group.paper().lineup))) fails e
+      and e.kind is :forbidden
+
+    for author in [copy group.bo, copy group.cy, copy group.di] {
+      author.send(Server.authors.leave(group.id))
+    }
+
+    group.ann.send(Server.papers.delete(Seen.of(group.paper().lineup)))
+    expect group.ann.send(Server.papers.list()).is_empty()
+  })
+}
