@@ -51,3 +51,6 @@ fieldset[name=code] { display: contents }
 .people > li > div:first-of-type { display: grid; flex: 1; min-width: 0; line-height: 1.3 }
 .people .name { overflow-wrap: anywhere }
 .people small { overflow: hidden; color: var(--muted-foreground); text-overflow: ellipsis }
+
+/* The card that says what happens next. */
+.card.next { border-inline-start: 3px solid var(--primary) }

@@ -3,7 +3,7 @@
 import calls
 import server/backend { User }
 import ./paper { Paper, Stage }
-import ./round { Round }
+import ./round { PastRound, Round }
 import ./state { State }
 
 // To prepare is to do the lead's work before a round, on the plan and the list of authors.
@@ -62,6 +62,12 @@ pub fn round(db: State, user: User, id: Str, number: Int, action: Action) -> (Pa
   }
 
   fail calls.invalid("Round {number} has ended, so nothing was saved.")
+}
+
+// A paper's earlier rounds, newest first.
+pub fn past_rounds(db: State, user: User, id: Str) -> List<PastRound> {
+  _ = paper(db, user, id, :see)
+  db.past_rounds.all().under(id).reversed().values()
 }
 
 fn no_such_paper() -> calls.CallError {

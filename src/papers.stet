@@ -7,6 +7,7 @@ import ./account
 import ./authors { Author }
 import ./paper { Paper, Stage }
 import ./rounds { Lineup }
+import ./shown_round { Ending, ShownRound }
 import ./state { State }
 
 pub data ListedPaper { key id: Text, title: Text, authors: List<Text> }
@@ -26,6 +27,8 @@ pub data ShownPaper {
   authors: List<Author>,
   invited: List<Text>,
   stage: Stage,
+  round: ShownRound?,
+  history: List<Ending>,
   lineup: Lineup,
   obstacle: Text?,
   allowed: List<Action>,
@@ -40,6 +43,8 @@ export query get(user: User, db: State, id: Text) -> ShownPaper {
     authors: paper.authors.map(author => authors.shown(db, user, author)),
     invited: paper.invited,
     stage: paper.stage(),
+    round: paper.round.map(round => shown_round.show(db, user, round)),
+    history: access.past_rounds(db, user, id).map(past => shown_round.ending(db, past)),
     lineup: rounds.lineup(id, paper),
     obstacle: rounds.obstacle(paper),
     allowed: access.allowed(user, paper),

@@ -1,5 +1,6 @@
 import calls { Edit }
-import server/scenarios
+import test_tabs { css }
+import server/scenarios { becomes_true }
 import ./account { joined }
 import ./group { gathered }
 import ./invitations { bring_in }
@@ -82,5 +83,27 @@ test "after a round, the lead can't get rid of an author, even by deleting" with
 
     group.ann.send(Server.papers.delete(Seen.of(group.paper().lineup)))
     expect group.ann.send(Server.papers.list()).is_empty()
+  })
+}
+
+test "the lead opens a round and calls it off, and a coauthor's screen follows"
+    with scenarios, test_tabs {
+  play(() => {
+    group = gathered()
+    (lead, bo) = (group.ann.open_tab(group.address()), group.bo.open_tab(group.address()))
+    expect bo.is_visible("Waiting for ann to open round 1") and not bo.is_visible("Open round 1")
+    lead.click("Open round 1")
+    expect becomes_true(15s, () => bo.texts(css("[aria-current=step] .label")) == ["Sheets"])
+    expect bo.texts(css(".author .name")) == ["ann", "bo (you)", "cy", "di"]
+    expect not bo.is_visible("Call off round") and not lead.is_visible("Edit the plan")
+
+    lead.click("Call off round")
+    lead.click("Call it off")
+    expect lead.is_visible("Give a reason, in up to 1,000 characters.")
+    lead.type("Your reason, for every author to read", "We forgot the fieldwork.")
+    lead.click("Call it off")
+    expect lead.is_enabled("Open round 2")
+    expect becomes_true(15s, () => bo.is_visible("Waiting for ann to open round 2"))
+    expect bo.texts(css(".next blockquote")) == ["We forgot the fieldwork."]
   })
 }

@@ -5,9 +5,12 @@ import router
 import widgets/dialog
 import ../../src/authors
 import ../../src/papers { ShownPaper }
-import ./authors_card { AuthorsCard }
+import ./history { HistoryCard }
 import ./layout { BackLink, Shell }
 import ./plan_card { PlanCard }
+import ./setup_stage { SetupStage }
+import ./sheets_stage { SheetsStage }
+import ./steps { Steps }
 
 view PaperScreen(id: Text) at "/papers/{id}" in Shell {
   live paper = await Server.papers.get(id)
@@ -19,8 +22,15 @@ view PaperScreen(id: Text) at "/papers/{id}" in Shell {
       <h1>{@paper.plan.title}</h1>
       <p>"Led by {@paper.lead.name}"</p>
     </hgroup>
+    <Steps stage={@paper.stage}/>
     <div class="with-aside">
-      <div><AuthorsCard paper={@paper}/></div>
+      <div>
+        if @paper.round is some(round) {
+          <SheetsStage key={round.number} paper={@paper} round={round}/>
+        } else {
+          <SetupStage paper={@paper}/>
+        }
+      </div>
       <aside>
         <PlanCard plan={@paper.plan}>
           if @paper.allowed.has(:prepare) {
@@ -29,6 +39,7 @@ view PaperScreen(id: Text) at "/papers/{id}" in Shell {
             </a>
           }
         </PlanCard>
+        if not @paper.history.is_empty() { <HistoryCard history={@paper.history}/> }
         if @paper.allowed.has(:delete) { <DeleteButton paper={@paper}/> }
         if @paper.allowed.has(:leave) { <LeaveButton id={id}/> }
       </aside>

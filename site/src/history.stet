@@ -1,0 +1,20 @@
+// The rounds that didn't settle the order.
+import widgets/relative_time { RelativeTime }
+import ../../src/shown_round { Ending }
+
+pub view HistoryCard(history: [Ending]) {
+  <section class="card stack">
+    <h2>"Earlier rounds"</h2>
+    <ul class="history">
+      for ending in history { <li><EndingNote ending={ending}/></li> }
+    </ul>
+  </section>
+}
+
+pub view EndingNote(ending: Ending) {
+  <p>
+    "{ending.by} called off round {ending.number} "
+    <RelativeTime class="muted" at={ending.at} is_past={true}/>
+  </p>
+  <blockquote>{ending.reason}</blockquote>
+}
