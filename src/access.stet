@@ -2,12 +2,15 @@
 // test the user themselves.
 import calls
 import server/backend { User }
+import server/private_rows
+import ../share/sheet { Sheet }
 import ./paper { Paper, Stage }
+import ./ranking { rank, Ranking }
 import ./round { PastRound, Round }
 import ./state { State }
 
 // To prepare is to do the lead's work before a round, on the plan and the list of authors.
-pub type Action = see | prepare | remove_author | leave | delete | call_off
+pub type Action = see | prepare | remove_author | leave | delete | call_off | hand_in
 
 // Returns why an author may not do this, or none if they may.
 fn refusal(user: User, saved: Paper, action: Action) -> Str? {
@@ -30,11 +33,12 @@ table role_refusal(action: Action, is_lead: Bool) -> Str? {
 }
 
 table stage_refusal(action: Action, stage: Stage) -> Str? {
-  :see      | _       => none
-  :call_off | :sheets => none
-  :call_off | :setup  => "No round is open."
-  _         | :setup  => none
-  _         | _       => "A round is under way, so that has to wait until it has ended."
+  :see                  | _       => none
+  :call_off or :hand_in | :sheets => none
+  :call_off or :hand_in | :setup  => "No round is open."
+  :call_off or :hand_in | :review => "Every sheet is in and the totals are out, so it's too late for that."
+  _                     | :setup  => none
+  _                     | _       => "A round is under way, so that has to wait until it has ended."
 }
 
 // The page asks this, so that it offers only what the server would allow.
@@ -64,6 +68,15 @@ pub fn round(db: State, user: User, id: Str, number: Int, action: Action) -> (Pa
   fail calls.invalid("Round {number} has ended, so nothing was saved.")
 }
 
+// Returns the current round or an earlier one, to look at.
+pub fn any_round(db: State, user: User, id: Str, number: Int) -> Round {
+  if paper(db, user, id, :see).round is some(current) and current.number == number {
+    return current
+  }
+
+  db.past_rounds.get((id, number))?.round else fail calls.not_found("There's no such round.")
+}
+
 // A paper's earlier rounds, newest first.
 pub fn past_rounds(db: State, user: User, id: Str) -> List<PastRound> {
   _ = paper(db, user, id, :see)
@@ -88,4 +101,30 @@ pub fn invitations(db: State, user: User) -> List<(Text, Paper)> {
 pub fn inviting_paper(db: State, user: User, id: Str) -> Paper {
   if db.papers.get(id) is some(saved) and saved.invited.has(db.email_of(user.id)) { return saved }
   fail calls.not_found("That invitation is no longer open.")
+}
+
+// ## Sheets
+// Apart from the rules, only these two functions can look inside a saved sheet (main.stet).
+
+pub fn own_sheet(db: State, user: User, id: Str, number: Int) -> Sheet? {
+  claim if result is not none { db.sheets.row((id, number, user.id))?.owner == user.id }
+
+  stored = try db.sheets.get((id, number, user.id))
+  stored.read(private_rows.read_as(user.id))?.sheet
+}
+
+// Totals a round's sheets, or returns none while any is missing.
+pub fn totals(db: State, id: Str, current: Round) -> Ranking? {
+  claim (result is not none)
+    == current.authors.all(author => db.sheets.has((id, current.number, author)))
+
+  var sheets = List<Sheet>()
+  for author in current.authors {
+    stored = try db.sheets.get((id, current.number, author))
+    sheets.push(
+      stored.read(private_rows.read_as(author))?.sheet else panic("a sheet is its author's")
+    )
+  }
+
+  rank(current.plan, current.authors, sheets)
 }

@@ -3,11 +3,13 @@ import server/access_test { Customer }
 import server/scenarios { TestClient, anonymous }
 import server/two_worlds
 import ./account { joined, signed_in }
+import ./group { hand_in_call }
 import ./invitations { bring_in }
 import ./main { play }
 import ./papers { sample_plan }
 import ./people { invited }
 import ./authors
+import ./ranking { sheet_of }
 import ./rounds
 
 // This fails if a user can see or change what's another's, or use what's only for staff. It finds
@@ -85,4 +87,5 @@ fn set_up_rounds(name: Str, ann: TestClient, bo: TestClient, cy: TestClient) {
   ann.send(Server.rounds.open(Seen.of(ann.send(Server.papers.get(id)).lineup)))
   ann.send(Server.rounds.call_off(id, 1, "A reason from {name}"))
   ann.send(Server.rounds.open(Seen.of(ann.send(Server.papers.get(id)).lineup)))
+  _ = ann.send(hand_in_call(ann, id, 2, sheet_of([0, 50, 50], [0, 50, 50])))
 }

@@ -1,10 +1,13 @@
 // A research group for the scenes to share.
-import calls { Seen }
+import calls { Edit, ExportCall, Seen }
 import server/scenarios { TestClient }
+import ../share/sheet { Sheet }
 import ./account { joined }
 import ./invitations { bring_in }
 import ./papers { ShownPaper, sample_plan }
+import ./ranking { sample_sheets }
 import ./rounds
+import ./sheets
 
 // The paper `id` has the sample plan. Ann leads it, and Bo, Cy and Di are its other authors.
 pub data Group { id: Text, ann: TestClient, bo: TestClient, cy: TestClient, di: TestClient }
@@ -29,3 +32,18 @@ pub fn Group.id_of(self, name: Str) -> Text {
 }
 
 pub fn Group.open_round(self) { @ann.send(Server.rounds.open(Seen.of(@paper().lineup))) }
+
+pub fn Group.in_seat(self, seat: Int) -> TestClient {
+  copy [copy @ann, copy @bo, copy @cy, copy @di][seat]
+}
+
+pub fn hand_in_call(author: TestClient, id: Str, number: Int, sheet: Sheet) -> ExportCall<Sheet> {
+  shown = author.send(Server.sheets.mine(id, number)).sheet
+  Server.sheets.hand_in(id, number, Edit.of(shown, sheet))
+}
+
+// Hands in the sample sheet for one seat.
+pub fn Group.hand_in(self, seat: Int) {
+  (author, number) = (@in_seat(seat), @paper().lineup.rounds_opened)
+  _ = author.send(hand_in_call(author, @id, number, sample_sheets()[seat]))
+}

@@ -21,10 +21,11 @@ pub data Paper {
         and round?.number == rounds_opened
         and invited.is_empty()))
 
-pub type Stage = setup | sheets
+pub type Stage = setup | sheets | review
 
 pub fn Paper.stage(self) -> Stage {
-  if @round is none { :setup } else { :sheets }
+  round = @round else return :setup
+  if round.proposal is none { :sheets } else { :review }
 }
 
 pub fn Paper.drop(edit self, author: Str) {

@@ -73,5 +73,6 @@ export mutation delete(user: User, edit db: State, seen: Seen<Lineup>) {
   id = seen.value.id
   seen.check_unchanged(rounds.lineup(id, access.paper(db, user, id, :delete)))
   for key in db.past_rounds.all().under(id).keys() { db.past_rounds.remove(key) }
+  for key in db.sheets.all().under(id).keys() { db.sheets.remove(key) }
   db.papers.remove(id)
 }

@@ -1,11 +1,29 @@
 // A round, as it's saved. It keeps the plan and the authors that it was opened with.
 import ../share/plan { Plan }
+import ./ranking { Ranking }
 
 pub const min_authors = 3
 
-// `authors` has a user id for each seat.
-pub data Round { number: Int, plan: Plan, authors: List<Text>, opened: Moment }
-  where authors.size >= min_authors
+// `authors` has a user id for each seat, and `handed_in` lists those whose sheets are in.
+pub data Round {
+  number: Int,
+  plan: Plan,
+  authors: List<Text>,
+  opened: Moment,
+  handed_in: List<Text> = [],
+  proposal: Proposal? = none,
+} where authors.size >= min_authors
+
+// The order that a round proposes, once every sheet is in.
+pub data Proposal { ranking: Ranking }
+
+// `ranking` is none while any sheet is missing.
+pub fn Round.with_sheet_from(self, author: Str, ranking: Ranking?) -> Round {
+  var round = copy self
+  if not round.handed_in.has(author) { round.handed_in.push(author) }
+  if ranking is some(complete) { round.proposal = Proposal { ranking: complete } }
+  round
+}
 
 pub type Reason = Text
   where not it.is_blank() and it.char_count() <= 1_000, "Give a reason, in up to 1,000 characters."

@@ -1,5 +1,6 @@
 // How a saved paper may change. `State.rules` holds every change to these, whatever made it. `was`
 // is none for a paper that's being started, and `now` is none for one that's being deleted.
+import ../share/sheet { Sheet }
 import ./paper { Paper }
 
 pub fn starts_alone(user: Str, was: Paper?, now: Paper?) -> Bool {
@@ -43,4 +44,14 @@ pub fn round_is_fixed(was: Paper?, now: Paper?) -> Bool {
     (none, some(round)) => round.number == opened_before + 1
     (_, none) => later.rounds_opened == opened_before
   }
+}
+
+pub fn is_collecting(paper: Paper?, number: Int) -> Bool {
+  paper?.round is some(round) and round.number == number and round.proposal is none
+}
+
+pub fn gives_all_to_others(sheet: Sheet, author: Str, paper: Paper?) -> Bool {
+  round = paper?.round else return false
+  seat = round.authors.find(author) else return false
+  sheet.is_valid(round.plan.parts.size, round.authors.size, seat)
 }

@@ -2,8 +2,10 @@
 // synced to a log on disk before the reply is sent.
 import unicode
 import server/members
+import server/private_rows { Private }
 import server/saved_state
 import server/store
+import ../share/sheet { Sheet }
 import ./paper { Paper }
 import ./roles { Role }
 import ./round { PastRound }
@@ -19,6 +21,9 @@ pub data Profile { name: UserName, email: Text }
 // Addresses that differ only in case belong to the same account.
 pub fn email_key(address: Str) -> Text { unicode.fold_simple(address) }
 
+// The page's type is kept apart from the row, so that a field added here isn't sent to anyone.
+pub data SavedSheet { sheet: Sheet }
+
 pub data PaperIndexes { author: store.Index<Text>, invited: store.Index<Text> }
 
 pub PaperIndexes is store.Indexes<Text, Paper> {
@@ -33,6 +38,9 @@ pub type State {
   pub profiles: store.Table<Text, Profile> = store.Table(),  // by user id
   pub papers: store.Table<Text, Paper, store.InMemory, PaperIndexes> = store.Table(),  // by id
   pub past_rounds: store.Table<(Text, Int), PastRound> = store.Table(),  // by paper and number
+
+  // By paper, round number and author.
+  pub sheets: store.Table<(Text, Int, Text), Private<SavedSheet>> = store.Table(),
 }
 
 pub State is store.Tables
@@ -59,7 +67,7 @@ pub State is saved_state.Stored {
   // This runs after every change, whichever mutation, job or sign-up made it. If a rule is broken,
   // nothing is saved.
   fn rules(before: State, after: State, edit tx: saved_state.Tx) {
-    State { profiles, papers, past_rounds } = after
+    State { profiles, papers, past_rounds, sheets } = after
 
     only_own_profile =
       profiles.all_changes(before.profiles, (member_id, _, _) => member_id == tx.user_id)
@@ -109,5 +117,28 @@ pub State is saved_state.Stored {
     })
 
     tx.guard_rule("an earlier round stays on record as it ended", on_record)
+
+    own_sheets = sheets.all_changes(before.sheets, ((id, number, author), _, now) => {
+      stored = now else return not papers.has(id)
+      author == user and stored.owner == user and rules.is_collecting(before.papers.get(id), number)
+    })
+
+    tx.guard_rule("only its author changes a sheet, and only until the totals are out", own_sheets)
+
+    are_valid = sheets.all_changes(before.sheets, ((id, _, author), _, now) => {
+      stored = now else return true
+      stored.read(private_rows.read_as(stored.owner)) is some(saved)
+        and rules.gives_all_to_others(saved.sheet, author, before.papers.get(id))
+    })
+
+    tx.guard_rule("a sheet gives 100 points for each part, and none to its author", are_valid)
+
+    wait_for_all = papers.all_changes(before.papers, (id, was, now) => {
+      round = now?.round else return true
+      if was?.round?.proposal is some(earlier) { return round.proposal?.ranking == earlier.ranking }
+      round.proposal is none or round.authors.all(author => sheets.has((id, round.number, author)))
+    })
+
+    tx.guard_rule("totals appear only when every sheet is in, and then never change", wait_for_all)
   }
 }

@@ -1,7 +1,9 @@
 // These tests break each rule in `State.rules` on purpose. The mutations never do, so nothing else
 // would notice if a rule were weakened or removed.
+import ../share/sheet { Points }
 import ./papers { sample_plan }
-import ./round { Round }
+import ./ranking { Ranking, sheet_of }
+import ./round { Proposal, Round }
 
 // Returns whether the rules let `user_id` make this edit.
 fn is_allowed(before: State, user_id: Str, role: Int = 0, make_edit: fn(edit State)) -> Bool {
@@ -117,4 +119,55 @@ test "an earlier round stays on record as it ended" {
   expect not is_allowed(between_rounds(), "ann", db => {
     _ = db.past_rounds.update(("p", 1), past => { past.reason = "Something else" })
   })
+}
+
+fn stored(owner: Str, sheet: Sheet) -> Private<SavedSheet> { Private(owner, SavedSheet { sheet }) }
+
+// Saves an even sheet for the author in this seat, with none of the mutation's checks.
+fn put_sheet(edit db: State, seat: Int) {
+  author = copy ["ann", "bo", "cy"][seat]
+  row = List.filled_by(3, other => Points(if other == seat { 0 } else { 50 }))
+  db.sheets.put(("p", 1, author), stored(author, sheet_of(row, row)))
+}
+
+fn propose(edit db: State, near_ties: List<Int> = []) {
+  _ = db.papers.update("p", paper => {
+    if edit paper.round is some(round) {
+      round.proposal = Proposal { ranking: Ranking { standings: [], near_ties } }
+    }
+  })
+}
+
+fn in_review() -> State {
+  var db = in_round()
+  for seat in 0..3 { put_sheet(edit db, seat) }
+  propose(edit db)
+  db
+}
+
+test "only its author changes a sheet, and only until the totals are out" {
+  expect is_allowed(in_round(), "bo", db => put_sheet(edit db, 1))
+  expect not is_allowed(in_round(), "ann", db => put_sheet(edit db, 1))
+  expect not is_allowed(between_rounds(), "bo", db => put_sheet(edit db, 1))
+
+  other = stored("bo", sheet_of([100, 0, 0], [100, 0, 0]))
+  expect not is_allowed(in_review(), "bo", db => db.sheets.put(("p", 1, "bo"), other))
+  expect not is_allowed(in_review(), "bo", db => db.sheets.remove(("p", 1, "bo")))
+}
+
+test "a sheet gives 100 points for each part, and none to its author" {
+  bad = stored("bo", sheet_of([100, 0, 0], each([99, 1, 0], [99, 0, 0])))
+  expect not is_allowed(in_round(), "bo", db => db.sheets.put(("p", 1, "bo"), bad))
+}
+
+test "totals appear only when every sheet is in, and then never change" {
+  var two_in = in_round()
+  for seat in 0..2 { put_sheet(edit two_in, seat) }
+  expect not is_allowed(two_in, "cy", db => propose(edit db))
+  expect is_allowed(two_in, "cy", db => {
+    put_sheet(edit db, 2)
+    propose(edit db)
+  })
+
+  expect not is_allowed(in_review(), "ann", db => propose(edit db, near_ties: [0]))
 }

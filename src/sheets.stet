@@ -1,0 +1,94 @@
+// An author's own sheet. Handing in the last one works out the totals.
+import calls { Edit }
+import server/backend { User }
+import server/private_rows { Private }
+import ../share/sheet { Points, points_per_part, Sheet }
+import ./access
+import ./paper { Paper }
+import ./round { Round }
+import ./shown_round { ShownRound }
+import ./state { SavedSheet, State }
+
+// Until it's handed in, `sheet` is what the form starts from.
+pub data OwnSheet { round: ShownRound, seat: Int, sheet: Sheet, is_handed_in: Bool, is_open: Bool }
+
+export query mine(user: User, db: State, id: Text, number: Int) -> OwnSheet {
+  paper = access.paper(db, user, id, :see)
+  round = access.any_round(db, user, id, number)
+  OwnSheet {
+    round: shown_round.show(db, user, round),
+    seat: seat_of(round, user),
+    sheet: current_sheet(db, user, id, round),
+    is_handed_in: round.handed_in.has(user.id),
+    is_open: paper.round?.number == number and access.allowed(user, paper).has(:hand_in),
+  }
+}
+
+export mutation hand_in(
+  user: User,
+  edit db: State,
+  id: Text,
+  number: Int,
+  change: Edit<Sheet>,
+) -> Sheet {
+  (paper, round) = access.round(db, user, id, number, :hand_in)
+  sheet = change.over(current_sheet(db, user, id, round))
+  check_sheet(sheet, round, seat_of(round, user))
+  db.sheets.put((id, number, user.id), Private(user.id, SavedSheet { sheet }))
+  updated = round.with_sheet_from(user.id, access.totals(db, id, round))
+  db.papers.put(id, Paper { ..paper, round: updated })
+  sheet
+}
+
+fn seat_of(round: Round, user: User) -> Int {
+  round.authors.find(user.id) else fail calls.not_found("You weren't an author in that round.")
+}
+
+fn check_sheet(sheet: Sheet, round: Round, seat: Int) {
+  claim succeeds == sheet.is_valid(round.plan.parts.size, round.authors.size, seat)
+
+  if not sheet.is_valid(round.plan.parts.size, round.authors.size, seat) {
+    fail calls.invalid(mistake_on(sheet, round, seat))
+  }
+}
+
+fn mistake_on(sheet: Sheet, round: Round, seat: Int) -> Text {
+  for at, part in round.plan.parts {
+    row = sheet.points.get(at) else break
+    if (row.get(seat) else 0) > 0 { return "You can't give points to yourself." }
+    if row.sum() != points_per_part {
+      return "The points for “{part.name}” add up to {row.sum()}, and have to add up to 100."
+    }
+  }
+
+  "That sheet doesn't have this round's parts and authors."
+}
+
+// Returns what the user has handed in, or else their last sheet for these authors, or a blank one.
+fn current_sheet(db: State, user: User, id: Str, round: Round) -> Sheet {
+  if access.own_sheet(db, user, id, round.number) is some(sheet) { return sheet }
+  for past in access.past_rounds(db, user, id) {
+    if past.round.number > round.number or past.round.authors.sorted() != round.authors.sorted() {
+      continue
+    }
+
+    if access.own_sheet(db, user, id, past.round.number) is some(earlier) {
+      return carried_over(earlier, past.round, round)
+    }
+  }
+
+  Sheet { points: round.plan.parts.map(_ => blank_row(round)) }
+}
+
+// Both rounds have the same authors, though a change of name may have moved their seats.
+fn carried_over(sheet: Sheet, from: Round, to: Round) -> Sheet {
+  seats = to.authors.filter_map(author => from.authors.find(author))
+  points = to.plan.parts.map(part => {
+    at = from.plan.parts.find_where(it => it.id == part.id) else return blank_row(to)
+    seats.map(seat => sheet.points[at][seat])
+  })
+
+  Sheet { points }
+}
+
+fn blank_row(round: Round) -> List<Points> { List.filled(round.authors.size, Points(0)) }

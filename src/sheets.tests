@@ -1,0 +1,92 @@
+import tasks
+import server/scenarios { kill, start }
+import ../share/plan { Part, Plan }
+import ./group { gathered, hand_in_call }
+import ./main { play }
+import ./papers { sample_plan }
+import ./ranking { sample_sheets, sheet_of }
+import ./rounds
+import ./account
+
+test "a sheet is refused, with the reason, unless it gives the others 100 for each part"
+    with scenarios {
+  play(() => {
+    group = gathered()
+    group.open_round()
+    for (sheet, reason) in [
+      (sheet_of([1, 59, 30, 10], [0, 20, 40, 40]), "You can't give points to yourself."),
+      (sheet_of([0, 60, 30, 10], [0, 20, 40, 39]), "The points for “Writing” add up to 99"),
+      (sheet_of([0, 60, 30, 11], [0, 20, 40, 40]), "The points for “Experiments” add up to 101"),
+      (sheet_of([0, 60, 40], [0, 60, 40]), "doesn't have this round's parts and authors"),
+      (Sheet { points: [] }, "doesn't have this round's parts and authors"),
+    ] {
+      expect group.ann.send(hand_in_call(group.ann, group.id, 1, sheet)) fails e
+        and e.message.contains(reason)
+    }
+
+    expect not group.ann.send(Server.sheets.mine(group.id, 1)).is_handed_in
+  })
+}
+
+test "a sheet can change until the last one is in, and not after" with scenarios {
+  play(() => {
+    group = gathered()
+    group.open_round()
+    first_try = sheet_of([0, 100, 0, 0], [0, 100, 0, 0])
+    _ = group.ann.send(hand_in_call(group.ann, group.id, 1, first_try))
+    for seat in 0..3 { group.hand_in(seat) }
+    expect group.paper().stage is :sheets
+
+    late = hand_in_call(group.ann, group.id, 1, first_try)
+    kill()
+    start([])
+    group.hand_in(3)
+    expect group.paper().stage is :review
+    expect group.ann.send(late) fails e and e.message.contains("Every sheet is in")
+    expect group.ann.send(Server.sheets.mine(group.id, 1)).sheet == sample_sheets()[0]
+    expect group.ann.send(Server.rounds.call_off(group.id, 1, "I don't like it")) fails e
+      and e.message.contains("Every sheet is in")
+  })
+}
+
+test "four authors hand in their sheets at once, and all of them count" with scenarios {
+  play(() => {
+    group = gathered()
+    group.open_round()
+    simulate(only: [], () => {
+      _ = tasks.map_index(4, seat => group.hand_in(seat))
+      expect group.paper().stage is :review
+    })
+  })
+}
+
+test "a sheet for a round that was called off doesn't count in the next" with scenarios {
+  play(() => {
+    group = gathered()
+    group.open_round()
+    late = hand_in_call(group.bo, group.id, 1, sample_sheets()[1])
+    group.ann.send(Server.rounds.call_off(group.id, 1, "Wrong weights"))
+    group.open_round()
+    expect group.bo.send(late) fails e and e.message.contains("Round 1 has ended")
+    expect not group.bo.send(Server.sheets.mine(group.id, 2)).is_handed_in
+  })
+}
+
+test "a new sheet starts from the last, through changes of parts and seats" with scenarios {
+  play(() => {
+    group = gathered()
+    group.open_round()
+    group.hand_in(1)
+    group.ann.send(Server.rounds.call_off(group.id, 1, "We forgot a part"))
+    parts: List<Part> = [Part { id: 9, name: "Code", weight: 1 }, copy sample_plan().parts[1]]
+    change = Edit.of(sample_plan(), Plan { ..sample_plan(), parts })
+    _ = group.ann.send(Server.papers.change_plan(group.id, change))
+    _ = group.ann.send(Server.account.rename(Edit.of("ann", "Ann Zhou")))
+    group.open_round()
+
+    own = group.bo.send(Server.sheets.mine(group.id, 2))
+    expect own.seat == 0 and not own.is_handed_in
+    expect own.sheet == sheet_of([0, 0, 0, 0], [0, 10, 10, 80])
+    expect group.cy.send(Server.sheets.mine(group.id, 2)).sheet.points.all(row => row.sum() == 0)
+  })
+}
