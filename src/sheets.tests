@@ -1,5 +1,6 @@
 import tasks
-import server/scenarios { kill, start }
+import test_tabs { BrowserTab, css }
+import server/scenarios { becomes_true, kill, start, wait }
 import ../share/plan { Part, Plan }
 import ./group { gathered, hand_in_call }
 import ./main { play }
@@ -88,5 +89,73 @@ test "a new sheet starts from the last, through changes of parts and seats" with
     expect own.seat == 0 and not own.is_handed_in
     expect own.sheet == sheet_of([0, 0, 0, 0], [0, 10, 10, 80])
     expect group.cy.send(Server.sheets.mine(group.id, 2)).sheet.points.all(row => row.sum() == 0)
+  })
+}
+
+// ## Through the page
+
+fn give(tab: BrowserTab, part: Str, points: [(Str, Int)]) {
+  for (name, amount) in points { tab.type("Points for {name}, {part}", "{amount}") }
+}
+
+fn balances(tab: BrowserTab) -> List<Text> { tab.texts(css("aside .balance")) }
+
+test "an author fills in a sheet that has no field for themselves" with scenarios, test_tabs {
+  play(() => {
+    group = gathered()
+    group.open_round()
+    group.hand_in(3)
+    tab = group.bo.open_tab(group.address())
+    tab.click("Fill in my sheet")
+    expect tab.texts(css(".who > span:last-child")) == ["ann", "cy", "di", "ann", "cy", "di"]
+    expect tab.texts(css("form hgroup p")) == ["70% of the credit", "30% of the credit"]
+
+    give(tab, "Experiments", [("ann", 80), ("cy", 40)])
+    tab.type("Slider for di, Writing", "35")
+    expect balances(tab) == ["20 too many", "65 left"]
+    tab.click("Hand in my sheet")
+    expect tab.has_text(css("form"), "The points for “Experiments” add up to 120")
+
+    tab.click("Scale to 100: Experiments")
+    tab.click("Split evenly: Writing")
+    expect balances(tab) == ["All 100 given", "All 100 given"]
+    tab.click("Hand in my sheet")
+    expect group.bo.send(Server.sheets.mine(group.id, 1)).sheet
+      == sheet_of([67, 0, 33, 0], [34, 0, 33, 33])
+    expect tab.is_visible("2 of 4 sheets in")
+    expect tab.texts(css(".author .status")) == ["Not yet", "Handed in", "Not yet", "Handed in"]
+    expect tab.is_visible("The totals will appear once there's a sheet from ann and cy.")
+  })
+}
+
+test "a half-done sheet survives a reload, and is handed in over a bad network"
+    with scenarios, test_tabs {
+  play(() => {
+    group = gathered()
+    group.open_round()
+    tab = group.ann.open_tab("{group.address()}/rounds/1/sheet")
+    give(tab, "Experiments", [("bo", 60), ("cy", 30), ("di", 10)])
+    wait(5s)
+    tab.reload()
+    give(tab, "Writing", [("bo", 20), ("cy", 40), ("di", 40)])
+    tab.set_network(each(:lost_request(1), :lost_reply(1), :repeat(5s)))
+    tab.click("Hand in my sheet")
+    wait(45s)
+    expect tab.is_visible("Change my sheet")
+    expect group.ann.send(Server.sheets.mine(group.id, 1)).sheet == sample_sheets()[0]
+  })
+}
+
+test "if the last sheet comes in during an edit, the page shows what counted"
+    with scenarios, test_tabs {
+  play(() => {
+    group = gathered()
+    group.open_round()
+    for seat in 0..3 { group.hand_in(seat) }
+    tab = group.ann.open_tab("{group.address()}/rounds/1/sheet")
+    give(tab, "Writing", [("bo", 99)])
+    group.hand_in(3)
+    expect becomes_true(15s, () => tab.count(css(".record")) == 1)
+    expect tab.texts(css(".record li")) == ["bo 60", "cy 30", "di 10", "bo 20", "cy 40", "di 40"]
   })
 }

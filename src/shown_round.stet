@@ -6,7 +6,7 @@ import ./authors { Author }
 import ./round { PastRound, Round }
 import ./state { State }
 
-pub data Seat { author: Author }
+pub data Seat { author: Author, has_handed_in: Bool }
 
 pub data ShownRound { number: Int, plan: Plan, opened: Moment, seats: List<Seat> }
 
@@ -15,7 +15,10 @@ pub fn show(db: State, user: User, round: Round) -> ShownRound {
     number: round.number,
     plan: round.plan,
     opened: round.opened,
-    seats: round.authors.map(id => Seat { author: authors.shown(db, user, id) }),
+    seats: round.authors.map(id => Seat {
+      author: authors.shown(db, user, id),
+      has_handed_in: round.handed_in.has(id),
+    }),
   }
 }
 

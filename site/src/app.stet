@@ -9,10 +9,11 @@ import ./paper_screen
 import ./people_screen
 import ./plan_screens
 import ./reset_screens
+import ./sheet_screen
 import ./welcome { Welcome }
 
-// The page's settings, which an ordinary app leaves as they are.
-const config = site.Config {}
+// Labs share computers, so an unfinished sheet doesn't stay on one after its author signs out.
+const config = site.Config { erase_unsent_at_sign_out: true }
 
 // This takes a screen's place if there's no such address, or if a query that the screen awaits is
 // refused.
