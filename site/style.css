@@ -54,3 +54,6 @@ fieldset[name=code] { display: contents }
 
 /* The card that says what happens next. */
 .card.next { border-inline-start: 3px solid var(--primary) }
+.card .eyebrow {
+  color: var(--muted-foreground); font: 600 .75rem var(--font-sans); letter-spacing: .06em; text-transform: uppercase;
+}

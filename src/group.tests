@@ -47,3 +47,15 @@ pub fn Group.hand_in(self, seat: Int) {
   (author, number) = (@in_seat(seat), @paper().lineup.rounds_opened)
   _ = author.send(hand_in_call(author, @id, number, sample_sheets()[seat]))
 }
+
+pub fn Group.play_round(self) {
+  @open_round()
+  for seat in 0..4 { @hand_in(seat) }
+}
+
+// Round 1 has proposed Bo, Ann, Cy and Di, with a near tie between Ann and Cy.
+pub fn in_review() -> Group {
+  group = gathered()
+  group.play_round()
+  group
+}

@@ -13,3 +13,5 @@ pub fn margin_label(margin: Int) -> Text {
     else => "Within {locale.number(F64(margin) / 10.0)} percentage points"
   }
 }
+
+pub fn percent(thousandths: Int) -> Text { locale.percent(F64(thousandths) / 1000.0, decimals: 1) }

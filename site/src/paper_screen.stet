@@ -8,6 +8,7 @@ import ../../src/papers { ShownPaper }
 import ./history { HistoryCard }
 import ./layout { BackLink, Shell }
 import ./plan_card { PlanCard }
+import ./review_stage { ReviewStage }
 import ./setup_stage { SetupStage }
 import ./sheets_stage { SheetsStage }
 import ./steps { Steps }
@@ -26,7 +27,11 @@ view PaperScreen(id: Text) at "/papers/{id}" in Shell {
     <div class="with-aside">
       <div>
         if @paper.round is some(round) {
-          <SheetsStage key={round.number} paper={@paper} round={round}/>
+          if round.proposal is some(proposal) {
+            <ReviewStage key={round.number} round={round} proposal={proposal}/>
+          } else {
+            <SheetsStage key={round.number} paper={@paper} round={round}/>
+          }
         } else {
           <SetupStage paper={@paper}/>
         }

@@ -1,0 +1,1 @@
+.most { font-weight: 700 }

@@ -1,0 +1,59 @@
+// What a round's sheets add up to.
+import fields
+import extra/data_table
+import ../../share/plan { Plan }
+import ../../src/shown_round { Place }
+import ./credit_chart { CreditChart }
+import ./figures { percent }
+
+pub view CreditCard(plan: Plan, places: [Place]) {
+  <section class="card stack">
+    <h2>"Share of the credit"</h2>
+    <CreditChart plan={plan} places={places}/>
+  </section>
+}
+
+pub view PartsCard(plan: Plan, places: [Place]) {
+  <section class="card stack">
+    <h2>"Part by part"</h2>
+    if places.any(place => place.part_shares.is_empty()) {
+      <p class="muted">
+        "With three authors, the credit for each part would give away your sheets, so it isn't shown."
+      </p>
+    } else {
+      <PartsTable plan={plan} places={places}/>
+      <small class="muted">
+        "Each figure is an author's share of all the points for that part."
+      </small>
+    }
+  </section>
+}
+
+data Row { id: Text, name: Text, part_shares: List<Int> }
+
+Row is fields.Fields
+
+// A part's column is named by its position in the plan.
+view PartsTable(plan: Plan, places: [Place]) {
+  live rows =
+    places.map(it => Row { id: it.author.id, name: it.author.name, part_shares: it.part_shares })
+  live columns = [data_table.column("name", "Author", sortable: false)]
+    + List.filled_by(plan.parts.size, at => {
+      data_table.column("{at}", plan.parts[at].name, numeric: true, has_data: false)
+    })
+
+  live table = data_table.table(@rows, row => row.id, @columns, is_paged: false)
+
+  <data_table.Table table={@table} label="Credit by part" cards={false} class="pin-first">
+    view cell(row, field) {
+      if field.to_int() is some(at) {
+        share = row.part_shares[at]
+        <span class.most={@rows.all(other => other.part_shares[at] <= share)}>
+          {percent(share)}
+        </span>
+      } else {
+        {row.name}
+      }
+    }
+  </data_table.Table>
+}

@@ -1,0 +1,66 @@
+import test_tabs { css }
+import server/scenarios { becomes_true }
+import ./group { gathered, hand_in_call, in_review }
+import ./main { play }
+import ./ranking { sheet_of }
+
+// The expected figures come from the sums above `sample_sheets`.
+test "the results appear with the last sheet, and every figure is right" with scenarios, test_tabs {
+  play(() => {
+    group = gathered()
+    group.open_round()
+    for seat in 0..3 { group.hand_in(seat) }
+    tab = group.ann.open_tab(group.address())
+    expect tab.count(css(".chart")) == 0 and group.paper().round?.proposal is none
+
+    group.hand_in(3)
+    expect becomes_true(15s, () => tab.texts(css(".byline")) == ["bo, ann, cy, di"])
+    expect tab.texts(css(".chart li"))
+      == ["1 bo 34.5%", "2 ann 26.3% Near tie", "3 cy 25.3%", "4 di 14.0%"]
+    expect tab.texts(css("thead th")) == ["Author", "Experiments", "Writing"]
+    expect tab.texts(css("tbody tr:has(span)"))
+      == ["bo 45.0% 10.0%", "ann 15.0% 52.5%", "cy 27.5% 20.0%", "di 12.5% 17.5%"]
+    expect tab.texts(css(".most")) == ["45.0%", "52.5%"]
+  })
+}
+
+test "each bar is as long as its share, and is divided by weight" with scenarios, test_tabs {
+  play(() => {
+    group = in_review()
+    tab = group.ann.open_tab(group.address())
+    style = tab.attribute(css(".chart li:nth-child(2) .bar"), "style") else ""
+    expect style.contains("width: 76%")  // 26.3 out of 34.5
+
+    // Ann's 15.0% of the experiments has weight 7, and her 52.5% of the writing has weight 3.
+    for (part, size) in [(0, 1050), (1, 1575)] {
+      segment = tab.attribute(css(".chart li:nth-child(2) .part-{part}"), "style") else ""
+      expect segment.contains("flex-grow: {size}")
+    }
+  })
+}
+
+test "three authors are sent only their overall shares" with scenarios, test_tabs {
+  play(() => {
+    group = gathered()
+    group.di.send(Server.authors.leave(group.id))
+    group.open_round()
+    sheets = [
+      sheet_of([0, 100, 0], [0, 0, 100]),
+      sheet_of([50, 0, 50], [100, 0, 0]),
+      sheet_of([0, 100, 0], [50, 50, 0]),
+    ]
+
+    for seat, sheet in sheets {
+      author = group.in_seat(seat)
+      _ = author.send(hand_in_call(author, group.id, 1, sheet))
+    }
+
+    places = copy (group.paper().round?.proposal else never).places
+    expect places.all(place => place.part_shares.is_empty())
+
+    // Out of 3,000, Bo has 1,550, Ann has 800 and Cy has 650.
+    tab = group.cy.open_tab(group.address())
+    expect tab.texts(css(".chart li")) == ["1 bo 51.7%", "2 ann 26.7%", "3 cy 21.7%"]
+    expect tab.count(css("table")) == 0
+  })
+}
