@@ -57,3 +57,5 @@ fieldset[name=code] { display: contents }
 .card .eyebrow {
   color: var(--muted-foreground); font: 600 .75rem var(--font-sans); letter-spacing: .06em; text-transform: uppercase;
 }
+.card.settled { border-inline-start-color: var(--success-mark) }
+.card.settled .eyebrow { color: var(--success) }

@@ -10,7 +10,7 @@ import ./round { PastRound, Round }
 import ./state { State }
 
 // To prepare is to do the lead's work before a round, on the plan and the list of authors.
-pub type Action = see | prepare | remove_author | leave | delete | call_off | hand_in
+pub type Action = see | prepare | remove_author | leave | delete | call_off | hand_in | answer
 
 // Returns why an author may not do this, or none if they may.
 fn refusal(user: User, saved: Paper, action: Action) -> Str? {
@@ -34,6 +34,9 @@ table role_refusal(action: Action, is_lead: Bool) -> Str? {
 
 table stage_refusal(action: Action, stage: Stage) -> Str? {
   :see                  | _       => none
+  _                     | :final  => "Every author has accepted the order, so it's final and nothing can change."
+  :answer               | :review => none
+  :answer               | _       => "There's no order to answer until every sheet is in."
   :call_off or :hand_in | :sheets => none
   :call_off or :hand_in | :setup  => "No round is open."
   :call_off or :hand_in | :review => "Every sheet is in and the totals are out, so it's too late for that."

@@ -2,6 +2,7 @@ import calls { Seen }
 import server/access_test { Customer }
 import server/scenarios { TestClient, anonymous }
 import server/two_worlds
+import ../share/sheet { Points }
 import ./account { joined, signed_in }
 import ./group { hand_in_call }
 import ./invitations { bring_in }
@@ -11,6 +12,8 @@ import ./people { invited }
 import ./authors
 import ./ranking { sheet_of }
 import ./rounds
+import ./review
+import ./sheets
 
 // This fails if a user can see or change what's another's, or use what's only for staff. It finds
 // each export by itself, so a new one is covered too. If the app is meant to share
@@ -87,5 +90,17 @@ fn set_up_rounds(name: Str, ann: TestClient, bo: TestClient, cy: TestClient) {
   ann.send(Server.rounds.open(Seen.of(ann.send(Server.papers.get(id)).lineup)))
   ann.send(Server.rounds.call_off(id, 1, "A reason from {name}"))
   ann.send(Server.rounds.open(Seen.of(ann.send(Server.papers.get(id)).lineup)))
-  _ = ann.send(hand_in_call(ann, id, 2, sheet_of([0, 50, 50], [0, 50, 50])))
+  hand_in_all(id, 2, [ann, bo, cy])
+  bo.send(Server.review.ask_for_another(id, 2, "A request from {name}"))
+  ann.send(Server.rounds.open(Seen.of(ann.send(Server.papers.get(id)).lineup)))
+  hand_in_all(id, 3, [ann, bo, cy])
+  ann.send(Server.review.accept(id, 3))
+}
+
+fn hand_in_all(id: Str, number: Int, authors: [TestClient]) {
+  for author in authors {
+    seat = author.send(Server.sheets.mine(id, number)).seat
+    row = List.filled_by(3, other => Points(if other == seat { 0 } else { 50 }))
+    _ = author.send(hand_in_call(author, id, number, sheet_of(row, row)))
+  }
 }

@@ -21,11 +21,16 @@ pub data Paper {
         and round?.number == rounds_opened
         and invited.is_empty()))
 
-pub type Stage = setup | sheets | review
+pub type Stage = setup | sheets | review | final
 
 pub fn Paper.stage(self) -> Stage {
+  // An order is final exactly when all of the paper's authors have accepted its current round.
+  claim (result is :final)
+    == (@round?.proposal is some(proposal)
+      and every author in @authors { proposal.accepted.has(author) })
+
   round = @round else return :setup
-  if round.proposal is none { :sheets } else { :review }
+  if round.proposal is none { :sheets } else if round.is_final() { :final } else { :review }
 }
 
 pub fn Paper.drop(edit self, author: Str) {

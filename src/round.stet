@@ -14,8 +14,15 @@ pub data Round {
   proposal: Proposal? = none,
 } where authors.size >= min_authors
 
-// The order that a round proposes, once every sheet is in.
-pub data Proposal { ranking: Ranking }
+// The order that a round proposes, once every sheet is in. `accepted` is by user id.
+pub data Proposal { ranking: Ranking, accepted: Map<Text, Moment> = Map() }
+
+pub fn Round.is_final(self) -> Bool {
+  claim result == (@proposal is some(it) and every author in @authors { it.accepted.has(author) })
+
+  proposal = @proposal else return false
+  @authors.all(author => proposal.accepted.has(author))
+}
 
 // `ranking` is none while any sheet is missing.
 pub fn Round.with_sheet_from(self, author: Str, ranking: Ranking?) -> Round {
@@ -25,8 +32,19 @@ pub fn Round.with_sheet_from(self, author: Str, ranking: Ranking?) -> Round {
   round
 }
 
+// Accepting again keeps the time of the first.
+pub fn Round.accepted_by(self, author: Str, now: Moment) -> Round {
+  var round = copy self
+  if edit round.proposal is some(proposal) and not proposal.accepted.has(author) {
+    proposal.accepted[author] = now
+  }
+
+  round
+}
+
 pub type Reason = Text
   where not it.is_blank() and it.char_count() <= 1_000, "Give a reason, in up to 1,000 characters."
 
-// A round that didn't settle the order, and who ended it.
+// A round that didn't settle the order. If it has no proposal, the lead called it off. Otherwise an
+// author asked for another.
 pub data PastRound { round: Round, ended_by: Text, ended: Moment, reason: Reason }

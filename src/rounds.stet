@@ -55,6 +55,11 @@ export mutation call_off(
   reason: Reason,
 ) {
   (paper, round) = access.round(db, user, id, number, :call_off)
-  db.past_rounds.put((id, number), PastRound { round, ended_by: user.id, ended: now, reason })
+  end(edit db, id, paper, PastRound { round, ended_by: user.id, ended: now, reason })
+}
+
+// Files the round away, which puts the paper back in the lead's hands.
+pub fn end(edit db: State, id: Str, paper: Paper, past: PastRound) {
+  db.past_rounds.put((id, past.round.number), past)
   db.papers.put(id, Paper { ..paper, round: none })
 }

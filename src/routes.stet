@@ -8,6 +8,7 @@ import ./invitations
 import ./papers
 import ./people
 import ./reset
+import ./review
 import ./rounds
 import ./sheets
 import ./state { database }
@@ -27,6 +28,7 @@ pub fn add(edit router: backend.Router) {
   papers.add_routes(edit router)
   people.add_routes(edit router)
   reset.add_routes(edit router)
+  review.add_routes(edit router)
   rounds.add_routes(edit router)
   sheets.add_routes(edit router)
   backend.add_sign_out(edit router, database)

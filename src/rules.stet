@@ -55,3 +55,13 @@ pub fn gives_all_to_others(sheet: Sheet, author: Str, paper: Paper?) -> Bool {
   seat = round.authors.find(author) else return false
   sheet.is_valid(round.plan.parts.size, round.authors.size, seat)
 }
+
+// Every acceptance is either the user's own, or was already there for the same order.
+pub fn accepts_for_self(user: Str, was: Paper?, now: Paper?) -> Bool {
+  later = now?.round?.proposal else return true
+  later.accepted.all((author, _) => {
+    author == user or (was?.round?.proposal is some(earlier) and earlier.accepted.has(author))
+  })
+}
+
+pub fn final_stays(was: Paper?, now: Paper?) -> Bool { was?.stage() != :final or now == was }

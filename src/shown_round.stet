@@ -8,7 +8,7 @@ import ./ranking { Ranking, Standing }
 import ./round { PastRound, Round }
 import ./state { State }
 
-pub data Seat { author: Author, has_handed_in: Bool }
+pub data Seat { author: Author, has_handed_in: Bool, accepted: Moment? }
 
 pub data ShownRound {
   number: Int,
@@ -33,6 +33,7 @@ pub fn show(db: State, user: User, round: Round) -> ShownRound {
     seats: round.authors.map(id => Seat {
       author: authors.shown(db, user, id),
       has_handed_in: round.handed_in.has(id),
+      accepted: round.proposal?.accepted.get(id),
     }),
     proposal: round.proposal.map(proposal => show_proposal(db, user, proposal.ranking)),
   }
@@ -68,7 +69,7 @@ fn tie_at(ranking: Ranking, at: Int) -> Tie? {
 // points for each part.
 fn thousandths(amount: Int, whole: Int) -> Int { (2000 * amount + whole) / (2 * whole) }
 
-pub data Ending { key number: Int, by: Text, at: Moment, reason: Text }
+pub data Ending { key number: Int, by: Text, at: Moment, reason: Text, had_totals: Bool }
 
 pub fn ending(db: State, past: PastRound) -> Ending {
   Ending {
@@ -76,5 +77,6 @@ pub fn ending(db: State, past: PastRound) -> Ending {
     by: account.name_of(db, past.ended_by),
     at: past.ended,
     reason: past.reason,
+    had_totals: past.round.proposal is not none,
   }
 }

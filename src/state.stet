@@ -140,5 +140,12 @@ pub State is saved_state.Stored {
     })
 
     tx.guard_rule("totals appear only when every sheet is in, and then never change", wait_for_all)
+
+    own_acceptance =
+      papers.all_changes(before.papers, (_, was, now) => rules.accepts_for_self(user, was, now))
+    tx.guard_rule("nobody accepts for someone else", own_acceptance)
+
+    stays_final = papers.all_changes(before.papers, (_, was, now) => rules.final_stays(was, now))
+    tx.guard_rule("a final order never changes", stays_final)
   }
 }

@@ -171,3 +171,22 @@ test "totals appear only when every sheet is in, and then never change" {
 
   expect not is_allowed(in_review(), "ann", db => propose(edit db, near_ties: [0]))
 }
+
+fn accept(edit db: State, author: Str) {
+  _ = db.papers.update("p", paper => {
+    paper.round = paper.round.map(round => round.accepted_by(author, Moment.epoch()))
+  })
+}
+
+test "nobody accepts for someone else" {
+  expect is_allowed(in_review(), "bo", db => accept(edit db, "bo"))
+  expect not is_allowed(in_review(), "ann", db => accept(edit db, "bo"))
+}
+
+test "a final order never changes" {
+  var before = in_review()
+  for author in ["ann", "bo"] { accept(edit before, author) }
+  expect is_allowed(before, "ann", db => end_round(edit db))
+  accept(edit before, "cy")
+  expect not is_allowed(before, "ann", db => end_round(edit db))
+}

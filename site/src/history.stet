@@ -6,14 +6,20 @@ pub view HistoryCard(history: [Ending]) {
   <section class="card stack">
     <h2>"Earlier rounds"</h2>
     <ul class="history">
-      for ending in history { <li><EndingNote ending={ending}/></li> }
+      for ending in history {
+        <li><strong>"Round {ending.number}"</strong><EndingNote ending={ending}/></li>
+      }
     </ul>
   </section>
 }
 
 pub view EndingNote(ending: Ending) {
   <p>
-    "{ending.by} called off round {ending.number} "
+    if ending.had_totals {
+      "{ending.by} asked for another round "
+    } else {
+      "{ending.by} called off the round "
+    }
     <RelativeTime class="muted" at={ending.at} is_past={true}/>
   </p>
   <blockquote>{ending.reason}</blockquote>

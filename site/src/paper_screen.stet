@@ -8,7 +8,7 @@ import ../../src/papers { ShownPaper }
 import ./history { HistoryCard }
 import ./layout { BackLink, Shell }
 import ./plan_card { PlanCard }
-import ./review_stage { ReviewStage }
+import ./review_stage { AcceptancesCard, ReviewStage }
 import ./setup_stage { SetupStage }
 import ./sheets_stage { SheetsStage }
 import ./steps { Steps }
@@ -28,7 +28,7 @@ view PaperScreen(id: Text) at "/papers/{id}" in Shell {
       <div>
         if @paper.round is some(round) {
           if round.proposal is some(proposal) {
-            <ReviewStage key={round.number} round={round} proposal={proposal}/>
+            <ReviewStage key={round.number} paper={@paper} round={round} proposal={proposal}/>
           } else {
             <SheetsStage key={round.number} paper={@paper} round={round}/>
           }
@@ -37,6 +37,9 @@ view PaperScreen(id: Text) at "/papers/{id}" in Shell {
         }
       </div>
       <aside>
+        if @paper.round is some(round) and round.proposal is not none {
+          <AcceptancesCard seats={round.seats}/>
+        }
         <PlanCard plan={@paper.plan}>
           if @paper.allowed.has(:prepare) {
             <a class="button small" href="/papers/{id}/plan">

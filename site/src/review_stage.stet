@@ -1,13 +1,80 @@
-// A paper whose round has proposed an order.
-import ../../src/shown_round { ShownProposal, ShownRound }
+// A paper whose round has proposed an order, which may have become final.
+import icons { Icon }
+import locale
+import ../../src/papers { ShownPaper }
+import ../../src/review
+import ../../src/shown_round { Seat, ShownProposal, ShownRound }
+import ./authors_card { AuthorRow }
 import ./byline { Byline }
+import ./reason_dialog { ReasonDialog }
 import ./results { CreditCard, PartsCard }
 
-pub view ReviewStage(round: ShownRound, proposal: ShownProposal) {
-  <section class="card stack next">
-    <h2 class="eyebrow">"Proposed in round {round.number}"</h2>
+pub view ReviewStage(paper: ShownPaper, round: ShownRound, proposal: ShownProposal) {
+  live is_final = paper.stage is :final
+
+  <section class="card stack next" class.settled={@is_final}>
+    <h2 class="eyebrow">
+      if @is_final { "Final author order" } else { "Proposed in round {round.number}" }
+    </h2>
     <Byline places={proposal.places}/>
+    if not @is_final {
+      <Answer id={paper.id} round={round}/>
+    } else if round.seats.filter_map(seat => seat.accepted).max() is some(settled) {
+      <p class="muted">
+        "All {round.seats.size} authors accepted round {round.number}, the last on {locale.moment_date(settled, :long)}."
+      </p>
+    }
   </section>
   <CreditCard plan={round.plan} places={proposal.places}/>
   <PartsCard plan={round.plan} places={proposal.places}/>
+}
+
+view Answer(id: Str, round: ShownRound) {
+  live awaited = round.seats.filter(seat => seat.accepted is none).map(seat => seat.author)
+  live is_my_turn = @awaited.any(author => author.is_you)
+  var is_asking = false
+
+  <p class="muted" role="status">
+    if not @is_my_turn {
+      "You've accepted. Waiting for {locale.list(@awaited.map(author => author.name))}."
+    } else if @awaited.size == 1 {
+      "Everyone else has accepted. If you do too, this order is final and can't be changed."
+    } else {
+      "This order becomes final when all {round.seats.size} of you have accepted it."
+    }
+  </p>
+  <div class="row">
+    if @is_my_turn {
+      <button class="primary" on.click={await Server.review.accept(id, round.number)}>
+        <Icon name={icons.check}/>"Accept this order"
+      </button>
+    }
+    <button on.click={@is_asking = true}>"Ask for another round"</button>
+  </div>
+  if @is_asking {
+    <ReasonDialog
+      title="Ask for another round?"
+      detail="This ends round {round.number} for everyone. The lead can adjust the weights, and then you'll all hand in new sheets."
+      accept="End this round"
+      on.send={await Server.review.ask_for_another(id, round.number, value)}
+      on.close={@is_asking = false}
+    />
+  }
+}
+
+pub view AcceptancesCard(seats: [Seat]) {
+  <section class="card stack">
+    <h2>"{seats.count(seat => seat.accepted is not none)} of {seats.size} accepted"</h2>
+    <ul class="people">
+      for seat in seats key seat.author.id {
+        <AuthorRow author={seat.author}>
+          if seat.accepted is some(at) {
+            <span class="status success" title={locale.date_time(at)}>"Accepted"</span>
+          } else {
+            <span class="status">"Not yet"</span>
+          }
+        </AuthorRow>
+      }
+    </ul>
+  </section>
 }

@@ -1,0 +1,116 @@
+import calls { Edit, ExportCall, Seen }
+import tasks
+import test_tabs { css }
+import server/scenarios { becomes_true, kill, start, wait }
+import ./group { Group, gathered, in_review }
+import ./main { play }
+import ./papers { sample_plan }
+import ./authors
+
+// The call that accepts the order as it stands now.
+pub fn accepting(group: Group) -> ExportCall<()> {
+  Server.review.accept(group.id, group.paper().lineup.rounds_opened)
+}
+
+test "nobody answers before the totals are out" with scenarios {
+  play(() => {
+    group = gathered()
+    group.open_round()
+    for call in [accepting(group), Server.review.ask_for_another(group.id, 1, "Just because")] {
+      expect group.bo.send(call) fails e and e.message.contains("until every sheet is in")
+    }
+  })
+}
+
+test "an order is final only when the last author accepts, and then stays" with scenarios {
+  play(() => {
+    group = in_review()
+    for seat in [0, 1, 1, 2] { group.in_seat(seat).send(accepting(group)) }
+    expect group.paper().stage is :review
+    group.di.send(accepting(group))
+    kill()
+    start([])
+    expect group.paper().stage is :final
+
+    for call in [
+      Server.review.ask_for_another(group.id, 1, "Second thoughts"),
+      Server.rounds.call_off(group.id, 1, "Second thoughts"),
+      Server.rounds.open(Seen.of(group.paper().lineup)),
+      Server.papers.delete(Seen.of(group.paper().lineup)),
+    ] {
+      expect group.ann.send(call) fails e and e.message.contains("final")
+    }
+
+    change = Server.papers.change_plan(group.id, Edit.of(sample_plan(), sample_plan("New")))
+    expect group.ann.send(change) fails e and e.message.contains("final")
+    expect group.bo.send(Server.authors.leave(group.id)) fails e and e.message.contains("final")
+  })
+}
+
+test "acceptances of one round don't count for the next" with scenarios {
+  play(() => {
+    group = in_review()
+    of_round_1 = accepting(group)
+    for seat in 0..3 { group.in_seat(seat).send(of_round_1) }
+    group.di.send(Server.review.ask_for_another(group.id, 1, "Writing counts too little"))
+    group.play_round()
+    group.di.send(accepting(group))
+    expect group.ann.send(of_round_1) fails e and e.message.contains("Round 1 has ended")
+    expect group.paper().round?.seats.count(seat => seat.accepted is not none) == 1
+  })
+}
+
+test "if the last acceptance races a request for another round, just one wins" with scenarios {
+  play(() => {
+    group = in_review()
+    for seat in 0..3 { group.in_seat(seat).send(accepting(group)) }
+    racing = [Server.review.ask_for_another(group.id, 1, "Second thoughts"), accepting(group)]
+    simulate(only: [], () => {
+      worked = tasks.map_index(2, at => group.in_seat(2 + at).post_call(racing[at]).status() == 200)
+      expect worked[0] != worked[1]
+      expect group.paper().stage == if worked[0] { :setup } else { :final }
+    })
+  })
+}
+
+// ## Through the page
+
+test "authors see who has accepted, and then that the order is final" with scenarios, test_tabs {
+  play(() => {
+    group = in_review()
+    group.di.send(accepting(group))
+    ann = group.ann.open_tab(group.address())
+    ann.click("Accept this order")
+    expect ann.is_visible("You've accepted. Waiting for bo and cy.")
+    expect ann.is_visible("2 of 4 accepted") and not ann.is_visible("Accept this order")
+    expect ann.texts(css(".author .status")) == ["Accepted", "Not yet", "Not yet", "Accepted"]
+
+    group.bo.send(accepting(group))
+    cy = group.cy.open_tab(group.address())
+    expect cy.has_text(css(".next"), "Everyone else has accepted.")
+    cy.set_network(:lost_reply(1))
+    cy.click("Accept this order")
+    wait(45s)
+    for tab in [ann, cy] {
+      expect tab.is_visible("All 4 authors accepted round 1, the last on March 1, 2027.")
+      expect tab.texts(css(".byline")) == ["bo, ann, cy, di"]
+      expect not tab.is_visible("Ask for another round")
+    }
+  })
+}
+
+test "an author who had accepted asks for another round, and everyone sees why"
+    with scenarios, test_tabs {
+  play(() => {
+    group = in_review()
+    (lead, cy) = (group.ann.open_tab(group.address()), group.cy.open_tab(group.address()))
+    cy.click("Accept this order")
+    cy.click("Ask for another round")
+    cy.type("Your reason, for every author to read", "Writing counts too little.")
+    cy.click("End this round")
+    expect cy.is_visible("Waiting for ann to open round 2")
+    expect becomes_true(15s, () => lead.is_visible("Open round 2"))
+    expect lead.has_text(css(".next"), "cy asked for another round")
+    expect lead.texts(css(".next blockquote")) == ["Writing counts too little."]
+  })
+}
