@@ -12,7 +12,7 @@ import ./people { invited }
 import ./authors
 import ./ranking { sheet_of }
 import ./rounds
-import ./review
+import ./review { Terms }
 import ./sheets
 
 // This fails if a user can see or change what's another's, or use what's only for staff. It finds
@@ -94,7 +94,10 @@ fn set_up_rounds(name: Str, ann: TestClient, bo: TestClient, cy: TestClient) {
   bo.send(Server.review.ask_for_another(id, 2, "A request from {name}"))
   ann.send(Server.rounds.open(Seen.of(ann.send(Server.papers.get(id)).lineup)))
   hand_in_all(id, 3, [ann, bo, cy])
-  ann.send(Server.review.accept(id, 3))
+  ann.send(
+    Server.review.set_billing(Seen.of(Terms { id, number: 3, equal_billing: [0, 1] }), 0, false)
+  )
+  ann.send(Server.review.accept(Seen.of(Terms { id, number: 3, equal_billing: [1] })))
 }
 
 fn hand_in_all(id: Str, number: Int, authors: [TestClient]) {

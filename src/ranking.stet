@@ -11,6 +11,10 @@ pub data Standing { author: Text, points: List<Int>, total: Int }
 // A near tie is named by its higher place, so 0 is a tie between the first two standings.
 pub data Ranking { standings: List<Standing>, near_ties: List<Int> }
 
+pub fn Ranking.is_exact_tie(self, place: Int) -> Bool {
+  @standings[place].total == @standings[place + 1].total
+}
+
 pub fn rank(plan: Plan, authors: [Text], sheets: [Sheet]) -> Ranking {
   require are_complete(plan.parts, authors.size, sheets)
 

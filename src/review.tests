@@ -2,15 +2,21 @@ import calls { Edit, ExportCall, Seen }
 import tasks
 import test_tabs { css }
 import server/scenarios { becomes_true, kill, start, wait }
-import ./group { Group, gathered, in_review }
+import ./group { Group, gathered, hand_in_call, in_review }
 import ./main { play }
 import ./papers { sample_plan }
+import ./ranking { sheet_of }
+import ../share/sheet { Points }
 import ./authors
 
-// The call that accepts the order as it stands now.
-pub fn accepting(group: Group) -> ExportCall<()> {
-  Server.review.accept(group.id, group.paper().lineup.rounds_opened)
+fn seen_now(group: Group) -> Seen<Terms> {
+  round = copy (group.paper().round else panic("no round is open"))
+  equal_billing = round.proposal?.equal_billing else []
+  Seen.of(Terms { id: group.id, number: round.number, equal_billing })
 }
+
+// The call that accepts the order as it stands now.
+pub fn accepting(group: Group) -> ExportCall<()> { Server.review.accept(seen_now(group)) }
 
 test "nobody answers before the totals are out" with scenarios {
   play(() => {
@@ -34,6 +40,7 @@ test "an order is final only when the last author accepts, and then stays" with 
 
     for call in [
       Server.review.ask_for_another(group.id, 1, "Second thoughts"),
+      Server.review.set_billing(seen_now(group), 1, true),
       Server.rounds.call_off(group.id, 1, "Second thoughts"),
       Server.rounds.open(Seen.of(group.paper().lineup)),
       Server.papers.delete(Seen.of(group.paper().lineup)),
@@ -70,6 +77,34 @@ test "if the last acceptance races a request for another round, just one wins" w
       expect worked[0] != worked[1]
       expect group.paper().stage == if worked[0] { :setup } else { :final }
     })
+  })
+}
+
+test "a change of billing takes back every acceptance, and refuses a late one" with scenarios {
+  play(() => {
+    group = in_review()
+    of_the_plain_order = accepting(group)
+    for seat in 0..3 { group.in_seat(seat).send(of_the_plain_order) }
+    proposing = Server.review.set_billing(seen_now(group), 1, true)
+    group.cy.send(proposing)
+    expect group.di.send(of_the_plain_order) fails e
+      and e.message.contains("changed the equal billing")
+    expect group.paper().round?.seats.count(seat => seat.accepted is not none) == 0
+
+    // Ann had the same idea. Her call changes nothing, so Bo's new acceptance stands.
+    group.bo.send(accepting(group))
+    group.ann.send(proposing)
+    expect group.paper().round?.seats.count(seat => seat.accepted is not none) == 1
+  })
+}
+
+test "equal billing is refused where there's no near tie" with scenarios {
+  play(() => {
+    group = in_review()
+    for place in [-1, 0, 2, 3] {
+      expect group.ann.send(Server.review.set_billing(seen_now(group), place, true)) fails e
+        and e.message == "Equal billing is only for authors in a near tie."
+    }
   })
 }
 
@@ -112,5 +147,44 @@ test "an author who had accepted asks for another round, and everyone sees why"
     expect becomes_true(15s, () => lead.is_visible("Open round 2"))
     expect lead.has_text(css(".next"), "cy asked for another round")
     expect lead.texts(css(".next blockquote")) == ["Writing counts too little."]
+  })
+}
+
+test "one author proposes equal billing, and another isn't let accept it unread"
+    with scenarios, test_tabs {
+  play(() => {
+    group = in_review()
+    group.di.send(accepting(group))
+    (bo, cy) = (group.bo.open_tab(group.address()), group.cy.open_tab(group.address()))
+    expect cy.texts(css(".ties li > div")) == ["ann and cy 26.3% and 25.3%"]
+    cy.click("Bill equally: ann and cy")
+    cy.click("Change it")
+    expect cy.is_visible("0 of 4 accepted")
+
+    expect becomes_true(15s, () => bo.is_visible("* ann and cy contributed equally."))
+    expect bo.texts(css(".byline")) == ["bo, ann*, cy*, di"]
+    expect bo.has_text(css(".next"), "cy changed the equal billing")
+    bo.click("Accept this order")
+    expect bo.has_text(css("body"), "has changed since") and bo.is_visible("0 of 4 accepted")
+    bo.click("Accept this order")
+    expect bo.is_visible("1 of 4 accepted")
+  })
+}
+
+test "exact ties are alphabetical, and start with equal billing" with scenarios, test_tabs {
+  play(() => {
+    group = gathered()
+    group.open_round()
+    for seat in 0..4 {
+      row = List.filled_by(4, other => Points(if other == 3 - seat { 100 } else { 0 }))
+      _ = group.in_seat(seat)
+        .send(hand_in_call(group.in_seat(seat), group.id, 1, sheet_of(row, row)))
+    }
+
+    tab = group.ann.open_tab(group.address())
+    expect tab.texts(css(".footnote")) == ["* ann, bo, cy, and di contributed equally."]
+    expect tab.texts(css(".chart .tie")) == ["Exact tie", "Exact tie", "Exact tie"]
+    tab.click("Bill separately: bo and cy")
+    expect tab.texts(css(".byline")) == ["ann*, bo*, cy†, di†"]
   })
 }

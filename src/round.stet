@@ -14,8 +14,15 @@ pub data Round {
   proposal: Proposal? = none,
 } where authors.size >= min_authors
 
-// The order that a round proposes, once every sheet is in. `accepted` is by user id.
-pub data Proposal { ranking: Ranking, accepted: Map<Text, Moment> = Map() }
+// The order that a round proposes, once every sheet is in. `equal_billing` has the near ties
+// whose authors are billed equally, and `billed_by` is who last changed that. `accepted` is by user
+// id.
+pub data Proposal {
+  ranking: Ranking,
+  equal_billing: List<Int> = [],
+  billed_by: Text? = none,
+  accepted: Map<Text, Moment> = Map(),
+} where equal_billing.all(place => ranking.near_ties.has(place))
 
 pub fn Round.is_final(self) -> Bool {
   claim result == (@proposal is some(it) and every author in @authors { it.accepted.has(author) })
@@ -28,7 +35,11 @@ pub fn Round.is_final(self) -> Bool {
 pub fn Round.with_sheet_from(self, author: Str, ranking: Ranking?) -> Round {
   var round = copy self
   if not round.handed_in.has(author) { round.handed_in.push(author) }
-  if ranking is some(complete) { round.proposal = Proposal { ranking: complete } }
+  if ranking is some(complete) {
+    equal_billing = complete.near_ties.filter(place => complete.is_exact_tie(place))
+    round.proposal = Proposal { ranking: complete, equal_billing }
+  }
+
   round
 }
 
@@ -40,6 +51,13 @@ pub fn Round.accepted_by(self, author: Str, now: Moment) -> Round {
   }
 
   round
+}
+
+// Nobody has accepted the order with this billing yet.
+pub fn Proposal.with_billing(self, author: Str, place: Int, is_equal: Bool) -> Proposal {
+  equal_billing =
+    @ranking.near_ties.filter(tie => if tie == place { is_equal } else { @equal_billing.has(tie) })
+  Proposal { ranking: @ranking, equal_billing, billed_by: author }
 }
 
 pub type Reason = Text

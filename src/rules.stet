@@ -56,11 +56,14 @@ pub fn gives_all_to_others(sheet: Sheet, author: Str, paper: Paper?) -> Bool {
   sheet.is_valid(round.plan.parts.size, round.authors.size, seat)
 }
 
-// Every acceptance is either the user's own, or was already there for the same order.
+// Every acceptance is either the user's own, or was already there for the same billing.
 pub fn accepts_for_self(user: Str, was: Paper?, now: Paper?) -> Bool {
   later = now?.round?.proposal else return true
   later.accepted.all((author, _) => {
-    author == user or (was?.round?.proposal is some(earlier) and earlier.accepted.has(author))
+    author == user
+      or (was?.round?.proposal is some(earlier)
+        and earlier.equal_billing == later.equal_billing
+        and earlier.accepted.has(author))
   })
 }
 

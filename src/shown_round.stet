@@ -5,7 +5,7 @@ import ../share/sheet { points_per_part }
 import ./account
 import ./authors { Author }
 import ./ranking { Ranking, Standing }
-import ./round { PastRound, Round }
+import ./round { PastRound, Proposal, Round }
 import ./state { State }
 
 pub data Seat { author: Author, has_handed_in: Bool, accepted: Moment? }
@@ -18,7 +18,7 @@ pub data ShownRound {
   proposal: ShownProposal?,
 }
 
-pub data ShownProposal { places: List<Place> }
+pub data ShownProposal { places: List<Place>, equal_billing: List<Int>, billed_by: Text? }
 
 pub type Tie = near | exact
 
@@ -35,21 +35,25 @@ pub fn show(db: State, user: User, round: Round) -> ShownRound {
       has_handed_in: round.handed_in.has(id),
       accepted: round.proposal?.accepted.get(id),
     }),
-    proposal: round.proposal.map(proposal => show_proposal(db, user, proposal.ranking)),
+    proposal: round.proposal.map(proposal => show_proposal(db, user, proposal)),
   }
 }
 
-fn show_proposal(db: State, user: User, ranking: Ranking) -> ShownProposal {
-  standings = ranking.standings
+fn show_proposal(db: State, user: User, proposal: Proposal) -> ShownProposal {
+  standings = proposal.ranking.standings
   whole = standings.sum(standing => standing.total)
   places = List.filled_by(standings.size, at => Place {
     author: authors.shown(db, user, standings[at].author),
     share: thousandths(standings[at].total, whole),
     part_shares: part_shares(standings[at], standings.size),
-    tie_with_next: tie_at(ranking, at),
+    tie_with_next: tie_at(proposal.ranking, at),
   })
 
-  ShownProposal { places }
+  ShownProposal {
+    places,
+    equal_billing: proposal.equal_billing,
+    billed_by: proposal.billed_by.map(id => account.name_of(db, id)),
+  }
 }
 
 // Among three authors, what one got for a part, less what you gave, is what the third gave.
@@ -62,7 +66,7 @@ fn part_shares(standing: Standing, author_count: Int) -> List<Int> {
 
 fn tie_at(ranking: Ranking, at: Int) -> Tie? {
   if not ranking.near_ties.has(at) { return none }
-  if ranking.standings[at].total == ranking.standings[at + 1].total { :exact } else { :near }
+  if ranking.is_exact_tie(at) { :exact } else { :near }
 }
 
 // Exact totals aren't sent, since with weights such as 1 and 100 their digits would spell out the

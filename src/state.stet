@@ -143,7 +143,10 @@ pub State is saved_state.Stored {
 
     own_acceptance =
       papers.all_changes(before.papers, (_, was, now) => rules.accepts_for_self(user, was, now))
-    tx.guard_rule("nobody accepts for someone else", own_acceptance)
+    tx.guard_rule(
+      "nobody accepts for someone else, or is held to a billing that they didn't accept",
+      own_acceptance,
+    )
 
     stays_final = papers.all_changes(before.papers, (_, was, now) => rules.final_stays(was, now))
     tx.guard_rule("a final order never changes", stays_final)

@@ -130,7 +130,7 @@ fn put_sheet(edit db: State, seat: Int) {
   db.sheets.put(("p", 1, author), stored(author, sheet_of(row, row)))
 }
 
-fn propose(edit db: State, near_ties: List<Int> = []) {
+fn propose(edit db: State, near_ties: List<Int> = [0]) {
   _ = db.papers.update("p", paper => {
     if edit paper.round is some(round) {
       round.proposal = Proposal { ranking: Ranking { standings: [], near_ties } }
@@ -169,7 +169,7 @@ test "totals appear only when every sheet is in, and then never change" {
     propose(edit db)
   })
 
-  expect not is_allowed(in_review(), "ann", db => propose(edit db, near_ties: [0]))
+  expect not is_allowed(in_review(), "ann", db => propose(edit db, near_ties: [1]))
 }
 
 fn accept(edit db: State, author: Str) {
@@ -181,6 +181,20 @@ fn accept(edit db: State, author: Str) {
 test "nobody accepts for someone else" {
   expect is_allowed(in_review(), "bo", db => accept(edit db, "bo"))
   expect not is_allowed(in_review(), "ann", db => accept(edit db, "bo"))
+}
+
+test "nobody is held to a billing that they didn't accept" {
+  var before = in_review()
+  accept(edit before, "bo")
+  keeps_acceptances = each(true, false)
+  is_saved = may_edit(before, "ann", paper => {
+    if edit paper.round is some(round) and edit round.proposal is some(proposal) {
+      proposal.equal_billing = [0]
+      if not keeps_acceptances { proposal.accepted.clear() }
+    }
+  })
+
+  expect is_saved != keeps_acceptances
 }
 
 test "a final order never changes" {

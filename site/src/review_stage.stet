@@ -1,35 +1,47 @@
 // A paper whose round has proposed an order, which may have become final.
+import calls
 import icons { Icon }
 import locale
 import ../../src/papers { ShownPaper }
-import ../../src/review
+import ../../src/review { Terms }
 import ../../src/shown_round { Seat, ShownProposal, ShownRound }
 import ./authors_card { AuthorRow }
 import ./byline { Byline }
 import ./reason_dialog { ReasonDialog }
 import ./results { CreditCard, PartsCard }
+import ./ties_card { TiesCard }
 
 pub view ReviewStage(paper: ShownPaper, round: ShownRound, proposal: ShownProposal) {
   live is_final = paper.stage is :final
+  live terms = Terms { id: paper.id, number: round.number, equal_billing: proposal.equal_billing }
 
   <section class="card stack next" class.settled={@is_final}>
     <h2 class="eyebrow">
       if @is_final { "Final author order" } else { "Proposed in round {round.number}" }
     </h2>
-    <Byline places={proposal.places}/>
+    <Byline proposal={proposal}/>
     if not @is_final {
-      <Answer id={paper.id} round={round}/>
+      if proposal.billed_by is some(name) {
+        <p class="muted">
+          "{name} changed the equal billing, so only acceptances since then count."
+        </p>
+      }
+      <Answer terms={@terms} round={round}/>
     } else if round.seats.filter_map(seat => seat.accepted).max() is some(settled) {
       <p class="muted">
         "All {round.seats.size} authors accepted round {round.number}, the last on {locale.moment_date(settled, :long)}."
       </p>
     }
   </section>
+  if not @is_final and proposal.places.any(place => place.tie_with_next is not none) {
+    <TiesCard terms={@terms} round={round} proposal={proposal}/>
+  }
   <CreditCard plan={round.plan} places={proposal.places}/>
   <PartsCard plan={round.plan} places={proposal.places}/>
 }
 
-view Answer(id: Str, round: ShownRound) {
+view Answer(terms: Terms, round: ShownRound) {
+  live decision = calls.deciding_on(terms)
   live awaited = round.seats.filter(seat => seat.accepted is none).map(seat => seat.author)
   live is_my_turn = @awaited.any(author => author.is_you)
   var is_asking = false
@@ -45,7 +57,7 @@ view Answer(id: Str, round: ShownRound) {
   </p>
   <div class="row">
     if @is_my_turn {
-      <button class="primary" on.click={await Server.review.accept(id, round.number)}>
+      <button class="primary" on.click={await Server.review.accept(@decision.seen)}>
         <Icon name={icons.check}/>"Accept this order"
       </button>
     }
@@ -56,7 +68,7 @@ view Answer(id: Str, round: ShownRound) {
       title="Ask for another round?"
       detail="This ends round {round.number} for everyone. The lead can adjust the weights, and then you'll all hand in new sheets."
       accept="End this round"
-      on.send={await Server.review.ask_for_another(id, round.number, value)}
+      on.send={await Server.review.ask_for_another(terms.id, round.number, value)}
       on.close={@is_asking = false}
     />
   }

@@ -1,0 +1,42 @@
+// Works out the footnote marks for authors who have equal billing.
+import locale
+
+// `mark` is "" for an author who shares their billing with nobody.
+pub data Credit { name: Text, mark: Text }
+
+pub data Footnote { key mark: Text, text: Text }
+
+const marks: List<Text> = ["*", "†", "‡", "§", "¶"]
+
+// `equal_billing` has each place whose author is billed equally with the next. A run of those is
+// one group. After five groups the marks are doubled, as in print.
+pub fn credits(names: [Text], equal_billing: [Int]) -> List<Credit> {
+  var credited = List<Credit>(), groups = 0
+  for at, name in names {
+    (joins_previous, joins_next) = (equal_billing.has(at - 1), equal_billing.has(at))
+    if joins_next and not joins_previous { groups += 1 }
+    mark = if joins_previous or joins_next { mark_for(groups - 1) } else { "" }
+    credited.push(Credit { name, mark })
+  }
+
+  credited
+}
+
+fn mark_for(group: Int) -> Text { marks[group % marks.size].repeat(1 + group / marks.size) }
+
+pub fn footnotes(credited: [Credit]) -> List<Footnote> {
+  var notes = List<Footnote>()
+  for mark in Set.of(credited.map(it => it.mark).filter(mark => not mark.is_empty())) {
+    names = credited.filter(it => it.mark == mark).map(it => it.name)
+    notes.push(Footnote { mark, text: "{locale.list(names)} contributed equally." })
+  }
+
+  notes
+}
+
+test "neighboring ties make one group, and separate ones get their own marks" {
+  credited = credits(["a", "b", "c", "d", "e", "f"], [0, 1, 4])
+  expect credited.map(it => it.mark) == ["*", "*", "*", "", "†", "†"]
+  expect credits(["a", "b", "c", "d"], [0, 2]).map(it => it.mark) == ["*", "*", "†", "†"]
+  expect mark_for(6) == "††"
+}
