@@ -3,22 +3,11 @@ import calls { Edit, Seen }
 import server/backend { Tx, User }
 import ../share/plan { Plan }
 import ./access { Action }
-import ./account
 import ./authors { Author }
 import ./paper { Paper, Stage }
 import ./rounds { Lineup }
 import ./shown_round { Ending, ShownRound }
 import ./state { State }
-
-pub data ListedPaper { key id: Text, title: Text, authors: List<Text> }
-
-export query list(user: User, db: State) -> List<ListedPaper> {
-  access.own_papers(db, user).map(((id, paper)) => ListedPaper {
-    id,
-    title: paper.plan.title,
-    authors: paper.authors.map(author => account.name_of(db, author)),
-  })
-}
 
 pub data ShownPaper {
   id: Text,

@@ -3,6 +3,7 @@ import server/scenarios { anonymous, kill }
 import ../share/plan { Part }
 import ./account { join_by_form, joined }
 import ./main { play }
+import ./overview
 
 // The weights add up to 10, and near ties are within 2 percentage points.
 pub fn sample_plan(title: Str = "Moss on Mars") -> Plan {
@@ -22,9 +23,9 @@ test "a paper is started once, even if it's sent again after the server is kille
     kill()
     scenarios.start([])
     expect same_call.send(Server.papers.start(sample_plan())) == id
-    expect ann.send(Server.papers.list()).size == 1
-    expect joined("bo").send(Server.papers.list()).is_empty()
-    expect anonymous().send(Server.papers.list()) fails e and e.kind is :signed_out
+    expect ann.send(Server.overview.papers()).size == 1
+    expect joined("bo").send(Server.overview.papers()).is_empty()
+    expect anonymous().send(Server.overview.papers()) fails e and e.kind is :signed_out
   })
 }
 

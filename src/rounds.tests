@@ -7,6 +7,7 @@ import ./invitations { bring_in }
 import ./main { play }
 import ./papers { sample_plan }
 import ./authors
+import ./overview
 
 test "names are sorted by their last word, whatever its case" {
   names = ["Ann Young", "Zoe de Boer", "Bo adams", "Al Young"]
@@ -82,7 +83,7 @@ test "after a round, the lead can't get rid of an author, even by deleting" with
     }
 
     group.ann.send(Server.papers.delete(Seen.of(group.paper().lineup)))
-    expect group.ann.send(Server.papers.list()).is_empty()
+    expect group.ann.send(Server.overview.papers()).is_empty()
   })
 }
 

@@ -5,6 +5,7 @@ import ./account
 import ./account_mail
 import ./authors
 import ./invitations
+import ./overview
 import ./papers
 import ./people
 import ./reset
@@ -25,6 +26,7 @@ pub fn add(edit router: backend.Router) {
   account.add_routes(edit router)
   authors.add_routes(edit router)
   invitations.add_routes(edit router)
+  overview.add_routes(edit router)
   papers.add_routes(edit router)
   people.add_routes(edit router)
   reset.add_routes(edit router)

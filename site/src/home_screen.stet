@@ -1,14 +1,13 @@
 // The first screen lists the papers that the user is an author of, or is invited to.
 import icons { Icon }
-import locale
 import router
 import widgets/dialog
 import ../../src/invitations { Invitation }
-import ../../src/papers { ListedPaper }
+import ../../src/overview { ListedPaper }
 import ./layout { Shell }
 
 view HomeScreen() at "/" in Shell {
-  live listed = await Server.papers.list()
+  live listed = await Server.overview.papers()
   live invited = await Server.invitations.mine()
 
   <title>"Your papers"</title>
@@ -68,7 +67,18 @@ view PaperCard(paper: ListedPaper) {
   <li class="card">
     <div>
       <h2><a href="/papers/{paper.id}">{paper.title}</a></h2>
-      <p class="muted">{locale.list(paper.authors)}</p>
+      <p class="muted">{paper.authors.join(", ")}</p>
+    </div>
+    <div class="row">
+      if paper.is_your_turn { <span class="badge primary">"Your turn"</span> }
+      <span class="status" class.success={paper.stage is :final}>
+        match paper.stage {
+          :setup => "Setting up"
+          :sheets => "{paper.done} of {paper.authors.size} sheets in"
+          :review => "{paper.done} of {paper.authors.size} accepted"
+          :final => "Final"
+        }
+      </span>
     </div>
   </li>
 }

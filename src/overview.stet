@@ -1,0 +1,45 @@
+// The list of a user's papers, which says what each one is waiting for.
+import server/backend { User }
+import ./access
+import ./account
+import ./paper { Paper, Stage }
+import ./state { State }
+
+// `authors` is in the proposed order, once there is one. `done` counts those who have done their
+// part in this stage.
+pub data ListedPaper {
+  key id: Text,
+  title: Text,
+  authors: List<Text>,
+  stage: Stage,
+  done: Int,
+  is_your_turn: Bool,
+}
+
+// The papers that are waiting for the user come first, and those that are final come last.
+export query papers(user: User, db: State) -> List<ListedPaper> {
+  listed = access.own_papers(db, user).map(((id, paper)) => describe(db, user, id, paper))
+  listed.sorted_by(it => (not it.is_your_turn, it.stage is :final))
+}
+
+fn describe(db: State, user: User, id: Str, paper: Paper) -> ListedPaper {
+  ranked = paper.round?.proposal?.ranking.standings.map(standing => standing.author)
+  waiting = awaited(paper)
+  ListedPaper {
+    id,
+    title: paper.plan.title,
+    authors: (ranked else paper.authors).map(author => account.name_of(db, author)),
+    stage: paper.stage(),
+    done: paper.authors.size - waiting.size,
+    is_your_turn: waiting.has(user.id),
+  }
+}
+
+// The authors who have to act before the paper can move on.
+fn awaited(paper: Paper) -> List<Text> {
+  round = paper.round else return if paper.invited.is_empty() { [paper.lead] } else { [] }
+  match round.proposal {
+    some(proposal) => round.authors.filter(author => not proposal.accepted.has(author))
+    none => round.authors.filter(author => not round.handed_in.has(author))
+  }
+}

@@ -1,0 +1,41 @@
+import test_tabs { css }
+import server/scenarios { TestClient }
+import ./group { gathered, in_review }
+import ./main { play }
+import ./papers { sample_plan }
+import ./review { accepting }
+import ./invitations
+
+fn cards(author: TestClient) -> List<Text> { author.open_tab("/").texts(css(".papers li")) }
+
+test "the list says where a paper has got to, and whose turn it is" with scenarios, test_tabs {
+  play(() => {
+    group = gathered()
+    expect cards(group.ann) == ["Moss on Mars ann, di, bo, cy Your turn Setting up"]
+    expect cards(group.bo) == ["Moss on Mars ann, di, bo, cy Setting up"]
+
+    group.open_round()
+    group.hand_in(0)
+    expect cards(group.ann) == ["Moss on Mars ann, bo, cy, di 1 of 4 sheets in"]
+    expect cards(group.bo) == ["Moss on Mars ann, bo, cy, di Your turn 1 of 4 sheets in"]
+
+    for seat in 1..4 { group.hand_in(seat) }
+    for seat in 1..4 { group.in_seat(seat).send(accepting(group)) }
+    expect cards(group.ann) == ["Moss on Mars bo, ann, cy, di Your turn 3 of 4 accepted"]
+    expect cards(group.bo) == ["Moss on Mars bo, ann, cy, di 3 of 4 accepted"]
+
+    group.ann.send(accepting(group))
+    expect cards(group.ann) == ["Moss on Mars bo, ann, cy, di Final"]
+  })
+}
+
+test "a paper that needs the user is listed before a newer one that doesn't" with scenarios {
+  play(() => {
+    group = in_review()
+    newer = group.bo.send(Server.papers.start(sample_plan("Newer")))
+    group.bo.send(Server.invitations.invite(newer, ["ed@example.com"]))
+    expect group.bo.send(Server.overview.papers()).map(it => it.title) == ["Moss on Mars", "Newer"]
+    group.bo.send(accepting(group))
+    expect group.bo.send(Server.overview.papers()).map(it => it.title) == ["Newer", "Moss on Mars"]
+  })
+}
