@@ -4,6 +4,7 @@ import server/http
 import ./account
 import ./account_mail
 import ./authors
+import ./history
 import ./invitations
 import ./overview
 import ./papers
@@ -25,6 +26,7 @@ pub fn config() -> http.Config {
 pub fn add(edit router: backend.Router) {
   account.add_routes(edit router)
   authors.add_routes(edit router)
+  history.add_routes(edit router)
   invitations.add_routes(edit router)
   overview.add_routes(edit router)
   papers.add_routes(edit router)

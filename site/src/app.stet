@@ -6,6 +6,7 @@ import ./layout { Layout }
 import ./account_screen
 import ./home_screen
 import ./paper_screen
+import ./past_round_screen
 import ./people_screen
 import ./plan_screens
 import ./reset_screens

@@ -5,9 +5,10 @@ import router
 import widgets/dialog
 import ../../src/authors
 import ../../src/papers { ShownPaper }
-import ./history { HistoryCard }
+import ./history_card { HistoryCard }
 import ./layout { BackLink, Shell }
 import ./plan_card { PlanCard }
+import ./results { OwnSheetLink }
 import ./review_stage { AcceptancesCard, ReviewStage }
 import ./setup_stage { SetupStage }
 import ./sheets_stage { SheetsStage }
@@ -47,7 +48,10 @@ view PaperScreen(id: Text) at "/papers/{id}" in Shell {
             </a>
           }
         </PlanCard>
-        if not @paper.history.is_empty() { <HistoryCard history={@paper.history}/> }
+        if not @paper.history.is_empty() { <HistoryCard id={id} history={@paper.history}/> }
+        if @paper.round is some(round) and round.proposal is not none {
+          <OwnSheetLink id={id} round={round}/>
+        }
         if @paper.allowed.has(:delete) { <DeleteButton paper={@paper}/> }
         if @paper.allowed.has(:leave) { <LeaveButton id={id}/> }
       </aside>

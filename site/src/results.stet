@@ -1,8 +1,9 @@
 // What a round's sheets add up to.
 import fields
+import icons { Icon }
 import extra/data_table
 import ../../share/plan { Plan }
-import ../../src/shown_round { Place }
+import ../../src/shown_round { Place, ShownRound }
 import ./credit_chart { CreditChart }
 import ./figures { percent }
 
@@ -27,6 +28,14 @@ pub view PartsCard(plan: Plan, places: [Place]) {
       </small>
     }
   </section>
+}
+
+pub view OwnSheetLink(id: Str, round: ShownRound) {
+  if round.seats.any(seat => seat.author.is_you and seat.has_handed_in) {
+    <a class="button ghost" href="/papers/{id}/rounds/{round.number}/sheet">
+      <Icon name={icons.lock}/>"See my sheet"
+    </a>
+  }
 }
 
 data Row { id: Text, name: Text, part_shares: List<Int> }

@@ -74,7 +74,7 @@ view Answer(terms: Terms, round: ShownRound) {
   }
 }
 
-pub view AcceptancesCard(seats: [Seat]) {
+pub view AcceptancesCard(seats: [Seat], has_ended: Bool = false) {
   <section class="card stack">
     <h2>"{seats.count(seat => seat.accepted is not none)} of {seats.size} accepted"</h2>
     <ul class="people">
@@ -82,7 +82,7 @@ pub view AcceptancesCard(seats: [Seat]) {
         <AuthorRow author={seat.author}>
           if seat.accepted is some(at) {
             <span class="status success" title={locale.date_time(at)}>"Accepted"</span>
-          } else {
+          } else if not has_ended {
             <span class="status">"Not yet"</span>
           }
         </AuthorRow>

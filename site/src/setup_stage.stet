@@ -3,7 +3,7 @@ import calls
 import ../../src/papers { ShownPaper }
 import ../../src/rounds
 import ./authors_card { AuthorsCard }
-import ./history { EndingNote }
+import ./history_card { EndingNote }
 
 pub view SetupStage(paper: ShownPaper) {
   live decision = calls.deciding_on(paper.lineup)

@@ -2,12 +2,15 @@
 import widgets/relative_time { RelativeTime }
 import ../../src/shown_round { Ending }
 
-pub view HistoryCard(history: [Ending]) {
+pub view HistoryCard(id: Str, history: [Ending]) {
   <section class="card stack">
     <h2>"Earlier rounds"</h2>
     <ul class="history">
       for ending in history {
-        <li><strong>"Round {ending.number}"</strong><EndingNote ending={ending}/></li>
+        <li>
+          <a href="/papers/{id}/rounds/{ending.number}">"Round {ending.number}"</a>
+          <EndingNote ending={ending}/>
+        </li>
       }
     </ul>
   </section>

@@ -1,0 +1,48 @@
+import calls { Edit }
+import test_tabs { css }
+import server/scenarios
+import ../share/plan { Part, Plan }
+import ./group { gathered, in_review }
+import ./main { play }
+import ./papers { sample_plan }
+import ./review { accepting }
+import ./rounds
+
+test "an earlier round keeps its own weights, totals and sheet" with scenarios, test_tabs {
+  play(() => {
+    group = in_review()
+    group.bo.send(accepting(group))
+    group.cy.send(Server.review.ask_for_another(group.id, 1, "Writing counts too little."))
+    parts = sample_plan().parts.map(part => Part { ..part, weight: 1 })
+    _ = group.ann.send(Server.papers.change_plan(group.id, Edit.of(sample_plan(), Plan {
+      ..sample_plan(),
+      parts,
+    })))
+
+    group.play_round()
+
+    // With even weights, Ann has 270 points out of 800, Bo 220, Cy 190 and Di 120.
+    tab = group.di.open_tab(group.address())
+    expect tab.texts(css(".chart li")) == ["1 ann 33.8%", "2 bo 27.5%", "3 cy 23.8%", "4 di 15.0%"]
+
+    tab.click("Round 1")
+    expect tab.texts(css(".byline")) == ["bo, ann, cy, di"]
+    expect tab.texts(css(".chart .share")) == ["34.5%", "26.3%", "25.3%", "14.0%"]
+    expect tab.texts(css(".weights li")) == ["Experiments 70%", "Writing 30%"]
+    expect tab.is_visible("1 of 4 accepted") and not tab.is_visible("Accept this order")
+    tab.click("See my sheet")
+    expect tab.texts(css(".record li")) == ["ann 30", "bo 50", "cy 20", "ann 60", "bo 10", "cy 30"]
+  })
+}
+
+test "a round that was called off never shows totals" with scenarios, test_tabs {
+  play(() => {
+    group = gathered()
+    group.open_round()
+    for seat in 0..3 { group.hand_in(seat) }
+    group.ann.send(Server.rounds.call_off(group.id, 1, "Di is away."))
+    expect group.ann.send(Server.history.get(group.id, 1)).round.proposal is none
+    tab = group.di.open_tab("{group.address()}/rounds/1")
+    expect tab.is_visible("Called off, with no totals") and not tab.is_visible("See my sheet")
+  })
+}
