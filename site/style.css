@@ -1,7 +1,7 @@
 @import "stet/look";
 
 /* The build works out the page's colors from this one. `stet doc PAGE-PARTS.look` has the other settings, and the classes. */
-@palette { color: #8a2b3d; gray: warm }
+@palette { color: #27477f; gray: warm }
 
 /* Titles and bylines are set as a journal would set them. */
 :root {
@@ -23,7 +23,9 @@ h1, h2 { overflow-wrap: anywhere }
 .sign-in-again::backdrop { background: var(--background) }
 fieldset[name=code] { display: contents }
 .card > header { display: flex; flex-wrap: wrap; align-items: center; justify-content: space-between; gap: .5rem 1rem }
-.card h2 { font-size: 1.2rem }
+.card h2 { font: 600 1.3rem/1.25 var(--font-heading) }
+.card.stack { --gap: .85rem }
+.card.stack > header { margin: 0 }
 .shell form.card { max-width: none }
 
 /* A paper's screens have what's happening now on the left, and its facts on the right. */
@@ -33,8 +35,8 @@ fieldset[name=code] { display: contents }
 
 /* Each part of the work has the same color wherever it's drawn. */
 .swatch { display: inline-block; flex: none; width: .7em; height: .7em; border-radius: 2px; background: var(--part-color) }
-.part-0 { --part-color: #9c3d50 }
-.part-1 { --part-color: #3f7cac }
+.part-0 { --part-color: #3f6fb0 }
+.part-1 { --part-color: #b9515f }
 .part-2 { --part-color: #dba13a }
 .part-3 { --part-color: #4f9d7e }
 .part-4 { --part-color: #8570b8 }

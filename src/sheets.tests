@@ -113,8 +113,7 @@ test "an author fills in a sheet that has no field for themselves" with scenario
     give(tab, "Experiments", [("ann", 80), ("cy", 40)])
     tab.type("Slider for di, Writing", "35")
     expect balances(tab) == ["20 too many", "65 left"]
-    tab.click("Hand in my sheet")
-    expect tab.has_text(css("form"), "The points for “Experiments” add up to 120")
+    expect tab.is_disabled("Hand in my sheet")
 
     tab.click("Scale to 100: Experiments")
     tab.click("Split evenly: Writing")
@@ -154,6 +153,9 @@ test "if the last sheet comes in during an edit, the page shows what counted"
     for seat in 0..3 { group.hand_in(seat) }
     tab = group.ann.open_tab("{group.address()}/rounds/1/sheet")
     give(tab, "Writing", [("bo", 99)])
+    last = group.di.open_tab("{group.address()}/rounds/1/sheet")
+    expect last.has_text(css(".privacy"), "It's the last one")
+    expect tab.has_text(css(".privacy"), "You can edit it until the last sheet is in.")
     group.hand_in(3)
     expect becomes_true(15s, () => tab.count(css(".record")) == 1)
     expect tab.texts(css(".record li")) == ["bo 60", "cy 30", "di 10", "bo 20", "cy 40", "di 40"]

@@ -5,6 +5,7 @@
 .papers .invitation { background: var(--selected) }
 .papers li:has(a):hover { border-color: var(--ring) }
 .papers li > div:first-child { display: grid; flex: 1 1 20rem; gap: .25rem; min-width: 0 }
-.papers h2 { font-size: 1.25rem }
+.papers h2, .papers p { margin: 0 }
+.papers .row { --gap: 1rem }
 .papers h2 a { color: inherit; text-decoration: none }
 .papers h2 a::after { content: ""; position: absolute; inset: 0 }

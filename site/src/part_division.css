@@ -1,3 +1,4 @@
+header { flex-wrap: nowrap; align-items: start }
 .division { display: grid; grid-template-columns: minmax(0, 13rem) minmax(0, 1fr) 4rem; align-items: center; gap: 0 1rem }
 .division :global(.field-error) { grid-column: 1 / -1; text-align: end }
 .who { display: flex; align-items: center; gap: .6rem; line-height: 1.2; overflow-wrap: anywhere }

@@ -66,7 +66,7 @@ fn distinct_name(round: ShownRound, seat: Int) -> Text {
   if is_shared { "{author.name} ({author.email})" } else { author.name }
 }
 
-fn given(row: Draft<List<Points>>) -> Int { row.sum(points => points.value() else 0) }
+pub fn given(row: Draft<List<Points>>) -> Int { row.sum(points => points.value() else 0) }
 
 pub view PartHeading(plan: Plan, at: Int) {
   <hgroup>

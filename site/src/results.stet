@@ -42,6 +42,9 @@ data Row { id: Text, name: Text, part_shares: List<Int> }
 
 Row is fields.Fields
 
+// All of a paper's authors fit on one page.
+const everyone = data_table.Query { page_size: 50 }
+
 // A part's column is named by its position in the plan.
 view PartsTable(plan: Plan, places: [Place]) {
   live rows =
@@ -51,7 +54,7 @@ view PartsTable(plan: Plan, places: [Place]) {
       data_table.column("{at}", plan.parts[at].name, numeric: true, has_data: false)
     })
 
-  live table = data_table.table(@rows, row => row.id, @columns, is_paged: false)
+  live table = data_table.table(@rows, row => row.id, @columns, everyone)
 
   <data_table.Table table={@table} label="Credit by part" cards={false} class="pin-first">
     view cell(row, field) {

@@ -4,9 +4,11 @@ import editing { Draft }
 import icons { Icon }
 import router
 import widgets/toasts
+import ../../share/sheet { points_per_part }
 import ../../src/sheets { OwnSheet }
+import ../../src/shown_round { Seat }
 import ./layout { BackLink, Shell }
-import ./part_division { Balance, PartDivision, PartHeading }
+import ./part_division { Balance, given, PartDivision, PartHeading }
 
 view SheetScreen(id: Text, number: Int) at "/papers/{id}/rounds/{number}/sheet" in Shell {
   live own = await Server.sheets.mine(id, number)
@@ -37,6 +39,7 @@ view SheetScreen(id: Text, number: Int) at "/papers/{id}/rounds/{number}/sheet" 
 view SheetForm(id: Str, own: OwnSheet) {
   live round = own.round
   var draft = Draft.of(own.sheet)
+  live is_balanced = @draft.points.all(row => given(row) == points_per_part)
 
   <form
     class="with-aside"
@@ -61,22 +64,29 @@ view SheetForm(id: Str, own: OwnSheet) {
             <li><span>{part.name}</span><Balance row={@draft.points[at]}/></li>
           }
         </ul>
-        <button class="primary">
+        <button class="primary" disabled={not @is_balanced}>
           if own.is_handed_in { "Save my changes" } else { "Hand in my sheet" }
         </button>
         <drafts.Autosave name="sheet"/>
-        <PrivacyNote authors={@round.seats.size}/>
+        <PrivacyNote seats={@round.seats}/>
       </section>
     </aside>
   </form>
 }
 
-view PrivacyNote(authors: Int) {
+view PrivacyNote(seats: [Seat]) {
+  live is_last = seats.all(seat => seat.has_handed_in or seat.author.is_you)
+
   <p class="privacy muted">
     <Icon name={icons.lock}/>
     <small>
-      "Nobody else is shown your sheet, and it can't change your own total. You can edit it until the last sheet is in."
-      if authors == 3 {
+      "Nobody else is shown your sheet, and it can't change your own total. "
+      if @is_last {
+        "It's the last one, so handing it in reveals the totals, and you can't edit it afterward."
+      } else {
+        "You can edit it until the last sheet is in."
+      }
+      if seats.size == 3 {
         " With only three authors, the others could work out from the totals how you divided your points overall."
       }
     </small>

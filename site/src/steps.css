@@ -1,4 +1,4 @@
-.steps { display: flex; gap: .6rem; max-width: 36rem; padding: 0; list-style: none; color: var(--muted-foreground) }
+.steps { display: flex; gap: .6rem; max-width: 36rem; padding: .25rem 0 .75rem; list-style: none; color: var(--muted-foreground) }
 li { display: flex; flex: 1 1 auto; align-items: center; gap: .45rem; margin: 0; white-space: nowrap }
 li:last-child { flex-grow: 0 }
 li:not(:last-child)::after { content: ""; flex: 1; border-top: 1px solid var(--input); opacity: .6 }

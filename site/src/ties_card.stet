@@ -41,7 +41,7 @@ pub view TiesCard(terms: Terms, round: ShownRound, proposal: ShownProposal) {
               }
             </small>
           </div>
-          if is_equal { <span class="badge success">"Equal billing"</span> }
+          if is_equal { <span class="badge success wide-only">"Equal billing"</span> }
           <button
             class="small"
             aria-label="{verb}: {pair}"
