@@ -42,9 +42,11 @@ The brief is silent on these. Each says what the app does today.
 - Authors join and leave only between rounds. The lead hands the paper to another author before leaving. Someone who has left sees nothing of it, and someone who joins sees its earlier rounds.
 - An author can change their sheet until the last one is in. A new round's sheet starts from their last one, for each part that's still there, if the authors are the same.
 - A share is an author's part of all the weighted points. It's shown to one decimal place, but the order and the near ties go by the exact totals.
+- Before a round, the lead can name one senior author, who is listed last whatever their credit and is in no near tie. They give and get points like anyone else.
 - A near tie is two neighbors in the order whose shares differ by no more than the paper's margin, which the lead sets from 0 to 5 percentage points.
 - Authors whose totals are exactly equal are listed by the last word of their names, and start with equal billing.
 - Any author can add or remove equal billing for a near tie. Everyone then has to accept again.
 - One request for another round, with a reason, ends the round, even if it's from someone who had accepted. The lead then opens the next.
 - The lead can call off a round until its last sheet is in. Its totals are never worked out.
 - The lead can delete a paper before its first round, or once every other author has left.
+- Anyone can change their own name. That changes how it's written on all their papers, even final ones, but not their place.

@@ -129,5 +129,5 @@ pub fn totals(db: State, id: Str, current: Round) -> Ranking? {
     )
   }
 
-  rank(current.plan, current.authors, sheets)
+  rank(current.plan, current.authors, sheets, senior: current.senior)
 }

@@ -1,4 +1,4 @@
-// A paper's authors: how they see each other, and how they go.
+// A paper's authors: how they see each other, what roles they have, and how they go.
 import calls
 import server/backend { User }
 import ./access
@@ -43,7 +43,19 @@ export mutation hand_over(user: User, edit db: State, id: Text, author: Text) {
   db.papers.put(id, paper)
 }
 
-fn check_is_coauthor(paper: Paper, author: Str) {
+// Many fields list the head of the group last, whatever their share of the work.
+export mutation set_senior(user: User, edit db: State, id: Text, author: Text?) {
+  var paper = access.paper(db, user, id, :prepare)
+  if author is some(chosen) { check_is_author(paper, chosen) }
+  paper.senior = author
+  db.papers.put(id, paper)
+}
+
+fn check_is_author(paper: Paper, author: Str) {
   if not paper.authors.has(author) { fail calls.invalid("They aren't an author of this paper.") }
+}
+
+fn check_is_coauthor(paper: Paper, author: Str) {
+  check_is_author(paper, author)
   if author == paper.lead { fail calls.invalid("Choose an author other than yourself.") }
 }

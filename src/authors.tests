@@ -36,6 +36,7 @@ test "the server refuses an author each thing that only the lead may do" with sc
     for call in [
       Server.authors.remove(id, cy),
       Server.authors.hand_over(id, cy),
+      Server.authors.set_senior(id, cy),
       Server.invitations.invite(id, ["mal@example.com"]),
       Server.invitations.withdraw(id, "mal@example.com"),
       Server.papers.delete(Seen.of(group.paper().lineup)),
@@ -67,5 +68,35 @@ test "coauthors from one paper are suggested for the next" with scenarios, test_
     tab.click("cy (cy@example.com)")
     tab.click("Invite")
     expect group.cy.send(Server.invitations.mine()).map(it => it.title) == ["Next"]
+  })
+}
+
+test "the senior author is announced before the sheets, and listed last" with scenarios, test_tabs {
+  play(() => {
+    group = gathered()
+    lead = group.ann.open_tab(group.address())
+    lead.click("Options for bo")
+    lead.click("List last, as senior author")
+    expect lead.texts(css(".author .badge")) == ["Lead", "Senior author"]
+
+    group.open_round()
+    tab = group.cy.open_tab(group.address())
+    expect tab.is_visible("As senior author, bo is listed last whatever the totals.")
+    for seat in 0..4 { group.hand_in(seat) }
+    tab.reload()
+    expect tab.texts(css(".byline")) == ["ann, cy, di, bo"]
+    expect tab.texts(css(".chart .share")) == ["26.3%", "25.3%", "14.0%", "34.5%"]
+    expect tab.is_visible("As senior author, bo is listed last whatever the totals.")
+  })
+}
+
+test "a senior author who leaves is no longer named" with scenarios {
+  play(() => {
+    group = gathered()
+    naming = Server.authors.set_senior(group.id, group.id_of("bo"))
+    group.ann.send(naming)
+    group.bo.send(Server.authors.leave(group.id))
+    expect group.paper().lineup.senior is none
+    expect group.ann.send(naming) fails e and e.message == "They aren't an author of this paper."
   })
 }

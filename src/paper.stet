@@ -4,12 +4,14 @@ import ./round { Round }
 
 pub const max_authors = 30
 
-// `lead` and `authors` are user ids, and `invited` has the addresses that haven't answered yet.
+// `lead` and `authors` are user ids, and so is `senior`, who is to be listed last. `invited` has
+// the addresses that haven't answered yet.
 // `round` is the latest one, unless that has ended without settling the order.
 pub data Paper {
   plan: Plan,
   lead: Text,
   authors: List<Text>,
+  senior: Text? = none,
   invited: List<Text> = [],
   rounds_opened: Size = 0,
   round: Round? = none,
@@ -18,6 +20,7 @@ pub data Paper {
     and (round is none
       or (round?.authors == authors
         and round?.plan == plan
+        and round?.senior == senior
         and round?.number == rounds_opened
         and invited.is_empty()))
 
@@ -36,5 +39,6 @@ pub fn Paper.stage(self) -> Stage {
 pub fn Paper.drop(edit self, author: Str) {
   require author != @lead and @round is none
 
+  if @senior == author { @senior = none }
   @authors.retain(other => other != author)
 }

@@ -15,7 +15,8 @@ pub fn Ranking.is_exact_tie(self, place: Int) -> Bool {
   @standings[place].total == @standings[place + 1].total
 }
 
-pub fn rank(plan: Plan, authors: [Text], sheets: [Sheet]) -> Ranking {
+// A `senior` author is listed last, whatever their credit.
+pub fn rank(plan: Plan, authors: [Text], sheets: [Sheet], senior: Text? = none) -> Ranking {
   require are_complete(plan.parts, authors.size, sheets)
 
   // Every author has a place, with a total that leaves out their own sheet.
@@ -30,17 +31,17 @@ pub fn rank(plan: Plan, authors: [Text], sheets: [Sheet]) -> Ranking {
   // The totals always add up to the same, so no sheet changes its author's share either.
   claim result.standings.sum(it => it.total) == authors.size * 100 * plan.parts.sum(it => it.weight)
 
-  // Nobody is placed below someone who has less credit.
+  // Only the senior author follows the senior author, or someone who has less credit.
   claim every place in 1..authors.size {
-    result.standings[place - 1].total >= result.standings[place].total
+    may_follow(result.standings[place - 1], result.standings[place], senior)
   }
 
   claim every place: Int {
-    result.near_ties.has(place) == is_near_tie(result.standings, plan.margin, place)
+    result.near_ties.has(place) == is_near_tie(result.standings, plan.margin, senior, place)
   }
 
-  standings = in_order(tally(plan.parts, authors, sheets))
-  Ranking { near_ties: near_ties(standings, plan.margin), standings }
+  standings = in_order(tally(plan.parts, authors, sheets), senior)
+  Ranking { near_ties: near_ties(standings, plan.margin, senior), standings }
 }
 
 pub fn are_complete(parts: [Part], authors: Int, sheets: [Sheet]) -> Bool {
@@ -93,17 +94,20 @@ fn credit_from(parts: [Part], sheet: Sheet, seat: Int) -> Int {
 }
 
 // The sort is stable, so authors whose totals are equal stay in the order of their seats.
-fn in_order(take standings: List<Standing>) -> List<Standing> {
-  standings.sort_by(standing => -standing.total)
+fn in_order(take standings: List<Standing>, senior: Text?) -> List<Standing> {
+  standings.sort_by(standing => (standing.author == senior, -standing.total))
   standings
 }
 
-fn near_ties(standings: [Standing], margin: Margin) -> List<Int> {
-  claim every place: Int { result.has(place) == is_near_tie(standings, margin, place) }
+fn near_ties(standings: [Standing], margin: Margin, senior: Text?) -> List<Int> {
+  claim every place: Int {
+    result.has(place) == is_near_tie(standings, margin, senior, place)
+  }
 
   whole = standings.sum(standing => standing.total)
   var places = List<Int>()
   for place in 0..standings.size - 1 {
+    if standings[place + 1].author == senior { continue }
     gap = standings[place].total - standings[place + 1].total
     if gap * 1000 <= margin * whole { places.push(place) }
   }

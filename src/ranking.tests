@@ -55,3 +55,10 @@ test "a sheet is valid only if each part gives the others exactly a hundred poin
   expect not sheet_of([0, 100, 0], [0, 100]).is_valid(2, 3, 0)
   expect not sheet_of([0, 100, 0], [0, 100, 0]).is_valid(3, 3, 0)
 }
+
+test "a senior author goes last with their own total, and is in no near tie" {
+  ranking = rank(sample_plan(), four, sample_sheets(), senior: "bo")
+  expect ranking.standings.map(it => it.author) == ["ann", "cy", "di", "bo"]
+  expect ranking.standings[3].total == 1380 and ranking.near_ties == [0]
+  expect rank(sample_plan(), four, sample_sheets(), senior: "cy").near_ties.is_empty()
+}

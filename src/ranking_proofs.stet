@@ -21,9 +21,14 @@ spec fn credit_from_others(parts: [Part], sheets: [Sheet], seat: Int) -> Int {
   sheets.without(seat).sum(sheet => weighted(parts, sheet, seat))
 }
 
+spec fn may_follow(above: Standing, below: Standing, senior: Text?) -> Bool {
+  below.author == senior or (above.author != senior and above.total >= below.total)
+}
+
 // The two shares differ by no more than `margin` thousandths.
-spec fn is_near_tie(standings: [Standing], margin: Margin, place: Int) -> Bool {
+spec fn is_near_tie(standings: [Standing], margin: Margin, senior: Text?, place: Int) -> Bool {
   0 <= place < standings.size - 1
+    and standings[place + 1].author != senior
     and 1000 * (standings[place].total - standings[place + 1].total)
       <= margin * standings.sum(standing => standing.total)
 }

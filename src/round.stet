@@ -9,6 +9,7 @@ pub data Round {
   number: Int,
   plan: Plan,
   authors: List<Text>,
+  senior: Text? = none,
   opened: Moment,
   handed_in: List<Text> = [],
   proposal: Proposal? = none,

@@ -10,10 +10,16 @@ import ./round { min_authors, PastRound, Reason, Round }
 import ./state { State }
 
 // What the lead saw when they chose to open a round or to delete the paper.
-pub data Lineup { id: Text, plan: Plan, authors: List<Text>, rounds_opened: Int }
+pub data Lineup { id: Text, plan: Plan, authors: List<Text>, senior: Text?, rounds_opened: Int }
 
 pub fn lineup(id: Str, paper: Paper) -> Lineup {
-  Lineup { id, plan: paper.plan, authors: paper.authors, rounds_opened: paper.rounds_opened }
+  Lineup {
+    id,
+    plan: paper.plan,
+    authors: paper.authors,
+    senior: paper.senior,
+    rounds_opened: paper.rounds_opened,
+  }
 }
 
 // Says what has to happen before a round can open, if anything does.
@@ -37,7 +43,7 @@ export mutation open(user: User, edit db: State, now: Now, seen: Seen<Lineup>) {
 
   authors = paper.authors.sorted_by(author => alphabetical_key(account.name_of(db, author)))
   number = paper.rounds_opened + 1
-  round = Round { number, plan: paper.plan, authors, opened: now }
+  round = Round { number, plan: paper.plan, authors, senior: paper.senior, opened: now }
   db.papers.put(id, Paper { ..paper, authors, rounds_opened: number, round })
 }
 

@@ -20,6 +20,7 @@ pub fn only_lead_decides(user: Str, was: Paper?, now: Paper?) -> Bool {
   later = now else return false
   later.plan == earlier.plan
     and later.lead == earlier.lead
+    and (later.senior == earlier.senior or (later.senior is none and earlier.senior == user))
     and later.rounds_opened == earlier.rounds_opened
     and later.invited.all(address => earlier.invited.has(address))
 }
@@ -41,6 +42,7 @@ pub fn round_is_fixed(was: Paper?, now: Paper?) -> Bool {
     (some(earlier), some(round)) => round.number == earlier.number
       and round.plan == earlier.plan
       and round.authors == earlier.authors
+      and round.senior == earlier.senior
     (none, some(round)) => round.number == opened_before + 1
     (_, none) => later.rounds_opened == opened_before
   }

@@ -10,10 +10,11 @@ import ./state { State }
 
 pub data Seat { author: Author, has_handed_in: Bool, accepted: Moment? }
 
+// `senior` is that author's name.
 pub data ShownRound {
   number: Int,
   plan: Plan,
-  opened: Moment,
+  senior: Text?,
   seats: List<Seat>,
   proposal: ShownProposal?,
 }
@@ -29,7 +30,7 @@ pub fn show(db: State, user: User, round: Round) -> ShownRound {
   ShownRound {
     number: round.number,
     plan: round.plan,
-    opened: round.opened,
+    senior: round.senior.map(id => account.name_of(db, id)),
     seats: round.authors.map(id => Seat {
       author: authors.shown(db, user, id),
       has_handed_in: round.handed_in.has(id),

@@ -85,6 +85,7 @@ test "only the lead changes the plan, invites people or opens a round" {
   expect may_edit(in_setup(), user, paper => { paper.lead = "bo" }) == (user == "ann")
   expect may_edit(in_setup(), user, paper => paper.invited.push("x@example.com")) == (user == "ann")
   expect may_edit(in_setup(), user, paper => open_round(edit paper)) == (user == "ann")
+  expect may_edit(in_setup(), user, paper => { paper.senior = "cy" }) == (user == "ann")
   expect is_allowed(in_setup(), user, db => db.papers.remove("p")) == (user == "ann")
 }
 

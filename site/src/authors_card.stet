@@ -16,7 +16,8 @@ pub view AuthorsCard(paper: ShownPaper) {
       for author in paper.authors {
         <AuthorRow author={author}>
           if author.id == paper.lead.id { <span class="badge">"Lead"</span> }
-          if paper.allowed.has(:prepare) and not author.is_you {
+          if author.id == paper.lineup.senior { <span class="badge">"Senior author"</span> }
+          if paper.allowed.has(:prepare) {
             <AuthorMenu paper={paper} author={author}/>
           }
         </AuthorRow>
@@ -62,8 +63,17 @@ view AuthorMenu(paper: ShownPaper, author: Author) {
 
   <Menu class="icon ghost" aria-label="Options for {author.name}">
     view label() { <Icon name={icons.ellipsis}/> }
-    <MenuItem on.click={hand_over()}>"Make lead"</MenuItem>
-    if paper.allowed.has(:remove_author) {
+    if author.id == paper.lineup.senior {
+      <MenuItem on.click={await Server.authors.set_senior(paper.id, none)}>
+        "List by credit"
+      </MenuItem>
+    } else {
+      <MenuItem on.click={await Server.authors.set_senior(paper.id, author.id)}>
+        "List last, as senior author"
+      </MenuItem>
+    }
+    if not author.is_you { <MenuItem on.click={hand_over()}>"Make lead"</MenuItem> }
+    if not author.is_you and paper.allowed.has(:remove_author) {
       <MenuItem on.click={remove()}>"Remove from paper"</MenuItem>
     }
   </Menu>

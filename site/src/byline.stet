@@ -1,5 +1,5 @@
 // The authors in order, as they'd appear under the paper's title.
-import ../../src/shown_round { ShownProposal }
+import ../../src/shown_round { ShownProposal, ShownRound }
 import ./billing
 
 pub view Byline(proposal: ShownProposal) {
@@ -18,4 +18,10 @@ pub view Byline(proposal: ShownProposal) {
       <p class="footnote muted">"{note.mark} {note.text}"</p>
     }
   </div>
+}
+
+pub view SeniorNote(round: ShownRound) {
+  if round.senior is some(name) {
+    <small class="muted">"As senior author, {name} is listed last whatever the totals."</small>
+  }
 }

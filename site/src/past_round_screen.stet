@@ -27,7 +27,7 @@ view PastRoundScreen(id: Text, number: Int) at "/papers/{id}/rounds/{number}" in
           <div><EndingNote ending={@past.ending}/></div>
         </section>
         if @round.proposal is some(proposal) {
-          <CreditCard plan={@round.plan} places={proposal.places}/>
+          <CreditCard round={@round} places={proposal.places}/>
           <PartsCard plan={@round.plan} places={proposal.places}/>
         }
       </div>

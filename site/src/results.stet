@@ -4,13 +4,15 @@ import icons { Icon }
 import extra/data_table
 import ../../share/plan { Plan }
 import ../../src/shown_round { Place, ShownRound }
+import ./byline { SeniorNote }
 import ./credit_chart { CreditChart }
 import ./figures { percent }
 
-pub view CreditCard(plan: Plan, places: [Place]) {
+pub view CreditCard(round: ShownRound, places: [Place]) {
   <section class="card stack">
     <h2>"Share of the credit"</h2>
-    <CreditChart plan={plan} places={places}/>
+    <CreditChart plan={round.plan} places={places}/>
+    <SeniorNote round={round}/>
   </section>
 }
 

@@ -36,7 +36,7 @@ pub view ReviewStage(paper: ShownPaper, round: ShownRound, proposal: ShownPropos
   if not @is_final and proposal.places.any(place => place.tie_with_next is not none) {
     <TiesCard terms={@terms} round={round} proposal={proposal}/>
   }
-  <CreditCard plan={round.plan} places={proposal.places}/>
+  <CreditCard round={round} places={proposal.places}/>
   <PartsCard plan={round.plan} places={proposal.places}/>
 }
 

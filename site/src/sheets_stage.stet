@@ -4,6 +4,7 @@ import ../../src/papers { ShownPaper }
 import ../../src/rounds
 import ../../src/shown_round { ShownRound }
 import ./authors_card { AuthorRow }
+import ./byline { SeniorNote }
 import ./reason_dialog { ReasonDialog }
 
 pub view SheetsStage(paper: ShownPaper, round: ShownRound) {
@@ -48,6 +49,7 @@ pub view SheetsStage(paper: ShownPaper, round: ShownRound) {
         </AuthorRow>
       }
     </ul>
+    <SeniorNote round={round}/>
   </section>
 }
 
