@@ -50,3 +50,5 @@ The brief is silent on these. Each says what the app does today.
 - The lead can call off a round until its last sheet is in. Its totals are never worked out.
 - The lead can delete a paper before its first round, or once every other author has left.
 - Anyone can change their own name. That changes how it's written on all their papers, even final ones, but not their place.
+- People are mailed when they're invited, and when someone else opens a round, hands in its last sheet, ends it or makes it final. So is the lead when the last invitation is answered, and anyone whose acceptance is undone by a change of billing. No mail has points, totals or an order in it.
+- One person can send up to 100 invitations in a day, which ends at midnight UTC.

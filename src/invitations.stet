@@ -2,11 +2,15 @@
 // that address, or joins with it later, so inviting someone doesn't reveal whether they have one.
 import calls
 import email { Email }
-import server/backend { User }
+import time
+import server/backend { Tx, User }
 import ./access
 import ./account
+import ./news
 import ./paper { max_authors }
-import ./state { email_key, State }
+import ./state { DailyCount, email_key, State }
+
+const max_daily_invitations = 100
 
 pub data Invitation { key id: Text, title: Text, lead: Text }
 
@@ -19,7 +23,7 @@ export query mine(user: User, db: State) -> List<Invitation> {
 }
 
 // An address that's already on the paper is skipped, so a whole group's list can be pasted.
-export mutation invite(user: User, edit db: State, id: Text, addresses: List<Text>) {
+export mutation invite(user: User, edit db: State, edit tx: Tx, id: Text, addresses: List<Text>) {
   var paper = access.paper(db, user, id, :prepare)
   if addresses.is_empty() { fail calls.invalid("Enter a coauthor's email address.") }
   taken = paper.authors.map(author => db.email_of(author))
@@ -30,10 +34,29 @@ export mutation invite(user: User, edit db: State, id: Text, addresses: List<Tex
       fail calls.invalid("A paper can have up to {max_authors} authors.")
     }
 
+    count_invitation(edit db, user, time.date(tx.now))
     paper.invited.push(address)
+    news.tell(edit tx, id, address, :invited)
   }
 
   db.papers.put(id, paper)
+}
+
+// Anyone can join, so without a limit they could use invitations to send junk mail.
+fn count_invitation(edit db: State, user: User, today: time.Date) {
+  sent = if db.invitations_sent.get(user.id) is some(last) and last.day == today {
+    last.count
+  } else {
+    0
+  }
+
+  if sent >= max_daily_invitations {
+    fail calls.invalid(
+      "You can send up to {max_daily_invitations} invitations a day. Try again tomorrow."
+    )
+  }
+
+  db.invitations_sent.put(user.id, DailyCount { day: today, count: sent + 1 })
 }
 
 // Reads a bare address, or one that a mail program wrote as "Ann Lee <ann@example.com>".
@@ -54,10 +77,14 @@ export mutation withdraw(user: User, edit db: State, id: Text, address: Text) {
   db.papers.put(id, paper)
 }
 
-export mutation answer(user: User, edit db: State, id: Text, is_joining: Bool) {
+export mutation answer(user: User, edit db: State, edit tx: Tx, id: Text, is_joining: Bool) {
   var paper = access.inviting_paper(db, user, id)
   address = db.email_of(user.id)
   paper.invited.retain(other => other != address)
   if is_joining { paper.authors.push(user.id) }
+  if paper.invited.is_empty() {
+    news.tell(edit tx, id, db.email_of(paper.lead), :all_answered)
+  }
+
   db.papers.put(id, paper)
 }

@@ -1,5 +1,5 @@
 import test_tabs { css }
-import server/scenarios { TestClient, becomes_true }
+import server/scenarios { TestClient, becomes_true, wait }
 import ./account { joined }
 import ./main { play }
 import ./papers { sample_plan }
@@ -66,5 +66,20 @@ test "a list with a mistake in it, or with too many people, invites nobody" with
 
     ann.send(Server.invitations.invite(id, crowd[1..]))
     expect ann.send(Server.papers.get(id)).invited.size == 29
+  })
+}
+
+test "nobody sends more than a hundred invitations in a day" with scenarios {
+  play(() => {
+    ann = joined("ann")
+    crowd = List.filled_by(25, number => "author{number}@example.com")
+    for _ in 0..4 {
+      ann.send(Server.invitations.invite(ann.send(Server.papers.start(sample_plan())), crowd))
+    }
+
+    one_more = Server.invitations.invite(ann.send(Server.papers.start(sample_plan())), crowd[..1])
+    expect ann.send(one_more) fails e and e.message.contains("up to 100 invitations a day")
+    wait(15h)
+    ann.send(one_more)
   })
 }

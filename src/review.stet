@@ -1,9 +1,10 @@
 // How authors answer a proposed order.
 import calls { Seen }
-import server/backend { Now, User }
+import server/backend { Tx, User }
 import ./access
+import ./news
 import ./paper { Paper }
-import ./round { PastRound, Reason, Round }
+import ./round { Reason, Round }
 import ./rounds
 import ./state { State }
 
@@ -16,16 +17,19 @@ pub fn terms(id: Str, round: Round) -> Terms {
 
 const billing_changed = "Someone has changed the equal billing since you saw it. Take another look."
 
-export mutation accept(user: User, edit db: State, now: Now, seen: Seen<Terms>) {
+export mutation accept(user: User, edit db: State, edit tx: Tx, seen: Seen<Terms>) {
   id = seen.value.id
   (paper, round) = access.round(db, user, id, seen.value.number, :answer)
   seen.check_unchanged(terms(id, round), billing_changed)
-  db.papers.put(id, Paper { ..paper, round: round.accepted_by(user.id, now) })
+  updated = round.accepted_by(user.id, tx.now)
+  db.papers.put(id, Paper { ..paper, round: updated })
+  if updated.is_final() { news.tell_others(db, edit tx, id, paper, :settled) }
 }
 
 export mutation set_billing(
   user: User,
   edit db: State,
+  edit tx: Tx,
   seen: Seen<Terms>,
   place: Int,
   is_equal: Bool,
@@ -41,16 +45,19 @@ export mutation set_billing(
   seen.check_unchanged(terms(id, round), billing_changed)
   updated = Round { ..round, proposal: proposal.with_billing(user.id, place, is_equal) }
   db.papers.put(id, Paper { ..paper, round: updated })
+  for author, _ in proposal.accepted {
+    if author != user.id { news.tell(edit tx, id, db.email_of(author), :rebilled) }
+  }
 }
 
 export mutation ask_for_another(
   user: User,
   edit db: State,
-  now: Now,
+  edit tx: Tx,
   id: Text,
   number: Int,
   reason: Reason,
 ) {
   (paper, round) = access.round(db, user, id, number, :answer)
-  rounds.end(edit db, id, paper, PastRound { round, ended_by: user.id, ended: now, reason })
+  rounds.end(edit db, edit tx, id, paper, round, reason)
 }

@@ -9,7 +9,7 @@ import ./ranking { sheet_of }
 import ../share/sheet { Points }
 import ./authors
 
-fn seen_now(group: Group) -> Seen<Terms> {
+pub fn seen_now(group: Group) -> Seen<Terms> {
   round = copy (group.paper().round else panic("no round is open"))
   equal_billing = round.proposal?.equal_billing else []
   Seen.of(Terms { id: group.id, number: round.number, equal_billing })

@@ -1,10 +1,11 @@
 // Opening a round, and ending one so that there can be another.
 import calls { Seen }
 import unicode
-import server/backend { Now, User }
+import server/backend { Tx, User }
 import ../share/plan { Plan }
 import ./access
 import ./account
+import ./news
 import ./paper { Paper }
 import ./round { min_authors, PastRound, Reason, Round }
 import ./state { State }
@@ -35,7 +36,7 @@ pub fn obstacle(paper: Paper) -> Text? {
   none
 }
 
-export mutation open(user: User, edit db: State, now: Now, seen: Seen<Lineup>) {
+export mutation open(user: User, edit db: State, edit tx: Tx, seen: Seen<Lineup>) {
   id = seen.value.id
   paper = access.paper(db, user, id, :prepare)
   if obstacle(paper) is some(reason) { fail calls.invalid(reason) }
@@ -43,8 +44,9 @@ export mutation open(user: User, edit db: State, now: Now, seen: Seen<Lineup>) {
 
   authors = paper.authors.sorted_by(author => alphabetical_key(account.name_of(db, author)))
   number = paper.rounds_opened + 1
-  round = Round { number, plan: paper.plan, authors, senior: paper.senior, opened: now }
+  round = Round { number, plan: paper.plan, authors, senior: paper.senior, opened: tx.now }
   db.papers.put(id, Paper { ..paper, authors, rounds_opened: number, round })
+  news.tell_others(db, edit tx, id, paper, :opened)
 }
 
 // Journals sort by family name, which is most often the last word.
@@ -55,17 +57,24 @@ fn alphabetical_key(name: Str) -> (Text, Text) {
 export mutation call_off(
   user: User,
   edit db: State,
-  now: Now,
+  edit tx: Tx,
   id: Text,
   number: Int,
   reason: Reason,
 ) {
   (paper, round) = access.round(db, user, id, number, :call_off)
-  end(edit db, id, paper, PastRound { round, ended_by: user.id, ended: now, reason })
+  end(edit db, edit tx, id, paper, round, reason)
 }
 
 // Files the round away, which puts the paper back in the lead's hands.
-pub fn end(edit db: State, id: Str, paper: Paper, past: PastRound) {
-  db.past_rounds.put((id, past.round.number), past)
+pub fn end(edit db: State, edit tx: Tx, id: Str, paper: Paper, round: Round, reason: Reason) {
+  db.past_rounds.put((id, round.number), PastRound {
+    round,
+    ended_by: tx.user_id,
+    ended: tx.now,
+    reason,
+  })
+
   db.papers.put(id, Paper { ..paper, round: none })
+  news.tell_others(db, edit tx, id, paper, :ended)
 }

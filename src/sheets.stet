@@ -1,9 +1,10 @@
 // An author's own sheet. Handing in the last one works out the totals.
 import calls { Edit }
-import server/backend { User }
+import server/backend { Tx, User }
 import server/private_rows { Private }
 import ../share/sheet { Points, points_per_part, Sheet }
 import ./access
+import ./news
 import ./paper { Paper }
 import ./round { Round }
 import ./shown_round { ShownRound }
@@ -27,6 +28,7 @@ export query mine(user: User, db: State, id: Text, number: Int) -> OwnSheet {
 export mutation hand_in(
   user: User,
   edit db: State,
+  edit tx: Tx,
   id: Text,
   number: Int,
   change: Edit<Sheet>,
@@ -37,6 +39,7 @@ export mutation hand_in(
   db.sheets.put((id, number, user.id), Private(user.id, SavedSheet { sheet }))
   updated = round.with_sheet_from(user.id, access.totals(db, id, round))
   db.papers.put(id, Paper { ..paper, round: updated })
+  if updated.proposal is not none { news.tell_others(db, edit tx, id, paper, :proposed) }
   sheet
 }
 

@@ -1,5 +1,6 @@
 // What the server saves, and the rules that it follows. Rows are held in memory, and each change is
 // synced to a log on disk before the reply is sent.
+import time
 import unicode
 import server/members
 import server/private_rows { Private }
@@ -24,6 +25,8 @@ pub fn email_key(address: Str) -> Text { unicode.fold_simple(address) }
 // The page's type is kept apart from the row, so that a field added here isn't sent to anyone.
 pub data SavedSheet { sheet: Sheet }
 
+pub data DailyCount { day: time.Date, count: Int }
+
 pub data PaperIndexes { author: store.Index<Text>, invited: store.Index<Text> }
 
 pub PaperIndexes is store.Indexes<Text, Paper> {
@@ -36,6 +39,7 @@ pub PaperIndexes is store.Indexes<Text, Paper> {
 // Exports get their rows from access.stet.
 pub type State {
   pub profiles: store.Table<Text, Profile> = store.Table(),  // by user id
+  pub invitations_sent: store.Table<Text, DailyCount> = store.Table(),  // by user id
   pub papers: store.Table<Text, Paper, store.InMemory, PaperIndexes> = store.Table(),  // by id
   pub past_rounds: store.Table<(Text, Int), PastRound> = store.Table(),  // by paper and number
 
@@ -67,7 +71,7 @@ pub State is saved_state.Stored {
   // This runs after every change, whichever mutation, job or sign-up made it. If a rule is broken,
   // nothing is saved.
   fn rules(before: State, after: State, edit tx: saved_state.Tx) {
-    State { profiles, papers, past_rounds, sheets } = after
+    State { profiles, invitations_sent: _, papers, past_rounds, sheets } = after
 
     only_own_profile =
       profiles.all_changes(before.profiles, (member_id, _, _) => member_id == tx.user_id)

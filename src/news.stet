@@ -1,0 +1,87 @@
+// Mails people when a paper needs them. Each mail is queued in the change that causes it, and none
+// has any points, totals or order in it.
+import error
+import json { Json }
+import logging
+import smtp
+import unicode
+import server/backend { Tx }
+import server/jobs
+import server/mail
+import ./account
+import ./mail_settings { Mailer }
+import ./paper { Paper }
+import ./state { database, State }
+
+pub table Event | subject: Str                         | text: Str {
+  invited       | "You're invited as an author"        | "The paper's lead has invited you to help settle its author order. Sign in, or create an account with this address, to join or decline."
+  all_answered  | "Every invitation has been answered" | "See who has joined, and open the round when you're ready."
+  opened        | "A round needs your sheet"           | "Divide 100 points for each part of the work among your coauthors."
+  proposed      | "An author order has been proposed"  | "Every sheet is in. Accept the order, or ask for another round."
+  rebilled      | "The equal billing has changed"      | "Everyone has to accept the order again."
+  ended         | "The round has ended"                | "It didn't settle the order. You can read why, and the lead can open another."
+  settled       | "The author order is final"          | "Every author has accepted it."
+}
+
+Event is Json { is_saved = true }
+
+data Notice { paper: Text, address: Text, event: Event }
+
+Notice is Json { is_saved = true }
+
+data Notices {}
+
+Notices is jobs.Queue {
+  name = "news"
+  Value = Notice
+}
+
+pub fn tell(edit tx: Tx, id: Str, address: Str, event: Event) {
+  Notices {}.add(edit tx, id, Notice { paper: id, address, event })
+}
+
+// Tells every author but the one who caused it.
+pub fn tell_others(db: State, edit tx: Tx, id: Str, paper: Paper, event: Event) {
+  for author in paper.authors {
+    if author != tx.user_id { tell(edit tx, id, db.email_of(author), event) }
+  }
+}
+
+// Sends the queued mail until the server stops.
+pub fn send_queued() {
+  (mailer, site_url) = (mail_settings.mailer(), mail_settings.site_url()) catch e {
+    logging.warn("authors won't be told about their papers, since mail can't be sent: {e}")
+    return
+  }
+
+  Notices {}.run_calls(database, :one_peer, job => send(mailer, site_url, job.value))
+}
+
+fn send(mailer: Mailer, site_url: Href, notice: Notice) {
+  text = text_of(database.state(), site_url, notice) else return
+  address = smtp.Address.parse_international(notice.address)
+    else fail jobs.give_up(error.other("mail can't be sent to that address"))
+
+  message = smtp.Mail {
+    sender: smtp.Mailbox { name: "Byline", address: mailer.sender },
+    to: [smtp.Mailbox { name: "", address }],
+    subject: notice.event.subject,
+    text,
+  }
+
+  jobs.require_sent(mail.try_send_smtp(mailer.relay, "", message))
+}
+
+// Returns none if its reader has lost their place on the paper while the mail was waiting.
+fn text_of(db: State, site_url: Href, notice: Notice) -> Text? {
+  paper = try db.papers.get(notice.paper)
+  is_author = paper.authors.any(author => db.email_of(author) == notice.address)
+  if not is_author and not paper.invited.has(notice.address) { return none }
+
+  link: Href = if is_author { "{site_url}/papers/{notice.paper}" } else { "{site_url}/" }
+  heading: Text =
+    "“{one_line(paper.plan.title)}”, led by {one_line(account.name_of(db, paper.lead))}"
+  "{heading}\n\n{notice.event.text}\n\n{link}\n"
+}
+
+fn one_line(text: Str) -> Text { unicode.words(text).join(" ") }

@@ -1,0 +1,80 @@
+import server/scenarios { Checkpoint, checkpoint, last_as_reply, wait }
+import ./account { joined }
+import ./group { gathered, in_review }
+import ./main { play }
+import ./papers { sample_plan }
+import ./review { accepting, seen_now }
+import ./invitations
+
+// Returns the names of those in the group who are sent this event's mail because of `step`.
+fn told_of(event: Event, step: fn()) -> List<Text> {
+  wait(10s)
+  since = checkpoint()
+  step()
+  wait(10s)
+  names: List<Text> = ["ann", "bo", "cy", "di"]
+  names.filter(name => latest_mail(name, since)?.contains(event.text) else false)
+}
+
+fn latest_mail(name: Str, since: Checkpoint) -> Text? {
+  sent = since.outgoing_calls("MAIL {name}@example.com")
+  if sent.is_empty() { none } else { last_as_reply(sent).body }
+}
+
+test "an invitation is mailed once, with the title and a link, and the lead hears back"
+    with scenarios {
+  play(() => {
+    (ann, bo) = (joined("ann"), joined("bo"))
+    (id, since) = (ann.send(Server.papers.start(sample_plan())), checkpoint())
+    for _ in 0..2 {
+      ann.send(Server.invitations.invite(id, ["bo@example.com", "cy@example.com"]))
+    }
+
+    wait(10s)
+    expect since.outgoing_calls("MAIL bo@example.com").size == 1
+    text = latest_mail("bo", since) else ""
+    expect text.starts_with("“Moss on Mars”, led by ann") and text.contains("https://app.example/")
+
+    expect told_of(:all_answered, () => bo.send(Server.invitations.answer(id, true))).is_empty()
+    cy = joined("cy")
+    expect told_of(:all_answered, () => cy.send(Server.invitations.answer(id, false))) == ["ann"]
+  })
+}
+
+test "the others hear when a round opens, and when its last sheet is in" with scenarios {
+  play(() => {
+    group = gathered()
+    expect told_of(:opened, () => group.open_round()) == ["bo", "cy", "di"]
+    expect told_of(:proposed, () => {
+      for seat in 0..3 { group.hand_in(seat) }
+    }).is_empty()
+
+    expect told_of(:proposed, () => group.hand_in(3)) == ["ann", "bo", "cy"]
+    asking = Server.review.ask_for_another(group.id, 1, "Once more")
+    expect told_of(:ended, () => group.bo.send(asking)) == ["ann", "cy", "di"]
+  })
+}
+
+test "those who had accepted hear of a change of billing, and all of the end" with scenarios {
+  play(() => {
+    group = in_review()
+    for seat in 1..3 { group.in_seat(seat).send(accepting(group)) }
+    proposing = Server.review.set_billing(seen_now(group), 1, true)
+    expect told_of(:rebilled, () => group.cy.send(proposing)) == ["bo"]
+    for seat in 1..4 {
+      expect told_of(:settled, () => group.in_seat(seat).send(accepting(group))).is_empty()
+    }
+
+    expect told_of(:settled, () => group.ann.send(accepting(group))) == ["bo", "cy", "di"]
+  })
+}
+
+test "a mail that's still waiting is dropped if its reader is no longer on the paper" {
+  var db = State {}
+  paper = Paper { plan: sample_plan(), lead: "ann", authors: ["ann"], invited: ["bo@example.com"] }
+  db.papers.put("p", paper)
+  notice = Notice { paper: "p", address: "bo@example.com", event: :invited }
+  expect text_of(db, "https://app.example", notice) is not none
+  db.papers.put("p", Paper { ..paper, invited: [] })
+  expect text_of(db, "https://app.example", notice) is none
+}
