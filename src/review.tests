@@ -188,3 +188,19 @@ test "exact ties are alphabetical, and start with equal billing" with scenarios,
     expect tab.texts(css(".byline")) == ["ann*, bo*, cy†, di†"]
   })
 }
+
+test "a final order is copied with its equal billing" with scenarios, test_tabs {
+  play(() => {
+    group = in_review()
+    group.cy.send(Server.review.set_billing(seen_now(group), 1, true))
+    expect not group.di.open_tab(group.address()).is_visible("Copy as text")
+    for seat in 0..4 { group.in_seat(seat).send(accepting(group)) }
+    tab = group.di.open_tab(group.address())
+    expect not tab.is_visible("Bill separately: ann and cy")
+    tab.click("Copy as text")
+    expect tab.copied() == "bo, ann*, cy*, di\n* ann and cy contributed equally."
+    tab.click("Copy as LaTeX")
+    expect tab.copied()
+      == `\author{bo \and ann\thanks{ann and cy contributed equally.} \and cy\footnotemark[1] \and di}`
+  })
+}

@@ -3,3 +3,5 @@
 sup { color: var(--primary-text); line-height: 0 }
 .byline, .footnote { margin: 0 }
 .footnote { padding-top: .35rem; font: italic 1rem var(--font-heading) }
+
+@media print { .copy { display: none } }

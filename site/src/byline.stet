@@ -1,9 +1,12 @@
 // The authors in order, as they'd appear under the paper's title.
+import icons { Icon }
+import widgets/toasts
 import ../../src/shown_round { ShownProposal, ShownRound }
-import ./billing
+import ./billing { Credit }
+import ./manuscript
 
 pub view Byline(proposal: ShownProposal) {
-  live credited = billing.credits(proposal.places.map(it => it.author.name), proposal.equal_billing)
+  live credited = credits_in(proposal)
 
   <div>
     <p class="byline">
@@ -18,6 +21,29 @@ pub view Byline(proposal: ShownProposal) {
       <p class="footnote muted">"{note.mark} {note.text}"</p>
     }
   </div>
+}
+
+fn credits_in(proposal: ShownProposal) -> List<Credit> {
+  billing.credits(proposal.places.map(place => place.author.name), proposal.equal_billing)
+}
+
+pub view CopyButtons(proposal: ShownProposal) {
+  live credited = credits_in(proposal)
+
+  <div class="row copy">
+    <button class="primary" on.click={await copy_out(manuscript.as_text(@credited))}>
+      <Icon name={icons.clipboard}/>"Copy as text"
+    </button>
+    <button on.click={await copy_out(manuscript.as_latex(@credited))}>"Copy as LaTeX"</button>
+  </div>
+}
+
+fn copy_out(text: Str) {
+  if await Clipboard.write(text) {
+    toasts.show("Copied.", kind: :success)
+  } else {
+    toasts.show("Your browser didn't allow copying. Select the names instead.", kind: :error)
+  }
 }
 
 pub view SeniorNote(round: ShownRound) {

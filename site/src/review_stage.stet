@@ -6,7 +6,7 @@ import ../../src/papers { ShownPaper }
 import ../../src/review { Terms }
 import ../../src/shown_round { Seat, ShownProposal, ShownRound }
 import ./authors_card { AuthorRow }
-import ./byline { Byline }
+import ./byline { Byline, CopyButtons }
 import ./reason_dialog { ReasonDialog }
 import ./results { CreditCard, PartsCard }
 import ./ties_card { TiesCard }
@@ -31,6 +31,7 @@ pub view ReviewStage(paper: ShownPaper, round: ShownRound, proposal: ShownPropos
       <p class="muted">
         "All {round.seats.size} authors accepted round {round.number}, the last on {locale.moment_date(settled, :long)}."
       </p>
+      <CopyButtons proposal={proposal}/>
     }
   </section>
   if not @is_final and proposal.places.any(place => place.tie_with_next is not none) {
