@@ -61,7 +61,7 @@ export mutation change_plan(user: User, edit db: State, id: Text, change: Edit<P
 export mutation delete(user: User, edit db: State, seen: Seen<Lineup>) {
   id = seen.value.id
   seen.check_unchanged(rounds.lineup(id, access.paper(db, user, id, :delete)))
+  db.papers.remove(id)
   for key in db.past_rounds.all().under(id).keys() { db.past_rounds.remove(key) }
   for key in db.sheets.all().under(id).keys() { db.sheets.remove(key) }
-  db.papers.remove(id)
 }

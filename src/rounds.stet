@@ -68,7 +68,7 @@ export mutation call_off(
 
 // Files the round away, which puts the paper back in the lead's hands.
 pub fn end(edit db: State, edit tx: Tx, id: Str, paper: Paper, round: Round, reason: Reason) {
-  db.past_rounds.put((id, round.number), PastRound {
+  db.past_rounds.insert((id, round.number), PastRound {
     round,
     ended_by: tx.user_id,
     ended: tx.now,

@@ -1,54 +1,92 @@
-// How a saved paper may change. `State.rules` holds every change to these, whatever made it. `was`
-// is none for a paper that's being started, and `now` is none for one that's being deleted.
+// How the saved data may change. `State.rules` holds every change to these, whatever made it. `was`
+// is none for a row that's being added, and `now` is none for one that's being deleted.
 import ../share/sheet { Sheet }
 import ./paper { Paper }
+import ./state { State }
 
-pub fn starts_alone(user: Str, was: Paper?, now: Paper?) -> Bool {
-  was is not none or now?.authors == [user]
-}
-
-pub fn joins_by_invitation(user: Str, address: Str, was: Paper?, now: Paper?) -> Bool {
-  (some(earlier), some(later)) = (was, now) else return true
-  later.authors.all(author => {
-    earlier.authors.has(author) or (author == user and earlier.invited.has(address))
+// Someone who is invited isn't a stranger, since they have to be able to answer.
+pub fn only_authors_act(user: Str, before: State, after: State) -> Bool {
+  address = before.email_of(user)
+  after.papers.all_changes(before.papers, (_, was, now) => {
+    earlier = was else return now?.authors == [user]
+    earlier.authors.has(user) or earlier.invited.has(address)
   })
 }
 
-pub fn only_lead_decides(user: Str, was: Paper?, now: Paper?) -> Bool {
-  earlier = was else return true
-  if earlier.lead == user { return true }
-  later = now else return false
-  later.plan == earlier.plan
-    and later.lead == earlier.lead
-    and (later.senior == earlier.senior or (later.senior is none and earlier.senior == user))
-    and later.rounds_opened == earlier.rounds_opened
-    and later.invited.all(address => earlier.invited.has(address))
+pub fn joins_by_invitation(user: Str, before: State, after: State) -> Bool {
+  address = before.email_of(user)
+  after.papers.all_changes(before.papers, (_, was, now) => {
+    (some(earlier), some(later)) = (was, now) else return true
+    later.authors.all(author => {
+      earlier.authors.has(author) or (author == user and earlier.invited.has(address))
+    })
+  })
+}
+
+pub fn only_lead_decides(user: Str, before: State, after: State) -> Bool {
+  after.papers.all_changes(before.papers, (_, was, now) => {
+    earlier = was else return true
+    if earlier.lead == user { return true }
+    later = now else return false
+    later.plan == earlier.plan
+      and later.lead == earlier.lead
+      and (later.senior == earlier.senior or (later.senior is none and earlier.senior == user))
+      and later.rounds_opened == earlier.rounds_opened
+      and later.invited.all(address => earlier.invited.has(address))
+  })
 }
 
 // Deleting a paper takes every author off it.
-pub fn nobody_is_pushed_out(user: Str, was: Paper?, now: Paper?) -> Bool {
-  earlier = was else return true
-  (earlier.lead == user and earlier.rounds_opened == 0)
-    or earlier.authors.all(
-      author => author == user or (now is some(later) and later.authors.has(author))
-    )
+pub fn nobody_is_pushed_out(user: Str, before: State, after: State) -> Bool {
+  after.papers.all_changes(before.papers, (_, was, now) => {
+    earlier = was else return true
+    (earlier.lead == user and earlier.rounds_opened == 0)
+      or earlier.authors.all(
+        author => author == user or (now is some(later) and later.authors.has(author))
+      )
+  })
 }
 
 // A round that appears has the next number, so no number is used twice.
-pub fn round_is_fixed(was: Paper?, now: Paper?) -> Bool {
-  later = now else return true
-  opened_before = was?.rounds_opened else 0
-  match (was?.round, later.round) {
-    (some(earlier), some(round)) => round.number == earlier.number
-      and round.plan == earlier.plan
-      and round.authors == earlier.authors
-      and round.senior == earlier.senior
-    (none, some(round)) => round.number == opened_before + 1
-    (_, none) => later.rounds_opened == opened_before
-  }
+pub fn round_is_fixed(before: State, after: State) -> Bool {
+  after.papers.all_changes(before.papers, (_, was, now) => {
+    later = now else return true
+    opened_before = was?.rounds_opened else 0
+    match (was?.round, later.round) {
+      (some(earlier), some(round)) => round.number == earlier.number
+        and round.plan == earlier.plan
+        and round.authors == earlier.authors
+        and round.senior == earlier.senior
+      (none, some(round)) => round.number == opened_before + 1
+      (_, none) => later.rounds_opened == opened_before
+    }
+  })
 }
 
-pub fn is_collecting(paper: Paper?, number: Int) -> Bool {
+// A round is filed just as it ends, and stays until its paper is deleted.
+pub fn rounds_stay_on_record(before: State, after: State) -> Bool {
+  is_filed = after.papers.all_changes(before.papers, (id, was, now) => {
+    round = was?.round else return true
+    now is none
+      or now?.round is not none
+      or after.past_rounds.get((id, round.number))?.round == round
+  })
+
+  is_filed and after.past_rounds.all_changes(before.past_rounds, ((id, _), was, now) => {
+    if was is none { return now?.round == before.papers.get(id)?.round }
+    now is none and not after.papers.has(id)
+  })
+}
+
+// A sheet is only saved by its author, while its round is collecting, and only goes with its paper.
+pub fn sheets_are_own(user: Str, before: State, after: State) -> Bool {
+  after.sheets.all_changes(before.sheets, ((id, number, author), _, now) => {
+    stored = now else return not after.papers.has(id)
+    author == user and stored.owner == user and is_collecting(before.papers.get(id), number)
+  })
+}
+
+fn is_collecting(paper: Paper?, number: Int) -> Bool {
   paper?.round is some(round) and round.number == number and round.proposal is none
 }
 
@@ -58,15 +96,28 @@ pub fn gives_all_to_others(sheet: Sheet, author: Str, paper: Paper?) -> Bool {
   sheet.is_valid(round.plan.parts.size, round.authors.size, seat)
 }
 
-// Every acceptance is either the user's own, or was already there for the same billing.
-pub fn accepts_for_self(user: Str, was: Paper?, now: Paper?) -> Bool {
-  later = now?.round?.proposal else return true
-  later.accepted.all((author, _) => {
-    author == user
-      or (was?.round?.proposal is some(earlier)
-        and earlier.equal_billing == later.equal_billing
-        and earlier.accepted.has(author))
+pub fn totals_wait_for_all(before: State, after: State) -> Bool {
+  after.papers.all_changes(before.papers, (id, was, now) => {
+    round = now?.round else return true
+    if was?.round?.proposal is some(earlier) { return round.proposal?.ranking == earlier.ranking }
+    round.proposal is none
+      or round.authors.all(author => after.sheets.has((id, round.number, author)))
   })
 }
 
-pub fn final_stays(was: Paper?, now: Paper?) -> Bool { was?.stage() != :final or now == was }
+// Every acceptance is either the user's own, or was already there for the same billing.
+pub fn accepts_for_self(user: Str, before: State, after: State) -> Bool {
+  after.papers.all_changes(before.papers, (_, was, now) => {
+    later = now?.round?.proposal else return true
+    later.accepted.all((author, _) => {
+      author == user
+        or (was?.round?.proposal is some(earlier)
+          and earlier.equal_billing == later.equal_billing
+          and earlier.accepted.has(author))
+    })
+  })
+}
+
+pub fn final_stays(before: State, after: State) -> Bool {
+  after.papers.all_changes(before.papers, (_, was, now) => was?.stage() != :final or now == was)
+}

@@ -69,9 +69,9 @@ pub State is saved_state.Stored {
   staff_role = Role.staff.rank()  // The lowest rank for an export that takes `Staff`.
 
   // This runs after every change, whichever mutation, job or sign-up made it. If a rule is broken,
-  // nothing is saved.
+  // nothing is saved. Each `proved require` says that no mutation can break that rule.
   fn rules(before: State, after: State, edit tx: saved_state.Tx) {
-    State { profiles, invitations_sent: _, papers, past_rounds, sheets } = after
+    State { profiles, invitations_sent: _, papers: _, past_rounds: _, sheets } = after
 
     only_own_profile =
       profiles.all_changes(before.profiles, (member_id, _, _) => member_id == tx.user_id)
@@ -87,72 +87,65 @@ pub State is saved_state.Stored {
     tx.guard_rule("a profile's address never changes", same_email)
 
     user = copy tx.user_id
-    starts_alone =
-      papers.all_changes(before.papers, (_, was, now) => rules.starts_alone(user, was, now))
-    tx.guard_rule("whoever starts a paper is its only author", starts_alone)
+    kept_strangers_out =
+      tx.keeps_rule("a stranger can't change a paper", rules.only_authors_act(user, before, after))
+    proved require kept_strangers_out
 
-    address = before.email_of(user)
-    joins_freely = papers.all_changes(
-      before.papers,
-      (_, was, now) => rules.joins_by_invitation(user, address, was, now),
+    kept_joining = tx.keeps_rule(
+      "an author was invited, and chose to join",
+      rules.joins_by_invitation(user, before, after),
     )
-    tx.guard_rule(
-      "nobody becomes an author without being invited and choosing to join",
-      joins_freely,
+    proved require kept_joining
+
+    kept_authors = tx.keeps_rule(
+      "nobody is taken off a paper after a round",
+      rules.nobody_is_pushed_out(user, before, after),
     )
+    proved require kept_authors
 
-    stay =
-      papers.all_changes(before.papers, (_, was, now) => rules.nobody_is_pushed_out(user, was, now))
-    tx.guard_rule("after the first round has opened, nobody is taken off a paper", stay)
+    kept_lead = tx.keeps_rule(
+      "only the lead prepares or opens a round",
+      rules.only_lead_decides(user, before, after),
+    )
+    proved require kept_lead
 
-    by_lead =
-      papers.all_changes(before.papers, (_, was, now) => rules.only_lead_decides(user, was, now))
-    tx.guard_rule("only the lead changes the plan, invites people or opens a round", by_lead)
+    kept_round =
+      tx.keeps_rule("a round's plan and authors don't change", rules.round_is_fixed(before, after))
+    proved require kept_round
 
-    is_fixed = papers.all_changes(before.papers, (_, was, now) => rules.round_is_fixed(was, now))
-    tx.guard_rule("a round's parts, weights and authors don't change", is_fixed)
+    kept_record =
+      tx.keeps_rule("an earlier round stays on record", rules.rounds_stay_on_record(before, after))
+    proved require kept_record
 
-    on_record = past_rounds.all_changes(before.past_rounds, ((id, _), was, now) => {
-      if was is not none {
-        now is none and not papers.has(id)
-      } else {
-        now?.round == before.papers.get(id)?.round
-      }
-    })
+    kept_sheets = tx.keeps_rule(
+      "only its author changes a sheet, and only in time",
+      rules.sheets_are_own(user, before, after),
+    )
+    proved require kept_sheets
 
-    tx.guard_rule("an earlier round stays on record as it ended", on_record)
-
-    own_sheets = sheets.all_changes(before.sheets, ((id, number, author), _, now) => {
-      stored = now else return not papers.has(id)
-      author == user and stored.owner == user and rules.is_collecting(before.papers.get(id), number)
-    })
-
-    tx.guard_rule("only its author changes a sheet, and only until the totals are out", own_sheets)
-
+    // This one is here because no other function may look inside everyone's sheets.
     are_valid = sheets.all_changes(before.sheets, ((id, _, author), _, now) => {
       stored = now else return true
       stored.read(private_rows.read_as(stored.owner)) is some(saved)
         and rules.gives_all_to_others(saved.sheet, author, before.papers.get(id))
     })
 
-    tx.guard_rule("a sheet gives 100 points for each part, and none to its author", are_valid)
+    kept_points = tx.keeps_rule("a sheet gives every point to the others", are_valid)
+    proved require kept_points
 
-    wait_for_all = papers.all_changes(before.papers, (id, was, now) => {
-      round = now?.round else return true
-      if was?.round?.proposal is some(earlier) { return round.proposal?.ranking == earlier.ranking }
-      round.proposal is none or round.authors.all(author => sheets.has((id, round.number, author)))
-    })
-
-    tx.guard_rule("totals appear only when every sheet is in, and then never change", wait_for_all)
-
-    own_acceptance =
-      papers.all_changes(before.papers, (_, was, now) => rules.accepts_for_self(user, was, now))
-    tx.guard_rule(
-      "nobody accepts for someone else, or is held to a billing that they didn't accept",
-      own_acceptance,
+    kept_totals = tx.keeps_rule(
+      "totals wait for every sheet, and then stay",
+      rules.totals_wait_for_all(before, after),
     )
+    proved require kept_totals
 
-    stays_final = papers.all_changes(before.papers, (_, was, now) => rules.final_stays(was, now))
-    tx.guard_rule("a final order never changes", stays_final)
+    kept_acceptances = tx.keeps_rule(
+      "an acceptance is its author's own, of this billing",
+      rules.accepts_for_self(user, before, after),
+    )
+    proved require kept_acceptances
+
+    kept_final = tx.keeps_rule("a final order never changes", rules.final_stays(before, after))
+    proved require kept_final
   }
 }

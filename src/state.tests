@@ -114,8 +114,14 @@ test "a round's parts, weights and authors don't change" {
   expect not may_edit(between_rounds(), "ann", paper => { paper.rounds_opened = 0 })
 }
 
+test "a stranger can't change a paper" {
+  expect is_allowed(in_review(), "bo", db => end_round(edit db))
+  expect not is_allowed(in_review(), "mal", db => end_round(edit db))
+}
+
 test "an earlier round stays on record as it ended" {
   expect is_allowed(in_round(), "ann", db => end_round(edit db))
+  expect not may_edit(in_round(), "ann", paper => { paper.round = none })
   expect not is_allowed(between_rounds(), "ann", db => db.past_rounds.remove(("p", 1)))
   expect not is_allowed(between_rounds(), "ann", db => {
     _ = db.past_rounds.update(("p", 1), past => { past.reason = "Something else" })
