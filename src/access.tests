@@ -1,19 +1,20 @@
-import calls { Seen }
+import calls { Edit, Seen }
 import server/access_test { Customer }
-import server/scenarios { TestClient, anonymous }
+import server/scenarios { Reply, TestClient, anonymous }
 import server/two_worlds
 import ../share/sheet { Points }
 import ./account { joined, signed_in }
-import ./group { hand_in_call }
+import ./group { Group, gathered, hand_in_call }
 import ./invitations { bring_in }
 import ./main { play }
 import ./papers { sample_plan }
 import ./people { invited }
 import ./authors
-import ./ranking { sheet_of }
+import ./ranking { sample_sheets, sheet_of }
 import ./rounds
 import ./review { Terms }
 import ./sheets
+import ./reset
 
 // This fails if a user can see or change what's another's, or use what's only for staff. It finds
 // each export by itself, so a new one is covered too. If the app is meant to share
@@ -26,9 +27,8 @@ test "each route keeps users apart" with scenarios {
   ])
 }
 
-// The test above lets a `:shared` route send anything. This one plays a scene twice, changing only
-// a secret, and fails if any route then sends an outsider something different. Copy it for each
-// thing that your app hides, such as a private title or a bid.
+// The test above lets a `:shared` route send anything. Each of these plays a scene twice, changing
+// only a secret, and fails if any route then sends an outsider something different.
 test "only staff can tell what a member's email address is" with scenarios {
   set_time_limit(5m)
   two_worlds.run(play, worlds => {
@@ -39,7 +39,91 @@ test "only staff can tell what a member's email address is" with scenarios {
       () => admin.post_call(Server.people.invite("Ann", "ann@example.com", :member)),
       () => admin.post_call(Server.people.invite("Ann", "amy@example.com", :member)),
     )
+
+    // Inviting the address to a paper doesn't tell Bo whether it has an account.
+    id = bo.send(Server.papers.start(sample_plan()))
+    bo.send(Server.invitations.invite(id, ["ann@example.com"]))
+    _ = bo.post_call(Server.rounds.open(Seen.of(bo.send(Server.papers.get(id)).lineup)))
+    _ = bo.post_call(Server.rounds.call_off(id, 1, "No reason"))
+    _ = bo.post_call(Server.sheets.hand_in(id, 1, Edit.of(sample_sheets()[0], sample_sheets()[0])))
+    try_more_calls(bo, id, "ann@example.com")
   })
+}
+
+// `two_worlds` can't make up these writes by itself. They may end the round, so this reads first.
+fn try_more_calls(caller: TestClient, id: Str, author: Str) {
+  _ = caller.post_call(Server.papers.get(id))
+  _ = caller.post_call(Server.sheets.mine(id, 1))
+  _ = caller.post_call(Server.authors.remove(id, author))
+  _ = caller.post_call(Server.authors.hand_over(id, author))
+  _ = caller.post_call(Server.invitations.withdraw(id, author))
+  _ = caller.post_call(Server.papers.change_plan(id, Edit.of(sample_plan(), sample_plan("Mine"))))
+  _ = caller.post_call(Server.reset.set_password("a-guess", "a-password"))
+  terms = Seen.of(Terms { id, number: 1, equal_billing: [] })
+  _ = caller.post_call(Server.review.accept(terms))
+  _ = caller.post_call(Server.review.set_billing(terms, 0, true))
+  _ = caller.post_call(Server.review.ask_for_another(id, 1, "Let's see what that shows"))
+}
+
+test "a stranger can't tell that a paper exists, and nor can an admin" with scenarios {
+  set_time_limit(5m)
+  two_worlds.run(play, worlds => {
+    (ann, outsiders) = (joined("ann"), [joined("mal"), signed_in("admin"), anonymous()])
+    starting = Server.papers.start(sample_plan())
+    reply = worlds.secretly(owner: ann, outsiders: outsiders, () => ann.post_call(starting))
+    id = starting.result_in(reply.body) else never
+    for outsider in outsiders { try_more_calls(outsider, id, "ann") }
+  })
+}
+
+test "until the last sheet is in, nobody else can tell what's on one" with scenarios {
+  set_time_limit(5m)
+  is_called_off = each(false, true)
+  two_worlds.run(play, worlds => {
+    group = gathered()
+    group.open_round()
+    group.hand_in(2)
+    (bo, outsiders) = (copy group.bo, [copy group.ann, copy group.cy, signed_in("admin")])
+    _ = worlds.secretly_either(
+      owner: bo,
+      outsiders: outsiders,
+      () => bo.post_call(hand_in_call(bo, group.id, 1, sample_sheets()[1])),
+      () => bo.post_call(hand_in_call(bo, group.id, 1, sheet_of([100, 0, 0, 0], [0, 0, 0, 100]))),
+    )
+
+    group.hand_in(0)
+    for outsider in outsiders { try_more_calls(outsider, group.id, group.id_of("bo")) }
+    if is_called_off {
+      group.ann.send(Server.rounds.call_off(group.id, 1, "Let's see what that shows"))
+    }
+  })
+}
+
+// Bo and Cy give the same points between them in both worlds, so the totals are the same.
+test "once the totals are out, nobody can tell who gave which points" with scenarios {
+  set_time_limit(5m)
+  two_worlds.run(play, worlds => {
+    group = gathered()
+    group.open_round()
+    for seat in [0, 3] { group.hand_in(seat) }
+    _ = worlds.secretly_either(
+      owner: group.bo,
+      outsiders: [copy group.ann, copy group.di],
+      () => hand_in_opposites(group, 80),
+      () => hand_in_opposites(group, 10),
+    )
+
+    for seat in [3, 0] {
+      try_more_calls(group.in_seat(seat), group.id, group.id_of("bo"))
+    }
+  })
+}
+
+fn hand_in_opposites(group: Group, to_ann: Points) -> Reply {
+  by_bo: List<Points> = [to_ann, 0, 0, 100 - to_ann]
+  by_cy = by_bo.reversed()
+  _ = group.cy.send(hand_in_call(group.cy, group.id, 1, sheet_of(by_cy, by_cy)))
+  group.bo.post_call(hand_in_call(group.bo, group.id, 1, sheet_of(by_bo, by_bo)))
 }
 
 // List what a lower role may use after `except`, so that a route that's added later is refused too.

@@ -108,6 +108,50 @@ test "equal billing is refused where there's no near tie" with scenarios {
   })
 }
 
+type SeatNumber = Int where 0 <= it <= 3
+type Step = accept(SeatNumber) | accept_old | bill(SeatNumber, Bool) | start_over(SeatNumber)
+
+// The model is just who has accepted since the order or its billing last changed.
+test "whatever the authors do, the order is final just when all have accepted the same thing" (
+  steps: [Step; 10],
+) with scenarios {
+  set_time_limit(2m)
+  play(() => {
+    group = in_review()
+    first_terms = accepting(group)
+    var agreed = Set<Int>(), is_equal = false, is_first_round = true
+    for step in steps {
+      was_final = agreed.size == 4
+      match step {
+        :accept(seat) => {
+          expect (group.in_seat(seat).send(accepting(group)) fails _) == was_final
+          agreed.add(seat)
+        }
+        :accept_old => {
+          counts = is_first_round and not is_equal and not was_final
+          expect (group.di.send(first_terms) fails _) != counts
+          if counts { agreed.add(3) }
+        }
+        :bill(seat, wanted) => {
+          billing = Server.review.set_billing(seen_now(group), 1, wanted)
+          expect (group.in_seat(seat).send(billing) fails _) == was_final
+          if not was_final and wanted != is_equal { (agreed, is_equal) = (Set(), wanted) }
+        }
+        :start_over(seat) => {
+          asking = Server.review.ask_for_another(group.id, seen_now(group).value.number, "Again")
+          expect (group.in_seat(seat).send(asking) fails _) == was_final
+          if was_final { continue }
+          group.play_round()
+          (agreed, is_equal, is_first_round) = (Set(), false, false)
+        }
+      }
+
+      expect (group.paper().stage is :final) == (agreed.size == 4)
+      expect group.paper().round?.seats.count(seat => seat.accepted is not none) == agreed.size
+    }
+  })
+}
+
 // ## Through the page
 
 test "authors see who has accepted, and then that the order is final" with scenarios, test_tabs {

@@ -92,6 +92,23 @@ test "a new sheet starts from the last, through changes of parts and seats" with
   })
 }
 
+test "the last sheet and its totals are saved together, whatever fails" with scenarios {
+  set_time_limit(2m)
+  play(() => {
+    group = gathered()
+    group.open_round()
+    for seat in 0..3 { group.hand_in(seat) }
+    last = hand_in_call(group.di, group.id, 1, sample_sheets()[3])
+    same_call = group.di.with_header("idempotency-key", "last-sheet")
+    _ = simulate(() => same_call.post_call(last))
+    is_in = group.di.send(Server.sheets.mine(group.id, 1)).is_handed_in
+    expect is_in == (group.paper().stage is :review)
+
+    _ = same_call.send(last)
+    expect group.paper().round?.proposal?.places.map(it => it.share) == [345, 263, 253, 140]
+  })
+}
+
 // ## Through the page
 
 fn give(tab: BrowserTab, part: Str, points: [(Str, Int)]) {

@@ -1,8 +1,15 @@
+import calls { Seen }
 import test_tabs { css }
 import server/scenarios { becomes_true }
+import ../share/plan { Part }
+import ../share/sheet { Points, Sheet }
+import ./account { joined }
 import ./group { gathered, hand_in_call, in_review }
+import ./invitations { bring_in }
 import ./main { play }
 import ./ranking { sheet_of }
+import ./papers
+import ./rounds
 
 // The expected figures come from the sums above `sample_sheets`.
 test "the results appear with the last sheet, and every figure is right" with scenarios, test_tabs {
@@ -62,5 +69,30 @@ test "three authors are sent only their overall shares" with scenarios, test_tab
     tab = group.cy.open_tab(group.address())
     expect tab.texts(css(".chart li")) == ["1 bo 51.7%", "2 ann 26.7%", "3 cy 21.7%"]
     expect tab.count(css("table")) == 0
+  })
+}
+
+test "the largest paper shows all thirty authors and twelve parts" with scenarios, test_tabs {
+  set_time_limit(2m)
+  play(() => {
+    names = List.filled_by(30, seat => "author{seat.zero_pad(2)}")
+    everyone = names.map(name => joined(name))
+    lead = everyone[0]
+    parts = List.filled_by(12, at => Part { id: at, name: "Part {at}", weight: 100 })
+    id = lead.send(Server.papers.start(Plan { title: "Big science", parts, margin: 0 }))
+    for seat in 1..30 { bring_in(lead, id, names[seat], everyone[seat]) }
+    lead.send(Server.rounds.open(Seen.of(lead.send(Server.papers.get(id)).lineup)))
+
+    // Everyone gives all their points to the last author, who gives theirs to the one before.
+    for seat, author in everyone {
+      favorite = if seat == 29 { 28 } else { 29 }
+      row = List.filled_by(30, other => Points(if other == favorite { 100 } else { 0 }))
+      _ = author.send(hand_in_call(author, id, 1, Sheet { points: List.filled(12, row) }))
+    }
+
+    tab = lead.open_tab("/papers/{id}")
+    expect tab.texts(css(".chart li"))[..3]
+      == ["1 author29 96.7%", "2 author28 3.3%", "3 author00 0.0% Exact tie"]
+    expect tab.count(css("tbody tr:has(span)")) == 30 and tab.count(css("thead th")) == 13
   })
 }
