@@ -38,8 +38,6 @@ proof fn own_sheet_counts_for_nothing(parts: [Part], sheets: [Sheet], seat: Int)
   claim credit_from_all(parts, sheets, seat) == credit_from_others(parts, sheets, seat)
 
   prove every at in 0..parts.size { given(sheets[seat], at, seat) == 0 }
-  prove weighted(parts, sheets[seat], seat) == 0
-  proof sum_without(sheets, seat, sheet => weighted(parts, sheet, seat))
 }
 
 proof fn no_credit_is_lost(parts: [Part], sheets: [Sheet]) {
@@ -55,6 +53,7 @@ proof fn no_credit_is_lost(parts: [Part], sheets: [Sheet]) {
     sheet_gives_all(parts, sheets[own], sheets.size, own)
   }
 
+  // Adding up what each author gets is the same as adding up what each sheet gives.
   proof sum_by_rows_or_columns(
     sheets,
     seats,
@@ -75,12 +74,6 @@ proof fn sheet_gives_all(parts: [Part], sheet: Sheet, authors: Int, own: Int) {
     seats.sum(seat => weight_of(parts, at) * given(sheet, at, seat)) == 100 * weight_of(parts, at)
   } by {
     prove seats.sum(seat => given(sheet, at, seat)) == 100
-    sum_scaled(
-      seats,
-      weight_of(parts, at),
-      seat => given(sheet, at, seat),
-      seat => weight_of(parts, at) * given(sheet, at, seat),
-    )
   }
 
   proof sum_by_rows_or_columns(
