@@ -2,11 +2,13 @@ import calls { Edit }
 import test_tabs { css }
 import server/scenarios
 import ../share/plan { Part, Plan }
-import ./group { gathered, in_review }
+import ./group { gathered, hand_in_call, in_review }
 import ./main { play }
 import ./papers { sample_plan }
+import ./ranking { sheet_of }
 import ./review { accepting }
 import ./rounds
+import ./sheets
 
 test "an earlier round keeps its own weights, totals and sheet" with scenarios, test_tabs {
   play(() => {
@@ -44,5 +46,22 @@ test "a round that was called off never shows totals" with scenarios, test_tabs 
     expect group.ann.send(Server.history.get(group.id, 1)).round.proposal is none
     tab = group.di.open_tab("{group.address()}/rounds/1")
     expect tab.is_visible("Called off, with no totals") and not tab.is_visible("See my sheet")
+  })
+}
+
+test "the newest round comes first, and a new sheet starts from it" with scenarios, test_tabs {
+  play(() => {
+    group = in_review()
+    group.cy.send(Server.review.ask_for_another(group.id, 1, "First"))
+    group.open_round()
+    revised = sheet_of([0, 1, 2, 97], [0, 3, 4, 93])
+    _ = group.ann.send(hand_in_call(group.ann, group.id, 2, revised))
+    group.ann.send(Server.rounds.call_off(group.id, 2, "Second"))
+
+    tab = group.ann.open_tab(group.address())
+    expect tab.texts(css(".history blockquote")) == ["Second", "First"]
+    expect tab.has_text(css(".next"), "ann called off the round")
+    group.open_round()
+    expect group.ann.send(Server.sheets.mine(group.id, 3)).sheet == revised
   })
 }

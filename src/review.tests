@@ -158,6 +158,7 @@ test "authors see who has accepted, and then that the order is final" with scena
   play(() => {
     group = in_review()
     group.di.send(accepting(group))
+    wait(48h)
     ann = group.ann.open_tab(group.address())
     ann.click("Accept this order")
     expect ann.is_visible("You've accepted. Waiting for bo and cy.")
@@ -171,7 +172,7 @@ test "authors see who has accepted, and then that the order is final" with scena
     cy.click("Accept this order")
     wait(45s)
     for tab in [ann, cy] {
-      expect tab.is_visible("All 4 authors accepted round 1, the last on March 1, 2027.")
+      expect tab.is_visible("All 4 authors accepted round 1, the last on March 3, 2027.")
       expect tab.texts(css(".byline")) == ["bo, ann, cy, di"]
       expect not tab.is_visible("Ask for another round")
     }

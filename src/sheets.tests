@@ -178,3 +178,14 @@ test "if the last sheet comes in during an edit, the page shows what counted"
     expect tab.texts(css(".record li")) == ["bo 60", "cy 30", "di 10", "bo 20", "cy 40", "di 40"]
   })
 }
+
+test "two authors with the same name are told apart by their addresses" with scenarios, test_tabs {
+  play(() => {
+    group = gathered()
+    _ = group.cy.send(Server.account.rename(Edit.of("cy", "bo")))
+    group.open_round()
+    tab = group.ann.open_tab("{group.address()}/rounds/1/sheet")
+    expect tab.texts(css(".who > span:last-child"))[..3]
+      == ["bo (bo@example.com)", "bo (cy@example.com)", "di"]
+  })
+}

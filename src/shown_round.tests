@@ -43,6 +43,11 @@ test "each bar is as long as its share, and is divided by weight" with scenarios
       segment = tab.attribute(css(".chart li:nth-child(2) .part-{part}"), "style") else ""
       expect segment.contains("flex-grow: {size}")
     }
+
+    for (part, weight) in [(0, 7), (1, 3)] {
+      segment = tab.attribute(css("aside .bar .part-{part}"), "style") else ""
+      expect segment.contains("flex-grow: {weight}")
+    }
   })
 }
 
@@ -51,6 +56,8 @@ test "three authors are sent only their overall shares" with scenarios, test_tab
     group = gathered()
     group.di.send(Server.authors.leave(group.id))
     group.open_round()
+    sheet_tab = group.bo.open_tab("{group.address()}/rounds/1/sheet")
+    expect sheet_tab.has_text(css(".privacy"), "With only three authors")
     sheets = [
       sheet_of([0, 100, 0], [0, 0, 100]),
       sheet_of([50, 0, 50], [100, 0, 0]),
