@@ -7,7 +7,7 @@ The brief is silent on these. Each says what the app does today.
 2. **A sheet can't change its author's total, but it can change their place,** since it moves the totals of those next to them. The brief's method allows that. The safeguard is that everyone has to accept the order.
 3. **What if one author did a part alone?** They still have to give its hundred points away. Their sheet suggests splitting those evenly.
 4. **What if an author never answers?** The paper waits. There's no deadline and no override, since either would settle an order without them.
-5. **How secret is a sheet?** It's never shown to anyone else, but totals say something about the sheets behind them. With three authors, each could work out the other two sheets from the credit for each part, so only the overall totals are shown. Those still give away each sheet's weighted average, and the sheet warns of that.
+5. **How secret is a sheet?** It's never shown to anyone else, but totals say something about the sheets behind them. With three authors, each could work out the other two sheets from the credit for each part, so only the overall totals are shown. Those still give away each sheet's weighted average, and the sheet warns of that. In a larger group, an extreme figure can tell too: if someone gets nothing for a part, everyone gave them nothing.
 
 ## Rules that always hold
 ### Who may see and do what
@@ -15,7 +15,7 @@ The brief is silent on these. Each says what the app does today.
 - **Anyone who is signed in** can start a paper, and is its lead and its first author. They can't tell that anyone else's paper exists.
 - **Someone who is invited** sees the paper's title and its lead, and can join or decline.
 - **An author** sees the paper, its authors and their addresses, its rounds, who has handed in a sheet and who has accepted. They fill in their own sheet, propose equal billing, and accept the order or ask for another round.
-- **The lead** is an author who also sets the parts and their weights, invites people, and opens and calls off rounds. Their sheet and their acceptance count the same as anyone's.
+- **The lead** is an author who also sets the parts and their weights, invites people, names a senior author, and opens and calls off rounds. Their sheet and their acceptance count the same as anyone's.
 - **The site's staff and admins** look after accounts. That shows them no paper and no sheet.
 
 ### Sheets and totals
