@@ -19,7 +19,7 @@ Anyone can join, unless share/joining.stet says otherwise. An admin is optional.
 No call to the server can break these. They're also checked on every change (src/rules.stet), and the proofs trust Stet's store.
 - A saved sheet gives exactly a hundred points for each part, and none to its author. Only that author saves it, and only while its round has no totals.
 - A round has totals only when every author's sheet is saved, and they don't change afterward.
-- An acceptance is its author's own, for that round and that equal billing. A paper counts as final exactly when all its authors have accepted, and then it never changes.
+- Nobody accepts for someone else, and nobody's acceptance carries over to another round or through someone else's change of billing. A paper counts as final exactly when all its authors have accepted, and then it never changes.
 - A round's parts, weights and authors don't change. A round that ends stays on record until its paper is deleted.
 - A stranger can't change a paper. Only the lead changes its plan, invites people or opens a round.
 - Nobody becomes an author of someone else's paper without being invited and joining. Once a round has opened, nobody can take someone else off it.
@@ -33,6 +33,7 @@ The compiler checks that only three functions can look inside a saved sheet: one
 
 ## What's only tested
 - That the server accepts what it should, saves the sheet that was sent, and hands the right sheets and weights to the ranking.
+- That an acceptance is refused if the round or the billing isn't the one that was on the author's screen.
 - That no reply tells a stranger about a paper, or a coauthor about a sheet beyond what the totals say. Each scene is played with two different secrets and the replies are compared (src/access.tests), which reaches some writes only as refusals.
 - Everything on the screens, including the rounded shares, the credit for each part, the alphabetical order of exact ties and the text that's copied.
 - The mail, the limits, a new sheet's start from the last, and what happens in races, lost replies and crashes.

@@ -49,7 +49,16 @@ pub type State {
 
 pub State is store.Tables
 
-pub fn State.email_of(self, user_id: Str) -> Text { @profiles.get(user_id)?.email else "" }
+pub fn State.email_of(self, user_id: Str) -> Text {
+  // The rules and the code both call this, so only this claim would notice a mistake in it.
+  claim if @profiles.row(user_id) is some(profile) {
+    result == profile.email
+  } else {
+    result.is_empty()
+  }
+
+  @profiles.get(user_id)?.email else ""
+}
 
 pub const database = saved_state.Database<State>.new()
 

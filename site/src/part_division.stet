@@ -14,7 +14,7 @@ pub view PartDivision(round: ShownRound, at: Int, own_seat: Int, edit row: Draft
     for seat, share in dividing.scaled(rough, own_seat) { @row[seat].set(share) }
   }
 
-  <section class="card stack part-{at}" aria-label={@part.name}>
+  <section class="card stack" aria-label={@part.name}>
     <header><PartHeading plan={round.plan} at={at}/><Balance row={@row} role="status"/></header>
     for seat, place in round.seats if seat != own_seat key seat {
       name = distinct_name(round, seat)
