@@ -1,45 +1,52 @@
 // These tests break each rule in `State.rules` on purpose. The mutations never do, so nothing else
-// would notice if a rule were weakened or removed.
+// would notice if a rule were weakened or removed. Each names the rule that has to refuse its edit,
+// since another rule that refused it too would hide the loss.
 import ../share/sheet { Points }
 import ./papers { sample_plan }
 import ./ranking { Ranking, sheet_of }
 import ./round { Proposal, Round }
 
-// Returns whether the rules let `user_id` make this edit.
-fn is_allowed(before: State, user_id: Str, role: Int = 0, make_edit: fn(edit State)) -> Bool {
+// Returns the first rule that `user_id` would break by this edit, or none if it's allowed.
+fn broken_by(before: State, user_id: Str, role: Int = 0, make_edit: fn(edit State)) -> Text? {
   var after = copy before, tx = saved_state.fake_tx(user_id, Moment.epoch(), role)
   make_edit(edit after)
   saved_state.run_rules(before, after, edit tx)
-  tx.broken_rule is none
+  tx.broken_rule.map(rule => "{rule.text()}")
+}
+
+// The same, for an edit of the paper "p".
+fn broken_by_edit(before: State, user_id: Str, make_edit: fn(edit Paper)) -> Text? {
+  broken_by(before, user_id, db => { _ = db.papers.update("p", make_edit) })
+}
+
+fn unless(is_allowed: Bool, rule: Str) -> Text? {
+  if is_allowed { none } else { rule }
 }
 
 fn profile_of(id: Str) -> Profile { Profile { name: "Someone", email: "{id}@example.com" } }
 
 test "only staff can set someone else's profile" {
-  expect is_allowed(State {}, "ann", db => db.profiles.put("ann", profile_of("ann")))
-  expect not is_allowed(State {}, "bo", db => db.profiles.put("ann", profile_of("ann")))
-  expect is_allowed(
-    State {},
-    "bo",
-    Role.staff.rank(),
-    db => db.profiles.put("ann", profile_of("ann")),
-  )
+  (user, role) = each(("ann", Role.member), ("bo", Role.member), ("bo", Role.staff))
+  expect broken_by(State {}, user, role.rank(), db => db.profiles.put("ann", profile_of("ann")))
+    == unless(user == "ann" or role is :staff, "only staff can set someone else's profile")
 }
 
 test "a profile's address never changes" {
   var before = State {}
   before.profiles.put("ann", profile_of("ann"))
   renamed = Profile { ..profile_of("ann"), name: "Ann Lee" }
-  expect is_allowed(before, "ann", db => db.profiles.put("ann", renamed))
-  expect not is_allowed(before, "ann", db => db.profiles.put("ann", profile_of("bo")))
+  expect broken_by(before, "ann", db => db.profiles.put("ann", renamed)) is none
+  expect broken_by(before, "ann", db => db.profiles.put("ann", profile_of("bo")))
+    == "a profile's address never changes"
 }
 
 test "whoever starts a paper is its only author" {
+  rule = "a stranger can't change a paper"
   alone = Paper { plan: sample_plan(), lead: "ann", authors: ["ann"] }
   with_bo = Paper { ..alone, authors: ["ann", "bo"] }
-  expect is_allowed(State {}, "ann", db => db.papers.put("p", alone))
-  expect not is_allowed(State {}, "bo", db => db.papers.put("p", alone))
-  expect not is_allowed(State {}, "ann", db => db.papers.put("p", with_bo))
+  expect broken_by(State {}, "ann", db => db.papers.put("p", alone)) is none
+  expect broken_by(State {}, "bo", db => db.papers.put("p", alone)) == rule
+  expect broken_by(State {}, "ann", db => db.papers.put("p", with_bo)) == rule
 }
 
 // Ann leads the paper "p", and Bo and Cy are its other authors.
@@ -75,57 +82,64 @@ fn between_rounds() -> State {
   db
 }
 
-fn may_edit(before: State, user_id: Str, make_edit: fn(edit Paper)) -> Bool {
-  is_allowed(before, user_id, db => { _ = db.papers.update("p", make_edit) })
-}
-
 test "only the lead changes the plan, invites people or opens a round" {
   user = each("ann", "bo")
-  expect may_edit(in_setup(), user, paper => { paper.plan = sample_plan("New") }) == (user == "ann")
-  expect may_edit(in_setup(), user, paper => { paper.lead = "bo" }) == (user == "ann")
-  expect may_edit(in_setup(), user, paper => paper.invited.push("x@example.com")) == (user == "ann")
-  expect may_edit(in_setup(), user, paper => open_round(edit paper)) == (user == "ann")
-  expect may_edit(in_setup(), user, paper => { paper.senior = "cy" }) == (user == "ann")
-  expect is_allowed(in_setup(), user, db => db.papers.remove("p")) == (user == "ann")
+  rule = unless(user == "ann", "only the lead prepares or opens a round")
+  expect broken_by_edit(in_setup(), user, paper => { paper.plan = sample_plan("New") }) == rule
+  expect broken_by_edit(in_setup(), user, paper => { paper.lead = "bo" }) == rule
+  expect broken_by_edit(in_setup(), user, paper => paper.invited.push("x@example.com")) == rule
+  expect broken_by_edit(in_setup(), user, paper => open_round(edit paper)) == rule
+  expect broken_by_edit(in_setup(), user, paper => { paper.senior = "cy" }) == rule
 }
 
 test "nobody becomes an author without being invited and choosing to join" {
+  rule = "an author was invited, and chose to join"
   var before = in_setup()
   for id in ["di", "mal"] { before.profiles.put(id, profile_of(id)) }
   _ = before.papers.update("p", paper => paper.invited.push("di@example.com"))
-  expect may_edit(before, "di", paper => paper.authors.push("di"))
-  expect not may_edit(before, "ann", paper => paper.authors.push("di"))
-  expect not may_edit(before, "mal", paper => paper.authors.push("mal"))
+  expect broken_by_edit(before, "di", paper => paper.authors.push("di")) is none
+  expect broken_by_edit(before, "ann", paper => paper.authors.push("di")) == rule
+  expect broken_by_edit(before, "di", paper => paper.authors.push("mal")) == rule
+  expect broken_by_edit(before, "mal", paper => paper.authors.push("mal"))
+    == "a stranger can't change a paper"
 }
 
 test "after the first round has opened, nobody is taken off a paper" {
-  user = each("ann", "bo", "cy")
-  expect may_edit(in_setup(), user, paper => paper.drop("cy")) == (user != "bo")
-  expect may_edit(between_rounds(), user, paper => paper.drop("cy")) == (user == "cy")
-  expect not is_allowed(between_rounds(), user, db => db.papers.remove("p"))
+  (user, rule) = (each("ann", "bo", "cy"), "nobody is taken off a paper after a round")
+  expect broken_by_edit(in_setup(), user, paper => paper.drop("cy")) == unless(user != "bo", rule)
+  expect broken_by(in_setup(), user, db => db.papers.remove("p")) == unless(user == "ann", rule)
+  expect broken_by_edit(between_rounds(), user, paper => paper.drop("cy"))
+    == unless(user == "cy", rule)
+  expect broken_by(between_rounds(), user, db => db.papers.remove("p")) == rule
 }
 
 test "a round's parts, weights and authors don't change" {
-  expect not may_edit(in_round(), "ann", paper => {
+  rule = "a round's plan and authors don't change"
+  reopened = broken_by_edit(in_round(), "ann", paper => {
     paper = Paper { ..paper, plan: sample_plan("New"), rounds_opened: 0, round: none }
     open_round(edit paper)
   })
 
-  expect not may_edit(between_rounds(), "ann", paper => { paper.rounds_opened = 0 })
+  expect reopened == rule
+  expect broken_by_edit(between_rounds(), "ann", paper => { paper.rounds_opened = 0 }) == rule
 }
 
 test "a stranger can't change a paper" {
-  expect is_allowed(in_review(), "bo", db => end_round(edit db))
-  expect not is_allowed(in_review(), "mal", db => end_round(edit db))
+  user = each("bo", "mal")
+  expect broken_by(in_review(), user, db => end_round(edit db))
+    == unless(user == "bo", "a stranger can't change a paper")
 }
 
 test "an earlier round stays on record as it ended" {
-  expect is_allowed(in_round(), "ann", db => end_round(edit db))
-  expect not may_edit(in_round(), "ann", paper => { paper.round = none })
-  expect not is_allowed(between_rounds(), "ann", db => db.past_rounds.remove(("p", 1)))
-  expect not is_allowed(between_rounds(), "ann", db => {
+  rule = "an earlier round stays on record"
+  expect broken_by(in_round(), "ann", db => end_round(edit db)) is none
+  expect broken_by_edit(in_round(), "ann", paper => { paper.round = none }) == rule
+  expect broken_by(between_rounds(), "ann", db => db.past_rounds.remove(("p", 1))) == rule
+  reworded = broken_by(between_rounds(), "ann", db => {
     _ = db.past_rounds.update(("p", 1), past => { past.reason = "Something else" })
   })
+
+  expect reworded == rule
 }
 
 fn stored(owner: Str, sheet: Sheet) -> Private<SavedSheet> { Private(owner, SavedSheet { sheet }) }
@@ -153,30 +167,34 @@ fn in_review() -> State {
 }
 
 test "only its author changes a sheet, and only until the totals are out" {
-  expect is_allowed(in_round(), "bo", db => put_sheet(edit db, 1))
-  expect not is_allowed(in_round(), "ann", db => put_sheet(edit db, 1))
-  expect not is_allowed(between_rounds(), "bo", db => put_sheet(edit db, 1))
+  rule = "only its author changes a sheet, and only in time"
+  expect broken_by(in_round(), "bo", db => put_sheet(edit db, 1)) is none
+  expect broken_by(in_round(), "ann", db => put_sheet(edit db, 1)) == rule
+  expect broken_by(between_rounds(), "bo", db => put_sheet(edit db, 1)) == rule
 
   other = stored("bo", sheet_of([100, 0, 0], [100, 0, 0]))
-  expect not is_allowed(in_review(), "bo", db => db.sheets.put(("p", 1, "bo"), other))
-  expect not is_allowed(in_review(), "bo", db => db.sheets.remove(("p", 1, "bo")))
+  expect broken_by(in_review(), "bo", db => db.sheets.put(("p", 1, "bo"), other)) == rule
+  expect broken_by(in_review(), "bo", db => db.sheets.remove(("p", 1, "bo"))) == rule
 }
 
 test "a sheet gives 100 points for each part, and none to its author" {
   bad = stored("bo", sheet_of([100, 0, 0], each([99, 1, 0], [99, 0, 0])))
-  expect not is_allowed(in_round(), "bo", db => db.sheets.put(("p", 1, "bo"), bad))
+  expect broken_by(in_round(), "bo", db => db.sheets.put(("p", 1, "bo"), bad))
+    == "a sheet gives every point to the others"
 }
 
 test "totals appear only when every sheet is in, and then never change" {
+  rule = "totals wait for every sheet, and then stay"
   var two_in = in_round()
   for seat in 0..2 { put_sheet(edit two_in, seat) }
-  expect not is_allowed(two_in, "cy", db => propose(edit db))
-  expect is_allowed(two_in, "cy", db => {
+  expect broken_by(two_in, "cy", db => propose(edit db)) == rule
+  with_the_last = broken_by(two_in, "cy", db => {
     put_sheet(edit db, 2)
     propose(edit db)
   })
 
-  expect not is_allowed(in_review(), "ann", db => propose(edit db, near_ties: [1]))
+  expect with_the_last is none
+  expect broken_by(in_review(), "ann", db => propose(edit db, near_ties: [1])) == rule
 }
 
 fn accept(edit db: State, author: Str) {
@@ -186,28 +204,30 @@ fn accept(edit db: State, author: Str) {
 }
 
 test "nobody accepts for someone else" {
-  expect is_allowed(in_review(), "bo", db => accept(edit db, "bo"))
-  expect not is_allowed(in_review(), "ann", db => accept(edit db, "bo"))
+  user = each("ann", "bo")
+  expect broken_by(in_review(), user, db => accept(edit db, "bo"))
+    == unless(user == "bo", "an acceptance is its author's own, of this billing")
 }
 
 test "nobody is held to a billing that they didn't accept" {
   var before = in_review()
   accept(edit before, "bo")
   keeps_acceptances = each(true, false)
-  is_saved = may_edit(before, "ann", paper => {
+  broken = broken_by_edit(before, "ann", paper => {
     if edit paper.round is some(round) and edit round.proposal is some(proposal) {
       proposal.equal_billing = [0]
       if not keeps_acceptances { proposal.accepted.clear() }
     }
   })
 
-  expect is_saved != keeps_acceptances
+  expect broken
+    == unless(not keeps_acceptances, "an acceptance is its author's own, of this billing")
 }
 
 test "a final order never changes" {
   var before = in_review()
   for author in ["ann", "bo"] { accept(edit before, author) }
-  expect is_allowed(before, "ann", db => end_round(edit db))
+  expect broken_by(before, "ann", db => end_round(edit db)) is none
   accept(edit before, "cy")
-  expect not is_allowed(before, "ann", db => end_round(edit db))
+  expect broken_by(before, "ann", db => end_round(edit db)) == "a final order never changes"
 }
