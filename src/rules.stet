@@ -23,16 +23,29 @@ pub fn joins_by_invitation(user: Str, before: State, after: State) -> Bool {
   })
 }
 
+// Anyone else can only answer their own invitation, or stop being the senior author by leaving.
 pub fn only_lead_decides(user: Str, before: State, after: State) -> Bool {
+  own_address = before.email_of(user)
   after.papers.all_changes(before.papers, (_, was, now) => {
     earlier = was else return true
     if earlier.lead == user { return true }
     later = now else return false
+    left_as_senior = earlier.senior == user and later.senior is none and not later.authors.has(user)
     later.plan == earlier.plan
       and later.lead == earlier.lead
-      and (later.senior == earlier.senior or (later.senior is none and earlier.senior == user))
+      and (later.senior == earlier.senior or left_as_senior)
       and later.rounds_opened == earlier.rounds_opened
       and later.invited.all(address => earlier.invited.has(address))
+      and earlier.invited.all(address => address == own_address or later.invited.has(address))
+  })
+}
+
+// Once the totals are out, any author may end the round.
+pub fn only_lead_calls_off(user: Str, before: State, after: State) -> Bool {
+  after.papers.all_changes(before.papers, (_, was, now) => {
+    earlier = was else return true
+    round = earlier.round else return true
+    earlier.lead == user or round.proposal is not none or now?.round is not none
   })
 }
 
@@ -72,9 +85,19 @@ pub fn rounds_stay_on_record(before: State, after: State) -> Bool {
       or after.past_rounds.get((id, round.number))?.round == round
   })
 
-  is_filed and after.past_rounds.all_changes(before.past_rounds, ((id, _), was, now) => {
-    if was is none { return now?.round == before.papers.get(id)?.round }
-    now is none and not after.papers.has(id)
+  is_filed and after.past_rounds.all_changes(before.past_rounds, ((id, number), was, now) => {
+    past = now else return not after.papers.has(id)
+    was is none
+      and past.round.number == number
+      and before.papers.get(id)?.round == past.round
+      and after.papers.get(id)?.round is none
+  })
+}
+
+pub fn endings_are_own(user: Str, at: Moment, before: State, after: State) -> Bool {
+  after.past_rounds.all_changes(before.past_rounds, (_, _, now) => {
+    past = now else return true
+    past.ended_by == user and past.ended == at
   })
 }
 

@@ -118,6 +118,12 @@ pub State is saved_state.Stored {
     )
     proved require kept_lead
 
+    kept_calling_off = tx.keeps_rule(
+      "only the lead calls off a round",
+      rules.only_lead_calls_off(user, before, after),
+    )
+    proved require kept_calling_off
+
     kept_round =
       tx.keeps_rule("a round's plan and authors don't change", rules.round_is_fixed(before, after))
     proved require kept_round
@@ -125,6 +131,12 @@ pub State is saved_state.Stored {
     kept_record =
       tx.keeps_rule("an earlier round stays on record", rules.rounds_stay_on_record(before, after))
     proved require kept_record
+
+    kept_endings = tx.keeps_rule(
+      "the record says who ended a round, and when",
+      rules.endings_are_own(user, tx.now, before, after),
+    )
+    proved require kept_endings
 
     kept_sheets = tx.keeps_rule(
       "only its author changes a sheet, and only in time",

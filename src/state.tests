@@ -68,10 +68,10 @@ fn in_round() -> State {
   db
 }
 
-fn end_round(edit db: State) {
+fn end_round(edit db: State, by: Str = "ann", at: Moment = Moment.epoch()) {
   paper = db.papers.get("p") else never
   round = copy (paper.round else never)
-  past = PastRound { round, ended_by: "ann", ended: Moment.epoch(), reason: "Why not" }
+  past = PastRound { round, ended_by: by, ended: at, reason: "Why not" }
   db.past_rounds.put(("p", 1), past)
   db.papers.put("p", Paper { ..paper, round: none })
 }
@@ -92,11 +92,37 @@ test "only the lead changes the plan, invites people or opens a round" {
   expect broken_by_edit(in_setup(), user, paper => { paper.senior = "cy" }) == rule
 }
 
-test "nobody becomes an author without being invited and choosing to join" {
-  rule = "an author was invited, and chose to join"
+test "a senior author can only give up that place by leaving" {
   var before = in_setup()
-  for id in ["di", "mal"] { before.profiles.put(id, profile_of(id)) }
-  _ = before.papers.update("p", paper => paper.invited.push("di@example.com"))
+  _ = before.papers.update("p", paper => { paper.senior = "cy" })
+  expect broken_by_edit(before, "cy", paper => paper.drop("cy")) is none
+  expect broken_by_edit(before, "cy", paper => { paper.senior = none })
+    == "only the lead prepares or opens a round"
+}
+
+// Di and Ed are invited, and Mal isn't.
+fn with_invitations() -> State {
+  var db = in_setup()
+  for id in ["di", "ed", "mal"] { db.profiles.put(id, profile_of(id)) }
+  _ = db.papers.update("p", paper => { paper.invited = ["di@example.com", "ed@example.com"] })
+  db
+}
+
+test "only the lead withdraws someone else's invitation" {
+  user = each("ann", "bo", "di", "ed")
+  expect broken_by_edit(with_invitations(), user, paper => { paper.invited = ["ed@example.com"] })
+    == unless(user == "ann" or user == "di", "only the lead prepares or opens a round")
+}
+
+test "only the lead ends a round that has no totals yet" {
+  user = each("ann", "bo")
+  expect broken_by(in_round(), user, db => end_round(edit db, by: user))
+    == unless(user == "ann", "only the lead calls off a round")
+  expect broken_by(in_review(), user, db => end_round(edit db, by: user)) is none
+}
+
+test "nobody becomes an author without being invited and choosing to join" {
+  (before, rule) = (with_invitations(), "an author was invited, and chose to join")
   expect broken_by_edit(before, "di", paper => paper.authors.push("di")) is none
   expect broken_by_edit(before, "ann", paper => paper.authors.push("di")) == rule
   expect broken_by_edit(before, "di", paper => paper.authors.push("mal")) == rule
@@ -126,7 +152,7 @@ test "a round's parts, weights and authors don't change" {
 
 test "a stranger can't change a paper" {
   user = each("bo", "mal")
-  expect broken_by(in_review(), user, db => end_round(edit db))
+  expect broken_by(in_review(), user, db => end_round(edit db, by: user))
     == unless(user == "bo", "a stranger can't change a paper")
 }
 
@@ -140,6 +166,24 @@ test "an earlier round stays on record as it ended" {
   })
 
   expect reworded == rule
+}
+
+test "a round is only filed as it ends, and under its own number" {
+  rule = "an earlier round stays on record"
+  past = between_rounds().past_rounds.get(("p", 1)) else never
+  expect broken_by(in_round(), "ann", db => db.past_rounds.put(("p", 1), past)) == rule
+  filed_twice = broken_by(in_round(), "ann", db => {
+    end_round(edit db)
+    db.past_rounds.put(("p", 2), past)
+  })
+
+  expect filed_twice == rule
+}
+
+test "nobody ends a round in someone else's name, or at another time" {
+  rule = "the record says who ended a round, and when"
+  expect broken_by(in_review(), "bo", db => end_round(edit db, by: "cy")) == rule
+  expect broken_by(in_review(), "ann", db => end_round(edit db, at: Moment.epoch() + 1h)) == rule
 }
 
 fn stored(owner: Str, sheet: Sheet) -> Private<SavedSheet> { Private(owner, SavedSheet { sheet }) }
