@@ -113,6 +113,22 @@ fn is_collecting(paper: Paper?, number: Int) -> Bool {
   paper?.round is some(round) and round.number == number and round.proposal is none
 }
 
+// A round lists an author as having handed in from the change that saves their sheet, and not before.
+pub fn handed_in_means_saved(before: State, after: State) -> Bool {
+  are_listed = after.sheets.all_changes(before.sheets, ((id, _, author), _, now) => {
+    now is none or (after.papers.get(id)?.round is some(round) and round.handed_in.has(author))
+  })
+
+  are_listed and after.papers.all_changes(before.papers, (id, was, now) => {
+    round = now?.round else return true
+    earlier = was?.round else return round.handed_in.is_empty()
+    earlier.handed_in.all(author => round.handed_in.has(author))
+      and round.handed_in.all(author => {
+        earlier.handed_in.has(author) or after.sheets.has((id, round.number, author))
+      })
+  })
+}
+
 pub fn gives_all_to_others(sheet: Sheet, author: Str, paper: Paper?) -> Bool {
   round = paper?.round else return false
   seat = round.authors.find(author) else return false
@@ -128,16 +144,37 @@ pub fn totals_wait_for_all(before: State, after: State) -> Bool {
   })
 }
 
-// Every acceptance is either the user's own, or was already there for the same billing.
-pub fn accepts_for_self(user: Str, before: State, after: State) -> Bool {
+// Every acceptance was already there, or is the user's own and is made now. Either way it's of the
+// billing that stood before this change, so a new order or a new billing starts with none.
+pub fn accepts_for_self(user: Str, at: Moment, before: State, after: State) -> Bool {
   after.papers.all_changes(before.papers, (_, was, now) => {
     later = now?.round?.proposal else return true
-    later.accepted.all((author, _) => {
-      author == user
-        or (was?.round?.proposal is some(earlier)
-          and earlier.equal_billing == later.equal_billing
-          and earlier.accepted.has(author))
+    later.accepted.all((author, when) => {
+      was?.round?.proposal is some(earlier)
+        and earlier.equal_billing == later.equal_billing
+        and (earlier.accepted.get(author) == when or (author == user and when == at))
     })
+  })
+}
+
+// Otherwise one author could keep an order from becoming final, without saying so.
+pub fn acceptances_stand(before: State, after: State) -> Bool {
+  after.papers.all_changes(before.papers, (_, was, now) => {
+    (some(earlier), some(later)) = (was?.round?.proposal, now?.round?.proposal) else return true
+    earlier.equal_billing != later.equal_billing
+      or earlier.accepted.all((author, when) => later.accepted.get(author) == when)
+  })
+}
+
+pub fn billing_is_own(user: Str, before: State, after: State) -> Bool {
+  after.papers.all_changes(before.papers, (_, was, now) => {
+    later = now?.round?.proposal else return true
+    earlier = was?.round?.proposal else return later.billed_by is none
+    if later.equal_billing == earlier.equal_billing {
+      later.billed_by == earlier.billed_by
+    } else {
+      later.billed_by == user
+    }
   })
 }
 

@@ -154,6 +154,12 @@ pub State is saved_state.Stored {
     kept_points = tx.keeps_rule("a sheet gives every point to the others", are_valid)
     proved require kept_points
 
+    kept_handed_in = tx.keeps_rule(
+      "a sheet counts as handed in just when it's saved",
+      rules.handed_in_means_saved(before, after),
+    )
+    proved require kept_handed_in
+
     kept_totals = tx.keeps_rule(
       "totals wait for every sheet, and then stay",
       rules.totals_wait_for_all(before, after),
@@ -162,9 +168,21 @@ pub State is saved_state.Stored {
 
     kept_acceptances = tx.keeps_rule(
       "an acceptance is its author's own, of this billing",
-      rules.accepts_for_self(user, before, after),
+      rules.accepts_for_self(user, tx.now, before, after),
     )
     proved require kept_acceptances
+
+    kept_standing = tx.keeps_rule(
+      "an acceptance stands until the billing changes",
+      rules.acceptances_stand(before, after),
+    )
+    proved require kept_standing
+
+    kept_billing = tx.keeps_rule(
+      "a round says who last changed its billing",
+      rules.billing_is_own(user, before, after),
+    )
+    proved require kept_billing
 
     kept_final = tx.keeps_rule("a final order never changes", rules.final_stays(before, after))
     proved require kept_final

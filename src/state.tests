@@ -193,13 +193,18 @@ fn put_sheet(edit db: State, seat: Int) {
   author = copy ["ann", "bo", "cy"][seat]
   row = List.filled_by(3, other => Points(if other == seat { 0 } else { 50 }))
   db.sheets.put(("p", 1, author), stored(author, sheet_of(row, row)))
+  edit_round(edit db, round => round.handed_in.push(author))
+}
+
+fn edit_round(edit db: State, make_edit: fn(edit Round)) {
+  _ = db.papers.update("p", paper => {
+    if edit paper.round is some(round) { make_edit(edit round) }
+  })
 }
 
 fn propose(edit db: State, near_ties: List<Int> = [0]) {
-  _ = db.papers.update("p", paper => {
-    if edit paper.round is some(round) {
-      round.proposal = Proposal { ranking: Ranking { standings: [], near_ties } }
-    }
+  edit_round(edit db, round => {
+    round.proposal = Proposal { ranking: Ranking { standings: [], near_ties } }
   })
 }
 
@@ -227,6 +232,21 @@ test "a sheet gives 100 points for each part, and none to its author" {
     == "a sheet gives every point to the others"
 }
 
+test "an author is listed as having handed in just when their sheet is saved" {
+  rule = "a sheet counts as handed in just when it's saved"
+  sheet = stored("bo", sheet_of([100, 0, 0], [100, 0, 0]))
+  expect broken_by(in_round(), "bo", db => db.sheets.put(("p", 1, "bo"), sheet)) == rule
+  expect broken_by(in_round(), "bo", db => edit_round(edit db, it => it.handed_in.push("bo")))
+    == rule
+  expect broken_by(in_review(), "bo", db => edit_round(edit db, it => it.handed_in.clear())) == rule
+  opened_as_done = broken_by(in_setup(), "ann", db => {
+    _ = db.papers.update("p", paper => open_round(edit paper))
+    edit_round(edit db, round => round.handed_in.push("bo"))
+  })
+
+  expect opened_as_done == rule
+}
+
 test "totals appear only when every sheet is in, and then never change" {
   rule = "totals wait for every sheet, and then stay"
   var two_in = in_round()
@@ -241,31 +261,55 @@ test "totals appear only when every sheet is in, and then never change" {
   expect broken_by(in_review(), "ann", db => propose(edit db, near_ties: [1])) == rule
 }
 
-fn accept(edit db: State, author: Str) {
-  _ = db.papers.update("p", paper => {
-    paper.round = paper.round.map(round => round.accepted_by(author, Moment.epoch()))
+fn edit_proposal(edit db: State, make_edit: fn(edit Proposal)) {
+  edit_round(edit db, round => {
+    if edit round.proposal is some(proposal) { make_edit(edit proposal) }
   })
 }
 
-test "nobody accepts for someone else" {
-  user = each("ann", "bo")
-  expect broken_by(in_review(), user, db => accept(edit db, "bo"))
-    == unless(user == "bo", "an acceptance is its author's own, of this billing")
+fn accept(edit db: State, author: Str, at: Moment = Moment.epoch()) {
+  edit_proposal(edit db, proposal => { proposal.accepted[author] = at })
 }
 
-test "nobody is held to a billing that they didn't accept" {
-  var before = in_review()
-  accept(edit before, "bo")
-  keeps_acceptances = each(true, false)
-  broken = broken_by_edit(before, "ann", paper => {
-    if edit paper.round is some(round) and edit round.proposal is some(proposal) {
-      proposal.equal_billing = [0]
-      if not keeps_acceptances { proposal.accepted.clear() }
-    }
-  })
+fn accepted_by_bo() -> State {
+  var db = in_review()
+  accept(edit db, "bo")
+  db
+}
+
+test "nobody accepts for someone else, or at another time" {
+  (user, rule) = (each("ann", "bo"), "an acceptance is its author's own, of this billing")
+  expect broken_by(in_review(), user, db => accept(edit db, "bo")) == unless(user == "bo", rule)
+  expect broken_by(in_review(), user, db => accept(edit db, "bo", at: Moment.epoch() + 1h)) == rule
+}
+
+fn bill_equally(edit proposal: Proposal, by: Str?) {
+  (proposal.equal_billing, proposal.billed_by) = ([0], by.map(name => Text(name)))
+}
+
+test "after a change of billing everyone accepts again, even whoever changed it" {
+  (user, keeps_acceptances) = (each("ann", "bo"), each(true, false))
+  broken = broken_by(accepted_by_bo(), user, db => edit_proposal(edit db, proposal => {
+    bill_equally(edit proposal, by: user)
+    if not keeps_acceptances { proposal.accepted.clear() }
+  }))
 
   expect broken
     == unless(not keeps_acceptances, "an acceptance is its author's own, of this billing")
+}
+
+test "nobody drops an acceptance without changing the billing" {
+  expect broken_by(accepted_by_bo(), "ann", db => edit_proposal(edit db, it => it.accepted.clear()))
+    == "an acceptance stands until the billing changes"
+}
+
+test "nobody changes the billing in someone else's name, or in nobody's" {
+  rule = "a round says who last changed its billing"
+  by: Text? = each(none, some("ann"), some("bo"))
+  expect broken_by(in_review(), "bo", db => edit_proposal(edit db, it => bill_equally(edit it, by)))
+    == unless(by == "bo", rule)
+  expect broken_by(in_review(), "bo", db => edit_proposal(edit db, it => { it.billed_by = by }))
+    == unless(by is none, rule)
 }
 
 test "a final order never changes" {
