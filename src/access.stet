@@ -7,6 +7,7 @@ import ../share/sheet { Sheet }
 import ./paper { Paper, Stage }
 import ./ranking { rank, Ranking }
 import ./round { PastRound, Round }
+import ./rules
 import ./state { State }
 
 // To prepare is to do the lead's work before a round, on the plan and the list of authors.
@@ -120,6 +121,9 @@ pub fn own_sheet(db: State, user: User, id: Str, number: Int) -> Sheet? {
 pub fn totals(db: State, id: Str, current: Round) -> Ranking? {
   claim (result is not none)
     == current.authors.all(author => db.sheets.has((id, current.number, author)))
+  claim if result is some(ranking) {
+    rules.is_ranking_of(ranking, current, rules.saved_sheets(db, id, current))
+  }
 
   var sheets = List<Sheet>()
   for author in current.authors {
@@ -129,5 +133,6 @@ pub fn totals(db: State, id: Str, current: Round) -> Ranking? {
     )
   }
 
+  prove sheets == rules.saved_sheets(db, id, current)
   rank(current.plan, current.authors, sheets, senior: current.senior)
 }

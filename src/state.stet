@@ -80,7 +80,7 @@ pub State is saved_state.Stored {
   // This runs after every change, whichever mutation, job or sign-up made it. If a rule is broken,
   // nothing is saved. Each `proved require` says that no mutation can break that rule.
   fn rules(before: State, after: State, edit tx: saved_state.Tx) {
-    State { profiles, invitations_sent: _, papers: _, past_rounds: _, sheets } = after
+    State { profiles, invitations_sent: _, papers: _, past_rounds: _, sheets: _ } = after
 
     only_own_profile =
       profiles.all_changes(before.profiles, (member_id, _, _) => member_id == tx.user_id)
@@ -144,14 +144,10 @@ pub State is saved_state.Stored {
     )
     proved require kept_sheets
 
-    // This one is here because no other function may look inside everyone's sheets.
-    are_valid = sheets.all_changes(before.sheets, ((id, _, author), _, now) => {
-      stored = now else return true
-      stored.read(private_rows.read_as(stored.owner)) is some(saved)
-        and rules.gives_all_to_others(saved.sheet, author, before.papers.get(id))
-    })
-
-    kept_points = tx.keeps_rule("a sheet gives every point to the others", are_valid)
+    kept_points = tx.keeps_rule(
+      "a sheet gives every point to the others",
+      rules.sheets_are_valid(before, after),
+    )
     proved require kept_points
 
     kept_handed_in = tx.keeps_rule(
@@ -165,6 +161,12 @@ pub State is saved_state.Stored {
       rules.totals_wait_for_all(before, after),
     )
     proved require kept_totals
+
+    kept_ranking = tx.keeps_rule(
+      "a proposal ranks its own round's sheets",
+      rules.ranking_is_of_sheets(before, after),
+    )
+    proved require kept_ranking
 
     kept_acceptances = tx.keeps_rule(
       "an acceptance is its author's own, of this billing",

@@ -1,9 +1,10 @@
 // These tests break each rule in `State.rules` on purpose. The mutations never do, so nothing else
 // would notice if a rule were weakened or removed. Each names the rule that has to refuse its edit,
 // since another rule that refused it too would hide the loss.
+import ../share/plan { Part, Plan }
 import ../share/sheet { Points }
 import ./papers { sample_plan }
-import ./ranking { Ranking, sheet_of }
+import ./ranking { rank, sheet_of }
 import ./round { Proposal, Round }
 
 // Returns the first rule that `user_id` would break by this edit, or none if it's allowed.
@@ -49,10 +50,12 @@ test "whoever starts a paper is its only author" {
   expect broken_by(State {}, "ann", db => db.papers.put("p", with_bo)) == rule
 }
 
+const three: List<Text> = ["ann", "bo", "cy"]
+
 // Ann leads the paper "p", and Bo and Cy are its other authors.
 fn in_setup() -> State {
   var db = State {}
-  db.papers.insert("p", Paper { plan: sample_plan(), lead: "ann", authors: ["ann", "bo", "cy"] })
+  db.papers.insert("p", Paper { plan: sample_plan(), lead: "ann", authors: three })
   db
 }
 
@@ -188,12 +191,16 @@ test "nobody ends a round in someone else's name, or at another time" {
 
 fn stored(owner: Str, sheet: Sheet) -> Private<SavedSheet> { Private(owner, SavedSheet { sheet }) }
 
-// Saves an even sheet for the author in this seat, with none of the mutation's checks.
+// Cy has the most credit, and Ann and Bo tie exactly for the rest.
+fn sheets_of_three() -> List<Sheet> {
+  rows: List<List<Points>> = [[0, 20, 80], [20, 0, 80], [50, 50, 0]]
+  rows.map(row => sheet_of(row, row))
+}
+
+// Saves the sheet of the author in this seat, with none of the mutation's checks.
 fn put_sheet(edit db: State, seat: Int) {
-  author = copy ["ann", "bo", "cy"][seat]
-  row = List.filled_by(3, other => Points(if other == seat { 0 } else { 50 }))
-  db.sheets.put(("p", 1, author), stored(author, sheet_of(row, row)))
-  edit_round(edit db, round => round.handed_in.push(author))
+  db.sheets.put(("p", 1, three[seat]), stored(three[seat], sheets_of_three()[seat]))
+  edit_round(edit db, round => round.handed_in.push(three[seat]))
 }
 
 fn edit_round(edit db: State, make_edit: fn(edit Round)) {
@@ -202,10 +209,12 @@ fn edit_round(edit db: State, make_edit: fn(edit Round)) {
   })
 }
 
-fn propose(edit db: State, near_ties: List<Int> = [0]) {
-  edit_round(edit db, round => {
-    round.proposal = Proposal { ranking: Ranking { standings: [], near_ties } }
-  })
+fn right_proposal() -> Proposal {
+  Proposal { ranking: rank(sample_plan(), three, sheets_of_three()), equal_billing: [1] }
+}
+
+fn propose(edit db: State, proposal: Proposal = right_proposal()) {
+  edit_round(edit db, round => { round.proposal = proposal })
 }
 
 fn in_review() -> State {
@@ -247,18 +256,56 @@ test "an author is listed as having handed in just when their sheet is saved" {
   expect opened_as_done == rule
 }
 
+fn two_in() -> State {
+  var db = in_round()
+  for seat in 0..2 { put_sheet(edit db, seat) }
+  db
+}
+
+// Cy hands in the last sheet, and saves this proposal with it.
+fn broken_by_proposing(proposal: Proposal) -> Text? {
+  broken_by(two_in(), "cy", db => {
+    put_sheet(edit db, 2)
+    propose(edit db, proposal: proposal)
+  })
+}
+
 test "totals appear only when every sheet is in, and then never change" {
   rule = "totals wait for every sheet, and then stay"
-  var two_in = in_round()
-  for seat in 0..2 { put_sheet(edit two_in, seat) }
-  expect broken_by(two_in, "cy", db => propose(edit db)) == rule
-  with_the_last = broken_by(two_in, "cy", db => {
-    put_sheet(edit db, 2)
-    propose(edit db)
-  })
+  expect broken_by(two_in(), "cy", db => propose(edit db)) == rule
+  expect broken_by_proposing(right_proposal()) is none
+  expect broken_by(
+    in_review(),
+    "ann",
+    db => edit_proposal(edit db, it => it.ranking.near_ties.push(0)),
+  ) == rule
+}
 
-  expect with_the_last is none
-  expect broken_by(in_review(), "ann", db => propose(edit db, near_ties: [1])) == rule
+test "a proposal can't rank other sheets, weights or seats, or have another senior author" {
+  (plan, sheets) = (sample_plan(), sheets_of_three())
+  var other_sheets = copy sheets, padded = right_proposal().ranking
+  other_sheets[2] = sheet_of([100, 0, 0], [100, 0, 0])
+  padded.standings[0].total += 1
+  for ranking in [
+    rank(plan, three, other_sheets),
+    rank(Plan { ..plan, parts: plan.parts.map(part => Part { ..part, weight: 1 }) }, three, sheets),
+    rank(plan, three.reversed(), sheets),
+    rank(plan, three, sheets, senior: "cy"),
+    padded,
+  ] {
+    expect broken_by_proposing(Proposal { ranking }) == "a proposal ranks its own round's sheets"
+  }
+}
+
+test "a proposal starts with no acceptance, and with equal billing for its exact ties" {
+  right = right_proposal()
+  for wrong in [Proposal { ..right, equal_billing: [] }, Proposal { ..right, billed_by: "cy" }] {
+    expect broken_by_proposing(wrong) == "a round says who last changed its billing"
+  }
+
+  var accepted = copy right
+  accepted.accepted["cy"] = Moment.epoch()
+  expect broken_by_proposing(accepted) == "an acceptance is its author's own, of this billing"
 }
 
 fn edit_proposal(edit db: State, make_edit: fn(edit Proposal)) {
@@ -283,14 +330,14 @@ test "nobody accepts for someone else, or at another time" {
   expect broken_by(in_review(), user, db => accept(edit db, "bo", at: Moment.epoch() + 1h)) == rule
 }
 
-fn bill_equally(edit proposal: Proposal, by: Str?) {
-  (proposal.equal_billing, proposal.billed_by) = ([0], by.map(name => Text(name)))
+fn bill_separately(edit proposal: Proposal, by: Str?) {
+  (proposal.equal_billing, proposal.billed_by) = ([], by.map(name => Text(name)))
 }
 
 test "after a change of billing everyone accepts again, even whoever changed it" {
   (user, keeps_acceptances) = (each("ann", "bo"), each(true, false))
   broken = broken_by(accepted_by_bo(), user, db => edit_proposal(edit db, proposal => {
-    bill_equally(edit proposal, by: user)
+    bill_separately(edit proposal, by: user)
     if not keeps_acceptances { proposal.accepted.clear() }
   }))
 
@@ -306,8 +353,11 @@ test "nobody drops an acceptance without changing the billing" {
 test "nobody changes the billing in someone else's name, or in nobody's" {
   rule = "a round says who last changed its billing"
   by: Text? = each(none, some("ann"), some("bo"))
-  expect broken_by(in_review(), "bo", db => edit_proposal(edit db, it => bill_equally(edit it, by)))
-    == unless(by == "bo", rule)
+  expect broken_by(
+    in_review(),
+    "bo",
+    db => edit_proposal(edit db, it => bill_separately(edit it, by)),
+  ) == unless(by == "bo", rule)
   expect broken_by(in_review(), "bo", db => edit_proposal(edit db, it => { it.billed_by = by }))
     == unless(by is none, rule)
 }
