@@ -81,7 +81,7 @@ export mutation answer(user: User, edit db: State, edit tx: Tx, id: Text, is_joi
   var paper = access.inviting_paper(db, user, id)
   address = db.email_of(user.id)
   paper.invited.retain(other => other != address)
-  if is_joining { paper.authors.push(user.id) }
+  if is_joining and not paper.authors.has(user.id) { paper.authors.push(user.id) }
   if paper.invited.is_empty() {
     news.tell(edit tx, id, db.email_of(paper.lead), :all_answered)
   }

@@ -38,6 +38,9 @@ pub fn Paper.stage(self) -> Stage {
 
 pub fn Paper.drop(edit self, author: Str) {
   require author != @lead and @round is none
+  claim every name: Text {
+    @authors.count(it => it == name) <= (old @authors).count(it => it == name)
+  }
 
   if @senior == author { @senior = none }
   @authors.retain(other => other != author)

@@ -19,13 +19,15 @@ pub fn Ranking.is_exact_tie(self, place: Int) -> Bool {
 pub fn rank(plan: Plan, authors: [Text], sheets: [Sheet], senior: Text? = none) -> Ranking {
   require are_complete(plan.parts, authors.size, sheets)
 
-  // Every author has a place, with a total that leaves out their own sheet.
+  // Every author has a place, with points and a total that leave out their own sheet, and every
+  // place is one of those.
   claim result.standings.size == authors.size
   claim every seat in 0..authors.size {
-    any standing in result.standings {
-      standing.author == authors[seat]
-        and standing.total == credit_from_others(plan.parts, sheets, seat)
-    }
+    any standing in result.standings { is_earned(standing, plan.parts, authors, sheets, seat) }
+  }
+
+  claim every standing in result.standings {
+    any seat in 0..authors.size { is_earned(standing, plan.parts, authors, sheets, seat) }
   }
 
   // The totals always add up to the same, so no sheet changes its author's share either.
@@ -53,10 +55,7 @@ pub fn are_complete(parts: [Part], authors: Int, sheets: [Sheet]) -> Bool {
 fn tally(parts: [Part], authors: [Text], sheets: [Sheet]) -> List<Standing> {
   require are_complete(parts, authors.size, sheets)
   claim result.size == authors.size
-  claim every seat in 0..authors.size {
-    result[seat].author == authors[seat]
-      and result[seat].total == credit_from_others(parts, sheets, seat)
-  }
+  claim every seat in 0..authors.size { is_earned(result[seat], parts, authors, sheets, seat) }
 
   claim result.sum(it => it.total) == authors.size * 100 * parts.sum(it => it.weight)
 
@@ -68,13 +67,26 @@ fn tally(parts: [Part], authors: [Text], sheets: [Sheet]) -> List<Standing> {
     proof own_sheet_counts_for_nothing(parts, sheets, seat)
     standings.push(Standing {
       author,
-      points: List.filled_by(parts.size, at => sheets.sum(sheet => sheet.points[at][seat])),
+      points: points_for(parts, sheets, seat),
       total: total_for(parts, sheets, seat),
     })
   }
 
   proof no_credit_is_lost(parts, sheets)
   standings
+}
+
+fn points_for(parts: [Part], sheets: [Sheet], seat: Int) -> List<Int> {
+  require are_complete(parts, sheets.size, sheets) and 0 <= seat < sheets.size
+  claim result.size == parts.size
+  claim every at in 0..parts.size { result[at] == points_from_others(sheets, at, seat) }
+
+  prove every at in 0..parts.size { given(sheets[seat], at, seat) == 0 }
+  prove every at in 0..parts.size {
+    points_from_others(sheets, at, seat) == sheets.sum(sheet => given(sheet, at, seat))
+  }
+
+  List.filled_by(parts.size, at => sheets.sum(sheet => sheet.points[at][seat]))
 }
 
 fn total_for(parts: [Part], sheets: [Sheet], seat: Int) -> Int {

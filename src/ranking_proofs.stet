@@ -21,6 +21,28 @@ spec fn credit_from_others(parts: [Part], sheets: [Sheet], seat: Int) -> Int {
   sheets.without(seat).sum(sheet => weighted(parts, sheet, seat))
 }
 
+spec fn points_from_others(sheets: [Sheet], part: Int, seat: Int) -> Int {
+  require 0 <= seat < sheets.size
+
+  sheets.without(seat).sum(sheet => given(sheet, part, seat))
+}
+
+// The standing is what the other authors' sheets give to the one in `seat`.
+spec fn is_earned(
+  standing: Standing,
+  parts: [Part],
+  authors: [Text],
+  sheets: [Sheet],
+  seat: Int,
+) -> Bool {
+  require 0 <= seat < authors.size and authors.size == sheets.size
+
+  standing.author == authors[seat]
+    and standing.total == credit_from_others(parts, sheets, seat)
+    and standing.points.size == parts.size
+    and every at in 0..parts.size { standing.points[at] == points_from_others(sheets, at, seat) }
+}
+
 spec fn may_follow(above: Standing, below: Standing, senior: Text?) -> Bool {
   below.author == senior or (above.author != senior and above.total >= below.total)
 }
@@ -31,6 +53,31 @@ spec fn is_near_tie(standings: [Standing], margin: Margin, senior: Text?, place:
     and standings[place + 1].author != senior
     and 1000 * (standings[place].total - standings[place + 1].total)
       <= margin * standings.sum(standing => standing.total)
+}
+
+// The brief's main rule, from the author's side: whatever else they'd put on their sheet, they'd
+// have had the same points and the same total, out of the same whole.
+pub proof fn own_sheet_gains_nothing(
+  plan: Plan,
+  authors: [Text],
+  senior: Text?,
+  sheets: [Sheet],
+  other_sheets: [Sheet],
+  seat: Int,
+) {
+  require are_complete(plan.parts, authors.size, sheets)
+  require are_complete(plan.parts, authors.size, other_sheets)
+  require 0 <= seat < authors.size and sheets.without(seat) == other_sheets.without(seat)
+  require every other in 0..authors.size { other == seat or authors[other] != authors[seat] }
+
+  spec first = rank(plan, authors, sheets, senior: senior).standings
+  spec second = rank(plan, authors, other_sheets, senior: senior).standings
+  claim first.sum(it => it.total) == second.sum(it => it.total)
+  claim every one in first {
+    every other in second {
+      if one.author == authors[seat] and other.author == authors[seat] { one == other }
+    }
+  }
 }
 
 proof fn own_sheet_counts_for_nothing(parts: [Part], sheets: [Sheet], seat: Int) {

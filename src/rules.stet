@@ -26,6 +26,17 @@ pub fn joins_by_invitation(user: Str, before: State, after: State) -> Bool {
   })
 }
 
+// With two seats, an author could give points to themselves from one to the other.
+pub fn nobody_has_two_seats(before: State, after: State) -> Bool {
+  after.papers.all_changes(before.papers, (_, was, now) => {
+    later = now else return true
+    later.authors.all(author => {
+      seats_before = was?.authors.count(other => other == author) else 0
+      later.authors.count(other => other == author) <= max(1, seats_before)
+    })
+  })
+}
+
 // Anyone else can only answer their own invitation, or stop being the senior author by leaving.
 pub fn only_lead_decides(user: Str, before: State, after: State) -> Bool {
   own_address = before.email_of(user)

@@ -106,6 +106,9 @@ pub State is saved_state.Stored {
     )
     proved require kept_joining
 
+    kept_seats = tx.keeps_rule("nobody is listed twice", rules.nobody_has_two_seats(before, after))
+    proved require kept_seats
+
     kept_authors = tx.keeps_rule(
       "nobody is taken off a paper after a round",
       rules.nobody_is_pushed_out(user, before, after),

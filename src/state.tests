@@ -133,6 +133,11 @@ test "nobody becomes an author without being invited and choosing to join" {
     == "a stranger can't change a paper"
 }
 
+test "nobody is listed twice" {
+  expect broken_by_edit(in_setup(), "bo", paper => paper.authors.push("bo"))
+    == "nobody is listed twice"
+}
+
 test "after the first round has opened, nobody is taken off a paper" {
   (user, rule) = (each("ann", "bo", "cy"), "nobody is taken off a paper after a round")
   expect broken_by_edit(in_setup(), user, paper => paper.drop("cy")) == unless(user != "bo", rule)
