@@ -38,6 +38,11 @@ pub fn rank(plan: Plan, authors: [Text], sheets: [Sheet], senior: Text? = none) 
     may_follow(result.standings[place - 1], result.standings[place], senior)
   }
 
+  // Authors whose totals are equal stay in the order of their seats.
+  claim every place in 1..authors.size {
+    keeps_seats(result.standings[place - 1], result.standings[place], authors, senior)
+  }
+
   claim every place: Int {
     result.near_ties.has(place) == is_near_tie(result.standings, plan.margin, senior, place)
   }

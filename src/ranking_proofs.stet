@@ -47,6 +47,12 @@ spec fn may_follow(above: Standing, below: Standing, senior: Text?) -> Bool {
   below.author == senior or (above.author != senior and above.total >= below.total)
 }
 
+spec fn keeps_seats(above: Standing, below: Standing, authors: [Text], senior: Text?) -> Bool {
+  above.total != below.total or below.author == senior or any later in 0..authors.size {
+    authors[later] == below.author and any earlier in 0..later { authors[earlier] == above.author }
+  }
+}
+
 // The two shares differ by no more than `margin` thousandths.
 spec fn is_near_tie(standings: [Standing], margin: Margin, senior: Text?, place: Int) -> Bool {
   0 <= place < standings.size - 1
