@@ -81,6 +81,11 @@ pub fn any_round(db: State, user: User, id: Str, number: Int) -> Round {
   db.past_rounds.get((id, number))?.round else fail calls.not_found("There's no such round.")
 }
 
+pub fn past_round(db: State, user: User, id: Str, number: Int) -> PastRound {
+  _ = paper(db, user, id, :see)
+  db.past_rounds.get((id, number)) else fail calls.not_found("There's no such earlier round.")
+}
+
 // A paper's earlier rounds, newest first.
 pub fn past_rounds(db: State, user: User, id: Str) -> List<PastRound> {
   _ = paper(db, user, id, :see)

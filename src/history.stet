@@ -1,5 +1,4 @@
 // The rounds that didn't settle the order.
-import calls
 import server/backend { User }
 import ./access
 import ./shown_round { Ending, ShownRound }
@@ -8,10 +7,13 @@ import ./state { State }
 pub data ShownPastRound { round: ShownRound, ending: Ending }
 
 export query get(user: User, db: State, id: Text, number: Int) -> ShownPastRound {
-  earlier = access.past_rounds(db, user, id)
-  past = earlier.first_where(it => it.round.number == number)
-    else fail calls.not_found("There's no such earlier round.")
+  claim if succeeds {
+    db.past_rounds.row((id, number)) is some(saved)
+      and shown_round.is_picture_of(result.round, db, saved.round)
+      and result.ending == shown_round.ending(db, saved)
+  }
 
+  past = access.past_round(db, user, id, number)
   ShownPastRound {
     round: shown_round.show(db, user, past.round),
     ending: shown_round.ending(db, past),

@@ -3,6 +3,7 @@ import server/backend { User }
 import ./access
 import ./account
 import ./paper { Paper, Stage }
+import ./shown_round
 import ./state { State }
 
 // `authors` is in the proposed order, once there is one. `done` counts those who have done their
@@ -23,6 +24,10 @@ export query papers(user: User, db: State) -> List<ListedPaper> {
 }
 
 fn describe(db: State, user: User, id: Str, paper: Paper) -> ListedPaper {
+  claim if paper.round?.proposal is some(proposal) {
+    result.authors == proposal.ranking.standings.map(it => shown_round.saved_name(db, it.author))
+  }
+
   ranked = paper.round?.proposal?.ranking.standings.map(standing => standing.author)
   waiting = awaited(paper)
   ListedPaper {

@@ -24,6 +24,16 @@ pub data ShownPaper {
 }
 
 export query get(user: User, db: State, id: Text) -> ShownPaper {
+  claim if succeeds {
+    db.papers.row(id) is some(saved)
+      and result.stage == saved.stage()
+      and match (result.round, saved.round) {
+        (some(shown), some(round)) => shown_round.is_picture_of(shown, db, round)
+        (none, none) => true
+        else => false
+      }
+  }
+
   paper = access.paper(db, user, id, :see)
   ShownPaper {
     id,

@@ -27,6 +27,8 @@ pub type Tie = near | exact
 pub data Place { author: Author, share: Int, part_shares: List<Int>, tie_with_next: Tie? }
 
 pub fn show(db: State, user: User, round: Round) -> ShownRound {
+  claim is_picture_of(result, db, round)
+
   ShownRound {
     number: round.number,
     plan: round.plan,
@@ -41,6 +43,8 @@ pub fn show(db: State, user: User, round: Round) -> ShownRound {
 }
 
 fn show_proposal(db: State, user: User, proposal: Proposal) -> ShownProposal {
+  claim shows_proposal(result, db, proposal)
+
   standings = proposal.ranking.standings
   whole = standings.sum(standing => standing.total)
   places = List.filled_by(standings.size, at => Place {
@@ -59,7 +63,7 @@ fn show_proposal(db: State, user: User, proposal: Proposal) -> ShownProposal {
 
 // Among three authors, what one got for a part, less what you gave, is what the third gave.
 fn part_shares(standing: Standing, author_count: Int) -> List<Int> {
-  claim if author_count <= 3 { result.is_empty() }
+  claim shows_parts(result, standing, author_count)
 
   if author_count <= 3 { return [] }
   standing.points.map(points => thousandths(points, author_count * points_per_part))
@@ -72,11 +76,20 @@ fn tie_at(ranking: Ranking, at: Int) -> Tie? {
 
 // Exact totals aren't sent, since with weights such as 1 and 100 their digits would spell out the
 // points for each part.
-fn thousandths(amount: Int, whole: Int) -> Int { (2000 * amount + whole) / (2 * whole) }
+fn thousandths(amount: Int, whole: Int) -> Int {
+  require amount >= 0 and whole > 0
+  claim is_rounded(result, amount, whole)
+
+  (2000 * amount + whole) / (2 * whole)
+}
 
 pub data Ending { key number: Int, by: Text, at: Moment, reason: Text, had_totals: Bool }
 
 pub fn ending(db: State, past: PastRound) -> Ending {
+  claim result.number == past.round.number and result.by == saved_name(db, past.ended_by)
+  claim result.at == past.ended and result.reason == past.reason
+  claim result.had_totals == (past.round.proposal is not none)
+
   Ending {
     number: past.round.number,
     by: account.name_of(db, past.ended_by),
@@ -84,4 +97,76 @@ pub fn ending(db: State, past: PastRound) -> Ending {
     reason: past.reason,
     had_totals: past.round.proposal is not none,
   }
+}
+
+// ## What the claims mean
+
+pub spec fn is_picture_of(shown: ShownRound, db: State, round: Round) -> Bool {
+  shown.number == round.number
+    and shown.plan == round.plan
+    and shown.senior == round.senior.map(id => saved_name(db, id))
+    and shown.seats.size == round.authors.size
+    and every at, seat in shown.seats { shows_seat(seat, db, round, round.authors[at]) }
+    and match (shown.proposal, round.proposal) {
+      (some(picture), some(proposal)) => shows_proposal(picture, db, proposal)
+      (none, none) => true
+      else => false
+    }
+}
+
+spec fn shows_seat(seat: Seat, db: State, round: Round, id: Text) -> Bool {
+  shows_author(seat.author, db, id)
+    and seat.has_handed_in == round.handed_in.has(id)
+    and seat.accepted == round.proposal?.accepted.get(id)
+}
+
+spec fn shows_proposal(shown: ShownProposal, db: State, proposal: Proposal) -> Bool {
+  shown.equal_billing == proposal.equal_billing
+    and shown.billed_by == proposal.billed_by.map(id => saved_name(db, id))
+    and shown.places.size == proposal.ranking.standings.size
+    and every at, place in shown.places { shows_place(place, db, proposal.ranking, at) }
+}
+
+spec fn shows_place(place: Place, db: State, ranking: Ranking, at: Int) -> Bool {
+  require 0 <= at < ranking.standings.size
+
+  standing = ranking.standings[at]
+  is_level = ranking.standings.get(at + 1)?.total == standing.total
+  shows_author(place.author, db, standing.author)
+    and is_rounded(place.share, standing.total, ranking.standings.sum(it => it.total))
+    and shows_parts(place.part_shares, standing, ranking.standings.size)
+    and match place.tie_with_next {
+      some(tie) => ranking.near_ties.has(at) and (tie is :exact) == is_level
+      none => not ranking.near_ties.has(at)
+    }
+}
+
+spec fn shows_parts(shares: [Int], standing: Standing, author_count: Int) -> Bool {
+  if author_count <= 3 { return shares.size == 0 }
+  shares.size == standing.points.size
+    and every at, share in shares { is_rounded(share, standing.points[at], 100 * author_count) }
+}
+
+// `share` is the nearest number of thousandths, and a half goes up.
+spec fn is_rounded(share: Int, amount: Int, whole: Int) -> Bool {
+  (2 * share - 1) * whole <= 2000 * amount < (2 * share + 1) * whole
+}
+
+spec fn shows_author(author: Author, db: State, id: Text) -> Bool {
+  author.id == id and author.name == saved_name(db, id)
+}
+
+pub spec fn saved_name(db: State, id: Str) -> Text { db.profiles.row(id)?.name else "" }
+
+// Rounding never makes an author seem to have less than someone whom they're ahead of.
+pub proof fn rounding_keeps_order(
+  less: Int,
+  more: Int,
+  whole: Int,
+  shown_less: Int,
+  shown_more: Int,
+) {
+  require less <= more and whole > 0
+  require is_rounded(shown_less, less, whole) and is_rounded(shown_more, more, whole)
+  claim shown_less <= shown_more
 }

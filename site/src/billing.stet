@@ -11,6 +11,15 @@ const marks: List<Text> = ["*", "†", "‡", "§", "¶"]
 // `equal_billing` has each place whose author is billed equally with the next. A run of those is
 // one group. After five groups the marks are doubled, as in print.
 pub fn credits(names: [Text], equal_billing: [Int]) -> List<Credit> {
+  claim result.map(it => it.name) == names
+  claim every at, credit in result {
+    credit.mark.is_empty() == not (equal_billing.has(at - 1) or equal_billing.has(at))
+  }
+
+  claim every at in 1..result.size {
+    if equal_billing.has(at - 1) { result[at].mark == result[at - 1].mark }
+  }
+
   var credited = List<Credit>(), groups = 0
   for at, name in names {
     (joins_previous, joins_next) = (equal_billing.has(at - 1), equal_billing.has(at))
@@ -40,3 +49,6 @@ test "neighboring ties make one group, and separate ones get their own marks" {
   expect credits(["a", "b", "c", "d"], [0, 2]).map(it => it.mark) == ["*", "*", "†", "†"]
   expect mark_for(6) == "††"
 }
+
+// Thirty authors can make fifteen groups.
+expect Set.of(List.filled_by(15, group => mark_for(group))).size == 15
