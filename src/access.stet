@@ -13,8 +13,32 @@ import ./state { State }
 // To prepare is to do the lead's work before a round, on the plan and the list of authors.
 pub type Action = see | prepare | remove_author | leave | delete | call_off | hand_in | answer
 
+// The rules in NOTES.md, written without the tables below, which are proved to agree with it.
+pub spec fn may(user_id: Str, action: Action, saved: Paper) -> Bool {
+  (is_lead, is_between_rounds) = (saved.lead == user_id, saved.round is none)
+  is_collecting = saved.round is some(current) and current.proposal is none
+  saved.authors.has(user_id) and match action {
+    :see => true
+    :prepare => is_lead and is_between_rounds
+    :remove_author | :delete =>
+      is_lead and is_between_rounds and (saved.rounds_opened == 0 or saved.authors.size == 1)
+    :leave => not is_lead and is_between_rounds
+    :call_off => is_lead and is_collecting
+    :hand_in => is_collecting
+    :answer => saved.round?.proposal is some(proposal)
+      and any author in saved.authors { not proposal.accepted.has(author) }
+  }
+}
+
+// The same, for something that's done to the round with this number.
+pub spec fn may_in_round(db: State, user_id: Str, id: Str, number: Int, action: Action) -> Bool {
+  db.papers.row(id) is some(saved) and saved.round?.number == number and may(user_id, action, saved)
+}
+
 // Returns why an author may not do this, or none if they may.
 fn refusal(user: User, saved: Paper, action: Action) -> Str? {
+  claim if saved.authors.has(user.id) { (result is none) == may(user.id, action, saved) }
+
   if role_refusal(action, is_lead: saved.lead == user.id) is some(reason) { return reason }
   if stage_refusal(action, saved.stage()) is some(reason) { return reason }
 
@@ -52,7 +76,10 @@ pub fn allowed(user: User, saved: Paper) -> List<Action> {
 
 // Returns the paper if the user may do `action` to it. A stranger can't tell that it exists.
 pub fn paper(db: State, user: User, id: Str, action: Action) -> Paper {
-  claim if succeeds { result.authors.has(user.id) }
+  claim succeeds == (db.papers.row(id) is some(row) and may(user.id, action, row))
+  claim if succeeds {
+    result.authors.has(user.id) and identical(db.papers.row(id), some(result))
+  }
 
   saved = db.papers.get(id) else fail no_such_paper()
   if not saved.authors.has(user.id) { fail no_such_paper() }
@@ -63,6 +90,8 @@ pub fn paper(db: State, user: User, id: Str, action: Action) -> Paper {
 // The same, for something that's done to a round. `number` is the round on the user's screen, so
 // that what was meant for one round never lands on the next.
 pub fn round(db: State, user: User, id: Str, number: Int, action: Action) -> (Paper, Round) {
+  claim succeeds == may_in_round(db, user.id, id, number, action)
+
   saved = paper(db, user, id, :see)
   if saved.round is some(current) and current.number == number {
     if refusal(user, saved, action) is some(reason) { fail calls.forbidden(reason) }

@@ -4,7 +4,7 @@ import server/backend { Tx, User }
 import ./access
 import ./news
 import ./paper { Paper }
-import ./round { Reason, Round }
+import ./round { Proposal, Reason, Round }
 import ./rounds
 import ./state { State }
 
@@ -17,7 +17,25 @@ pub fn terms(id: Str, round: Round) -> Terms {
 
 const billing_changed = "Someone has changed the equal billing since you saw it. Take another look."
 
+spec fn saved_proposal(db: State, id: Str) -> Proposal? { db.papers.row(id)?.round?.proposal }
+
+// The user may answer the round on their screen, and its billing is still what they saw.
+spec fn are_current(seen: Terms, db: State, user: User) -> Bool {
+  access.may_in_round(db, user.id, seen.id, seen.number, :answer)
+    and saved_proposal(db, seen.id)?.equal_billing == seen.equal_billing
+}
+
 export mutation accept(user: User, edit db: State, edit tx: Tx, seen: Seen<Terms>) {
+  spec shown = seen.value
+  claim succeeds == are_current(shown, old db, user)
+  claim if succeeds {
+    db.papers.differs_only_at((old db).papers, shown.id)
+      and db.papers.row(shown.id)?.round?.number == shown.number
+      and saved_proposal(db, shown.id) is some(proposal)
+      and proposal.equal_billing == shown.equal_billing
+      and proposal.accepted.has(user.id)
+  }
+
   id = seen.value.id
   (paper, round) = access.round(db, user, id, seen.value.number, :answer)
   seen.check_unchanged(terms(id, round), billing_changed)
@@ -34,6 +52,21 @@ export mutation set_billing(
   place: Int,
   is_equal: Bool,
 ) {
+  spec shown = seen.value
+  claim if are_current(shown, old db, user) {
+    succeeds == (saved_proposal(old db, shown.id)?.ranking.near_ties.has(place) == true)
+  }
+
+  // Only that tie changes, and only if the rest of the billing is what the user saw.
+  claim if succeeds {
+    saved_proposal(db, shown.id) is some(proposal)
+      and proposal.equal_billing.has(place) == is_equal
+      and (identical(db, old db)
+        or (are_current(shown, old db, user) and every other: Int {
+          other == place or proposal.equal_billing.has(other) == shown.equal_billing.has(other)
+        }))
+  }
+
   id = seen.value.id
   (paper, round) = access.round(db, user, id, seen.value.number, :answer)
   proposal = round.proposal else panic("a round that can be answered has a proposal")
@@ -58,6 +91,9 @@ export mutation ask_for_another(
   number: Int,
   reason: Reason,
 ) {
+  claim succeeds == access.may_in_round(old db, user.id, id, number, :answer)
+  claim if succeeds { rounds.has_ended(db, id, number, reason) }
+
   (paper, round) = access.round(db, user, id, number, :answer)
   rounds.end(edit db, edit tx, id, paper, round, reason)
 }

@@ -37,6 +37,27 @@ pub fn obstacle(paper: Paper) -> Text? {
 }
 
 export mutation open(user: User, edit db: State, edit tx: Tx, seen: Seen<Lineup>) {
+  spec shown = seen.value
+  claim succeeds
+    == ((old db).papers.row(shown.id) is some(saved)
+      and access.may(user.id, :prepare, saved)
+      and saved.authors.size >= 3
+      and saved.invited.is_empty()
+      and shown == Lineup {
+        id: shown.id,
+        plan: saved.plan,
+        authors: saved.authors,
+        senior: saved.senior,
+        rounds_opened: saved.rounds_opened,
+      })
+
+  claim if succeeds {
+    db.papers.row(shown.id)?.round is some(round)
+      and round.plan == shown.plan
+      and round.senior == shown.senior
+      and is_permutation(round.authors, shown.authors)
+  }
+
   id = seen.value.id
   paper = access.paper(db, user, id, :prepare)
   if obstacle(paper) is some(reason) { fail calls.invalid(reason) }
@@ -62,8 +83,17 @@ export mutation call_off(
   number: Int,
   reason: Reason,
 ) {
+  claim succeeds == access.may_in_round(old db, user.id, id, number, :call_off)
+  claim if succeeds { has_ended(db, id, number, reason) }
+
   (paper, round) = access.round(db, user, id, number, :call_off)
   end(edit db, edit tx, id, paper, round, reason)
+}
+
+pub spec fn has_ended(db: State, id: Str, number: Int, reason: Reason) -> Bool {
+  db.papers.row(id) is some(paper)
+    and paper.round is none
+    and db.past_rounds.row((id, number))?.reason == reason
 }
 
 // Files the round away, which puts the paper back in the lead's hands.
