@@ -14,6 +14,10 @@ import ./state { SavedSheet, State }
 pub data OwnSheet { round: ShownRound, seat: Int, sheet: Sheet, is_handed_in: Bool, is_open: Bool }
 
 export query mine(user: User, db: State, id: Text, number: Int) -> OwnSheet {
+  claim if succeeds and db.sheets.row((id, result.round.number, user.id)) is some(stored) {
+    stored.owner != user.id or stored == Private(user.id, SavedSheet { sheet: result.sheet })
+  }
+
   paper = access.paper(db, user, id, :see)
   round = access.any_round(db, user, id, number)
   OwnSheet {
@@ -33,6 +37,29 @@ export mutation hand_in(
   number: Int,
   change: Edit<Sheet>,
 ) -> Sheet {
+  // The sheet that was sent is the one that's saved, for the round that it was meant for.
+  claim if succeeds {
+    any was: Sheet { change.over(was) returns sent and sent == result }
+      and db.sheets.row((id, number, user.id)) == Private(user.id, SavedSheet { sheet: result })
+  }
+
+  // The totals come with the last sheet.
+  claim if succeeds {
+    db.papers.row(id)?.round is some(round)
+      and round.number == number
+      and (round.proposal is not none)
+        == every author in round.authors { db.sheets.has((id, number, author)) }
+  }
+
+  // A valid sheet is taken, unless it's an edit of one that has changed since.
+  claim if access.may_in_round(old db, user.id, id, number, :hand_in)
+      and (old db).papers.row(id)?.round is some(round)
+      and round.authors.find(user.id) is some(seat)
+      and current_sheet(old db, user, id, round) returns current
+      and change.over(current) returns sent {
+    succeeds == sent.is_valid(round.plan.parts.size, round.authors.size, seat)
+  }
+
   (paper, round) = access.round(db, user, id, number, :hand_in)
   sheet = change.over(current_sheet(db, user, id, round))
   check_sheet(sheet, round, seat_of(round, user))
