@@ -26,37 +26,46 @@ export query mine(user: User, db: State) -> List<Invitation> {
 export mutation invite(user: User, edit db: State, edit tx: Tx, id: Text, addresses: List<Text>) {
   var paper = access.paper(db, user, id, :prepare)
   if addresses.is_empty() { fail calls.invalid("Enter a coauthor's email address.") }
-  taken = paper.authors.map(author => db.email_of(author))
+  taken = paper.authors.map(author => db.email_of(author)) + paper.invited
+  added = new_addresses(addresses, taken)
+  if added.is_empty() { return }
+  count_invitations(edit db, user, time.date(tx.now), added.size)
+  paper.invited.extend(added)
+  db.papers.put(id, paper)
+  news.tell_each(edit tx, id, added, :invited)
+}
+
+// `taken` has the address of everyone who is on the paper or is invited to it.
+fn new_addresses(addresses: [Text], taken: [Text]) -> List<Text> {
+  var added = List<Text>()
   for typed in addresses {
     address = read_address(typed)
-    if taken.has(address) or paper.invited.has(address) { continue }
-    if paper.authors.size + paper.invited.size >= max_authors {
+    if taken.has(address) or added.has(address) { continue }
+    if taken.size + added.size >= max_authors {
       fail calls.invalid("A paper can have up to {max_authors} authors.")
     }
 
-    count_invitation(edit db, user, time.date(tx.now))
-    paper.invited.push(address)
-    news.tell(edit tx, id, address, :invited)
+    added.push(address)
   }
 
-  db.papers.put(id, paper)
+  added
 }
 
 // Anyone can join, so without a limit they could use invitations to send junk mail.
-fn count_invitation(edit db: State, user: User, today: time.Date) {
+fn count_invitations(edit db: State, user: User, today: time.Date, count: Int) {
   sent = if db.invitations_sent.get(user.id) is some(last) and last.day == today {
     last.count
   } else {
     0
   }
 
-  if sent >= max_daily_invitations {
+  if sent + count > max_daily_invitations {
     fail calls.invalid(
       "You can send up to {max_daily_invitations} invitations a day. Try again tomorrow."
     )
   }
 
-  db.invitations_sent.put(user.id, DailyCount { day: today, count: sent + 1 })
+  db.invitations_sent.put(user.id, DailyCount { day: today, count: sent + count })
 }
 
 // Reads a bare address, or one that a mail program wrote as "Ann Lee <ann@example.com>".

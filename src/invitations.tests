@@ -83,3 +83,21 @@ test "nobody sends more than a hundred invitations in a day" with scenarios {
     ann.send(one_more)
   })
 }
+
+test "a list that would pass the day's limit invites nobody, and a repeat in one counts once"
+    with scenarios {
+  play(() => {
+    ann = joined("ann")
+    crowd = List.filled_by(25, number => "author{number}@example.com")
+    for size in [25, 25, 25, 24] {
+      id = ann.send(Server.papers.start(sample_plan()))
+      ann.send(Server.invitations.invite(id, crowd[..size]))
+    }
+
+    id = ann.send(Server.papers.start(sample_plan()))
+    expect ann.send(Server.invitations.invite(id, crowd[..2])) fails e
+      and e.message.contains("up to 100 invitations a day")
+    ann.send(Server.invitations.invite(id, ["bo@example.com", "BO@example.com"]))
+    expect ann.send(Server.papers.get(id)).invited == ["bo@example.com"]
+  })
+}

@@ -10,7 +10,6 @@ import server/jobs
 import server/mail
 import ./account
 import ./mail_settings { Mailer }
-import ./paper { Paper }
 import ./state { database, State }
 
 pub table Event | subject: Str                         | text: Str {
@@ -40,11 +39,14 @@ pub fn tell(edit tx: Tx, id: Str, address: Str, event: Event) {
   Notices {}.add(edit tx, id, Notice { paper: id, address, event })
 }
 
-// Tells every author but the one who caused it.
-pub fn tell_others(db: State, edit tx: Tx, id: Str, paper: Paper, event: Event) {
-  for author in paper.authors {
-    if author != tx.user_id { tell(edit tx, id, db.email_of(author), event) }
-  }
+// Tells each of these authors, apart from the one who caused it.
+pub fn tell_others(db: State, edit tx: Tx, id: Str, authors: [Text], event: Event) {
+  others = authors.filter(author => author != tx.user_id)
+  tell_each(edit tx, id, others.map(author => db.email_of(author)), event)
+}
+
+pub fn tell_each(edit tx: Tx, id: Str, addresses: [Text], event: Event) {
+  for address in addresses { tell(edit tx, id, address, event) }
 }
 
 // Sends the queued mail until the server stops.

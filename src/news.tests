@@ -2,6 +2,7 @@ import server/scenarios { Checkpoint, checkpoint, last_as_reply, wait }
 import ./account { joined }
 import ./group { gathered, in_review }
 import ./main { play }
+import ./paper { Paper }
 import ./papers { sample_plan }
 import ./review { accepting, seen_now }
 import ./invitations

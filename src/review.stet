@@ -41,7 +41,7 @@ export mutation accept(user: User, edit db: State, edit tx: Tx, seen: Seen<Terms
   seen.check_unchanged(terms(id, round), billing_changed)
   updated = round.accepted_by(user.id, tx.now)
   db.papers.put(id, Paper { ..paper, round: updated })
-  if updated.is_final() { news.tell_others(db, edit tx, id, paper, :settled) }
+  if updated.is_final() { news.tell_others(db, edit tx, id, paper.authors, :settled) }
 }
 
 export mutation set_billing(
@@ -78,9 +78,7 @@ export mutation set_billing(
   seen.check_unchanged(terms(id, round), billing_changed)
   updated = Round { ..round, proposal: proposal.with_billing(user.id, place, is_equal) }
   db.papers.put(id, Paper { ..paper, round: updated })
-  for author, _ in proposal.accepted {
-    if author != user.id { news.tell(edit tx, id, db.email_of(author), :rebilled) }
-  }
+  news.tell_others(db, edit tx, id, proposal.accepted.keys(), :rebilled)
 }
 
 export mutation ask_for_another(

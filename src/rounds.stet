@@ -2,13 +2,13 @@
 import calls { Seen }
 import unicode
 import server/backend { Tx, User }
+import server/store
 import ../share/plan { Plan }
 import ./access
-import ./account
 import ./news
 import ./paper { Paper }
 import ./round { min_authors, PastRound, Reason, Round }
-import ./state { State }
+import ./state { Profile, State }
 
 // What the lead saw when they chose to open a round or to delete the paper.
 pub data Lineup { id: Text, plan: Plan, authors: List<Text>, senior: Text?, rounds_opened: Int }
@@ -63,11 +63,15 @@ export mutation open(user: User, edit db: State, edit tx: Tx, seen: Seen<Lineup>
   if obstacle(paper) is some(reason) { fail calls.invalid(reason) }
   seen.check_unchanged(lineup(id, paper))
 
-  authors = paper.authors.sorted_by(author => alphabetical_key(account.name_of(db, author)))
+  authors = by_name(paper.authors, db.profiles)
   number = paper.rounds_opened + 1
   round = Round { number, plan: paper.plan, authors, senior: paper.senior, opened: tx.now }
   db.papers.put(id, Paper { ..paper, authors, rounds_opened: number, round })
-  news.tell_others(db, edit tx, id, paper, :opened)
+  news.tell_others(db, edit tx, id, paper.authors, :opened)
+}
+
+fn by_name(authors: [Text], profiles: store.Table<Text, Profile>) -> List<Text> {
+  authors.sorted_by(author => alphabetical_key(profiles.get(author)?.name else ""))
 }
 
 // Journals sort by family name, which is most often the last word.
@@ -106,5 +110,5 @@ pub fn end(edit db: State, edit tx: Tx, id: Str, paper: Paper, round: Round, rea
   })
 
   db.papers.put(id, Paper { ..paper, round: none })
-  news.tell_others(db, edit tx, id, paper, :ended)
+  news.tell_others(db, edit tx, id, paper.authors, :ended)
 }

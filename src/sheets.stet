@@ -66,7 +66,7 @@ export mutation hand_in(
   db.sheets.put((id, number, user.id), Private(user.id, SavedSheet { sheet }))
   updated = round.with_sheet_from(user.id, access.totals(db, id, round))
   db.papers.put(id, Paper { ..paper, round: updated })
-  if updated.proposal is not none { news.tell_others(db, edit tx, id, paper, :proposed) }
+  if updated.proposal is not none { news.tell_others(db, edit tx, id, paper.authors, :proposed) }
   sheet
 }
 
@@ -97,14 +97,16 @@ fn mistake_on(sheet: Sheet, round: Round, seat: Int) -> Text {
 // Returns what the user has handed in, or else their last sheet for these authors, or a blank one.
 fn current_sheet(db: State, user: User, id: Str, round: Round) -> Sheet {
   if access.own_sheet(db, user, id, round.number) is some(sheet) { return sheet }
-  for past in access.past_rounds(db, user, id) {
-    if past.round.number > round.number or past.round.authors.sorted() != round.authors.sorted() {
-      continue
-    }
+  earlier = access.past_rounds(db, user, id).map(past => copy past.round)
+  own_sheets = earlier.map(past => access.own_sheet(db, user, id, past.number))
+  starting_sheet(round, earlier, own_sheets)
+}
 
-    if access.own_sheet(db, user, id, past.round.number) is some(earlier) {
-      return carried_over(earlier, past.round, round)
-    }
+// `earlier` is newest first, and `sheets` has the author's sheet for each, if they handed one in.
+fn starting_sheet(round: Round, earlier: [Round], sheets: [Sheet?]) -> Sheet {
+  for at, past in earlier {
+    if past.number > round.number or past.authors.sorted() != round.authors.sorted() { continue }
+    if sheets[at] is some(sheet) { return carried_over(sheet, past, round) }
   }
 
   Sheet { points: round.plan.parts.map(_ => blank_row(round)) }
