@@ -7,7 +7,7 @@ import server/backend { Tx, User }
 import ./access
 import ./account
 import ./news
-import ./paper { max_authors }
+import ./paper { max_authors, Paper }
 import ./state { DailyCount, email_key, State }
 
 const max_daily_invitations = 100
@@ -24,19 +24,20 @@ export query mine(user: User, db: State) -> List<Invitation> {
 
 // An address that's already on the paper is skipped, so a whole group's list can be pasted.
 export mutation invite(user: User, edit db: State, edit tx: Tx, id: Text, addresses: List<Text>) {
-  var paper = access.paper(db, user, id, :prepare)
+  paper = access.paper(db, user, id, :prepare)
   if addresses.is_empty() { fail calls.invalid("Enter a coauthor's email address.") }
   taken = paper.authors.map(author => db.email_of(author)) + paper.invited
   added = new_addresses(addresses, taken)
   if added.is_empty() { return }
   count_invitations(edit db, user, time.date(tx.now), added.size)
-  paper.invited.extend(added)
-  db.papers.put(id, paper)
+  db.papers.put(id, Paper { ..paper, invited: paper.invited + added })
   news.tell_each(edit tx, id, added, :invited)
 }
 
 // `taken` has the address of everyone who is on the paper or is invited to it.
 fn new_addresses(addresses: [Text], taken: [Text]) -> List<Text> {
+  claim if succeeds { result.is_empty() or taken.size + result.size <= 30 }
+
   var added = List<Text>()
   for typed in addresses {
     address = read_address(typed)
@@ -53,6 +54,14 @@ fn new_addresses(addresses: [Text], taken: [Text]) -> List<Text> {
 
 // Anyone can join, so without a limit they could use invitations to send junk mail.
 fn count_invitations(edit db: State, user: User, today: time.Date, count: Int) {
+  spec sent_today = if (old db).invitations_sent.row(user.id) is some(last) and last.day == today {
+    last.count
+  } else {
+    0
+  }
+
+  claim succeeds == (sent_today + count <= 100)
+
   sent = if db.invitations_sent.get(user.id) is some(last) and last.day == today {
     last.count
   } else {

@@ -15,10 +15,15 @@ import server/saved_state
 import ./access
 import ./people
 import ./routes
+import ./secrecy
+import ./sheets
 import ./state { database }
 
 // A saved sheet is only read for its own author, to total a complete set, or to check the rules.
 claim never uses private_rows.read_as except [access.own_sheet, access.totals, state.State.rules]
+
+// Totals say something about the sheets, so they're only worked out as a sheet is handed in.
+claim never uses access.totals except [sheets.hand_in]
 
 fn main() {
   system.private_file_modes()  // so that this machine's other users can't read what it saves

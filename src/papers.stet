@@ -69,9 +69,19 @@ export mutation change_plan(user: User, edit db: State, id: Text, change: Edit<P
 }
 
 export mutation delete(user: User, edit db: State, seen: Seen<Lineup>) {
+  // The paper's rounds and sheets go with it, and no other paper's do.
+  claim every other: Text, number: Int, author: Text {
+    is_gone = succeeds and other == seen.value.id
+    (round, sheet) = ((other, number), (other, number, author))
+    identical(
+      db.past_rounds.row(round),
+      if is_gone { none } else { (old db).past_rounds.row(round) },
+    ) and identical(db.sheets.row(sheet), if is_gone { none } else { (old db).sheets.row(sheet) })
+  }
+
   id = seen.value.id
   seen.check_unchanged(rounds.lineup(id, access.paper(db, user, id, :delete)))
   db.papers.remove(id)
-  for key in db.past_rounds.all().under(id).keys() { db.past_rounds.remove(key) }
-  for key in db.sheets.all().under(id).keys() { db.sheets.remove(key) }
+  _ = db.past_rounds.remove_range(:under(id))
+  _ = db.sheets.remove_range(:under(id))
 }

@@ -60,14 +60,35 @@ export mutation hand_in(
     succeeds == sent.is_valid(round.plan.parts.size, round.authors.size, seat)
   }
 
-  (paper, round) = access.round(db, user, id, number, :hand_in)
-  sheet = change.over(current_sheet(db, user, id, round))
-  check_sheet(sheet, round, seat_of(round, user))
+  // The reply tells no more than the check does, and a refusal changes nothing (secrecy.stet).
+  claim if checked(old db, user, id, number, change) returns passed {
+    succeeds and result == passed.2
+  }
+
+  claim if checked(old db, user, id, number, change) fails refusal {
+    fails calls.CallError(given) and identical(given, refusal) and identical(db, old db)
+  }
+
+  (paper, round, sheet) = checked(db, user, id, number, change)
   db.sheets.put((id, number, user.id), Private(user.id, SavedSheet { sheet }))
   updated = round.with_sheet_from(user.id, access.totals(db, id, round))
   db.papers.put(id, Paper { ..paper, round: updated })
   if updated.proposal is not none { news.tell_others(db, edit tx, id, paper.authors, :proposed) }
   sheet
+}
+
+// Returns the paper, its round and the sheet to save, if the user may hand this in.
+pub fn checked(
+  db: State,
+  user: User,
+  id: Str,
+  number: Int,
+  change: Edit<Sheet>,
+) -> (Paper, Round, Sheet) {
+  (paper, round) = access.round(db, user, id, number, :hand_in)
+  sheet = change.over(current_sheet(db, user, id, round))
+  check_sheet(sheet, round, seat_of(round, user))
+  (paper, round, sheet)
 }
 
 fn seat_of(round: Round, user: User) -> Int {

@@ -102,6 +102,7 @@ pub fn ending(db: State, past: PastRound) -> Ending {
 // ## What the claims mean
 
 pub spec fn is_picture_of(shown: ShownRound, db: State, round: Round) -> Bool {
+  opaque
   shown.number == round.number
     and shown.plan == round.plan
     and shown.senior == round.senior.map(id => saved_name(db, id))
