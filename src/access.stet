@@ -127,11 +127,19 @@ fn no_such_paper() -> calls.CallError {
 
 // The papers that the user is an author of, with their ids, newest first.
 pub fn own_papers(db: State, user: User) -> List<(Text, Paper)> {
+  claim every found in result {
+    identical(db.papers.row(found.0), some(found.1)) and found.1.authors.has(user.id)
+  }
+
   db.papers.all_with_key(it => it.author, user.id).reversed().map(row => (row.key(), row.value()))
 }
 
 // The papers that have invited the user, with their ids.
 pub fn invitations(db: State, user: User) -> List<(Text, Paper)> {
+  claim every found in result {
+    identical(db.papers.row(found.0), some(found.1)) and found.1.invited.has(db.email_of(user.id))
+  }
+
   inviting = db.papers.all_with_key(it => it.invited, db.email_of(user.id))
   inviting.map(row => (row.key(), row.value()))
 }

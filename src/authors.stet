@@ -14,6 +14,16 @@ pub fn shown(db: State, user: User, id: Str) -> Author {
 
 // Everyone who shares a paper with the user, to suggest for the next one.
 export query known(user: User, db: State) -> List<Author> {
+  claim if succeeds {
+    every other in result {
+      any id: Text {
+        db.papers.row(id) is some(shared)
+          and shared.authors.has(user.id)
+          and shared.authors.has(other.id)
+      }
+    }
+  }
+
   everyone = Set.of(access.own_papers(db, user).flat_map(((_, paper)) => paper.authors))
   var others = List<Author>()
   for id in everyone {

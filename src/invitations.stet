@@ -8,6 +8,7 @@ import ./access
 import ./account
 import ./news
 import ./paper { max_authors, Paper }
+import ./shown_round
 import ./state { DailyCount, email_key, State }
 
 const max_daily_invitations = 100
@@ -15,6 +16,15 @@ const max_daily_invitations = 100
 pub data Invitation { key id: Text, title: Text, lead: Text }
 
 export query mine(user: User, db: State) -> List<Invitation> {
+  claim if succeeds {
+    every invitation in result {
+      db.papers.row(invitation.id) is some(saved)
+        and saved.invited.has(db.email_of(user.id))
+        and invitation.title == saved.plan.title
+        and invitation.lead == shown_round.saved_name(db, saved.lead)
+    }
+  }
+
   access.invitations(db, user).map(((id, paper)) => Invitation {
     id,
     title: paper.plan.title,

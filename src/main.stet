@@ -18,6 +18,7 @@ import ./routes
 import ./secrecy
 import ./sheets
 import ./state { database }
+import ./strangers
 
 // A saved sheet is only read for its own author, to total a complete set, or to check the rules.
 claim never uses private_rows.read_as except [access.own_sheet, access.totals, state.State.rules]

@@ -19,14 +19,30 @@ pub data ListedPaper {
 
 // The papers that are waiting for the user come first, and those that are final come last.
 export query papers(user: User, db: State) -> List<ListedPaper> {
+  claim if succeeds {
+    every listed in result {
+      db.papers.row(listed.id) is some(saved)
+        and saved.authors.has(user.id)
+        and is_summary_of(listed, db, saved)
+    }
+  }
+
   listed = access.own_papers(db, user).map(((id, paper)) => describe(db, user, id, paper))
   listed.sorted_by(it => (not it.is_your_turn, it.stage is :final))
 }
 
+spec fn is_summary_of(listed: ListedPaper, db: State, paper: Paper) -> Bool {
+  listed.title == paper.plan.title
+    and listed.stage == paper.stage()
+    and match paper.round?.proposal {
+      some(proposal) => listed.authors
+        == proposal.ranking.standings.map(it => shown_round.saved_name(db, it.author))
+      none => listed.authors == paper.authors.map(author => shown_round.saved_name(db, author))
+    }
+}
+
 fn describe(db: State, user: User, id: Str, paper: Paper) -> ListedPaper {
-  claim if paper.round?.proposal is some(proposal) {
-    result.authors == proposal.ranking.standings.map(it => shown_round.saved_name(db, it.author))
-  }
+  claim result.id == id and is_summary_of(result, db, paper)
 
   ranked = paper.round?.proposal?.ranking.standings.map(standing => standing.author)
   waiting = awaited(paper)

@@ -25,7 +25,7 @@ type SheetTable = store.Table<(Text, Int, Text), Private<SavedSheet>>
 // sheets. The secret is what's on those of `author`.
 pub data Worlds { db: State, other_sheets: SheetTable, author: Text, user: User, tx: Tx }
 
-type Outcome<T, E> = replied(T) | refused(E)
+pub type Outcome<T, E> = replied(T) | refused(E)
 
 fn outcome<T, E>(call: fn() -> T fails E) -> Outcome<T, E> {
   :replied(call() catch refusal { return :refused(refusal) })
@@ -85,7 +85,8 @@ fn Worlds.mutation_hides_sheets<T: Owned, E>(
   )
 }
 
-fn tried<T: Owned, E>(
+// Makes the call on a copy of the data, and returns how it ended and what it left.
+pub fn tried<T: Owned, E>(
   take db: State,
   take tx: Tx,
   mutation: fn(edit State, edit Tx) -> T fails E,

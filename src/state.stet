@@ -31,6 +31,14 @@ pub data PaperIndexes { author: store.Index<Text>, invited: store.Index<Text> }
 
 pub PaperIndexes is store.Indexes<Text, Paper> {
   fn add_keys(edit self, _id: Text, paper: Paper) {
+    claim every name: Text {
+      @author.has(name) == ((old @author).has(name) or paper.authors.has(name))
+    }
+
+    claim every name: Text {
+      @invited.has(name) == ((old @invited).has(name) or paper.invited.has(name))
+    }
+
     for author in paper.authors { @author.add(author) }
     for address in paper.invited { @invited.add(address) }
   }
