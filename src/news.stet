@@ -8,6 +8,7 @@ import unicode
 import server/backend { Tx }
 import server/jobs
 import server/mail
+import server/store
 import ./account
 import ./mail_settings { Mailer }
 import ./state { database, State }
@@ -84,6 +85,24 @@ fn text_of(db: State, site_url: Href, notice: Notice) -> Text? {
   heading: Text =
     "“{one_line(paper.plan.title)}”, led by {one_line(account.name_of(db, paper.lead))}"
   "{heading}\n\n{notice.event.text}\n\n{link}\n"
+}
+
+// A mail would say the same with no sheets and no rounds, so it has no points, totals or order.
+// This is only a proof, and nothing calls it.
+pub fn mail_tells_no_results(
+  edit db: State,
+  site_url: Href,
+  id: Text,
+  address: Text,
+  event: Event,
+) -> Bool {
+  claim result
+
+  notice = Notice { paper: id, address, event }
+  before = text_of(db, site_url, notice)
+  (db.sheets, db.past_rounds) = (store.Table(), store.Table())
+  _ = db.papers.update(id, paper => { paper.round = none })
+  before == text_of(db, site_url, notice)
 }
 
 fn one_line(text: Str) -> Text { unicode.words(text).join(" ") }
