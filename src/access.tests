@@ -51,18 +51,18 @@ test "only staff can tell what a member's email address is" with scenarios {
 }
 
 // `two_worlds` can't make up these writes by itself. They may end the round, so this reads first.
-fn try_more_calls(caller: TestClient, id: Str, author: Str) {
+pub fn try_more_calls(caller: TestClient, id: Str, author: Str, number: Int = 1) {
   _ = caller.post_call(Server.papers.get(id))
-  _ = caller.post_call(Server.sheets.mine(id, 1))
+  _ = caller.post_call(Server.sheets.mine(id, number))
   _ = caller.post_call(Server.authors.remove(id, author))
   _ = caller.post_call(Server.authors.hand_over(id, author))
   _ = caller.post_call(Server.invitations.withdraw(id, author))
   _ = caller.post_call(Server.papers.change_plan(id, Edit.of(sample_plan(), sample_plan("Mine"))))
   _ = caller.post_call(Server.reset.set_password("a-guess", "a-password"))
-  terms = Seen.of(Terms { id, number: 1, equal_billing: [] })
+  terms = Seen.of(Terms { id, number, equal_billing: [] })
   _ = caller.post_call(Server.review.accept(terms))
   _ = caller.post_call(Server.review.set_billing(terms, 0, true))
-  _ = caller.post_call(Server.review.ask_for_another(id, 1, "Let's see what that shows"))
+  _ = caller.post_call(Server.review.ask_for_another(id, number, "Let's see what that shows"))
 }
 
 test "a stranger can't tell that a paper exists, and nor can an admin" with scenarios {
@@ -119,7 +119,8 @@ test "once the totals are out, nobody can tell who gave which points" with scena
   })
 }
 
-fn hand_in_opposites(group: Group, to_ann: Points) -> Reply {
+// Bo and Cy hand in sheets for round 1 that add up to the same, whatever `to_ann` is.
+pub fn hand_in_opposites(group: Group, to_ann: Points) -> Reply {
   by_bo: List<Points> = [to_ann, 0, 0, 100 - to_ann]
   by_cy = by_bo.reversed()
   _ = group.cy.send(hand_in_call(group.cy, group.id, 1, sheet_of(by_cy, by_cy)))

@@ -91,6 +91,7 @@ pub fn tried<T: Owned, E>(
   take tx: Tx,
   mutation: fn(edit State, edit Tx) -> T fails E,
 ) -> (Outcome<T, E>, State) {
+  // allow(lost-edit): the mail that a call queues in `tx` isn't compared.
   reply = outcome(() => mutation(edit db, edit tx))
   (reply, db)
 }
