@@ -71,6 +71,10 @@ table stage_refusal(action: Action, stage: Stage) -> Str? {
 
 // The page asks this, so that it offers only what the server would allow.
 pub fn allowed(user: User, saved: Paper) -> List<Action> {
+  claim if saved.authors.has(user.id) {
+    every action: Action { result.has(action) == may(user.id, action, saved) }
+  }
+
   Action.all.filter(action => refusal(user, saved, action) is none)
 }
 

@@ -7,7 +7,9 @@ import ./main { play }
 import ./papers { sample_plan }
 import ./ranking { sample_sheets, sheet_of }
 import ./rounds
-import ./account
+import ./account { joined }
+import ./authors
+import ./invitations { bring_in }
 
 test "a sheet is refused, with the reason, unless it gives the others 100 for each part"
     with scenarios {
@@ -89,6 +91,31 @@ test "a new sheet starts from the last, through changes of parts and seats" with
     expect own.seat == 0 and not own.is_handed_in
     expect own.sheet == sheet_of([0, 0, 0, 0], [0, 10, 10, 80])
     expect group.cy.send(Server.sheets.mine(group.id, 2)).sheet.points.all(row => row.sum() == 0)
+  })
+}
+
+test "a new sheet is blank if one author has replaced another" with scenarios {
+  play(() => {
+    group = gathered()
+    group.open_round()
+    group.hand_in(1)
+    group.ann.send(Server.rounds.call_off(group.id, 1, "Di is leaving"))
+    group.di.send(Server.authors.leave(group.id))
+    bring_in(group.ann, group.id, "ed", joined("ed"))
+    group.open_round()
+    expect group.bo.send(Server.sheets.mine(group.id, 2)).sheet
+      == sheet_of([0, 0, 0, 0], [0, 0, 0, 0])
+  })
+}
+
+test "a save from a tab that shows an outdated sheet doesn't undo a newer one" with scenarios {
+  play(() => {
+    group = gathered()
+    group.open_round()
+    from_old_tab = hand_in_call(group.ann, group.id, 1, sheet_of([0, 100, 0, 0], [0, 100, 0, 0]))
+    group.hand_in(0)
+    expect group.ann.send(from_old_tab) fails e and e.message.contains("changed")
+    expect group.ann.send(Server.sheets.mine(group.id, 1)).sheet == sample_sheets()[0]
   })
 }
 
