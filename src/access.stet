@@ -71,11 +71,12 @@ table stage_refusal(action: Action, stage: Stage) -> Str? {
 
 // The page asks this, so that it offers only what the server would allow.
 pub fn allowed(user: User, saved: Paper) -> List<Action> {
-  claim if saved.authors.has(user.id) {
-    every action: Action { result.has(action) == may(user.id, action, saved) }
-  }
-
   Action.all.filter(action => refusal(user, saved, action) is none)
+}
+
+pub proof fn offers_what_is_allowed(user: User, saved: Paper, action: Action) {
+  require saved.authors.has(user.id)
+  claim allowed(user, saved).has(action) == may(user.id, action, saved)
 }
 
 // Returns the paper if the user may do `action` to it. A stranger can't tell that it exists.

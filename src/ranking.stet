@@ -86,11 +86,6 @@ fn points_for(parts: [Part], sheets: [Sheet], seat: Int) -> List<Int> {
   claim result.size == parts.size
   claim every at in 0..parts.size { result[at] == points_from_others(sheets, at, seat) }
 
-  prove every at in 0..parts.size { given(sheets[seat], at, seat) == 0 }
-  prove every at in 0..parts.size {
-    points_from_others(sheets, at, seat) == sheets.sum(sheet => given(sheet, at, seat))
-  }
-
   List.filled_by(parts.size, at => sheets.sum(sheet => sheet.points[at][seat]))
 }
 
