@@ -270,6 +270,7 @@ pub fn hand_in_reply(worlds: Worlds, id: Text, number: Int, change: Edit<Sheet>)
 
 // The last sheet brings the totals, which do depend on the secret. Until then, no other row does,
 // even if it's the author who hands in one sheet in the first world and another in the second.
+// `sheets.hand_in` has a claim about all that the last one changes.
 pub fn hand_in_rows(
   worlds: Worlds,
   id: Text,

@@ -14,6 +14,11 @@ import ./state { SavedSheet, State }
 pub data OwnSheet { round: ShownRound, seat: Int, sheet: Sheet, is_handed_in: Bool, is_open: Bool }
 
 export query mine(user: User, db: State, id: Text, number: Int) -> OwnSheet {
+  // The rules file each round under its own number.
+  claim if succeeds and (db.past_rounds.row((id, number))?.round.number else number) == number {
+    result.round.number == number
+  }
+
   claim if succeeds and db.sheets.row((id, result.round.number, user.id)) is some(stored) {
     stored.owner != user.id or stored == Private(user.id, SavedSheet { sheet: result.sheet })
   }
@@ -51,6 +56,9 @@ export mutation hand_in(
         == every author in round.authors { db.sheets.has((id, number, author)) }
   }
 
+  // Even the last sheet leaves no trace in other rows but the proposal.
+  claim if succeeds { changes_only_progress(old db, db, id, number, user.id) }
+
   // A valid sheet is taken, unless it's an edit of one that has changed since.
   claim if access.may_in_round(old db, user.id, id, number, :hand_in)
       and (old db).papers.row(id)?.round is some(round)
@@ -75,6 +83,25 @@ export mutation hand_in(
   db.papers.put(id, Paper { ..paper, round: updated })
   if updated.proposal is not none { news.tell_others(db, edit tx, id, paper.authors, :proposed) }
   sheet
+}
+
+// The rules keep the rest of the paper and its round from changing, and say what the proposal is.
+spec fn changes_only_progress(was: State, now: State, id: Text, number: Int, author: Text) -> Bool {
+  opaque
+  State { profiles, invitations_sent, papers, past_rounds, sheets } = now
+  identical(profiles, was.profiles)
+    and identical(invitations_sent, was.invitations_sent)
+    and identical(past_rounds, was.past_rounds)
+    and sheets.differs_only_at(was.sheets, (id, number, author))
+    and papers.differs_only_at(was.papers, id)
+    and was.papers.row(id) is some(paper)
+    and paper.round is some(round)
+    and papers.row(id) is some(updated)
+    and (updated.lead, updated.rounds_opened) == (paper.lead, paper.rounds_opened)
+    and updated.round is some(later)
+    and later.opened == round.opened
+    and later.handed_in
+      == if round.handed_in.has(author) { round.handed_in } else { round.handed_in + [author] }
 }
 
 // Returns the paper, its round and the sheet to save, if the user may hand this in.
