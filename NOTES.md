@@ -7,7 +7,7 @@ The brief is silent on these. Each says what the app does today.
 2. **A sheet can't change its author's total, but it can change their place,** since it moves the totals of those next to them. The brief's method allows that. The safeguard is that everyone has to accept the order.
 3. **What if one author did a part alone?** They still have to give its hundred points away. Their sheet suggests splitting those evenly.
 4. **What if an author never answers?** The paper waits. There's no deadline and no override, since either would settle an order without them.
-5. **How secret is a sheet?** It's never shown to anyone else, but totals say something about the sheets behind them. With three authors, each could work out the other two sheets from the credit for each part, so only the overall totals are shown. Those still give away each sheet's weighted average, and the sheet warns of that. In a larger group, an extreme figure can tell too: if someone gets nothing for a part, everyone gave them nothing.
+5. **How secret is a sheet?** It's never shown to anyone else, but totals say something about the sheets behind them. With three authors, each could work out the other two sheets from the credit for each part, so only the overall totals are shown. Those still give away each sheet's weighted average, and the sheet warns of that. If the lead changes the weights and the sheets stay the same, two rounds' totals can give away each part as well. In a larger group, an extreme figure can tell too: if someone gets nothing for a part, everyone gave them nothing.
 
 ## Rules that always hold
 ### Who may see and do what
@@ -22,18 +22,18 @@ The brief is silent on these. Each says what the app does today.
 - Nobody gives points to themselves, so an author's own sheet never changes their own total.
 - A sheet gives exactly a hundred points for each part.
 - Only its author sees a sheet, hands it in or changes it.
-- Totals appear only when every sheet is in. After that, no sheet and no total changes.
+- Totals appear only when every sheet is in, and come from that round's own sheets and weights. After that, no sheet and no total changes.
 - A round's parts, weights and authors don't change once it's open.
 
 ### Agreeing
 - An order is final only when all authors have accepted the same round, with the same equal billing.
-- Nobody accepts for someone else.
+- Nobody accepts for someone else. An acceptance stands until the billing changes or the round ends.
 - A final order never changes.
-- An earlier round stays on record as it ended.
+- An earlier round stays on record as it ended, with who ended it.
 
 ### Authors
-- Nobody becomes an author without being invited and choosing to join.
-- Only the lead changes the parts and their weights, or opens a round.
+- Nobody becomes an author without being invited and choosing to join, and nobody is listed twice.
+- Only the lead changes the parts and their weights, withdraws someone else's invitation, or opens or calls off a round.
 - Once the first round has opened, nobody can be taken off a paper. They can only leave it themselves.
 
 ## Other rules

@@ -16,32 +16,58 @@ It starts with no settings and no data, and then prints its mail, including the 
 Anyone can join, unless share/joining.stet says otherwise. An admin is optional. At /people, staff invite members and disable them, and admins give roles and can demote or disable each other. Neither role can see other people's papers.
 
 ## What's proved
-No call to the server can break these. They're also checked on every change (src/rules.stet), and the proofs trust Stet's store.
-- A saved sheet gives exactly a hundred points for each part, and none to its author. Only that author saves it, and only while its round has no totals.
-- A round has totals only when every author's sheet is saved, and they don't change afterward.
-- Nobody accepts for someone else, and nobody's acceptance carries over to another round or through someone else's change of billing. A paper counts as final exactly when all its authors have accepted, and then it never changes.
-- A round's parts, weights and authors don't change. A round that ends stays on record until its paper is deleted.
-- A stranger can't change a paper. Only the lead changes its plan, invites people or opens a round.
-- Nobody becomes an author of someone else's paper without being invited and joining. Once a round has opened, nobody can take someone else off it.
+The proofs trust Stet's store and its sign-in, and say nothing about a call that crashes.
 
-These are proved for any complete set of valid sheets (src/ranking.stet):
-- Each author's total is the weighted sum of what the others gave them. Their own sheet doesn't come into it, or into the sum of all the totals.
-- The order runs from the highest total to the lowest, with any senior author last.
+### Saved data
+No call to the server can break these, even one that's added later. They're also checked on every change (src/rules.stet). They're about changes, so they don't vouch for rows that were edited outside the server.
+- A saved sheet gives exactly a hundred points for each part, and none to its author. Only that author saves it, and only while its round has no totals. They count as having handed in from then on, and not before.
+- A round has totals only when every author's sheet is saved. Its ranking is the one that those sheets, its weights and its senior author give, and it doesn't change afterward.
+- Nobody accepts for someone else. An acceptance stands until the billing changes or the round ends, and doesn't carry over either. A paper counts as final exactly when all its authors have accepted, and then it never changes.
+- Equal billing starts with just the exact ties, and the round records who last changed it.
+- A round's parts, weights and authors don't change. A round that ends stays on record until its paper is deleted, with who ended it and when.
+- A stranger can't change a paper. Only the lead changes its plan, invites people, withdraws someone else's invitation, opens a round or calls one off.
+- Nobody becomes an author of someone else's paper without being invited and joining, or is listed twice. Once a round has opened, nobody can take someone else off it.
+
+### The ranking
+These hold for any complete set of valid sheets (src/ranking.stet), and so for every order that's proposed.
+- An author's points for each part are the sum of what the others gave them, and their total adds those up by weight. Whatever they put on their own sheet, they get the same points and the same total, out of the same whole.
+- The order runs from the highest total to the lowest, with any senior author last. Equal totals keep the order of the round's authors. That this is alphabetical is only tested.
 - The near ties are exactly the neighbors who are within the margin, apart from the senior author.
 
-The compiler checks that only three functions can look inside a saved sheet: one for its own author, one that totals a complete set, and the rules. It's also proved that "Split evenly" and "Scale to 100" work out a hundred points, with none for the author.
+### Requests
+These are claims on today's mutations, so a new one needs its own.
+- A valid sheet is taken while its round is collecting, unless it's an edit of one that has changed since. What's saved is what was sent, and the last one brings the totals.
+- An acceptance is taken exactly when its author may answer, and the round and the billing that it names are the current ones. A change of billing changes only the tie that it names, and only if the rest is as its author saw it.
+- A round opens exactly when the lead asks, between rounds, with three authors or more, no unanswered invitation, and the plan and authors that they saw. It's called off, or another is asked for, exactly when NOTES.md allows that.
+- Deleting a paper deletes its rounds and sheets, and no other paper's.
+
+### What's sent to the page
+- A paper's screen, and an earlier round's, is sent the round's saved order, names, ties, billing and acceptances. Each share, and the credit for each part, is the nearest tenth of a percent to the saved figure. With three authors, that credit is left empty. The list of papers has the saved order too.
+- An author is sent the sheet that they handed in, and a paper's screen is told just the actions that their role and the paper's stage allow.
+- In the page, the byline's names are in the order that they're given. Just those who are billed equally get a mark, which they share with that neighbor. "Split evenly" and "Scale to 100" work out a hundred points, with none for the author.
+
+### Secrets
+- The compiler checks that only three functions can look inside a saved sheet: one for its own author, one that totals a complete set as a sheet is handed in, and the rules. That covers any export that's added later, though one could still test a guess at a whole sheet with `==`.
+- What's on a sheet makes no difference to any reply or refusal that someone else gets about papers, or to any other row of the app's tables, until the last sheet makes the totals (src/secrecy.stet). From then on, the saved ranking is all that it shows through. NOTES.md says what totals can give away.
+- A call that names a paper, from anyone who isn't its author, changes nothing and is refused just as if there were no such paper (src/strangers.stet). The one exception is an answer to their own invitation. Their lists have only their own papers, invitations and coauthors.
+- A mail's text doesn't depend on any round or sheet.
+
+Those two files list the exports by hand, and leave out the ones for signing in and for staff. They don't cover how long a reply takes, or who is mailed. Whoever can read the server's data folder can read the sheets.
+
+## What's checked as it runs
+A change that broke one of these would be refused, but it isn't proved that none tries.
+- Only staff set someone else's profile, and a profile's address never changes. Invitations go by that address.
+- The lead is an author. An open round has its paper's plan and authors, and no invitation is waiting. Equal billing is only for near ties.
 
 ## What's only tested
-- That the server accepts what it should, saves the sheet that was sent, and hands the right sheets and weights to the ranking.
-- That an acceptance is refused if the round or the billing isn't the one that was on the author's screen.
-- That no reply tells a stranger about a paper, or a coauthor about a sheet beyond what the totals say. Each scene is played with two different secrets and the replies are compared (src/access.tests), which reaches some writes only as refusals.
-- Everything on the screens, including the rounded shares, the credit for each part, the alphabetical order of exact ties and the text that's copied.
-- The mail, the limits, a new sheet's start from the last, and what happens in races, lost replies and crashes.
-
-Whoever can read the server's data folder can read the sheets.
+- That the other requests do what they ask: starting a paper, changing its plan, inviting, joining, leaving and changing roles.
+- That the page sends what's on the screen, and draws what it's sent, including the chart, different marks for different groups and the text that's copied.
+- That what someone is sent about their own papers doesn't depend on anyone else's, and that only staff can tell whether an address has an account.
+- Secrecy through the whole server, over several rounds and changes of authors. Each scene is played with two different secrets and the replies are compared (access.tests, secrecy.tests and strangers.tests). In some scenes, some writes are only reached as refusals.
+- Accounts, who is mailed, the limits, a new sheet's start from the last, and what happens in races, lost replies and crashes.
 
 ## Where things are
-- src/ is the server. Start with paper.stet and round.stet for the data, rules.stet for how it may change, access.stet for who may do what, and ranking.stet for the sums. routes.stet lists the files that the page calls. The .tests files beside them drive the real page too.
+- src/ is the server. Start with paper.stet and round.stet for the data, rules.stet for how it may change, access.stet for who may do what, and ranking.stet for the sums. routes.stet lists the files that the page calls, and secrecy.stet and strangers.stet are only proofs. The .tests files beside them drive the real page too.
 - site/ is the page, which starts in site/src/app.stet. share/ has the types that both sides check.
 - The page uses Stet's look, data table, dialogs, menus, toasts, avatars, drafts and MultiSelect. It leaves out extra/sortable, since the author order is worked out and never dragged, and the order of the parts counts for nothing. It leaves out the data table's grid, since a sheet needs sliders and a balance for each part, and tabs, since a paper is only ever at one stage. Stet has no charts here, so the bars are plain CSS.
 
