@@ -3,6 +3,7 @@ import server/scenarios { TestClient, becomes_true, wait }
 import ./account { joined }
 import ./main { play }
 import ./papers { sample_plan }
+import ./people { invited }
 
 // Has the lead invite someone who has an account, and has them join the paper.
 pub fn bring_in(lead: TestClient, id: Str, name: Str, coauthor: TestClient) {
@@ -50,6 +51,23 @@ test "an invitation lets in only its addressee, and only until it's withdrawn" w
     ann.send(Server.invitations.withdraw(id, "bo@example.com"))
     expect bo.send(Server.invitations.answer(id, true)) fails e
       and e.message == "That invitation is no longer open."
+  })
+}
+
+// The long s and the Kelvin sign are the two characters that Unicode folds to a plain letter.
+test "an address that only looks like the invited one doesn't get its invitation" with scenarios {
+  (name, is_added_by_staff) = (each("\u{17f}aki", "sa\u{212a}i"), each(false, true))
+  play(() => {
+    ann = joined("ann")
+    id = ann.send(Server.papers.start(sample_plan()))
+    ann.send(Server.invitations.invite(id, ["saki@example.com"]))
+    impostor = if is_added_by_staff { invited(name).0 } else { joined(name) }
+    expect impostor.send(Server.invitations.mine()).is_empty()
+    expect impostor.send(Server.invitations.answer(id, true)) fails e and e.kind is :not_found
+
+    // The name is in capitals, since those do make the same address.
+    joined("SAKI").send(Server.invitations.answer(id, true))
+    expect ann.send(Server.papers.get(id)).authors.map(it => it.name) == ["ann", "SAKI"]
   })
 }
 
