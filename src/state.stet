@@ -1,7 +1,6 @@
 // What the server saves, and the rules that it follows. Rows are held in memory, and each change is
 // synced to a log on disk before the reply is sent.
 import time
-import unicode
 import server/members
 import server/private_rows { Private }
 import server/saved_state
@@ -19,8 +18,9 @@ pub type UserName = Text
 // Coauthors see each other's profiles. `email` is the account's address, as `email_key` gives it.
 pub data Profile { name: UserName, email: Text }
 
-// Addresses that differ only in case belong to the same account.
-pub fn email_key(address: Str) -> Text { unicode.fold_simple(address) }
+// Addresses that differ only in the case of A to Z are one mailbox. Unicode's folding goes further,
+// and would give the owner of ſam@ the invitations for sam@.
+pub fn email_key(address: Str) -> Text { address.lower_ascii() }
 
 // The page's type is kept apart from the row, so that a field added here isn't sent to anyone.
 pub data SavedSheet { sheet: Sheet }
