@@ -15,6 +15,12 @@ test "names are sorted by their last word, whatever its case" {
     == ["Bo adams", "Zoe de Boer", "Al Young", "Ann Young"]
 }
 
+test "an accent doesn't move a name to the end of the alphabet" {
+  names = ["Wei Zhou", "Ece Özdemir", "Jan Łuczak", "Bo Brown", "Ana Álvarez", "Pia Park"]
+  expect names.sorted_by(name => alphabetical_key(name))
+    == ["Ana Álvarez", "Bo Brown", "Jan Łuczak", "Ece Özdemir", "Pia Park", "Wei Zhou"]
+}
+
 test "a round waits for a third author, and for every invitation" with scenarios {
   play(() => {
     ann = joined("ann")
