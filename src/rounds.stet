@@ -1,6 +1,7 @@
 // Opening a round, and ending one so that there can be another.
 import calls { Seen }
 import unicode
+import extra/text_order
 import server/backend { Tx, User }
 import server/store
 import ../share/plan { Plan }
@@ -76,7 +77,8 @@ fn by_name(authors: [Text], profiles: store.Table<Text, Profile>) -> List<Text> 
 
 // Journals sort by family name, which is most often the last word.
 fn alphabetical_key(name: Str) -> (Text, Text) {
-  (unicode.name_key(unicode.words(name).last() else ""), unicode.name_key(name))
+  words = unicode.words(name)
+  (text_order.sort_key(words.last() else ""), text_order.sort_key(words.join(" ")))
 }
 
 export mutation call_off(
