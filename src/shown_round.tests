@@ -1,4 +1,4 @@
-import calls { Seen }
+import calls { Edit, Seen }
 import test_tabs { css }
 import server/scenarios { becomes_true }
 import ../share/plan { Part }
@@ -76,6 +76,22 @@ test "three authors are sent only their overall shares" with scenarios, test_tab
     tab = group.cy.open_tab(group.address())
     expect tab.texts(css(".chart li")) == ["1 bo 51.7%", "2 ann 26.7%", "3 cy 21.7%"]
     expect tab.count(css("table")) == 0
+  })
+}
+
+test "two authors with the same name can tell which of them is first" with scenarios, test_tabs {
+  play(() => {
+    group = in_review()
+    for (author, name) in [(group.bo, "bo"), (group.di, "di")] {
+      _ = author.send(Server.account.rename(Edit.of(name, "Wei Wang")))
+    }
+
+    tab = group.di.open_tab(group.address())
+    expect tab.texts(css(".chart .name"))
+      == ["Wei Wang (bo@example.com)", "ann", "cy", "Wei Wang (di@example.com)"]
+
+    // The byline is what goes on the paper.
+    expect tab.texts(css(".byline")) == ["Wei Wang, ann, cy, Wei Wang"]
   })
 }
 
