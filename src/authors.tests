@@ -1,10 +1,15 @@
 import calls { Edit, Seen }
-import test_tabs { css }
+import test_tabs { BrowserTab, css }
 import server/scenarios
-import ./group { gathered }
+import ../share/sheet { Points }
+import ./group { Group, gathered, hand_in_call }
 import ./main { play }
 import ./papers { sample_plan }
 import ./invitations
+import ./ranking { sheet_of }
+import ./sheets
+import ./review { accepting, seen_now }
+import ./rounds
 
 test "the lead removes one author, hands over to another, and leaves" with scenarios, test_tabs {
   play(() => {
@@ -98,5 +103,52 @@ test "a senior author who leaves is no longer named" with scenarios {
     group.bo.send(Server.authors.leave(group.id))
     expect group.paper().lineup.senior is none
     expect group.ann.send(naming) fails e and e.message == "They aren't an author of this paper."
+  })
+}
+
+// Returns what follows each "Wang" in these elements that doesn't go on to give an address.
+fn bare_mentions(tab: BrowserTab, selector: Str) -> List<Text> {
+  text = tab.texts(css(selector)).join(" ")
+  following = text.split_text("Wang").list()[1..].map(rest => Text(rest.replace(" (you)", "")))
+  following.filter(rest => rest.words().list().first()?.contains("@example.com") != true)
+}
+
+// Only the byline, which is what goes on the paper, may have the name alone.
+fn expect_told_apart(group: Group, path: Str) {
+  tab = group.ann.open_tab("{group.address()}{path}")
+  bare = bare_mentions(tab, "main")
+  expect bare.size == bare_mentions(tab, ".byline, .footnote").size
+  tab.close()
+}
+
+test "no screen of a paper names an author in a way that could mean another"
+    with scenarios, test_tabs {
+  set_time_limit(2m)
+  (first, second, spelling) = each((0, 2, "Wei Wang"), (3, 1, "wei  Wang "))
+  play(() => {
+    group = gathered()
+    group.ann.send(Server.authors.set_senior(group.id, group.id_of("di")))
+    for (seat, name) in [(first, "Wei Wang"), (second, spelling)] {
+      author = group.in_seat(seat)
+      _ = author.send(Server.account.rename(Edit.of(author.send(Server.account.my_name()), name)))
+    }
+
+    expect_told_apart(group, "")
+    group.open_round()
+    for path in ["", "/rounds/1/sheet"] { expect_told_apart(group, path) }
+
+    // Everyone gets the same, so every two neighbors are in a tie.
+    for seat in 0..4 {
+      author = group.in_seat(seat)
+      next = (author.send(Server.sheets.mine(group.id, 1)).seat + 1) % 4
+      row = List.filled_by(4, other => Points(if other == next { 100 } else { 0 }))
+      _ = author.send(hand_in_call(author, group.id, 1, sheet_of(row, row)))
+    }
+
+    group.in_seat(second).send(Server.review.set_billing(seen_now(group), 0, false))
+    group.ann.send(accepting(group))
+    for path in ["", "/rounds/1/sheet"] { expect_told_apart(group, path) }
+    group.in_seat(first).send(Server.review.ask_for_another(group.id, 1, "Once more"))
+    for path in ["", "/rounds/1"] { expect_told_apart(group, path) }
   })
 }
