@@ -1,16 +1,40 @@
 // A paper's authors: how they see each other, what roles they have, and how they go.
 import calls
+import unicode
 import server/backend { User }
+import server/store
 import ./access
 import ./account
 import ./paper { Paper }
-import ./state { State }
+import ./state { Profile, State }
 
-pub data Author { key id: Text, name: Text, email: Text, is_you: Bool }
+// Show `label`, unless this is the byline or `email` is beside it.
+pub data Author { key id: Text, name: Text, label: Text, email: Text, is_you: Bool }
 
-pub fn shown(db: State, user: User, id: Str) -> Author {
-  Author { id, name: account.name_of(db, id), email: db.email_of(id), is_you: id == user.id }
+pub fn shown(db: State, user: User, id: Str, among: [Text]) -> Author {
+  Author {
+    id,
+    name: account.name_of(db, id),
+    label: label(db.profiles, id, among),
+    email: db.email_of(id),
+    is_you: id == user.id,
+  }
 }
+
+// An author's name, with their address if another of those in `among` has a name that reads the
+// same.
+pub fn label(profiles: store.Table<Text, Profile>, id: Str, among: [Text]) -> Text {
+  claim if profiles.row(id) is some(own) {
+    result == own.name or result == "{own.name} ({own.email})"
+  }
+
+  profile = profiles.get(id) else return ""
+  key = as_read(profile.name)
+  is_shared = among.any(other => other != id and as_read(profiles.get(other)?.name else "") == key)
+  if is_shared { "{profile.name} ({profile.email})" } else { profile.name }
+}
+
+fn as_read(name: Str) -> Text { unicode.name_key(unicode.words(name).join(" ")) }
 
 // Everyone who shares a paper with the user, to suggest for the next one.
 export query known(user: User, db: State) -> List<Author> {
@@ -27,7 +51,7 @@ export query known(user: User, db: State) -> List<Author> {
   everyone = Set.of(access.own_papers(db, user).flat_map(((_, paper)) => paper.authors))
   var others = List<Author>()
   for id in everyone {
-    if id != user.id { others.push(shown(db, user, id)) }
+    if id != user.id { others.push(shown(db, user, id, [])) }
   }
 
   others

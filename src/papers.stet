@@ -39,8 +39,8 @@ export query get(user: User, db: State, id: Text) -> ShownPaper {
   ShownPaper {
     id,
     plan: paper.plan,
-    lead: authors.shown(db, user, paper.lead),
-    authors: paper.authors.map(author => authors.shown(db, user, author)),
+    lead: authors.shown(db, user, paper.lead, paper.authors),
+    authors: paper.authors.map(author => authors.shown(db, user, author, paper.authors)),
     invited: paper.invited,
     stage: paper.stage(),
     round: paper.round.map(round => shown_round.show(db, user, round)),

@@ -2,7 +2,6 @@
 import server/backend { User }
 import ../share/plan { Plan }
 import ../share/sheet { points_per_part }
-import ./account
 import ./authors { Author }
 import ./ranking { Ranking, Standing }
 import ./round { PastRound, Proposal, Round }
@@ -10,7 +9,7 @@ import ./state { State }
 
 pub data Seat { author: Author, has_handed_in: Bool, accepted: Moment? }
 
-// `senior` is that author's name.
+// `senior` is that author's label, and so are `billed_by` and an Ending's `by`.
 pub data ShownRound {
   number: Int,
   plan: Plan,
@@ -32,23 +31,23 @@ pub fn show(db: State, user: User, round: Round) -> ShownRound {
   ShownRound {
     number: round.number,
     plan: round.plan,
-    senior: round.senior.map(id => account.name_of(db, id)),
+    senior: round.senior.map(id => authors.label(db.profiles, id, round.authors)),
     seats: round.authors.map(id => Seat {
-      author: authors.shown(db, user, id),
+      author: authors.shown(db, user, id, round.authors),
       has_handed_in: round.handed_in.has(id),
       accepted: round.proposal?.accepted.get(id),
     }),
-    proposal: round.proposal.map(proposal => show_proposal(db, user, proposal)),
+    proposal: round.proposal.map(proposal => show_proposal(db, user, proposal, round.authors)),
   }
 }
 
-fn show_proposal(db: State, user: User, proposal: Proposal) -> ShownProposal {
-  claim shows_proposal(result, db, proposal)
+fn show_proposal(db: State, user: User, proposal: Proposal, among: [Text]) -> ShownProposal {
+  claim shows_proposal(result, db, proposal, among)
 
   standings = proposal.ranking.standings
   whole = standings.sum(standing => standing.total)
   places = List.filled_by(standings.size, at => Place {
-    author: authors.shown(db, user, standings[at].author),
+    author: authors.shown(db, user, standings[at].author, among),
     share: thousandths(standings[at].total, whole),
     part_shares: part_shares(standings[at], standings.size),
     tie_with_next: tie_at(proposal.ranking, at),
@@ -57,7 +56,7 @@ fn show_proposal(db: State, user: User, proposal: Proposal) -> ShownProposal {
   ShownProposal {
     places,
     equal_billing: proposal.equal_billing,
-    billed_by: proposal.billed_by.map(id => account.name_of(db, id)),
+    billed_by: proposal.billed_by.map(id => authors.label(db.profiles, id, among)),
   }
 }
 
@@ -86,13 +85,14 @@ fn thousandths(amount: Int, whole: Int) -> Int {
 pub data Ending { key number: Int, by: Text, at: Moment, reason: Text, had_totals: Bool }
 
 pub fn ending(db: State, past: PastRound) -> Ending {
-  claim result.number == past.round.number and result.by == saved_name(db, past.ended_by)
+  claim result.number == past.round.number
+  claim result.by == authors.label(db.profiles, past.ended_by, past.round.authors)
   claim result.at == past.ended and result.reason == past.reason
   claim result.had_totals == (past.round.proposal is not none)
 
   Ending {
     number: past.round.number,
-    by: account.name_of(db, past.ended_by),
+    by: authors.label(db.profiles, past.ended_by, past.round.authors),
     at: past.ended,
     reason: past.reason,
     had_totals: past.round.proposal is not none,
@@ -105,35 +105,35 @@ pub spec fn is_picture_of(shown: ShownRound, db: State, round: Round) -> Bool {
   opaque
   shown.number == round.number
     and shown.plan == round.plan
-    and shown.senior == round.senior.map(id => saved_name(db, id))
+    and shown.senior == round.senior.map(id => authors.label(db.profiles, id, round.authors))
     and shown.seats.size == round.authors.size
     and every at, seat in shown.seats { shows_seat(seat, db, round, round.authors[at]) }
     and match (shown.proposal, round.proposal) {
-      (some(picture), some(proposal)) => shows_proposal(picture, db, proposal)
+      (some(picture), some(proposal)) => shows_proposal(picture, db, proposal, round.authors)
       (none, none) => true
       else => false
     }
 }
 
 spec fn shows_seat(seat: Seat, db: State, round: Round, id: Text) -> Bool {
-  shows_author(seat.author, db, id)
+  shows_author(seat.author, db, id, round.authors)
     and seat.has_handed_in == round.handed_in.has(id)
     and seat.accepted == round.proposal?.accepted.get(id)
 }
 
-spec fn shows_proposal(shown: ShownProposal, db: State, proposal: Proposal) -> Bool {
+spec fn shows_proposal(shown: ShownProposal, db: State, proposal: Proposal, among: [Text]) -> Bool {
   shown.equal_billing == proposal.equal_billing
-    and shown.billed_by == proposal.billed_by.map(id => saved_name(db, id))
+    and shown.billed_by == proposal.billed_by.map(id => authors.label(db.profiles, id, among))
     and shown.places.size == proposal.ranking.standings.size
-    and every at, place in shown.places { shows_place(place, db, proposal.ranking, at) }
+    and every at, place in shown.places { shows_place(place, db, proposal.ranking, at, among) }
 }
 
-spec fn shows_place(place: Place, db: State, ranking: Ranking, at: Int) -> Bool {
+spec fn shows_place(place: Place, db: State, ranking: Ranking, at: Int, among: [Text]) -> Bool {
   require 0 <= at < ranking.standings.size
 
   standing = ranking.standings[at]
   is_level = ranking.standings.get(at + 1)?.total == standing.total
-  shows_author(place.author, db, standing.author)
+  shows_author(place.author, db, standing.author, among)
     and is_rounded(place.share, standing.total, ranking.standings.sum(it => it.total))
     and shows_parts(place.part_shares, standing, ranking.standings.size)
     and match place.tie_with_next {
@@ -153,8 +153,11 @@ spec fn is_rounded(share: Int, amount: Int, whole: Int) -> Bool {
   (2 * share - 1) * whole <= 2000 * amount < (2 * share + 1) * whole
 }
 
-spec fn shows_author(author: Author, db: State, id: Text) -> Bool {
-  author.id == id and author.name == saved_name(db, id)
+spec fn shows_author(author: Author, db: State, id: Text, among: [Text]) -> Bool {
+  author.id == id
+    and author.name == saved_name(db, id)
+    and author.email == db.email_of(id)
+    and author.label == authors.label(db.profiles, id, among)
 }
 
 pub spec fn saved_name(db: State, id: Str) -> Text { db.profiles.row(id)?.name else "" }

@@ -47,7 +47,7 @@ view AuthorMenu(paper: ShownPaper, author: Author) {
     skip if running
 
     detail = "They'll set the weights and open the rounds. You'll still be an author."
-    if await dialog.confirm("Make {author.name} the lead?", detail, accept: "Hand over") {
+    if await dialog.confirm("Make {author.label} the lead?", detail, accept: "Hand over") {
       await Server.authors.hand_over(paper.id, author.id)
     }
   }
@@ -55,13 +55,13 @@ view AuthorMenu(paper: ShownPaper, author: Author) {
   action remove() {
     skip if running
 
-    question = "Take {author.name} off this paper?"
+    question = "Take {author.label} off this paper?"
     if await dialog.confirm(question, accept: "Remove", is_destructive: true) {
       await Server.authors.remove(paper.id, author.id)
     }
   }
 
-  <Menu class="icon ghost" aria-label="Options for {author.name}">
+  <Menu class="icon ghost" aria-label="Options for {author.label}">
     view label() { <Icon name={icons.ellipsis}/> }
     if author.id == paper.lineup.senior {
       <MenuItem on.click={await Server.authors.set_senior(paper.id, none)}>

@@ -10,7 +10,7 @@ pub view CreditChart(plan: Plan, places: [Place]) {
     for at, place in places key place.author.id {
       <li class.tied={place.tie_with_next is not none}>
         <span class="place muted">"{at + 1}"</span>
-        <span class="name">{place.author.name}</span>
+        <span class="name">{place.author.label}</span>
         <span class="track" aria-hidden="true">
           <span
             class="bar"

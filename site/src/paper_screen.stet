@@ -22,7 +22,7 @@ view PaperScreen(id: Text) at "/papers/{id}" in Shell {
     <BackLink href="/" label="Your papers"/>
     <hgroup>
       <h1>{@paper.plan.title}</h1>
-      <p>"Led by {@paper.lead.name}"</p>
+      <p>"Led by {@paper.lead.label}"</p>
     </hgroup>
     <Steps stage={@paper.stage}/>
     <div class="with-aside">

@@ -17,7 +17,7 @@ pub view PartDivision(round: ShownRound, at: Int, own_seat: Int, edit row: Draft
   <section class="card stack" aria-label={@part.name}>
     <header><PartHeading plan={round.plan} at={at}/><Balance row={@row} role="status"/></header>
     for seat, place in round.seats if seat != own_seat key seat {
-      name = distinct_name(round, seat)
+      name = place.author.label
       <div class="division">
         <span class="who"><Avatar name={place.author.name}/><span>{name}</span></span>
         // The field beside it does the same job for a keyboard.
@@ -57,13 +57,6 @@ pub view PartDivision(round: ShownRound, at: Int, own_seat: Int, edit row: Draft
       </button>
     </div>
   </section>
-}
-
-// Adds the address if another author has the same name.
-fn distinct_name(round: ShownRound, seat: Int) -> Text {
-  author = round.seats[seat].author
-  is_shared = round.seats.count(it => it.author.name == author.name) > 1
-  if is_shared { "{author.name} ({author.email})" } else { author.name }
 }
 
 pub fn given(row: Draft<List<Points>>) -> Int { row.sum(points => points.value() else 0) }

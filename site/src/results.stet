@@ -50,7 +50,7 @@ const everyone = data_table.Query { page_size: 50 }
 // A part's column is named by its position in the plan.
 view PartsTable(plan: Plan, places: [Place]) {
   live rows =
-    places.map(it => Row { id: it.author.id, name: it.author.name, part_shares: it.part_shares })
+    places.map(it => Row { id: it.author.id, name: it.author.label, part_shares: it.part_shares })
   live columns = [data_table.column("name", "Author", sortable: false)]
     + List.filled_by(plan.parts.size, at => {
       data_table.column("{at}", plan.parts[at].name, numeric: true, has_data: false)

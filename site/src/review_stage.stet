@@ -49,7 +49,7 @@ view Answer(terms: Terms, round: ShownRound) {
 
   <p class="muted" role="status">
     if not @is_my_turn {
-      "You've accepted. Waiting for {locale.list(@awaited.map(author => author.name))}."
+      "You've accepted. Waiting for {locale.list(@awaited.map(author => author.label))}."
     } else if @awaited.size == 1 {
       "Everyone else has accepted. If you do too, this order is final and can't be changed."
     } else {

@@ -15,7 +15,7 @@ pub view SetupStage(paper: ShownPaper) {
       if @is_lead {
         "Get ready for round {@number}"
       } else {
-        "Waiting for {paper.lead.name} to open round {@number}"
+        "Waiting for {paper.lead.label} to open round {@number}"
       }
     </h2>
     if paper.history.first() is some(latest) { <div><EndingNote ending={latest}/></div> }

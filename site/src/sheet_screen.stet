@@ -101,7 +101,7 @@ view SheetRecord(own: OwnSheet) {
         <ul class="checklist">
           for seat, place in own.round.seats if seat != own.seat key seat {
             <li>
-              <span>{place.author.name}</span>
+              <span>{place.author.label}</span>
               <span class="number">{own.sheet.points[at][seat]}</span>
             </li>
           }

@@ -15,7 +15,7 @@ pub view SheetsStage(paper: ShownPaper, round: ShownRound) {
     if @is_mine_in {
       <h2>"Your sheet is in"</h2>
       <p class="muted">
-        "The totals will appear once there's a sheet from {locale.list(@missing.map(it => it.name))}."
+        "The totals will appear once there's a sheet from {locale.list(@missing.map(it => it.label))}."
       </p>
     } else {
       <h2>"Round {round.number} needs your sheet"</h2>

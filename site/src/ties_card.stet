@@ -27,7 +27,7 @@ pub view TiesCard(terms: Terms, round: ShownRound, proposal: ShownProposal) {
     <ul class="list ties">
       for at, place in proposal.places if place.tie_with_next is not none key at {
         next = proposal.places[at + 1]
-        pair: Text = "{place.author.name} and {next.author.name}"
+        pair: Text = "{place.author.label} and {next.author.label}"
         is_equal = proposal.equal_billing.has(at)
         verb = if is_equal { "Bill separately" } else { "Bill equally" }
         <li>
