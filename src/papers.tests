@@ -64,6 +64,14 @@ test "the form shows each weight's share, and explains mistakes" with scenarios,
   })
 }
 
+test "no shares are shown while a weight isn't valid" with scenarios, test_tabs {
+  play(() => {
+    tab = joined("ann").open_tab("/new")
+    tab.type("Weight of part 1", each("120", "12.5"))
+    expect tab.texts(css("output")).all(share => share.is_empty())
+  })
+}
+
 test "the lead changes a weight, and later deletes the paper" with scenarios, test_tabs {
   play(() => {
     ann = joined("ann")

@@ -171,6 +171,19 @@ test "an author fills in a sheet that has no field for themselves" with scenario
   })
 }
 
+test "an entry that isn't valid is never taken for nothing" with scenarios, test_tabs {
+  play(() => {
+    group = gathered()
+    group.open_round()
+    tab = group.ann.open_tab("{group.address()}/rounds/1/sheet")
+    give(tab, "Experiments", [("bo", 150), ("cy", 50)])
+    expect tab.is_disabled("Scale to 100: Experiments")
+    give(tab, "Writing", [("bo", 100)])
+    tab.type("Points for cy, Writing", "12.5")
+    expect balances(tab) == ["Use whole numbers, 0 to 100", "Use whole numbers, 0 to 100"]
+  })
+}
+
 test "a half-done sheet survives a reload, and is handed in over a bad network"
     with scenarios, test_tabs {
   play(() => {
