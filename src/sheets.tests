@@ -184,6 +184,50 @@ test "an entry that isn't valid is never taken for nothing" with scenarios, test
   })
 }
 
+type Rough = Int where -20 <= it <= 160
+type Entry = blank | whole(Rough) | and_a_half(Rough)
+
+// Whatever figure the sheet gives, or fills in, has to agree with the numbers on the screen.
+test "a part's balance and its scaling are true to whatever was typed" (rows: [[Entry; 3]; 6])
+    with scenarios, test_tabs {
+  set_time_limit(2m)
+  play(() => {
+    group = gathered()
+    group.open_round()
+    tab = group.ann.open_tab("{group.address()}/rounds/1/sheet")
+    fields = ["bo", "cy", "di"].map(name => Text("Points for {name}, Writing"))
+    for row in rows {
+      typed = row.map(entry => match entry {
+        :blank => ""
+        :whole(number) => "{number}"
+        :and_a_half(number) => "{number}.5"
+      })
+
+      for at, field in fields { tab.type(field, typed[at]) }
+      numbers = typed.map(text => text.to_float() else 0.0)
+      is_valid = typed.all(text => text.is_empty() or text.to_int() is some(0..=100))
+      (sum, balance) = (numbers.sum(), copy balances(tab)[1])
+      match balance.words().list() {
+        ["All", ..] => expect sum == 100.0
+        [left, "left"] => expect left.to_float() == 100.0 - sum
+        [extra, "too", "many"] => expect extra.to_float() == sum - 100.0
+        else => expect not is_valid
+      }
+
+      if tab.is_disabled("Scale to 100: Writing") {
+        expect not is_valid or sum == 0.0 or sum == 100.0
+        continue
+      }
+
+      tab.click("Scale to 100: Writing")
+      for at, field in fields {
+        scaled = tab.value(field).to_float() else panic("scaling fills in every field")
+        expect (scaled - 100.0 * numbers[at] / sum).abs() < 1.0
+      }
+    }
+  })
+}
+
 test "a half-done sheet survives a reload, and is handed in over a bad network"
     with scenarios, test_tabs {
   play(() => {
