@@ -180,7 +180,7 @@ test "an entry that isn't valid is never taken for nothing" with scenarios, test
     expect tab.is_disabled("Scale to 100: Experiments")
     give(tab, "Writing", [("bo", 100)])
     tab.type("Points for cy, Writing", "12.5")
-    expect balances(tab) == ["Use whole numbers, 0 to 100", "Use whole numbers, 0 to 100"]
+    expect balances(tab) == ["Whole numbers, 0–100", "Whole numbers, 0–100"]
   })
 }
 

@@ -50,8 +50,8 @@ pub view PartDivision(round: ShownRound, at: Int, own_seat: Int, edit row: Draft
         type="button"
         class="small"
         aria-label="Scale to 100: {@part.name}"
-        disabled={given(@row) is 0 | 100}
-        on.click={divide(@row.map(points => points.value() else 0))}
+        disabled={given(@row) is none | some(0 | 100)}
+        on.click={if entered(@row) is some(rough) { divide(rough) }}
       >
         "Scale to 100"
       </button>
@@ -59,7 +59,13 @@ pub view PartDivision(round: ShownRound, at: Int, own_seat: Int, edit row: Draft
   </section>
 }
 
-pub fn given(row: Draft<List<Points>>) -> Int { row.sum(points => points.value() else 0) }
+// A blank field gives no points. This is none if a field has anything else that isn't valid.
+fn entered(row: Draft<List<Points>>) -> List<Points>? {
+  if row.any(field => field.value() is none and not field.text().is_blank()) { return none }
+  row.map(field => field.value() else 0)
+}
+
+pub fn given(row: Draft<List<Points>>) -> Int? { entered(row)?.sum() }
 
 pub view PartHeading(plan: Plan, at: Int) {
   <hgroup>
@@ -70,15 +76,15 @@ pub view PartHeading(plan: Plan, at: Int) {
 
 // Says how far a part's points are from a hundred.
 pub view Balance(row: Draft<List<Points>>, ...span) {
-  live left = points_per_part - given(row)
+  live left = given(row).map(points => points_per_part - points)
+  live is_wrong = @left.map(points => points < 0) else true
 
-  <span class="badge balance" class.success={@left == 0} class.danger={@left < 0} ...>
-    if @left == 0 {
-      "All 100 given"
-    } else if @left > 0 {
-      "{@left} left"
-    } else {
-      "{-@left} too many"
+  <span class="badge balance" class.success={@left == 0} class.danger={@is_wrong} ...>
+    match @left {
+      none => "Whole numbers, 0–100"
+      some(0) => "All 100 given"
+      some(points) if points > 0 => "{points} left"
+      some(points) => "{-points} too many"
     }
   </span>
 }

@@ -86,6 +86,9 @@ view PlanFields(edit plan: Draft<Plan>) {
 view PartFields(edit plan: Draft<Plan>) {
   live total = @plan.parts.sum(part => part.weight.value() else 0)
 
+  // A weight that's still blank takes no share, but one that isn't valid leaves them all unknown.
+  live has_shares = @plan.parts.all(part => part.weight.value() is not none or part.weight.text().is_blank())
+
   <div class="parts" role="group" aria-label="Parts of the work">
     <div class="part headings" aria-hidden="true">
       <span>"Part of the work"</span><span>"Weight"</span><span>"Share"</span>
@@ -101,7 +104,7 @@ view PartFields(edit plan: Draft<Plan>) {
           />
         </div>
         <output>
-          if part.weight.value() is some(weight) {
+          if @has_shares and part.weight.value() is some(weight) {
             {locale.percent(F64(weight) / F64(@total), max_decimals: 1)}
           }
         </output>
