@@ -2,10 +2,11 @@ import tasks
 import test_tabs { BrowserTab, css }
 import server/scenarios { becomes_true, kill, start, wait }
 import ../share/plan { Part, Plan }
-import ./group { gathered, hand_in_call }
+import ./group { gathered, hand_in_call, in_review }
 import ./main { play }
 import ./papers { sample_plan }
 import ./ranking { sample_sheets, sheet_of }
+import ./review
 import ./rounds
 import ./account { joined }
 import ./authors
@@ -260,6 +261,52 @@ test "if the last sheet comes in during an edit, the page shows what counted"
     group.hand_in(3)
     expect becomes_true(15s, () => tab.count(css(".record")) == 1)
     expect tab.texts(css(".record li")) == ["bo 60", "cy 30", "di 10", "bo 20", "cy 40", "di 40"]
+  })
+}
+
+test "three authors are warned that two rounds can give away each part" with scenarios, test_tabs {
+  play(() => {
+    group = gathered()
+    group.di.send(Server.authors.leave(group.id))
+    sheets = [
+      sheet_of([0, 50, 50], [0, 50, 50]),
+      sheet_of([83, 0, 17], [36, 0, 64]),
+      sheet_of([50, 50, 0], [50, 50, 0]),
+    ]
+
+    // Ann plays two rounds with different weights, and notes Cy's share, in thousandths.
+    var shares = List<Int>()
+    for number, weights in [[3, 1], [1, 3]] {
+      plan = group.paper().plan
+      parts = List.filled_by(2, at => Part { ..plan.parts[at], weight: weights[at] })
+      _ = group.ann.send(Server.papers.change_plan(group.id, Edit.of(plan, Plan { ..plan, parts })))
+      group.open_round()
+      tab = group.bo.open_tab("{group.address()}/rounds/{number + 1}/sheet")
+      expect tab.has_text(css(".privacy"), "from two rounds with different weights, each part")
+      for seat, sheet in sheets {
+        author = group.in_seat(seat)
+        _ = author.send(hand_in_call(author, group.id, number + 1, sheet))
+      }
+
+      places = copy (group.paper().round?.proposal else never).places
+      shares.push(places.filter(it => it.author.name == "cy").sum(it => it.share))
+      group.ann.send(Server.review.ask_for_another(group.id, number + 1, "Other weights?"))
+    }
+
+    // Less her own 50, that tells her what Bo gave Cy for each.
+    for (first, second, by_bo) in [(0, 1, 17), (1, 0, 64)] {
+      expect (3 * (3 * shares[first] - shares[second]) + 10) / 20 - 50 == by_bo
+    }
+  })
+}
+
+test "in a later round, any author is warned that a change can show" with scenarios, test_tabs {
+  play(() => {
+    group = in_review()
+    group.cy.send(Server.review.ask_for_another(group.id, 1, "Once more"))
+    group.open_round()
+    tab = group.bo.open_tab("{group.address()}/rounds/2/sheet")
+    expect tab.has_text(css(".privacy"), "Comparing totals with an earlier round")
   })
 }
 
