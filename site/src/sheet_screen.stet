@@ -68,13 +68,13 @@ view SheetForm(id: Str, own: OwnSheet) {
           if own.is_handed_in { "Save my changes" } else { "Hand in my sheet" }
         </button>
         <drafts.Autosave name="sheet"/>
-        <PrivacyNote seats={@round.seats}/>
+        <PrivacyNote number={@round.number} seats={@round.seats}/>
       </section>
     </aside>
   </form>
 }
 
-view PrivacyNote(seats: [Seat]) {
+view PrivacyNote(number: Int, seats: [Seat]) {
   live is_last = seats.all(seat => seat.has_handed_in or seat.author.is_you)
 
   <p class="privacy muted">
@@ -87,7 +87,10 @@ view PrivacyNote(seats: [Seat]) {
         "You can edit it until the last sheet is in."
       }
       if seats.size == 3 {
-        " With only three authors, the others could work out from the totals how you divided your points overall."
+        " With only three authors, the others could work out from the totals how you divided your points overall, and from two rounds with different weights, each part too."
+      }
+      if number > 1 {
+        " Comparing totals with an earlier round can show what you've changed, if few others change theirs."
       }
     </small>
   </p>
