@@ -1,9 +1,11 @@
+import calls { Edit }
 import test_tabs { css }
 import server/scenarios { TestClient }
 import ./group { gathered, in_review }
 import ./main { play }
 import ./papers { sample_plan }
 import ./review { accepting }
+import ./account
 import ./invitations
 
 fn cards(author: TestClient) -> List<Text> { author.open_tab("/").texts(css(".papers li")) }
@@ -37,5 +39,22 @@ test "a paper that needs the user is listed before a newer one that doesn't" wit
     expect group.bo.send(Server.overview.papers()).map(it => it.title) == ["Moss on Mars", "Newer"]
     group.bo.send(accepting(group))
     expect group.bo.send(Server.overview.papers()).map(it => it.title) == ["Newer", "Moss on Mars"]
+  })
+}
+
+test "the order reads from left to right, whichever way each name is written"
+    with scenarios, test_tabs {
+  play(() => {
+    group = in_review()
+    for (author, was, name) in [(group.bo, "bo", "אבי לוי"), (group.ann, "ann", "דנה כהן")] {
+      _ = author.send(Server.account.rename(Edit.of(was, name)))
+    }
+
+    for (address, names) in [(group.address(), ".byline > *"), ("/", ".papers p > *")] {
+      tab = group.cy.open_tab(address)
+      expect tab.texts(css(names)) == ["אבי לוי", "דנה כהן", "cy", "di"]
+      starts = tab.bounding_boxes(css(names)).map(box => box.x)
+      for at in 1..4 { expect starts[at - 1] < starts[at] }
+    }
   })
 }
