@@ -67,7 +67,13 @@ view PaperCard(paper: ListedPaper) {
   <li class="card">
     <div>
       <h2><a href="/papers/{paper.id}">{paper.title}</a></h2>
-      <p class="muted">{paper.authors.join(", ")}</p>
+      // Without <bdi>, two names that are written from right to left would change places.
+      <p class="muted">
+        for at, name in paper.authors key at {
+          if at > 0 { ", " }
+          <bdi>{name}</bdi>
+        }
+      </p>
     </div>
     <div class="row">
       if paper.is_your_turn { <span class="badge primary">"Your turn"</span> }
