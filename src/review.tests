@@ -179,6 +179,16 @@ test "authors see who has accepted, and then that the order is final" with scena
   })
 }
 
+test "when someone accepted can be read without a mouse" with scenarios, test_tabs {
+  play(() => {
+    group = in_review()
+    group.di.send(accepting(group))
+    wait(48h)
+    tab = group.ann.open_tab(group.address())
+    expect tab.texts(css("aside .author")).filter(row => row.contains("Mar 1, 2027")).size == 1
+  })
+}
+
 test "an author who had accepted asks for another round, and everyone sees why"
     with scenarios, test_tabs {
   play(() => {
