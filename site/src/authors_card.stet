@@ -29,7 +29,7 @@ pub view AuthorsCard(paper: ShownPaper) {
 }
 
 // The address tells apart two authors who have the same name.
-pub view AuthorRow(author: Author, children: view()) {
+pub view AuthorRow(author: Author, note: Text? = none, children: view()) {
   <li class="author">
     <Avatar name={author.name}/>
     <div>
@@ -37,6 +37,7 @@ pub view AuthorRow(author: Author, children: view()) {
         {author.name} if author.is_you { <span class="muted">" (you)"</span> }
       </span>
       <small>{author.email}</small>
+      if note is some(text) { <small>{text}</small> }
     </div>
     children()
   </li>

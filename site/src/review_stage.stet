@@ -80,9 +80,9 @@ pub view AcceptancesCard(seats: [Seat], has_ended: Bool = false) {
     <h2>"{seats.count(seat => seat.accepted is not none)} of {seats.size} accepted"</h2>
     <ul class="people">
       for seat in seats key seat.author.id {
-        <AuthorRow author={seat.author}>
-          if seat.accepted is some(at) {
-            <span class="status success" title={locale.date_time(at)}>"Accepted"</span>
+        <AuthorRow author={seat.author} note={seat.accepted.map(at => locale.date_time(at))}>
+          if seat.accepted is not none {
+            <span class="status success">"Accepted"</span>
           } else if not has_ended {
             <span class="status">"Not yet"</span>
           }
