@@ -1,8 +1,9 @@
 import test_tabs { css, open_tab }
-import server/scenarios { anonymous, kill }
+import server/scenarios { anonymous, kill, wait }
 import ../share/plan { Part }
 import ./account { join_by_form, joined }
 import ./main { play }
+import ./invitations
 import ./overview
 
 // The weights add up to 10, and near ties are within 2 percentage points.
@@ -98,5 +99,22 @@ test "a plan from an old screen doesn't undo a newer one" with scenarios {
     late = Server.papers.change_plan(id, Edit.of(sample_plan(), sample_plan("Older")))
     expect ann.send(late) fails e and e.code == "changed_elsewhere"
     expect ann.send(Server.papers.get(id)).plan.title == "Newer"
+  })
+}
+
+// A paper needs two invitations, so the day's hundred are enough for fifty.
+test "nobody starts more than fifty papers in a day, even by deleting them" with scenarios {
+  play(() => {
+    (ann, starting) = (joined("ann"), Server.papers.start(sample_plan()))
+    for _ in 0..50 {
+      id = ann.send(starting)
+      ann.send(Server.invitations.invite(id, ["bo@example.com", "cy@example.com"]))
+      ann.send(Server.papers.delete(Seen.of(ann.send(Server.papers.get(id)).lineup)))
+    }
+
+    expect ann.send(starting) fails e and e.message.contains("up to 50 papers a day")
+    _ = joined("bo").send(starting)
+    wait(15h)
+    _ = ann.send(starting)
   })
 }

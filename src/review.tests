@@ -98,6 +98,24 @@ test "a change of billing takes back every acceptance, and refuses a late one" w
   })
 }
 
+test "nobody undoes acceptances more than fifty times in a day" with scenarios {
+  play(() => {
+    group = in_review()
+    for turn in 0..50 {
+      group.bo.send(accepting(group))
+      group.cy.send(Server.review.set_billing(seen_now(group), 1, turn % 2 == 0))
+    }
+
+    // With no acceptance to undo, a change mails nobody, and isn't counted.
+    group.cy.send(Server.review.set_billing(seen_now(group), 1, true))
+    group.bo.send(accepting(group))
+    rebilling = Server.review.set_billing(seen_now(group), 1, false)
+    expect group.cy.send(rebilling) fails e and e.message.contains("up to 50 times a day")
+    expect group.paper().round?.seats.count(seat => seat.accepted is not none) == 1
+    group.di.send(rebilling)
+  })
+}
+
 test "equal billing is refused where there's no near tie" with scenarios {
   play(() => {
     group = in_review()

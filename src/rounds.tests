@@ -1,6 +1,6 @@
 import calls { Edit }
 import test_tabs { css }
-import server/scenarios { becomes_true }
+import server/scenarios { becomes_true, wait }
 import ./account { joined }
 import ./group { gathered }
 import ./invitations { bring_in }
@@ -71,6 +71,21 @@ test "a late call-off doesn't end the next round" with scenarios {
     group.open_round()
     expect group.ann.send(calling_off) fails e and e.message.contains("Round 1 has ended")
     expect group.paper().stage is :sheets
+  })
+}
+
+test "nobody opens more than fifty rounds in a day" with scenarios {
+  play(() => {
+    group = gathered()
+    for number in 1..=50 {
+      group.open_round()
+      group.ann.send(Server.rounds.call_off(group.id, number, "Again"))
+    }
+
+    opening = Server.rounds.open(Seen.of(group.paper().lineup))
+    expect group.ann.send(opening) fails e and e.message.contains("up to 50 rounds a day")
+    wait(15h)
+    group.ann.send(opening)
   })
 }
 
