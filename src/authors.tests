@@ -9,7 +9,6 @@ import ./invitations
 import ./ranking { sheet_of }
 import ./sheets
 import ./review { accepting, seen_now }
-import ./rounds
 
 test "the lead removes one author, hands over to another, and leaves" with scenarios, test_tabs {
   play(() => {

@@ -2,16 +2,13 @@
 // that address, or joins with it later, so inviting someone doesn't reveal whether they have one.
 import calls
 import email { Email }
-import time
 import server/backend { Tx, User }
 import ./access
 import ./account
 import ./news
 import ./paper { max_authors, Paper }
 import ./shown_round
-import ./state { DailyCount, email_key, State }
-
-const max_daily_invitations = 100
+import ./state { email_key, State }
 
 pub data Invitation { key id: Text, title: Text, lead: Text }
 
@@ -39,7 +36,7 @@ export mutation invite(user: User, edit db: State, edit tx: Tx, id: Text, addres
   taken = paper.authors.map(author => db.email_of(author)) + paper.invited
   added = new_addresses(addresses, taken)
   if added.is_empty() { return }
-  count_invitations(edit db, user, time.date(tx.now), added.size)
+  db.spend(user.id, tx.now, :invitations, count: added.size)
   db.papers.put(id, Paper { ..paper, invited: paper.invited + added })
   news.tell_each(edit tx, id, added, :invited)
 }
@@ -60,31 +57,6 @@ fn new_addresses(addresses: [Text], taken: [Text]) -> List<Text> {
   }
 
   added
-}
-
-// Anyone can join, so without a limit they could use invitations to send junk mail.
-fn count_invitations(edit db: State, user: User, today: time.Date, count: Int) {
-  spec sent_today = if (old db).invitations_sent.row(user.id) is some(last) and last.day == today {
-    last.count
-  } else {
-    0
-  }
-
-  claim succeeds == (sent_today + count <= 100)
-
-  sent = if db.invitations_sent.get(user.id) is some(last) and last.day == today {
-    last.count
-  } else {
-    0
-  }
-
-  if sent + count > max_daily_invitations {
-    fail calls.invalid(
-      "You can send up to {max_daily_invitations} invitations a day. Try again tomorrow."
-    )
-  }
-
-  db.invitations_sent.put(user.id, DailyCount { day: today, count: sent + count })
 }
 
 // Reads a bare address, or one that a mail program wrote as "Ann Lee <ann@example.com>".

@@ -1,7 +1,9 @@
 // How the saved data may change. `State.rules` holds every change to these, whatever made it. `was`
 // is none for a row that's being added, and `now` is none for one that's being deleted.
+import time
 import server/private_rows
 import ../share/sheet { Sheet }
+import ./allowance { Allowance }
 import ./paper { Paper }
 import ./ranking { are_complete, rank, Ranking }
 import ./round { Proposal, Round }
@@ -235,4 +237,33 @@ fn has_first_billing(proposal: Proposal) -> Bool {
 
 pub fn final_stays(before: State, after: State) -> Bool {
   after.papers.all_changes(before.papers, (_, was, now) => was?.stage() != :final or now == was)
+}
+
+pub fn usage_is_limited(user: Str, at: Moment, before: State, after: State) -> Bool {
+  earlier = before.usage_on(user, at)
+  after.usage.all_changes(before.usage, (id, _, now) => {
+    later = now else return false
+    id == user and later.day == time.date(at) and Allowance.all.all(kind => {
+      later.spent(kind) == earlier.spent(kind)
+        or earlier.spent(kind) < later.spent(kind) <= kind.limit
+    })
+  })
+}
+
+// Every other row and mail comes from one of these. A round, for one, has a sheet for each author,
+// and mails them as it opens, gets its totals and ends.
+pub fn growth_is_counted(user: Str, at: Moment, before: State, after: State) -> Bool {
+  (counted, total) = (before.usage_on(user, at), after.usage_on(user, at))
+  after.papers.all_changes(before.papers, (_, was, now) => {
+    later = now else return true
+    (was is not none or total.papers > counted.papers)
+      and later.rounds_opened - (was?.rounds_opened else 0) <= total.rounds - counted.rounds
+      and later.invited.size - (was?.invited.size else 0) <= total.invitations - counted.invitations
+      and (not undoes_acceptance(was, later) or total.rebillings > counted.rebillings)
+  })
+}
+
+fn undoes_acceptance(was: Paper?, now: Paper) -> Bool {
+  (some(earlier), some(later)) = (was?.round?.proposal, now.round?.proposal) else return false
+  earlier.equal_billing != later.equal_billing and earlier.accepted.size > 0
 }

@@ -6,6 +6,7 @@ import server/private_rows { Private }
 import server/saved_state
 import server/store
 import ../share/sheet { Sheet }
+import ./allowance { Allowance, Usage }
 import ./paper { Paper }
 import ./roles { Role }
 import ./round { PastRound }
@@ -24,8 +25,6 @@ pub fn email_key(address: Str) -> Text { address.lower_ascii() }
 
 // The page's type is kept apart from the row, so that a field added here isn't sent to anyone.
 pub data SavedSheet { sheet: Sheet }
-
-pub data DailyCount { day: time.Date, count: Int }
 
 pub data PaperIndexes { author: store.Index<Text>, invited: store.Index<Text> }
 
@@ -47,7 +46,7 @@ pub PaperIndexes is store.Indexes<Text, Paper> {
 // Exports get their rows from access.stet.
 pub type State {
   pub profiles: store.Table<Text, Profile> = store.Table(),  // by user id
-  pub invitations_sent: store.Table<Text, DailyCount> = store.Table(),  // by user id
+  pub usage: store.Table<Text, Usage> = store.Table(),  // by user id
   pub papers: store.Table<Text, Paper, store.InMemory, PaperIndexes> = store.Table(),  // by id
   pub past_rounds: store.Table<(Text, Int), PastRound> = store.Table(),  // by paper and number
 
@@ -55,7 +54,7 @@ pub type State {
   pub sheets: store.Table<(Text, Int, Text), Private<SavedSheet>> = store.Table(),
 }
 
-pub State is store.Tables
+pub State is store.Tables { usage as "invitations_sent" }
 
 pub fn State.email_of(self, user_id: Str) -> Text {
   // The rules and the code both call this, so only this claim would notice a mistake in it.
@@ -66,6 +65,24 @@ pub fn State.email_of(self, user_id: Str) -> Text {
   }
 
   @profiles.get(user_id)?.email else ""
+}
+
+pub fn State.usage_on(self, user_id: Str, at: Moment) -> Usage {
+  // The rules and the code share this too.
+  claim if @usage.row(user_id) is some(saved) and saved.day == time.date(at) {
+    result == saved
+  } else {
+    result == Usage { day: time.date(at), invitations: 0 }
+  }
+
+  day = time.date(at)
+  if @usage.get(user_id) is some(saved) and saved.day == day { return saved }
+  Usage { day, invitations: 0 }
+}
+
+// Refuses the call if that's more than the user has left for the day.
+pub fn State.spend(edit self, user_id: Str, at: Moment, allowance: Allowance, count: Int = 1) {
+  @usage.put(user_id, @usage_on(user_id, at).after_spending(allowance, count))
 }
 
 pub const database = saved_state.Database<State>.new()
@@ -88,7 +105,7 @@ pub State is saved_state.Stored {
   // This runs after every change, whichever mutation, job or sign-up made it. If a rule is broken,
   // nothing is saved. Each `proved require` says that no mutation can break that rule.
   fn rules(before: State, after: State, edit tx: saved_state.Tx) {
-    State { profiles, invitations_sent: _, papers: _, past_rounds: _, sheets: _ } = after
+    State { profiles, usage: _, papers: _, past_rounds: _, sheets: _ } = after
 
     only_own_profile =
       profiles.all_changes(before.profiles, (member_id, _, _) => member_id == tx.user_id)
@@ -199,5 +216,17 @@ pub State is saved_state.Stored {
 
     kept_final = tx.keeps_rule("a final order never changes", rules.final_stays(before, after))
     proved require kept_final
+
+    kept_limits = tx.keeps_rule(
+      "a day's counts only go up, and stay within their limits",
+      rules.usage_is_limited(user, tx.now, before, after),
+    )
+    proved require kept_limits
+
+    kept_counts = tx.keeps_rule(
+      "whatever adds a paper, a round or mail is counted",
+      rules.growth_is_counted(user, tx.now, before, after),
+    )
+    proved require kept_counts
   }
 }

@@ -7,8 +7,17 @@ import ./papers { sample_plan }
 import ./ranking { rank, sheet_of }
 import ./round { Proposal, Round }
 
-// Returns the first rule that `user_id` would break by this edit, or none if it's allowed.
+// Returns the first rule that `user_id` would break by this edit, or none if it's allowed. They
+// spend one of each allowance on it.
 fn broken_by(before: State, user_id: Str, role: Int = 0, make_edit: fn(edit State)) -> Text? {
+  broken_by_only(before, user_id, role, db => {
+    make_edit(edit db)
+    for allowance in Allowance.all { db.spend(user_id, Moment.epoch(), allowance) }
+  })
+}
+
+// The same, with nothing spent but what the edit spends.
+fn broken_by_only(before: State, user_id: Str, role: Int = 0, make_edit: fn(edit State)) -> Text? {
   var after = copy before, tx = saved_state.fake_tx(user_id, Moment.epoch(), role)
   make_edit(edit after)
   saved_state.run_rules(before, after, edit tx)
@@ -373,4 +382,37 @@ test "a final order never changes" {
   expect broken_by(before, "ann", db => end_round(edit db)) is none
   accept(edit before, "cy")
   expect broken_by(before, "ann", db => end_round(edit db)) == "a final order never changes"
+}
+
+test "a paper, a round, an invitation or an undone acceptance is counted as what it is" {
+  (needed, spent) = (each(Allowance.all), each(Allowance.all))
+  before = if needed is :rebillings { accepted_by_bo() } else { in_setup() }
+  broken = broken_by_only(before, "ann", db => {
+    db.spend("ann", Moment.epoch(), spent)
+    match needed {
+      :papers => db.papers.put("q", Paper { plan: sample_plan(), lead: "ann", authors: ["ann"] })
+      :rounds => _ = db.papers.update("p", paper => open_round(edit paper))
+      :invitations => _ = db.papers.update("p", paper => paper.invited.push("di@example.com"))
+      :rebillings => edit_proposal(edit db, proposal => {
+        bill_separately(edit proposal, "ann")
+        proposal.accepted = Map()
+      })
+    }
+  })
+
+  expect broken == unless(spent == needed, "whatever adds a paper, a round or mail is counted")
+}
+
+test "nobody resets a count, passes a limit or spends someone else's allowance" {
+  rule = "a day's counts only go up, and stay within their limits"
+  var before = State {}
+  before.spend("ann", Moment.epoch(), :papers, count: 10)
+  usage = before.usage_on("ann", Moment.epoch())
+  papers = each(9, 10, 50, 51)
+  expect broken_by_only(before, "ann", db => db.usage.put("ann", Usage { ..usage, papers }))
+    == unless(10 <= papers <= 50, rule)
+
+  expect broken_by_only(before, "ann", db => { _ = db.usage.remove("ann") }) == rule
+  expect broken_by_only(before, "bo", db => db.spend("ann", Moment.epoch(), :papers)) == rule
+  expect broken_by_only(before, "ann", db => db.spend("ann", Moment.epoch() + 24h, :papers)) == rule
 }

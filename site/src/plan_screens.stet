@@ -87,7 +87,8 @@ view PartFields(edit plan: Draft<Plan>) {
   live total = @plan.parts.sum(part => part.weight.value() else 0)
 
   // A weight that's still blank takes no share, but one that isn't valid leaves them all unknown.
-  live has_shares = @plan.parts.all(part => part.weight.value() is not none or part.weight.text().is_blank())
+  live has_shares =
+    @plan.parts.all(part => part.weight.value() is not none or part.weight.text().is_blank())
 
   <div class="parts" role="group" aria-label="Parts of the work">
     <div class="part headings" aria-hidden="true">
