@@ -32,7 +32,7 @@ pub fn Usage.spent(self, allowance: Allowance) -> Int {
 }
 
 pub fn Usage.after_spending(self, allowance: Allowance, count: Int) -> Usage {
-  claim succeeds == (@spent(allowance) + count <= allowance.limit)
+  claim succeeds == (@spent(allowance) + count <= if allowance is :invitations { 100 } else { 50 })
 
   if @spent(allowance) + count > allowance.limit {
     fail calls.invalid("{allowance.refusal} Try again tomorrow.")

@@ -53,6 +53,7 @@ export query get(user: User, db: State, id: Text) -> ShownPaper {
 
 // Returns the new paper's id.
 export mutation start(user: User, edit db: State, edit tx: Tx, plan: Plan) -> Text {
+  db.spend(user.id, tx.now, :papers)
   id = tx.new_id()
   db.papers.insert(id, Paper { plan, lead: user.id, authors: [user.id] })
   id

@@ -53,8 +53,11 @@ export mutation set_billing(
   is_equal: Bool,
 ) {
   spec shown = seen.value
-  claim if are_current(shown, old db, user) {
-    succeeds == (saved_proposal(old db, shown.id)?.ranking.near_ties.has(place) == true)
+  claim if are_current(shown, old db, user) and saved_proposal(old db, shown.id) is some(was) {
+    undoes_acceptance = was.equal_billing.has(place) != is_equal and was.accepted.size > 0
+    succeeds
+      == (was.ranking.near_ties.has(place)
+        and (not undoes_acceptance or (old db).usage_on(user.id, old tx.now).rebillings < 50))
   }
 
   // Only that tie changes, and only if the rest of the billing is what the user saw.
@@ -76,6 +79,7 @@ export mutation set_billing(
 
   if proposal.equal_billing.has(place) == is_equal { return }
   seen.check_unchanged(terms(id, round), billing_changed)
+  if proposal.accepted.size > 0 { db.spend(user.id, tx.now, :rebillings) }
   updated = Round { ..round, proposal: proposal.with_billing(user.id, place, is_equal) }
   db.papers.put(id, Paper { ..paper, round: updated })
   news.tell_others(db, edit tx, id, proposal.accepted.keys(), :rebilled)

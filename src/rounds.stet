@@ -44,6 +44,7 @@ export mutation open(user: User, edit db: State, edit tx: Tx, seen: Seen<Lineup>
       and access.may(user.id, :prepare, saved)
       and saved.authors.size >= 3
       and saved.invited.is_empty()
+      and (old db).usage_on(user.id, old tx.now).rounds < 50
       and shown == Lineup {
         id: shown.id,
         plan: saved.plan,
@@ -63,6 +64,7 @@ export mutation open(user: User, edit db: State, edit tx: Tx, seen: Seen<Lineup>
   paper = access.paper(db, user, id, :prepare)
   if obstacle(paper) is some(reason) { fail calls.invalid(reason) }
   seen.check_unchanged(lineup(id, paper))
+  db.spend(user.id, tx.now, :rounds)
 
   authors = by_name(paper.authors, db.profiles)
   number = paper.rounds_opened + 1

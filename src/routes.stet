@@ -16,7 +16,7 @@ import ./rounds
 import ./sheets
 import ./state { database }
 
-// To keep one user from filling the server, add `calls_per_tenant` (`stet doc OVERLOAD`).
+// allowance.stet limits what one account can add. Nothing limits how often it may call.
 pub fn config() -> http.Config {
   http.Config {
     logged_params: ["id"],  // The log shows each mutation's id, so it mustn't be a secret.
