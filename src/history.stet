@@ -9,7 +9,7 @@ pub data ShownPastRound { round: ShownRound, ending: Ending }
 export query get(user: User, db: State, id: Text, number: Int) -> ShownPastRound {
   claim if succeeds {
     db.past_rounds.row((id, number)) is some(saved)
-      and shown_round.is_picture_of(result.round, db, saved.round)
+      and shown_round.is_picture_of(result.round, db, user, saved.round)
       and result.ending == shown_round.ending(db, saved)
   }
 

@@ -26,10 +26,12 @@ pub data ShownPaper {
 export query get(user: User, db: State, id: Text) -> ShownPaper {
   claim if succeeds {
     db.papers.row(id) is some(saved)
+      and result.plan == saved.plan
+      and result.lineup.plan == saved.plan
       and result.stage == saved.stage()
       and result.allowed == access.allowed(user, saved)
       and match (result.round, saved.round) {
-        (some(shown), some(round)) => shown_round.is_picture_of(shown, db, round)
+        (some(shown), some(round)) => shown_round.is_picture_of(shown, db, user, round)
         (none, none) => true
         else => false
       }

@@ -23,6 +23,12 @@ export query mine(user: User, db: State, id: Text, number: Int) -> OwnSheet {
     stored.owner != user.id or stored == Private(user.id, SavedSheet { sheet: result.sheet })
   }
 
+  // The names beside the fields are in the order of the seats that the points will go to.
+  claim if succeeds and db.papers.row(id)?.round is some(current) and current.number == number {
+    shown_round.is_picture_of(result.round, db, user, current)
+      and current.authors.get(result.seat) == user.id
+  }
+
   paper = access.paper(db, user, id, :see)
   round = access.any_round(db, user, id, number)
   OwnSheet {

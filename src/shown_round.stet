@@ -26,7 +26,7 @@ pub type Tie = near | exact
 pub data Place { author: Author, share: Int, part_shares: List<Int>, tie_with_next: Tie? }
 
 pub fn show(db: State, user: User, round: Round) -> ShownRound {
-  claim is_picture_of(result, db, round)
+  claim is_picture_of(result, db, user, round)
 
   ShownRound {
     number: round.number,
@@ -101,13 +101,14 @@ pub fn ending(db: State, past: PastRound) -> Ending {
 
 // ## What the claims mean
 
-pub spec fn is_picture_of(shown: ShownRound, db: State, round: Round) -> Bool {
+pub spec fn is_picture_of(shown: ShownRound, db: State, user: User, round: Round) -> Bool {
   opaque
   shown.number == round.number
     and shown.plan == round.plan
     and shown.senior == round.senior.map(id => authors.label(db.profiles, id, round.authors))
     and shown.seats.size == round.authors.size
     and every at, seat in shown.seats { shows_seat(seat, db, round, round.authors[at]) }
+    and every seat in shown.seats { seat.author.is_you == (seat.author.id == user.id) }
     and match (shown.proposal, round.proposal) {
       (some(picture), some(proposal)) => shows_proposal(picture, db, proposal, round.authors)
       (none, none) => true
