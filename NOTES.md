@@ -1,13 +1,15 @@
 # Notes
 
 ## Open questions
-The brief is silent on these. Each says what the app does today.
+The brief is silent on these. Each says what the app does today. 4 to 7 allow real harm, so please settle them before a release.
 
 1. **Can two authors use it?** Each would have to give the other every point, so they'd always tie. A round needs at least three authors.
 2. **A sheet can't change its author's total, but it can change their place,** since it moves the totals of those next to them. The brief's method allows that. The safeguard is that everyone has to accept the order.
 3. **What if one author did a part alone?** They still have to give its hundred points away. Their sheet suggests splitting those evenly.
-4. **What if an author never answers?** The paper waits. There's no deadline and no override, since either would settle an order without them.
-5. **How secret is a sheet?** It's never shown to anyone else, but totals say something about the sheets behind them. With three authors, each could work out the other two sheets from the credit for each part, so only the overall totals are shown. Those still give away each sheet's weighted average, and the sheet warns of that. If the lead changes the weights and the sheets stay the same, two rounds' totals can give away each part as well. In a larger group, an extreme figure can tell too: if someone gets nothing for a part, everyone gave them nothing.
+4. **What if an author never answers?** The paper waits. There's no deadline and no override, since either would settle an order without them. That holds even if staff have disabled their account, and they're still mailed the paper's title and news. If the silent one is the lead, nobody can call off the round, and so nobody can leave. The alternative is to let an author leave at any time before the order is final, which would end the round.
+5. **How secret is a sheet?** It's never shown to anyone else, but totals say something about the sheets behind them. With three authors, each could work out the other two sheets from the credit for each part, so only the overall totals are shown. Those still give away each sheet's weighted average, and if the lead changes the weights while the sheets stay the same, two rounds give away each part. In a group of any size, comparing two rounds shows the change of an author who was alone in making one. The sheet warns of all three. It doesn't warn that an extreme figure can tell too: if someone gets nothing for a part, everyone gave them nothing. The alternative is to show only the order and its near ties.
+6. **Should a final order keep its names?** It shows each author's name as it is now, so that someone who changes theirs is written correctly everywhere. But an author can then become "Bo Diaz*, Gift Author" on a byline that says everyone accepted it, and nobody is told. They can also win an exact tie by being "Aaa" as the round opens. The alternative is to save the names with the round.
+7. **Can one person have two seats?** An author is an account, and anyone can join with any address of theirs, even ann+2@example.com. So a lead could invite a second account of their own and give themselves points from it. The safeguard is that every author sees each address, and has to accept. More accounts also get more daily allowances. The alternative is to have staff invite everyone (share/joining.stet).
 
 ## Rules that always hold
 ### Who may see and do what
@@ -32,7 +34,7 @@ The brief is silent on these. Each says what the app does today.
 - An earlier round stays on record as it ended, with who ended it.
 
 ### Authors
-- Nobody becomes an author without being invited and choosing to join, and nobody is listed twice.
+- Nobody becomes an author without being invited at their own address and choosing to join, and no account is listed twice.
 - Only the lead changes the parts and their weights, withdraws someone else's invitation, or opens or calls off a round.
 - Once the first round has opened, nobody can be taken off a paper. They can only leave it themselves.
 
@@ -44,11 +46,13 @@ The brief is silent on these. Each says what the app does today.
 - A share is an author's part of all the weighted points. It's shown to one decimal place, but the order and the near ties go by the exact totals.
 - Before a round, the lead can name one senior author, who is listed last whatever their credit and is in no near tie. They give and get points like anyone else.
 - A near tie is two neighbors in the order whose shares differ by no more than the paper's margin, which the lead sets from 0 to 5 percentage points.
-- Authors whose totals are exactly equal are listed by the last word of their names, and start with equal billing.
-- Any author can add or remove equal billing for a near tie. Everyone then has to accept again.
+- Authors whose totals are exactly equal are listed by the last word of their names as the round opened, whatever its case or accents, and start with equal billing.
+- Any author can add or remove equal billing for a near tie. Everyone then has to accept again. A run of equally billed neighbors shares one mark, even if its ends are further apart than the margin.
 - One request for another round, with a reason, ends the round, even if it's from someone who had accepted. The lead then opens the next.
 - The lead can call off a round until its last sheet is in. Its totals are never worked out.
 - The lead can delete a paper before its first round, or once every other author has left.
 - Anyone can change their own name. That changes how it's written on all their papers, even final ones, but not their place.
+- If two of a paper's authors have the same name, its screens add their addresses, apart from in the byline.
+- An address with letters beyond A to Z can have an account, but can't be invited to a paper.
 - People are mailed when they're invited, and when someone else opens a round, hands in its last sheet, ends it or makes it final. So is the lead when the last invitation is answered, and anyone whose acceptance is undone by a change of billing. No mail has points, totals or an order in it.
-- One person can send up to 100 invitations in a day, which ends at midnight UTC.
+- In a day, which ends at midnight UTC, one account can send 100 invitations, start 50 papers, open 50 rounds and make 50 changes of billing that undo an acceptance.

@@ -26,7 +26,8 @@ No call to the server can break these, even one that's added later. They're also
 - Equal billing starts with just the exact ties, and the round records who last changed it.
 - A round's parts, weights and authors don't change. A round that ends stays on record until its paper is deleted, with who ended it and when.
 - A stranger can't change a paper. Only the lead changes its plan, invites people, withdraws someone else's invitation, opens a round or calls one off.
-- Nobody becomes an author of someone else's paper without being invited and joining, or is listed twice. Once a round has opened, nobody can take someone else off it.
+- Nobody becomes an author of someone else's paper without being invited and joining, or is listed twice. Once a round has opened, nobody can take someone else off it. An author here is an account, and that an invitation only matches its own mailbox is only tested.
+- Each change that starts a paper, opens a round, invites someone or undoes an acceptance by rebilling is counted against its caller's allowance for the day. No count is raised past its limit, or lowered during its day.
 
 ### The ranking
 These hold for any complete set of valid sheets (src/ranking.stet), and so for every order that's proposed.
@@ -38,21 +39,21 @@ These hold for any complete set of valid sheets (src/ranking.stet), and so for e
 These are claims on today's mutations, so a new one needs its own.
 - A valid sheet is taken while its round is collecting, unless it's an edit of one that has changed since. What's saved is what was sent, and the last one brings the totals.
 - An acceptance is taken exactly when its author may answer, and the round and the billing that it names are the current ones. A change of billing changes only the tie that it names, and only if the rest is as its author saw it.
-- A round opens exactly when the lead asks, between rounds, with three authors or more, no unanswered invitation, and the plan and authors that they saw. It's called off, or another is asked for, exactly when NOTES.md allows that.
+- A round opens exactly when the lead asks, between rounds, with three authors or more, no unanswered invitation, some of the day's allowance left, and the plan and authors that they saw. It's called off, or another is asked for, exactly when NOTES.md allows that.
 - Deleting a paper deletes its rounds and sheets, and no other paper's.
 
 ### What's sent to the page
-- A paper's screen, and an earlier round's, is sent the round's saved order, names, ties, billing and acceptances. Each share, and the credit for each part, is the nearest tenth of a percent to the saved figure. With three authors, that credit is left empty. The list of papers has the saved order too.
-- An author is sent the sheet that they handed in, and a paper's screen is told just the actions that their role and the paper's stage allow.
+- A paper's screen, and an earlier round's, is sent the round's saved order, ties, billing and acceptances, with its authors' addresses and current names. Each share, and the credit for each part, is the nearest tenth of a percent to the saved figure. With three authors, that credit is left empty. The list of papers has the saved order too.
+- An author is sent the sheet that they handed in. For the current round, it comes with the authors in the order of their seats, and with their own seat. A paper's screen is sent its saved plan, and is told just the actions that their role and the paper's stage allow.
 - In the page, the byline's names are in the order that they're given. Just those who are billed equally get a mark, which they share with that neighbor. "Split evenly" and "Scale to 100" work out a hundred points, with none for the author.
 
 ### Secrets
 - The compiler checks that only three functions can look inside a saved sheet: one for its own author, one that totals a complete set as a sheet is handed in, and the rules. That covers any export that's added later, though one could still test a guess at a whole sheet with `==`.
 - What's on a sheet makes no difference to any reply or refusal that someone else gets about papers, or to any other row of the app's tables, until the last sheet makes the totals (src/secrecy.stet). From then on, the saved ranking is all that it shows through. NOTES.md says what totals can give away.
 - A call that names a paper, from anyone who isn't its author, changes nothing and is refused just as if there were no such paper (src/strangers.stet). The one exception is an answer to their own invitation. Their lists have only their own papers, invitations and coauthors.
-- A mail's text doesn't depend on any round or sheet.
+- The text of each kind of mail doesn't depend on any round or sheet.
 
-Those two files list the exports by hand, and leave out the ones for signing in and for staff. They don't cover how long a reply takes, or who is mailed. Whoever can read the server's data folder can read the sheets.
+Those two files list the exports by hand, and leave out the ones for signing in and for staff. They don't cover how long a reply takes, or which mail goes to whom. Whoever can read the server's data folder can read the sheets.
 
 ## What's checked as it runs
 A change that broke one of these would be refused, but it isn't proved that none tries.
@@ -61,13 +62,13 @@ A change that broke one of these would be refused, but it isn't proved that none
 
 ## What's only tested
 - That the other requests do what they ask: starting a paper, changing its plan, inviting, joining, leaving and changing roles.
-- That the page sends what's on the screen, and draws what it's sent, including the chart, different marks for different groups and the text that's copied.
+- That the page sends what's on the screen, and draws what it's sent, including the chart, a sheet's balances, telling namesakes apart, different marks for different groups and the text that's copied.
 - That what someone is sent about their own papers doesn't depend on anyone else's, and that only staff can tell whether an address has an account.
 - Secrecy through the whole server, over several rounds and changes of authors. Each scene is played with two different secrets and the replies are compared (access.tests, secrecy.tests and strangers.tests). In some scenes, some writes are only reached as refusals.
-- Accounts, who is mailed, the limits, a new sheet's start from the last, and what happens in races, lost replies and crashes.
+- Accounts, who is mailed, the limit on a paper's authors, a new sheet's start from the last, and what happens in races, lost replies and crashes.
 
 ## Where things are
-- src/ is the server. Start with paper.stet and round.stet for the data, rules.stet for how it may change, access.stet for who may do what, and ranking.stet for the sums. routes.stet lists the files that the page calls, and secrecy.stet and strangers.stet are only proofs. The .tests files beside them drive the real page too.
+- src/ is the server. Start with paper.stet and round.stet for the data, rules.stet for how it may change, access.stet for who may do what, allowance.stet for how much, and ranking.stet for the sums. routes.stet lists the files that the page calls, and secrecy.stet and strangers.stet are only proofs. The .tests files beside them drive the real page too.
 - site/ is the page, which starts in site/src/app.stet. share/ has the types that both sides check.
 - The page uses Stet's look, data table, dialogs, menus, toasts, avatars, drafts and MultiSelect. It leaves out extra/sortable, since the author order is worked out and never dragged, and the order of the parts counts for nothing. It leaves out the data table's grid, since a sheet needs sliders and a balance for each part, and tabs, since a paper is only ever at one stage. Stet has no charts here, so the bars are plain CSS.
 
