@@ -27,7 +27,7 @@ No call to the server can break these, even one that's added later. They're also
 - A round's parts, weights and authors don't change. A round that ends stays on record until its paper is deleted, with who ended it and when.
 - A stranger can't change a paper. Only the lead changes its plan, invites people, withdraws someone else's invitation, opens a round or calls one off.
 - Nobody becomes an author of someone else's paper without being invited and joining, or is listed twice. Once a round has opened, nobody can take someone else off it. An author here is an account, and that an invitation only matches its own mailbox is only tested.
-- Each change that starts a paper, opens a round, invites someone or undoes an acceptance by rebilling is counted against its caller's allowance for the day. No count is raised past its limit, or lowered during its day.
+- Each change that starts a paper, opens a round, lengthens a list of invitations or undoes an acceptance by rebilling is counted against its caller's allowance for the day. One change to several papers might only count once, though none of today's makes one. No count is raised past its limit, or lowered during its day.
 
 ### The ranking
 These hold for any complete set of valid sheets (src/ranking.stet), and so for every order that's proposed.

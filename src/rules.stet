@@ -250,8 +250,8 @@ pub fn usage_is_limited(user: Str, at: Moment, before: State, after: State) -> B
   })
 }
 
-// Every other row and mail comes from one of these. A round, for one, has a sheet for each author,
-// and mails them as it opens, gets its totals and ends.
+// A paper's other rows and mail all come from one of these. A round, for one, has a sheet for each
+// author, and mails them as it opens, gets its totals and ends.
 pub fn growth_is_counted(user: Str, at: Moment, before: State, after: State) -> Bool {
   (counted, total) = (before.usage_on(user, at), after.usage_on(user, at))
   after.papers.all_changes(before.papers, (_, was, now) => {
