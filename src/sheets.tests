@@ -197,7 +197,10 @@ test "a part's balance and its scaling are true to whatever was typed" (rows: [[
     group.open_round()
     tab = group.ann.open_tab("{group.address()}/rounds/1/sheet")
     fields = ["bo", "cy", "di"].map(name => Text("Points for {name}, Writing"))
-    for row in rows {
+
+    // A drawn row seldom adds up to 100.
+    balanced: [Entry; 3] = [:whole(60), :blank, :whole(40)]
+    for row in rows[..] + [balanced] {
       typed = row.map(entry => match entry {
         :blank => ""
         :whole(number) => "{number}"
