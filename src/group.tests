@@ -1,7 +1,8 @@
 // A research group for the scenes to share.
 import calls { Edit, ExportCall, Seen }
 import server/scenarios { TestClient }
-import ../share/sheet { Sheet }
+import ../share/plan { Part, Plan }
+import ../share/sheet { Points, Sheet }
 import ./account { joined }
 import ./invitations { bring_in }
 import ./papers { ShownPaper, sample_plan }
@@ -9,18 +10,41 @@ import ./ranking { sample_sheets }
 import ./rounds
 import ./sheets
 
-// The paper `id` has the sample plan. Ann leads it, and Bo, Cy and Di are its other authors.
-pub data Group { id: Text, ann: TestClient, bo: TestClient, cy: TestClient, di: TestClient }
+// Ann leads the paper `id`, and Bo, Cy and Di are its other authors. `sheets` has what each of them
+// hands in.
+pub data Group {
+  id: Text,
+  ann: TestClient,
+  bo: TestClient,
+  cy: TestClient,
+  di: TestClient,
+  sheets: List<Sheet> = sample_sheets(),
+}
 
-pub fn gathered() -> Group {
+pub fn gathered(plan: Plan = sample_plan()) -> Group {
   (ann, bo, cy, di) = (joined("ann"), joined("bo"), joined("cy"), joined("di"))
-  id = ann.send(Server.papers.start(sample_plan()))
+  id = ann.send(Server.papers.start(plan))
 
   // They join out of order, which must make no difference to their seats.
   bring_in(ann, id, "di", di)
   bring_in(ann, id, "bo", bo)
   bring_in(ann, id, "cy", cy)
   Group { id, ann, bo, cy, di }
+}
+
+pub const full_names: List<Text> = ["Ann Abel", "Bo Diaz", "Cy Ng", "Di Roy"]
+
+// This paper has one part, and its sheets give Ann 40%, Bo 30%, Cy 20% and Di 10%.
+pub fn with_full_names() -> Group {
+  part = Part { id: 1, name: "Everything", weight: 1 }
+  group = gathered(plan: Plan { title: "Moss on Mars", parts: [part], margin: 10 })
+  for seat, name in full_names { rename(group.in_seat(seat), name) }
+  rows: List<List<Points>> = [[0, 50, 30, 20], [60, 0, 30, 10], [50, 40, 0, 10], [50, 30, 20, 0]]
+  Group { ..group, sheets: rows.map(row => Sheet { points: [row] }) }
+}
+
+pub fn rename(author: TestClient, name: Str) {
+  _ = author.send(Server.account.rename(Edit.of(author.send(Server.account.my_name()), name)))
 }
 
 pub fn Group.paper(self) -> ShownPaper { @ann.send(Server.papers.get(@id)) }
@@ -42,10 +66,9 @@ pub fn hand_in_call(author: TestClient, id: Str, number: Int, sheet: Sheet) -> E
   Server.sheets.hand_in(id, number, Edit.of(shown, sheet))
 }
 
-// Hands in the sample sheet for one seat.
 pub fn Group.hand_in(self, seat: Int) {
   (author, number) = (@in_seat(seat), @paper().lineup.rounds_opened)
-  _ = author.send(hand_in_call(author, @id, number, sample_sheets()[seat]))
+  _ = author.send(hand_in_call(author, @id, number, @sheets[seat]))
 }
 
 pub fn Group.play_round(self) {

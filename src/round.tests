@@ -1,0 +1,61 @@
+// A round keeps the names that its authors had when it opened.
+import test_tabs { css }
+import server/scenarios { kill, start }
+import ./group { hand_in_call, rename, with_full_names }
+import ./main { play }
+import ./review { accepting }
+import ./sheets
+
+test "a final byline has the names that were accepted, whoever renames themselves"
+    with scenarios, test_tabs {
+  play(() => {
+    group = with_full_names()
+    group.play_round()
+    for seat in 0..3 { group.in_seat(seat).send(accepting(group)) }
+    rename(group.di, "Di Roy, Gift Author")
+    group.di.send(accepting(group))
+    rename(group.bo, "Bo Diaz*")
+
+    byline = "Ann Abel, Bo Diaz, Cy Ng, Di Roy"
+    for _ in 0..2 {
+      tab = group.cy.open_tab(group.address())
+      expect tab.is_visible("Final author order") and tab.texts(css(".byline")) == [byline]
+      tab.click("Copy as text")
+      expect tab.copied() == byline
+      tab.click("Copy as LaTeX")
+      expect tab.copied() == `\author{Ann Abel \and Bo Diaz \and Cy Ng \and Di Roy}`
+      tab.visit("/")
+      expect tab.texts(css(".papers li")) == ["Moss on Mars {byline} Final"]
+      tab.close()
+      kill()
+      start([])
+    }
+  })
+}
+
+test "the next round takes a new name, and the last one keeps the old" with scenarios, test_tabs {
+  play(() => {
+    group = with_full_names()
+    group.play_round()
+    rename(group.di, "Di Aaron")
+    group.di.send(Server.review.ask_for_another(group.id, 1, "I've changed my name."))
+    tab = group.bo.open_tab(group.address())
+    expect tab.texts(css(".author .name")) == ["Ann Abel", "Bo Diaz (you)", "Cy Ng", "Di Aaron"]
+
+    group.open_round()
+    for seat in 0..4 {
+      author = group.in_seat(seat)
+      _ = author.send(
+        hand_in_call(author, group.id, 2, author.send(Server.sheets.mine(group.id, 2)).sheet)
+      )
+    }
+
+    tab.reload()
+    expect tab.texts(css(".chart li"))
+      == ["1 Ann Abel 40.0%", "2 Bo Diaz 30.0%", "3 Cy Ng 20.0%", "4 Di Aaron 10.0%"]
+    expect tab.has_text(css(".history"), "Di Roy asked for another round")
+    tab.click("Round 1")
+    expect tab.texts(css(".byline")) == ["Ann Abel, Bo Diaz, Cy Ng, Di Roy"]
+    expect tab.has_text(css("main"), "Di Roy asked for another round")
+  })
+}
