@@ -1,10 +1,15 @@
 // A round keeps the names that its authors had when it opened.
 import test_tabs { css }
 import server/scenarios { kill, start }
-import ./group { hand_in_call, rename, with_full_names }
+import ./group { Group, gathered, hand_in_call, rename, with_full_names }
 import ./main { play }
-import ./review { accepting }
+import ./review { accepting, seen_now }
 import ./sheets
+import ./papers
+import ./history
+import ./overview
+import ./authors
+import ./rounds
 
 test "a final byline has the names that were accepted, whoever renames themselves"
     with scenarios, test_tabs {
@@ -57,5 +62,63 @@ test "the next round takes a new name, and the last one keeps the old" with scen
     tab.click("Round 1")
     expect tab.texts(css(".byline")) == ["Ann Abel, Bo Diaz, Cy Ng, Di Roy"]
     expect tab.has_text(css("main"), "Di Roy asked for another round")
+  })
+}
+
+// All that the authors are sent about round 1 and, until that has ended, about its paper.
+fn replies(group: Group) -> List<Text> {
+  has_ended = not group.paper().history.is_empty()
+  var bodies = List<Text>()
+  for seat in 0..4 {
+    author = group.in_seat(seat)
+    bodies.push(author.post_call(Server.sheets.mine(group.id, 1)).body)
+    paper = author.post_call(Server.papers.get(group.id))
+    if has_ended {
+      bodies.push(paper.json_at("history"))
+      bodies.push(author.post_call(Server.history.get(group.id, 1)).body)
+    } else {
+      bodies.push(paper.body)
+      bodies.push(author.post_call(Server.overview.papers()).body)
+    }
+  }
+
+  bodies
+}
+
+type Reached = collecting | called_off | proposed | rebilled | asked_for_another | final
+
+fn play_until(group: Group, reached: Reached) {
+  group.ann.send(Server.authors.set_senior(group.id, group.id_of("di")))
+  group.open_round()
+  if reached is :called_off {
+    group.ann.send(Server.rounds.call_off(group.id, 1, "Too soon"))
+  }
+
+  if reached is :collecting | :called_off { return }
+  for seat in 0..4 { group.hand_in(seat) }
+  if reached is :proposed { return }
+  group.cy.send(Server.review.set_billing(seen_now(group), 1, true))
+  if reached is :asked_for_another {
+    group.bo.send(Server.review.ask_for_another(group.id, 1, "Once more"))
+  } else if reached is :final {
+    for seat in 0..4 { group.in_seat(seat).send(accepting(group)) }
+  }
+}
+
+// Each author in turn takes a coauthor's name, and then one that's new.
+test "once a round has opened, no change of name alters anything that's sent about it"
+    with scenarios {
+  set_time_limit(2m)
+  reached = each(Reached.all)
+  play(() => {
+    group = gathered()
+    play_until(group, reached)
+    before = replies(group)
+    for seat, namesake in ["bo", "cy", "di", "ann"] {
+      for name in [Text(namesake), "Author {seat}"] {
+        rename(group.in_seat(seat), name)
+        expect replies(group) == before
+      }
+    }
   })
 }
