@@ -1,15 +1,14 @@
 # Notes
 
 ## Open questions
-The brief is silent on these. Each says what the app does today. 4 to 7 allow real harm, so please settle them before a release.
+The brief is silent on these. Each says what the app does today. 4 to 6 allow real harm, so please settle them before a release.
 
 1. **Can two authors use it?** Each would have to give the other every point, so they'd always tie. A round needs at least three authors.
 2. **A sheet can't change its author's total, but it can change their place,** since it moves the totals of those next to them. The brief's method allows that. The safeguard is that everyone has to accept the order.
 3. **What if one author did a part alone?** They still have to give its hundred points away. Their sheet suggests splitting those evenly.
 4. **What if an author never answers?** The paper waits. There's no deadline and no override, since either would settle an order without them. That holds even if staff have disabled their account, and they're still mailed the paper's title and news. If the silent one is the lead, nobody can call off the round, and so nobody can leave. The alternative is to let an author leave at any time before the order is final, which would end the round.
 5. **How secret is a sheet?** It's never shown to anyone else, but totals say something about the sheets behind them. With three authors, each could work out the other two sheets from the credit for each part, so only the overall totals are shown. Those still give away each sheet's weighted average, and if the lead changes the weights while the sheets stay the same, two rounds give away each part. In a group of any size, comparing two rounds shows the change of an author who was alone in making one. The sheet warns of all three. It doesn't warn that an extreme figure can tell too: if someone gets nothing for a part, everyone gave them nothing. The alternative is to show only the order and its near ties.
-6. **Should a final order keep its names?** It shows each author's name as it is now, so that someone who changes theirs is written correctly everywhere. But an author can then become "Bo Diaz*, Gift Author" on a byline that says everyone accepted it, and nobody is told. They can also win an exact tie by being "Aaa" as the round opens. The alternative is to save the names with the round.
-7. **Can one person have two seats?** An author is an account, and anyone can join with any address of theirs, even ann+2@example.com. So a lead could invite a second account of their own and give themselves points from it. The safeguard is that every author sees each address, and has to accept. More accounts also get more daily allowances. The alternative is to have staff invite everyone (share/joining.stet).
+6. **Can one person have two seats?** An author is an account, and anyone can join with any address of theirs, even ann+2@example.com. So a lead could invite a second account of their own and give themselves points from it. The safeguard is that every author sees each address, and has to accept. More accounts also get more daily allowances. The alternative is to have staff invite everyone (share/joining.stet).
 
 ## Rules that always hold
 ### Who may see and do what
@@ -25,12 +24,12 @@ The brief is silent on these. Each says what the app does today. 4 to 7 allow re
 - A sheet gives exactly a hundred points for each part.
 - Only its author sees a sheet, hands it in or changes it.
 - Totals appear only when every sheet is in, and come from that round's own sheets and weights. After that, no sheet and no total changes.
-- A round's parts, weights and authors don't change once it's open.
+- A round's parts, weights, authors and their names don't change once it's open.
 
 ### Agreeing
 - An order is final only when all authors have accepted the same round, with the same equal billing.
 - Nobody accepts for someone else. An acceptance stands until the billing changes or the round ends.
-- A final order never changes.
+- A final order never changes. The names in its byline are exactly those that every author accepted.
 - An earlier round stays on record as it ended, with who ended it.
 
 ### Authors
@@ -51,8 +50,8 @@ The brief is silent on these. Each says what the app does today. 4 to 7 allow re
 - One request for another round, with a reason, ends the round, even if it's from someone who had accepted. The lead then opens the next.
 - The lead can call off a round until its last sheet is in. Its totals are never worked out.
 - The lead can delete a paper before its first round, or once every other author has left.
-- Anyone can change their own name. That changes how it's written on all their papers, even final ones, but not their place.
-- If two of a paper's authors have the same name, its screens add their addresses, apart from in the byline.
+- Anyone can change their own name. A round keeps the names that it opened with, wherever it's shown, and its paper uses those while it's open or final. Between rounds a paper shows current names, and the next round takes those. A mail names the lead as they're called when it's sent.
+- If two authors are shown with the same name, a paper's screens add their addresses, apart from in the byline.
 - An address with letters beyond A to Z can have an account, but can't be invited to a paper.
 - People are mailed when they're invited, and when someone else opens a round, hands in its last sheet, ends it or makes it final. So is the lead when the last invitation is answered, and anyone whose acceptance is undone by a change of billing. No mail has points, totals or an order in it.
 - In a day, which ends at midnight UTC, one account can send 100 invitations, start 50 papers, open 50 rounds and make 50 changes of billing that undo an acceptance.

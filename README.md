@@ -24,7 +24,7 @@ No call to the server can break these, even one that's added later. They're also
 - A round has totals only when every author's sheet is saved. Its ranking is the one that those sheets, its weights and its senior author give, and it doesn't change afterward.
 - Nobody accepts for someone else. An acceptance stands until the billing changes or the round ends, and doesn't carry over either. A paper counts as final exactly when all its authors have accepted, and then it never changes.
 - Equal billing starts with just the exact ties, and the round records who last changed it.
-- A round's parts, weights and authors don't change. A round that ends stays on record until its paper is deleted, with who ended it and when.
+- A round opens with the names that its authors have then. Those don't change, and nor do its parts, weights and authors. A round that ends stays on record until its paper is deleted, with who ended it and when.
 - A stranger can't change a paper. Only the lead changes its plan, invites people, withdraws someone else's invitation, opens a round or calls one off.
 - Nobody becomes an author of someone else's paper without being invited and joining, or is listed twice. Once a round has opened, nobody can take someone else off it. An author here is an account, and that an invitation only matches its own mailbox is only tested.
 - Each change that starts a paper, opens a round, lengthens a list of invitations or undoes an acceptance by rebilling is counted against its caller's allowance for the day. One change to several papers might only count once, though none of today's makes one. No count is raised past its limit, or lowered during its day.
@@ -43,7 +43,7 @@ These are claims on today's mutations, so a new one needs its own.
 - Deleting a paper deletes its rounds and sheets, and no other paper's.
 
 ### What's sent to the page
-- A paper's screen, and an earlier round's, is sent the round's saved order, ties, billing and acceptances, with its authors' addresses and current names. Each share, and the credit for each part, is the nearest tenth of a percent to the saved figure. With three authors, that credit is left empty. The list of papers has the saved order too.
+- A paper's screen, and an earlier round's, is sent the round's saved order, ties, billing and acceptances, with its authors' addresses and the names that the round keeps. Each share, and the credit for each part, is the nearest tenth of a percent to the saved figure. With three authors, that credit is left empty. The list of papers has the saved order too. That list and a paper's own list of authors have the round's names while there is one, and the current names otherwise.
 - An author is sent the sheet that they handed in. For the current round, it comes with the authors in the order of their seats, and with their own seat. A paper's screen is sent its saved plan, and is told just the actions that their role and the paper's stage allow.
 - In the page, the byline's names are in the order that they're given. Just those who are billed equally get a mark, which they share with that neighbor. "Split evenly" and "Scale to 100" work out a hundred points, with none for the author.
 

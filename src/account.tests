@@ -1,5 +1,5 @@
 // Scenes get their users from `joined`, `signed_in` and `join_by_form`, and from people.tests.
-import test_tabs { BrowserTab, open_tab }
+import test_tabs { BrowserTab, css, open_tab }
 import server/scenarios {
   Checkpoint, Reply, TestClient, anonymous, as_user, becomes_true, checkpoint, last_as_reply,
 }
@@ -85,6 +85,7 @@ test "a user changes the name that appears on their papers" with scenarios, test
   play(() => {
     ann = joined("ann")
     tab = ann.open_tab("/account")
+    expect tab.has_text(css("main"), "A round keeps the name that you had when it opened")
     tab.type("Your name, as it appears on papers", "Ann Lee")
     tab.click("Save name")
     expect ann.send(Server.account.my_name()) == "Ann Lee"

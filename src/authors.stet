@@ -4,34 +4,51 @@ import unicode
 import server/backend { User }
 import server/store
 import ./access
-import ./account
 import ./paper { Paper }
+import ./round { Names }
 import ./state { Profile, State }
 
 // Show `label`, unless this is the byline or `email` is beside it.
 pub data Author { key id: Text, name: Text, label: Text, email: Text, is_you: Bool }
 
-pub fn shown(db: State, user: User, id: Str, among: [Text]) -> Author {
+pub fn current_names(profiles: store.Table<Text, Profile>, ids: [Text]) -> Names {
+  claim every id: Text {
+    result.get(id) == if ids.has(id) { some(profiles.row(id)?.name else "") } else { none }
+  }
+
+  Map.of(ids, id => (id, profiles.get(id)?.name else ""))
+}
+
+// A paper goes by its round's names while it has one, and by the current ones between rounds.
+pub fn names_on(db: State, paper: Paper) -> Names {
+  paper.round?.names else current_names(db.profiles, paper.authors)
+}
+
+pub fn name_in(names: Names, id: Str) -> Text {
+  names.get(id) else panic("every author has a name")
+}
+
+pub fn shown(db: State, user: User, id: Str, names: Names) -> Author {
   Author {
     id,
-    name: account.name_of(db, id),
-    label: label(db.profiles, id, among),
+    name: name_in(names, id),
+    label: label(db.profiles, id, names),
     email: db.email_of(id),
     is_you: id == user.id,
   }
 }
 
-// An author's name, with their address if another of those in `among` has a name that reads the
-// same.
-pub fn label(profiles: store.Table<Text, Profile>, id: Str, among: [Text]) -> Text {
+// An author's name, with their address if another of `names` reads the same.
+pub fn label(profiles: store.Table<Text, Profile>, id: Str, names: Names) -> Text {
   claim if profiles.row(id) is some(own) {
-    result == own.name or result == "{own.name} ({own.email})"
+    names.get(id) is some(kept) and (result == kept or result == "{kept} ({own.email})")
   }
 
   profile = profiles.get(id) else return ""
-  key = as_read(profile.name)
-  is_shared = among.any(other => other != id and as_read(profiles.get(other)?.name else "") == key)
-  if is_shared { "{profile.name} ({profile.email})" } else { profile.name }
+  name = name_in(names, id)
+  key = as_read(name)
+  is_shared = names.any((other, other_name) => other != id and as_read(other_name) == key)
+  if is_shared { "{name} ({profile.email})" } else { name }
 }
 
 fn as_read(name: Str) -> Text { unicode.name_key(unicode.words(name).join(" ")) }
@@ -51,7 +68,9 @@ export query known(user: User, db: State) -> List<Author> {
   everyone = Set.of(access.own_papers(db, user).flat_map(((_, paper)) => paper.authors))
   var others = List<Author>()
   for id in everyone {
-    if id != user.id { others.push(shown(db, user, id, [])) }
+    if id != user.id {
+      others.push(shown(db, user, id, current_names(db.profiles, [id])))
+    }
   }
 
   others

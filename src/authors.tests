@@ -2,7 +2,7 @@ import calls { Edit, Seen }
 import test_tabs { BrowserTab, css }
 import server/scenarios
 import ../share/sheet { Points }
-import ./group { Group, gathered, hand_in_call }
+import ./group { Group, gathered, hand_in_call, rename }
 import ./main { play }
 import ./papers { sample_plan }
 import ./invitations
@@ -128,8 +128,7 @@ test "no screen of a paper names an author in a way that could mean another"
     group = gathered()
     group.ann.send(Server.authors.set_senior(group.id, group.id_of("di")))
     for (seat, name) in [(first, "Wei Wang"), (second, spelling)] {
-      author = group.in_seat(seat)
-      _ = author.send(Server.account.rename(Edit.of(author.send(Server.account.my_name()), name)))
+      rename(group.in_seat(seat), name)
     }
 
     expect_told_apart(group, "")

@@ -47,6 +47,12 @@ pub fn rename(author: TestClient, name: Str) {
   _ = author.send(Server.account.rename(Edit.of(author.send(Server.account.my_name()), name)))
 }
 
+// For when their names will seat them in another order, in which 0 is Ann and 3 is Di.
+pub fn Group.seated_as(self, order: [Int]) -> Group {
+  sheets = @sheets.map(it => Sheet { points: it.points.map(row => order.map(at => row[at])) })
+  Group { ..self, sheets }
+}
+
 pub fn Group.paper(self) -> ShownPaper { @ann.send(Server.papers.get(@id)) }
 
 pub fn Group.address(self) -> Text { "/papers/{@id}" }

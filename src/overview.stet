@@ -1,7 +1,7 @@
 // The list of a user's papers, which says what each one is waiting for.
 import server/backend { User }
 import ./access
-import ./account
+import ./authors
 import ./paper { Paper, Stage }
 import ./shown_round
 import ./state { State }
@@ -34,10 +34,10 @@ export query papers(user: User, db: State) -> List<ListedPaper> {
 spec fn is_summary_of(listed: ListedPaper, db: State, paper: Paper) -> Bool {
   listed.title == paper.plan.title
     and listed.stage == paper.stage()
-    and match paper.round?.proposal {
-      some(proposal) => listed.authors
-        == proposal.ranking.standings.map(it => shown_round.saved_name(db, it.author))
-      none => listed.authors == paper.authors.map(author => shown_round.saved_name(db, author))
+    and listed.authors.map(name => some(name)) == match paper.round?.proposal {
+      some(proposal) =>
+        proposal.ranking.standings.map(it => shown_round.name_on(db, paper, it.author))
+      none => paper.authors.map(author => shown_round.name_on(db, paper, author))
     }
 }
 
@@ -45,11 +45,11 @@ fn describe(db: State, user: User, id: Str, paper: Paper) -> ListedPaper {
   claim result.id == id and is_summary_of(result, db, paper)
 
   ranked = paper.round?.proposal?.ranking.standings.map(standing => standing.author)
-  waiting = awaited(paper)
+  (names, waiting) = (authors.names_on(db, paper), awaited(paper))
   ListedPaper {
     id,
     title: paper.plan.title,
-    authors: (ranked else paper.authors).map(author => account.name_of(db, author)),
+    authors: (ranked else paper.authors).map(author => authors.name_in(names, author)),
     stage: paper.stage(),
     done: paper.authors.size - waiting.size,
     is_your_turn: waiting.has(user.id),

@@ -1,11 +1,9 @@
-import calls { Edit }
 import test_tabs { css }
 import server/scenarios { TestClient }
-import ./group { gathered, in_review }
+import ./group { gathered, in_review, rename }
 import ./main { play }
 import ./papers { sample_plan }
 import ./review { accepting }
-import ./account
 import ./invitations
 
 fn cards(author: TestClient) -> List<Text> { author.open_tab("/").texts(css(".papers li")) }
@@ -45,11 +43,10 @@ test "a paper that needs the user is listed before a newer one that doesn't" wit
 test "the order reads from left to right, whichever way each name is written"
     with scenarios, test_tabs {
   play(() => {
-    group = in_review()
-    for (author, was, name) in [(group.bo, "bo", "אבי לוי"), (group.ann, "ann", "דנה כהן")] {
-      _ = author.send(Server.account.rename(Edit.of(was, name)))
-    }
-
+    group = gathered().seated_as([2, 3, 0, 1])
+    rename(group.bo, "אבי לוי")
+    rename(group.ann, "דנה כהן")
+    group.play_round()
     for (address, names) in [(group.address(), ".byline > *"), ("/", ".papers p > *")] {
       tab = group.cy.open_tab(address)
       expect tab.texts(css(names)) == ["אבי לוי", "דנה כהן", "cy", "di"]

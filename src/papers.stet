@@ -37,12 +37,19 @@ export query get(user: User, db: State, id: Text) -> ShownPaper {
       }
   }
 
+  claim if succeeds and db.papers.row(id) is some(saved) {
+    shown_round.name_on(db, saved, saved.lead) == result.lead.name
+      and result.authors.map(it => some(it.name))
+        == saved.authors.map(author => shown_round.name_on(db, saved, author))
+  }
+
   paper = access.paper(db, user, id, :see)
+  names = authors.names_on(db, paper)
   ShownPaper {
     id,
     plan: paper.plan,
-    lead: authors.shown(db, user, paper.lead, paper.authors),
-    authors: paper.authors.map(author => authors.shown(db, user, author, paper.authors)),
+    lead: authors.shown(db, user, paper.lead, names),
+    authors: paper.authors.map(author => authors.shown(db, user, author, names)),
     invited: paper.invited,
     stage: paper.stage(),
     round: paper.round.map(round => shown_round.show(db, user, round)),

@@ -1,8 +1,11 @@
-// A round, as it's saved. It keeps the plan and the authors that it was opened with.
+// A round, as it's saved. It keeps the plan, the authors and the names that it was opened with.
 import ../share/plan { Plan }
 import ./ranking { Ranking }
 
 pub const min_authors = 3
+
+// Authors' names, by user id.
+pub type Names = Map<Text, Text>
 
 // `authors` has a user id for each seat, and `handed_in` lists those whose sheets are in.
 pub data Round {
@@ -13,6 +16,7 @@ pub data Round {
   opened: Moment,
   handed_in: List<Text> = [],
   proposal: Proposal? = none,
+  names: Names = Map(),
 } where authors.size >= min_authors
 
 // The order that a round proposes, once every sheet is in. `equal_billing` has the near ties

@@ -3,13 +3,13 @@ import calls { Seen }
 import unicode
 import extra/text_order
 import server/backend { Tx, User }
-import server/store
 import ../share/plan { Plan }
 import ./access
+import ./authors { current_names, name_in }
 import ./news
 import ./paper { Paper }
-import ./round { min_authors, PastRound, Reason, Round }
-import ./state { Profile, State }
+import ./round { min_authors, Names, PastRound, Reason, Round }
+import ./state { State }
 
 // What the lead saw when they chose to open a round or to delete the paper.
 pub data Lineup { id: Text, plan: Plan, authors: List<Text>, senior: Text?, rounds_opened: Int }
@@ -66,15 +66,24 @@ export mutation open(user: User, edit db: State, edit tx: Tx, seen: Seen<Lineup>
   seen.check_unchanged(lineup(id, paper))
   db.spend(user.id, tx.now, :rounds)
 
-  authors = by_name(paper.authors, db.profiles)
+  names = current_names(db.profiles, paper.authors)
+  seats = by_name(paper.authors, names)
   number = paper.rounds_opened + 1
-  round = Round { number, plan: paper.plan, authors, senior: paper.senior, opened: tx.now }
-  db.papers.put(id, Paper { ..paper, authors, rounds_opened: number, round })
+  round = Round {
+    number,
+    plan: paper.plan,
+    authors: seats,
+    names,
+    senior: paper.senior,
+    opened: tx.now,
+  }
+
+  db.papers.put(id, Paper { ..paper, authors: seats, rounds_opened: number, round })
   news.tell_others(db, edit tx, id, paper.authors, :opened)
 }
 
-fn by_name(authors: [Text], profiles: store.Table<Text, Profile>) -> List<Text> {
-  authors.sorted_by(author => alphabetical_key(profiles.get(author)?.name else ""))
+fn by_name(ids: [Text], names: Names) -> List<Text> {
+  ids.sorted_by(id => alphabetical_key(name_in(names, id)))
 }
 
 // Journals sort by family name, which is most often the last word.

@@ -92,6 +92,19 @@ pub fn round_is_fixed(before: State, after: State) -> Bool {
   })
 }
 
+// So the names in a final byline are the ones that each author saw when they accepted it.
+pub fn names_are_kept(before: State, after: State) -> Bool {
+  after.papers.all_changes(before.papers, (_, was, now) => {
+    round = now?.round else return true
+    if was?.round is some(earlier) { return round.names == earlier.names }
+    has_current_names(round, before)
+  })
+}
+
+fn has_current_names(round: Round, db: State) -> Bool {
+  round.authors.all(author => round.names.get(author) == (db.profiles.get(author)?.name else ""))
+}
+
 // A round is filed just as it ends, and stays until its paper is deleted.
 pub fn rounds_stay_on_record(before: State, after: State) -> Bool {
   is_filed = after.papers.all_changes(before.papers, (id, was, now) => {

@@ -3,8 +3,9 @@ import server/backend { User }
 import ../share/plan { Plan }
 import ../share/sheet { points_per_part }
 import ./authors { Author }
+import ./paper { Paper }
 import ./ranking { Ranking, Standing }
-import ./round { PastRound, Proposal, Round }
+import ./round { Names, PastRound, Proposal, Round }
 import ./state { State }
 
 pub data Seat { author: Author, has_handed_in: Bool, accepted: Moment? }
@@ -31,23 +32,23 @@ pub fn show(db: State, user: User, round: Round) -> ShownRound {
   ShownRound {
     number: round.number,
     plan: round.plan,
-    senior: round.senior.map(id => authors.label(db.profiles, id, round.authors)),
+    senior: round.senior.map(id => authors.label(db.profiles, id, round.names)),
     seats: round.authors.map(id => Seat {
-      author: authors.shown(db, user, id, round.authors),
+      author: authors.shown(db, user, id, round.names),
       has_handed_in: round.handed_in.has(id),
       accepted: round.proposal?.accepted.get(id),
     }),
-    proposal: round.proposal.map(proposal => show_proposal(db, user, proposal, round.authors)),
+    proposal: round.proposal.map(proposal => show_proposal(db, user, proposal, round.names)),
   }
 }
 
-fn show_proposal(db: State, user: User, proposal: Proposal, among: [Text]) -> ShownProposal {
-  claim shows_proposal(result, db, proposal, among)
+fn show_proposal(db: State, user: User, proposal: Proposal, names: Names) -> ShownProposal {
+  claim shows_proposal(result, db, proposal, names)
 
   standings = proposal.ranking.standings
   whole = standings.sum(standing => standing.total)
   places = List.filled_by(standings.size, at => Place {
-    author: authors.shown(db, user, standings[at].author, among),
+    author: authors.shown(db, user, standings[at].author, names),
     share: thousandths(standings[at].total, whole),
     part_shares: part_shares(standings[at], standings.size),
     tie_with_next: tie_at(proposal.ranking, at),
@@ -56,7 +57,7 @@ fn show_proposal(db: State, user: User, proposal: Proposal, among: [Text]) -> Sh
   ShownProposal {
     places,
     equal_billing: proposal.equal_billing,
-    billed_by: proposal.billed_by.map(id => authors.label(db.profiles, id, among)),
+    billed_by: proposal.billed_by.map(id => authors.label(db.profiles, id, names)),
   }
 }
 
@@ -86,13 +87,13 @@ pub data Ending { key number: Int, by: Text, at: Moment, reason: Text, had_total
 
 pub fn ending(db: State, past: PastRound) -> Ending {
   claim result.number == past.round.number
-  claim result.by == authors.label(db.profiles, past.ended_by, past.round.authors)
+  claim result.by == authors.label(db.profiles, past.ended_by, past.round.names)
   claim result.at == past.ended and result.reason == past.reason
   claim result.had_totals == (past.round.proposal is not none)
 
   Ending {
     number: past.round.number,
-    by: authors.label(db.profiles, past.ended_by, past.round.authors),
+    by: authors.label(db.profiles, past.ended_by, past.round.names),
     at: past.ended,
     reason: past.reason,
     had_totals: past.round.proposal is not none,
@@ -105,36 +106,36 @@ pub spec fn is_picture_of(shown: ShownRound, db: State, user: User, round: Round
   opaque
   shown.number == round.number
     and shown.plan == round.plan
-    and shown.senior == round.senior.map(id => authors.label(db.profiles, id, round.authors))
+    and shown.senior == round.senior.map(id => authors.label(db.profiles, id, round.names))
     and shown.seats.size == round.authors.size
     and every at, seat in shown.seats { shows_seat(seat, db, round, round.authors[at]) }
     and every seat in shown.seats { seat.author.is_you == (seat.author.id == user.id) }
     and match (shown.proposal, round.proposal) {
-      (some(picture), some(proposal)) => shows_proposal(picture, db, proposal, round.authors)
+      (some(picture), some(proposal)) => shows_proposal(picture, db, proposal, round.names)
       (none, none) => true
       else => false
     }
 }
 
 spec fn shows_seat(seat: Seat, db: State, round: Round, id: Text) -> Bool {
-  shows_author(seat.author, db, id, round.authors)
+  shows_author(seat.author, db, id, round.names)
     and seat.has_handed_in == round.handed_in.has(id)
     and seat.accepted == round.proposal?.accepted.get(id)
 }
 
-spec fn shows_proposal(shown: ShownProposal, db: State, proposal: Proposal, among: [Text]) -> Bool {
+spec fn shows_proposal(shown: ShownProposal, db: State, proposal: Proposal, names: Names) -> Bool {
   shown.equal_billing == proposal.equal_billing
-    and shown.billed_by == proposal.billed_by.map(id => authors.label(db.profiles, id, among))
+    and shown.billed_by == proposal.billed_by.map(id => authors.label(db.profiles, id, names))
     and shown.places.size == proposal.ranking.standings.size
-    and every at, place in shown.places { shows_place(place, db, proposal.ranking, at, among) }
+    and every at, place in shown.places { shows_place(place, db, proposal.ranking, at, names) }
 }
 
-spec fn shows_place(place: Place, db: State, ranking: Ranking, at: Int, among: [Text]) -> Bool {
+spec fn shows_place(place: Place, db: State, ranking: Ranking, at: Int, names: Names) -> Bool {
   require 0 <= at < ranking.standings.size
 
   standing = ranking.standings[at]
   is_level = ranking.standings.get(at + 1)?.total == standing.total
-  shows_author(place.author, db, standing.author, among)
+  shows_author(place.author, db, standing.author, names)
     and is_rounded(place.share, standing.total, ranking.standings.sum(it => it.total))
     and shows_parts(place.part_shares, standing, ranking.standings.size)
     and match place.tie_with_next {
@@ -154,14 +155,18 @@ spec fn is_rounded(share: Int, amount: Int, whole: Int) -> Bool {
   (2 * share - 1) * whole <= 2000 * amount < (2 * share + 1) * whole
 }
 
-spec fn shows_author(author: Author, db: State, id: Text, among: [Text]) -> Bool {
+spec fn shows_author(author: Author, db: State, id: Text, names: Names) -> Bool {
   author.id == id
-    and author.name == saved_name(db, id)
+    and names.get(id) == author.name
     and author.email == db.email_of(id)
-    and author.label == authors.label(db.profiles, id, among)
+    and author.label == authors.label(db.profiles, id, names)
 }
 
 pub spec fn saved_name(db: State, id: Str) -> Text { db.profiles.row(id)?.name else "" }
+
+pub spec fn name_on(db: State, paper: Paper, id: Str) -> Text? {
+  if paper.round is some(round) { round.names.get(id) } else { some(saved_name(db, id)) }
+}
 
 // Rounding never makes an author seem to have less than someone whom they're ahead of.
 pub proof fn rounding_keeps_order(

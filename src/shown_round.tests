@@ -4,7 +4,7 @@ import server/scenarios { becomes_true }
 import ../share/plan { Part }
 import ../share/sheet { Points, Sheet }
 import ./account { joined }
-import ./group { gathered, hand_in_call, in_review }
+import ./group { gathered, hand_in_call, in_review, rename }
 import ./invitations { bring_in }
 import ./main { play }
 import ./ranking { sheet_of }
@@ -81,11 +81,12 @@ test "three authors are sent only their overall shares" with scenarios, test_tab
 
 test "two authors with the same name can tell which of them is first" with scenarios, test_tabs {
   play(() => {
-    group = in_review()
-    for (author, name) in [(group.bo, "bo"), (group.di, "di")] {
-      _ = author.send(Server.account.rename(Edit.of(name, "Wei Wang")))
-    }
+    group = gathered().seated_as([0, 2, 3, 1])
+    for author in [copy group.bo, copy group.di] { rename(author, "Wei Wang") }
+    group.play_round()
 
+    // The round still shows two of them.
+    rename(group.di, "Di Roy")
     tab = group.di.open_tab(group.address())
     expect tab.texts(css(".chart .name"))
       == ["Wei Wang (bo@example.com)", "ann", "cy", "Wei Wang (di@example.com)"]

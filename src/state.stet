@@ -156,6 +156,12 @@ pub State is saved_state.Stored {
       tx.keeps_rule("a round's plan and authors don't change", rules.round_is_fixed(before, after))
     proved require kept_round
 
+    kept_names = tx.keeps_rule(
+      "a round keeps the names that it opened with",
+      rules.names_are_kept(before, after),
+    )
+    proved require kept_names
+
     kept_record =
       tx.keeps_rule("an earlier round stays on record", rules.rounds_stay_on_record(before, after))
     proved require kept_record

@@ -64,13 +64,15 @@ const three: List<Text> = ["ann", "bo", "cy"]
 // Ann leads the paper "p", and Bo and Cy are its other authors.
 fn in_setup() -> State {
   var db = State {}
+  for id in three { db.profiles.put(id, profile_of(id)) }
   db.papers.insert("p", Paper { plan: sample_plan(), lead: "ann", authors: three })
   db
 }
 
 fn open_round(edit paper: Paper) {
   number = paper.rounds_opened + 1
-  round = Round { number, plan: paper.plan, authors: paper.authors, opened: Moment.epoch() }
+  names = Map.of(paper.authors, id => (id, Text(profile_of(id).name)))
+  round = Round { number, plan: paper.plan, authors: paper.authors, names, opened: Moment.epoch() }
   paper = Paper { ..paper, rounds_opened: number, round }
 }
 
@@ -165,6 +167,27 @@ test "a round's parts, weights and authors don't change" {
 
   expect reopened == rule
   expect broken_by_edit(between_rounds(), "ann", paper => { paper.rounds_opened = 0 }) == rule
+}
+
+test "a round opens with each author's name, and nobody changes one, even their own" {
+  rule = "a round keeps the names that it opened with"
+  for is_left_out in [false, true] {
+    opened = broken_by(in_setup(), "ann", db => {
+      _ = db.papers.update("p", paper => open_round(edit paper))
+      edit_round(edit db, round => {
+        if is_left_out { _ = round.names.swap_remove("bo") } else { round.names["bo"] = "Bo*" }
+      })
+    })
+
+    expect opened == rule
+  }
+
+  renamed = broken_by(in_review(), "bo", db => {
+    db.profiles.put("bo", Profile { ..profile_of("bo"), name: "Bo*" })
+    edit_round(edit db, round => { round.names["bo"] = "Bo*" })
+  })
+
+  expect renamed == rule
 }
 
 test "a stranger can't change a paper" {

@@ -59,6 +59,9 @@ view NameForm(name: account.UserName) {
     }
   >
     <Field label="Your name, as it appears on papers" value={edit @draft} autocomplete="name"/>
+    <small class="muted">
+      "A round keeps the name that you had when it opened, and so does a final order. A new name shows between rounds, and in the next one."
+    </small>
     <button>"Save name"</button>
   </form>
 }
