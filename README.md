@@ -19,7 +19,7 @@ Anyone can join, unless share/joining.stet says otherwise. An admin is optional.
 The proofs trust Stet's store and its sign-in, and say nothing about a call that crashes.
 
 ### Saved data
-No call to the server can break these, even one that's added later. They're also checked on every change (src/rules.stet). They're about changes, so they don't vouch for rows that were edited outside the server.
+No call to the server can break these, even one that's added later. They're also checked on every change (src/rules.stet). They're about changes, so they don't vouch for rows that were edited outside the server. Their one exception is a change that only gives current names to rounds that have none, which the server makes as it starts on an earlier release's data (src/upgrade.stet).
 - A saved sheet gives exactly a hundred points for each part, and none to its author. Only that author saves it, and only while its round has no totals. They count as having handed in from then on, and not before.
 - A round has totals only when every author's sheet is saved. Its ranking is the one that those sheets, its weights and its senior author give, and it doesn't change afterward.
 - Nobody accepts for someone else. An acceptance stands until the billing changes or the round ends, and doesn't carry over either. A paper counts as final exactly when all its authors have accepted, and then it never changes.
@@ -65,6 +65,7 @@ A change that broke one of these would be refused, but it isn't proved that none
 - That the page sends what's on the screen, and draws what it's sent, including the chart, a sheet's balances, telling namesakes apart, different marks for different groups and the text that's copied.
 - That what someone is sent about their own papers doesn't depend on anyone else's, and that only staff can tell whether an address has an account.
 - Secrecy through the whole server, over several rounds and changes of authors. Each scene is played with two different secrets and the replies are compared (access.tests, secrecy.tests and strangers.tests). In some scenes, some writes are only reached as refusals.
+- That an upgrade finds every round that has no names, on a store that the earlier release wrote.
 - Accounts, who is mailed, the limit on a paper's authors, a new sheet's start from the last, and what happens in races, lost replies and crashes.
 
 ## Where things are

@@ -19,6 +19,7 @@ import ./secrecy
 import ./sheets
 import ./state { database }
 import ./strangers
+import ./upgrade
 
 // A saved sheet is only read for its own author, to total a complete set, or to check the rules.
 claim never uses private_rows.read_as except [access.own_sheet, access.totals, state.State.rules]
@@ -36,6 +37,7 @@ fn main() {
     // After a deploy, a returning visitor then downloads only what has changed in the scripts.
     earlier_pages.remember(edit page, database.upload_folder().path)
     people.add_first_admin()
+    upgrade.name_old_rounds()
 
     // Up to four cores serve requests. They share what's provided above, and each has its own
     // copy of anything that's created inside this call (stet doc SERVICE.cores).

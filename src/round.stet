@@ -8,6 +8,7 @@ pub const min_authors = 3
 pub type Names = Map<Text, Text>
 
 // `authors` has a user id for each seat, and `handed_in` lists those whose sheets are in.
+// `names` is only empty in an earlier release's data, until upgrade.stet has filled it in.
 pub data Round {
   number: Int,
   plan: Plan,

@@ -107,6 +107,9 @@ pub State is saved_state.Stored {
   fn rules(before: State, after: State, edit tx: saved_state.Tx) {
     State { profiles, usage: _, papers: _, past_rounds: _, sheets: _ } = after
 
+    // An upgrade does this once to each old round, even one that has ended or is final.
+    if rules.only_names_old_rounds(before, after) { return }
+
     only_own_profile =
       profiles.all_changes(before.profiles, (member_id, _, _) => member_id == tx.user_id)
     tx.guard_rule(

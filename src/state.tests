@@ -190,6 +190,38 @@ test "a round opens with each author's name, and nobody changes one, even their 
   expect renamed == rule
 }
 
+test "an upgrade can give an old round its authors' names, and do nothing else" {
+  var named = in_review()
+  for author in three { accept(edit named, author) }
+  var unnamed = copy named
+  edit_round(edit unnamed, round => round.names.clear())
+  expect broken_by_only(unnamed, "", db => { db = copy named }) is none
+
+  rule = "a stranger can't change a paper"
+  var misnamed = copy named, unsettled = copy named, sheetless = copy named
+  edit_round(edit misnamed, round => { round.names["bo"] = "Bo*" })
+  edit_proposal(edit unsettled, proposal => proposal.accepted.clear())
+  sheetless.sheets.remove(("p", 1, "bo"))
+  for after in [copy misnamed, unsettled, sheetless] {
+    expect broken_by_only(unnamed, "", db => { db = copy after }) == rule
+  }
+
+  expect broken_by_only(misnamed, "", db => { db = copy named }) == rule
+}
+
+test "an upgrade can name an earlier round too, but only once" {
+  var named = between_rounds(), unnamed = between_rounds(), misnamed = between_rounds()
+  _ = unnamed.past_rounds.update(("p", 1), past => past.round.names.clear())
+  _ = misnamed.past_rounds.update(("p", 1), past => { past.round.names["bo"] = "Bo*" })
+  expect broken_by_only(unnamed, "", db => { db = copy named }) is none
+
+  rule = "an earlier round stays on record"
+  expect broken_by_only(unnamed, "", db => { db = copy misnamed }) == rule
+  expect broken_by_only(misnamed, "", db => { db = copy named }) == rule
+  _ = named.past_rounds.update(("p", 1), past => { past.ended_by = "bo" })
+  expect broken_by_only(unnamed, "", db => { db = copy named }) == rule
+}
+
 test "a stranger can't change a paper" {
   user = each("bo", "mal")
   expect broken_by(in_review(), user, db => end_round(edit db, by: user))

@@ -1,0 +1,59 @@
+import server/scenarios { TestClient, anonymous, checkpoint, kill, start }
+import ./account { mailed_code, signed_in }
+import ./group { rename }
+import ./main { play_on }
+import ./shown_round { ShownRound }
+import ./reset
+import ./overview
+import ./history
+import ./sheets
+
+// The last release whose rounds had no names wrote this store. Ann Abel, Bo Diaz, Cy Ng and Di Roy
+// settled "Final" in round 2, after Di had asked for that, and "Collecting" is waiting for Di's
+// sheet. She then became Di Aaron.
+const state_0: [u8] = embed "../test/without_names/state.0"
+const state_1: [u8] = embed "../test/without_names/state.1"
+const state_end: [u8] = embed "../test/without_names/state.end"
+const state_repeats: [u8] = embed "../test/without_names/state.repeats"
+
+fn play_on_old_data(scene: fn()) {
+  files: [(Str, [u8])] = [
+    ("data/state.0", state_0),
+    ("data/state.1", state_1),
+    ("data/state.end", state_end),
+    ("data/state.repeats", state_repeats),
+  ]
+
+  play_on(files, scene)
+}
+
+// A scene can't check a password that a real server saved.
+fn with_new_password(name: Str) -> TestClient {
+  since = checkpoint()
+  anonymous().send(Server.reset.send_link("{name}@example.com"))
+  anonymous().send(Server.reset.set_password(mailed_code(name, since), "a-password"))
+  signed_in(name)
+}
+
+fn names_in(round: ShownRound) -> List<Text> { round.seats.map(seat => seat.author.name) }
+
+test "an earlier release's rounds keep the names that their authors have at the upgrade"
+    with scenarios {
+  play_on_old_data(() => {
+    di = with_new_password("di")
+    at_upgrade: List<Text> = ["Ann Abel", "Bo Diaz", "Cy Ng", "Di Aaron"]
+    for name in ["Di Aaron*", "Di Aaron, Gift Author"] {
+      rename(di, name)
+      [collecting, settled] = di.send(Server.overview.papers()) else panic("there are two papers")
+      expect collecting.stage is :sheets and collecting.authors == at_upgrade
+      expect settled.stage is :final and settled.authors == at_upgrade
+
+      past = di.send(Server.history.get(settled.id, 1))
+      expect names_in(past.round) == at_upgrade
+      expect past.ending.by == "Di Aaron" and past.ending.reason == "Once more"
+      expect di.send(Server.sheets.mine(settled.id, 1)).sheet.points == [[50, 30, 20, 0]]
+      kill()
+      start([])
+    }
+  })
+}

@@ -1,0 +1,2 @@
+
+443060158 44243 81 2 5023
