@@ -1,14 +1,15 @@
 import calls { Edit, Seen }
 import test_tabs { BrowserTab, css }
-import server/scenarios
+import server/scenarios { becomes_true, checkpoint, wait }
 import ../share/sheet { Points }
-import ./group { Group, gathered, hand_in_call, rename }
+import ./group { Group, full_names, gathered, hand_in_call, rename, with_full_names }
 import ./main { play }
 import ./papers { sample_plan }
 import ./invitations
 import ./ranking { sheet_of }
 import ./sheets
 import ./review { accepting, seen_now }
+import ./history
 
 test "the lead removes one author, hands over to another, and leaves" with scenarios, test_tabs {
   play(() => {
@@ -148,5 +149,93 @@ test "no screen of a paper names an author in a way that could mean another"
     for path in ["", "/rounds/1/sheet"] { expect_told_apart(group, path) }
     group.in_seat(first).send(Server.review.ask_for_another(group.id, 1, "Once more"))
     for path in ["", "/rounds/1"] { expect_told_apart(group, path) }
+  })
+}
+
+// ## Leaving during a round
+
+test "an author leaves a round in which a sheet is missing, and it ends with no totals"
+    with scenarios, test_tabs {
+  (silent, leaver) = each((0, 1), (3, 3))
+  play(() => {
+    group = with_full_names()
+    group.open_round()
+    for seat in 0..4 {
+      if seat != silent { group.hand_in(seat) }
+    }
+
+    late_sheet = hand_in_call(group.in_seat(silent), group.id, 1, group.sheets[silent])
+    wait(10s)
+    (since, leaving) = (checkpoint(), group.in_seat(leaver).open_tab(group.address()))
+    leaving.click("Leave paper")
+    expect leaving.has_text(css("dialog"), "This ends round 1 for everyone")
+    leaving.click("Leave")
+    expect leaving.is_visible("No papers yet")
+    expect group.in_seat(leaver).send(Server.papers.get(group.id)) fails e and e.kind is :not_found
+
+    wait(10s)
+    for seat, name in ["ann", "bo", "cy", "di"] {
+      subjects = since.outgoing_calls("MAIL {name}@example.com").map(it => it.header("subject"))
+      expect subjects == if seat == leaver { [] } else { ["The round has ended"] }
+    }
+
+    expect group.in_seat(silent).send(late_sheet) fails e
+      and if silent == leaver {
+        e.kind is :not_found
+      } else {
+        e.message == "Round 1 has ended, so nothing was saved."
+      }
+
+    expect group.cy.send(Server.history.get(group.id, 1)).round.proposal is none
+    tab = group.cy.open_tab(group.address())
+    expect tab.has_text(css(".next"), "{full_names[leaver]} left the paper")
+    tab.click("Round 1")
+    expect tab.is_visible("Ended, with no totals") and tab.count(css("blockquote")) == 0
+    expect tab.has_text(css("main"), "{full_names[leaver]} left the paper")
+  })
+}
+
+fn accepted_by_all_but_di() -> Group {
+  group = with_full_names()
+  group.play_round()
+  for seat in 0..3 { group.in_seat(seat).send(accepting(group)) }
+  group
+}
+
+test "the only author who hasn't accepted leaves, and the order isn't final"
+    with scenarios, test_tabs {
+  play(() => {
+    group = accepted_by_all_but_di()
+    tab = group.ann.open_tab(group.address())
+    expect not tab.is_visible("Leave paper")
+    expect group.ann.send(Server.authors.leave(group.id)) fails e
+      and e.message == "Make another author the lead before you leave."
+
+    group.di.send(Server.authors.leave(group.id))
+    expect group.paper().stage is :setup
+    tab.visit("{group.address()}/rounds/1")
+    expect tab.is_visible("Proposed, but not agreed") and tab.is_visible("3 of 4 accepted")
+    expect tab.texts(css(".chart li"))
+      == ["1 Ann Abel 40.0%", "2 Bo Diaz 30.0%", "3 Cy Ng 20.0%", "4 Di Roy 10.0%"]
+    expect tab.has_text(css("main"), "Di Roy left the paper")
+
+    tab.visit(group.address())
+    tab.click("Open round 2")
+    expect tab.texts(css(".author .name")) == ["Ann Abel (you)", "Bo Diaz", "Cy Ng"]
+  })
+}
+
+test "nobody leaves a final order, even from a screen that was opened before"
+    with scenarios, test_tabs {
+  play(() => {
+    group = accepted_by_all_but_di()
+    tab = group.di.open_tab(group.address())
+    tab.click("Leave paper")
+    tab.set_network(:offline)
+    group.di.send(accepting(group))
+    tab.click("Leave")
+    tab.set_network(:ok)
+    expect becomes_true(30s, () => tab.has_text(css("body"), "it's final and nothing can change"))
+    expect group.paper().stage is :final and group.paper().authors.size == 4
   })
 }
