@@ -84,6 +84,16 @@ export mutation remove(user: User, edit db: State, id: Text, author: Text) {
 }
 
 export mutation leave(user: User, edit db: State, id: Text) {
+  // Nobody is kept on a paper by what others do or fail to do, or by a day's limit.
+  claim succeeds
+    == ((old db).papers.row(id) is some(saved)
+      and saved.authors.has(user.id)
+      and saved.lead != user.id
+      and saved.stage() is not :final)
+  claim if succeeds {
+    db.papers.row(id) is some(after) and not after.authors.has(user.id)
+  }
+
   var paper = access.paper(db, user, id, :leave)
   paper.drop(user.id)
   db.papers.put(id, paper)
