@@ -6,7 +6,7 @@ The brief is silent on these. Each says what the app does today. 4 to 6 allow re
 1. **Can two authors use it?** Each would have to give the other every point, so they'd always tie. A round needs at least three authors.
 2. **A sheet can't change its author's total, but it can change their place,** since it moves the totals of those next to them. The brief's method allows that. The safeguard is that everyone has to accept the order.
 3. **What if one author did a part alone?** They still have to give its hundred points away. Their sheet suggests splitting those evenly.
-4. **What if an author never answers?** The paper waits. There's no deadline and no override, since either would settle an order without them. That holds even if staff have disabled their account, and they're still mailed the paper's title and news. If the silent one is the lead, nobody can call off the round, and so nobody can leave. The alternative is to let an author leave at any time before the order is final, which would end the round.
+4. **What if an author never answers?** The paper waits. There's no deadline and no override, since either would settle an order without them. That holds even if staff have disabled their account, and they're still mailed the paper's title and news.
 5. **How secret is a sheet?** It's never shown to anyone else, but totals say something about the sheets behind them. With three authors, each could work out the other two sheets from the credit for each part, so only the overall totals are shown. Those still give away each sheet's weighted average, and if the lead changes the weights while the sheets stay the same, two rounds give away each part. In a group of any size, comparing two rounds shows the change of an author who was alone in making one. The sheet warns of all three. It doesn't warn that an extreme figure can tell too: if someone gets nothing for a part, everyone gave them nothing. The alternative is to show only the order and its near ties.
 6. **Can one person have two seats?** An author is an account, and anyone can join with any address of theirs, even ann+2@example.com. So a lead could invite a second account of their own and give themselves points from it. The safeguard is that every author sees each address, and has to accept. More accounts also get more daily allowances. The alternative is to have staff invite everyone (share/joining.stet).
 
@@ -25,6 +25,7 @@ The brief is silent on these. Each says what the app does today. 4 to 6 allow re
 - Only its author sees a sheet, hands it in or changes it.
 - Totals appear only when every sheet is in, and come from that round's own sheets and weights. After that, no sheet and no total changes.
 - A round's parts, weights, authors and their names don't change once it's open.
+- Someone's leaving never brings out totals or makes an order final.
 
 ### Agreeing
 - An order is final only when all authors have accepted the same round, with the same equal billing.
@@ -35,12 +36,14 @@ The brief is silent on these. Each says what the app does today. 4 to 6 allow re
 ### Authors
 - Nobody becomes an author without being invited at their own address and choosing to join, and no account is listed twice.
 - Only the lead changes the parts and their weights, withdraws someone else's invitation, or opens or calls off a round.
+- Any author but the lead may leave at any time before the order is final. They need no reason, and no daily limit refuses it.
 - Once the first round has opened, nobody can be taken off a paper. They can only leave it themselves.
 
 ## Other rules
 - A paper has 1 to 12 parts with different names, and up to 30 authors, counting those who are invited. A weight is a whole number from 1 to 100, and counts in proportion to the others.
 - A round can't open while an invitation is unanswered, so that nobody is left out by being slow. The lead can withdraw it.
-- Authors join and leave only between rounds. The lead hands the paper to another author before leaving. Someone who has left sees nothing of it, and someone who joins sees its earlier rounds.
+- Authors join only between rounds, and that's also when the lead hands the paper to another author, as they have to before leaving. Someone who has left sees nothing of it, and someone who joins sees its earlier rounds.
+- Leaving during a round ends it, as the confirmation says. It stays on record as it stood, saying who left. If any sheet was missing, even the leaver's, its totals are never worked out.
 - An author can change their sheet until the last one is in. A new round's sheet starts from their last one, for each part that's still there, if the authors are the same.
 - A share is an author's part of all the weighted points. It's shown to one decimal place, but the order and the near ties go by the exact totals.
 - Before a round, the lead can name one senior author, who is listed last whatever their credit and is in no near tie. They give and get points like anyone else.

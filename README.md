@@ -24,8 +24,9 @@ No call to the server can break these, even one that's added later. They're also
 - A round has totals only when every author's sheet is saved. Its ranking is the one that those sheets, its weights and its senior author give, and it doesn't change afterward.
 - Nobody accepts for someone else. An acceptance stands until the billing changes or the round ends, and doesn't carry over either. A paper counts as final exactly when all its authors have accepted, and then it never changes.
 - Equal billing starts with just the exact ties, and the round records who last changed it.
-- A round opens with the names that its authors have then. Those don't change, and nor do its parts, weights and authors. A round that ends stays on record until its paper is deleted, with who ended it and when.
-- A stranger can't change a paper. Only the lead changes its plan, invites people, withdraws someone else's invitation, opens a round or calls one off.
+- A round opens with the names that its authors have then. Those don't change, and nor do its parts, weights and authors. A round that ends stays on record as it stood until its paper is deleted, with who ended it, when, and whether they did so by leaving.
+- A change that takes an author off a paper leaves it with no round, so nobody's leaving brings out totals or makes an order final.
+- A stranger can't change a paper. Only the lead changes its plan, invites people, withdraws someone else's invitation, or opens a round. Before the totals are out, anyone else can only end a round by leaving.
 - Nobody becomes an author of someone else's paper without being invited and joining, or is listed twice. Once a round has opened, nobody can take someone else off it. An author here is an account, and that an invitation only matches its own mailbox is only tested.
 - Each change that starts a paper, opens a round, lengthens a list of invitations or undoes an acceptance by rebilling is counted against its caller's allowance for the day. One change to several papers might only count once, though none of today's makes one. No count is raised past its limit, or lowered during its day.
 
@@ -40,6 +41,7 @@ These are claims on today's mutations, so a new one needs its own.
 - A valid sheet is taken while its round is collecting, unless it's an edit of one that has changed since. What's saved is what was sent, and the last one brings the totals.
 - An acceptance is taken exactly when its author may answer, and the round and the billing that it names are the current ones. A change of billing changes only the tie that it names, and only if the rest is as its author saw it.
 - A round opens exactly when the lead asks, between rounds, with three authors or more, no unanswered invitation, some of the day's allowance left, and the plan and authors that they saw. It's called off, or another is asked for, exactly when NOTES.md allows that.
+- Leaving works for exactly the authors who aren't the lead, whenever the order isn't final, and takes them off the paper.
 - Deleting a paper deletes its rounds and sheets, and no other paper's.
 
 ### What's sent to the page
@@ -61,7 +63,7 @@ A change that broke one of these would be refused, but it isn't proved that none
 - The lead is an author. An open round has its paper's plan and authors, and no invitation is waiting. Equal billing is only for near ties.
 
 ## What's only tested
-- That the other requests do what they ask: starting a paper, changing its plan, inviting, joining, leaving and changing roles.
+- That the other requests do what they ask: starting a paper, changing its plan, inviting, joining and changing roles.
 - That the page sends what's on the screen, and draws what it's sent, including the chart, a sheet's balances, telling namesakes apart, different marks for different groups and the text that's copied.
 - That what someone is sent about their own papers doesn't depend on anyone else's, and that only staff can tell whether an address has an account.
 - Secrecy through the whole server, over several rounds and changes of authors. Each scene is played with two different secrets and the replies are compared (access.tests, secrecy.tests and strangers.tests). In some scenes, some writes are only reached as refusals.

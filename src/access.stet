@@ -17,12 +17,14 @@ pub type Action = see | prepare | remove_author | leave | delete | call_off | ha
 pub spec fn may(user_id: Str, action: Action, saved: Paper) -> Bool {
   (is_lead, is_between_rounds) = (saved.lead == user_id, saved.round is none)
   is_collecting = saved.round is some(current) and current.proposal is none
+  is_final = saved.round?.proposal is some(order)
+    and every author in saved.authors { order.accepted.has(author) }
   saved.authors.has(user_id) and match action {
     :see => true
     :prepare => is_lead and is_between_rounds
     :remove_author | :delete =>
       is_lead and is_between_rounds and (saved.rounds_opened == 0 or saved.authors.size == 1)
-    :leave => not is_lead and is_between_rounds
+    :leave => not is_lead and not is_final
     :call_off => is_lead and is_collecting
     :hand_in => is_collecting
     :answer => saved.round?.proposal is some(proposal)
@@ -60,6 +62,7 @@ table role_refusal(action: Action, is_lead: Bool) -> Str? {
 table stage_refusal(action: Action, stage: Stage) -> Str? {
   :see                  | _       => none
   _                     | :final  => "Every author has accepted the order, so it's final and nothing can change."
+  :leave                | _       => none
   :answer               | :review => none
   :answer               | _       => "There's no order to answer until every sheet is in."
   :call_off or :hand_in | :sheets => none

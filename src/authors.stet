@@ -1,11 +1,12 @@
 // A paper's authors: how they see each other, what roles they have, and how they go.
 import calls
 import unicode
-import server/backend { User }
+import server/backend { Tx, User }
 import server/store
 import ./access
 import ./paper { Paper }
 import ./round { Names }
+import ./rounds
 import ./state { Profile, State }
 
 // Show `label`, unless this is the byline or `email` is beside it.
@@ -83,7 +84,8 @@ export mutation remove(user: User, edit db: State, id: Text, author: Text) {
   db.papers.put(id, paper)
 }
 
-export mutation leave(user: User, edit db: State, id: Text) {
+// Leaving during a round ends it.
+export mutation leave(user: User, edit db: State, edit tx: Tx, id: Text) {
   // Nobody is kept on a paper by what others do or fail to do, or by a day's limit.
   claim succeeds
     == ((old db).papers.row(id) is some(saved)
@@ -95,6 +97,11 @@ export mutation leave(user: User, edit db: State, id: Text) {
   }
 
   var paper = access.paper(db, user, id, :leave)
+  if paper.round is some(round) {
+    rounds.end(edit db, edit tx, id, paper, round, none)
+    paper.round = none
+  }
+
   paper.drop(user.id)
   db.papers.put(id, paper)
 }

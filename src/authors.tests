@@ -1,4 +1,5 @@
 import calls { Edit, Seen }
+import tasks
 import test_tabs { BrowserTab, css }
 import server/scenarios { becomes_true, checkpoint, wait }
 import ../share/sheet { Points }
@@ -237,5 +238,54 @@ test "nobody leaves a final order, even from a screen that was opened before"
     tab.set_network(:ok)
     expect becomes_true(30s, () => tab.has_text(css("body"), "it's final and nothing can change"))
     expect group.paper().stage is :final and group.paper().authors.size == 4
+  })
+}
+
+test "leaving races the last sheet or the last acceptance, and never brings either about"
+    with scenarios {
+  has_totals = each(false, true)
+  play(() => {
+    group = with_full_names()
+    group.open_round()
+    for seat in 0..if has_totals { 4 } else { 3 } { group.hand_in(seat) }
+    if has_totals {
+      for seat in 0..3 { group.in_seat(seat).send(accepting(group)) }
+    }
+
+    last_step = if has_totals {
+      group.di.new_call(accepting(group))
+    } else {
+      group.di.new_call(hand_in_call(group.di, group.id, 1, group.sheets[3]))
+    }
+
+    leaving = Server.authors.leave(group.id)
+    racing = [last_step, group.bo.new_call(leaving), group.cy.new_call(leaving)]
+    simulate(only: [], () => {
+      worked = tasks.map_index(3, at => racing[at].send().status() == 200)
+      is_final = has_totals and worked[0]
+      expect worked[1..] == [not is_final, not is_final]
+      paper = group.paper()
+      expect paper.stage == if is_final { :final } else { :setup }
+      if is_final { return }
+      expect paper.authors.map(it => it.name) == ["Ann Abel", "Di Roy"] and paper.history.size == 1
+      expect paper.history[0].had_totals == (has_totals or worked[0])
+    })
+  })
+}
+
+test "a senior author leaves from a screen that was opened before the round"
+    with scenarios, test_tabs {
+  play(() => {
+    group = gathered()
+    group.ann.send(Server.authors.set_senior(group.id, group.id_of("bo")))
+    tab = group.bo.open_tab(group.address())
+    tab.click("Leave paper")
+    expect tab.has_text(css("dialog"), "If a round opens before you confirm, this ends it.")
+    group.open_round()
+    wait(15s)
+    tab.click("Leave")
+    expect tab.is_visible("No papers yet")
+    expect group.paper().stage is :setup and group.paper().lineup.senior is none
+    expect group.ann.send(Server.history.get(group.id, 1)).round.senior == "bo"
   })
 }

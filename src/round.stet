@@ -69,6 +69,6 @@ pub fn Proposal.with_billing(self, author: Str, place: Int, is_equal: Bool) -> P
 pub type Reason = Text
   where not it.is_blank() and it.char_count() <= 1_000, "Give a reason, in up to 1,000 characters."
 
-// A round that didn't settle the order. If it has no proposal, the lead called it off. Otherwise an
-// author asked for another.
-pub data PastRound { round: Round, ended_by: Text, ended: Moment, reason: Reason }
+// A round that didn't settle the order. With no `reason`, `ended_by` left the paper. Otherwise they
+// asked for another round, or called it off if it has no proposal.
+pub data PastRound { round: Round, ended_by: Text, ended: Moment, reason: Reason? }

@@ -114,7 +114,7 @@ pub spec fn has_ended(db: State, id: Str, number: Int, reason: Reason) -> Bool {
 }
 
 // Files the round away, which puts the paper back in the lead's hands.
-pub fn end(edit db: State, edit tx: Tx, id: Str, paper: Paper, round: Round, reason: Reason) {
+pub fn end(edit db: State, edit tx: Tx, id: Str, paper: Paper, round: Round, reason: Reason?) {
   db.past_rounds.insert((id, round.number), PastRound {
     round,
     ended_by: tx.user_id,

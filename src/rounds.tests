@@ -48,7 +48,7 @@ test "a round isn't opened by anyone but the lead, or from an old screen" with s
   })
 }
 
-test "nothing about the plan or the authors changes during a round" with scenarios {
+test "the lead can't change the plan, invite anyone or hand over during a round" with scenarios {
   play(() => {
     group = gathered()
     group.open_round()
@@ -56,7 +56,7 @@ test "nothing about the plan or the authors changes during a round" with scenari
     expect group.ann.send(change) fails e and e.message.contains("is under way")
     expect group.ann.send(Server.invitations.invite(group.id, ["ed@example.com"])) fails e
       and e.message.contains("is under way")
-    expect group.bo.send(Server.authors.leave(group.id)) fails e
+    expect group.ann.send(Server.authors.hand_over(group.id, group.id_of("bo"))) fails e
       and e.message.contains("is under way")
   })
 }

@@ -56,12 +56,24 @@ pub fn only_lead_decides(user: Str, before: State, after: State) -> Bool {
   })
 }
 
-// Once the totals are out, any author may end the round.
+// Any author may end a round by leaving, or once its totals are out.
 pub fn only_lead_calls_off(user: Str, before: State, after: State) -> Bool {
   after.papers.all_changes(before.papers, (_, was, now) => {
     earlier = was else return true
     round = earlier.round else return true
-    earlier.lead == user or round.proposal is not none or now?.round is not none
+    earlier.lead == user
+      or round.proposal is not none
+      or now?.round is not none
+      or now?.authors.has(user) == false
+  })
+}
+
+// Otherwise those who remain could get totals without someone's sheet, or a final order without
+// their acceptance. The round that ends is filed as it stood (`rounds_stay_on_record`).
+pub fn leaving_settles_nothing(before: State, after: State) -> Bool {
+  after.papers.all_changes(before.papers, (_, was, now) => {
+    (some(earlier), some(later)) = (was, now) else return true
+    later.round is none or earlier.authors.all(author => later.authors.has(author))
   })
 }
 
@@ -146,9 +158,10 @@ pub fn rounds_stay_on_record(before: State, after: State) -> Bool {
 }
 
 pub fn endings_are_own(user: Str, at: Moment, before: State, after: State) -> Bool {
-  after.past_rounds.all_changes(before.past_rounds, (_, _, now) => {
+  after.past_rounds.all_changes(before.past_rounds, ((id, _), _, now) => {
     past = now else return true
-    past.ended_by == user and past.ended == at
+    has_left = after.papers.get(id)?.authors.has(user) == false
+    past.ended_by == user and past.ended == at and (past.reason is none) == has_left
   })
 }
 

@@ -203,7 +203,7 @@ pub fn remove(worlds: Worlds, id: Text, author: Text) -> ProofOnly<Bool> fails n
 pub fn leave(worlds: Worlds, id: Text) -> ProofOnly<Bool> fails nothing {
   claim result
 
-  worlds.mutation_hides_sheets((db, _) => authors.leave(worlds.user, edit db, id))
+  worlds.mutation_hides_sheets((db, tx) => authors.leave(worlds.user, edit db, edit tx, id))
 }
 
 pub fn hand_over(worlds: Worlds, id: Text, author: Text) -> ProofOnly<Bool> fails nothing {

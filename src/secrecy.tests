@@ -91,6 +91,30 @@ test "neither an author who has left nor one who joins later can tell who gave w
   })
 }
 
+test "a round that someone leaves tells nothing of its sheets, even if only theirs was missing"
+    with scenarios {
+  set_time_limit(5m)
+  two_worlds.run(play, worlds => {
+    group = gathered()
+    group.open_round()
+    for seat in [0, 2] { group.hand_in(seat) }
+    outsiders = [copy group.ann, copy group.di]
+    _ = worlds.secretly_either(
+      owner: group.bo,
+      outsiders: outsiders,
+      () => hand_in_for_bo(group, sample_sheets()[1]),
+      () => hand_in_for_bo(group, sheet_of([100, 0, 0, 0], [0, 0, 0, 100])),
+    )
+
+    group.di.send(Server.authors.leave(group.id))
+    group.open_round()
+    for outsider in outsiders {
+      look_around(outsider, group.id)
+      try_more_calls(outsider, group.id, group.id_of("bo"), number: 2)
+    }
+  })
+}
+
 test "changing the billing and accepting don't tell who gave which points" with scenarios {
   set_time_limit(5m)
   two_worlds.run(play, worlds => {

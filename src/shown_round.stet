@@ -83,7 +83,8 @@ fn thousandths(amount: Int, whole: Int) -> Int {
   (2000 * amount + whole) / (2 * whole)
 }
 
-pub data Ending { key number: Int, by: Text, at: Moment, reason: Text, had_totals: Bool }
+// `reason` is none if the round ended because `by` left the paper.
+pub data Ending { key number: Int, by: Text, at: Moment, reason: Text?, had_totals: Bool }
 
 pub fn ending(db: State, past: PastRound) -> Ending {
   claim result.number == past.round.number

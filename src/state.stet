@@ -155,6 +155,12 @@ pub State is saved_state.Stored {
     )
     proved require kept_calling_off
 
+    kept_leaving = tx.keeps_rule(
+      "leaving ends the round, and settles nothing",
+      rules.leaving_settles_nothing(before, after),
+    )
+    proved require kept_leaving
+
     kept_round =
       tx.keeps_rule("a round's plan and authors don't change", rules.round_is_fixed(before, after))
     proved require kept_round
@@ -170,7 +176,7 @@ pub State is saved_state.Stored {
     proved require kept_record
 
     kept_endings = tx.keeps_rule(
-      "the record says who ended a round, and when",
+      "the record says who ended a round, when and how",
       rules.endings_are_own(user, tx.now, before, after),
     )
     proved require kept_endings

@@ -5,7 +5,7 @@ import ../share/plan { Part, Plan }
 import ../share/sheet { Points }
 import ./papers { sample_plan }
 import ./ranking { rank, sheet_of }
-import ./round { Proposal, Round }
+import ./round { Proposal, Reason, Round }
 
 // Returns the first rule that `user_id` would break by this edit, or none if it's allowed. They
 // spend one of each allowance on it.
@@ -82,10 +82,15 @@ fn in_round() -> State {
   db
 }
 
-fn end_round(edit db: State, by: Str = "ann", at: Moment = Moment.epoch()) {
+fn end_round(
+  edit db: State,
+  by: Str = "ann",
+  at: Moment = Moment.epoch(),
+  reason: Reason? = "Why not",
+) {
   paper = db.papers.get("p") else never
   round = copy (paper.round else never)
-  past = PastRound { round, ended_by: by, ended: at, reason: "Why not" }
+  past = PastRound { round, ended_by: by, ended: at, reason }
   db.past_rounds.put(("p", 1), past)
   db.papers.put("p", Paper { ..paper, round: none })
 }
@@ -128,7 +133,7 @@ test "only the lead withdraws someone else's invitation" {
     == unless(user == "ann" or user == "di", "only the lead prepares or opens a round")
 }
 
-test "only the lead ends a round that has no totals yet" {
+test "only the lead ends a round that has no totals yet, and stays on the paper" {
   user = each("ann", "bo")
   expect broken_by(in_round(), user, db => end_round(edit db, by: user))
     == unless(user == "ann", "only the lead calls off a round")
@@ -253,9 +258,44 @@ test "a round is only filed as it ends, and under its own number" {
 }
 
 test "nobody ends a round in someone else's name, or at another time" {
-  rule = "the record says who ended a round, and when"
+  rule = "the record says who ended a round, when and how"
   expect broken_by(in_review(), "bo", db => end_round(edit db, by: "cy")) == rule
   expect broken_by(in_review(), "ann", db => end_round(edit db, at: Moment.epoch() + 1h)) == rule
+}
+
+test "the record says that someone left just when they did" {
+  (leaves, reason) = (each(true, false), each(none, some(Reason("Why not"))))
+  broken = broken_by(in_review(), "bo", db => {
+    end_round(edit db, by: "bo", reason: reason)
+    if leaves { _ = db.papers.update("p", paper => paper.drop("bo")) }
+  })
+
+  expect broken
+    == unless(leaves == (reason is none), "the record says who ended a round, when and how")
+}
+
+test "an author who leaves ends the round, and it doesn't go on without them" {
+  var before = in_setup()
+  before.profiles.put("di", profile_of("di"))
+  _ = before.papers.update("p", paper => {
+    paper.authors.push("di")
+    open_round(edit paper)
+  })
+
+  left = broken_by(before, "di", db => {
+    end_round(edit db, by: "di", reason: none)
+    _ = db.papers.update("p", paper => paper.drop("di"))
+  })
+
+  went_on = broken_by_edit(before, "di", paper => {
+    paper = Paper {
+      ..paper,
+      authors: three,
+      round: paper.round.map(it => Round { ..it, authors: three }),
+    }
+  })
+
+  expect left is none and went_on == "leaving ends the round, and settles nothing"
 }
 
 fn stored(owner: Str, sheet: Sheet) -> Private<SavedSheet> { Private(owner, SavedSheet { sheet }) }

@@ -107,7 +107,7 @@ pub fn remove(caller: Caller, id: Text, author: Text) -> ProofOnly<Bool> fails n
 pub fn leave(caller: Caller, id: Text) -> ProofOnly<Bool> fails nothing {
   claim result
 
-  caller.needs_authorship(id, (db, _) => authors.leave(caller.user, edit db, id))
+  caller.needs_authorship(id, (db, tx) => authors.leave(caller.user, edit db, edit tx, id))
 }
 
 pub fn hand_over(caller: Caller, id: Text, author: Text) -> ProofOnly<Bool> fails nothing {

@@ -18,12 +18,14 @@ pub view HistoryCard(id: Str, history: [Ending]) {
 
 pub view EndingNote(ending: Ending) {
   <p>
-    if ending.had_totals {
+    if ending.reason is none {
+      "{ending.by} left the paper "
+    } else if ending.had_totals {
       "{ending.by} asked for another round "
     } else {
       "{ending.by} called off the round "
     }
     <RelativeTime class="muted" at={ending.at} is_past={true}/>
   </p>
-  <blockquote>{ending.reason}</blockquote>
+  if ending.reason is some(reason) { <blockquote>{reason}</blockquote> }
 }

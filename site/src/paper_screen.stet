@@ -53,7 +53,7 @@ view PaperScreen(id: Text) at "/papers/{id}" in Shell {
           <OwnSheetLink id={id} round={round}/>
         }
         if @paper.allowed.has(:delete) { <DeleteButton paper={@paper}/> }
-        if @paper.allowed.has(:leave) { <LeaveButton id={id}/> }
+        if @paper.allowed.has(:leave) { <LeaveButton id={id} open_round={@paper.round?.number}/> }
       </aside>
     </div>
   </main>
@@ -81,11 +81,16 @@ view DeleteButton(paper: ShownPaper) {
   </button>
 }
 
-view LeaveButton(id: Str) {
+view LeaveButton(id: Str, open_round: Int?) {
+  live ending = match open_round {
+    some(number) => "This ends round {number} for everyone, and the lead can then open another."
+    none => "If a round opens before you confirm, this ends it."
+  }
+
   <button
     class="ghost"
     on.click={
-      detail = "You'll no longer be an author, and the order will be settled without you."
+      detail = "You'll no longer be an author, and the order will be settled without you. {@ending}"
       if await dialog.confirm("Leave this paper?", detail, accept: "Leave", is_destructive: true) {
         await Server.authors.leave(id)
         router.replace("/")

@@ -21,6 +21,8 @@ view PastRoundScreen(id: Text, number: Int) at "/papers/{id}/rounds/{number}" in
           if @round.proposal is some(proposal) {
             <h2 class="eyebrow">"Proposed, but not agreed"</h2>
             <Byline proposal={proposal}/>
+          } else if @past.ending.reason is none {
+            <h2 class="eyebrow">"Ended, with no totals"</h2>
           } else {
             <h2 class="eyebrow">"Called off, with no totals"</h2>
           }

@@ -24,7 +24,7 @@ view SheetScreen(id: Text, number: Int) at "/papers/{id}/rounds/{number}/sheet" 
         } else if @own.is_handed_in {
           "This is what you handed in. It can't change now, and only you can see it."
         } else {
-          "This round was called off before you handed in a sheet."
+          "This round ended before you handed in a sheet."
         }
       </p>
     </hgroup>
