@@ -1,9 +1,10 @@
 import server/scenarios { Checkpoint, checkpoint, last_as_reply, wait }
-import ./account { joined }
-import ./group { gathered, in_review }
+import ./account { joined, signed_in }
+import ./group { Group, gathered, in_review, with_full_names }
 import ./main { play }
 import ./paper { Paper }
 import ./papers { sample_plan }
+import ./people { invited, set_account_disabled }
 import ./review { accepting, seen_now }
 import ./invitations
 
@@ -78,4 +79,29 @@ test "a mail that's still waiting is dropped if its reader is no longer on the p
   expect text_of(db, "https://app.example", notice) is not none
   db.papers.put("p", Paper { ..paper, invited: [] })
   expect text_of(db, "https://app.example", notice) is none
+}
+
+// ## Disabled accounts
+
+fn subjects(name: Str, since: Checkpoint) -> List<Text> {
+  since.outgoing_calls("MAIL {name}@example.com").map(sent => sent.header("subject"))
+}
+
+test "a disabled author keeps her seat, and is only mailed what happens once she's enabled"
+    with scenarios {
+  play(() => {
+    group = with_full_names()
+    wait(10s)
+    since = checkpoint()
+    set_account_disabled("di", true)
+    expect told_of(:opened, () => group.open_round()) == ["bo", "cy"]
+    set_account_disabled("di", false)
+    wait(1h)
+    expect subjects("di", since).is_empty()
+
+    enabled = Group { ..group, di: signed_in("di") }
+    for seat in [0, 1, 3, 2] { enabled.hand_in(seat) }
+    wait(10s)
+    expect subjects("di", since) == ["An author order has been proposed"]
+  })
 }
