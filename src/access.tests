@@ -50,6 +50,29 @@ test "only staff can tell what a member's email address is" with scenarios {
   })
 }
 
+// Signing in is left out, since `two_worlds` would give Bo her password.
+test "a lead can't tell that an address which they invite is disabled" with scenarios {
+  set_time_limit(5m)
+  two_worlds.run(
+    play,
+    worlds => {
+      (admin, bo, (_, ann_id)) = (signed_in("admin"), joined("bo"), invited("ann"))
+      _ = worlds.secretly(
+        owner: admin,
+        outsiders: [copy bo],
+        () => admin.post_call(Server.people.set_disabled(ann_id, true)),
+      )
+
+      id = bo.send(Server.papers.start(sample_plan()))
+      bo.send(Server.invitations.invite(id, ["ann@example.com"]))
+      expect bo.send(Server.papers.get(id)).invited == ["ann@example.com"]
+      _ = bo.post_call(Server.account.sign_in("ann@example.com", "a-wrong-guess"))
+      try_more_calls(bo, id, "ann@example.com")
+    },
+    except: ["POST /_calls/account/sign_in"],
+  )
+}
+
 // `two_worlds` can't make up these writes by itself. They may end the round, so this reads first.
 pub fn try_more_calls(caller: TestClient, id: Str, author: Str, number: Int = 1) {
   _ = caller.post_call(Server.papers.get(id))

@@ -1,4 +1,4 @@
-import server/scenarios { Checkpoint, checkpoint, last_as_reply, wait }
+import server/scenarios { Checkpoint, checkpoint, kill, last_as_reply, set_peer, start, wait }
 import ./account { joined, signed_in }
 import ./group { Group, gathered, in_review, with_full_names }
 import ./main { play }
@@ -7,6 +7,7 @@ import ./papers { sample_plan }
 import ./people { invited, set_account_disabled }
 import ./review { accepting, seen_now }
 import ./invitations
+import ./rounds
 
 // Returns the names of those in the group who are sent this event's mail because of `step`.
 fn told_of(event: Event, step: fn()) -> List<Text> {
@@ -103,5 +104,89 @@ test "a disabled author keeps her seat, and is only mailed what happens once she
     for seat in [0, 1, 3, 2] { enabled.hand_in(seat) }
     wait(10s)
     expect subjects("di", since) == ["An author order has been proposed"]
+  })
+}
+
+type Step = news | set_disabled(Bool) | set_relay_down(Bool) | restart
+
+// Di gets just the mail for which she was enabled from its cause until it could be sent. Bo is
+// never disabled, so he gets it all.
+fn expect_mail_follows_account(steps: [Step]) {
+  play(() => {
+    group = gathered()
+    wait(10s)
+    since = checkpoint()
+    var is_disabled = false, is_down = false, events = 0, waiting = 0, delivered = 0
+    for step in steps + [:set_relay_down(false)] {
+      match step {
+        :news => {
+          if events % 2 == 0 {
+            group.open_round()
+          } else {
+            group.ann.send(Server.rounds.call_off(group.id, events / 2 + 1, "Again"))
+          }
+
+          (events, waiting) = (events + 1, waiting + 1)
+        }
+        :set_disabled(wanted) => {
+          set_account_disabled("di", wanted)
+          is_disabled = wanted
+        }
+        :set_relay_down(wanted) => {
+          set_peer("smtp", if wanted { :down } else { :ok }, optional: true)
+          is_down = wanted
+        }
+        :restart => {
+          kill()
+          start([])
+        }
+      }
+
+      if is_disabled { waiting = 0 }
+      if is_down { continue }
+      (delivered, waiting) = (delivered + waiting, 0)
+      wait(20s)
+      expect subjects("bo", since).size == events and subjects("di", since).size == delivered
+    }
+  })
+}
+
+test "whenever an account is disabled, it gets no mail from then or from before" (steps: [Step; 8])
+    with scenarios {
+  set_time_limit(2m)
+  expect_mail_follows_account(steps)
+}
+
+test "mail that's held up by the relay isn't sent once its reader is enabled again" with scenarios {
+  (disable, enable) = (Step.set_disabled(true), Step.set_disabled(false))
+  held_up: List<Step> = each(
+    [Step.news, disable],
+    [Step.news, disable, enable, :news],
+    [disable, :news, :restart, enable, :news],
+    [Step.news, enable],
+  )
+
+  expect_mail_follows_account([Step.set_relay_down(true)] + held_up)
+}
+
+test "a disabled account isn't mailed an invitation, however it was made" with scenarios {
+  name = each("joiner", "JOINER", "invitee", "newcomer", "admin")
+  play(() => {
+    (ann, (boss, _)) = (joined("ann"), invited("boss", :admin))
+    match name {
+      "invitee" => _ = invited(name)
+      "newcomer" => boss.send(Server.people.invite(name, "{name}@example.com", :member))
+      "admin" => {}
+      else => _ = joined(name)
+    }
+
+    person = boss.send(Server.people.list())
+      .first_where(it => it.email.equals_no_case_ascii("{name}@example.com"))
+    boss.send(Server.people.set_disabled((person else never).id, true))
+    wait(10s)
+    (id, since) = (ann.send(Server.papers.start(sample_plan())), checkpoint())
+    ann.send(Server.invitations.invite(id, ["{name}@example.com", "ed@example.com"]))
+    wait(10s)
+    expect subjects("ed", since).size == 1 and since.outgoing_calls("MAIL").size == 1
   })
 }
