@@ -6,7 +6,7 @@ The brief is silent on these. Each says what the app does today. 4 to 6 allow re
 1. **Can two authors use it?** Each would have to give the other every point, so they'd always tie. A round needs at least three authors.
 2. **A sheet can't change its author's total, but it can change their place,** since it moves the totals of those next to them. The brief's method allows that. The safeguard is that everyone has to accept the order.
 3. **What if one author did a part alone?** They still have to give its hundred points away. Their sheet suggests splitting those evenly.
-4. **What if an author never answers?** The paper waits. There's no deadline and no override, since either would settle an order without them. That holds even if staff have disabled their account, and they're still mailed the paper's title and news.
+4. **What if an author never answers?** The paper waits. There's no deadline and no override, since either would settle an order without them. That holds even if staff have disabled their account.
 5. **How secret is a sheet?** It's never shown to anyone else, but totals say something about the sheets behind them. With three authors, each could work out the other two sheets from the credit for each part, so only the overall totals are shown. Those still give away each sheet's weighted average, and if the lead changes the weights while the sheets stay the same, two rounds give away each part. In a group of any size, comparing two rounds shows the change of an author who was alone in making one. The sheet warns of all three. It doesn't warn that an extreme figure can tell too: if someone gets nothing for a part, everyone gave them nothing. The alternative is to show only the order and its near ties.
 6. **Can one person have two seats?** An author is an account, and anyone can join with any address of theirs, even ann+2@example.com. So a lead could invite a second account of their own and give themselves points from it. The safeguard is that every author sees each address, and has to accept. More accounts also get more daily allowances. The alternative is to have staff invite everyone (share/joining.stet).
 
@@ -58,4 +58,5 @@ The brief is silent on these. Each says what the app does today. 4 to 6 allow re
 - If two authors are shown with the same name, a paper's screens add their addresses, apart from in the byline.
 - An address with letters beyond A to Z can have an account, but can't be invited to a paper.
 - People are mailed when they're invited, and when someone else opens a round, hands in its last sheet, ends it or makes it final. So is the lead when the last invitation is answered, and anyone whose acceptance is undone by a change of billing. No mail has points, totals or an order in it.
+- A disabled account keeps its seat, and is sent no mail about papers, even mail that was already waiting. Enabling it resumes new mail only. To the lead, inviting its address looks like inviting any other.
 - In a day, which ends at midnight UTC, one account can send 100 invitations, start 50 papers, open 50 rounds and make 50 changes of billing that undo an acceptance.

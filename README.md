@@ -68,7 +68,8 @@ A change that broke one of these would be refused, but it isn't proved that none
 - That what someone is sent about their own papers doesn't depend on anyone else's, and that only staff can tell whether an address has an account.
 - Secrecy through the whole server, over several rounds and changes of authors. Each scene is played with two different secrets and the replies are compared (access.tests, secrecy.tests and strangers.tests). In some scenes, some writes are only reached as refusals.
 - That an upgrade finds every round that has no names, on a store that the earlier release wrote.
-- Accounts, who is mailed, the limit on a paper's authors, a new sheet's start from the last, and what happens in races, lost replies and crashes.
+- That a disabled account gets no mail about papers, and that a lead can't tell so by inviting it. A mail that the relay is already being handed can't be stopped.
+- Accounts, who else is mailed, the limit on a paper's authors, a new sheet's start from the last, and what happens in races, lost replies and crashes.
 
 ## Where things are
 - src/ is the server. Start with paper.stet and round.stet for the data, rules.stet for how it may change, access.stet for who may do what, allowance.stet for how much, and ranking.stet for the sums. routes.stet lists the files that the page calls, and secrecy.stet and strangers.stet are only proofs. The .tests files beside them drive the real page too.

@@ -38,7 +38,7 @@ export mutation invite(user: User, edit db: State, edit tx: Tx, id: Text, addres
   if added.is_empty() { return }
   db.spend(user.id, tx.now, :invitations, count: added.size)
   db.papers.put(id, Paper { ..paper, invited: paper.invited + added })
-  news.tell_each(edit tx, id, added, :invited)
+  news.tell_each(db, edit tx, id, added, :invited)
 }
 
 // `taken` has the address of everyone who is on the paper or is invited to it.
@@ -83,7 +83,7 @@ export mutation answer(user: User, edit db: State, edit tx: Tx, id: Text, is_joi
   paper.invited.retain(other => other != address)
   if is_joining and not paper.authors.has(user.id) { paper.authors.push(user.id) }
   if paper.invited.is_empty() {
-    news.tell(edit tx, id, db.email_of(paper.lead), :all_answered)
+    news.tell(db, edit tx, id, db.email_of(paper.lead), :all_answered)
   }
 
   db.papers.put(id, paper)

@@ -25,7 +25,8 @@ pub table Event | subject: Str                         | text: Str {
 
 Event is Json { is_saved = true }
 
-data Notice { paper: Text, address: Text, event: Event }
+// `times_enabled` is its address's count when it was queued.
+data Notice { paper: Text, address: Text, event: Event, times_enabled: Int = 0 }
 
 Notice is Json { is_saved = true }
 
@@ -36,18 +37,25 @@ Notices is jobs.Queue {
   Value = Notice
 }
 
-pub fn tell(edit tx: Tx, id: Str, address: Str, event: Event) {
-  Notices {}.add(edit tx, id, Notice { paper: id, address, event })
+// This is the same for a disabled account, so that whoever causes the mail can't tell.
+pub fn tell(db: State, edit tx: Tx, id: Str, address: Str, event: Event) {
+  times_enabled = db.times_enabled.get(address) else 0
+  Notices {}.add(edit tx, id, Notice { paper: id, address, event, times_enabled })
 }
 
 // Tells each of these authors, apart from the one who caused it.
 pub fn tell_others(db: State, edit tx: Tx, id: Str, authors: [Text], event: Event) {
   others = authors.filter(author => author != tx.user_id)
-  tell_each(edit tx, id, others.map(author => db.email_of(author)), event)
+  tell_each(db, edit tx, id, others.map(author => db.email_of(author)), event)
 }
 
-pub fn tell_each(edit tx: Tx, id: Str, addresses: [Text], event: Event) {
-  for address in addresses { tell(edit tx, id, address, event) }
+pub fn tell_each(db: State, edit tx: Tx, id: Str, addresses: [Text], event: Event) {
+  for address in addresses { tell(db, edit tx, id, address, event) }
+}
+
+// Call this as an account is enabled. Any mail that's still waiting for it is then never sent.
+pub fn drop_waiting(edit db: State, address: Str) {
+  db.times_enabled.put(address, (db.times_enabled.get(address) else 0) + 1)
 }
 
 // Sends the queued mail until the server stops.
@@ -61,6 +69,8 @@ pub fn send_queued() {
 }
 
 fn send(mailer: Mailer, site_url: Href, notice: Notice) {
+  // The account is read first, so that the count shows if it has only just been enabled.
+  if database.members().by_name(notice.address)?.disabled == true { return }
   text = text_of(database.state(), site_url, notice) else return
   address = smtp.Address.parse_international(notice.address)
     else fail jobs.give_up(error.other("mail can't be sent to that address"))
@@ -75,8 +85,10 @@ fn send(mailer: Mailer, site_url: Href, notice: Notice) {
   jobs.require_sent(mail.try_send_smtp(mailer.relay, "", message))
 }
 
-// Returns none if its reader has lost their place on the paper while the mail was waiting.
+// Returns none if its reader has lost their place on the paper while the mail was waiting, or if
+// their account has been enabled since, and so was disabled in that time.
 fn text_of(db: State, site_url: Href, notice: Notice) -> Text? {
+  if notice.times_enabled != (db.times_enabled.get(notice.address) else 0) { return none }
   paper = try db.papers.get(notice.paper)
   is_author = paper.authors.any(author => db.email_of(author) == notice.address)
   if not is_author and not paper.invited.has(notice.address) { return none }
@@ -95,10 +107,11 @@ pub fn mail_tells_no_results(
   id: Text,
   address: Text,
   event: Event,
+  times_enabled: Int,
 ) -> Bool {
   claim result
 
-  notice = Notice { paper: id, address, event }
+  notice = Notice { paper: id, address, event, times_enabled }
   before = text_of(db, site_url, notice)
   (db.sheets, db.past_rounds) = (store.Table(), store.Table())
   _ = db.papers.update(id, paper => { paper.round = none })

@@ -10,6 +10,7 @@ import server/password_reset
 import ./account
 import ./account { UserName }
 import ./account_mail
+import ./news
 import ./roles
 import ./roles { Role }
 import ./state { database, email_key, Profile, State }
@@ -81,10 +82,11 @@ export mutation set_role(staff: Staff, edit _db: State, edit tx: Tx, id: Text, r
   members.set_role(edit tx, id, role.rank(), members.as_staff(staff), database)
 }
 
-// For someone who has left. They're signed out and can't sign in, and their rows stay.
+// For someone who has left. They're signed out, can't sign in and get no mail about papers. Their
+// rows stay.
 export mutation set_disabled(
   staff: Staff,
-  edit _db: State,
+  edit db: State,
   edit tx: Tx,
   id: Text,
   is_disabled: Bool,
@@ -92,6 +94,7 @@ export mutation set_disabled(
   if is_disabled {
     members.disable(edit tx, id, members.as_staff(staff), database)
   } else {
+    if tx.members.get(id)?.disabled == true { news.drop_waiting(edit db, db.email_of(id)) }
     members.enable(edit tx, id, members.as_staff(staff), database)
   }
 }

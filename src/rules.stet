@@ -119,7 +119,7 @@ fn has_current_names(round: Round, db: State) -> Bool {
 
 // Whether all that this change does is to give their authors' names to rounds that have none.
 pub fn only_names_old_rounds(before: State, after: State) -> Bool {
-  State { profiles, usage, papers, past_rounds, sheets } = after
+  State { profiles, usage, papers, past_rounds, times_enabled, sheets } = after
   papers.all_changes(before.papers, (_, was, now) => {
     (some(earlier), some(later)) = (was, now) else return false
     (some(unnamed), some(named)) = (earlier.round, later.round) else return false
@@ -132,6 +132,7 @@ pub fn only_names_old_rounds(before: State, after: State) -> Bool {
     })
     and profiles.all_changes(before.profiles, (_, _, _) => false)
     and usage.all_changes(before.usage, (_, _, _) => false)
+    and times_enabled.all_changes(before.times_enabled, (_, _, _) => false)
     and sheets.all_changes(before.sheets, (_, _, _) => false)
 }
 

@@ -43,10 +43,12 @@ spec fn sheets_agree(first: SheetTable, second: SheetTable, author: Str) -> Bool
 // The secret hasn't been copied to any other row, so it's still all that the worlds differ in.
 spec fn rows_agree(first: State, second: State, author: Str) -> Bool {
   // A new table won't compile until it's listed here.
-  State { profiles, usage, papers: paper_rows, past_rounds, sheets: sheet_rows } = first
+  State { profiles, usage, papers: paper_rows, past_rounds, times_enabled, sheets: sheet_rows } =
+    first
   sheets_agree(sheet_rows, second.sheets, author) and every id: Text {
     identical(profiles.row(id), second.profiles.row(id))
       and identical(usage.row(id), second.usage.row(id))
+      and identical(times_enabled.row(id), second.times_enabled.row(id))
       and identical(paper_rows.row(id), second.papers.row(id))
       and every number: Int {
         identical(past_rounds.row((id, number)), second.past_rounds.row((id, number)))

@@ -94,10 +94,11 @@ export mutation hand_in(
 // The rules keep the rest of the paper and its round from changing, and say what the proposal is.
 spec fn changes_only_progress(was: State, now: State, id: Text, number: Int, author: Text) -> Bool {
   opaque
-  State { profiles, usage, papers, past_rounds, sheets } = now
+  State { profiles, usage, papers, past_rounds, times_enabled, sheets } = now
   identical(profiles, was.profiles)
     and identical(usage, was.usage)
     and identical(past_rounds, was.past_rounds)
+    and identical(times_enabled, was.times_enabled)
     and sheets.differs_only_at(was.sheets, (id, number, author))
     and papers.differs_only_at(was.papers, id)
     and was.papers.row(id) is some(paper)

@@ -50,6 +50,9 @@ pub type State {
   pub papers: store.Table<Text, Paper, store.InMemory, PaperIndexes> = store.Table(),  // by id
   pub past_rounds: store.Table<(Text, Int), PastRound> = store.Table(),  // by paper and number
 
+  // How often the account at each address has been enabled again. See news.stet.
+  pub times_enabled: store.Table<Text, Int> = store.Table(),
+
   // By paper, round number and author.
   pub sheets: store.Table<(Text, Int, Text), Private<SavedSheet>> = store.Table(),
 }
@@ -105,7 +108,7 @@ pub State is saved_state.Stored {
   // This runs after every change, whichever mutation, job or sign-up made it. If a rule is broken,
   // nothing is saved. Each `proved require` says that no mutation can break that rule.
   fn rules(before: State, after: State, edit tx: saved_state.Tx) {
-    State { profiles, usage: _, papers: _, past_rounds: _, sheets: _ } = after
+    State { profiles, usage: _, papers: _, past_rounds: _, times_enabled: _, sheets: _ } = after
 
     // An upgrade does this once to each old round, even one that has ended or is final.
     if rules.only_names_old_rounds(before, after) { return }
