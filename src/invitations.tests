@@ -1,6 +1,7 @@
 import test_tabs { css }
 import server/scenarios { TestClient, becomes_true, wait }
 import ./account { joined }
+import ./group { with_full_names }
 import ./main { play }
 import ./papers { sample_plan }
 import ./people { invited }
@@ -84,6 +85,19 @@ test "a list with a mistake in it, or with too many people, invites nobody" with
 
     ann.send(Server.invitations.invite(id, crowd[1..]))
     expect ann.send(Server.papers.get(id)).invited.size == 29
+  })
+}
+
+test "the lead is told why an address with an accent can't be invited" with scenarios, test_tabs {
+  play(() => {
+    group = with_full_names()
+    lead = group.ann.open_tab(group.address())
+    lead.paste("Invite coauthors", "ed@example.com, josé@example.com")
+    lead.click("Invite")
+    expect lead.is_visible(
+      "“josé@example.com” can't be invited because it has letters beyond A to Z."
+    )
+    expect group.paper().invited.is_empty()
   })
 }
 
