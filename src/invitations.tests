@@ -1,4 +1,5 @@
 import test_tabs { css }
+import server/account as accounts
 import server/scenarios { TestClient, becomes_true, wait }
 import ./account { joined }
 import ./group { with_full_names }
@@ -15,6 +16,32 @@ pub fn bring_in(lead: TestClient, id: Str, name: Str, coauthor: TestClient) {
 test "an address is read however a mail program wrote it" {
   expect read_address(each(" Bo@Example.com ", "Bo Diaz <bo@example.com>")) == "bo@example.com"
   expect read_address(each("", "bo", "Bo <bo@example.com")) fails _
+}
+
+// `accounts.is_email` is the rule for joining.
+test "no address that can have an account is called invalid, wherever its odd character is" {
+  ascii = List.filled_by(94, at => "{Char(u8(33 + at))}")
+  beyond: List<Text> = ["é", "e\u{301}", "ß", "\u{17f}", "я", "李", "א"]
+  for odd in ascii + beyond {
+    for address in ["a{odd}b@example.com", "bo@a{odd}b.com", "bo@{odd}.com", "bo@example.{odd}"] {
+      if not accounts.is_email(address) { continue }
+      for typed in [copy address, "José Ng <{address}>"] {
+        refusal = refusal_of(typed) else ""
+        expect not refusal.contains("isn't an email address")
+        expect refusal.contains("it has letters beyond A to Z") == beyond.has(odd)
+      }
+    }
+  }
+}
+
+test "what can't have an account is still called invalid, even with an accent" {
+  typed = each("josé", "josé@", "é é@example.com", "José <josé>")
+  expect refusal_of(typed) == "“{typed}” isn't an email address."
+}
+
+fn refusal_of(typed: Str) -> Text? {
+  _ = read_address(typed) catch refusal { return refusal.message }
+  none
 }
 
 test "the lead invites two people who have no account yet, and one joins"
