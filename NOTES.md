@@ -56,7 +56,7 @@ The brief is silent on these. Each says what the app does today. 4 to 6 allow re
 - Anyone can change their own name. A round keeps the names that it opened with, wherever it's shown, and its paper uses those while it's open or final. Between rounds a paper shows current names, and the next round takes those. A mail names the lead as they're called when it's sent.
 - A round that was saved before rounds kept names has those that its authors had at the upgrade.
 - If two authors are shown with the same name, a paper's screens add their addresses, apart from in the byline.
-- An address with letters beyond A to Z can have an account, but can't be invited to a paper.
+- If one address in a list can't be invited, nobody is, and the lead is told which and why.
 - People are mailed when they're invited, and when someone else opens a round, hands in its last sheet, ends it or makes it final. So is the lead when the last invitation is answered, and anyone whose acceptance is undone by a change of billing. No mail has points, totals or an order in it.
 - A disabled account keeps its seat, and is sent no mail about papers, even mail that was already waiting. Enabling it resumes new mail only. To the lead, inviting its address looks like inviting any other.
 - In a day, which ends at midnight UTC, one account can send 100 invitations, start 50 papers, open 50 rounds and make 50 changes of billing that undo an acceptance.

@@ -15,6 +15,8 @@ It starts with no settings and no data, and then prints its mail, including the 
 
 Anyone can join, unless share/joining.stet says otherwise. An admin is optional. At /people, staff invite members and disable them, and admins give roles and can demote or disable each other. Neither role can see other people's papers.
 
+An address with letters beyond A to Z, such as josé@example.com, can have an account but can't be invited to a paper. Nor can one with an unusual symbol or domain, such as a!b@example.com or bo@1.2.3.4.
+
 ## What's proved
 The proofs trust Stet's store and its sign-in, and say nothing about a call that crashes.
 

@@ -2,6 +2,7 @@
 // that address, or joins with it later, so inviting someone doesn't reveal whether they have one.
 import calls
 import email { Email }
+import server/account as accounts
 import server/backend { Tx, User }
 import ./access
 import ./account
@@ -63,8 +64,18 @@ fn new_addresses(addresses: [Text], taken: [Text]) -> List<Text> {
 fn read_address(typed: Str) -> Text {
   bare = typed.cut_last('<').1?.trim().strip_suffix(">") else typed
   address = Email.read(bare.trim())
-    else fail calls.invalid("“{typed.first_bytes(100)}” isn't an email address.")
+    else fail calls.invalid("“{typed.first_bytes(100)}” {why_refused(bare.trim())}.")
   email_key("{address}")
+}
+
+// Some addresses can have an account, though they can't be invited.
+fn why_refused(address: Str) -> Str {
+  if not accounts.is_email(address) { return "isn't an email address" }
+  if address.bytes.any(byte => byte > 127) {
+    return "can't be invited because it has letters beyond A to Z"
+  }
+
+  "can't be invited because it has an unusual symbol or domain"
 }
 
 export mutation withdraw(user: User, edit db: State, id: Text, address: Text) {

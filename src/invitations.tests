@@ -1,5 +1,4 @@
 import test_tabs { css }
-import server/account as accounts
 import server/scenarios { TestClient, becomes_true, wait }
 import ./account { joined }
 import ./group { with_full_names }
