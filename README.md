@@ -57,7 +57,7 @@ These are claims on today's mutations, so a new one needs its own.
 - A call that names a paper, from anyone who isn't its author, changes nothing and is refused just as if there were no such paper (src/strangers.stet). The one exception is an answer to their own invitation. Their lists have only their own papers, invitations and coauthors.
 - The text of each kind of mail doesn't depend on any round or sheet.
 
-Those two files list the exports by hand, and leave out the ones for signing in and for staff. They don't cover how long a reply takes, or which mail goes to whom. Whoever can read the server's data folder can read the sheets.
+A test fails if the server has a route with no proof in one of those two files, unless src/routes.tests lists it as not being about papers, as those for signing in and for staff are, or as naming no paper. It finds the proofs by reading their source, and doesn't check that they pass every argument. The proofs don't cover how long a reply takes, or which mail goes to whom. Whoever can read the server's data folder can read the sheets.
 
 ## What's checked as it runs
 A change that broke one of these would be refused, but it isn't proved that none tries.

@@ -1,6 +1,6 @@
 // Proves that no query or mutation gives away what's on a sheet. Each public function makes one
 // call in two worlds that differ only in the secret, and compares what happens. Nothing calls them,
-// so add one for each new export.
+// and routes.tests fails if an export has none.
 import calls { Edit, Seen }
 import server/backend { Tx, User }
 import server/private_rows { Private }

@@ -1,6 +1,6 @@
 // Proves that a call about a paper tells nothing to anyone who isn't one of its authors. They're
 // refused just as they would be by a server with no data, and nothing changes. Nothing calls these
-// functions, so add one for each new export that takes a paper's id.
+// functions, and routes.tests fails if an export that takes a paper's id has none.
 import calls { Edit, Seen }
 import server/backend { Tx, User }
 import ../share/plan { Plan }
