@@ -52,7 +52,7 @@ These are claims on today's mutations, so a new one needs its own.
 - In the page, the byline's names are in the order that they're given. Just those who are billed equally get a mark, which they share with that neighbor. "Split evenly" and "Scale to 100" work out a hundred points, with none for the author.
 
 ### Secrets
-- The compiler checks that only three functions can look inside a saved sheet: one for its own author, one that totals a complete set as a sheet is handed in, and the rules. That covers any export that's added later, though one could still test a guess at a whole sheet with `==`.
+- The compiler checks that only three functions can look inside a saved sheet: one for its own author, one that totals a complete set as a sheet is handed in, and the rules. And only handing one in can make a saved sheet, so nothing else has a guess to compare with someone's. That covers any export that's added later, though it's the proofs below that stop one from comparing two that are saved.
 - What's on a sheet makes no difference to any reply or refusal that someone else gets about papers, or to any other row of the app's tables, until the last sheet makes the totals (src/secrecy.stet). From then on, the saved ranking is all that it shows through. NOTES.md says what totals can give away.
 - A call that names a paper, from anyone who isn't its author, changes nothing and is refused just as if there were no such paper (src/strangers.stet). The one exception is an answer to their own invitation. Their lists have only their own papers, invitations and coauthors.
 - The text of each kind of mail doesn't depend on any round or sheet.

@@ -24,6 +24,9 @@ import ./upgrade
 // A saved sheet is only read for its own author, to total a complete set, or to check the rules.
 claim never uses private_rows.read_as except [access.own_sheet, access.totals, state.State.rules]
 
+// Code that could make a saved sheet could test a guess at someone else's, with `==`.
+claim never uses private_rows.Private.new except [sheets.hand_in]
+
 // Totals say something about the sheets, so they're only worked out as a sheet is handed in.
 claim never uses access.totals except [sheets.hand_in]
 
