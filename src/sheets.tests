@@ -303,6 +303,18 @@ test "three authors are warned that two rounds can give away each part" with sce
   })
 }
 
+test "every sheet warns that a very high or low figure can give it away" with scenarios, test_tabs {
+  play(() => {
+    group = gathered()
+    group.open_round()
+    tab = group.bo.open_tab("{group.address()}/rounds/1/sheet")
+    expect tab.has_text(
+      css(".privacy"),
+      "A very high or low figure in the results can show what everyone gave.",
+    )
+  })
+}
+
 test "in a later round, any author is warned that a change can show" with scenarios, test_tabs {
   play(() => {
     group = in_review()

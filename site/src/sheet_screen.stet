@@ -86,6 +86,7 @@ view PrivacyNote(number: Int, seats: [Seat]) {
       } else {
         "You can edit it until the last sheet is in."
       }
+      " A very high or low figure in the results can show what everyone gave."
       if seats.size == 3 {
         " With only three authors, the others could work out from the totals how you divided your points overall, and from two rounds with different weights, each part too."
       }
