@@ -153,6 +153,24 @@ test "no screen of a paper names an author in a way that could mean another"
   })
 }
 
+test "whoever ended a round is told apart from an author who has since taken their name"
+    with scenarios {
+  play(() => {
+    group = with_full_names()
+    group.play_round()
+    group.di.send(Server.review.ask_for_another(group.id, 1, "Once more"))
+    rename(group.bo, "Di Roy")
+    expect group.paper().history[0].by == "Di Roy (di@example.com)"
+    rename(group.di, "Di Aaron")
+    group.open_round()
+    rename(group.bo, "Bo Diaz")
+    expect group.paper().history[0].by == "Di Roy (di@example.com)"
+
+    // The round's own screen shows only one of them.
+    expect group.ann.send(Server.history.get(group.id, 1)).ending.by == "Di Roy"
+  })
+}
+
 // ## Leaving during a round
 
 test "an author leaves a round in which a sheet is missing, and it ends with no totals"
