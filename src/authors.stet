@@ -39,17 +39,27 @@ pub fn shown(db: State, user: User, id: Str, names: Names) -> Author {
   }
 }
 
-// An author's name, with their address if another of `names` reads the same.
-pub fn label(profiles: store.Table<Text, Profile>, id: Str, names: Names) -> Text {
+// An author's name in `names`, with their address if someone else's reads the same, there or among
+// those that are shown `beside` them.
+pub fn label(
+  profiles: store.Table<Text, Profile>,
+  id: Str,
+  names: Names,
+  beside: Names = Map(),
+) -> Text {
   claim if profiles.row(id) is some(own) {
     names.get(id) is some(kept) and (result == kept or result == "{kept} ({own.email})")
   }
 
   profile = profiles.get(id) else return ""
   name = name_in(names, id)
-  key = as_read(name)
-  is_shared = names.any((other, other_name) => other != id and as_read(other_name) == key)
+  is_shared = has_namesake(id, name, names) or has_namesake(id, name, beside)
   if is_shared { "{name} ({profile.email})" } else { name }
+}
+
+fn has_namesake(id: Str, name: Str, among: Names) -> Bool {
+  key = as_read(name)
+  among.any((other, other_name) => other != id and as_read(other_name) == key)
 }
 
 fn as_read(name: Str) -> Text { unicode.name_key(unicode.words(name).join(" ")) }

@@ -53,7 +53,8 @@ export query get(user: User, db: State, id: Text) -> ShownPaper {
     invited: paper.invited,
     stage: paper.stage(),
     round: paper.round.map(round => shown_round.show(db, user, round)),
-    history: access.past_rounds(db, user, id).map(past => shown_round.ending(db, past)),
+    history: access.past_rounds(db, user, id)
+      .map(past => shown_round.ending(db, past, beside: names)),
     lineup: rounds.lineup(id, paper),
     obstacle: rounds.obstacle(paper),
     allowed: access.allowed(user, paper),

@@ -72,12 +72,10 @@ fn replies(group: Group) -> List<Text> {
   for seat in 0..4 {
     author = group.in_seat(seat)
     bodies.push(author.post_call(Server.sheets.mine(group.id, 1)).body)
-    paper = author.post_call(Server.papers.get(group.id))
     if has_ended {
-      bodies.push(paper.json_at("history"))
       bodies.push(author.post_call(Server.history.get(group.id, 1)).body)
     } else {
-      bodies.push(paper.body)
+      bodies.push(author.post_call(Server.papers.get(group.id)).body)
       bodies.push(author.post_call(Server.overview.papers()).body)
     }
   }

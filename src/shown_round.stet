@@ -86,15 +86,15 @@ fn thousandths(amount: Int, whole: Int) -> Int {
 // `reason` is none if the round ended because `by` left the paper.
 pub data Ending { key number: Int, by: Text, at: Moment, reason: Text?, had_totals: Bool }
 
-pub fn ending(db: State, past: PastRound) -> Ending {
+pub fn ending(db: State, past: PastRound, beside: Names = Map()) -> Ending {
   claim result.number == past.round.number
-  claim result.by == authors.label(db.profiles, past.ended_by, past.round.names)
+  claim result.by == authors.label(db.profiles, past.ended_by, past.round.names, beside: beside)
   claim result.at == past.ended and result.reason == past.reason
   claim result.had_totals == (past.round.proposal is not none)
 
   Ending {
     number: past.round.number,
-    by: authors.label(db.profiles, past.ended_by, past.round.names),
+    by: authors.label(db.profiles, past.ended_by, past.round.names, beside: beside),
     at: past.ended,
     reason: past.reason,
     had_totals: past.round.proposal is not none,
