@@ -1,14 +1,7 @@
 # Notes
 
 ## Open questions
-The brief is silent on these. Each says what the app does today. 4 to 6 allow real harm, so please settle them before a release.
-
-1. **Can two authors use it?** Each would have to give the other every point, so they'd always tie. A round needs at least three authors.
-2. **A sheet can't change its author's total, but it can change their place,** since it moves the totals of those next to them. The brief's method allows that. The safeguard is that everyone has to accept the order.
-3. **What if one author did a part alone?** They still have to give its hundred points away. Their sheet suggests splitting those evenly.
-4. **What if an author never answers?** The paper waits. There's no deadline and no override, since either would settle an order without them. That holds even if staff have disabled their account.
-5. **How secret is a sheet?** It's never shown to anyone else, but totals say something about the sheets behind them. With three authors, each could work out the other two sheets from the credit for each part, so only the overall totals are shown. Those still give away each sheet's weighted average, and if the lead changes the weights while the sheets stay the same, two rounds give away each part. In a group of any size, comparing two rounds shows the change of an author who was alone in making one. The sheet warns of all three. It doesn't warn that an extreme figure can tell too: if someone gets nothing for a part, everyone gave them nothing. The alternative is to show only the order and its near ties.
-6. **Can one person have two seats?** An author is an account, and anyone can join with any address of theirs, even ann+2@example.com. So a lead could invite a second account of their own and give themselves points from it. The safeguard is that every author sees each address, and has to accept. More accounts also get more daily allowances. The alternative is to have staff invite everyone (share/joining.stet).
+None. The owner has settled them all, and the answers are among the rules below.
 
 ## Rules that always hold
 ### Who may see and do what
@@ -22,13 +15,14 @@ The brief is silent on these. Each says what the app does today. 4 to 6 allow re
 ### Sheets and totals
 - Nobody gives points to themselves, so an author's own sheet never changes their own total.
 - A sheet gives exactly a hundred points for each part.
-- Only its author sees a sheet, hands it in or changes it.
+- Only its author sees a sheet, hands it in or changes it. Nobody learns what's on another's, except through the totals.
 - Totals appear only when every sheet is in, and come from that round's own sheets and weights. After that, no sheet and no total changes.
 - A round's parts, weights, authors and their names don't change once it's open.
 - Someone's leaving never brings out totals or makes an order final.
 
 ### Agreeing
 - An order is final only when all authors have accepted the same round, with the same equal billing.
+- Nobody is ever overridden for being silent, even if their account is disabled. There's no deadline, so the paper waits.
 - Nobody accepts for someone else. An acceptance stands until the billing changes or the round ends.
 - A final order never changes. The names in its byline are exactly those that every author accepted.
 - An earlier round stays on record as it ended, with who ended it.
@@ -41,10 +35,18 @@ The brief is silent on these. Each says what the app does today. 4 to 6 allow re
 
 ## Other rules
 - A paper has 1 to 12 parts with different names, and up to 30 authors, counting those who are invited. A weight is a whole number from 1 to 100, and counts in proportion to the others.
+- A round needs at least three authors, since two could only give each other every point.
 - A round can't open while an invitation is unanswered, so that nobody is left out by being slow. The lead can withdraw it.
+- An author is an account. One person with two accounts can have two seats, and two daily allowances.
 - Authors join only between rounds, and that's also when the lead hands the paper to another author, as they have to before leaving. Someone who has left sees nothing of it, and someone who joins sees its earlier rounds.
 - Leaving during a round ends it, as the confirmation says. It stays on record as it stood, saying who left. If any sheet was missing, even the leaver's, its totals are never worked out.
 - An author can change their sheet until the last one is in. A new round's sheet starts from their last one, for each part that's still there, if the authors are the same.
+- An author who did a part alone still has to give its hundred points away. Their sheet suggests splitting those evenly.
+- A sheet can change its author's place, since it moves the totals of those next to them. The safeguard is that everyone has to accept the order.
+- Totals are shown, though they say something about the sheets, and the sheet warns of each way:
+  - A very high or low figure can show what everyone gave. If someone gets nothing for a part, everyone gave them nothing.
+  - Comparing two rounds shows the change of an author who was alone in making one.
+  - With three authors, the totals give away each sheet's weighted average, and two rounds with the same sheets and different weights give away each part. The credit for each part would give away the sheets at once, so it isn't shown.
 - A share is an author's part of all the weighted points. It's shown to one decimal place, but the order and the near ties go by the exact totals.
 - Before a round, the lead can name one senior author, who is listed last whatever their credit and is in no near tie. They give and get points like anyone else.
 - A near tie is two neighbors in the order whose shares differ by no more than the paper's margin, which the lead sets from 0 to 5 percentage points.

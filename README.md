@@ -2,7 +2,7 @@
 
 A web app in which coauthors settle the author order of a paper. The lead lists the parts of the work and weights them. Every author privately divides a hundred points per part among the others. When the last sheet is in, Byline proposes an order and points out near ties, for which anyone can propose equal billing. The order is final when every author has accepted the same round, and any of them can ask for another instead.
 
-SPEC.md is the brief. NOTES.md has the open questions, who may do what, and the rest of the rules.
+SPEC.md is the brief. NOTES.md has who may do what, and the rest of the rules.
 
 ## Running it
     stet run --watch    # serves it at http://127.0.0.1:8081, and needs Node 22.15 or later
@@ -14,6 +14,8 @@ SPEC.md is the brief. NOTES.md has the open questions, who may do what, and the 
 It starts with no settings and no data, and then prints its mail, including the code to join. A round needs three authors, so to try one, join from three browser profiles.
 
 Anyone can join, unless share/joining.stet says otherwise. An admin is optional. At /people, staff invite members and disable them, and admins give roles and can demote or disable each other. Neither role can see other people's papers.
+
+An author is an account, and one person could hold two, such as ann@example.com and ann+2@example.com. They could then give themselves points, so authors should check each other's addresses before they accept an order.
 
 An address with letters beyond A to Z, such as josé@example.com, can have an account but can't be invited to a paper. Nor can one with an unusual symbol or domain, such as a!b@example.com or bo@1.2.3.4.
 
@@ -74,7 +76,7 @@ A change that broke one of these would be refused, but it isn't proved that none
 - Accounts, who else is mailed, the limit on a paper's authors, a new sheet's start from the last, and what happens in races, lost replies and crashes.
 
 ## Where things are
-- src/ is the server. Start with paper.stet and round.stet for the data, rules.stet for how it may change, access.stet for who may do what, allowance.stet for how much, and ranking.stet for the sums. routes.stet lists the files that the page calls, and secrecy.stet and strangers.stet are only proofs. The .tests files beside them drive the real page too.
+- src/ is the server. Start with paper.stet and round.stet for the data, rules.stet for how it may change, access.stet for who may do what, allowance.stet for how much, and ranking.stet for the sums. routes.stet lists the files that the page calls, upgrade.stet brings an earlier release's data up to date, and secrecy.stet and strangers.stet are only proofs. The .tests files beside them drive the real page too.
 - site/ is the page, which starts in site/src/app.stet. share/ has the types that both sides check.
 - The page uses Stet's look, data table, dialogs, menus, toasts, avatars, drafts and MultiSelect. It leaves out extra/sortable, since the author order is worked out and never dragged, and the order of the parts counts for nothing. It leaves out the data table's grid, since a sheet needs sliders and a balance for each part, and tabs, since a paper is only ever at one stage. Stet has no charts here, so the bars are plain CSS.
 
