@@ -59,7 +59,7 @@ These are claims on today's mutations, so a new one needs its own.
 - A call that names a paper, from anyone who isn't its author, changes nothing and is refused just as if there were no such paper (src/strangers.stet). The one exception is an answer to their own invitation. Their lists have only their own papers, invitations and coauthors.
 - The text of each kind of mail doesn't depend on any round or sheet.
 
-A test fails if the server has a route with no proof in one of those two files, unless src/routes.tests lists it as not being about papers, as those for signing in and for staff are, or as naming no paper. It finds the proofs by reading their source, and doesn't check that they pass every argument. The proofs don't cover how long a reply takes, or which mail goes to whom. Whoever can read the server's data folder can read the sheets.
+A test fails if the server has a route that's missing from either of those two files, unless src/routes.tests lists it as not being about papers, as those for signing in and for staff are, or as naming no paper. It finds the proofs by reading their source, and doesn't check that they pass every argument. The proofs don't cover how long a reply takes, or which mail goes to whom. Whoever can read the server's data folder can read the sheets.
 
 ## What's checked as it runs
 A change that broke one of these would be refused, but it isn't proved that none tries.
@@ -89,3 +89,5 @@ For a hosting service, run `stet release --verify --target x86_64-linux-gnu` and
 - DATA is the folder that it saves in, which has to be on a disk that lasts. After the first start, set DATA_THERE=1, so that it won't start empty if that disk is missing. Back it up with `out/backup --from FOLDER --to NEW_FOLDER`, and never with cp.
 - ADMIN_EMAIL and ADMIN_PASSWORD add an admin. Use an address that's yours, since its mail can reset the password. If no admin can sign in, a new address adds another.
 - SMTP is the mail relay's HOST:PORT, and SMTP_LOGIN is user:password@HOST if it needs a login. MAIL_FROM is the sender's address, and SITE_URL is where a mail's links lead.
+
+The first start on data from before rounds kept names adds them to every round, so back it up first: the earlier release won't start on it afterward. If the server stops then because its memory is full, give it more, and the next start does the rest.
