@@ -8,7 +8,7 @@ None. The owner has settled them all, and the answers are among the rules below.
 - **A visitor** can join and sign in, and sees no paper.
 - **Anyone who is signed in** can start a paper, and is its lead and its first author. They can't tell that anyone else's paper exists.
 - **Someone who is invited** sees the paper's title and its lead, and can join or decline.
-- **An author** sees the paper, its authors and their addresses, its rounds, who has handed in a sheet and who has accepted. They fill in their own sheet, propose equal billing, and accept the order or ask for another round.
+- **An author** sees the paper, its authors and their addresses, its rounds, who has handed in a sheet and who has accepted. They fill in their own sheet, propose equal billing, suggest another order, and accept any of the orders on offer or ask for another round.
 - **The lead** is an author who also sets the parts and their weights, invites people, names a senior author, and opens and calls off rounds. Their sheet and their acceptance count the same as anyone's.
 - **The site's staff and admins** look after accounts. That shows them no paper and no sheet.
 
@@ -16,16 +16,18 @@ None. The owner has settled them all, and the answers are among the rules below.
 - Nobody gives points to themselves, so an author's own sheet never changes their own total.
 - A sheet gives exactly a hundred points for each part.
 - Only its author sees a sheet, hands it in or changes it. Nobody learns what's on another's, except through the totals.
-- Totals appear only when every sheet is in, and come from that round's own sheets and weights. After that, no sheet and no total changes.
+- Totals appear only when every sheet is in, and come from that round's own sheets and weights. After that, no sheet, total or share changes, whatever is suggested.
 - A round's parts, weights, authors and their names don't change once it's open.
 - Someone's leaving never brings out totals or makes an order final.
 
 ### Agreeing
-- An order is final only when all authors have accepted the same round, with the same equal billing.
+- The orders on offer are a round's proposed one and its standing suggestions. Each lists every author of the round exactly once and nobody else, with any senior author last and billed equally with nobody. No two have the same sequence and the same billing.
+- An order is final only when every author has accepted that very order, with that billing, in the same round. A paper has at most one.
 - Nobody is ever overridden for being silent, even if their account is disabled. There's no deadline, so the paper waits.
-- Nobody accepts for someone else. An acceptance stands until the billing changes or the round ends.
+- Nobody accepts for someone else, and an acceptance counts only for the order that it was given to. It stands until that order's billing changes, that suggestion is withdrawn or the round ends.
+- An author has at most one standing suggestion. Nobody edits it, and only its maker withdraws it.
 - A final order never changes. The names in its byline are exactly those that every author accepted.
-- An earlier round stays on record as it ended, with who ended it.
+- An earlier round stays on record as it ended, with who ended it and the suggestions that were standing. None carries into the next round.
 
 ### Authors
 - Nobody becomes an author without being invited at their own address and choosing to join, and no account is listed twice.
@@ -51,7 +53,15 @@ None. The owner has settled them all, and the answers are among the rules below.
 - Before a round, the lead can name one senior author, who is listed last whatever their credit and is in no near tie. They give and get points like anyone else.
 - A near tie is two neighbors in the order whose shares differ by no more than the paper's margin, which the lead sets from 0 to 5 percentage points.
 - Authors whose totals are exactly equal are listed by the last word of their names as the round opened, whatever its case or accents, and start with equal billing.
-- Any author can add or remove equal billing for a near tie. Everyone then has to accept again. A run of equally billed neighbors shares one mark, even if its ends are further apart than the margin.
+- Any author can add or remove equal billing for a near tie in the proposed order. Everyone then has to accept that order again. A run of equally billed neighbors shares one mark, even if its ends are further apart than the margin.
+- From when a round's totals are out until it's final or has ended, any author can suggest an order, with equal billing for any neighbors and a reason of up to 1,000 characters that isn't blank. Making it accepts it for them.
+- The form for a suggestion starts from the proposed order and its billing. When an author is moved, two neighbors are billed equally only if they shared a mark before the move.
+- A suggestion or a change of billing that would duplicate an order on offer is refused, saying which.
+- An author can accept any number of the orders on offer, and the first that everyone has accepted is final at once. They're warned if their acceptance would make one final.
+- Until an order is final, a suggestion's maker can withdraw it, after confirming. It goes with its acceptances, and they can make another. An acceptance that was meant for it is refused, even if the same has been suggested again.
+- Suggestions follow the proposed order, oldest first. Each shows its byline, maker and reason, who has accepted it, and how far each author moves from the proposed order. The shares, the chart and the near ties are always those of the totals.
+- A suggestion that's final heads the paper's screen, with whose it was and why, and is the order that's copied and listed. The orders that weren't agreed follow it, marked so and with no copy buttons.
+- Until an order is final, the list of papers has the proposed one, and counts the most acceptances that any order on offer has. It's an author's turn while any order with that many lacks theirs.
 - One request for another round, with a reason, ends the round, even if it's from someone who had accepted. The lead then opens the next.
 - The lead can call off a round until its last sheet is in. Its totals are never worked out.
 - The lead can delete a paper before its first round, or once every other author has left.
@@ -59,6 +69,6 @@ None. The owner has settled them all, and the answers are among the rules below.
 - A round that was saved before rounds kept names has those that its authors had at the upgrade.
 - If two authors are shown with the same name, a paper's screens add their addresses, apart from in the byline.
 - If one address in a list can't be invited, nobody is, and the lead is told which and why.
-- People are mailed when they're invited, and when someone else opens a round, hands in its last sheet, ends it or makes it final. So is the lead when the last invitation is answered, and anyone whose acceptance is undone by a change of billing. No mail has points, totals or an order in it.
+- People are mailed when they're invited, and when someone else opens a round, hands in its last sheet, suggests an order, ends the round or makes an order final. So is the lead when the last invitation is answered, and anyone whose acceptance is undone by someone else's change of billing or withdrawal. No mail has points, totals, an order or a reason in it.
 - A disabled account keeps its seat, and is sent no mail about papers, even mail that was already waiting. Enabling it resumes new mail only. To the lead, inviting its address looks like inviting any other.
-- In a day, which ends at midnight UTC, one account can send 100 invitations, start 50 papers, open 50 rounds and make 50 changes of billing that undo an acceptance.
+- In a day, which ends at midnight UTC, one account can send 100 invitations, start 50 papers, open 50 rounds, make 50 suggestions and make 50 changes of billing that undo an acceptance. No limit refuses accepting, or withdrawing a suggestion.
