@@ -15,6 +15,8 @@ import ./rounds
 import ./review { Terms }
 import ./sheets
 import ./reset
+import ./round { Order }
+import ./suggestions
 
 // This fails if a user can see or change what's another's, or use what's only for staff. It finds
 // each export by itself, so a new one is covered too. If the app is meant to share
@@ -85,6 +87,9 @@ pub fn try_more_calls(caller: TestClient, id: Str, author: Str, number: Int = 1)
   terms = Seen.of(Terms { id, number, equal_billing: [] })
   _ = caller.post_call(Server.review.accept(terms))
   _ = caller.post_call(Server.review.set_billing(terms, 0, true))
+  listed = caller.send(Server.papers.get(id)).authors.map(it => it.id) catch _ { [Text(author)] }
+  order = Order { authors: listed.reversed(), equal_billing: Set() }
+  _ = caller.post_call(Server.suggestions.suggest(id, number, order, "Let's see what that shows"))
   _ = caller.post_call(Server.review.ask_for_another(id, number, "Let's see what that shows"))
 }
 
@@ -206,6 +211,8 @@ fn set_up_rounds(name: Str, ann: TestClient, bo: TestClient, cy: TestClient) {
     Server.review.set_billing(Seen.of(Terms { id, number: 3, equal_billing: [0, 1] }), 0, false)
   )
   ann.send(Server.review.accept(Seen.of(Terms { id, number: 3, equal_billing: [1] })))
+  order = Order { authors: ann.send(Server.papers.get(id)).lineup.authors, equal_billing: Set() }
+  bo.send(Server.suggestions.suggest(id, 3, order, "A suggestion from {name}"))
 }
 
 fn hand_in_all(id: Str, number: Int, authors: [TestClient]) {

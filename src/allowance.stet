@@ -9,6 +9,7 @@ pub table Allowance | limit: Int | refusal: Str {
   papers            | 50         | "You can start up to 50 papers a day."
   rounds            | 50         | "You can open up to 50 rounds a day."
   rebillings        | 50         | "You can undo acceptances up to 50 times a day."
+  suggestions       | 50         | "You can make up to 50 suggestions a day."
 }
 
 // How much of each allowance one user has spent on `day`, in UTC.
@@ -18,6 +19,7 @@ pub data Usage {
   papers: Int = 0,
   rounds: Int = 0,
   rebillings: Int = 0,
+  suggestions: Int = 0,
 }
 
 Usage is store.Row { invitations as "count" }
@@ -28,6 +30,7 @@ pub fn Usage.spent(self, allowance: Allowance) -> Int {
     :papers => @papers
     :rounds => @rounds
     :rebillings => @rebillings
+    :suggestions => @suggestions
   }
 }
 
@@ -44,6 +47,7 @@ pub fn Usage.after_spending(self, allowance: Allowance, count: Int) -> Usage {
     :papers => usage.papers += count
     :rounds => usage.rounds += count
     :rebillings => usage.rebillings += count
+    :suggestions => usage.suggestions += count
   }
 
   usage

@@ -18,7 +18,8 @@ pub table Event | subject: Str                         | text: Str {
   all_answered  | "Every invitation has been answered" | "See who has joined, and open the round when you're ready."
   opened        | "A round needs your sheet"           | "Divide 100 points for each part of the work among your coauthors."
   proposed      | "An author order has been proposed"  | "Every sheet is in. Accept the order, or ask for another round."
-  rebilled      | "The equal billing has changed"      | "Everyone has to accept the order again."
+  rebilled      | "The equal billing has changed"      | "Everyone has to accept the proposed order again."
+  suggested     | "Another order has been suggested"   | "An author has suggested it beside the proposed one. You can read why, and accept any of the orders on offer."
   ended         | "The round has ended"                | "It didn't settle the order. You can read why, and the lead can open another."
   settled       | "The author order is final"          | "Every author has accepted it."
 }

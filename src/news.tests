@@ -8,6 +8,7 @@ import ./people { invited, set_account_disabled }
 import ./review { accepting, seen_now }
 import ./invitations
 import ./rounds
+import ./suggestions { suggesting, with_totals }
 
 // Returns the names of those in the group who are sent this event's mail because of `step`.
 fn told_of(event: Event, step: fn()) -> List<Text> {
@@ -69,6 +70,18 @@ test "those who had accepted hear of a change of billing, and all of the end" wi
     }
 
     expect told_of(:settled, () => group.ann.send(accepting(group))) == ["bo", "cy", "di"]
+  })
+}
+
+test "the others are each told once of a suggestion, but not its order or reason" with scenarios {
+  play(() => {
+    group = with_totals()
+    wait(10s)
+    since = checkpoint()
+    expect told_of(:suggested, () => group.cy.send(suggesting(group))) == ["ann", "bo", "di"]
+    expect since.outgoing_calls("MAIL").size == 3
+    expect latest_mail("bo", since)?.lines().filter(line => not line.is_blank()).join("|")
+      == "“Moss on Mars”, led by Ann Abel|{Event.suggested.text}|https://app.example{group.address()}"
   })
 }
 

@@ -7,8 +7,9 @@ import ./paper { Paper }
 import ./round { Proposal, Reason, Round }
 import ./rounds
 import ./state { State }
+import ./suggestions
 
-// What an author agrees to by accepting. Nothing else about a round's order can change.
+// What an author agrees to by accepting the proposed order. Nothing else about it can change.
 pub data Terms { id: Text, number: Int, equal_billing: List<Int> }
 
 pub fn terms(id: Str, round: Round) -> Terms {
@@ -57,6 +58,7 @@ export mutation set_billing(
     undoes_acceptance = was.equal_billing.has(place) != is_equal and was.accepted.size > 0
     succeeds
       == (was.ranking.near_ties.has(place)
+        and not would_duplicate(was, place, is_equal)
         and (not undoes_acceptance or (old db).usage_on(user.id, old tx.now).rebillings < 50))
   }
 
@@ -79,10 +81,21 @@ export mutation set_billing(
 
   if proposal.equal_billing.has(place) == is_equal { return }
   seen.check_unchanged(terms(id, round), billing_changed)
+  rebilled = proposal.with_billing(user.id, place, is_equal)
+  suggestions.check_not_suggested(db, round, proposal, rebilled.order())
   if proposal.accepted.size > 0 { db.spend(user.id, tx.now, :rebillings) }
-  updated = Round { ..round, proposal: proposal.with_billing(user.id, place, is_equal) }
-  db.papers.put(id, Paper { ..paper, round: updated })
+  db.papers.put(id, Paper { ..paper, round: Round { ..round, proposal: rebilled } })
   news.tell_others(db, edit tx, id, proposal.accepted.keys(), :rebilled)
+}
+
+// This change of billing would make the proposed order the same as a suggestion.
+spec fn would_duplicate(was: Proposal, place: Int, is_equal: Bool) -> Bool {
+  was.equal_billing.has(place) != is_equal and any _, suggestion in was.suggestions {
+    suggestion.order.authors == was.order().authors and every at: Int {
+      suggestion.order.equal_billing.has(at)
+        == if at == place { is_equal } else { was.equal_billing.has(at) }
+    }
+  }
 }
 
 export mutation ask_for_another(

@@ -22,13 +22,33 @@ pub data Round {
 
 // The order that a round proposes, once every sheet is in. `equal_billing` has the near ties
 // whose authors are billed equally, and `billed_by` is who last changed that. `accepted` is by user
-// id.
+// id. `suggestions` has those that are standing, oldest first, by number. The last number that was
+// used is `suggestions_made`, so a new suggestion never takes a withdrawn one's.
 pub data Proposal {
   ranking: Ranking,
   equal_billing: List<Int> = [],
   billed_by: Text? = none,
   accepted: Map<Text, Moment> = Map(),
+  suggestions: Map<Int, Suggestion> = Map(),
+  suggestions_made: Int = 0,
 } where equal_billing.all(place => ranking.near_ties.has(place))
+
+// `equal_billing` has each place whose author is billed equally with the next.
+pub data Order { authors: List<Text>, equal_billing: Set<Int> }
+
+// An order that an author has put on offer beside the proposed one.
+pub data Suggestion { maker: Text, order: Order, reason: Reason, accepted: Map<Text, Moment> }
+
+pub fn Proposal.order(self) -> Order {
+  // The rules and the code both call this, so only these claims would notice a mistake in it.
+  claim result.authors == @ranking.standings.map(standing => standing.author)
+  claim every place: Int { result.equal_billing.has(place) == @equal_billing.has(place) }
+
+  Order {
+    authors: @ranking.standings.map(standing => standing.author),
+    equal_billing: Set.of(@equal_billing),
+  }
+}
 
 pub fn Round.is_final(self) -> Bool {
   claim result == (@proposal is some(it) and every author in @authors { it.accepted.has(author) })
@@ -63,7 +83,22 @@ pub fn Round.accepted_by(self, author: Str, now: Moment) -> Round {
 pub fn Proposal.with_billing(self, author: Str, place: Int, is_equal: Bool) -> Proposal {
   equal_billing =
     @ranking.near_ties.filter(tie => if tie == place { is_equal } else { @equal_billing.has(tie) })
-  Proposal { ranking: @ranking, equal_billing, billed_by: author }
+  Proposal { ..self, equal_billing, billed_by: author, accepted: Map() }
+}
+
+// Making a suggestion accepts it.
+pub fn Proposal.with_suggestion(
+  self,
+  maker: Str,
+  order: Order,
+  reason: Reason,
+  now: Moment,
+) -> Proposal {
+  var proposal = copy self, accepted = Map<Text, Moment>()
+  accepted[maker] = now
+  proposal.suggestions_made += 1
+  proposal.suggestions[proposal.suggestions_made] = Suggestion { maker, order, reason, accepted }
+  proposal
 }
 
 pub type Reason = Text

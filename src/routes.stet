@@ -15,6 +15,7 @@ import ./review
 import ./rounds
 import ./sheets
 import ./state { database }
+import ./suggestions
 
 // allowance.stet limits what one account can add. Nothing limits how often it may call.
 pub fn config() -> http.Config {
@@ -36,6 +37,7 @@ pub fn add(edit router: backend.Router) {
   review.add_routes(edit router)
   rounds.add_routes(edit router)
   sheets.add_routes(edit router)
+  suggestions.add_routes(edit router)
   backend.add_sign_out(edit router, database)
   router.background(() => account_mail.send_codes(database))
   router.background(() => account_mail.send_links(database))

@@ -6,7 +6,7 @@ import ../share/sheet { Sheet }
 import ./allowance { Allowance }
 import ./paper { Paper }
 import ./ranking { are_complete, rank, Ranking }
-import ./round { PastRound, Proposal, Round }
+import ./round { Order, PastRound, Proposal, Round }
 import ./state { State }
 
 // Someone who is invited isn't a stranger, since they have to be able to answer.
@@ -284,6 +284,45 @@ fn has_first_billing(proposal: Proposal) -> Bool {
   })
 }
 
+// A new suggestion lists its round's authors. Other rules keep both from changing.
+pub fn suggestions_are_valid(before: State, after: State) -> Bool {
+  after.papers.all_changes(before.papers, (_, was, now) => {
+    round = now?.round else return true
+    later = round.proposal else return true
+    later.suggestions.all((number, suggestion) => {
+      was?.round?.proposal?.suggestions.has(number) == true
+        or may_be_offered(suggestion.order, round)
+    })
+  })
+}
+
+pub fn may_be_offered(order: Order, round: Round) -> Bool {
+  // The places of these authors can share their billing.
+  sharing = if round.senior is none { order.authors.size } else { order.authors.size - 1 }
+  order.authors.size == round.authors.size
+    and round.authors.all(author => order.authors.count(other => other == author) == 1)
+    and order.authors.all(author => round.authors.has(author))
+    and (round.senior is none or order.authors.last() == round.senior)
+    and order.equal_billing.all(place => 0 <= place < sharing - 1)
+}
+
+pub fn offers_stay_distinct(before: State, after: State) -> Bool {
+  after.papers.all_changes(before.papers, (_, was, now) => {
+    later = now?.round?.proposal else return true
+    are_distinct(later) or (was?.round?.proposal is some(earlier) and not are_distinct(earlier))
+  })
+}
+
+// No two orders on offer are the same, and nobody has two suggestions.
+fn are_distinct(proposal: Proposal) -> Bool {
+  proposed = proposal.order()
+  proposal.suggestions.all((number, one) => {
+    one.order != proposed and proposal.suggestions.all((other_number, other) => {
+      number == other_number or (one.order != other.order and one.maker != other.maker)
+    })
+  })
+}
+
 pub fn final_stays(before: State, after: State) -> Bool {
   after.papers.all_changes(before.papers, (_, was, now) => was?.stage() != :final or now == was)
 }
@@ -309,7 +348,13 @@ pub fn growth_is_counted(user: Str, at: Moment, before: State, after: State) -> 
       and later.rounds_opened - (was?.rounds_opened else 0) <= total.rounds - counted.rounds
       and later.invited.size - (was?.invited.size else 0) <= total.invitations - counted.invitations
       and (not undoes_acceptance(was, later) or total.rebillings > counted.rebillings)
+      and (not adds_suggestion(was, later) or total.suggestions > counted.suggestions)
   })
+}
+
+fn adds_suggestion(was: Paper?, now: Paper) -> Bool {
+  later = now.round?.proposal else return false
+  later.suggestions.any((number, _) => was?.round?.proposal?.suggestions.has(number) != true)
 }
 
 fn undoes_acceptance(was: Paper?, now: Paper) -> Bool {

@@ -14,10 +14,11 @@ import ./invitations
 import ./overview
 import ./papers
 import ./review { Terms }
-import ./round { Reason }
+import ./round { Order, Reason }
 import ./rounds { Lineup }
 import ./sheets
 import ./state { SavedSheet, State }
+import ./suggestions
 
 type SheetTable = store.Table<(Text, Int, Text), Private<SavedSheet>>
 
@@ -256,6 +257,20 @@ pub fn ask_for_another(worlds: Worlds, id: Text, number: Int, reason: Reason) ->
 
   worlds.mutation_hides_sheets(
     (db, tx) => review.ask_for_another(worlds.user, edit db, edit tx, id, number, reason)
+  )
+}
+
+pub fn suggest(
+  worlds: Worlds,
+  id: Text,
+  number: Int,
+  order: Order,
+  reason: Reason,
+) -> ProofOnly<Bool> fails nothing {
+  claim result
+
+  worlds.mutation_hides_sheets(
+    (db, tx) => suggestions.suggest(worlds.user, edit db, edit tx, id, number, order, reason)
   )
 }
 

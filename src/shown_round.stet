@@ -5,7 +5,7 @@ import ../share/sheet { points_per_part }
 import ./authors { Author }
 import ./paper { Paper }
 import ./ranking { Ranking, Standing }
-import ./round { Names, PastRound, Proposal, Round }
+import ./round { Names, Order, PastRound, Proposal, Round, Suggestion }
 import ./state { State }
 
 pub data Seat { author: Author, has_handed_in: Bool, accepted: Moment? }
@@ -19,7 +19,21 @@ pub data ShownRound {
   proposal: ShownProposal?,
 }
 
-pub data ShownProposal { places: List<Place>, equal_billing: List<Int>, billed_by: Text? }
+pub data ShownProposal {
+  places: List<Place>,
+  equal_billing: List<Int>,
+  billed_by: Text?,
+  suggestions: List<ShownSuggestion>,
+}
+
+// `order` and `accepted` have user ids, each of which has a seat in the round.
+pub data ShownSuggestion {
+  key number: Int,
+  maker: Author,
+  order: Order,
+  reason: Text,
+  accepted: Map<Text, Moment>,
+}
 
 pub type Tie = near | exact
 
@@ -58,6 +72,13 @@ fn show_proposal(db: State, user: User, proposal: Proposal, names: Names) -> Sho
     places,
     equal_billing: proposal.equal_billing,
     billed_by: proposal.billed_by.map(id => authors.label(db.profiles, id, names)),
+    suggestions: proposal.suggestions.map((number, suggestion) => ShownSuggestion {
+      number,
+      maker: authors.shown(db, user, suggestion.maker, names),
+      order: suggestion.order,
+      reason: suggestion.reason,
+      accepted: suggestion.accepted,
+    }),
   }
 }
 
@@ -129,6 +150,21 @@ spec fn shows_proposal(shown: ShownProposal, db: State, proposal: Proposal, name
     and shown.billed_by == proposal.billed_by.map(id => authors.label(db.profiles, id, names))
     and shown.places.size == proposal.ranking.standings.size
     and every at, place in shown.places { shows_place(place, db, proposal.ranking, at, names) }
+    and shown.suggestions.map(it => it.number) == proposal.suggestions.keys()
+    and every it in shown.suggestions {
+      proposal.suggestions.get(it.number) is some(saved) and shows_suggestion(it, db, saved, names)
+    }
+}
+
+spec fn shows_suggestion(
+  shown: ShownSuggestion,
+  db: State,
+  saved: Suggestion,
+  names: Names,
+) -> Bool {
+  shows_author(shown.maker, db, saved.maker, names)
+    and (shown.order, shown.accepted) == (saved.order, saved.accepted)
+    and shown.reason == saved.reason
 }
 
 spec fn shows_place(place: Place, db: State, ranking: Ranking, at: Int, names: Names) -> Bool {

@@ -232,6 +232,18 @@ pub State is saved_state.Stored {
     )
     proved require kept_billing
 
+    kept_orders = tx.keeps_rule(
+      "a suggestion lists each author once, with any senior author last and apart",
+      rules.suggestions_are_valid(before, after),
+    )
+    proved require kept_orders
+
+    kept_offers = tx.keeps_rule(
+      "no two orders on offer are the same, or by the same author",
+      rules.offers_stay_distinct(before, after),
+    )
+    proved require kept_offers
+
     kept_final = tx.keeps_rule("a final order never changes", rules.final_stays(before, after))
     proved require kept_final
 

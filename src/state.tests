@@ -5,7 +5,7 @@ import ../share/plan { Part, Plan }
 import ../share/sheet { Points }
 import ./papers { sample_plan }
 import ./ranking { rank, sheet_of }
-import ./round { Proposal, Reason, Round }
+import ./round { Order, Proposal, Reason, Round }
 
 // Returns the first rule that `user_id` would break by this edit, or none if it's allowed. They
 // spend one of each allowance on it.
@@ -471,6 +471,62 @@ test "nobody changes the billing in someone else's name, or in nobody's" {
     == unless(by is none, rule)
 }
 
+// The proposed order is Cy, Ann and Bo, with the last two billed equally.
+fn suggest(edit db: State, maker: Str, authors: [Text] = three, equal_billing: [Int] = []) {
+  order = Order { authors, equal_billing: Set.of(equal_billing) }
+  edit_proposal(edit db, proposal => {
+    proposal = proposal.with_suggestion(maker, order, "Why not", Moment.epoch())
+  })
+}
+
+fn suggested_by_bo() -> State {
+  var db = in_review()
+  suggest(edit db, "bo")
+  db
+}
+
+const whole_order = "a suggestion lists each author once, with any senior author last and apart"
+
+test "a suggestion lists each author once, and only bills neighbors equally" {
+  expect broken_by(in_review(), "bo", db => suggest(edit db, "bo", three, [0, 1])) is none
+  for names in ["ann bo", "ann bo bo", "ann bo mal", "ann bo cy mal", "ann bo cy cy"] {
+    authors = names.words().list().map(name => Text(name))
+    expect broken_by(in_review(), "bo", db => suggest(edit db, "bo", authors)) == whole_order
+  }
+
+  for place in [-1, 2] {
+    expect broken_by(in_review(), "bo", db => suggest(edit db, "bo", three, [place])) == whole_order
+  }
+}
+
+test "a suggestion has the senior author last, and billed equally with nobody" {
+  (senior, place) = (each("bo", "cy"), each(0, 1))
+  var before = in_review()
+  _ = before.papers.update("p", paper => {
+    paper = Paper { ..paper, senior, round: paper.round.map(it => Round { ..it, senior }) }
+  })
+
+  expect broken_by(before, "bo", db => suggest(edit db, "bo", three, [place]))
+    == unless(senior == "cy" and place == 0, whole_order)
+}
+
+test "no two orders on offer are the same, and nobody has two suggestions" {
+  (before, rule) = (suggested_by_bo(), "no two orders on offer are the same, or by the same author")
+  proposed: List<Text> = ["cy", "ann", "bo"]
+  expect broken_by(before, "cy", db => suggest(edit db, "cy", three, [0])) is none
+  expect broken_by(before, "bo", db => suggest(edit db, "bo", three, [0])) == rule
+  expect broken_by(before, "cy", db => suggest(edit db, "cy")) == rule
+  expect broken_by(before, "cy", db => suggest(edit db, "cy", proposed, [1])) == rule
+
+  var unbilled = in_review()
+  suggest(edit unbilled, "bo", proposed)
+  expect broken_by(
+    unbilled,
+    "cy",
+    db => edit_proposal(edit db, it => bill_separately(edit it, "cy")),
+  ) == rule
+}
+
 test "a final order never changes" {
   var before = in_review()
   for author in ["ann", "bo"] { accept(edit before, author) }
@@ -481,7 +537,7 @@ test "a final order never changes" {
 
 test "a paper, a round, an invitation or an undone acceptance is counted as what it is" {
   (needed, spent) = (each(Allowance.all), each(Allowance.all))
-  before = if needed is :rebillings { accepted_by_bo() } else { in_setup() }
+  before = if needed is :rebillings | :suggestions { accepted_by_bo() } else { in_setup() }
   broken = broken_by_only(before, "ann", db => {
     db.spend("ann", Moment.epoch(), spent)
     match needed {
@@ -492,6 +548,7 @@ test "a paper, a round, an invitation or an undone acceptance is counted as what
         bill_separately(edit proposal, "ann")
         proposal.accepted = Map()
       })
+      :suggestions => suggest(edit db, "ann")
     }
   })
 

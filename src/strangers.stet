@@ -10,11 +10,12 @@ import ./history
 import ./invitations
 import ./papers
 import ./review { Terms }
-import ./round { Reason }
+import ./round { Order, Reason }
 import ./rounds { Lineup }
 import ./secrecy { tried }
 import ./sheets
 import ./state { State }
+import ./suggestions
 
 pub data Caller { user: User, db: State, tx: Tx }
 
@@ -177,5 +178,20 @@ pub fn ask_for_another(caller: Caller, id: Text, number: Int, reason: Reason) ->
   caller.needs_authorship(
     id,
     (db, tx) => review.ask_for_another(caller.user, edit db, edit tx, id, number, reason),
+  )
+}
+
+pub fn suggest(
+  caller: Caller,
+  id: Text,
+  number: Int,
+  order: Order,
+  reason: Reason,
+) -> ProofOnly<Bool> fails nothing {
+  claim result
+
+  caller.needs_authorship(
+    id,
+    (db, tx) => suggestions.suggest(caller.user, edit db, edit tx, id, number, order, reason),
   )
 }

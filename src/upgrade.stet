@@ -5,7 +5,7 @@ import ./paper { Paper }
 import ./round { PastRound, Round }
 import ./state { database, State }
 
-// A change can write 64 MB, and the largest round is about 30 KB.
+// A change can write 64 MB, and the largest round that has no names is about 30 KB.
 const rounds_per_change = 500
 
 // A round that was saved without names takes those that its authors have now. If the server stops

@@ -1,0 +1,86 @@
+// Orders that authors suggest beside the proposed one.
+import calls
+import server/backend { Tx, User }
+import ./access
+import ./authors
+import ./news
+import ./paper { Paper }
+import ./round { Order, Proposal, Reason, Round }
+import ./rules
+import ./state { State }
+
+// In this file, `id` is a paper's, and `number` is a round's.
+export mutation suggest(
+  user: User,
+  edit db: State,
+  edit tx: Tx,
+  id: Text,
+  number: Int,
+  order: Order,
+  reason: Reason,
+) {
+  claim succeeds
+    == (access.may_in_round(old db, user.id, id, number, :answer)
+      and (old db).papers.row(id)?.round is some(round)
+      and round.proposal is some(was)
+      and rules.may_be_offered(order, round)
+      and order != was.order()
+      and every _, other in was.suggestions { other.maker != user.id and other.order != order }
+      and (old db).usage_on(user.id, old tx.now).suggestions < 50)
+
+  // What's saved is what was sent.
+  claim if succeeds {
+    db.papers.row(id)?.round?.proposal is some(proposal)
+      and proposal.suggestions.get(proposal.suggestions_made) is some(made)
+      and (made.maker == user.id and made.order == order and made.reason == reason)
+  }
+
+  (paper, round) = access.round(db, user, id, number, :answer)
+  proposal = round.proposal else panic("a round that can be answered has a proposal")
+  if proposal.suggestions.any((_, other) => other.maker == user.id) {
+    fail calls.invalid("You already have a suggestion. Withdraw it before you make another.")
+  }
+
+  check_order(order, round)
+  if order == proposal.order() {
+    fail calls.invalid("That's the proposed order, with the same billing.")
+  }
+
+  check_not_suggested(db, round, proposal, order)
+  db.spend(user.id, tx.now, :suggestions)
+  updated = Round { ..round, proposal: proposal.with_suggestion(user.id, order, reason, tx.now) }
+  db.papers.put(id, Paper { ..paper, round: updated })
+  news.tell_others(db, edit tx, id, paper.authors, :suggested)
+}
+
+fn check_order(order: Order, round: Round) {
+  claim succeeds == rules.may_be_offered(order, round)
+
+  listed = order.authors
+  if listed.size != round.authors.size
+      or listed.any(author => not round.authors.has(author))
+      or round.authors.any(author => listed.count(other => other == author) != 1) {
+    fail calls.invalid("List each of this round's authors exactly once, and nobody else.")
+  }
+
+  last = listed.size - 1
+  if order.equal_billing.any(place => place < 0 or place >= last) {
+    fail calls.invalid("Equal billing is only for two neighbors in the order.")
+  }
+
+  senior = round.senior else return
+  if listed[last] != senior { fail calls.invalid("The senior author has to stay last.") }
+  if order.equal_billing.has(last - 1) {
+    fail calls.invalid("The senior author can't be billed equally with anyone.")
+  }
+}
+
+pub fn check_not_suggested(db: State, round: Round, proposal: Proposal, order: Order) {
+  claim succeeds == every _, other in proposal.suggestions { other.order != order }
+
+  for _, other in proposal.suggestions {
+    if other.order != order { continue }
+    maker = authors.label(db.profiles, other.maker, round.names)
+    fail calls.invalid("That would be the same as {maker}'s suggestion, with the same billing.")
+  }
+}

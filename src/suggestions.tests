@@ -1,0 +1,119 @@
+// The numbered cases are those of the ticket that asked for suggestions.
+import calls { ExportCall }
+import server/scenarios { TestClient }
+import ../share/sheet { Sheet }
+import ./account { joined }
+import ./group { Group, with_full_names }
+import ./main { play }
+import ./review { accepting, seen_now }
+import ./shown_round { ShownSuggestion }
+import ./papers
+
+// Round 1 has proposed Ann, Bo, Cy and Di, with no near tie.
+pub fn with_totals() -> Group {
+  group = with_full_names()
+  group.play_round()
+  group
+}
+
+// The same order, but Bo has 25.5% and Cy has 24.5%, which is a near tie.
+pub fn with_near_tie() -> Group {
+  var group = with_full_names()
+  group.sheets[0] = Sheet { points: [[0, 32, 48, 20]] }
+  group.play_round()
+  group
+}
+
+// `names` are first names, as in "Ann Cy Bo Di". A word that isn't one is taken for an id.
+pub fn order_of(group: Group, names: Str, equal_billing: [Int] = []) -> Order {
+  everyone = group.paper().authors
+  ids = names.words().list().map(name => {
+    everyone.first_where(it => it.email == "{name.lower_ascii()}@example.com")?.id else Text(name)
+  })
+
+  Order { authors: ids, equal_billing: Set.of(equal_billing) }
+}
+
+// The call that suggests this in the paper's latest round.
+pub fn suggesting(
+  group: Group,
+  names: Str = "Ann Cy Bo Di",
+  equal_billing: [Int] = [],
+  reason: Reason = "I ran every experiment alone",
+) -> ExportCall<()> {
+  order = order_of(group, names, equal_billing: equal_billing)
+  Server.suggestions.suggest(group.id, group.paper().lineup.rounds_opened, order, reason)
+}
+
+pub fn standing(group: Group) -> List<ShownSuggestion> {
+  group.paper().round?.proposal?.suggestions else []
+}
+
+// The first names of those who have accepted each order on offer, starting with the proposed one.
+pub fn acceptances(group: Group) -> List<Text> {
+  seats = copy (group.paper().round else panic("no round is open")).seats
+  accepted = [seats.filter(seat => seat.accepted is not none)]
+    + standing(group).map(it => seats.filter(seat => it.accepted.has(seat.author.id)))
+  accepted.map(those => those.map(seat => Text(seat.author.name.cut(' ').0)).join(" "))
+}
+
+fn expect_refused(group: Group, caller: TestClient, call: ExportCall<()>, message: Str) {
+  before = group.paper()
+  expect caller.send(call) fails e and e.message.contains(message)
+  expect group.paper() == before
+}
+
+test "case 5: a suggestion is refused if it's malformed, a duplicate or its maker's second"
+    with scenarios {
+  play(() => {
+    (group, mal) = (with_totals(), joined("mal"))
+    mal_id = mal.send(Server.papers.get(mal.send(Server.papers.start(group.paper().plan)))).lead.id
+    group.cy.send(suggesting(group))
+    expect standing(group).map(it => it.order) == [order_of(group, "Ann Cy Bo Di")]
+    expect acceptances(group) == ["", "Cy"]
+
+    for names in ["", "Bo Ann Cy", "Bo Ann Bo Di", "Bo Ann Cy Di {mal_id}", "Bo Ann Cy {mal_id}"] {
+      expect_refused(group, group.di, suggesting(group, names), "exactly once")
+    }
+
+    for place in [-1, 3] {
+      expect_refused(group, group.di, suggesting(group, "Bo Ann Cy Di", [place]), "two neighbors")
+    }
+
+    expect_refused(group, group.di, suggesting(group, "Ann Bo Cy Di"), "the proposed order")
+    expect_refused(group, group.di, suggesting(group, reason: "Mine"), "Cy Ng's suggestion")
+    expect_refused(group, group.cy, suggesting(group, "Cy Ann Bo Di"), "already have a suggestion")
+    expect_refused(group, mal, suggesting(group, "Bo Ann Cy Di"), "There's no such paper")
+  })
+}
+
+test "case 6: a senior author stays last, and is billed equally with nobody" with scenarios {
+  play(() => {
+    group = with_full_names()
+    group.ann.send(Server.authors.set_senior(group.id, group.id_of("Ann Abel")))
+    group.play_round()
+    expect_refused(group, group.cy, suggesting(group, "Cy Bo Ann Di"), "has to stay last")
+    expect_refused(group, group.cy, suggesting(group, "Cy Bo Di Ann", [2]), "billed equally")
+    group.cy.send(suggesting(group, "Cy Bo Di Ann"))
+    group.di.send(suggesting(group, "Cy Bo Di Ann", [0, 1]))
+    expect_refused(group, group.bo, suggesting(group, "Cy Bo Di Ann", [1, 0, 1]), "Di Roy's")
+  })
+}
+
+test "a change of billing can't duplicate a suggestion, and undoes none of their acceptances"
+    with scenarios {
+  play(() => {
+    group = with_near_tie()
+    group.ann.send(accepting(group))
+    group.cy.send(suggesting(group))
+    expect acceptances(group) == ["Ann", "Cy"]
+    group.bo.send(Server.review.set_billing(seen_now(group), 1, true))
+    expect acceptances(group) == ["", "Cy"]
+
+    // The order that was first proposed is no longer on offer, so Di can suggest it.
+    expect_refused(group, group.di, suggesting(group, "Ann Bo Cy Di", [1]), "the proposed order")
+    group.di.send(suggesting(group, "Ann Bo Cy Di"))
+    rebilling = Server.review.set_billing(seen_now(group), 1, false)
+    expect_refused(group, group.bo, rebilling, "Di Roy's suggestion")
+  })
+}
