@@ -6,19 +6,19 @@ import server/private_rows
 import ../share/sheet { Sheet }
 import ./paper { Paper, Stage }
 import ./ranking { rank, Ranking }
-import ./round { PastRound, Round }
+import ./round { is_agreed, PastRound, Round }
 import ./rules
 import ./state { State }
 
-// To prepare is to do the lead's work before a round, on the plan and the list of authors.
+// To prepare is to do the lead's work before a round, on the plan and the list of authors. To
+// answer is to do any of what an author can about the orders on offer.
 pub type Action = see | prepare | remove_author | leave | delete | call_off | hand_in | answer
 
 // The rules in NOTES.md, written without the tables below, which are proved to agree with it.
 pub spec fn may(user_id: Str, action: Action, saved: Paper) -> Bool {
   (is_lead, is_between_rounds) = (saved.lead == user_id, saved.round is none)
   is_collecting = saved.round is some(current) and current.proposal is none
-  is_final = saved.round?.proposal is some(order)
-    and every author in saved.authors { order.accepted.has(author) }
+  is_final = saved.round?.proposal is some(proposal) and is_agreed(proposal, saved.authors)
   saved.authors.has(user_id) and match action {
     :see => true
     :prepare => is_lead and is_between_rounds
@@ -27,8 +27,7 @@ pub spec fn may(user_id: Str, action: Action, saved: Paper) -> Bool {
     :leave => not is_lead and not is_final
     :call_off => is_lead and is_collecting
     :hand_in => is_collecting
-    :answer => saved.round?.proposal is some(proposal)
-      and any author in saved.authors { not proposal.accepted.has(author) }
+    :answer => saved.round?.proposal is not none and not is_final
   }
 }
 

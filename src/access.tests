@@ -16,7 +16,7 @@ import ./review { Terms }
 import ./sheets
 import ./reset
 import ./round { Order }
-import ./suggestions
+import ./suggestions { SuggestionKey }
 
 // This fails if a user can see or change what's another's, or use what's only for staff. It finds
 // each export by itself, so a new one is covered too. If the app is meant to share
@@ -90,6 +90,7 @@ pub fn try_more_calls(caller: TestClient, id: Str, author: Str, number: Int = 1)
   listed = caller.send(Server.papers.get(id)).authors.map(it => it.id) catch _ { [Text(author)] }
   order = Order { authors: listed.reversed(), equal_billing: Set() }
   _ = caller.post_call(Server.suggestions.suggest(id, number, order, "Let's see what that shows"))
+  _ = caller.post_call(Server.suggestions.accept(SuggestionKey { id, round: number, number: 1 }))
   _ = caller.post_call(Server.review.ask_for_another(id, number, "Let's see what that shows"))
 }
 
@@ -213,6 +214,7 @@ fn set_up_rounds(name: Str, ann: TestClient, bo: TestClient, cy: TestClient) {
   ann.send(Server.review.accept(Seen.of(Terms { id, number: 3, equal_billing: [1] })))
   order = Order { authors: ann.send(Server.papers.get(id)).lineup.authors, equal_billing: Set() }
   bo.send(Server.suggestions.suggest(id, 3, order, "A suggestion from {name}"))
+  ann.send(Server.suggestions.accept(SuggestionKey { id, round: 3, number: 1 }))
 }
 
 fn hand_in_all(id: Str, number: Int, authors: [TestClient]) {

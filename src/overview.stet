@@ -3,11 +3,12 @@ import server/backend { User }
 import ./access
 import ./authors
 import ./paper { Paper, Stage }
+import ./round { Round }
 import ./shown_round
 import ./state { State }
 
-// `authors` is in the proposed order, once there is one. `done` counts those who have done their
-// part in this stage.
+// `authors` is in the final order, or else the proposed one, once there is one. `done` counts those
+// who have done their part in this stage.
 pub data ListedPaper {
   key id: Text,
   title: Text,
@@ -34,33 +35,47 @@ export query papers(user: User, db: State) -> List<ListedPaper> {
 spec fn is_summary_of(listed: ListedPaper, db: State, paper: Paper) -> Bool {
   listed.title == paper.plan.title
     and listed.stage == paper.stage()
-    and listed.authors.map(name => some(name)) == match paper.round?.proposal {
-      some(proposal) =>
-        proposal.ranking.standings.map(it => shown_round.name_on(db, paper, it.author))
-      none => paper.authors.map(author => shown_round.name_on(db, paper, author))
-    }
+    and listed.authors.map(name => some(name))
+      == order_to_list(paper).map(author => shown_round.name_on(db, paper, author))
+}
+
+spec fn order_to_list(paper: Paper) -> [Text] {
+  proposal = paper.round?.proposal else return paper.authors
+  if paper.round?.final_suggestion() is some(number)
+      and proposal.suggestions.get(number) is some(agreed) {
+    return agreed.order.authors
+  }
+
+  proposal.ranking.standings.map(standing => standing.author)
 }
 
 fn describe(db: State, user: User, id: Str, paper: Paper) -> ListedPaper {
   claim result.id == id and is_summary_of(result, db, paper)
 
-  ranked = paper.round?.proposal?.ranking.standings.map(standing => standing.author)
+  ranked = if paper.round is some(round) { order_so_far(round) } else { none }
   (names, waiting) = (authors.names_on(db, paper), awaited(paper))
+  fewest = waiting.map(those => those.size).min() else never
   ListedPaper {
     id,
     title: paper.plan.title,
     authors: (ranked else paper.authors).map(author => authors.name_in(names, author)),
     stage: paper.stage(),
-    done: paper.authors.size - waiting.size,
-    is_your_turn: waiting.has(user.id),
+    done: paper.authors.size - fewest,
+    is_your_turn: waiting.any(those => those.size == fewest and those.has(user.id)),
   }
 }
 
-// The authors who have to act before the paper can move on.
-fn awaited(paper: Paper) -> List<Text> {
-  round = paper.round else return if paper.invited.is_empty() { [paper.lead] } else { [] }
-  match round.proposal {
-    some(proposal) => round.authors.filter(author => not proposal.accepted.has(author))
-    none => round.authors.filter(author => not round.handed_in.has(author))
-  }
+fn order_so_far(round: Round) -> List<Text>? {
+  proposal = try round.proposal
+  number = round.final_suggestion() else return proposal.order().authors
+  proposal.suggestions[number].order.authors
+}
+
+// For each way that the paper can move on, the authors who have to act first. There's one for each
+// order on offer, and otherwise just one.
+fn awaited(paper: Paper) -> List<List<Text>> {
+  round = paper.round else return [if paper.invited.is_empty() { [paper.lead] } else { [] }]
+  proposal = round.proposal else return [round.authors.filter(it => not round.handed_in.has(it))]
+  offers = [proposal.accepted] + proposal.suggestions.map((_, suggestion) => suggestion.accepted)
+  offers.map(accepted => round.authors.filter(author => not accepted.has(author)))
 }

@@ -1,6 +1,6 @@
 // A paper, as it's saved.
 import ../share/plan { Plan }
-import ./round { Round }
+import ./round { is_agreed, Round }
 
 pub const max_authors = 30
 
@@ -27,10 +27,8 @@ pub data Paper {
 pub type Stage = setup | sheets | review | final
 
 pub fn Paper.stage(self) -> Stage {
-  // An order is final exactly when all of the paper's authors have accepted its current round.
-  claim (result is :final)
-    == (@round?.proposal is some(proposal)
-      and every author in @authors { proposal.accepted.has(author) })
+  // A paper is final exactly when all of its authors have accepted one of its round's orders.
+  claim (result is :final) == (@round?.proposal is some(it) and is_agreed(it, @authors))
 
   round = @round else return :setup
   if round.proposal is none { :sheets } else if round.is_final() { :final } else { :review }

@@ -35,6 +35,7 @@ export mutation accept(user: User, edit db: State, edit tx: Tx, seen: Seen<Terms
       and saved_proposal(db, shown.id) is some(proposal)
       and proposal.equal_billing == shown.equal_billing
       and proposal.accepted.has(user.id)
+      and saved_proposal(old db, shown.id)?.suggestions == proposal.suggestions
   }
 
   id = seen.value.id

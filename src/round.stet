@@ -51,10 +51,36 @@ pub fn Proposal.order(self) -> Order {
 }
 
 pub fn Round.is_final(self) -> Bool {
-  claim result == (@proposal is some(it) and every author in @authors { it.accepted.has(author) })
+  claim result == (@proposal is some(it) and is_agreed(it, @authors))
 
   proposal = @proposal else return false
-  @authors.all(author => proposal.accepted.has(author))
+  @authors.all(author => proposal.accepted.has(author)) or @final_suggestion() is not none
+}
+
+// One and the same order on offer has been accepted by all of these authors.
+pub spec fn is_agreed(proposal: Proposal, authors: [Text]) -> Bool {
+  (every author in authors { proposal.accepted.has(author) })
+    or any _, suggestion in proposal.suggestions {
+      every author in authors { suggestion.accepted.has(author) }
+    }
+}
+
+// The number of the suggestion that every author has accepted, if there is one.
+pub fn Round.final_suggestion(self) -> Int? {
+  claim if result is some(number) {
+    @proposal?.suggestions.get(number) is some(it) and @authors.all(id => it.accepted.has(id))
+  } else {
+    @proposal is none
+      or (@proposal is some(proposal)
+        and every _, it in proposal.suggestions { not @authors.all(id => it.accepted.has(id)) })
+  }
+
+  proposal = try @proposal
+  for number, suggestion in proposal.suggestions {
+    if @authors.all(author => suggestion.accepted.has(author)) { return number }
+  }
+
+  none
 }
 
 // `ranking` is none while any sheet is missing.
@@ -74,6 +100,18 @@ pub fn Round.accepted_by(self, author: Str, now: Moment) -> Round {
   var round = copy self
   if edit round.proposal is some(proposal) and not proposal.accepted.has(author) {
     proposal.accepted[author] = now
+  }
+
+  round
+}
+
+// The same, for the suggestion with this number.
+pub fn Round.with_suggestion_accepted(self, number: Int, author: Str, now: Moment) -> Round {
+  var round = copy self
+  if edit round.proposal is some(proposal)
+      and edit proposal.suggestions.get(number) is some(suggestion)
+      and not suggestion.accepted.has(author) {
+    suggestion.accepted[author] = now
   }
 
   round

@@ -6,7 +6,7 @@ import ../share/sheet { Sheet }
 import ./allowance { Allowance }
 import ./paper { Paper }
 import ./ranking { are_complete, rank, Ranking }
-import ./round { Order, PastRound, Proposal, Round }
+import ./round { Order, PastRound, Proposal, Round, Suggestion }
 import ./state { State }
 
 // Someone who is invited isn't a stranger, since they have to be able to answer.
@@ -284,6 +284,42 @@ fn has_first_billing(proposal: Proposal) -> Bool {
   })
 }
 
+// A suggestion is made in the user's own name, under a number that its round has never used, and
+// is never edited. Each of its acceptances was already there, or is the user's own and is made now.
+pub fn suggestions_are_own(user: Str, at: Moment, before: State, after: State) -> Bool {
+  after.papers.all_changes(before.papers, (_, was, now) => {
+    later = now?.round?.proposal else return true
+    earlier = was?.round?.proposal else return later.suggestions.is_empty()
+    earlier.suggestions_made <= later.suggestions_made and later.suggestions.all((number, it) => {
+      if earlier.suggestions.get(number) is some(kept) { return is_kept(kept, it, user, at) }
+      earlier.suggestions_made < number <= later.suggestions_made and is_just_made(it, user, at)
+    })
+  })
+}
+
+fn is_just_made(suggestion: Suggestion, user: Str, at: Moment) -> Bool {
+  suggestion.maker == user
+    and suggestion.accepted.get(user) == at
+    and suggestion.accepted.all((author, _) => author == user)
+}
+
+fn is_kept(was: Suggestion, now: Suggestion, user: Str, at: Moment) -> Bool {
+  now == Suggestion { ..was, accepted: now.accepted } and now.accepted.all((author, when) => {
+    was.accepted.get(author) == when or (author == user and when == at)
+  })
+}
+
+// Only its maker can take a suggestion away, and until then it loses no acceptance.
+pub fn suggestions_stand(user: Str, before: State, after: State) -> Bool {
+  after.papers.all_changes(before.papers, (_, was, now) => {
+    (some(earlier), some(later)) = (was?.round?.proposal, now?.round?.proposal) else return true
+    earlier.suggestions.all((number, suggestion) => {
+      kept = later.suggestions.get(number) else return suggestion.maker == user
+      suggestion.accepted.all((author, when) => kept.accepted.get(author) == when)
+    })
+  })
+}
+
 // A new suggestion lists its round's authors. Other rules keep both from changing.
 pub fn suggestions_are_valid(before: State, after: State) -> Bool {
   after.papers.all_changes(before.papers, (_, was, now) => {
@@ -321,6 +357,25 @@ fn are_distinct(proposal: Proposal) -> Bool {
       number == other_number or (one.order != other.order and one.maker != other.maker)
     })
   })
+}
+
+// A paper that's already final is left to `final_stays`.
+pub fn one_order_is_final(before: State, after: State) -> Bool {
+  after.papers.all_changes(before.papers, (_, was, now) => {
+    round = now?.round else return true
+    proposal = round.proposal else return true
+    was?.stage() == :final or proposal.suggestions.all((number, one) => {
+      not has_everyone(one.accepted, round)
+        or (not has_everyone(proposal.accepted, round)
+          and proposal.suggestions.all((other_number, other) => {
+            number == other_number or not has_everyone(other.accepted, round)
+          }))
+    })
+  })
+}
+
+fn has_everyone(accepted: Map<Text, Moment>, round: Round) -> Bool {
+  round.authors.all(author => accepted.has(author))
 }
 
 pub fn final_stays(before: State, after: State) -> Bool {

@@ -18,7 +18,7 @@ import ./round { Order, Reason }
 import ./rounds { Lineup }
 import ./sheets
 import ./state { SavedSheet, State }
-import ./suggestions
+import ./suggestions { SuggestionKey }
 
 type SheetTable = store.Table<(Text, Int, Text), Private<SavedSheet>>
 
@@ -272,6 +272,12 @@ pub fn suggest(
   worlds.mutation_hides_sheets(
     (db, tx) => suggestions.suggest(worlds.user, edit db, edit tx, id, number, order, reason)
   )
+}
+
+pub fn accept_suggestion(worlds: Worlds, key: SuggestionKey) -> ProofOnly<Bool> fails nothing {
+  claim result
+
+  worlds.mutation_hides_sheets((db, tx) => suggestions.accept(worlds.user, edit db, edit tx, key))
 }
 
 // ## Handing in a sheet

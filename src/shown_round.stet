@@ -11,12 +11,14 @@ import ./state { State }
 pub data Seat { author: Author, has_handed_in: Bool, accepted: Moment? }
 
 // `senior` is that author's label, and so are `billed_by` and an Ending's `by`.
+// `final_suggestion` is the number of the one that every author has accepted.
 pub data ShownRound {
   number: Int,
   plan: Plan,
   senior: Text?,
   seats: List<Seat>,
   proposal: ShownProposal?,
+  final_suggestion: Int?,
 }
 
 pub data ShownProposal {
@@ -53,6 +55,7 @@ pub fn show(db: State, user: User, round: Round) -> ShownRound {
       accepted: round.proposal?.accepted.get(id),
     }),
     proposal: round.proposal.map(proposal => show_proposal(db, user, proposal, round.names)),
+    final_suggestion: round.final_suggestion(),
   }
 }
 
@@ -129,6 +132,7 @@ pub spec fn is_picture_of(shown: ShownRound, db: State, user: User, round: Round
   shown.number == round.number
     and shown.plan == round.plan
     and shown.senior == round.senior.map(id => authors.label(db.profiles, id, round.names))
+    and shown.final_suggestion == round.final_suggestion()
     and shown.seats.size == round.authors.size
     and every at, seat in shown.seats { shows_seat(seat, db, round, round.authors[at]) }
     and every seat in shown.seats { seat.author.is_you == (seat.author.id == user.id) }

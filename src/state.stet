@@ -232,6 +232,18 @@ pub State is saved_state.Stored {
     )
     proved require kept_billing
 
+    kept_makers = tx.keeps_rule(
+      "a suggestion and its acceptances are their authors' own, and it's never edited",
+      rules.suggestions_are_own(user, tx.now, before, after),
+    )
+    proved require kept_makers
+
+    kept_suggestions = tx.keeps_rule(
+      "a suggestion and its acceptances stand until its maker withdraws it",
+      rules.suggestions_stand(user, before, after),
+    )
+    proved require kept_suggestions
+
     kept_orders = tx.keeps_rule(
       "a suggestion lists each author once, with any senior author last and apart",
       rules.suggestions_are_valid(before, after),
@@ -243,6 +255,9 @@ pub State is saved_state.Stored {
       rules.offers_stay_distinct(before, after),
     )
     proved require kept_offers
+
+    kept_one = tx.keeps_rule("at most one order is final", rules.one_order_is_final(before, after))
+    proved require kept_one
 
     kept_final = tx.keeps_rule("a final order never changes", rules.final_stays(before, after))
     proved require kept_final

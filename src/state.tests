@@ -5,7 +5,7 @@ import ../share/plan { Part, Plan }
 import ../share/sheet { Points }
 import ./papers { sample_plan }
 import ./ranking { rank, sheet_of }
-import ./round { Order, Proposal, Reason, Round }
+import ./round { Order, Proposal, Reason, Round, Suggestion }
 
 // Returns the first rule that `user_id` would break by this edit, or none if it's allowed. They
 // spend one of each allowance on it.
@@ -525,6 +525,95 @@ test "no two orders on offer are the same, and nobody has two suggestions" {
     "cy",
     db => edit_proposal(edit db, it => bill_separately(edit it, "cy")),
   ) == rule
+}
+
+fn edit_suggestion(edit db: State, make_edit: fn(edit Suggestion)) {
+  edit_proposal(edit db, proposal => make_edit(edit proposal.suggestions[1]))
+}
+
+fn accept_suggestion(edit db: State, author: Str, at: Moment = Moment.epoch()) {
+  edit_suggestion(edit db, suggestion => { suggestion.accepted[author] = at })
+}
+
+const own_suggestion =
+  "a suggestion and its acceptances are their authors' own, and it's never edited"
+
+test "a suggestion starts in its maker's name, with their acceptance alone" {
+  expect broken_by(in_review(), "ann", db => suggest(edit db, "bo")) == own_suggestion
+  for accepted in [List<Text>(), ["ann"], ["ann", "bo"]] {
+    made = broken_by(in_review(), "bo", db => {
+      suggest(edit db, "bo")
+      edit_suggestion(edit db, it => { it.accepted = Map.of(accepted, id => (id, Moment.epoch())) })
+    })
+
+    expect made == own_suggestion
+  }
+
+  carried_over = copy (suggested_by_bo().papers.get("p")?.round?.proposal else never)
+  expect broken_by_proposing(carried_over) == own_suggestion
+}
+
+test "a suggestion never takes the number of one that was withdrawn" {
+  var before = suggested_by_bo()
+  edit_proposal(edit before, proposal => proposal.suggestions.clear())
+  expect broken_by(before, "bo", db => suggest(edit db, "bo")) is none
+  expect broken_by(before, "bo", db => { db = suggested_by_bo() }) == own_suggestion
+  expect broken_by(before, "bo", db => { db = in_review() }) == own_suggestion
+}
+
+test "nobody edits a suggestion, not even its maker" {
+  part = each("order", "billing", "reason", "maker")
+  edited = broken_by(suggested_by_bo(), "bo", db => edit_suggestion(edit db, it => match part {
+    "order" => it.order.authors.reverse()
+    "billing" => _ = it.order.equal_billing.add(0)
+    "reason" => it.reason = "Something else"
+    else => it.maker = "cy"
+  }))
+
+  expect edited == own_suggestion
+}
+
+test "nobody accepts a suggestion for someone else, or at another time" {
+  (user, before) = (each("ann", "bo", "cy"), suggested_by_bo())
+  expect broken_by(before, user, db => accept_suggestion(edit db, "cy"))
+    == unless(user == "cy", own_suggestion)
+  expect broken_by(before, user, db => accept_suggestion(edit db, "cy", at: Moment.epoch() + 1h))
+    == own_suggestion
+}
+
+test "only its maker takes a suggestion away, and nobody drops one of its acceptances" {
+  rule = "a suggestion and its acceptances stand until its maker withdraws it"
+  (user, before) = (each("ann", "bo"), suggested_by_bo())
+  expect broken_by(before, user, db => edit_proposal(edit db, it => it.suggestions.clear()))
+    == unless(user == "bo", rule)
+  expect broken_by(before, user, db => edit_suggestion(edit db, it => it.accepted.clear())) == rule
+}
+
+test "one change can't make two orders final" {
+  var before = suggested_by_bo()
+  suggest(edit before, "ann", three.reversed())
+  for author in ["ann", "bo"] {
+    accept(edit before, author)
+    accept_suggestion(edit before, author)
+    edit_proposal(edit before, it => { it.suggestions[2].accepted[author] = Moment.epoch() })
+  }
+
+  orders = [each(false, true), each(false, true), each(false, true)]
+  broken = broken_by(before, "cy", db => edit_proposal(edit db, proposal => {
+    if orders[0] { proposal.accepted["cy"] = Moment.epoch() }
+    for number in 1..=2 {
+      if orders[number] { proposal.suggestions[number].accepted["cy"] = Moment.epoch() }
+    }
+  }))
+
+  expect broken == unless(orders.count(it => it) <= 1, "at most one order is final")
+}
+
+test "a final suggestion is never withdrawn" {
+  var before = suggested_by_bo()
+  for author in ["ann", "cy"] { accept_suggestion(edit before, author) }
+  expect broken_by(before, "bo", db => edit_proposal(edit db, it => it.suggestions.clear()))
+    == "a final order never changes"
 }
 
 test "a final order never changes" {

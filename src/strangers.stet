@@ -15,7 +15,7 @@ import ./rounds { Lineup }
 import ./secrecy { tried }
 import ./sheets
 import ./state { State }
-import ./suggestions
+import ./suggestions { SuggestionKey }
 
 pub data Caller { user: User, db: State, tx: Tx }
 
@@ -193,5 +193,14 @@ pub fn suggest(
   caller.needs_authorship(
     id,
     (db, tx) => suggestions.suggest(caller.user, edit db, edit tx, id, number, order, reason),
+  )
+}
+
+pub fn accept_suggestion(caller: Caller, key: SuggestionKey) -> ProofOnly<Bool> fails nothing {
+  claim result
+
+  caller.needs_authorship(
+    key.id,
+    (db, tx) => suggestions.accept(caller.user, edit db, edit tx, key),
   )
 }

@@ -5,11 +5,18 @@ import ./access
 import ./authors
 import ./news
 import ./paper { Paper }
-import ./round { Order, Proposal, Reason, Round }
+import ./round { Order, Proposal, Reason, Round, Suggestion }
 import ./rules
 import ./state { State }
 
-// In this file, `id` is a paper's, and `number` is a round's.
+// Names a suggestion for good, since none is edited and no number is used twice. `id` is a paper's.
+pub data SuggestionKey { id: Text, round: Int, number: Int }
+
+spec fn saved(db: State, key: SuggestionKey) -> Suggestion? {
+  round = try db.papers.row(key.id)?.round
+  if round.number == key.round { round.proposal?.suggestions.get(key.number) } else { none }
+}
+
 export mutation suggest(
   user: User,
   edit db: State,
@@ -82,5 +89,34 @@ pub fn check_not_suggested(db: State, round: Round, proposal: Proposal, order: O
     if other.order != order { continue }
     maker = authors.label(db.profiles, other.maker, round.names)
     fail calls.invalid("That would be the same as {maker}'s suggestion, with the same billing.")
+  }
+}
+
+export mutation accept(user: User, edit db: State, edit tx: Tx, key: SuggestionKey) {
+  claim succeeds
+    == (access.may_in_round(old db, user.id, key.id, key.round, :answer)
+      and saved(old db, key) is not none)
+  claim if succeeds { saved(db, key)?.accepted.has(user.id) == true }
+
+  // It counts for no other order.
+  claim if succeeds {
+    db.papers.differs_only_at((old db).papers, key.id)
+      and db.papers.row(key.id)?.round?.proposal is some(now)
+      and (old db).papers.row(key.id)?.round?.proposal is some(was)
+      and now.accepted == was.accepted
+      and every number: Int {
+        number == key.number or now.suggestions.get(number) == was.suggestions.get(number)
+      }
+  }
+
+  (paper, round) = access.round(db, user, key.id, key.round, :answer)
+  if round.proposal?.suggestions.has(key.number) != true {
+    fail calls.invalid("That suggestion has been withdrawn, so nothing was saved.")
+  }
+
+  updated = round.with_suggestion_accepted(key.number, user.id, tx.now)
+  db.papers.put(key.id, Paper { ..paper, round: updated })
+  if updated.is_final() {
+    news.tell_others(db, edit tx, key.id, paper.authors, :settled)
   }
 }

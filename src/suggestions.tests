@@ -1,13 +1,14 @@
 // The numbered cases are those of the ticket that asked for suggestions.
 import calls { ExportCall }
-import server/scenarios { TestClient }
+import server/scenarios { TestClient, kill, start }
 import ../share/sheet { Sheet }
 import ./account { joined }
-import ./group { Group, with_full_names }
+import ./group { full_names, Group, with_full_names }
 import ./main { play }
 import ./review { accepting, seen_now }
 import ./shown_round { ShownSuggestion }
 import ./papers
+import ./overview
 
 // Round 1 has proposed Ann, Bo, Cy and Di, with no near tie.
 pub fn with_totals() -> Group {
@@ -49,6 +50,16 @@ pub fn standing(group: Group) -> List<ShownSuggestion> {
   group.paper().round?.proposal?.suggestions else []
 }
 
+// Names the standing suggestion at this position.
+pub fn key_of(group: Group, at: Int = 0) -> SuggestionKey {
+  round = group.paper().lineup.rounds_opened
+  SuggestionKey { id: group.id, round, number: standing(group)[at].number }
+}
+
+pub fn agreeing(group: Group, at: Int = 0) -> ExportCall<()> {
+  Server.suggestions.accept(key_of(group, at: at))
+}
+
 // The first names of those who have accepted each order on offer, starting with the proposed one.
 pub fn acceptances(group: Group) -> List<Text> {
   seats = copy (group.paper().round else panic("no round is open")).seats
@@ -83,7 +94,9 @@ test "case 5: a suggestion is refused if it's malformed, a duplicate or its make
     expect_refused(group, group.di, suggesting(group, "Ann Bo Cy Di"), "the proposed order")
     expect_refused(group, group.di, suggesting(group, reason: "Mine"), "Cy Ng's suggestion")
     expect_refused(group, group.cy, suggesting(group, "Cy Ann Bo Di"), "already have a suggestion")
-    expect_refused(group, mal, suggesting(group, "Bo Ann Cy Di"), "There's no such paper")
+    for call in [suggesting(group, "Bo Ann Cy Di"), agreeing(group)] {
+      expect_refused(group, mal, call, "There's no such paper")
+    }
   })
 }
 
@@ -115,5 +128,65 @@ test "a change of billing can't duplicate a suggestion, and undoes none of their
     group.di.send(suggesting(group, "Ann Bo Cy Di"))
     rebilling = Server.review.set_billing(seen_now(group), 1, false)
     expect_refused(group, group.bo, rebilling, "Di Roy's suggestion")
+  })
+}
+
+// The count in the list of papers, and the first names of those whose turn it is.
+fn turns(group: Group) -> Text {
+  listed = List.filled_by(4, seat => copy group.in_seat(seat).send(Server.overview.papers())[0])
+  expect listed.all(it => it.done == listed[0].done and it.authors == full_names)
+  var text: Text = "{listed[0].done}:"
+  for seat, name in full_names {
+    if listed[seat].is_your_turn { text.add(" {name.cut(' ').0}") }
+  }
+
+  text
+}
+
+test "case 2: acceptances of different orders don't add up, and the first with all is final"
+    with scenarios {
+  play(() => {
+    group = with_totals()
+    for seat in [0, 1, 3] { group.in_seat(seat).send(accepting(group)) }
+    group.cy.send(suggesting(group))
+    expect group.paper().stage is :review and turns(group) == "3: Cy"
+    for seat in [0, 3] { group.in_seat(seat).send(agreeing(group)) }
+    expect group.paper().stage is :review and turns(group) == "3: Bo Cy"
+
+    seen_earlier = agreeing(group)
+    group.cy.send(accepting(group))
+    expect group.paper().stage is :final and turns(group) == "4:"
+    expect_refused(group, group.bo, seen_earlier, "final")
+    expect acceptances(group) == ["Ann Bo Cy Di", "Ann Cy Di"]
+    expect group.paper().round?.final_suggestion is none
+  })
+}
+
+test "a suggestion that everyone accepts is final, and then nothing changes" with scenarios {
+  play(() => {
+    group = with_near_tie()
+    places = group.paper().round?.proposal?.places
+    group.bo.send(suggesting(group, "Di Cy Bo Ann"))
+    group.cy.send(suggesting(group))
+    expect turns(group) == "1: Ann Bo Cy Di"
+    for seat in [0, 1, 1] { group.in_seat(seat).send(agreeing(group, at: 1)) }
+    expect group.paper().stage is :review and turns(group) == "3: Di"
+    group.di.send(agreeing(group, at: 1))
+    kill()
+    start([])
+
+    listed = copy group.bo.send(Server.overview.papers())[0]
+    expect listed.stage is :final and listed.authors == ["Ann Abel", "Cy Ng", "Bo Diaz", "Di Roy"]
+    expect group.paper().round?.proposal?.places == places
+    for call in [
+      accepting(group),
+      agreeing(group),
+      suggesting(group, "Bo Ann Cy Di"),
+      Server.review.set_billing(seen_now(group), 1, true),
+      Server.review.ask_for_another(group.id, 1, "Second thoughts"),
+      Server.authors.leave(group.id),
+    ] {
+      expect_refused(group, group.di, call, "final")
+    }
   })
 }
