@@ -6,7 +6,7 @@ import server/private_rows
 import ../share/sheet { Sheet }
 import ./paper { Paper, Stage }
 import ./ranking { rank, Ranking }
-import ./round { is_agreed, PastRound, Round }
+import ./round { is_agreed, PastRound, Round, Suggestion }
 import ./rules
 import ./state { State }
 
@@ -106,6 +106,22 @@ pub fn round(db: State, user: User, id: Str, number: Int, action: Action) -> (Pa
   }
 
   fail calls.invalid("Round {number} has ended, so nothing was saved.")
+}
+
+// Returns a suggestion that's standing in this round, to accept.
+pub fn suggestion(current: Round, number: Int) -> Suggestion {
+  current.proposal?.suggestions.get(number)
+    else fail calls.invalid("That suggestion has been withdrawn, so nothing was saved.")
+}
+
+// The same, to withdraw.
+pub fn own_suggestion(user: User, current: Round, number: Int) -> Suggestion {
+  standing = suggestion(current, number)
+  if standing.maker != user.id {
+    fail calls.forbidden("Only the author who made a suggestion can withdraw it.")
+  }
+
+  standing
 }
 
 // Returns the current round or an earlier one, to look at.

@@ -90,7 +90,9 @@ pub fn try_more_calls(caller: TestClient, id: Str, author: Str, number: Int = 1)
   listed = caller.send(Server.papers.get(id)).authors.map(it => it.id) catch _ { [Text(author)] }
   order = Order { authors: listed.reversed(), equal_billing: Set() }
   _ = caller.post_call(Server.suggestions.suggest(id, number, order, "Let's see what that shows"))
-  _ = caller.post_call(Server.suggestions.accept(SuggestionKey { id, round: number, number: 1 }))
+  key = SuggestionKey { id, round: number, number: 1 }
+  _ = caller.post_call(Server.suggestions.accept(key))
+  _ = caller.post_call(Server.suggestions.withdraw(key))
   _ = caller.post_call(Server.review.ask_for_another(id, number, "Let's see what that shows"))
 }
 
@@ -213,8 +215,10 @@ fn set_up_rounds(name: Str, ann: TestClient, bo: TestClient, cy: TestClient) {
   )
   ann.send(Server.review.accept(Seen.of(Terms { id, number: 3, equal_billing: [1] })))
   order = Order { authors: ann.send(Server.papers.get(id)).lineup.authors, equal_billing: Set() }
+  ann.send(Server.suggestions.suggest(id, 3, order, "A first thought from {name}"))
+  ann.send(Server.suggestions.withdraw(SuggestionKey { id, round: 3, number: 1 }))
   bo.send(Server.suggestions.suggest(id, 3, order, "A suggestion from {name}"))
-  ann.send(Server.suggestions.accept(SuggestionKey { id, round: 3, number: 1 }))
+  ann.send(Server.suggestions.accept(SuggestionKey { id, round: 3, number: 2 }))
 }
 
 fn hand_in_all(id: Str, number: Int, authors: [TestClient]) {

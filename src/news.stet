@@ -20,6 +20,7 @@ pub table Event | subject: Str                         | text: Str {
   proposed      | "An author order has been proposed"  | "Every sheet is in. Accept the order, or ask for another round."
   rebilled      | "The equal billing has changed"      | "Everyone has to accept the proposed order again."
   suggested     | "Another order has been suggested"   | "An author has suggested it beside the proposed one. You can read why, and accept any of the orders on offer."
+  withdrawn     | "A suggestion has been withdrawn"    | "You had accepted it, but it's no longer on offer. Any other acceptance of yours still stands."
   ended         | "The round has ended"                | "It didn't settle the order. You can read why, and the lead can open another."
   settled       | "The author order is final"          | "Every author has accepted it."
 }

@@ -8,7 +8,7 @@ import ./people { invited, set_account_disabled }
 import ./review { accepting, seen_now }
 import ./invitations
 import ./rounds
-import ./suggestions { agreeing, suggesting, with_totals }
+import ./suggestions { agreeing, suggesting, with_totals, withdrawing }
 
 // Returns the names of those in the group who are sent this event's mail because of `step`.
 fn told_of(event: Event, step: fn()) -> List<Text> {
@@ -82,6 +82,19 @@ test "the others are each told once of a suggestion, but not its order or reason
     expect since.outgoing_calls("MAIL").size == 3
     expect latest_mail("bo", since)?.lines().filter(line => not line.is_blank()).join("|")
       == "“Moss on Mars”, led by Ann Abel|{Event.suggested.text}|https://app.example{group.address()}"
+  })
+}
+
+test "only the others who had accepted a suggestion hear that it's withdrawn" with scenarios {
+  play(() => {
+    group = with_totals()
+    group.cy.send(suggesting(group))
+    for seat in 0..2 { group.in_seat(seat).send(agreeing(group)) }
+    group.di.send(accepting(group))
+    wait(10s)
+    since = checkpoint()
+    expect told_of(:withdrawn, () => group.cy.send(withdrawing(group))) == ["ann", "bo"]
+    expect since.outgoing_calls("MAIL").size == 2
   })
 }
 

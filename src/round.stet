@@ -139,6 +139,15 @@ pub fn Proposal.with_suggestion(
   proposal
 }
 
+pub fn Round.without_suggestion(self, number: Int) -> Round {
+  var round = copy self
+  if edit round.proposal is some(proposal) {
+    proposal.suggestions.retain((other, _) => other != number)
+  }
+
+  round
+}
+
 pub type Reason = Text
   where not it.is_blank() and it.char_count() <= 1_000, "Give a reason, in up to 1,000 characters."
 

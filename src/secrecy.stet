@@ -280,6 +280,12 @@ pub fn accept_suggestion(worlds: Worlds, key: SuggestionKey) -> ProofOnly<Bool> 
   worlds.mutation_hides_sheets((db, tx) => suggestions.accept(worlds.user, edit db, edit tx, key))
 }
 
+pub fn withdraw_suggestion(worlds: Worlds, key: SuggestionKey) -> ProofOnly<Bool> fails nothing {
+  claim result
+
+  worlds.mutation_hides_sheets((db, tx) => suggestions.withdraw(worlds.user, edit db, edit tx, key))
+}
+
 // ## Handing in a sheet
 // This is too much for one proof, so it takes two.
 

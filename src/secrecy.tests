@@ -11,6 +11,7 @@ import ./invitations { bring_in }
 import ./main { play }
 import ./ranking { sample_sheets, sheet_of }
 import ./review { accepting, seen_now }
+import ./suggestions { agreeing, suggesting, withdrawing }
 
 // Reads all that there is about the first two rounds, of which some may be refused.
 fn look_around(reader: TestClient, id: Str) {
@@ -115,7 +116,8 @@ test "a round that someone leaves tells nothing of its sheets, even if only thei
   })
 }
 
-test "changing the billing and accepting don't tell who gave which points" with scenarios {
+test "changing the billing, suggesting and accepting don't tell who gave which points"
+    with scenarios {
   set_time_limit(5m)
   two_worlds.run(play, worlds => {
     group = gathered()
@@ -138,7 +140,10 @@ test "changing the billing and accepting don't tell who gave which points" with 
     for seat in [0, 3] {
       group.in_seat(seat).send(Server.review.set_billing(seen_now(group), 0, seat == 3))
       group.in_seat(seat).send(accepting(group))
+      group.in_seat(seat).send(suggesting(group))
+      group.in_seat(3 - seat).send(agreeing(group))
       look_around(group.in_seat(seat), group.id)
+      group.in_seat(seat).send(withdrawing(group))
     }
   })
 }

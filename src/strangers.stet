@@ -204,3 +204,12 @@ pub fn accept_suggestion(caller: Caller, key: SuggestionKey) -> ProofOnly<Bool> 
     (db, tx) => suggestions.accept(caller.user, edit db, edit tx, key),
   )
 }
+
+pub fn withdraw_suggestion(caller: Caller, key: SuggestionKey) -> ProofOnly<Bool> fails nothing {
+  claim result
+
+  caller.needs_authorship(
+    key.id,
+    (db, tx) => suggestions.withdraw(caller.user, edit db, edit tx, key),
+  )
+}

@@ -10,6 +10,7 @@ import ./invitations { bring_in }
 import ./main { play }
 import ./papers { sample_plan }
 import ./review { accepting, seen_now }
+import ./suggestions { agreeing, suggesting, withdrawing }
 
 test "a group that settles its own paper learns nothing of another" with scenarios {
   set_time_limit(5m)
@@ -54,6 +55,9 @@ fn use_every_write(group: Group) {
   bo.send(Server.review.ask_for_another(id, 2, "Once more"))
   group.play_round()
   bo.send(Server.review.set_billing(seen_now(group), 1, true))
+  bo.send(suggesting(group))
+  ann.send(agreeing(group))
+  bo.send(withdrawing(group))
   for seat in 0..4 { group.in_seat(seat).send(accepting(group)) }
 
   draft = bo.send(Server.papers.start(sample_plan()))

@@ -96,27 +96,40 @@ export mutation accept(user: User, edit db: State, edit tx: Tx, key: SuggestionK
   claim succeeds
     == (access.may_in_round(old db, user.id, key.id, key.round, :answer)
       and saved(old db, key) is not none)
-  claim if succeeds { saved(db, key)?.accepted.has(user.id) == true }
-
-  // It counts for no other order.
   claim if succeeds {
-    db.papers.differs_only_at((old db).papers, key.id)
-      and db.papers.row(key.id)?.round?.proposal is some(now)
-      and (old db).papers.row(key.id)?.round?.proposal is some(was)
-      and now.accepted == was.accepted
-      and every number: Int {
-        number == key.number or now.suggestions.get(number) == was.suggestions.get(number)
-      }
+    saved(db, key)?.accepted.has(user.id) == true and leaves_other_orders(old db, db, key)
   }
 
   (paper, round) = access.round(db, user, key.id, key.round, :answer)
-  if round.proposal?.suggestions.has(key.number) != true {
-    fail calls.invalid("That suggestion has been withdrawn, so nothing was saved.")
-  }
-
+  _ = access.suggestion(round, key.number)
   updated = round.with_suggestion_accepted(key.number, user.id, tx.now)
   db.papers.put(key.id, Paper { ..paper, round: updated })
   if updated.is_final() {
     news.tell_others(db, edit tx, key.id, paper.authors, :settled)
   }
+}
+
+export mutation withdraw(user: User, edit db: State, edit tx: Tx, key: SuggestionKey) {
+  claim succeeds
+    == (access.may_in_round(old db, user.id, key.id, key.round, :answer)
+      and saved(old db, key)?.maker == user.id)
+  claim if succeeds {
+    saved(db, key) is none and leaves_other_orders(old db, db, key)
+  }
+
+  (paper, round) = access.round(db, user, key.id, key.round, :answer)
+  withdrawn = access.own_suggestion(user, round, key.number)
+  db.papers.put(key.id, Paper { ..paper, round: round.without_suggestion(key.number) })
+  news.tell_others(db, edit tx, key.id, withdrawn.accepted.keys(), :withdrawn)
+}
+
+// Every other order on offer is as it was, with the same acceptances.
+spec fn leaves_other_orders(before: State, after: State, key: SuggestionKey) -> Bool {
+  after.papers.differs_only_at(before.papers, key.id)
+    and before.papers.row(key.id)?.round?.proposal is some(was)
+    and after.papers.row(key.id)?.round?.proposal is some(now)
+    and (now.equal_billing, now.accepted) == (was.equal_billing, was.accepted)
+    and every number: Int {
+      number == key.number or now.suggestions.get(number) == was.suggestions.get(number)
+    }
 }

@@ -1,6 +1,6 @@
 // The numbered cases are those of the ticket that asked for suggestions.
 import calls { ExportCall }
-import server/scenarios { TestClient, kill, start }
+import server/scenarios { TestClient, kill, start, wait }
 import ../share/sheet { Sheet }
 import ./account { joined }
 import ./group { full_names, Group, with_full_names }
@@ -60,6 +60,10 @@ pub fn agreeing(group: Group, at: Int = 0) -> ExportCall<()> {
   Server.suggestions.accept(key_of(group, at: at))
 }
 
+pub fn withdrawing(group: Group, at: Int = 0) -> ExportCall<()> {
+  Server.suggestions.withdraw(key_of(group, at: at))
+}
+
 // The first names of those who have accepted each order on offer, starting with the proposed one.
 pub fn acceptances(group: Group) -> List<Text> {
   seats = copy (group.paper().round else panic("no round is open")).seats
@@ -94,7 +98,7 @@ test "case 5: a suggestion is refused if it's malformed, a duplicate or its make
     expect_refused(group, group.di, suggesting(group, "Ann Bo Cy Di"), "the proposed order")
     expect_refused(group, group.di, suggesting(group, reason: "Mine"), "Cy Ng's suggestion")
     expect_refused(group, group.cy, suggesting(group, "Cy Ann Bo Di"), "already have a suggestion")
-    for call in [suggesting(group, "Bo Ann Cy Di"), agreeing(group)] {
+    for call in [suggesting(group, "Bo Ann Cy Di"), agreeing(group), withdrawing(group)] {
       expect_refused(group, mal, call, "There's no such paper")
     }
   })
@@ -181,12 +185,85 @@ test "a suggestion that everyone accepts is final, and then nothing changes" wit
     for call in [
       accepting(group),
       agreeing(group),
+      withdrawing(group),
+      withdrawing(group, at: 1),
       suggesting(group, "Bo Ann Cy Di"),
       Server.review.set_billing(seen_now(group), 1, true),
       Server.review.ask_for_another(group.id, 1, "Second thoughts"),
       Server.authors.leave(group.id),
     ] {
-      expect_refused(group, group.di, call, "final")
+      for seat in 1..4 { expect_refused(group, group.in_seat(seat), call, "final") }
     }
+  })
+}
+
+test "case 4: a withdrawn suggestion takes no acceptance, even if it's been made again"
+    with scenarios {
+  play(() => {
+    group = with_totals()
+    group.cy.send(suggesting(group))
+    for seat in 0..2 { group.in_seat(seat).send(agreeing(group)) }
+    (of_the_first, withdrawal) = (agreeing(group), withdrawing(group))
+    expect_refused(group, group.ann, withdrawal, "Only the author who made")
+    group.cy.send(withdrawal)
+    expect acceptances(group) == [""]
+
+    group.cy.send(suggesting(group))
+    expect acceptances(group) == ["", "Cy"]
+    expect_refused(group, group.di, of_the_first, "has been withdrawn")
+    expect_refused(group, group.cy, withdrawal, "has been withdrawn")
+  })
+}
+
+test "case 7: a change of billing is taken once the suggestion in its way has gone" with scenarios {
+  play(() => {
+    group = with_near_tie()
+    group.ann.send(accepting(group))
+    group.cy.send(suggesting(group))
+    group.ann.send(agreeing(group))
+    group.di.send(suggesting(group, "Ann Bo Cy Di", [1]))
+    rebilling = Server.review.set_billing(seen_now(group), 1, true)
+    expect_refused(group, group.bo, rebilling, "Di Roy's suggestion")
+    group.di.send(withdrawing(group, at: 1))
+    expect acceptances(group) == ["Ann", "Ann Cy"]
+
+    group.bo.send(rebilling)
+    expect acceptances(group) == ["", "Ann Cy"]
+    expect standing(group).map(it => it.order) == [order_of(group, "Ann Cy Bo Di")]
+  })
+}
+
+test "suggestions stay oldest first, through a withdrawal and a restart" with scenarios {
+  play(() => {
+    group = with_totals()
+    for seat in [1, 3, 2] {
+      group.in_seat(seat).send(suggesting(group, "Di Cy Bo Ann", [seat - 1]))
+    }
+
+    group.ann.send(suggesting(group))
+    group.bo.send(withdrawing(group))
+    group.bo.send(suggesting(group, "Bo Ann Cy Di"))
+    kill()
+    start([])
+    expect acceptances(group) == ["", "Di", "Cy", "Ann", "Bo"]
+  })
+}
+
+test "an account makes fifty suggestions a day, and can still withdraw and accept" with scenarios {
+  play(() => {
+    group = with_totals()
+    group.cy.send(suggesting(group))
+    group.di.send(suggesting(group, "Di Cy Bo Ann"))
+    group.cy.send(withdrawing(group))
+    for _ in 1..50 {
+      group.cy.send(suggesting(group))
+      group.cy.send(withdrawing(group, at: 1))
+    }
+
+    expect_refused(group, group.cy, suggesting(group), "up to 50 suggestions a day")
+    for call in [accepting(group), agreeing(group)] { group.cy.send(call) }
+    expect acceptances(group) == ["Cy", "Cy Di"]
+    wait(24h)
+    group.cy.send(suggesting(group))
   })
 }
