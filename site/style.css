@@ -54,6 +54,9 @@ fieldset[name=code] { display: contents }
 .people .name { overflow-wrap: anywhere }
 .people small { overflow: hidden; color: var(--muted-foreground); text-overflow: ellipsis }
 
+/* An author's reason for ending a round, or for a suggestion. */
+blockquote { margin: .4rem 0 0; padding-inline-start: .75rem; border-inline-start: 2px solid var(--border); font: italic 1.05rem/1.4 var(--font-heading); white-space: pre-line; overflow-wrap: anywhere }
+
 /* The card that says what happens next. */
 .card.next { border-inline-start: 3px solid var(--primary) }
 .card .eyebrow {

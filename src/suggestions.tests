@@ -1,9 +1,10 @@
 // The numbered cases are those of the ticket that asked for suggestions.
 import calls { ExportCall }
-import server/scenarios { TestClient, kill, start, wait }
-import ../share/sheet { Sheet }
+import test_tabs { css }
+import server/scenarios { TestClient, becomes_true, kill, start, wait }
+import ../share/sheet { Points, Sheet }
 import ./account { joined }
-import ./group { full_names, Group, with_full_names }
+import ./group { full_names, Group, hand_in_call, rename, with_full_names }
 import ./main { play }
 import ./review { accepting, seen_now }
 import ./shown_round { ShownSuggestion }
@@ -265,5 +266,141 @@ test "an account makes fifty suggestions a day, and can still withdraw and accep
     expect acceptances(group) == ["Cy", "Cy Di"]
     wait(24h)
     group.cy.send(suggesting(group))
+  })
+}
+
+// ## Through the page
+
+const warning =
+  "Everyone else has accepted. If you do too, this order is final and can't be changed."
+
+test "case 1: authors read a suggestion and accept it, and then it's the byline"
+    with scenarios, test_tabs {
+  play(() => {
+    group = with_totals()
+    group.bo.send(accepting(group))
+    group.cy.send(suggesting(group))
+    (proposed, agreed) = ("Ann Abel, Bo Diaz, Cy Ng, Di Roy", "Ann Abel, Cy Ng, Bo Diaz, Di Roy")
+    di = group.di.open_tab(group.address())
+    expect di.texts(css(".byline")) == [proposed, agreed]
+    expect di.texts(css(".why")) == ["Suggested by Cy Ng I ran every experiment alone"]
+    expect di.texts(css(".accepted-by"))
+      == ["Accepted by 1 of 4: Bo Diaz.", "Accepted by 1 of 4: Cy Ng."]
+    expect di.texts(css(".moves li"))
+      == ["Cy Ng up 1 place", "Bo Diaz down 1 place", "Nobody else moves from the proposed order."]
+    expect di.texts(css("aside hgroup")) == ["1 of 4 accepted For the proposed order"]
+
+    for seat in 0..2 {
+      tab = group.in_seat(seat).open_tab(group.address())
+      expect not tab.is_visible(warning) and not tab.is_visible("Withdraw my suggestion")
+      tab.click("Accept this suggestion from Cy Ng")
+      expect tab.has_text(css(".suggestion"), "You've accepted.")
+    }
+
+    expect becomes_true(15s, () => di.has_text(css(".suggestion"), warning))
+    expect di.count(css("[role=status]", text: warning)) == 1 and not di.is_visible("Copy as text")
+    di.click("Accept this suggestion from Cy Ng")
+    for _ in 0..2 {
+      tab = group.cy.open_tab(group.address())
+      expect tab.texts(css(".eyebrow")) == ["Final author order", "Proposed, but not agreed"]
+      expect tab.texts(css(".byline")) == [agreed, proposed]
+      expect tab.texts(css(".settled .why")) == ["Suggested by Cy Ng I ran every experiment alone"]
+      expect tab.texts(css("aside hgroup")) == ["4 of 4 accepted For the final order"]
+      expect tab.texts(css(".card button")) == ["Copy as text", "Copy as LaTeX"]
+      expect tab.texts(css(".chart li"))
+        == ["1 Ann Abel 40.0%", "2 Bo Diaz 30.0%", "3 Cy Ng 20.0%", "4 Di Roy 10.0%"]
+      tab.click("Copy as text")
+      expect tab.copied() == agreed
+      tab.click("Copy as LaTeX")
+      expect tab.copied() == `\author{Ann Abel \and Cy Ng \and Bo Diaz \and Di Roy}`
+      tab.visit("/")
+      expect tab.texts(css(".papers li")) == ["Moss on Mars {agreed} Final"]
+      kill()
+      start([])
+    }
+  })
+}
+
+test "case 3: a suggestion's equal billing is copied, and one that wasn't agreed is marked so"
+    with scenarios, test_tabs {
+  play(() => {
+    group = with_totals()
+    group.di.send(suggesting(group, "Di Ann Bo Cy", [1]))
+    group.bo.send(suggesting(group, "Ann Bo Cy Di", [0]))
+    for seat in [0, 2, 3] { group.in_seat(seat).send(agreeing(group, at: 1)) }
+    tab = group.di.open_tab(group.address())
+    tab.click("Copy as text")
+    expect tab.copied()
+      == "Ann Abel*, Bo Diaz*, Cy Ng, Di Roy\n* Ann Abel and Bo Diaz contributed equally."
+    expect tab.texts(css(".eyebrow"))
+      == ["Final author order", "Proposed, but not agreed", "Suggested, but not agreed"]
+    expect tab.texts(css(".moves")) == [
+      "Nobody moves from the proposed order. Only the billing differs.",
+      "Di Roy up 3 places Ann Abel down 1 place Bo Diaz down 1 place Cy Ng down 1 place",
+    ]
+  })
+}
+
+test "if the proposed order is final, only that can be copied" with scenarios, test_tabs {
+  play(() => {
+    group = with_totals()
+    group.cy.send(suggesting(group))
+    for seat in 0..4 { group.in_seat(seat).send(accepting(group)) }
+    tab = group.cy.open_tab(group.address())
+    expect tab.texts(css(".eyebrow")) == ["Final author order", "Suggested, but not agreed"]
+    expect tab.count(css(".suggestion button")) == 0
+    tab.click("Copy as text")
+    expect tab.copied() == "Ann Abel, Bo Diaz, Cy Ng, Di Roy"
+  })
+}
+
+test "a suggestion is only withdrawn once its maker confirms" with scenarios, test_tabs {
+  play(() => {
+    group = with_near_tie()
+    group.di.send(suggesting(group, "Ann Bo Cy Di", [1]))
+    tab = group.di.open_tab(group.address())
+    tab.click("Bill equally: Bo Diaz and Cy Ng")
+    expect tab.has_text(css("body"), "That would be the same as Di Roy's suggestion")
+
+    for (choice, left) in [("Cancel", 1), ("Withdraw", 0)] {
+      tab.click("Withdraw my suggestion")
+      tab.click(choice)
+      expect standing(group).size == left and tab.count(css(".suggestion")) == left
+    }
+  })
+}
+
+test "case 8: a round that ends keeps its suggestions, and the next has none"
+    with scenarios, test_tabs {
+  is_left = each(true, false)
+  play(() => {
+    group = with_totals()
+    group.cy.send(suggesting(group))
+    of_round_1 = agreeing(group)
+    for seat in 0..2 { group.in_seat(seat).send(of_round_1) }
+    rename(group.cy, "Cy Zed")
+    asking = Server.review.ask_for_another(group.id, 1, "Once more")
+    group.di.send(if is_left { Server.authors.leave(group.id) } else { asking })
+    expect group.paper().stage is :setup
+
+    tab = group.bo.open_tab("{group.address()}/rounds/1")
+    expect tab.texts(css(".eyebrow")) == ["Proposed, but not agreed", "Suggested, but not agreed"]
+    expect tab.texts(css(".suggestion .byline")) == ["Ann Abel, Cy Ng, Bo Diaz, Di Roy"]
+    expect tab.texts(css(".why")) == ["Suggested by Cy Ng I ran every experiment alone"]
+    expect tab.texts(css(".accepted-by")) == ["Accepted by 3 of 4: Ann Abel, Bo Diaz, and Cy Ng."]
+    expect tab.count(css(".suggestion button")) == 0
+
+    if not is_left { group.di.send(Server.authors.leave(group.id)) }
+    group.open_round()
+    for seat in 0..3 {
+      expect_refused(group, group.cy, suggesting(group, "Cy Bo Ann"), "until every sheet is in")
+      row = List.filled_by(3, other => Points(if other == seat { 0 } else { 50 }))
+      author = group.in_seat(seat)
+      _ = author.send(hand_in_call(author, group.id, 2, Sheet { points: [row] }))
+    }
+
+    expect acceptances(group) == [""]
+    group.cy.send(suggesting(group, "Cy Bo Ann"))
+    expect_refused(group, group.bo, of_round_1, "Round 1 has ended")
   })
 }

@@ -1,40 +1,32 @@
 // The authors in order, as they'd appear under the paper's title.
 import icons { Icon }
 import widgets/toasts
-import ../../src/shown_round { ShownProposal, ShownRound }
+import ../../src/shown_round { ShownRound }
 import ./billing { Credit }
 import ./manuscript
 
-pub view Byline(proposal: ShownProposal) {
-  live credited = credits_in(proposal)
-
+pub view Byline(credited: [Credit]) {
   <div>
     <p class="byline">
-      for at, credit in @credited key at {
+      for at, credit in credited key at {
         if at > 0 { ", " }
         <span>
           {credit.name} if not credit.mark.is_empty() { <sup>{credit.mark}</sup> }
         </span>
       }
     </p>
-    for note in billing.footnotes(@credited) {
+    for note in billing.footnotes(credited) {
       <p class="footnote muted">"{note.mark} {note.text}"</p>
     }
   </div>
 }
 
-fn credits_in(proposal: ShownProposal) -> List<Credit> {
-  billing.credits(proposal.places.map(place => place.author.name), proposal.equal_billing)
-}
-
-pub view CopyButtons(proposal: ShownProposal) {
-  live credited = credits_in(proposal)
-
+pub view CopyButtons(credited: [Credit]) {
   <div class="row copy">
-    <button class="primary" on.click={await copy_out(manuscript.as_text(@credited))}>
+    <button class="primary" on.click={await copy_out(manuscript.as_text(credited))}>
       <Icon name={icons.clipboard}/>"Copy as text"
     </button>
-    <button on.click={await copy_out(manuscript.as_latex(@credited))}>"Copy as LaTeX"</button>
+    <button on.click={await copy_out(manuscript.as_latex(credited))}>"Copy as LaTeX"</button>
   </div>
 }
 

@@ -39,7 +39,7 @@ view PaperScreen(id: Text) at "/papers/{id}" in Shell {
       </div>
       <aside>
         if @paper.round is some(round) and round.proposal is not none {
-          <AcceptancesCard seats={round.seats}/>
+          <AcceptancesCard round={round}/>
         }
         <PlanCard plan={@paper.plan}>
           if @paper.allowed.has(:prepare) {

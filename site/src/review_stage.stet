@@ -1,39 +1,58 @@
-// A paper whose round has proposed an order, which may have become final.
+// A paper whose round has orders on offer, one of which may have become final.
 import calls
 import icons { Icon }
 import locale
 import ../../src/papers { ShownPaper }
 import ../../src/review { Terms }
-import ../../src/shown_round { Seat, ShownProposal, ShownRound }
+import ../../src/shown_round { ShownProposal, ShownRound }
 import ./authors_card { AuthorRow }
-import ./byline { Byline, CopyButtons }
+import ./byline { Byline }
+import ./offers { AcceptedBy, Awaited, Settled }
 import ./reason_dialog { ReasonDialog }
 import ./results { CreditCard, PartsCard }
+import ./suggestion_card { SuggestionCard }
 import ./ties_card { TiesCard }
 
 pub view ReviewStage(paper: ShownPaper, round: ShownRound, proposal: ShownProposal) {
   live is_final = paper.stage is :final
   live terms = Terms { id: paper.id, number: round.number, equal_billing: proposal.equal_billing }
+  live credited = offers.proposed_credits(proposal)
 
-  <section class="card stack next" class.settled={@is_final}>
-    <h2 class="eyebrow">
-      if @is_final { "Final author order" } else { "Proposed in round {round.number}" }
-    </h2>
-    <Byline proposal={proposal}/>
-    if not @is_final {
-      if proposal.billed_by is some(name) {
-        <p class="muted">
-          "{name} changed the equal billing, so only acceptances since then count."
-        </p>
+  if offers.final_suggestion(round) is some(agreed) {
+    <SuggestionCard id={paper.id} round={round} proposal={proposal} suggestion={agreed}/>
+    <section class="card stack">
+      <h2 class="eyebrow">"Proposed, but not agreed"</h2>
+      <Byline credited={@credited}/>
+      <AcceptedBy seats={round.seats}/>
+    </section>
+  } else {
+    <section class="card stack next" class.settled={@is_final}>
+      <h2 class="eyebrow">
+        if @is_final { "Final author order" } else { "Proposed in round {round.number}" }
+      </h2>
+      <Byline credited={@credited}/>
+      if @is_final {
+        <Settled number={round.number} seats={round.seats} credited={@credited}/>
+      } else {
+        if proposal.billed_by is some(name) {
+          <p class="muted">
+            "{name} changed the equal billing, so only acceptances since then count."
+          </p>
+        }
+        if not proposal.suggestions.is_empty() { <AcceptedBy seats={round.seats}/> }
+        <Answer terms={@terms} round={round}/>
       }
-      <Answer terms={@terms} round={round}/>
-    } else if round.seats.filter_map(seat => seat.accepted).max() is some(settled) {
-      <p class="muted">
-        "All {round.seats.size} authors accepted round {round.number}, the last on {locale.moment_date(settled, :long)}."
-      </p>
-      <CopyButtons proposal={proposal}/>
-    }
-  </section>
+    </section>
+  }
+  for suggestion in proposal.suggestions if suggestion.number != round.final_suggestion {
+    <SuggestionCard
+      id={paper.id}
+      round={round}
+      proposal={proposal}
+      suggestion={suggestion}
+      is_open={not @is_final}
+    />
+  }
   if not @is_final and proposal.places.any(place => place.tie_with_next is not none) {
     <TiesCard terms={@terms} round={round} proposal={proposal}/>
   }
@@ -43,21 +62,11 @@ pub view ReviewStage(paper: ShownPaper, round: ShownRound, proposal: ShownPropos
 
 view Answer(terms: Terms, round: ShownRound) {
   live decision = calls.deciding_on(terms)
-  live awaited = round.seats.filter(seat => seat.accepted is none).map(seat => seat.author)
-  live is_my_turn = @awaited.any(author => author.is_you)
   var is_asking = false
 
-  <p class="muted" role="status">
-    if not @is_my_turn {
-      "You've accepted. Waiting for {locale.list(@awaited.map(author => author.label))}."
-    } else if @awaited.size == 1 {
-      "Everyone else has accepted. If you do too, this order is final and can't be changed."
-    } else {
-      "This order becomes final when all {round.seats.size} of you have accepted it."
-    }
-  </p>
+  <Awaited seats={round.seats}/>
   <div class="row">
-    if @is_my_turn {
+    if offers.is_awaiting_me(round.seats) {
       <button class="primary" on.click={await Server.review.accept(@decision.seen)}>
         <Icon name={icons.check}/>"Accept this order"
       </button>
@@ -75,11 +84,22 @@ view Answer(terms: Terms, round: ShownRound) {
   }
 }
 
-pub view AcceptancesCard(seats: [Seat], has_ended: Bool = false) {
+// Who has accepted the final order, or else the proposed one.
+pub view AcceptancesCard(round: ShownRound, has_ended: Bool = false) {
+  live agreed = offers.final_suggestion(round)
+  live seats = @agreed.map(suggestion => offers.seats_for(round, suggestion)) else round.seats
+
   <section class="card stack">
-    <h2>"{seats.count(seat => seat.accepted is not none)} of {seats.size} accepted"</h2>
+    <hgroup>
+      <h2>"{@seats.count(seat => seat.accepted is not none)} of {@seats.size} accepted"</h2>
+      if @agreed is not none {
+        <p>"For the final order"</p>
+      } else if round.proposal?.suggestions.is_empty() == false {
+        <p>"For the proposed order"</p>
+      }
+    </hgroup>
     <ul class="people">
-      for seat in seats key seat.author.id {
+      for seat in @seats key seat.author.id {
         <AuthorRow author={seat.author} note={seat.accepted.map(at => locale.date_time(at))}>
           if seat.accepted is not none {
             <span class="status success">"Accepted"</span>

@@ -12,7 +12,7 @@ pub view TiesCard(terms: Terms, round: ShownRound, proposal: ShownProposal) {
     skip if running
 
     if round.seats.any(seat => seat.accepted is not none) {
-      detail = "Those who have accepted the order will have to accept it again."
+      detail = "Those who have accepted the proposed order will have to accept it again."
       if not await dialog.confirm("Change the billing?", detail, accept: "Change it") { return }
     }
 
@@ -22,7 +22,10 @@ pub view TiesCard(terms: Terms, round: ShownRound, proposal: ShownProposal) {
   <section class="card stack">
     <hgroup>
       <h2>"Near ties"</h2>
-      <p>"These authors are close enough that they might deserve equal billing."</p>
+      <p>
+        "These authors are close enough that they might deserve equal billing."
+        if not proposal.suggestions.is_empty() { " A change here is only to the proposed order." }
+      </p>
     </hgroup>
     <ul class="list ties">
       for at, place in proposal.places if place.tie_with_next is not none key at {
