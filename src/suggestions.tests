@@ -1,6 +1,6 @@
 // The numbered cases are those of the ticket that asked for suggestions.
 import calls { ExportCall }
-import test_tabs { css }
+import test_tabs { BrowserTab, css }
 import server/scenarios { TestClient, becomes_true, kill, start, wait }
 import ../share/sheet { Points, Sheet }
 import ./account { joined }
@@ -402,5 +402,111 @@ test "case 8: a round that ends keeps its suggestions, and the next has none"
     expect acceptances(group) == [""]
     group.cy.send(suggesting(group, "Cy Bo Ann"))
     expect_refused(group, group.bo, of_round_1, "Round 1 has ended")
+  })
+}
+
+// ## The form
+
+const reason_field = "Your reason, for every author to read"
+
+fn open_form(group: Group, author: TestClient) -> BrowserTab {
+  tab = author.open_tab(group.address())
+  tab.click("Suggest another order")
+  tab
+}
+
+fn move_by_keys(tab: BrowserTab, name: Str, key: Str, times: Int = 1) {
+  tab.press_in("Move {name}", "space")
+  for _ in 0..times { tab.press(key) }
+  tab.press("space")
+}
+
+fn preview(tab: BrowserTab) -> Text { tab.texts(css(".preview .byline")).join("") }
+
+test "the form starts from the proposed order, previews the byline, and works by keyboard"
+    with scenarios, test_tabs {
+  play(() => {
+    group = with_near_tie()
+    group.bo.send(Server.review.set_billing(seen_now(group), 1, true))
+    tab = open_form(group, group.cy)
+    expect preview(tab) == "Ann Abel, Bo Diaz*, Cy Ng*, Di Roy"
+    expect tab.has_text(css("form"), "Suggesting this order accepts it for you")
+
+    // Bo and Cy move up a place together, and keep their billing.
+    move_by_keys(tab, "Ann Abel", "arrowdown", times: 3)
+    expect preview(tab) == "Bo Diaz*, Cy Ng*, Di Roy, Ann Abel"
+    tab.press_in("Equal with next: Bo Diaz and Cy Ng", "space")
+    tab.press_in("Equal with next: Di Roy and Ann Abel", "space")
+    expect preview(tab) == "Bo Diaz, Cy Ng, Di Roy*, Ann Abel*"
+
+    tab.type(reason_field, "Ann joined late.")
+    tab.set_network(:lost_reply(1))
+    tab.press_in("Suggest and accept", "enter")
+    wait(45s)
+    expect tab.address() == group.address() and not tab.is_visible("Suggest another order")
+    expect tab.texts(css(".suggestion .byline")) == ["Bo Diaz, Cy Ng, Di Roy*, Ann Abel*"]
+    expect tab.texts(css(".why")) == ["Suggested by Cy Ng Ann joined late."]
+    expect acceptances(group) == ["", "Cy"]
+
+    tab.visit("{group.address()}/rounds/1/suggest")
+    expect tab.has_text(css("main"), "withdraw that one first") and tab.count(css("form")) == 0
+  })
+}
+
+test "the form says why it's refused, and keeps what was entered" with scenarios, test_tabs {
+  play(() => {
+    group = with_totals()
+    tab = open_form(group, group.di)
+    tab.type(reason_field, "Cy did more.")
+    tab.click("Suggest and accept")
+    expect tab.has_text(css("form"), "That's the proposed order")
+
+    move_by_keys(tab, "Cy Ng", "arrowup")
+    group.cy.send(suggesting(group))
+    tab.click("Suggest and accept")
+    expect tab.has_text(css("form"), "the same as Cy Ng's suggestion")
+    expect preview(tab) == "Ann Abel, Cy Ng, Bo Diaz, Di Roy"
+    expect tab.value(reason_field) == "Cy did more."
+
+    group.bo.send(Server.review.ask_for_another(group.id, 1, "Once more"))
+    group.play_round()
+    expect becomes_true(15s, () => tab.has_text(css("main"), "only takes suggestions"))
+  })
+}
+
+test "case 5: the form and the server refuse a reason that's blank or too long"
+    with scenarios, test_tabs {
+  play(() => {
+    group = with_totals()
+    tab = open_form(group, group.di)
+    move_by_keys(tab, "Bo Diaz", "arrowup")
+    call = suggesting(group, "Bo Ann Cy Di", reason: "REASON")
+    for reason in ["", " \u{3000}", "é".repeat(1_001)] {
+      tab.type(reason_field, reason)
+      tab.click("Suggest and accept")
+      expect tab.has_text(css("form"), "Give a reason, in up to 1,000 characters.")
+      reply = group.di.post("/_calls/suggestions/suggest", call.body.replace("REASON", reason))
+      expect reply.status() == 400 and standing(group).is_empty()
+    }
+
+    tab.type(reason_field, "é".repeat(1_000))
+    tab.click("Suggest and accept")
+    expect acceptances(group) == ["", "Di"]
+  })
+}
+
+test "the form can't move a senior author, or bill anyone equally with them"
+    with scenarios, test_tabs {
+  play(() => {
+    group = with_full_names()
+    group.ann.send(Server.authors.set_senior(group.id, group.id_of("Ann Abel")))
+    group.play_round()
+    tab = open_form(group, group.cy)
+    expect not tab.is_visible("Move Ann Abel") and tab.count(css("[type=checkbox]")) == 2
+    move_by_keys(tab, "Bo Diaz", "arrowdown", times: 3)
+    expect preview(tab) == "Cy Ng, Di Roy, Bo Diaz, Ann Abel"
+    tab.type(reason_field, "Bo only helped.")
+    tab.click("Suggest and accept")
+    expect standing(group).map(it => it.order) == [order_of(group, "Cy Di Bo Ann")]
   })
 }

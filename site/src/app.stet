@@ -11,6 +11,7 @@ import ./people_screen
 import ./plan_screens
 import ./reset_screens
 import ./sheet_screen
+import ./suggest_screen
 import ./welcome { Welcome }
 
 // Labs share computers, so an unfinished sheet doesn't stay on one after its author signs out.

@@ -29,6 +29,10 @@ pub fn final_suggestion(round: ShownRound) -> ShownSuggestion? {
   round.proposal?.suggestions.first_where(it => it.number == round.final_suggestion)
 }
 
+pub fn has_my_suggestion(proposal: ShownProposal) -> Bool {
+  proposal.suggestions.any(suggestion => suggestion.maker.is_you)
+}
+
 pub fn is_awaiting_me(seats: [Seat]) -> Bool {
   seats.any(seat => seat.author.is_you and seat.accepted is none)
 }

@@ -40,7 +40,7 @@ pub view ReviewStage(paper: ShownPaper, round: ShownRound, proposal: ShownPropos
           </p>
         }
         if not proposal.suggestions.is_empty() { <AcceptedBy seats={round.seats}/> }
-        <Answer terms={@terms} round={round}/>
+        <Answer terms={@terms} round={round} proposal={proposal}/>
       }
     </section>
   }
@@ -60,7 +60,7 @@ pub view ReviewStage(paper: ShownPaper, round: ShownRound, proposal: ShownPropos
   <PartsCard plan={round.plan} places={proposal.places}/>
 }
 
-view Answer(terms: Terms, round: ShownRound) {
+view Answer(terms: Terms, round: ShownRound, proposal: ShownProposal) {
   live decision = calls.deciding_on(terms)
   var is_asking = false
 
@@ -70,6 +70,11 @@ view Answer(terms: Terms, round: ShownRound) {
       <button class="primary" on.click={await Server.review.accept(@decision.seen)}>
         <Icon name={icons.check}/>"Accept this order"
       </button>
+    }
+    if not offers.has_my_suggestion(proposal) {
+      <a class="button" href="/papers/{terms.id}/rounds/{round.number}/suggest">
+        "Suggest another order"
+      </a>
     }
     <button on.click={@is_asking = true}>"Ask for another round"</button>
   </div>
