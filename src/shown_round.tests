@@ -1,6 +1,6 @@
 import calls { Edit, Seen }
 import test_tabs { css }
-import server/scenarios { becomes_true }
+import server/scenarios { TestClient, becomes_true }
 import ../share/plan { Part }
 import ../share/sheet { Points, Sheet }
 import ./account { joined }
@@ -96,25 +96,32 @@ test "two authors with the same name can tell which of them is first" with scena
   })
 }
 
+// Returns the paper's id and its authors, who are named from author00 to author29. Its totals are
+// out.
+pub fn largest_paper() -> (Text, List<TestClient>) {
+  names = List.filled_by(30, seat => "author{seat.zero_pad(2)}")
+  everyone = names.map(name => joined(name))
+  lead = everyone[0]
+  parts = List.filled_by(12, at => Part { id: at, name: "Part {at}", weight: 100 })
+  id = lead.send(Server.papers.start(Plan { title: "Big science", parts, margin: 0 }))
+  for seat in 1..30 { bring_in(lead, id, names[seat], everyone[seat]) }
+  lead.send(Server.rounds.open(Seen.of(lead.send(Server.papers.get(id)).lineup)))
+
+  // Everyone gives all their points to the last author, who gives theirs to the one before.
+  for seat, author in everyone {
+    favorite = if seat == 29 { 28 } else { 29 }
+    row = List.filled_by(30, other => Points(if other == favorite { 100 } else { 0 }))
+    _ = author.send(hand_in_call(author, id, 1, Sheet { points: List.filled(12, row) }))
+  }
+
+  (id, everyone)
+}
+
 test "the largest paper shows all thirty authors and twelve parts" with scenarios, test_tabs {
   set_time_limit(2m)
   play(() => {
-    names = List.filled_by(30, seat => "author{seat.zero_pad(2)}")
-    everyone = names.map(name => joined(name))
-    lead = everyone[0]
-    parts = List.filled_by(12, at => Part { id: at, name: "Part {at}", weight: 100 })
-    id = lead.send(Server.papers.start(Plan { title: "Big science", parts, margin: 0 }))
-    for seat in 1..30 { bring_in(lead, id, names[seat], everyone[seat]) }
-    lead.send(Server.rounds.open(Seen.of(lead.send(Server.papers.get(id)).lineup)))
-
-    // Everyone gives all their points to the last author, who gives theirs to the one before.
-    for seat, author in everyone {
-      favorite = if seat == 29 { 28 } else { 29 }
-      row = List.filled_by(30, other => Points(if other == favorite { 100 } else { 0 }))
-      _ = author.send(hand_in_call(author, id, 1, Sheet { points: List.filled(12, row) }))
-    }
-
-    tab = lead.open_tab("/papers/{id}")
+    (id, everyone) = largest_paper()
+    tab = everyone[0].open_tab("/papers/{id}")
     expect tab.texts(css(".chart li"))[..3]
       == ["1 author29 96.7%", "2 author28 3.3%", "3 author00 0.0% Exact tie"]
     expect tab.count(css("tbody tr:has(span)")) == 30 and tab.count(css("thead th")) == 13

@@ -1,13 +1,13 @@
 // The numbered cases are those of the ticket that asked for suggestions.
 import calls { ExportCall }
-import test_tabs { BrowserTab, css }
+import test_tabs { BrowserTab, css, open_blank_tab }
 import server/scenarios { TestClient, becomes_true, kill, start, wait }
 import ../share/sheet { Points, Sheet }
 import ./account { joined }
 import ./group { full_names, Group, hand_in_call, rename, with_full_names }
 import ./main { play }
 import ./review { accepting, seen_now }
-import ./shown_round { ShownSuggestion }
+import ./shown_round { largest_paper, ShownSuggestion }
 import ./papers
 import ./overview
 
@@ -508,5 +508,29 @@ test "the form can't move a senior author, or bill anyone equally with them"
     tab.type(reason_field, "Bo only helped.")
     tab.click("Suggest and accept")
     expect standing(group).map(it => it.order) == [order_of(group, "Cy Di Bo Ann")]
+  })
+}
+
+test "on a phone, the last of thirty authors can be made first" with scenarios, test_tabs {
+  set_time_limit(2m)
+  play(() => {
+    (id, everyone) = largest_paper()
+    everyone[27].open_tab("/", browser: "phone").close()
+    tab = open_blank_tab(browser: "phone")
+    tab.add_touch_screen()
+    tab.resize(360, 740)
+    tab.visit("/papers/{id}")
+    tab.tap("Suggest another order")
+    tab.tap("Move author27")
+    tab.tap("Move author29")
+    tab.tap("Equal with next: author29 and author28")
+    expect preview(tab).starts_with("author27, author29*, author28*, author00†, author01†")
+    expect not tab.overflows_horizontally(css("html"))
+
+    tab.type(reason_field, "x".repeat(1_000))
+    tab.tap("Suggest and accept")
+    expect tab.count(css(".moves li")) == 30
+    expect tab.texts(css(".moves .up")) == ["author27 up 29 places"]
+    expect not tab.overflows_horizontally(css("html"))
   })
 }

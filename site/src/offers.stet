@@ -39,11 +39,12 @@ pub fn is_awaiting_me(seats: [Seat]) -> Bool {
 
 pub view Awaited(seats: [Seat]) {
   live awaited = seats.filter(seat => seat.accepted is none).map(seat => seat.author.label)
+  live is_last = is_awaiting_me(seats) and @awaited.size == 1
 
-  <p class="muted" role="status">
+  <p class={if @is_last { "warning" } else { "muted" }} role="status">
     if not is_awaiting_me(seats) {
       "You've accepted. Waiting for {locale.list(@awaited)}."
-    } else if @awaited.size == 1 {
+    } else if @is_last {
       "Everyone else has accepted. If you do too, this order is final and can't be changed."
     } else {
       "This order becomes final when all {seats.size} of you have accepted it."

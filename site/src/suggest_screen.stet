@@ -48,10 +48,10 @@ view SuggestionForm(id: Str, round: ShownRound, proposal: ShownProposal) {
   // allow(unchecked-edit): a suggestion is always new, and replaces nothing.
   <form class="card" key={round.number} on.submit={await send(form)}>
     <OrderFields round={round} order={edit @order}/>
-    <section class="preview stack" aria-label="Preview">
+    <div class="preview stack">
       <h2 class="eyebrow">"Preview"</h2>
       <Byline credited={offers.suggested_credits(round, @order)}/>
-    </section>
+    </div>
     <div>
       <label>
         "Your reason, for every author to read"
@@ -90,7 +90,6 @@ view OrderFields(round: ShownRound, edit order: Order) {
     "Drag an author by their handle, or tap it and then their new place. By keyboard, press Space on it, use the arrow keys, and press Space again."
   </p>
   <Sortable
-    class="ordering"
     items={@movable}
     id={author => author}
     name={author => author_in(round, author).label}
@@ -102,8 +101,7 @@ view OrderFields(round: ShownRound, edit order: Order) {
       place = @movable.find(author) else return
       label = author_in(round, author).label
       <div class="placed">
-        <span class="muted number">"{place + 1}"</span>
-        <bdi>{label}</bdi>
+        <span class="name"><span class="muted number">"{place + 1}"</span><bdi>{label}</bdi></span>
         if @movable.get(place + 1) is some(next) {
           <label>
             <input
