@@ -1,12 +1,13 @@
 import server/scenarios { TestClient, anonymous, checkpoint, kill, start }
 import ./account { mailed_code, signed_in }
-import ./group { rename }
+import ./group { Group, rename }
 import ./main { play_on }
 import ./shown_round { ShownRound }
 import ./reset
 import ./overview
 import ./history
 import ./sheets
+import ./suggestions { acceptances, agreeing, suggesting }
 
 // The last release whose rounds had no names wrote this store. Ann Abel, Bo Diaz, Cy Ng and Di Roy
 // settled "Final" in round 2, after Di had asked for that, and "Collecting" is waiting for Di's
@@ -55,5 +56,27 @@ test "an earlier release's rounds keep the names that their authors have at the 
       kill()
       start([])
     }
+  })
+}
+
+// The last release that had no suggestions wrote this store. Its one paper proposes Ann, Bo, Cy and
+// Di, with Bo and Cy billed equally, and Ann and Bo have accepted that.
+const without_suggestions = embed "../test/without_suggestions/"
+
+test "an earlier release's round that's awaiting acceptances can take a suggestion" with scenarios {
+  paths = without_suggestions.map(((name, _)) => Text("data/{name}"))
+  files = List.filled_by(paths.size, at => (paths[at][..], without_suggestions[at].1))
+  play_on(files, () => {
+    [ann, bo, cy, di] = ["ann", "bo", "cy", "di"].map(name => with_new_password(name)) else never
+    group = Group { id: ann.send(Server.overview.papers())[0].id, ann, bo, cy, di }
+    group.cy.send(suggesting(group))
+    expect acceptances(group) == ["Ann Bo", "Cy"]
+    expect group.paper().round?.proposal?.equal_billing == [1]
+
+    for seat in [0, 1, 3] { group.in_seat(seat).send(agreeing(group)) }
+    kill()
+    start([])
+    expect group.di.send(Server.overview.papers())[0].authors
+      == ["Ann Abel", "Cy Ng", "Bo Diaz", "Di Roy"]
   })
 }
