@@ -3,7 +3,7 @@ import server/backend { User }
 import ./access
 import ./authors
 import ./paper { Paper, Stage }
-import ./round { Round }
+import ./round { Proposal, Round }
 import ./shown_round
 import ./state { State }
 
@@ -25,6 +25,7 @@ export query papers(user: User, db: State) -> List<ListedPaper> {
       db.papers.row(listed.id) is some(saved)
         and saved.authors.has(user.id)
         and is_summary_of(listed, db, saved)
+        and counts_leading_orders(listed.done, listed.is_your_turn, user, saved)
     }
   }
 
@@ -49,19 +50,30 @@ spec fn order_to_list(paper: Paper) -> [Text] {
   proposal.ranking.standings.map(standing => standing.author)
 }
 
+// The count is the most that any order on offer has, and it's the user's turn if any order with
+// that many lacks theirs.
+spec fn counts_leading_orders(done: Int, is_your_turn: Bool, user: User, paper: Paper) -> Bool {
+  proposal = paper.round?.proposal else return true
+  offers = acceptances(proposal)
+  (every accepted in offers { tally(accepted, paper) <= done })
+    and (any accepted in offers { tally(accepted, paper) == done })
+    and is_your_turn
+      == any accepted in offers { tally(accepted, paper) == done and not accepted.has(user.id) }
+}
+
 fn describe(db: State, user: User, id: Str, paper: Paper) -> ListedPaper {
   claim result.id == id and is_summary_of(result, db, paper)
+  claim counts_leading_orders(result.done, result.is_your_turn, user, paper)
 
   ranked = if paper.round is some(round) { order_so_far(round) } else { none }
-  (names, waiting) = (authors.names_on(db, paper), awaited(paper))
-  fewest = waiting.map(those => those.size).min() else never
+  (names, (done, is_your_turn)) = (authors.names_on(db, paper), progress(paper, user))
   ListedPaper {
     id,
     title: paper.plan.title,
     authors: (ranked else paper.authors).map(author => authors.name_in(names, author)),
     stage: paper.stage(),
-    done: paper.authors.size - fewest,
-    is_your_turn: waiting.any(those => those.size == fewest and those.has(user.id)),
+    done,
+    is_your_turn,
   }
 }
 
@@ -71,11 +83,36 @@ fn order_so_far(round: Round) -> List<Text>? {
   proposal.suggestions[number].order.authors
 }
 
-// For each way that the paper can move on, the authors who have to act first. There's one for each
-// order on offer, and otherwise just one.
-fn awaited(paper: Paper) -> List<List<Text>> {
-  round = paper.round else return [if paper.invited.is_empty() { [paper.lead] } else { [] }]
-  proposal = round.proposal else return [round.authors.filter(it => not round.handed_in.has(it))]
-  offers = [proposal.accepted] + proposal.suggestions.map((_, suggestion) => suggestion.accepted)
-  offers.map(accepted => round.authors.filter(author => not accepted.has(author)))
+// Returns how many authors have done their part, and whether it's the user's turn.
+fn progress(paper: Paper, user: User) -> (Int, Bool) {
+  claim counts_leading_orders(result.0, result.1, user, paper)
+
+  if paper.round?.proposal is some(proposal) {
+    offers = acceptances(proposal)
+    most = offers.map(accepted => tally(accepted, paper)).max() else never
+    return (most, offers.any(it => tally(it, paper) == most and not it.has(user.id)))
+  }
+
+  waiting = awaited(paper)
+  (paper.authors.size - waiting.size, waiting.has(user.id))
+}
+
+// Who has accepted each order on offer.
+fn acceptances(proposal: Proposal) -> List<Map<Text, Moment>> {
+  // The code and the claims above both call this and `tally`, so each has a claim of its own.
+  claim result == [proposal.accepted] + proposal.suggestions.values().map(it => it.accepted)
+
+  [proposal.accepted] + proposal.suggestions.values().map(it => it.accepted)
+}
+
+fn tally(accepted: Map<Text, Moment>, paper: Paper) -> Int {
+  claim result == paper.authors.count(author => accepted.has(author))
+
+  paper.authors.count(author => accepted.has(author))
+}
+
+// The authors who have to act before the paper can have an order.
+fn awaited(paper: Paper) -> List<Text> {
+  round = paper.round else return if paper.invited.is_empty() { [paper.lead] } else { [] }
+  round.authors.filter(author => not round.handed_in.has(author))
 }

@@ -47,6 +47,9 @@ pub fn rank(plan: Plan, authors: [Text], sheets: [Sheet], senior: Text? = none) 
     result.near_ties.has(place) == is_near_tie(result.standings, plan.margin, senior, place)
   }
 
+  // Each author is listed as often as they have a seat, which the rules keep to once.
+  claim is_permutation(result.standings.map(it => it.author), authors)
+
   standings = in_order(tally(plan.parts, authors, sheets), senior)
   Ranking { near_ties: near_ties(standings, plan.margin, senior), standings }
 }

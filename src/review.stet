@@ -56,10 +56,12 @@ export mutation set_billing(
 ) {
   spec shown = seen.value
   claim if are_current(shown, old db, user) and saved_proposal(old db, shown.id) is some(was) {
-    undoes_acceptance = was.equal_billing.has(place) != is_equal and was.accepted.size > 0
+    is_change = was.equal_billing.has(place) != is_equal
+    undoes_acceptance = is_change and was.accepted.size > 0
+    wanted = was.with_billing(user.id, place, is_equal).order()
     succeeds
       == (was.ranking.near_ties.has(place)
-        and not would_duplicate(was, place, is_equal)
+        and (not is_change or every _, suggestion in was.suggestions { suggestion.order != wanted })
         and (not undoes_acceptance or (old db).usage_on(user.id, old tx.now).rebillings < 50))
   }
 
@@ -83,20 +85,13 @@ export mutation set_billing(
   if proposal.equal_billing.has(place) == is_equal { return }
   seen.check_unchanged(terms(id, round), billing_changed)
   rebilled = proposal.with_billing(user.id, place, is_equal)
-  suggestions.check_not_suggested(db, round, proposal, rebilled.order())
+  if proposal.maker_of(rebilled.order()) is some(maker) {
+    fail suggestions.duplicate(db, round, maker)
+  }
+
   if proposal.accepted.size > 0 { db.spend(user.id, tx.now, :rebillings) }
   db.papers.put(id, Paper { ..paper, round: Round { ..round, proposal: rebilled } })
   news.tell_others(db, edit tx, id, proposal.accepted.keys(), :rebilled)
-}
-
-// This change of billing would make the proposed order the same as a suggestion.
-spec fn would_duplicate(was: Proposal, place: Int, is_equal: Bool) -> Bool {
-  was.equal_billing.has(place) != is_equal and any _, suggestion in was.suggestions {
-    suggestion.order.authors == was.order().authors and every at: Int {
-      suggestion.order.equal_billing.has(at)
-        == if at == place { is_equal } else { was.equal_billing.has(at) }
-    }
-  }
 }
 
 export mutation ask_for_another(

@@ -1,6 +1,7 @@
 // A round, as it's saved. It keeps the plan, the authors and the names that it was opened with.
 import ../share/plan { Plan }
 import ./ranking { Ranking }
+import ./rules
 
 pub const min_authors = 3
 
@@ -31,7 +32,9 @@ pub data Proposal {
   accepted: Map<Text, Moment> = Map(),
   suggestions: Map<Int, Suggestion> = Map(),
   suggestions_made: Int = 0,
-} where equal_billing.all(place => ranking.near_ties.has(place))
+}
+  where equal_billing.all(place => ranking.near_ties.has(place))
+    and suggestions.all((number, _) => number <= suggestions_made)
 
 // `equal_billing` has each place whose author is billed equally with the next.
 pub data Order { authors: List<Text>, equal_billing: Set<Int> }
@@ -48,6 +51,20 @@ pub fn Proposal.order(self) -> Order {
     authors: @ranking.standings.map(standing => standing.author),
     equal_billing: Set.of(@equal_billing),
   }
+}
+
+// Who has suggested this very order, if anyone has.
+pub fn Proposal.maker_of(self, order: Order) -> Text? {
+  claim (result is none) == every _, suggestion in @suggestions { suggestion.order != order }
+  claim if result is some(maker) {
+    any _, suggestion in @suggestions { suggestion.order == order and suggestion.maker == maker }
+  }
+
+  for _, suggestion in @suggestions {
+    if suggestion.order == order { return suggestion.maker }
+  }
+
+  none
 }
 
 pub fn Round.is_final(self) -> Bool {
@@ -107,6 +124,8 @@ pub fn Round.accepted_by(self, author: Str, now: Moment) -> Round {
 
 // The same, for the suggestion with this number.
 pub fn Round.with_suggestion_accepted(self, number: Int, author: Str, now: Moment) -> Round {
+  claim @is_final() or rules.has_at_most_one_final(result)
+
   var round = copy self
   if edit round.proposal is some(proposal)
       and edit proposal.suggestions.get(number) is some(suggestion)
@@ -119,6 +138,13 @@ pub fn Round.with_suggestion_accepted(self, number: Int, author: Str, now: Momen
 
 // Nobody has accepted the order with this billing yet.
 pub fn Proposal.with_billing(self, author: Str, place: Int, is_equal: Bool) -> Proposal {
+  claim result.ranking == @ranking and result.suggestions == @suggestions
+  claim if @ranking.near_ties.has(place) {
+    every at: Int {
+      result.equal_billing.has(at) == if at == place { is_equal } else { @equal_billing.has(at) }
+    }
+  }
+
   equal_billing =
     @ranking.near_ties.filter(tie => if tie == place { is_equal } else { @equal_billing.has(tie) })
   Proposal { ..self, equal_billing, billed_by: author, accepted: Map() }

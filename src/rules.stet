@@ -363,14 +363,18 @@ fn are_distinct(proposal: Proposal) -> Bool {
 pub fn one_order_is_final(before: State, after: State) -> Bool {
   after.papers.all_changes(before.papers, (_, was, now) => {
     round = now?.round else return true
-    proposal = round.proposal else return true
-    was?.stage() == :final or proposal.suggestions.all((number, one) => {
-      not has_everyone(one.accepted, round)
-        or (not has_everyone(proposal.accepted, round)
-          and proposal.suggestions.all((other_number, other) => {
-            number == other_number or not has_everyone(other.accepted, round)
-          }))
-    })
+    was?.stage() == :final or has_at_most_one_final(round)
+  })
+}
+
+pub fn has_at_most_one_final(round: Round) -> Bool {
+  proposal = round.proposal else return true
+  proposal.suggestions.all((number, one) => {
+    if not has_everyone(one.accepted, round) { return true }
+    not has_everyone(proposal.accepted, round)
+      and proposal.suggestions.all((other_number, other) => {
+        number == other_number or not has_everyone(other.accepted, round)
+      })
   })
 }
 

@@ -5,7 +5,7 @@ import ./access
 import ./authors
 import ./news
 import ./paper { Paper }
-import ./round { Order, Proposal, Reason, Round, Suggestion }
+import ./round { Order, Reason, Round, Suggestion }
 import ./rules
 import ./state { State }
 
@@ -53,7 +53,7 @@ export mutation suggest(
     fail calls.invalid("That's the proposed order, with the same billing.")
   }
 
-  check_not_suggested(db, round, proposal, order)
+  if proposal.maker_of(order) is some(maker) { fail duplicate(db, round, maker) }
   db.spend(user.id, tx.now, :suggestions)
   updated = Round { ..round, proposal: proposal.with_suggestion(user.id, order, reason, tx.now) }
   db.papers.put(id, Paper { ..paper, round: updated })
@@ -82,14 +82,10 @@ fn check_order(order: Order, round: Round) {
   }
 }
 
-pub fn check_not_suggested(db: State, round: Round, proposal: Proposal, order: Order) {
-  claim succeeds == every _, other in proposal.suggestions { other.order != order }
-
-  for _, other in proposal.suggestions {
-    if other.order != order { continue }
-    maker = authors.label(db.profiles, other.maker, round.names)
-    fail calls.invalid("That would be the same as {maker}'s suggestion, with the same billing.")
-  }
+// The refusal for an order that `maker` has already suggested.
+pub fn duplicate(db: State, round: Round, maker: Str) -> calls.CallError {
+  label = authors.label(db.profiles, maker, round.names)
+  calls.invalid("That would be the same as {label}'s suggestion, with the same billing.")
 }
 
 export mutation accept(user: User, edit db: State, edit tx: Tx, key: SuggestionKey) {
