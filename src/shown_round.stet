@@ -10,7 +10,7 @@ import ./state { State }
 
 pub data Seat { author: Author, has_handed_in: Bool, accepted: Moment? }
 
-// `senior` is that author's label, and so are `billed_by` and an Ending's `by`.
+// `senior` is that author's label, and so are `rebilled_by` and an Ending's `by`.
 // `final_suggestion` is the number of the one that every author has accepted.
 pub data ShownRound {
   number: Int,
@@ -24,7 +24,7 @@ pub data ShownRound {
 pub data ShownProposal {
   places: List<Place>,
   equal_billing: List<Int>,
-  billed_by: Text?,
+  rebilled_by: Text?,
   suggestions: List<ShownSuggestion>,
 }
 
@@ -74,7 +74,7 @@ fn show_proposal(db: State, user: User, proposal: Proposal, names: Names) -> Sho
   ShownProposal {
     places,
     equal_billing: proposal.equal_billing,
-    billed_by: proposal.billed_by.map(id => authors.label(db.profiles, id, names)),
+    rebilled_by: proposal.billed_by.map(id => authors.label(db.profiles, id, names)),
     suggestions: proposal.suggestions.map((number, suggestion) => ShownSuggestion {
       number,
       maker: authors.shown(db, user, suggestion.maker, names),
@@ -151,7 +151,7 @@ spec fn shows_seat(seat: Seat, db: State, round: Round, id: Text) -> Bool {
 
 spec fn shows_proposal(shown: ShownProposal, db: State, proposal: Proposal, names: Names) -> Bool {
   shown.equal_billing == proposal.equal_billing
-    and shown.billed_by == proposal.billed_by.map(id => authors.label(db.profiles, id, names))
+    and shown.rebilled_by == proposal.billed_by.map(id => authors.label(db.profiles, id, names))
     and shown.places.size == proposal.ranking.standings.size
     and every at, place in shown.places { shows_place(place, db, proposal.ranking, at, names) }
     and shown.suggestions.map(it => it.number) == proposal.suggestions.keys()

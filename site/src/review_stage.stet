@@ -34,7 +34,7 @@ pub view ReviewStage(paper: ShownPaper, round: ShownRound, proposal: ShownPropos
       if @is_final {
         <Settled number={round.number} seats={round.seats} credited={@credited}/>
       } else {
-        if proposal.billed_by is some(name) {
+        if proposal.rebilled_by is some(name) {
           <p class="muted">
             "{name} changed the equal billing, so only acceptances since then count."
           </p>
