@@ -55,7 +55,7 @@ None. The owner has settled them all, and the answers are among the rules below.
 - Authors whose totals are exactly equal are listed by the last word of their names as the round opened, whatever its case or accents, and start with equal billing.
 - Any author can add or remove equal billing for a near tie in the proposed order. Everyone then has to accept that order again. A run of equally billed neighbors shares one mark, even if its ends are further apart than the margin.
 - From when a round's totals are out until it's final or has ended, any author can suggest an order, with equal billing for any neighbors and a reason of up to 1,000 characters that isn't blank. Making it accepts it for them.
-- The form for a suggestion starts from the proposed order and its billing. When an author is moved, two neighbors are billed equally only if they shared a mark before the move.
+- The form for a suggestion starts from the proposed order and its billing. When an author is moved, two neighbors are billed equally only if they shared a mark before the move. A reload starts the form over, and quotes any reason that was typed.
 - A suggestion or a change of billing that would duplicate an order on offer is refused, saying which.
 - An author can accept any number of the orders on offer, and the first that everyone has accepted is final at once. They're warned if their acceptance would make one final.
 - Until an order is final, a suggestion's maker can withdraw it, after confirming. It goes with its acceptances, and they can make another. An acceptance that was meant for it is refused, even if the same has been suggested again.

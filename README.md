@@ -1,6 +1,6 @@
 # Byline
 
-A web app in which coauthors settle the author order of a paper. The lead lists the parts of the work and weights them. Every author privately divides a hundred points per part among the others. When the last sheet is in, Byline proposes an order and points out near ties, for which anyone can propose equal billing. The order is final when every author has accepted the same round, and any of them can ask for another instead.
+A web app in which coauthors settle the author order of a paper. The lead lists the parts of the work and weights them. Every author privately divides a hundred points per part among the others. When the last sheet is in, Byline proposes an order and points out near ties, for which anyone can propose equal billing. Any author can also suggest another order beside it, or ask for another round. The first order that every author accepts is final.
 
 SPEC.md is the brief. NOTES.md has who may do what, and the rest of the rules.
 
@@ -26,30 +26,35 @@ The proofs trust Stet's store and its sign-in, and say nothing about a call that
 No call to the server can break these, even one that's added later. They're also checked on every change (src/rules.stet). They're about changes, so they don't vouch for rows that were edited outside the server. Their one exception is a change that only gives current names to rounds that have none, which the server makes as it starts on an earlier release's data (src/upgrade.stet).
 - A saved sheet gives exactly a hundred points for each part, and none to its author. Only that author saves it, and only while its round has no totals. They count as having handed in from then on, and not before.
 - A round has totals only when every author's sheet is saved. Its ranking is the one that those sheets, its weights and its senior author give, and it doesn't change afterward.
-- Nobody accepts for someone else. An acceptance stands until the billing changes or the round ends, and doesn't carry over either. A paper counts as final exactly when all its authors have accepted, and then it never changes.
-- Equal billing starts with just the exact ties, and the round records who last changed it.
+- Nobody accepts for someone else. An acceptance stands until its own order's billing changes, its suggestion is withdrawn or the round ends, and doesn't carry over to another order.
+- A paper counts as final exactly when all its authors have accepted one and the same order on offer. No change makes two orders final, and a final paper never changes.
+- A suggestion lists each of its round's authors exactly once and nobody else, with any senior author last and billed equally with nobody. No change makes two orders on offer the same, or gives an author two suggestions.
+- A round's totals start with no suggestion. Each is made in its maker's own name, with their acceptance alone, under a number that the round hasn't used before. It's never edited, and only its maker can take it out of the round.
+- The proposed order's equal billing starts with just the exact ties, and the round records who last changed it.
 - A round opens with the names that its authors have then. Those don't change, and nor do its parts, weights and authors. A round that ends stays on record as it stood until its paper is deleted, with who ended it, when, and whether they did so by leaving.
 - A change that takes an author off a paper leaves it with no round, so nobody's leaving brings out totals or makes an order final.
 - A stranger can't change a paper. Only the lead changes its plan, invites people, withdraws someone else's invitation, or opens a round. Before the totals are out, anyone else can only end a round by leaving.
 - Nobody becomes an author of someone else's paper without being invited and joining, or is listed twice. Once a round has opened, nobody can take someone else off it. An author here is an account, and that an invitation only matches its own mailbox is only tested.
-- Each change that starts a paper, opens a round, lengthens a list of invitations or undoes an acceptance by rebilling is counted against its caller's allowance for the day. One change to several papers might only count once, though none of today's makes one. No count is raised past its limit, or lowered during its day.
+- Each change that starts a paper, opens a round, makes a suggestion, lengthens a list of invitations or undoes an acceptance by rebilling is counted against its caller's allowance for the day. One change to several papers might only count once, though none of today's makes one. No count is raised past its limit, or lowered during its day.
 
 ### The ranking
 These hold for any complete set of valid sheets (src/ranking.stet), and so for every order that's proposed.
 - An author's points for each part are the sum of what the others gave them, and their total adds those up by weight. Whatever they put on their own sheet, they get the same points and the same total, out of the same whole.
-- The order runs from the highest total to the lowest, with any senior author last. Equal totals keep the order of the round's authors. That this is alphabetical is only tested.
+- The order lists each author exactly once. It runs from the highest total to the lowest, with any senior author last. Equal totals keep the order of the round's authors. That this is alphabetical is only tested.
 - The near ties are exactly the neighbors who are within the margin, apart from the senior author.
 
 ### Requests
 These are claims on today's mutations, so a new one needs its own.
 - A valid sheet is taken while its round is collecting, unless it's an edit of one that has changed since. What's saved is what was sent, and the last one brings the totals.
-- An acceptance is taken exactly when its author may answer, and the round and the billing that it names are the current ones. A change of billing changes only the tie that it names, and only if the rest is as its author saw it.
+- An acceptance of the proposed order is taken exactly when its author may answer, and the round and the billing that it names are the current ones. A change of billing changes only the tie that it names, and only if the rest is as its author saw it. It's refused if it would duplicate a suggestion.
+- A suggestion is taken exactly when its author may answer in the round that it names, has none standing and has some of the day's allowance left, and its order is valid and isn't on offer yet. What's saved is what was sent.
+- Accepting a suggestion works exactly when its author may answer and that very suggestion is standing. Withdrawing it works then too, for its maker alone. Neither touches another order or its acceptances.
 - A round opens exactly when the lead asks, between rounds, with three authors or more, no unanswered invitation, some of the day's allowance left, and the plan and authors that they saw. It's called off, or another is asked for, exactly when NOTES.md allows that.
 - Leaving works for exactly the authors who aren't the lead, whenever the order isn't final, and takes them off the paper.
 - Deleting a paper deletes its rounds and sheets, and no other paper's.
 
 ### What's sent to the page
-- A paper's screen, and an earlier round's, is sent the round's saved order, ties, billing and acceptances, with its authors' addresses and the names that the round keeps. Each share, and the credit for each part, is the nearest tenth of a percent to the saved figure. With three authors, that credit is left empty. The list of papers has the saved order too. That list and a paper's own list of authors have the round's names while there is one, and the current names otherwise.
+- A paper's screen, and an earlier round's, is sent the round's saved order, ties, billing, suggestions and acceptances, and which suggestion is final, with its authors' addresses and the names that the round keeps. Each share, and the credit for each part, is the nearest tenth of a percent to the saved figure. With three authors, that credit is left empty. The list of papers has the suggestion that's final, or else the proposed order. Once the totals are out, its count is the most acceptances that any order on offer has, and it's an author's turn exactly when an order with that many lacks theirs. That list and a paper's own list of authors have the round's names while there is one, and the current names otherwise.
 - An author is sent the sheet that they handed in. For the current round, it comes with the authors in the order of their seats, and with their own seat. A paper's screen is sent its saved plan, and is told just the actions that their role and the paper's stage allow.
 - In the page, the byline's names are in the order that they're given. Just those who are billed equally get a mark, which they share with that neighbor. "Split evenly" and "Scale to 100" work out a hundred points, with none for the author.
 
@@ -64,21 +69,22 @@ A test fails if the server has a route that's missing from either of those two f
 ## What's checked as it runs
 A change that broke one of these would be refused, but it isn't proved that none tries.
 - Only staff set someone else's profile, and a profile's address never changes. Invitations go by that address.
-- The lead is an author. An open round has its paper's plan and authors, and no invitation is waiting. Equal billing is only for near ties.
+- The lead is an author. An open round has its paper's plan and authors, and no invitation is waiting. In the proposed order, equal billing is only for near ties. No suggestion's number is above its round's count of them.
 
 ## What's only tested
 - That the other requests do what they ask: starting a paper, changing its plan, inviting, joining and changing roles.
-- That the page sends what's on the screen, and draws what it's sent, including the chart, a sheet's balances, telling namesakes apart, different marks for different groups and the text that's copied.
+- That the page sends what's on the screen, and draws what it's sent, including the chart, a sheet's balances, telling namesakes apart, different marks for different groups, the form for a suggestion, how far each author moves, the warning before an order is final, and the text that's copied.
+- That suggestions stay oldest first, and that the refusal of a duplicate names the right order.
 - That what someone is sent about their own papers doesn't depend on anyone else's, and that only staff can tell whether an address has an account.
 - Secrecy through the whole server, over several rounds and changes of authors. Each scene is played with two different secrets and the replies are compared (access.tests, secrecy.tests and strangers.tests). In some scenes, some writes are only reached as refusals.
-- That an upgrade finds every round that has no names, on a store that the earlier release wrote.
+- That an upgrade finds every round that has no names, on a store that the earlier release wrote, and that a round from before suggestions can take them.
 - That a disabled account gets no mail about papers, and that a lead can't tell so by inviting it. A mail that the relay is already being handed can't be stopped.
 - Accounts, who else is mailed, the limit on a paper's authors, a new sheet's start from the last, and what happens in races, lost replies and crashes.
 
 ## Where things are
 - src/ is the server. Start with paper.stet and round.stet for the data, rules.stet for how it may change, access.stet for who may do what, allowance.stet for how much, and ranking.stet for the sums. routes.stet lists the files that the page calls, upgrade.stet brings an earlier release's data up to date, and secrecy.stet and strangers.stet are only proofs. The .tests files beside them drive the real page too.
 - site/ is the page, which starts in site/src/app.stet. share/ has the types that both sides check.
-- The page uses Stet's look, data table, dialogs, menus, toasts, avatars, drafts and MultiSelect. It leaves out extra/sortable, since the author order is worked out and never dragged, and the order of the parts counts for nothing. It leaves out the data table's grid, since a sheet needs sliders and a balance for each part, and tabs, since a paper is only ever at one stage. Stet has no charts here, so the bars are plain CSS.
+- The page uses Stet's look, data table, dialogs, menus, toasts, avatars, drafts and MultiSelect, and extra/sortable for a suggested order. It leaves out the data table's grid, since a sheet needs sliders and a balance for each part, and tabs, since a paper is only ever at one stage and its orders are there to be compared. Stet has no charts here, so the bars are plain CSS.
 
 ## Putting it online
 Stet's pages are experimental, and `stet doc KNOWN.pages` lists their known bugs.
@@ -91,3 +97,5 @@ For a hosting service, run `stet release --verify --target x86_64-linux-gnu` and
 - SMTP is the mail relay's HOST:PORT, and SMTP_LOGIN is user:password@HOST if it needs a login. MAIL_FROM is the sender's address, and SITE_URL is where a mail's links lead.
 
 The first start on data from before rounds kept names adds them to every round, so back it up first: the earlier release won't start on it afterward. If the server stops then because its memory is full, give it more, and the next start does the rest.
+
+Data from before suggestions needs no upgrade, but back it up too, since that release refuses what this one saves. A paper that's still open in a tab from that release asks for a reload.
