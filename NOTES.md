@@ -1,7 +1,7 @@
 # Notes
 
 ## Open questions
-None. The owner has settled them all, and the answers are among the rules below.
+- **Should a paper with three authors have a contribution statement?** For now it has none, and a line says why. The ticket doesn't leave such papers out, but what one author got for a part, less what you gave them, is what the third gave, so the figures would give away the sheets. Even names without figures would narrow a sheet down. Having one would take an exception to the rule that sheets are private, and a warning on the sheet, which papers that are already final never had.
 
 ## Rules that always hold
 ### Who may see and do what
@@ -29,6 +29,10 @@ None. The owner has settled them all, and the answers are among the rules below.
 - A final order never changes. The names in its byline are exactly those that every author accepted.
 - An earlier round stays on record as it ended, with who ended it and the suggestions that were standing. None carries into the next round.
 
+### The contribution statement
+- A statement names every author of the final order, and nobody else.
+- Its figures are the final round's. It's the same for every author, whatever their browser's language, and never changes.
+
 ### Authors
 - Nobody becomes an author without being invited at their own address and choosing to join, and no account is listed twice.
 - Only the lead changes the parts and their weights, withdraws someone else's invitation, or opens or calls off a round.
@@ -48,7 +52,7 @@ None. The owner has settled them all, and the answers are among the rules below.
 - Totals are shown, though they say something about the sheets, and the sheet warns of each way:
   - A very high or low figure can show what everyone gave. If someone gets nothing for a part, everyone gave them nothing.
   - Comparing two rounds shows the change of an author who was alone in making one.
-  - With three authors, the totals give away each sheet's weighted average, and two rounds with the same sheets and different weights give away each part. The credit for each part would give away the sheets at once, so it isn't shown.
+  - With three authors, the totals give away each sheet's weighted average, and two rounds with the same sheets and different weights give away each part. The credit for each part would give away the sheets at once, so it isn't shown, and they get no contribution statement.
 - A share is an author's part of all the weighted points. It's shown to one decimal place, but the order and the near ties go by the exact totals.
 - Before a round, the lead can name one senior author, who is listed last whatever their credit and is in no near tie. They give and get points like anyone else.
 - A near tie is two neighbors in the order whose shares differ by no more than the paper's margin, which the lead sets from 0 to 5 percentage points.
@@ -61,13 +65,19 @@ None. The owner has settled them all, and the answers are among the rules below.
 - Until an order is final, a suggestion's maker can withdraw it, after confirming. It goes with its acceptances, and they can make another. An acceptance that was meant for it is refused, even if the same has been suggested again.
 - Suggestions follow the proposed order, oldest first. Each shows its byline, maker and reason, who has accepted it, and how far each author moves from the proposed order. The shares, the chart and the near ties are always those of the totals.
 - A suggestion that's final heads the paper's screen, with whose it was and why, and is the order that's copied and listed. The orders that weren't agreed follow it, marked so and with no copy buttons.
+- Once an order is final, a contribution statement follows it, with a button that copies it as text. A paper with a single part or with three authors has none, and a line in its place says why. If both apply, it gives the single part as the reason. An earlier round's record has neither.
+  - It has a line for each part, in the paper's order of parts, as in `Writing: Ann Abel (40.0%), Bo Diaz (30.0%).` That names each author who got at least an even share of the part's points, with their share of it to one decimal place. A half rounds up.
+  - Names run from the most points to the fewest, for a senior author too, and equal points follow the final order. Who is named, and in what order, goes by the exact points. So with over ten authors, it can tell apart two whose figures are the same.
+  - Anyone who is named for no part goes on a last line, in the final order, as in `Also contributed: Cy Ng, Di Roy.` If there's nobody, that line is left out.
+  - Names are as in the byline, without marks for equal billing. A line break in an author's or a part's name is copied as a space, so that it can't add a line.
+- In a byline, a comma stays on the same line as the name before it.
 - Until an order is final, the list of papers has the proposed one, and counts the most acceptances that any order on offer has. It's an author's turn while any order with that many lacks theirs.
 - One request for another round, with a reason, ends the round, even if it's from someone who had accepted. The lead then opens the next.
 - The lead can call off a round until its last sheet is in. Its totals are never worked out.
 - The lead can delete a paper before its first round, or once every other author has left.
 - Anyone can change their own name. A round keeps the names that it opened with, wherever it's shown, and its paper uses those while it's open or final. Between rounds a paper shows current names, and the next round takes those. A mail names the lead as they're called when it's sent.
 - A round that was saved before rounds kept names has those that its authors had at the upgrade.
-- If two authors are shown with the same name, a paper's screens add their addresses, apart from in the byline.
+- If two authors are shown with the same name, a paper's screens add their addresses, apart from in the byline and the contribution statement.
 - If one address in a list can't be invited, nobody is, and the lead is told which and why.
 - People are mailed when they're invited, and when someone else opens a round, hands in its last sheet, suggests an order, ends the round or makes an order final. So is the lead when the last invitation is answered, and anyone whose acceptance is undone by someone else's change of billing or withdrawal. No mail has points, totals, an order or a reason in it.
 - A disabled account keeps its seat, and is sent no mail about papers, even mail that was already waiting. Enabling it resumes new mail only. To the lead, inviting its address looks like inviting any other.
