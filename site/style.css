@@ -8,7 +8,7 @@
   --font-heading: "Iowan Old Style", Charter, "Bitstream Charter", Georgia, "Liberation Serif", serif;
   --font-size: 15px;
 }
-h1, h2 { overflow-wrap: anywhere }
+h1, h2, hgroup p { overflow-wrap: anywhere }
 .shell { background: var(--sidebar) }
 .shell > main:not(.narrow) { max-width: 70rem; margin-inline: auto }
 .brand { color: var(--primary-text); font: 600 1.25rem var(--font-heading) }

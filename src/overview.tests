@@ -47,7 +47,7 @@ test "the order reads from left to right, whichever way each name is written"
     rename(group.bo, "אבי לוי")
     rename(group.ann, "דנה כהן")
     group.play_round()
-    for (address, names) in [(group.address(), ".byline > *"), ("/", ".papers p > *")] {
+    for (address, names) in [(group.address(), ".byline bdi"), ("/", ".papers p bdi")] {
       tab = group.cy.open_tab(address)
       expect tab.texts(css(names)) == ["אבי לוי", "דנה כהן", "cy", "di"]
       starts = tab.bounding_boxes(css(names)).map(box => box.x)

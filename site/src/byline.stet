@@ -7,18 +7,24 @@ import ./manuscript
 
 pub view Byline(credited: [Credit]) {
   <div>
-    <p class="byline">
-      for at, credit in credited key at {
-        if at > 0 { ", " }
-        <span>
-          {credit.name} if not credit.mark.is_empty() { <sup>{credit.mark}</sup> }
-        </span>
-      }
-    </p>
+    <p class="byline"><Names credited={credited}/></p>
     for note in billing.footnotes(credited) {
       <p class="footnote muted">"{note.mark} {note.text}"</p>
     }
   </div>
+}
+
+// Each name is in a box with its mark and its comma, so they go to a new line together. The boxes
+// also keep two names that are written from right to left from changing places.
+pub view Names(credited: [Credit]) {
+  for at, credit in credited key at {
+    if at > 0 { " " }
+    <span class="credit">
+      <bdi>{credit.name.trim()}</bdi>
+      if not credit.mark.is_empty() { <sup>{credit.mark}</sup> }
+      if at < credited.size - 1 { <span class="comma">","</span> }
+    </span>
+  }
 }
 
 pub view CopyButtons(credited: [Credit]) {

@@ -4,6 +4,8 @@ import router
 import widgets/dialog
 import ../../src/invitations { Invitation }
 import ../../src/overview { ListedPaper }
+import ./billing
+import ./byline { Names }
 import ./layout { Shell }
 
 view HomeScreen() at "/" in Shell {
@@ -67,13 +69,7 @@ view PaperCard(paper: ListedPaper) {
   <li class="card">
     <div>
       <h2><a href="/papers/{paper.id}">{paper.title}</a></h2>
-      // Without <bdi>, two names that are written from right to left would change places.
-      <p class="muted">
-        for at, name in paper.authors key at {
-          if at > 0 { ", " }
-          <bdi>{name}</bdi>
-        }
-      </p>
+      <p class="muted"><Names credited={billing.credits(paper.authors, [])}/></p>
     </div>
     <div class="row">
       if paper.is_your_turn { <span class="badge primary">"Your turn"</span> }
