@@ -3,7 +3,7 @@ import server/backend { User }
 import ./access
 import ./authors
 import ./paper { Paper, Stage }
-import ./round { Proposal, Round }
+import ./round { Proposal }
 import ./shown_round
 import ./state { State }
 
@@ -65,7 +65,7 @@ fn describe(db: State, user: User, id: Str, paper: Paper) -> ListedPaper {
   claim result.id == id and is_summary_of(result, db, paper)
   claim counts_leading_orders(result.done, result.is_your_turn, user, paper)
 
-  ranked = if paper.round is some(round) { order_so_far(round) } else { none }
+  ranked = paper.round?.order_so_far()
   (names, (done, is_your_turn)) = (authors.names_on(db, paper), progress(paper, user))
   ListedPaper {
     id,
@@ -75,12 +75,6 @@ fn describe(db: State, user: User, id: Str, paper: Paper) -> ListedPaper {
     done,
     is_your_turn,
   }
-}
-
-fn order_so_far(round: Round) -> List<Text>? {
-  proposal = try round.proposal
-  number = round.final_suggestion() else return proposal.order().authors
-  proposal.suggestions[number].order.authors
 }
 
 // Returns how many authors have done their part, and whether it's the user's turn.

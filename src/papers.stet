@@ -8,6 +8,7 @@ import ./paper { Paper, Stage }
 import ./rounds { Lineup }
 import ./shown_round { Ending, ShownRound }
 import ./state { State }
+import ./statement { Statement }
 
 pub data ShownPaper {
   id: Text,
@@ -17,6 +18,7 @@ pub data ShownPaper {
   invited: List<Text>,
   stage: Stage,
   round: ShownRound?,
+  statement: Statement?,
   history: List<Ending>,
   lineup: Lineup,
   obstacle: Text?,
@@ -53,6 +55,7 @@ export query get(user: User, db: State, id: Text) -> ShownPaper {
     invited: paper.invited,
     stage: paper.stage(),
     round: paper.round.map(round => shown_round.show(db, user, round)),
+    statement: statement.of(paper),
     history: access.past_rounds(db, user, id)
       .map(past => shown_round.ending(db, past, beside: names)),
     lineup: rounds.lineup(id, paper),

@@ -100,6 +100,13 @@ pub fn Round.final_suggestion(self) -> Int? {
   none
 }
 
+// The authors in the final order, or else in the proposed one, once there is one.
+pub fn Round.order_so_far(self) -> List<Text>? {
+  proposal = try @proposal
+  number = @final_suggestion() else return proposal.order().authors
+  proposal.suggestions[number].order.authors
+}
+
 // `ranking` is none while any sheet is missing.
 pub fn Round.with_sheet_from(self, author: Str, ranking: Ranking?) -> Round {
   var round = copy self

@@ -147,3 +147,31 @@ test "changing the billing, suggesting and accepting don't tell who gave which p
     }
   })
 }
+
+test "a final paper with three authors doesn't tell how one of them divided each part"
+    with scenarios {
+  set_time_limit(5m)
+  two_worlds.run(play, worlds => {
+    group = gathered()
+    group.di.send(Server.authors.leave(group.id))
+    group.open_round()
+    for seat in [0, 2] {
+      row = List.filled_by(3, other => Points(if other == seat { 0 } else { 50 }))
+      author = group.in_seat(seat)
+      _ = author.send(hand_in_call(author, group.id, 1, sheet_of(row, row)))
+    }
+
+    // With weights of 7 and 3, both of these give the same totals.
+    outsiders = [copy group.ann, copy group.cy]
+    _ = worlds.secretly_either(
+      owner: group.bo,
+      outsiders: outsiders,
+      () => hand_in_for_bo(group, sheet_of([50, 0, 50], [50, 0, 50])),
+      () => hand_in_for_bo(group, sheet_of([29, 0, 71], [99, 0, 1])),
+    )
+
+    for seat in 0..3 { group.in_seat(seat).send(accepting(group)) }
+    expect group.paper().stage is :final
+    for outsider in outsiders { look_around(outsider, group.id) }
+  })
+}

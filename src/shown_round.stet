@@ -86,10 +86,12 @@ fn show_proposal(db: State, user: User, proposal: Proposal, names: Names) -> Sho
 }
 
 // Among three authors, what one got for a part, less what you gave, is what the third gave.
+pub fn parts_give_away_sheets(author_count: Int) -> Bool { author_count <= 3 }
+
 fn part_shares(standing: Standing, author_count: Int) -> List<Int> {
   claim shows_parts(result, standing, author_count)
 
-  if author_count <= 3 { return [] }
+  if parts_give_away_sheets(author_count) { return [] }
   standing.points.map(points => thousandths(points, author_count * points_per_part))
 }
 
@@ -100,7 +102,7 @@ fn tie_at(ranking: Ranking, at: Int) -> Tie? {
 
 // Exact totals aren't sent, since with weights such as 1 and 100 their digits would spell out the
 // points for each part.
-fn thousandths(amount: Int, whole: Int) -> Int {
+pub fn thousandths(amount: Int, whole: Int) -> Int {
   require amount >= 0 and whole > 0
   claim is_rounded(result, amount, whole)
 
