@@ -1,8 +1,239 @@
+// The numbered cases are those of the ticket that asked for a statement.
+import calls { Seen }
 import random
+import test_tabs { BrowserTab, css, open_blank_tab }
+import server/scenarios { TestClient, becomes_true, kill, start }
 import ../share/plan { Part, Plan }
 import ../share/sheet { Points, Sheet }
-import ./ranking { rank }
+import ./account { joined }
+import ./group { full_names, gathered, Group, hand_in_call, rename, with_full_names }
+import ./invitations { bring_in }
+import ./main { play }
+import ./ranking { rank, sheet_of }
+import ./review { accepting, Terms }
 import ./round { Proposal }
+import ./suggestions { agreeing, suggesting }
+import ./papers
+import ./rounds
+
+fn two_parts() -> Plan {
+  parts: List<Part> = [
+    Part { id: 1, name: "Experiments", weight: 1 },
+    Part { id: 2, name: "Writing", weight: 3 },
+  ]
+
+  Plan { title: "Moss on Mars", parts, margin: 10 }
+}
+
+fn ticket_group(di_writing: List<Points> = [50, 30, 20, 0], plan: Plan = two_parts()) -> Group {
+  group = gathered(plan: plan)
+  for seat, name in full_names { rename(group.in_seat(seat), name) }
+  sheets: List<Sheet> = [
+    sheet_of([0, 10, 80, 10], [0, 50, 30, 20]),
+    sheet_of([10, 0, 80, 10], [60, 0, 30, 10]),
+    sheet_of([40, 40, 0, 20], [50, 40, 0, 10]),
+    sheet_of([10, 10, 80, 0], di_writing),
+  ]
+
+  Group { ..group, sheets }
+}
+
+// Plays a round, whose proposed order everyone accepts, and opens the paper.
+fn settled(group: Group) -> BrowserTab {
+  group.play_round()
+  for seat in 0..4 { group.in_seat(seat).send(accepting(group)) }
+  group.ann.open_tab(group.address())
+}
+
+const copy_button = "Copy the statement"
+
+// The lines that are copied, which have to be the ones on the screen.
+fn statement_in(tab: BrowserTab) -> List<Text> {
+  tab.click(copy_button)
+  lines = tab.texts(css(".statement p"))
+  expect tab.copied() == lines.join("\n")
+  lines
+}
+
+const usual: List<Text> = [
+  "Experiments: Cy Ng (60.0%).",
+  "Writing: Ann Abel (40.0%), Bo Diaz (30.0%).",
+  "Also contributed: Di Roy.",
+]
+
+test "case 1: the statement comes with the last acceptance, and is always the same for everyone"
+    with scenarios, test_tabs {
+  play(() => {
+    group = ticket_group()
+    group.play_round()
+    for seat in 0..3 { group.in_seat(seat).send(accepting(group)) }
+    watching = group.ann.open_tab(group.address())
+    expect watching.count(css(".statement")) == 0 and group.paper().statement is none
+
+    group.di.send(accepting(group))
+    expect becomes_true(15s, () => watching.is_visible(copy_button))
+    watching.click("Copy as text")
+    expect watching.copied() == "Ann Abel, Cy Ng, Bo Diaz, Di Roy"
+    expect watching.texts(css(".card h2"))[..2] == ["Final author order", "Contribution statement"]
+    watching.close()
+
+    for step in 0..3 {
+      if step == 1 { rename(group.bo, "Bo Zed") }
+      if step == 2 {
+        kill()
+        start([])
+      }
+
+      for seat in 0..4 {
+        tab = group.in_seat(seat).open_tab(group.address())
+        expect statement_in(tab) == usual
+        tab.close()
+      }
+    }
+  })
+}
+
+test "case 2: exactly an even share is enough to be named, and a point less isn't"
+    with scenarios, test_tabs {
+  (to_ann, line) = each(
+    (30, "Writing: Ann Abel (35.0%), Bo Diaz (30.0%), Cy Ng (25.0%)."),
+    (31, "Writing: Ann Abel (35.3%), Bo Diaz (30.0%)."),
+  )
+
+  play(() => {
+    group = ticket_group(di_writing: [to_ann, 30, 70 - to_ann, 0])
+    expect statement_in(settled(group)) == [usual[0], line, usual[2]]
+  })
+}
+
+test "case 3: equal points follow a suggestion that's final, without its marks"
+    with scenarios, test_tabs {
+  play(() => {
+    group = ticket_group(di_writing: [30, 50, 20, 0])
+    group.play_round()
+    group.bo.send(suggesting(group, "Bo Ann Cy Di", [0]))
+    for seat in [0, 2, 3] { group.in_seat(seat).send(agreeing(group)) }
+    tab = group.di.open_tab(group.address())
+    expect statement_in(tab) == [usual[0], "Writing: Bo Diaz (35.0%), Ann Abel (35.0%).", usual[2]]
+    expect tab.texts(css(".card h2"))[..3]
+      == ["Final author order", "Contribution statement", "Proposed, but not agreed"]
+  })
+}
+
+test "case 4: a senior author is named by their points" with scenarios, test_tabs {
+  play(() => {
+    group = ticket_group()
+    group.ann.send(Server.authors.set_senior(group.id, group.id_of("Ann Abel")))
+    tab = settled(group)
+    expect tab.texts(css(".byline")) == ["Cy Ng, Bo Diaz, Di Roy, Ann Abel"]
+    expect statement_in(tab) == usual
+  })
+}
+
+test "case 5: the figures are the final round's, and an earlier one has no statement"
+    with scenarios, test_tabs {
+  play(() => {
+    var group = ticket_group()
+    group.play_round()
+    group.di.send(Server.review.ask_for_another(group.id, 1, "Once more"))
+    group.sheets[2].points[0] = [0, 0, 0, 100]
+    tab = settled(group)
+    expect statement_in(tab) == ["Experiments: Cy Ng (60.0%), Di Roy (30.0%).", usual[1]]
+    tab.visit("{group.address()}/rounds/1")
+    expect tab.is_visible("Proposed, but not agreed") and not tab.screen().contains("statement")
+  })
+}
+
+test "case 6: a paper with a single part has no statement, and says why" with scenarios, test_tabs {
+  play(() => {
+    tab = settled(with_full_names())
+    expect tab.texts(css(".statement p"))
+      == ["With a single part, a statement would only repeat the shares, so there isn't one."]
+    expect tab.count(css(".statement button")) == 0
+  })
+}
+
+test "a paper with three authors has no statement, and says why" with scenarios, test_tabs {
+  play(() => {
+    sheets: List<Sheet> = [
+      sheet_of([0, 100, 0], [0, 0, 100]),
+      sheet_of([50, 0, 50], [100, 0, 0]),
+      sheet_of([0, 100, 0], [50, 50, 0]),
+    ]
+
+    group = Group { ..gathered(), sheets }
+    group.di.send(Server.authors.leave(group.id))
+    group.open_round()
+    for seat in 0..3 { group.hand_in(seat) }
+    for seat in 0..3 { group.in_seat(seat).send(accepting(group)) }
+    tab = group.cy.open_tab(group.address())
+    expect tab.texts(css(".statement p"))
+      == ["With three authors, a statement would give away your sheets, so there isn't one."]
+    expect tab.count(css(".statement button")) == 0
+  })
+}
+
+test "case 7: among thirty authors, the exact points decide, and it fits a phone"
+    with scenarios, test_tabs {
+  set_time_limit(2m)
+  play(() => {
+    names = List.filled_by(30, at => Text("A{at + 1}"))
+    everyone = names.map(name => joined(name))
+    lead = everyone[0]
+    id = lead.send(Server.papers.start(two_parts()))
+    for at in 1..30 { bring_in(lead, id, names[at], everyone[at]) }
+    lead.send(Server.rounds.open(Seen.of(lead.send(Server.papers.get(id)).lineup)))
+
+    for at, author in everyone {
+      row = names.map(name => Points(match (at, name[..]) {
+        (0, "A2") => 99
+        (0, "A3") => 1
+        else => if name == names[(at + 1) % 30] { 100 } else { 0 }
+      }))
+
+      _ = author.send(hand_in_call(author, id, 1, sheet_of(row, row)))
+    }
+
+    equal_billing = lead.send(Server.papers.get(id)).round?.proposal?.equal_billing else never
+    terms = Seen.of(Terms { id, number: 1, equal_billing })
+    for author in everyone { author.send(Server.review.accept(terms)) }
+
+    tab = lead.open_tab("/papers/{id}")
+    tab.resize(360, 740)
+    rest = names.filter(name => name != "A2" and name != "A3").map(name => "{name} (3.3%)")
+    named = "A3 (3.4%), {rest.join(", ")}."
+    expect statement_in(tab)
+      == ["Experiments: {named}", "Writing: {named}", "Also contributed: A2."]
+    expect not tab.overflows_horizontally(css("html"))
+  })
+}
+
+test "the statement is the same in a browser that writes its numbers another way"
+    with scenarios, test_tabs {
+  play(() => {
+    group = ticket_group()
+    settled(group).close()
+    group.bo.open_tab("/", browser: "abroad").close()
+    tab = open_blank_tab(browser: "abroad")
+    tab.set_language("en-DE")
+    tab.visit(group.address())
+    expect tab.has_text(css(".chart"), "33,8") and statement_in(tab) == usual
+  })
+}
+
+test "namesakes are both named, as in the byline, and a line break adds no line"
+    with scenarios, test_tabs {
+  play(() => {
+    var plan = two_parts()
+    plan.parts[0].name = "Field\nwork "
+
+    // Di joined the paper before Cy, and so is seated first once they have the same name.
+    group = ticket_group(plan: plan).seated_as([0, 1, 3, 2])
+    for author in [copy group.cy, copy group.di] { rename(author, "Wei\nWang") }
+    expect statement_in(settled(group))
+      == ["Field work: Wei Wang (60.0%).", usual[1], "Also contributed: Wei Wang."]
+  })
+}
 
 // ## Against a plain model
 

@@ -8,6 +8,7 @@ import ./overview
 import ./history
 import ./sheets
 import ./suggestions { acceptances, agreeing, suggesting }
+import ./papers
 
 // The last release whose rounds had no names wrote this store. Ann Abel, Bo Diaz, Cy Ng and Di Roy
 // settled "Final" in round 2, after Di had asked for that, and "Collecting" is waiting for Di's
@@ -48,6 +49,7 @@ test "an earlier release's rounds keep the names that their authors have at the 
       [collecting, settled] = di.send(Server.overview.papers()) else panic("there are two papers")
       expect collecting.stage is :sheets and collecting.authors == at_upgrade
       expect settled.stage is :final and settled.authors == at_upgrade
+      expect di.send(Server.papers.get(settled.id)).statement is some(:single_part)
 
       past = di.send(Server.history.get(settled.id, 1))
       expect names_in(past.round) == at_upgrade

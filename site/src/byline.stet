@@ -36,11 +36,11 @@ pub view CopyButtons(credited: [Credit]) {
   </div>
 }
 
-fn copy_out(text: Str) {
+pub fn copy_out(text: Str, what: Str = "names") {
   if await Clipboard.write(text) {
     toasts.show("Copied.", kind: :success)
   } else {
-    toasts.show("Your browser didn't allow copying. Select the names instead.", kind: :error)
+    toasts.show("Your browser didn't allow copying. Select the {what} instead.", kind: :error)
   }
 }
 

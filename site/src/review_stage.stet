@@ -10,6 +10,7 @@ import ./byline { Byline }
 import ./offers { AcceptedBy, Awaited, Settled }
 import ./reason_dialog { ReasonDialog }
 import ./results { CreditCard, PartsCard }
+import ./statement_card { StatementCard }
 import ./suggestion_card { SuggestionCard }
 import ./ties_card { TiesCard }
 
@@ -20,6 +21,7 @@ pub view ReviewStage(paper: ShownPaper, round: ShownRound, proposal: ShownPropos
 
   if offers.final_suggestion(round) is some(agreed) {
     <SuggestionCard id={paper.id} round={round} proposal={proposal} suggestion={agreed}/>
+    <StatementCard statement={paper.statement}/>
     <section class="card stack">
       <h2 class="eyebrow">"Proposed, but not agreed"</h2>
       <Byline credited={@credited}/>
@@ -43,6 +45,7 @@ pub view ReviewStage(paper: ShownPaper, round: ShownRound, proposal: ShownPropos
         <Answer terms={@terms} round={round} proposal={proposal}/>
       }
     </section>
+    <StatementCard statement={paper.statement}/>
   }
   for suggestion in proposal.suggestions if suggestion.number != round.final_suggestion {
     <SuggestionCard
