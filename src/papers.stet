@@ -45,6 +45,9 @@ export query get(user: User, db: State, id: Text) -> ShownPaper {
         == saved.authors.map(author => shown_round.name_on(db, saved, author))
   }
 
+  // The statement depends on the saved paper alone, and so not on who asks or when.
+  claim if succeeds and db.papers.row(id) is some(saved) { result.statement == statement.of(saved) }
+
   paper = access.paper(db, user, id, :see)
   names = authors.names_on(db, paper)
   ShownPaper {

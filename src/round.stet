@@ -102,6 +102,14 @@ pub fn Round.final_suggestion(self) -> Int? {
 
 // The authors in the final order, or else in the proposed one, once there is one.
 pub fn Round.order_so_far(self) -> List<Text>? {
+  claim (result is none) == (@proposal is none)
+  claim if @is_final() and @proposal is some(proposal) {
+    (result == proposal.order().authors and @authors.all(id => proposal.accepted.has(id)))
+      or any _, it in proposal.suggestions {
+        result == it.order.authors and @authors.all(id => it.accepted.has(id))
+      }
+  }
+
   proposal = try @proposal
   number = @final_suggestion() else return proposal.order().authors
   proposal.suggestions[number].order.authors

@@ -194,7 +194,7 @@ spec fn shows_parts(shares: [Int], standing: Standing, author_count: Int) -> Boo
 }
 
 // `share` is the nearest number of thousandths, and a half goes up.
-spec fn is_rounded(share: Int, amount: Int, whole: Int) -> Bool {
+pub spec fn is_rounded(share: Int, amount: Int, whole: Int) -> Bool {
   (2 * share - 1) * whole <= 2000 * amount < (2 * share + 1) * whole
 }
 
