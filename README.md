@@ -1,6 +1,6 @@
 # Byline
 
-A web app in which coauthors settle the author order of a paper. The lead lists the parts of the work and weights them. Every author privately divides a hundred points per part among the others. When the last sheet is in, Byline proposes an order and points out near ties, for which anyone can propose equal billing. Any author can also suggest another order beside it, or ask for another round. The first order that every author accepts is final.
+A web app in which coauthors settle the author order of a paper. The lead lists the parts of the work and weights them. Every author privately divides a hundred points per part among the others. When the last sheet is in, Byline proposes an order and points out near ties, for which anyone can propose equal billing. Any author can also suggest another order beside it, or ask for another round. The first order that every author accepts is final. It comes with a statement of who did what, to copy, unless the paper has a single part or only three authors.
 
 SPEC.md is the brief. NOTES.md has who may do what, and the rest of the rules.
 
@@ -55,6 +55,7 @@ These are claims on today's mutations, so a new one needs its own.
 
 ### What's sent to the page
 - A paper's screen, and an earlier round's, is sent the round's saved order, ties, billing, suggestions and acceptances, and which suggestion is final, with its authors' addresses and the names that the round keeps. Each share, and the credit for each part, is the nearest tenth of a percent to the saved figure. With three authors, that credit is left empty. The list of papers has the suggestion that's final, or else the proposed order. Once the totals are out, its count is the most acceptances that any order on offer has, and it's an author's turn exactly when an order with that many lacks theirs. That list and a paper's own list of authors have the round's names while there is one, and the current names otherwise.
+- A paper's screen is sent a contribution statement exactly when it's final, with several parts and over three authors. Any other final paper is sent the reason (src/statement.stet). The statement depends on the saved paper alone, so it's the same for every author and never changes. It names every author of the final order and nobody else, by the round's names. Each part's line has just those with at least an even share of its saved points, from the most to the fewest and then in the final order, each with the nearest tenth of a percent. The rest follow in the final order. Putting that into words is only tested.
 - An author is sent the sheet that they handed in. For the current round, it comes with the authors in the order of their seats, and with their own seat. A paper's screen is sent its saved plan, and is told just the actions that their role and the paper's stage allow.
 - In the page, the byline's names are in the order that they're given. Just those who are billed equally get a mark, which they share with that neighbor. "Split evenly" and "Scale to 100" work out a hundred points, with none for the author.
 
@@ -73,7 +74,7 @@ A change that broke one of these would be refused, but it isn't proved that none
 
 ## What's only tested
 - That the other requests do what they ask: starting a paper, changing its plan, inviting, joining and changing roles.
-- That the page sends what's on the screen, and draws what it's sent, including the chart, a sheet's balances, telling namesakes apart, different marks for different groups, the form for a suggestion, how far each author moves, the warning before an order is final, and the text that's copied.
+- That the page sends what's on the screen, and draws what it's sent, including the chart, a sheet's balances, telling namesakes apart, different marks for different groups, the form for a suggestion, how far each author moves, the warning before an order is final, where a byline's lines break, and the text that's copied, including a statement's wording and figures.
 - That suggestions stay oldest first, and that the refusal of a duplicate names the right order.
 - That what someone is sent about their own papers doesn't depend on anyone else's, and that only staff can tell whether an address has an account.
 - Secrecy through the whole server, over several rounds and changes of authors. Each scene is played with two different secrets and the replies are compared (access.tests, secrecy.tests and strangers.tests). In some scenes, some writes are only reached as refusals.
@@ -82,7 +83,7 @@ A change that broke one of these would be refused, but it isn't proved that none
 - Accounts, who else is mailed, the limit on a paper's authors, a new sheet's start from the last, and what happens in races, lost replies and crashes.
 
 ## Where things are
-- src/ is the server. Start with paper.stet and round.stet for the data, rules.stet for how it may change, access.stet for who may do what, allowance.stet for how much, and ranking.stet for the sums. routes.stet lists the files that the page calls, upgrade.stet brings an earlier release's data up to date, and secrecy.stet and strangers.stet are only proofs. The .tests files beside them drive the real page too.
+- src/ is the server. Start with paper.stet and round.stet for the data, rules.stet for how it may change, access.stet for who may do what, allowance.stet for how much, ranking.stet for the sums, and statement.stet for who did what. routes.stet lists the files that the page calls, upgrade.stet brings an earlier release's data up to date, and secrecy.stet and strangers.stet are only proofs. The .tests files beside them drive the real page too.
 - site/ is the page, which starts in site/src/app.stet. share/ has the types that both sides check.
 - The page uses Stet's look, data table, dialogs, menus, toasts, avatars, drafts and MultiSelect, and extra/sortable for a suggested order. It leaves out the data table's grid, since a sheet needs sliders and a balance for each part, and tabs, since a paper is only ever at one stage and its orders are there to be compared. Stet has no charts here, so the bars are plain CSS.
 
@@ -99,3 +100,5 @@ For a hosting service, run `stet release --verify --target x86_64-linux-gnu` and
 The first start on data from before rounds kept names adds them to every round, so back it up first: the earlier release won't start on it afterward. If the server stops then because its memory is full, give it more, and the next start does the rest.
 
 Data from before suggestions needs no upgrade, but back it up too, since that release refuses what this one saves. A paper that's still open in a tab from that release asks for a reload.
+
+Statements aren't saved, so papers that were already final get theirs with no upgrade. A tab from the release before them shows one once it's reloaded.
