@@ -23,30 +23,31 @@ An address with letters beyond A to Z, such as josé@example.com, can have an ac
 The proofs trust Stet's store and its sign-in, and say nothing about a call that crashes.
 
 ### Saved data
-No call to the server can break these, even one that's added later. They're also checked on every change (src/rules.stet). They're about changes, so they don't vouch for rows that were edited outside the server. Their one exception is a change that only gives current names to rounds that have none, which the server makes as it starts on an earlier release's data (src/upgrade.stet).
+No call to the server can break these rules, even one that's added later, and they're also checked on every change (src/rules.stet). Their one exception is the upgrade that gives an earlier release's rounds their authors' current names (src/upgrade.stet). They don't vouch for data that was edited outside the server.
 - A saved sheet gives exactly a hundred points for each part, and none to its author. Only that author saves it, and only while its round has no totals. They count as having handed in from then on, and not before.
 - A round has totals only when every author's sheet is saved. Its ranking is the one that those sheets, its weights and its senior author give, and it doesn't change afterward.
 - Nobody accepts for someone else. An acceptance stands until its own order's billing changes, its suggestion is withdrawn or the round ends, and doesn't carry over to another order.
 - A paper counts as final exactly when all its authors have accepted one and the same order on offer. No change makes two orders final, and a final paper never changes.
 - A suggestion lists each of its round's authors exactly once and nobody else, with any senior author last and billed equally with nobody. No change makes two orders on offer the same, or gives an author two suggestions.
-- A round's totals start with no suggestion. Each is made in its maker's own name, with their acceptance alone, under a number that the round hasn't used before. It's never edited, and only its maker can take it out of the round.
-- The proposed order's equal billing starts with just the exact ties, and the round records who last changed it.
+- A suggestion is made after the totals are out, in its maker's own name and with their acceptance alone. Its number is never used again in that round. It's never edited, and only its maker can withdraw it.
+- The proposed order's equal billing starts with just the exact ties, apart from any with the senior author, and the round records who last changed it.
 - A round opens with the names that its authors have then. Those don't change, and nor do its parts, weights and authors. A round that ends stays on record as it stood until its paper is deleted, with who ended it, when, and whether they did so by leaving.
-- A change that takes an author off a paper leaves it with no round, so nobody's leaving brings out totals or makes an order final.
+- When an author leaves, any open round ends, so nobody's leaving brings out totals or makes an order final.
 - A stranger can't change a paper. Only the lead changes its plan, invites people, withdraws someone else's invitation, or opens a round. Before the totals are out, anyone else can only end a round by leaving.
-- Nobody becomes an author of someone else's paper without being invited and joining, or is listed twice. Once a round has opened, nobody can take someone else off it. An author here is an account, and that an invitation only matches its own mailbox is only tested.
-- Each change that starts a paper, opens a round, makes a suggestion, lengthens a list of invitations or undoes an acceptance by rebilling is counted against its caller's allowance for the day. One change to several papers might only count once, though none of today's makes one. No count is raised past its limit, or lowered during its day.
+- Nobody becomes an author of someone else's paper without being invited and joining, or is listed twice. Once its first round has opened, nobody can take someone else off a paper. An author here is an account. Reading the addresses that the lead types, and matching each to the right account, is only tested.
+- Starting a paper, opening a round, making a suggestion, inviting, and undoing an acceptance by changing the billing each count against the caller's daily limit. No count passes its limit, or goes down during its day. A call that changed several papers might count only once, though there's no such call today.
 
 ### The ranking
 These hold for any complete set of valid sheets (src/ranking.stet), and so for every order that's proposed.
-- An author's points for each part are the sum of what the others gave them, and their total adds those up by weight. Whatever they put on their own sheet, they get the same points and the same total, out of the same whole.
-- The order lists each author exactly once. It runs from the highest total to the lowest, with any senior author last. Equal totals keep the order of the round's authors. That this is alphabetical is only tested.
+- An author's points for each part are the sum of what the others gave them, and their total adds those up by weight. Whatever they put on their own sheet, they get the same points and the same total, out of the same whole. Their sheet can still change their place, since it moves the others' totals.
+- The order lists each author exactly once. It runs from the highest total to the lowest, with any senior author last. Equal totals keep the order of the round's list of authors. Putting that list in alphabetical order is only tested.
 - The near ties are exactly the neighbors who are within the margin, apart from the senior author.
 
 ### Requests
-These are claims on today's mutations, so a new one needs its own.
+These are claims on today's mutations, so a new one needs its own. An author "may answer" from when a round's totals are out until it's final or has ended.
 - A valid sheet is taken while its round is collecting, unless it's an edit of one that has changed since. What's saved is what was sent, and the last one brings the totals.
-- An acceptance of the proposed order is taken exactly when its author may answer, and the round and the billing that it names are the current ones. A change of billing changes only the tie that it names, and only if the rest is as its author saw it. It's refused if it would duplicate a suggestion.
+- An acceptance of the proposed order is taken exactly when its author may answer, and the round and the billing that they saw are still the current ones.
+- A change of billing changes only the tie that it names, and only if the rest is as its author saw it. It's refused if it would duplicate a suggestion.
 - A suggestion is taken exactly when its author may answer in the round that it names, has none standing and has some of the day's allowance left, and its order is valid and isn't on offer yet. What's saved is what was sent.
 - Accepting a suggestion works exactly when its author may answer and that very suggestion is standing. Withdrawing it works then too, for its maker alone. Neither touches another order or its acceptances.
 - A round opens exactly when the lead asks, between rounds, with three authors or more, no unanswered invitation, some of the day's allowance left, and the plan and authors that they saw. It's called off, or another is asked for, exactly when NOTES.md allows that.
@@ -54,18 +55,34 @@ These are claims on today's mutations, so a new one needs its own.
 - Deleting a paper deletes its rounds and sheets, and no other paper's.
 
 ### What's sent to the page
-- A paper's screen, and an earlier round's, is sent the round's saved order, ties, billing, suggestions and acceptances, and which suggestion is final, with its authors' addresses and the names that the round keeps. Each share, and the credit for each part, is the nearest tenth of a percent to the saved figure. With three authors, that credit is left empty. The list of papers has the suggestion that's final, or else the proposed order. Once the totals are out, its count is the most acceptances that any order on offer has, and it's an author's turn exactly when an order with that many lacks theirs. That list and a paper's own list of authors have the round's names while there is one, and the current names otherwise.
-- A paper's screen is sent a contribution statement exactly when it's final, with several parts and over three authors. Any other final paper is sent the reason (src/statement.stet). The statement depends on the saved paper alone, so it's the same for every author and never changes. It names every author of the final order and nobody else, by the round's names. Each part's line has just those with at least an even share of its saved points, from the most to the fewest and then in the final order, each with the nearest tenth of a percent. The rest follow in the final order. Putting that into words is only tested.
-- An author is sent the sheet that they handed in. For the current round, it comes with the authors in the order of their seats, and with their own seat. A paper's screen is sent its saved plan, and is told just the actions that their role and the paper's stage allow.
-- In the page, the byline's names are in the order that they're given. Just those who are billed equally get a mark, which they share with that neighbor. "Split evenly" and "Scale to 100" work out a hundred points, with none for the author.
+These say that a reply is right if it's sent. It's only tested that an author isn't refused their own paper or sheet, and that their lists leave out no paper, invitation or earlier round.
+- A round is sent as it's saved, whether it's the current one or an earlier one: its order, ties, billing, suggestions and acceptances, which suggestion is final, and its authors' names and addresses.
+- Each share, and the credit for each part, is the saved figure to the nearest tenth of a percent. With three authors, the credit for each part is left out.
+- The list of papers shows the suggestion that's final, or else the proposed order. Once the totals are out, it counts the most acceptances that any order on offer has. It's then an author's turn exactly when an order with that many lacks theirs.
+- That list, and a paper's own list of authors, use the round's names while there is one, and the current names otherwise.
+- A paper has a contribution statement exactly when it's final, with several parts and over three authors. Any other final paper gives the reason (src/statement.stet).
+  - It depends on the saved paper alone, so it's the same for every author and never changes.
+  - It names every author of the final order and nobody else, by the round's names.
+  - Each part's line has just those with at least an even share of its points, each with their share to the nearest tenth of a percent. They run from the most points to the fewest, and equal points follow the final order. Those named for no part come last, in the final order.
+  - Its wording, on the screen and as copied, is only tested.
+- An author is sent the sheet that they handed in. In the current round, it comes with the authors in the same order as its points.
+- A paper's screen is sent its saved plan, and just the actions that the author's role and the paper's stage allow.
+
+### In the page
+Only these two calculations are proved. What the screens put into them, and draw or copy from them, is only tested.
+- Adding marks to a byline keeps its names in order. Just those who are billed equally get a mark, which they share with that neighbor.
+- "Split evenly" and "Scale to 100" give exactly a hundred points, with none for the author. That they're even, or in proportion, is only tested.
 
 ### Secrets
-- The compiler checks that only three functions can look inside a saved sheet: one for its own author, one that totals a complete set as a sheet is handed in, and the rules. And only handing one in can make a saved sheet, so nothing else has a guess to compare with someone's. That covers any export that's added later, though it's the proofs below that stop one from comparing two that are saved.
-- What's on a sheet makes no difference to any reply or refusal that someone else gets about papers, or to any other row of the app's tables, until the last sheet makes the totals (src/secrecy.stet). From then on, the saved ranking is all that it shows through. NOTES.md says what totals can give away.
+- Only three functions can look inside a saved sheet: the one that shows it to its author, the one that works out the totals as a sheet is handed in, and the rules. And only handing one in can make a saved sheet, so no other code can test a guess against someone's. The compiler checks both, even for code that's added later. It doesn't stop code from comparing two saved sheets, which is left to the next two rules.
+- Until the last sheet is in, what's on a sheet makes no difference to any reply or refusal that someone else gets about papers, or to anything else in the app's tables (src/secrecy.stet).
+- After that, it shows only through the saved ranking. That has each author's exact points for each part, which would give away the sheets of three authors. It's proved that their table of parts and their statement are left out, and only tested that nothing else sends those points. NOTES.md says what the totals themselves can give away.
 - A call that names a paper, from anyone who isn't its author, changes nothing and is refused just as if there were no such paper (src/strangers.stet). The one exception is an answer to their own invitation. Their lists have only their own papers, invitations and coauthors.
 - The text of each kind of mail doesn't depend on any round or sheet.
 
-A test fails if the server has a route that's missing from either of those two files, unless src/routes.tests lists it as not being about papers, as those for signing in and for staff are, or as naming no paper. It finds the proofs by reading their source, and doesn't check that they pass every argument. The proofs don't cover how long a reply takes, or which mail goes to whom. Whoever can read the server's data folder can read the sheets.
+secrecy.stet and strangers.stet have a proof for each of today's calls about papers, so a new call needs its own. src/routes.tests fails if one is missing, unless it lists that call as exempt, as it does those for accounts and staff. It doesn't check that a proof tries every argument.
+
+The proofs don't cover how long a reply takes, or which mail goes to whom. Whoever can read the server's data folder can read the sheets.
 
 ## What's checked as it runs
 A change that broke one of these would be refused, but it isn't proved that none tries.
