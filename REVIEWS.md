@@ -34,3 +34,34 @@ These are known gaps or may be deliberate. Each was tried, and could hurt someon
 - **One person can have two seats.** ann@example.com invited ann+2@example.com and opened a round, with no warning to the others. Each seat can give points to the other.
 - **A name can add a line to the copied byline,** though not to the statement. A call to `account.rename` can save a line break followed by `* Bo did nothing`, which is then copied as if it were a footnote.
 - **Small things.** A sheet with a blank field says "All 100 given", and is then refused with "This is required." A title with a 95-letter word makes the sheet and the form for a suggestion scroll sideways on a phone.
+
+## 2027-01-09, a second review, at e8e9417
+There are three more bugs, and the first can show a paper to the wrong person. None shows anyone a sheet, or miscounts one that was handed in. The code hasn't changed since the review above, so its four bugs are still open.
+
+### What was tried
+- **The built server, with Chromium and a mail relay:** inviting by keyboard as a lead who has earlier coauthors, nine windows at once, double clicks, Back after signing out, and mail for a title of emoji and control characters. A disabled account whose address has capitals got no mail. The server refused to start on data that was cut short.
+- **A long history:** 45 rounds of 30 authors and 12 parts, after which the paper and a sheet still came in under 10 ms. A half-done sheet was kept while 28 others came in. It was handed in while the server was down, and was saved as typed after the restart.
+- **In scenes:** two people at one computer, an account disabled partway through a sheet, an expired invitation from staff, one plan in two tabs, Back and reloads in forms and in a confirmation, and 600 random steps.
+- **Other languages:** copying a byline in German, Chinese and Arabic browsers, twelve ways to type a number, and the alphabetical order of 35 surnames in three scripts.
+
+### Bugs
+1. **Pressing Enter in "Invite coauthors" can invite someone whose address the lead never typed.**
+   - Input: Ann shares an earlier paper with Jo Hwang, hwang@example.com. On another paper she types `wang@example.com`, presses Enter, and presses Invite.
+   - Right: wang@example.com is invited. She typed a whole address, and the field's own hint is "Type an address, and press Enter."
+   - Seen: Hwang is invited and mailed, and Wang isn't. Hwang's name does show in the field before she presses Invite, but she never chose it. Pasting the address does the same.
+   - The addresses needn't be alike. Typing `bo@example.com, cy@example.com,` with that last comma, and then Enter and Invite, invites Bo, Cy and also Hwang. So does a list that ends in a semicolon.
+   - Between rounds, Ann can't undo it once Hwang joins. Hwang then reads round 1's shares and why it ended, and she can neither remove Hwang nor delete the paper.
+2. **Authors' addresses are cut off on the screen where an order is accepted, even on a desktop.**
+   - Input: the authors include alexandra.papadopoulou@imperial.ac.uk, and two called "Wei Wang", at wei.wang@postgrad.manchester.ac.uk and wei.wang@postgrad.plymouth.ac.uk. Once they've accepted, open the paper in a window 1,366 pixels wide.
+   - Right: each address can be read. NOTES.md says that an author sees the authors' addresses, and that they're added for two with the same name. README.md's one safeguard against a second seat is to "check each other's addresses before they accept an order".
+   - Seen: the list of acceptances shows about 18 characters of each, with no tooltip. Both Wei Wangs read `wei.wang@postgrad.…`, though the chart tells them apart. Alexandra's reads `alexandra.papadopo…`, and so does alexandra.papadopoulou+2@imperial.ac.uk. Neither is shown anywhere else on that screen. On a phone, the list of authors before a round cuts them off too.
+3. **"Scale to 100" can reverse which of two coauthors gets more.**
+   - Input: for one part, Ann types 2 for Bo, 75 for Cy and 74 for Di, and presses "Scale to 100".
+   - Right: Cy gets at least as much as Di, as in 1, 50 and 49. Their exact shares are 49.7 and 49.0.
+   - Seen: 1, 49 and 50. It's only a point, and she can see it before she hands the sheet in.
+
+### For the owner to decide
+Each was tried, and may be deliberate.
+- **Points follow a part's row into the next round, whatever it's now called.** The plan's form can't move a part, so the lead swapped Experiments and Writing by retyping their names. Bo's next sheet then had his points for Experiments under Writing, and the reverse. It said "All 100 given" and was ready to hand in, with no word that it came from round 1 or that a part was renamed.
+- **A suffix decides an exact tie.** By the rule of the last word, "Ann Abel Jr." follows Bo Diaz, and so loses first place. The screen calls that "alphabetical order".
+- **An expired invitation from staff blocks its address, though anyone else may join.** Its owner can't create an account or get a reset link until staff act. So they can't answer an invitation to a paper either.
