@@ -1,7 +1,7 @@
 # Notes
 
 ## Open questions
-- **Should a paper with three authors have a contribution statement?** For now it has none, and a line says why. The ticket doesn't leave such papers out, but what one author got for a part, less what you gave them, is what the third gave, so the figures would give away the sheets. Even names without figures would narrow a sheet down. Having one would take an exception to the rule that sheets are private, and a warning on the sheet, which papers that are already final never had.
+None.
 
 ## Rules that always hold
 ### Who may see and do what
@@ -32,6 +32,7 @@
 ### The contribution statement
 - A statement names every author of the final order, and nobody else.
 - Its figures are the final round's. It's the same for every author, whatever their browser's language, and never changes.
+- A paper with three authors has none, since it would give away their sheets, and private sheets come first.
 
 ### Authors
 - Nobody becomes an author without being invited at their own address and choosing to join, and no account is listed twice.
@@ -67,7 +68,7 @@
 - A suggestion that's final heads the paper's screen, with whose it was and why, and is the order that's copied and listed. The orders that weren't agreed follow it, marked so and with no copy buttons.
 - Once an order is final, a contribution statement follows it, with a button that copies it as text. A paper with a single part or with three authors has none, and a line in its place says why. If both apply, it gives the single part as the reason. An earlier round's record has neither.
   - It has a line for each part, in the paper's order of parts, as in `Writing: Ann Abel (40.0%), Bo Diaz (30.0%).` That names each author who got at least an even share of the part's points, with their share of it to one decimal place. A half rounds up.
-  - Names run from the most points to the fewest, for a senior author too, and equal points follow the final order. Who is named, and in what order, goes by the exact points. So with over ten authors, it can tell apart two whose figures are the same.
+  - Names run from the most points to the fewest, for a senior author too, and equal points follow the final order. Who is named, and in what order, goes by the exact points. So with over ten authors, it can tell apart two whose figures are the same, which the owner accepts.
   - Anyone who is named for no part goes on a last line, in the final order, as in `Also contributed: Cy Ng, Di Roy.` If there's nobody, that line is left out.
   - Names are as in the byline, without marks for equal billing. A line break in an author's or a part's name is copied as a space, so that it can't add a line.
 - In a byline, a comma stays on the same line as the name before it.
