@@ -1,0 +1,96 @@
+// The field in which a lead types, pastes or picks the people to invite.
+import test_tabs { BrowserTab, css }
+import server/scenarios { TestClient, checkpoint, wait }
+import ./account { joined }
+import ./group { rename }
+import ./invitations { bring_in }
+import ./main { play }
+import ./papers { sample_plan }
+
+const field = "Invite coauthors"
+const hwang = "Jo Hwang (hwang@example.com)"
+
+// Ann leads the paper `id` alone, and shares an earlier one with Jo Hwang.
+data Lead { ann: TestClient, id: Text, tab: BrowserTab }
+
+fn lead_who_knows_hwang() -> Lead {
+  (ann, jo) = (joined("ann"), joined("hwang"))
+  rename(jo, "Jo Hwang")
+  bring_in(ann, ann.send(Server.papers.start(sample_plan("Earlier"))), "hwang", jo)
+  id = ann.send(Server.papers.start(sample_plan()))
+  wait(10s)
+  Lead { ann, id, tab: ann.open_tab("/papers/{id}") }
+}
+
+fn Lead.write(self, text: Str, is_pasted: Bool) {
+  if is_pasted { @tab.paste(field, text) } else { @tab.type(field, text) }
+}
+
+// Presses Invite, and returns everyone who is then invited.
+fn Lead.invite(self) -> List<Text> {
+  @tab.click("Invite")
+  @ann.send(Server.papers.get(@id)).invited
+}
+
+test "Enter takes what was typed or pasted, and not an earlier coauthor" with scenarios, test_tabs {
+  (text, wanted) = each(
+    ("wang@example.com", "wang@example.com"),
+    ("bo@example.com, cy@example.com,", "bo@example.com cy@example.com"),
+    ("bo@example.com; cy@example.com;", "bo@example.com cy@example.com"),
+    ("hwang@example.com", "hwang@example.com"),
+  )
+
+  is_pasted = each(false, true)
+  play(() => {
+    lead = lead_who_knows_hwang()
+    since = checkpoint()
+    lead.write(text, is_pasted)
+    lead.tab.press("enter")
+    expect lead.invite().join(" ") == wanted
+    wait(10s)
+    expect since.outgoing_calls("MAIL hwang@example.com").is_empty()
+      == (text != "hwang@example.com")
+  })
+}
+
+test "Enter in the empty field adds nobody" with scenarios, test_tabs {
+  play(() => {
+    lead = lead_who_knows_hwang()
+    lead.tab.click(field)
+    expect lead.tab.is_visible(hwang)
+    lead.tab.press("enter")
+    expect lead.invite().is_empty()
+  })
+}
+
+test "Enter doesn't complete a part of an address" with scenarios, test_tabs {
+  play(() => {
+    lead = lead_who_knows_hwang()
+    lead.tab.type(field, "hwa")
+    expect lead.tab.is_visible(hwang)
+    lead.tab.press("enter")
+    expect lead.invite().is_empty()
+    expect lead.tab.is_visible("“hwa” isn't an email address.")
+  })
+}
+
+type Way = click | tap | keys
+
+fn Lead.pick_hwang(self, way: Way) {
+  @tab.type(field, "hwa")
+  match way {
+    :click => @tab.click(hwang)
+    :tap => @tab.tap(hwang)
+    :keys => for key in ["arrowdown", "enter"] { @tab.press(key) }
+  }
+}
+
+test "an earlier coauthor is picked by a click, a tap, or Down and Enter"
+    with scenarios, test_tabs {
+  way = each(Way.click, :tap, :keys)
+  play(() => {
+    lead = lead_who_knows_hwang()
+    lead.pick_hwang(way)
+    expect lead.invite() == ["hwang@example.com"]
+  })
+}
