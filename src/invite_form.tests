@@ -94,3 +94,67 @@ test "an earlier coauthor is picked by a click, a tap, or Down and Enter"
     expect lead.invite() == ["hwang@example.com"]
   })
 }
+
+// ## Any way of filling in the field
+
+// Two of these are parts of Hwang's address, so Hwang is still offered once they're written.
+type Guest = wang | ang | bo
+type Separator = comma | semicolon
+
+// `browses` is whether she has first moved down the earlier coauthors, and picked none.
+data Writing {
+  first: Guest,
+  second: Guest?,
+  separator: Separator,
+  ends_in_one: Bool,
+  is_pasted: Bool,
+  browses: Bool,
+}
+
+type Step = write(Writing) | enter_alone | escape | leave_field | pick_by_click | pick_by_keys
+
+fn Writing.addresses(self) -> List<Text> {
+  [some(@first), @second].filter_map(guest => guest.map(it => Text("{it.name}@example.com")))
+}
+
+fn Lead.write_list(self, writing: Writing) {
+  separator = if writing.separator is :comma { ", " } else { "; " }
+  list = writing.addresses().join(separator)
+  @tab.click(field)
+  if writing.browses { @tab.press("arrowdown") }
+  @write(if writing.ends_in_one { "{list}{separator}" } else { list }, writing.is_pasted)
+  @tab.press("enter")
+}
+
+test "just those whom the lead typed, pasted or picked are invited" (steps: [Step; 5])
+    with scenarios, test_tabs {
+  set_time_limit(2m)
+  play(() => {
+    lead = lead_who_knows_hwang()
+    var meant = Set<Text>()
+    for step in steps {
+      match step {
+        :write(writing) => {
+          lead.write_list(writing)
+          for address in writing.addresses() { meant.add(address) }
+        }
+        :enter_alone => {
+          lead.tab.click(field)
+          lead.tab.press("enter")
+        }
+        :escape => lead.tab.press_in(field, "escape")
+        :leave_field => lead.tab.press_in(field, "tab")
+        :pick_by_click | :pick_by_keys => if not meant.has("hwang@example.com") {
+          lead.pick_hwang(if step is :pick_by_click { :click } else { :keys })
+          meant.add("hwang@example.com")
+        }
+      }
+
+      chips = lead.tab.texts(css(".chip"))
+      expect Set.of(chips).size == chips.size
+      expect lead.tab.has_text(css(".chip, .invited"), "hwang@") == meant.has("hwang@example.com")
+    }
+
+    expect Set.of(lead.invite()) == meant
+  })
+}
