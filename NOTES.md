@@ -36,6 +36,7 @@ None.
 
 ### Authors
 - Nobody becomes an author without being invited at their own address and choosing to join, and no account is listed twice.
+- An invitation goes only to an address that the lead typed, pasted or picked.
 - Only the lead changes the parts and their weights, withdraws someone else's invitation, or opens or calls off a round.
 - Any author but the lead may leave at any time before the order is final. They need no reason, and no daily limit refuses it.
 - Once the first round has opened, nobody can be taken off a paper. They can only leave it themselves.
@@ -79,6 +80,7 @@ None.
 - Anyone can change their own name. A round keeps the names that it opened with, wherever it's shown, and its paper uses those while it's open or final. Between rounds a paper shows current names, and the next round takes those. A mail names the lead as they're called when it's sent.
 - A round that was saved before rounds kept names has those that its authors had at the upgrade.
 - If two authors are shown with the same name, a paper's screens add their addresses, apart from in the byline and the contribution statement.
+- In "Invite coauthors", Enter takes what was typed or pasted, and adds nobody if there's nothing. Earlier coauthors are offered below that, and one is picked only by a click or a tap, or by the arrow keys and then Enter.
 - If one address in a list can't be invited, nobody is, and the lead is told which and why.
 - People are mailed when they're invited, and when someone else opens a round, hands in its last sheet, suggests an order, ends the round or makes an order final. So is the lead when the last invitation is answered, and anyone whose acceptance is undone by someone else's change of billing or withdrawal. No mail has points, totals, an order or a reason in it.
 - A disabled account keeps its seat, and is sent no mail about papers, even mail that was already waiting. Enabling it resumes new mail only. To the lead, inviting its address looks like inviting any other.

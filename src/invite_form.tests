@@ -95,6 +95,34 @@ test "an earlier coauthor is picked by a click, a tap, or Down and Enter"
   })
 }
 
+test "a coauthor who was passed with the arrows isn't picked once a list is pasted"
+    with scenarios, test_tabs {
+  is_repeat = each(false, true)
+  play(() => {
+    lead = lead_who_knows_hwang()
+    if is_repeat { lead.tab.paste(field, "bo@example.com, cy@example.com") }
+    lead.tab.click(field)
+    lead.tab.press("arrowdown")
+    lead.tab.paste(field, "bo@example.com, cy@example.com")
+    lead.tab.press("enter")
+    expect lead.invite() == ["bo@example.com", "cy@example.com"]
+  })
+}
+
+test "an entry that's taken back to be corrected isn't lost, or swapped for a coauthor"
+    with scenarios, test_tabs {
+  (browses, correction) = (each(false, true), each(none, some("ang@example.com")))
+  play(() => {
+    lead = lead_who_knows_hwang()
+    lead.tab.type(field, "wang@example.com,")
+    if browses { lead.tab.press("arrowdown") }
+    lead.tab.press("backspace")
+    if correction is some(text) { lead.tab.type(field, text) }
+    lead.tab.press("enter")
+    expect lead.invite() == [correction else "wang@example.com"]
+  })
+}
+
 // ## Any way of filling in the field
 
 // Two of these are parts of Hwang's address, so Hwang is still offered once they're written.
@@ -152,7 +180,8 @@ test "just those whom the lead typed, pasted or picked are invited" (steps: [Ste
 
       chips = lead.tab.texts(css(".chip"))
       expect Set.of(chips).size == chips.size
-      expect lead.tab.has_text(css(".chip, .invited"), "hwang@") == meant.has("hwang@example.com")
+      has_hwang = lead.tab.count(css(".chip, .invited"), showing: "hwang@") > 0
+      expect has_hwang == meant.has("hwang@example.com")
     }
 
     expect Set.of(lead.invite()) == meant
