@@ -1,5 +1,5 @@
 import test_tabs { css }
-import server/scenarios { TestClient, becomes_true, wait }
+import server/scenarios { TestClient, becomes_true, checkpoint, wait }
 import ./account { joined }
 import ./group { with_full_names }
 import ./main { play }
@@ -111,6 +111,55 @@ test "a list with a mistake in it, or with too many people, invites nobody" with
 
     ann.send(Server.invitations.invite(id, crowd[1..]))
     expect ann.send(Server.papers.get(id)).invited.size == 29
+  })
+}
+
+test "an entry with two addresses invites nobody, and costs no invitation"
+    with scenarios, test_tabs {
+  (before, entry) = each(
+    ("", "Bo Diaz <bo@example.com> and Cy Ng <cy@example.com>"),
+    ("", "Bo Diaz <bo@example.com> Cy Ng <cy@example.com>"),
+    ("", "ed@example.com and Fay Wu <fay@example.com>"),
+    ("", "bo@example.com cy@example.com"),
+    ("di@example.com, ", "Bo Diaz <bo@example.com>，Cy Ng <cy@example.com>"),
+  )
+
+  play(() => {
+    ann = joined("ann")
+    id = ann.send(Server.papers.start(sample_plan()))
+    (since, lead) = (checkpoint(), ann.open_tab("/papers/{id}"))
+    lead.paste("Invite coauthors", "{before}{entry}")
+    lead.click("Invite")
+    expect ann.send(Server.papers.get(id)).invited.is_empty()
+    expect lead.is_visible("“{entry}” has more than one address. Separate addresses with commas.")
+    wait(10s)
+    for name in ["bo", "cy", "di", "ed", "fay"] {
+      expect since.outgoing_calls("MAIL {name}@example.com").is_empty()
+    }
+
+    crowd = List.filled_by(25, number => "author{number}@example.com")
+    for _ in 0..4 {
+      ann.send(Server.invitations.invite(ann.send(Server.papers.start(sample_plan())), crowd))
+    }
+  })
+}
+
+test "a list with commas invites everyone, and an entry may repeat its address"
+    with scenarios, test_tabs {
+  (list, wanted) = each(
+    ("Bo Diaz <bo@example.com>, Cy Ng <cy@example.com>", "bo@example.com cy@example.com"),
+    (`"Diaz, Bo" <bo@example.com>; cy@example.com`, "bo@example.com cy@example.com"),
+    ("bo@example.com\ncy@example.com", "bo@example.com cy@example.com"),
+    ("bo@example.com <bo@example.com>", "bo@example.com"),
+    (`"Bo@example.com" <bo@example.com>`, "bo@example.com"),
+  )
+
+  play(() => {
+    ann = joined("ann")
+    lead = ann.open_tab("/papers/{ann.send(Server.papers.start(sample_plan()))}")
+    lead.paste("Invite coauthors", list)
+    lead.click("Invite")
+    expect lead.texts(css(".invited .name")).join(" ") == wanted
   })
 }
 
