@@ -37,6 +37,7 @@ None.
 ### Authors
 - Nobody becomes an author without being invited at their own address and choosing to join, and no account is listed twice.
 - An invitation goes only to an address that the lead typed, pasted or picked.
+- Either every new address in a list is invited, or none is and the lead is told which entry is wrong, and why.
 - Only the lead changes the parts and their weights, withdraws someone else's invitation, or opens or calls off a round.
 - Any author but the lead may leave at any time before the order is final. They need no reason, and no daily limit refuses it.
 - Once the first round has opened, nobody can be taken off a paper. They can only leave it themselves.
@@ -81,7 +82,7 @@ None.
 - A round that was saved before rounds kept names has those that its authors had at the upgrade.
 - If two authors are shown with the same name, a paper's screens add their addresses, apart from in the byline and the contribution statement.
 - In "Invite coauthors", Enter takes what was typed or pasted, and adds nobody if there's nothing. Earlier coauthors are offered below that, and one is picked only by a click or a tap, or by the arrow keys and then Enter.
-- If one address in a list can't be invited, nobody is, and the lead is told which and why.
+- An entry that holds two different addresses is refused, even if one of them couldn't be invited by itself. Anything with characters before an @ and a dotted domain after it counts as one, so `Bo@Home <bo@example.com>` has only one.
 - People are mailed when they're invited, and when someone else opens a round, hands in its last sheet, suggests an order, ends the round or makes an order final. So is the lead when the last invitation is answered, and anyone whose acceptance is undone by someone else's change of billing or withdrawal. No mail has points, totals, an order or a reason in it.
 - A disabled account keeps its seat, and is sent no mail about papers, even mail that was already waiting. Enabling it resumes new mail only. To the lead, inviting its address looks like inviting any other.
 - In a day, which ends at midnight UTC, one account can send 100 invitations, start 50 papers, open 50 rounds, make 50 suggestions and make 50 changes of billing that undo an acceptance. No limit refuses accepting, or withdrawing a suggestion.

@@ -17,6 +17,8 @@ Anyone can join, unless share/joining.stet says otherwise. An admin is optional.
 
 An author is an account, and one person could hold two, such as ann@example.com and ann+2@example.com. They could then give themselves points, so authors should check each other's addresses before they accept an order.
 
+To invite several people at once, separate their addresses with commas, as in `bo@example.com, Cy Ng <cy@example.com>`. Semicolons, tabs and line breaks work too, but a space or the word "and" doesn't. If a name has a comma in it, put the name in double quotes. If any entry isn't an address, or has two different ones, nobody in the list is invited and the lead is told why.
+
 An address with letters beyond A to Z, such as josé@example.com, can have an account but can't be invited to a paper. Nor can one with an unusual symbol or domain, such as a!b@example.com or bo@1.2.3.4.
 
 ## What's proved
