@@ -235,6 +235,17 @@ test "namesakes are both named, as in the byline, and a line break adds no line"
   })
 }
 
+test "a run of spaces in a name is copied as the one that the screen shows"
+    with scenarios, test_tabs {
+  play(() => {
+    var plan = two_parts()
+    plan.parts[0].name = "Field \twork"
+    group = ticket_group(plan: plan)
+    rename(group.di, "Di\n  Roy")
+    expect statement_in(settled(group)) == ["Field work: Cy Ng (60.0%).", usual[1], usual[2]]
+  })
+}
+
 // ## Against a plain model
 
 type AuthorCount = Int where 3 <= it <= 30
