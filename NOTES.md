@@ -27,6 +27,7 @@ None.
 - Nobody accepts for someone else, and an acceptance counts only for the order that it was given to. It stands until that order's billing changes, that suggestion is withdrawn or the round ends.
 - An author has at most one standing suggestion. Nobody edits it, and only its maker withdraws it.
 - A final order never changes. The names in its byline are exactly those that every author accepted.
+- A copied byline has the names as the screen shows them, on one line, with no footnotes but those for equal billing.
 - An earlier round stays on record as it ended, with who ended it and the suggestions that were standing. None carries into the next round.
 
 ### The contribution statement
@@ -72,7 +73,8 @@ None.
   - It has a line for each part, in the paper's order of parts, as in `Writing: Ann Abel (40.0%), Bo Diaz (30.0%).` That names each author who got at least an even share of the part's points, with their share of it to one decimal place. A half rounds up.
   - Names run from the most points to the fewest, for a senior author too, and equal points follow the final order. Who is named, and in what order, goes by the exact points. So with over ten authors, it can tell apart two whose figures are the same, which the owner accepts.
   - Anyone who is named for no part goes on a last line, in the final order, as in `Also contributed: Cy Ng, Di Roy.` If there's nobody, that line is left out.
-  - Names are as in the byline, without marks for equal billing. A line break in an author's or a part's name is copied as a space, so that it can't add a line.
+  - Names are as in the byline, without marks for equal billing. A part's name is spaced in the same way.
+- In a byline and its footnotes, on the screen and in both copied forms, a name has no space at either end, and each run of spaces, tabs or line breaks inside it is one space. A lone space of a special kind, such as a no-break or an ideographic one, is kept as it is. The saved name stays as it was typed.
 - In a byline, a comma stays on the same line as the name before it.
 - Until an order is final, the list of papers has the proposed one, and counts the most acceptances that any order on offer has. It's an author's turn while any order with that many lacks theirs.
 - One request for another round, with a reason, ends the round, even if it's from someone who had accepted. The lead then opens the next.

@@ -1,7 +1,9 @@
 // Works out the footnote marks for authors who have equal billing.
 import locale
+import ./spacing
 
-// `mark` is "" for an author who shares their billing with nobody.
+// `name` is spaced as it's shown and copied. `mark` is "" for an author who shares their billing
+// with nobody.
 pub data Credit { name: Text, mark: Text }
 
 pub data Footnote { key mark: Text, text: Text }
@@ -11,7 +13,7 @@ const marks: List<Text> = ["*", "†", "‡", "§", "¶"]
 // `equal_billing` has each place whose author is billed equally with the next. A run of those is
 // one group. After five groups the marks are doubled, as in print.
 pub fn credits(names: [Text], equal_billing: [Int]) -> List<Credit> {
-  claim result.map(it => it.name) == names
+  claim result.map(it => it.name) == names.map(name => spacing.tidied(name))
   claim every at, credit in result {
     credit.mark.is_empty() == not (equal_billing.has(at - 1) or equal_billing.has(at))
   }
@@ -25,7 +27,7 @@ pub fn credits(names: [Text], equal_billing: [Int]) -> List<Credit> {
     (joins_previous, joins_next) = (equal_billing.has(at - 1), equal_billing.has(at))
     if joins_next and not joins_previous { groups += 1 }
     mark = if joins_previous or joins_next { mark_for(groups - 1) } else { "" }
-    credited.push(Credit { name, mark })
+    credited.push(Credit { name: spacing.tidied(name), mark })
   }
 
   credited

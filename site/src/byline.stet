@@ -20,7 +20,7 @@ pub view Names(credited: [Credit]) {
   for at, credit in credited key at {
     if at > 0 { " " }
     <span class="credit">
-      <bdi>{credit.name.trim()}</bdi>
+      <bdi>{credit.name}</bdi>
       if not credit.mark.is_empty() { <sup>{credit.mark}</sup> }
       if at < credited.size - 1 { <span class="comma">","</span> }
     </span>

@@ -1,5 +1,6 @@
 // The wording of a contribution statement, which the screen and the copied text share.
 import ../../src/statement { Contributions }
+import ./spacing
 
 pub data Line { heading: Text, entries: List<Entry> }
 
@@ -25,25 +26,12 @@ pub fn Line.text(self) -> Text {
 fn line(heading: Str, take entries: List<Entry>) -> Line {
   last = entries.size - 1
   for at, edit entry in entries {
-    entry.name = unbroken(entry.name)
+    entry.name = spacing.tidied(entry.name)
     entry.after.add(if at == last { "." } else { ", " })
   }
 
-  Line { heading: unbroken(heading), entries }
+  Line { heading: spacing.tidied(heading), entries }
 }
 
 // Unlike figures.percent, this doesn't follow the browser's language, so everyone copies the same.
 fn figure(thousandths: Int) -> Text { " ({thousandths / 10}.{thousandths % 10}%)" }
-
-// Authors choose their own names, so a name mustn't be able to add a line.
-fn unbroken(name: Str) -> Text {
-  var text = ""
-  for c in name.chars {
-    text.push_char(if c is '\n'..='\r' | '\u{85}' | '\u{2028}' | '\u{2029}' { ' ' } else { c })
-  }
-
-  text.trim()
-}
-
-expect unbroken(" Bo\nWriting:\rBo\u{2028}Diaz\n") == "Bo Writing: Bo Diaz"
-expect unbroken("山田\u{3000}太郎") == "山田\u{3000}太郎"
