@@ -21,14 +21,15 @@ pub data Group {
   sheets: List<Sheet> = sample_sheets(),
 }
 
-pub fn gathered(plan: Plan = sample_plan()) -> Group {
-  (ann, bo, cy, di) = (joined("ann"), joined("bo"), joined("cy"), joined("di"))
+// `mailboxes` has what comes before @example.com in each one's address, which is their name too.
+pub fn gathered(plan: Plan = sample_plan(), mailboxes: [Str] = ["ann", "bo", "cy", "di"]) -> Group {
+  [ann, bo, cy, di] = mailboxes.map(name => joined(name)) else panic("a group has four authors")
   id = ann.send(Server.papers.start(plan))
 
   // They join out of order, which must make no difference to their seats.
-  bring_in(ann, id, "di", di)
-  bring_in(ann, id, "bo", bo)
-  bring_in(ann, id, "cy", cy)
+  bring_in(ann, id, mailboxes[3], di)
+  bring_in(ann, id, mailboxes[1], bo)
+  bring_in(ann, id, mailboxes[2], cy)
   Group { id, ann, bo, cy, di }
 }
 
