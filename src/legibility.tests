@@ -5,9 +5,12 @@ import ../share/plan { Part, Plan }
 import ../share/sheet { Points, Sheet }
 import ./group { full_names, gathered, Group, rename }
 import ./main { play }
-import ./review { accepting }
+import ./review { accepting, seen_now }
+import ./round { Order }
+import ./suggestions { agreeing }
 import ./papers
 import ./invitations
+import ./authors
 
 const usual_parts: [Str] = ["Experiments", "Writing"]
 
@@ -52,5 +55,92 @@ test "two addresses that differ at their ends are whole at every stage" with sce
     expect_listed_whole(tab, group.address(), alike)
     group.di.send(Server.review.ask_for_another(group.id, 1, "Once more"))
     expect_listed_whole(tab, "{group.address()}/rounds/1", alike)
+  })
+}
+
+// No element that has an address in it cuts anything off or lets it spill. A table may scroll.
+fn expect_addresses_whole(tab: BrowserTab) {
+  showing = css("body :not(:has(table), .sr-only, [aria-live])", showing: "@example.com")
+  for width in [1_366, 360] {
+    tab.resize(width, 740)
+    expect tab.count(showing) > 0 and not tab.overflows_horizontally(showing)
+    expect not tab.overflows_horizontally(css("html"))
+
+    // Badges and buttons don't squeeze an address into a column of a few letters.
+    if tab.count(css(".people")) > 0 {
+      expect tab.bounding_boxes(css(".people > li > div")).all(box => box.width >= 120.0)
+    }
+  }
+}
+
+// They all have one name, so their addresses are added wherever they're mentioned.
+test "no screen of a paper cuts off a long address, or scrolls sideways for it"
+    with scenarios, test_tabs {
+  set_time_limit(3m)
+  play(() => {
+    mailboxes = List.filled_by(4, seat => Text("{"w".repeat(63)}{seat}"))
+    var group = group_of(mailboxes.map(it => it[..]))
+    for seat in 0..4 { rename(group.in_seat(seat), "Wei Wang") }
+    group.sheets[0].points = List.filled(2, [0, 32, 48, 20])  // for a near tie
+    group = group.seated_as([0, 3, 1, 2])
+    ids = group.paper().authors.map(author => author.id)
+
+    group.ann.send(Server.authors.set_senior(group.id, ids[0]))
+    guest: Text = "{"w".repeat(64)}@{"w".repeat(63)}.example.com"
+    group.ann.send(Server.invitations.invite(group.id, [guest]))
+    look(group, "")
+    group.ann.send(Server.invitations.withdraw(group.id, guest))
+
+    group.open_round()
+    for seat in [0, 1] { group.hand_in(seat) }
+    for path in ["", "/rounds/1/sheet"] { look(group, path) }
+
+    for seat in [2, 3] { group.hand_in(seat) }
+    tie = group.paper().round?.proposal?.places.find_where(it => it.tie_with_next is not none)
+    group.bo.send(Server.review.set_billing(seen_now(group), tie else never, true))
+    order = Order { authors: ids[1..] + [ids[0]], equal_billing: Set.of([0]) }
+    group.bo.send(Server.suggestions.suggest(group.id, 1, order, "I did more"))
+    group.ann.send(accepting(group))
+    for path in ["", "/rounds/1/sheet", "/rounds/1/suggest"] { look(group, path) }
+
+    group.di.send(Server.review.ask_for_another(group.id, 1, "Once more"))
+    for path in ["", "/rounds/1"] { look(group, path) }
+
+    group.play_round()
+    group.bo.send(Server.suggestions.suggest(group.id, 2, order, "I did more"))
+    for seat in [0, 2, 3] { group.in_seat(seat).send(agreeing(group)) }
+    look(group, "")
+  })
+}
+
+// Opens a screen as the lead, and as another author.
+fn look(group: Group, path: Str) {
+  for author in [copy group.ann, copy group.cy] {
+    tab = author.open_tab("{group.address()}{path}")
+    expect_addresses_whole(tab)
+    tab.close()
+  }
+}
+
+test "a long address is whole while it's being invited, and in a question about its author"
+    with scenarios, test_tabs {
+  set_time_limit(2m)
+  play(() => {
+    long: Text = "w".repeat(64)
+    group = group_of(["ann", long, "cy", "di"])
+    rename(group.bo, "Cy Ng")
+    tab = group.ann.open_tab(group.address())
+    tab.click("Options for Cy Ng ({long}@example.com)")
+    tab.click("Remove from paper")
+    expect_addresses_whole(tab)
+    tab.click("Cancel")
+
+    tab.visit("/papers/{group.ann.send(Server.papers.start(group.paper().plan))}")
+    tab.click("Invite coauthors")
+    expect_addresses_whole(tab)
+    tab.type("Invite coauthors", "{long}@example.com and cy@example.com")
+    tab.click("Invite")
+    expect tab.has_text(css(".invite"), "Separate addresses with commas.")
+    expect_addresses_whole(tab)
   })
 }
