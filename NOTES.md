@@ -43,6 +43,9 @@ None.
 - Any author but the lead may leave at any time before the order is final. They need no reason, and no daily limit refuses it.
 - Once the first round has opened, nobody can be taken off a paper. They can only leave it themselves.
 
+### On the screen
+- Wherever a paper lists its authors or invitations, each address is whole, on several lines if need be. That holds at every stage, in an earlier round's record, and on a screen 360 pixels wide.
+
 ## Other rules
 - A paper has 1 to 12 parts with different names, and up to 30 authors, counting those who are invited. A weight is a whole number from 1 to 100, and counts in proportion to the others.
 - A round needs at least three authors, since two could only give each other every point.

@@ -8,7 +8,9 @@
   --font-heading: "Iowan Old Style", Charter, "Bitstream Charter", Georgia, "Liberation Serif", serif;
   --font-size: 15px;
 }
-h1, h2, hgroup p { overflow-wrap: anywhere }
+
+/* Any sentence may have a long name or an address in it, which has to be read whole. */
+h1, h2, p, small { overflow-wrap: anywhere }
 .shell { background: var(--sidebar) }
 .shell > main:not(.narrow) { max-width: 70rem; margin-inline: auto }
 .brand { color: var(--primary-text); font: 600 1.25rem var(--font-heading) }
@@ -49,10 +51,10 @@ fieldset[name=code] { display: contents }
 .part-11 { --part-color: #a6a29b }
 
 .people { display: grid; gap: .75rem; padding: 0; list-style: none }
-.people > li { display: flex; align-items: center; gap: .65rem; margin: 0 }
-.people > li > div:first-of-type { display: grid; flex: 1; min-width: 0; line-height: 1.3 }
+.people > li { display: flex; flex-wrap: wrap; align-items: center; justify-content: end; gap: .25rem .65rem; margin: 0 }
+.people > li > div:first-of-type { display: grid; flex: 1 1 8rem; min-width: 0; line-height: 1.3 }
 .people .name { overflow-wrap: anywhere }
-.people small { overflow: hidden; color: var(--muted-foreground); text-overflow: ellipsis }
+.people small { color: var(--muted-foreground) }
 
 /* An author's reason for ending a round, or for a suggestion. */
 blockquote { margin: .4rem 0 0; padding-inline-start: .75rem; border-inline-start: 2px solid var(--border); font: italic 1.05rem/1.4 var(--font-heading); white-space: pre-line; overflow-wrap: anywhere }
