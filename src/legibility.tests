@@ -24,6 +24,8 @@ fn group_of(mailboxes: [Str], parts: [Str] = usual_parts) -> Group {
   Group { ..group, sheets: rows.map(row => Sheet { points: List.filled(parts.size, row) }) }
 }
 
+// ## Addresses
+
 fn expect_listed_whole(tab: BrowserTab, path: Str, mailboxes: [Str]) {
   tab.visit(path)
   for width in [1_366, 360] {
@@ -142,5 +144,63 @@ test "a long address is whole while it's being invited, and in a question about 
     tab.click("Invite")
     expect tab.has_text(css(".invite"), "Separate addresses with commas.")
     expect_addresses_whole(tab)
+  })
+}
+
+// ## Part by part
+
+const scrolling_box = ".pin-first"
+
+// Scrolls the table from end to end on a phone. Returns each row's name, and those of its figures
+// that were at some point in full view, beside the whole name.
+fn rows_read(group: Group) -> List<Text> {
+  tab = group.ann.open_tab(group.address())
+  tab.resize(360, 3_000)
+  (names, figures) =
+    (css("tbody tr:has(span) > :first-child"), css("tbody :not(:first-child) > span"))
+  texts = tab.texts(figures)
+  parts = texts.size / 4
+  window = tab.bounding_box(css(scrolling_box))
+  var seen = Set<Int>(), last_x: F64? = none
+  loop {
+    expect not tab.overflows_horizontally(css("html")) and not tab.overflows_horizontally(names)
+    (name_boxes, boxes) = (tab.bounding_boxes(names), tab.bounding_boxes(figures))
+    if last_x == boxes[0].x { break }
+    last_x = boxes[0].x
+    for at, box in boxes {
+      name = name_boxes[at / parts]
+      is_beside = name.x >= window.x and name.x + name.width <= box.x
+      if is_beside and box.x + box.width <= window.x + window.width { seen.add(at) }
+    }
+
+    tab.scroll_by(css(scrolling_box), 50.0, 0.0)
+  }
+
+  shown_names = tab.texts(names)
+  List.filled_by(4, row => {
+    read = List.filled_by(parts, part => row * parts + part).filter(at => seen.has(at))
+    ([copy shown_names[row]] + read.map(at => texts[at])).join(" ")
+  })
+}
+
+test "on a phone, a long name covers no figure" with scenarios, test_tabs {
+  name = each(Text("María de los Ángeles Fernández Rodríguez de la Vega"), "w".repeat(100))
+  play(() => {
+    group = group_of(["ann", "bo", "cy", "di"])
+    rename(group.di, name)
+    group.play_round()
+    expect rows_read(group)
+      == ["Ann Abel 40.0% 40.0%", "Bo Diaz 30.0% 30.0%", "Cy Ng 20.0% 20.0%", "{name} 10.0% 10.0%"]
+  })
+}
+
+test "on a phone, a namesake's address covers no figure" with scenarios, test_tabs {
+  play(() => {
+    mailbox = "wei.wang-2.postgrad.chemistry"
+    group = group_of(["ann", "bo", "cy", mailbox]).seated_as([0, 1, 3, 2])
+    for author in [copy group.cy, copy group.di] { rename(author, "Wei Wang") }
+    group.play_round()
+    expect rows_read(group)[2..]
+      == ["Wei Wang (cy@example.com) 20.0% 20.0%", "Wei Wang ({mailbox}@example.com) 10.0% 10.0%"]
   })
 }
