@@ -161,6 +161,12 @@ fn rows_read(group: Group) -> List<Text> {
   texts = tab.texts(figures)
   parts = texts.size / 4
   window = tab.bounding_box(css(scrolling_box))
+
+  // A figure means nothing without its part's name, so that has to fit beside the authors' too.
+  headings = tab.bounding_boxes(css("thead th"))
+  expect headings[1..].all(heading => headings[0].width + heading.width <= window.width)
+  expect not tab.overflows_horizontally(css("thead th"))
+
   var seen = Set<Int>(), last_x: F64? = none
   loop {
     expect not tab.overflows_horizontally(css("html")) and not tab.overflows_horizontally(names)
@@ -202,5 +208,32 @@ test "on a phone, a namesake's address covers no figure" with scenarios, test_ta
     group.play_round()
     expect rows_read(group)[2..]
       == ["Wei Wang (cy@example.com) 20.0% 20.0%", "Wei Wang ({mailbox}@example.com) 10.0% 10.0%"]
+  })
+}
+
+// Each name is as long as is allowed, or as short, and has the longest address added to it.
+test "on a phone, all twelve parts' figures can be read, whatever the names are written in"
+    with scenarios, test_tabs {
+  set_time_limit(2m)
+  (letters, count) = each(
+    ("W", 100),
+    ("Word ", 20),
+    ("Word\u{a0}", 20),
+    ("李", 100),
+    ("ش", 100),
+    ("🦕", 100),
+    ("i", 1),
+  )
+
+  play(() => {
+    mailboxes = List.filled_by(4, seat => Text("{"w".repeat(63)}{seat}"))
+    parts = List.filled_by(12, at => Text("{letters.repeat(count * 58 / 100)}{at}"))
+    group = group_of(mailboxes.map(it => it[..]), parts: parts.map(it => it[..]))
+    for seat in 0..4 { rename(group.in_seat(seat), letters.repeat(count)) }
+    group.seated_as([0, 3, 1, 2]).play_round()
+    for seat, row in rows_read(group) {
+      figures = " {40 - 10 * seat}.0%".repeat(12)
+      expect row.ends_with("({mailboxes[seat]}@example.com){figures}")
+    }
   })
 }
