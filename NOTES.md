@@ -45,6 +45,7 @@ None.
 
 ### On the screen
 - Wherever a paper lists its authors or invitations, each address is whole, on several lines if need be. That holds at every stage, in an earlier round's record, and on a screen 360 pixels wide.
+- On such a screen, each figure in "Part by part" can be read beside its author's name, whatever that is. The table may scroll sideways, but no author's name or address makes the page do so.
 
 ## Other rules
 - A paper has 1 to 12 parts with different names, and up to 30 authors, counting those who are invited. A weight is a whole number from 1 to 100, and counts in proportion to the others.

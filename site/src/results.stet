@@ -66,7 +66,7 @@ view PartsTable(plan: Plan, places: [Place]) {
           {percent(share)}
         </span>
       } else {
-        {row.name}
+        <span class="who">{row.name}</span>
       }
     }
   </data_table.Table>
