@@ -72,7 +72,7 @@ These say that a reply is right if it's sent. It's only tested that an author is
 
 ### In the page
 Only these two calculations are proved. What the screens put into them, and draw or copy from them, is only tested.
-- Adding marks to a byline keeps its names in order. Just those who are billed equally get a mark, which they share with that neighbor.
+- Adding marks to a byline keeps its names in order. Just those who are billed equally get a mark, which they share with that neighbor. Each name's spaces are tidied on the way, and that this changes nothing else in it is only tested.
 - "Split evenly" and "Scale to 100" give exactly a hundred points, with none for the author. That they're even, or in proportion, is only tested.
 
 ### Secrets
@@ -94,6 +94,9 @@ A change that broke one of these would be refused, but it isn't proved that none
 ## What's only tested
 - That the other requests do what they ask: starting a paper, changing its plan, inviting, joining and changing roles.
 - That the page sends what's on the screen, and draws what it's sent, including the chart, a sheet's balances, telling namesakes apart, different marks for different groups, the form for a suggestion, how far each author moves, the warning before an order is final, where a byline's lines break, and the text that's copied, including a statement's wording and figures.
+- That just those whom the lead typed, pasted or picked are invited (invite_form.tests), and that an entry with two addresses is refused, whatever is between them (invitations.tests).
+- That a name is copied as the screen shows it, however it's spaced, and can't add a line (manuscript.tests, in src/ and site/src/).
+- That addresses are whole, and that each figure in "Part by part" can be read beside its author's name (legibility.tests). That's measured in Chromium alone, at 360 pixels, and for addresses at 1,366 too.
 - That suggestions stay oldest first, and that the refusal of a duplicate names the right order.
 - That what someone is sent about their own papers doesn't depend on anyone else's, and that only staff can tell whether an address has an account.
 - Secrecy through the whole server, over several rounds and changes of authors. Each scene is played with two different secrets and the replies are compared (access.tests, secrecy.tests and strangers.tests). In some scenes, some writes are only reached as refusals.
