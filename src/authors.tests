@@ -96,6 +96,24 @@ test "the senior author is announced before the sheets, and listed last" with sc
   })
 }
 
+test "the lead can list a senior author by their credit again" with scenarios, test_tabs {
+  play(() => {
+    group = with_full_names()
+    tab = group.ann.open_tab(group.address())
+    tab.click("Options for Bo Diaz")
+    tab.click("List last, as senior author")
+    expect tab.texts(css(".author .badge")) == ["Lead", "Senior author"]
+    tab.click("Options for Bo Diaz")
+    tab.click("List by credit")
+    expect tab.texts(css(".author .badge")) == ["Lead"]
+
+    group.play_round()
+    tab.reload()
+    expect tab.texts(css(".byline")) == ["Ann Abel, Bo Diaz, Cy Ng, Di Roy"]
+    expect not tab.screen().lower_ascii().contains("senior")
+  })
+}
+
 test "a senior author who leaves is no longer named" with scenarios {
   play(() => {
     group = gathered()
@@ -150,6 +168,19 @@ test "no screen of a paper names an author in a way that could mean another"
     for path in ["", "/rounds/1/sheet"] { expect_told_apart(group, path) }
     group.in_seat(first).send(Server.review.ask_for_another(group.id, 1, "Once more"))
     for path in ["", "/rounds/1"] { expect_told_apart(group, path) }
+  })
+}
+
+test "two names that differ only by a no-break space are told apart" with scenarios, test_tabs {
+  play(() => {
+    group = with_full_names()
+    rename(group.cy, "Di\u{a0}Roy")
+    group.open_round()
+    tab = group.ann.open_tab("{group.address()}/rounds/1/sheet")
+
+    // `texts` reads any space as a plain one.
+    expect tab.texts(css(".who > span:last-child"))
+      == ["Bo Diaz", "Di Roy (di@example.com)", "Di Roy (cy@example.com)"]
   })
 }
 

@@ -2,13 +2,16 @@ import calls { Edit }
 import test_tabs { css }
 import server/scenarios
 import ../share/plan { Part, Plan }
-import ./group { gathered, hand_in_call, in_review }
+import ./account { joined }
+import ./group { gathered, hand_in_call, in_review, with_full_names }
+import ./invitations { bring_in }
 import ./main { play }
 import ./papers { sample_plan }
 import ./ranking { sheet_of }
 import ./review { accepting }
 import ./rounds
 import ./sheets
+import ./suggestions { with_totals }
 
 test "an earlier round keeps its own weights, totals and sheet" with scenarios, test_tabs {
   play(() => {
@@ -63,5 +66,43 @@ test "the newest round comes first, and a new sheet starts from it" with scenari
     expect tab.has_text(css(".next"), "ann called off the round")
     group.open_round()
     expect group.ann.send(Server.sheets.mine(group.id, 3)).sheet == revised
+  })
+}
+
+test "someone who joins later sees an earlier round, but has no sheet for it or for the next"
+    with scenarios, test_tabs {
+  play(() => {
+    (group, ed) = (with_totals(), joined("ed"))
+    group.di.send(Server.review.ask_for_another(group.id, 1, "Once more"))
+    bring_in(group.ann, group.id, "ed", ed)
+    tab = ed.open_tab(group.address())
+    tab.click("Round 1")
+    expect tab.texts(css(".byline")) == ["Ann Abel, Bo Diaz, Cy Ng, Di Roy"]
+    expect not tab.is_visible("See my sheet")
+
+    for (path, message) in [
+      ("1/sheet", "You weren't an author in that round."),
+      ("2", "There's no such earlier round."),
+      ("2/sheet", "There's no such round."),
+    ] {
+      tab.visit("{group.address()}/rounds/{path}")
+      expect tab.texts(css("h1")) == [message]
+    }
+  })
+}
+
+test "after a round is called off, a sheet is only a record, or says that there was none"
+    with scenarios, test_tabs {
+  play(() => {
+    group = with_full_names()
+    group.open_round()
+    group.hand_in(1)
+    group.ann.send(Server.rounds.call_off(group.id, 1, "Wrong weights"))
+    address: Text = "{group.address()}/rounds/1/sheet"
+    (bo, cy) = (group.bo.open_tab(address), group.cy.open_tab(address))
+    expect cy.is_visible("This round ended before you handed in a sheet.")
+    expect cy.count(css(".record, input")) == 0
+    expect bo.texts(css(".record li")) == ["Ann Abel 60", "Cy Ng 30", "Di Roy 10"]
+    expect bo.count(css("input")) == 0
   })
 }

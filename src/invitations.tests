@@ -227,6 +227,40 @@ test "the lead is told why an address with an accent can't be invited" with scen
   })
 }
 
+test "a tab separates addresses, and one with an unusual symbol stops its list"
+    with scenarios, test_tabs {
+  play(() => {
+    group = with_full_names()
+    lead = group.ann.open_tab(group.address())
+    lead.paste("Invite coauthors", "ed@example.com\tfay@example.com")
+    lead.click("Invite")
+    expect group.paper().invited == ["ed@example.com", "fay@example.com"]
+
+    lead.paste("Invite coauthors", "gus@example.com, a!b@example.com")
+    lead.click("Invite")
+    expect lead.is_visible(
+      "“a!b@example.com” can't be invited because it has an unusual symbol or domain."
+    )
+    expect group.paper().invited == ["ed@example.com", "fay@example.com"]
+  })
+}
+
+test "withdrawing an invitation from an old screen doesn't remove someone who has joined"
+    with scenarios, test_tabs {
+  play(() => {
+    (group, ed) = (with_full_names(), joined("ed"))
+    group.ann.send(Server.invitations.invite(group.id, ["ed@example.com"]))
+    lead = group.ann.open_tab(group.address())
+    lead.set_network(:offline)
+    ed.send(Server.invitations.answer(group.id, true))
+    lead.click("Withdraw the invitation to ed@example.com")
+    lead.set_network(:ok)
+    refusal = "That invitation has already been answered or withdrawn."
+    expect becomes_true(30s, () => lead.has_text(css("body"), refusal))
+    expect group.paper().authors.any(author => author.email == "ed@example.com")
+  })
+}
+
 test "nobody sends more than a hundred invitations in a day" with scenarios {
   play(() => {
     ann = joined("ann")

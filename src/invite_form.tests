@@ -2,7 +2,7 @@
 import test_tabs { BrowserTab, css }
 import server/scenarios { TestClient, checkpoint, wait }
 import ./account { joined }
-import ./group { rename }
+import ./group { rename, with_full_names }
 import ./invitations { bring_in }
 import ./main { play }
 import ./papers { sample_plan }
@@ -71,6 +71,22 @@ test "Enter doesn't complete a part of an address" with scenarios, test_tabs {
     lead.tab.press("enter")
     expect lead.invite().is_empty()
     expect lead.tab.is_visible("“hwa” isn't an email address.")
+  })
+}
+
+test "the list has a row for what's typed, and then the coauthors who aren't on this paper yet"
+    with scenarios, test_tabs {
+  play(() => {
+    group = with_full_names()
+    id = group.ann.send(Server.papers.start(sample_plan("Next")))
+    bring_in(group.ann, id, "bo", group.bo)
+    group.ann.send(Server.invitations.invite(id, ["cy@example.com"]))
+    tab = group.ann.open_tab("/papers/{id}")
+    tab.click(field)
+    expect tab.texts(css("[role=option]"))
+      == ["Type an address, and press Enter.", "Di Roy (di@example.com)"]
+    tab.type(field, "roy")
+    expect tab.texts(css("[role=option]")) == ["Add “roy”", "Di Roy (di@example.com)"]
   })
 }
 

@@ -1,6 +1,6 @@
 // What's copied from a final order.
 import test_tabs { BrowserTab, css }
-import server/scenarios
+import server/scenarios { checkpoint, last_as_reply, wait }
 import ./group { rename, with_full_names }
 import ./main { play }
 import ./review { accepting }
@@ -40,5 +40,46 @@ test "a line break in a name is copied as one space" with scenarios, test_tabs {
     expect copied_by(tab, "Copy as text") == "Ann Abel, Bo Diaz, Cy Ng, Di Roy"
     expect copied_by(tab, "Copy as LaTeX")
       == `\author{Ann Abel \and Bo Diaz \and Cy Ng \and Di Roy}`
+  })
+}
+
+test "two groups with equal billing are copied with a mark each, and LaTeX escapes a name"
+    with scenarios, test_tabs {
+  play(() => {
+    group = with_full_names()
+    rename(group.cy, "Cy & Ng")
+    group.play_round()
+    group.ann.send(suggesting(group, "Ann Bo Cy Di", [0, 2]))
+    for seat in 1..4 { group.in_seat(seat).send(agreeing(group)) }
+    tab = group.di.open_tab(group.address())
+    expect tab.texts(css(".eyebrow")) == ["Final author order", "Proposed, but not agreed"]
+    expect tab.texts(css(".card:has(.accepted-by)"))
+      == ["Proposed, but not agreed Ann Abel, Bo Diaz, Cy & Ng, Di Roy Accepted by nobody."]
+    expect copied_by(tab, "Copy as text") == """
+      Ann Abel*, Bo Diaz*, Cy & Ng†, Di Roy†
+      * Ann Abel and Bo Diaz contributed equally.
+      † Cy & Ng and Di Roy contributed equally.
+      """
+    expect copied_by(tab, "Copy as LaTeX")
+      == `\author{Ann Abel\thanks{Ann Abel and Bo Diaz contributed equally.} \and Bo Diaz\footnotemark[1] \and Cy \& Ng\thanks{Cy \& Ng and Di Roy contributed equally.} \and Di Roy\footnotemark[2]}`
+  })
+}
+
+test "a no-break space in a name is copied as it is, but is a plain one in a mail"
+    with scenarios, test_tabs {
+  play(() => {
+    group = with_full_names()
+    rename(group.ann, "Ann\u{a0}Abel")
+    group.play_round()
+    for seat in 0..3 { group.in_seat(seat).send(accepting(group)) }
+    wait(10s)
+    since = checkpoint()
+    group.di.send(accepting(group))
+    wait(10s)
+    mail = last_as_reply(since.outgoing_calls("MAIL bo@example.com"))
+    expect mail.header("subject") == "The author order is final"
+    expect mail.body.starts_with("“Moss on Mars”, led by Ann Abel")
+    expect copied_by(group.cy.open_tab(group.address()), "Copy as text")
+      == "Ann\u{a0}Abel, Bo Diaz, Cy Ng, Di Roy"
   })
 }
