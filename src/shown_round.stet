@@ -8,6 +8,7 @@ import ./ranking { Ranking, Standing }
 import ./round { Names, Order, PastRound, Proposal, Round, Suggestion }
 import ./state { State }
 
+// `accepted` is when this author accepted the proposed order. Each suggestion has its own.
 pub data Seat { author: Author, has_handed_in: Bool, accepted: Moment? }
 
 // `senior` is that author's label, and so are `rebilled_by` and an Ending's `by`.

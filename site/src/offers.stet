@@ -1,28 +1,56 @@
-// What the cards for the proposed order and for a suggestion share. `seats` says who has accepted
-// the order that's being shown.
-import locale
+// The orders on offer. The server sends the proposed one and the suggestions in different shapes,
+// and this reads either as an Offer.
 import ../../src/authors { Author }
 import ../../src/round { Order }
-import ../../src/shown_round { Seat, ShownProposal, ShownRound, ShownSuggestion }
+import ../../src/shown_round { ShownProposal, ShownRound, ShownSuggestion }
 import ./billing { Credit }
-import ./byline { CopyButtons }
 
-pub fn author_in(round: ShownRound, id: Str) -> Author {
-  round.seats.first_where(seat => seat.author.id == id)?.author
-    else panic("every author has a seat")
+pub type Kind = proposed | suggested
+
+// How things stand for one order, or for a whole round. An earlier round is `not_agreed`.
+pub type Status = open | final | not_agreed
+
+// `accepted` has those who have accepted this very order, by user id.
+pub data Offer { kind: Kind, status: Status, order: Order, accepted: Map<Text, Moment> }
+
+pub fn proposed(round: ShownRound, proposal: ShownProposal, round_status: Status) -> Offer {
+  var accepted = Map<Text, Moment>()
+  for seat in round.seats {
+    if seat.accepted is some(at) { accepted[seat.author.id] = at }
+  }
+
+  status = status_in(round_status, was_passed_over: round.final_suggestion is not none)
+  Offer { kind: :proposed, status, order: proposed_order(proposal), accepted }
 }
 
-pub fn proposed_credits(proposal: ShownProposal) -> List<Credit> {
-  billing.credits(proposal.places.map(place => place.author.name), proposal.equal_billing)
+pub fn suggested(round: ShownRound, suggestion: ShownSuggestion, round_status: Status) -> Offer {
+  status = status_in(round_status, was_passed_over: round.final_suggestion != suggestion.number)
+  Offer { kind: :suggested, status, order: suggestion.order, accepted: suggestion.accepted }
 }
 
-pub fn suggested_credits(round: ShownRound, order: Order) -> List<Credit> {
+fn status_in(round_status: Status, was_passed_over: Bool) -> Status {
+  if round_status is :final and was_passed_over { :not_agreed } else { round_status }
+}
+
+pub fn proposed_order(proposal: ShownProposal) -> Order {
+  Order {
+    authors: proposal.places.map(place => place.author.id),
+    equal_billing: Set.of(proposal.equal_billing),
+  }
+}
+
+pub fn Offer.is_awaiting_me(self, round: ShownRound) -> Bool {
+  round.seats.any(seat => seat.author.is_you and not @accepted.has(seat.author.id))
+}
+
+pub fn credits_in(round: ShownRound, order: Order) -> List<Credit> {
   names = order.authors.map(id => author_in(round, id).name)
   billing.credits(names, order.equal_billing.keys())
 }
 
-pub fn seats_for(round: ShownRound, suggestion: ShownSuggestion) -> List<Seat> {
-  round.seats.map(seat => Seat { ..seat, accepted: suggestion.accepted.get(seat.author.id) })
+pub fn author_in(round: ShownRound, id: Str) -> Author {
+  round.seats.first_where(seat => seat.author.id == id)?.author
+    else panic("every author has a seat")
 }
 
 pub fn final_suggestion(round: ShownRound) -> ShownSuggestion? {
@@ -31,44 +59,4 @@ pub fn final_suggestion(round: ShownRound) -> ShownSuggestion? {
 
 pub fn has_my_suggestion(proposal: ShownProposal) -> Bool {
   proposal.suggestions.any(suggestion => suggestion.maker.is_you)
-}
-
-pub fn is_awaiting_me(seats: [Seat]) -> Bool {
-  seats.any(seat => seat.author.is_you and seat.accepted is none)
-}
-
-pub view Awaited(seats: [Seat]) {
-  live awaited = seats.filter(seat => seat.accepted is none).map(seat => seat.author.label)
-  live is_last = is_awaiting_me(seats) and @awaited.size == 1
-
-  <p class={if @is_last { "warning" } else { "muted" }} role="status">
-    if not is_awaiting_me(seats) {
-      "You've accepted. Waiting for {locale.list(@awaited)}."
-    } else if @is_last {
-      "Everyone else has accepted. If you do too, this order is final and can't be changed."
-    } else {
-      "This order becomes final when all {seats.size} of you have accepted it."
-    }
-  </p>
-}
-
-pub view AcceptedBy(seats: [Seat]) {
-  live names = seats.filter(seat => seat.accepted is not none).map(seat => seat.author.label)
-
-  <p class="accepted-by">
-    if @names.is_empty() {
-      "Accepted by nobody."
-    } else {
-      "Accepted by {@names.size} of {seats.size}: {locale.list(@names)}."
-    }
-  </p>
-}
-
-pub view Settled(number: Int, seats: [Seat], credited: [Credit]) {
-  if seats.filter_map(seat => seat.accepted).max() is some(settled) {
-    <p class="muted">
-      "All {seats.size} authors accepted round {number}, the last on {locale.moment_date(settled, :long)}."
-    </p>
-    <CopyButtons credited={credited}/>
-  }
 }

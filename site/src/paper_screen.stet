@@ -5,11 +5,12 @@ import router
 import widgets/dialog
 import ../../src/authors
 import ../../src/papers { ShownPaper }
+import ./acceptances_card { AcceptancesCard }
 import ./history_card { HistoryCard }
 import ./layout { BackLink, Shell }
 import ./plan_card { PlanCard }
 import ./results { OwnSheetLink }
-import ./review_stage { AcceptancesCard, ReviewStage }
+import ./review_stage { ReviewStage, round_status }
 import ./setup_stage { SetupStage }
 import ./sheets_stage { SheetsStage }
 import ./steps { Steps }
@@ -38,8 +39,8 @@ view PaperScreen(id: Text) at "/papers/{id}" in Shell {
         }
       </div>
       <aside>
-        if @paper.round is some(round) and round.proposal is not none {
-          <AcceptancesCard round={round}/>
+        if @paper.round is some(round) and round.proposal is some(proposal) {
+          <AcceptancesCard round={round} proposal={proposal} round_status={round_status(@paper)}/>
         }
         <PlanCard plan={@paper.plan}>
           if @paper.allowed.has(:prepare) {

@@ -1,12 +1,11 @@
 // A round that didn't settle the order, as it stood when it ended.
 import ../../src/history
-import ./byline { Byline }
+import ./acceptances_card { AcceptancesCard }
 import ./history_card { EndingNote }
 import ./layout { BackLink, Shell }
-import ./offers
 import ./plan_card { PlanCard }
+import ./proposed_card { ProposedCard }
 import ./results { CreditCard, OwnSheetLink, PartsCard }
-import ./review_stage { AcceptancesCard }
 import ./suggestion_card { SuggestionCard }
 
 view PastRoundScreen(id: Text, number: Int) at "/papers/{id}/rounds/{number}" in Shell {
@@ -19,27 +18,42 @@ view PastRoundScreen(id: Text, number: Int) at "/papers/{id}/rounds/{number}" in
     <h1>"Round {number}"</h1>
     <div class="with-aside">
       <div>
-        <section class="card stack">
-          if @round.proposal is some(proposal) {
-            <h2 class="eyebrow">"Proposed, but not agreed"</h2>
-            <Byline credited={offers.proposed_credits(proposal)}/>
-          } else if @past.ending.reason is none {
-            <h2 class="eyebrow">"Ended, with no totals"</h2>
-          } else {
-            <h2 class="eyebrow">"Called off, with no totals"</h2>
-          }
-          <div><EndingNote ending={@past.ending}/></div>
-        </section>
         if @round.proposal is some(proposal) {
+          <ProposedCard
+            id={id}
+            round={@round}
+            proposal={proposal}
+            round_status={:not_agreed}
+            ending={@past.ending}
+          />
           for suggestion in proposal.suggestions {
-            <SuggestionCard id={id} round={@round} proposal={proposal} suggestion={suggestion}/>
+            <SuggestionCard
+              id={id}
+              round={@round}
+              proposal={proposal}
+              suggestion={suggestion}
+              round_status={:not_agreed}
+            />
           }
           <CreditCard round={@round} places={proposal.places}/>
           <PartsCard plan={@round.plan} places={proposal.places}/>
+        } else {
+          <section class="card stack">
+            <h2 class="eyebrow">
+              if @past.ending.reason is none {
+                "Ended, with no totals"
+              } else {
+                "Called off, with no totals"
+              }
+            </h2>
+            <div><EndingNote ending={@past.ending}/></div>
+          </section>
         }
       </div>
       <aside>
-        if @round.proposal is not none { <AcceptancesCard round={@round} has_ended={true}/> }
+        if @round.proposal is some(proposal) {
+          <AcceptancesCard round={@round} proposal={proposal} round_status={:not_agreed}/>
+        }
         <PlanCard plan={@round.plan}></PlanCard>
         <OwnSheetLink id={id} round={@round}/>
       </aside>

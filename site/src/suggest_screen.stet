@@ -34,10 +34,7 @@ view SuggestScreen(id: Text, number: Int) at "/papers/{id}/rounds/{number}/sugge
 }
 
 view SuggestionForm(id: Str, round: ShownRound, proposal: ShownProposal) {
-  var order = Order {
-    authors: proposal.places.map(place => place.author.id),
-    equal_billing: Set.of(proposal.equal_billing),
-  }
+  var order = offers.proposed_order(proposal)
 
   fn send(reason: Reason) {
     await Server.suggestions.suggest(id, round.number, @order, reason)
@@ -50,7 +47,7 @@ view SuggestionForm(id: Str, round: ShownRound, proposal: ShownProposal) {
     <OrderFields round={round} order={edit @order}/>
     <div class="preview stack">
       <h2 class="eyebrow">"Preview"</h2>
-      <Byline credited={offers.suggested_credits(round, @order)}/>
+      <Byline credited={offers.credits_in(round, @order)}/>
     </div>
     <div>
       <label>

@@ -2,4 +2,3 @@
 .moves li { display: flex; align-items: center; gap: .25rem; min-width: 0; margin: 0 }
 .moves .up { color: var(--primary-text) }
 .why p { margin: 0; font-weight: 600 }
-.suggestion { overflow-wrap: anywhere }

@@ -1,52 +1,30 @@
 // An order that an author has suggested beside the proposed one.
 import icons { Icon }
 import widgets/dialog
-import ../../src/shown_round { Place, Seat, ShownProposal, ShownRound, ShownSuggestion }
+import ../../src/shown_round { Place, ShownProposal, ShownRound, ShownSuggestion }
 import ../../src/suggestions { SuggestionKey }
-import ./byline { Byline }
-import ./offers { AcceptedBy, Awaited, Settled }
+import ./offer_card { OfferCard }
+import ./offers { Offer, Status }
 
-// `is_open` says that the orders on offer can still be accepted.
 pub view SuggestionCard(
   id: Str,
   round: ShownRound,
   proposal: ShownProposal,
   suggestion: ShownSuggestion,
-  is_open: Bool = false,
+  round_status: Status,
 ) {
-  live is_final = round.final_suggestion == suggestion.number
-  live credited = offers.suggested_credits(round, suggestion.order)
-  live seats = offers.seats_for(round, suggestion)
+  live offer = offers.suggested(round, suggestion, round_status)
 
-  <section
-    class="card stack suggestion"
-    class.next={is_open or @is_final}
-    class.settled={@is_final}
-  >
-    <h2 class="eyebrow">
-      if @is_final {
-        "Final author order"
-      } else if is_open {
-        "Suggested in round {round.number}"
-      } else {
-        "Suggested, but not agreed"
-      }
-    </h2>
-    <Byline credited={@credited}/>
+  <OfferCard round={round} offer={@offer}>
     <Moves places={proposal.places} authors={suggestion.order.authors}/>
     <div class="why">
       <p>"Suggested by " <bdi>{suggestion.maker.label}</bdi></p>
       <blockquote>{suggestion.reason}</blockquote>
     </div>
-    if @is_final {
-      <Settled number={round.number} seats={@seats} credited={@credited}/>
-    } else {
-      <AcceptedBy seats={@seats}/>
+    view buttons() {
+      <SuggestionButtons id={id} round={round} suggestion={suggestion} offer={@offer}/>
     }
-    if is_open {
-      <Answer id={id} number={round.number} suggestion={suggestion} seats={@seats}/>
-    }
-  </section>
+  </OfferCard>
 }
 
 // How far each of `authors` is from their place in the proposed order.
@@ -75,8 +53,8 @@ view Moves(places: [Place], authors: [Text]) {
   </ul>
 }
 
-view Answer(id: Str, number: Int, suggestion: ShownSuggestion, seats: [Seat]) {
-  live suggestion_key = SuggestionKey { id, round: number, number: suggestion.number }
+view SuggestionButtons(id: Str, round: ShownRound, suggestion: ShownSuggestion, offer: Offer) {
+  live suggestion_key = SuggestionKey { id, round: round.number, number: suggestion.number }
 
   action withdraw() {
     skip if running
@@ -92,8 +70,7 @@ view Answer(id: Str, number: Int, suggestion: ShownSuggestion, seats: [Seat]) {
     }
   }
 
-  <Awaited seats={seats}/>
-  if offers.is_awaiting_me(seats) {
+  if offer.is_awaiting_me(round) {
     <div class="row">
       <button
         class="primary"

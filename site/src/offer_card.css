@@ -1,0 +1,1 @@
+.suggestion { overflow-wrap: anywhere }
