@@ -4,19 +4,20 @@ import server/scenarios { Reply, TestClient, anonymous }
 import server/two_worlds
 import ../share/sheet { Points }
 import ./account { joined, signed_in }
-import ./group { Group, gathered, hand_in_call }
-import ./invitations { bring_in }
+import ./invitations
 import ./main { play }
-import ./papers { sample_plan }
+import ./papers
 import ./people { invited }
 import ./authors
-import ./ranking { sample_sheets, sheet_of }
 import ./rounds
 import ./review { Terms }
 import ./sheets
-import ./reset
 import ./round { Order }
 import ./suggestions { SuggestionKey }
+import ./testing/group { gathered }
+import ./testing/samples { sample_plan, sample_sheets, sheet_of }
+import ./testing/secrets { hand_in_opposites, try_more_calls }
+import ./testing/steps { bring_in, hand_in_call }
 
 // This fails if a user can see or change what's another's, or use what's only for staff. It finds
 // each export by itself, so a new one is covered too. If the app is meant to share
@@ -75,27 +76,6 @@ test "a lead can't tell that an address which they invite is disabled" with scen
   )
 }
 
-// `two_worlds` can't make up these writes by itself. They may end the round, so this reads first.
-pub fn try_more_calls(caller: TestClient, id: Str, author: Str, number: Int = 1) {
-  _ = caller.post_call(Server.papers.get(id))
-  _ = caller.post_call(Server.sheets.mine(id, number))
-  _ = caller.post_call(Server.authors.remove(id, author))
-  _ = caller.post_call(Server.authors.hand_over(id, author))
-  _ = caller.post_call(Server.invitations.withdraw(id, author))
-  _ = caller.post_call(Server.papers.change_plan(id, Edit.of(sample_plan(), sample_plan("Mine"))))
-  _ = caller.post_call(Server.reset.set_password("a-guess", "a-password"))
-  terms = Seen.of(Terms { id, number, equal_billing: [] })
-  _ = caller.post_call(Server.review.accept(terms))
-  _ = caller.post_call(Server.review.set_billing(terms, 0, true))
-  listed = caller.send(Server.papers.get(id)).authors.map(it => it.id) catch _ { [Text(author)] }
-  order = Order { authors: listed.reversed(), equal_billing: Set() }
-  _ = caller.post_call(Server.suggestions.suggest(id, number, order, "Let's see what that shows"))
-  key = SuggestionKey { id, round: number, number: 1 }
-  _ = caller.post_call(Server.suggestions.accept(key))
-  _ = caller.post_call(Server.suggestions.withdraw(key))
-  _ = caller.post_call(Server.review.ask_for_another(id, number, "Let's see what that shows"))
-}
-
 test "a stranger can't tell that a paper exists, and nor can an admin" with scenarios {
   set_time_limit(5m)
   two_worlds.run(play, worlds => {
@@ -148,14 +128,6 @@ test "once the totals are out, nobody can tell who gave which points" with scena
       try_more_calls(group.in_seat(seat), group.id, group.id_of("bo"))
     }
   })
-}
-
-// Bo and Cy hand in sheets for round 1 that add up to the same, whatever `to_ann` is.
-pub fn hand_in_opposites(group: Group, to_ann: Points) -> Reply {
-  by_bo: List<Points> = [to_ann, 0, 0, 100 - to_ann]
-  by_cy = by_bo.reversed()
-  _ = group.cy.send(hand_in_call(group.cy, group.id, 1, sheet_of(by_cy, by_cy)))
-  group.bo.post_call(hand_in_call(group.bo, group.id, 1, sheet_of(by_bo, by_bo)))
 }
 
 // List what a lower role may use after `except`, so that a route that's added later is refused too.

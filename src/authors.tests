@@ -3,14 +3,16 @@ import tasks
 import test_tabs { BrowserTab, css }
 import server/scenarios { becomes_true, checkpoint, wait }
 import ../share/sheet { Points }
-import ./group { Group, full_names, gathered, hand_in_call, rename, with_full_names }
 import ./main { play }
-import ./papers { sample_plan }
+import ./papers
 import ./invitations
-import ./ranking { sheet_of }
 import ./sheets
-import ./review { accepting, seen_now }
+import ./review
 import ./history
+import ./testing/group { full_names, gathered, Group, with_full_names }
+import ./testing/orders { accepting, seen_now }
+import ./testing/samples { sample_plan, sheet_of }
+import ./testing/steps { hand_in_call, rename }
 
 test "the lead removes one author, hands over to another, and leaves" with scenarios, test_tabs {
   play(() => {

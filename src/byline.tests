@@ -1,9 +1,10 @@
 // How a byline wraps on a narrow screen.
 import test_tabs { BrowserTab, css }
 import server/scenarios
-import ./group { rename, with_full_names }
 import ./main { play }
-import ./suggestions { suggesting, with_totals }
+import ./testing/group { with_full_names, with_totals }
+import ./testing/orders { suggesting }
+import ./testing/steps { rename }
 
 // A comma that started a line would be at its paragraph's left edge.
 fn expect_no_leading_comma(tab: BrowserTab, paragraph: Str) {

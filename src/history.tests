@@ -3,15 +3,15 @@ import test_tabs { css }
 import server/scenarios
 import ../share/plan { Part, Plan }
 import ./account { joined }
-import ./group { gathered, hand_in_call, in_review, with_full_names }
-import ./invitations { bring_in }
 import ./main { play }
-import ./papers { sample_plan }
-import ./ranking { sheet_of }
-import ./review { accepting }
+import ./papers
+import ./review
 import ./rounds
 import ./sheets
-import ./suggestions { with_totals }
+import ./testing/group { gathered, in_review, with_full_names, with_totals }
+import ./testing/orders { accepting }
+import ./testing/samples { sample_plan, sheet_of }
+import ./testing/steps { bring_in, hand_in_call }
 
 test "an earlier round keeps its own weights, totals and sheet" with scenarios, test_tabs {
   play(() => {

@@ -1,16 +1,11 @@
 import test_tabs { css }
 import server/scenarios { TestClient, becomes_true, checkpoint, wait }
 import ./account { joined }
-import ./group { with_full_names }
 import ./main { play }
-import ./papers { sample_plan }
+import ./papers
 import ./people { invited }
-
-// Has the lead invite someone who has an account, and has them join the paper.
-pub fn bring_in(lead: TestClient, id: Str, name: Str, coauthor: TestClient) {
-  lead.send(Server.invitations.invite(id, ["{name}@example.com"]))
-  coauthor.send(Server.invitations.answer(id, true))
-}
+import ./testing/group { with_full_names }
+import ./testing/samples { sample_plan }
 
 test "an address is read however a mail program wrote it" {
   expect read_address(each(" Bo@Example.com ", "Bo Diaz <bo@example.com>")) == "bo@example.com"

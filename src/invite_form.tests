@@ -2,10 +2,12 @@
 import test_tabs { BrowserTab, css }
 import server/scenarios { TestClient, checkpoint, wait }
 import ./account { joined }
-import ./group { rename, with_full_names }
-import ./invitations { bring_in }
+import ./invitations
 import ./main { play }
-import ./papers { sample_plan }
+import ./papers
+import ./testing/group { with_full_names }
+import ./testing/samples { sample_plan }
+import ./testing/steps { bring_in, rename }
 
 const field = "Invite coauthors"
 const hwang = "Jo Hwang (hwang@example.com)"

@@ -3,14 +3,16 @@ import test_tabs { BrowserTab, css }
 import server/scenarios
 import ../share/plan { Part, Plan }
 import ../share/sheet { Points, Sheet }
-import ./group { full_names, gathered, Group, rename }
 import ./main { play }
-import ./review { accepting, seen_now }
+import ./review
 import ./round { Order }
-import ./suggestions { agreeing }
+import ./suggestions
 import ./papers
 import ./invitations
 import ./authors
+import ./testing/group { full_names, gathered, Group }
+import ./testing/orders { accepting, agreeing, seen_now }
+import ./testing/steps { rename }
 
 const usual_parts: [Str] = ["Experiments", "Writing"]
 

@@ -1,10 +1,10 @@
 // What's copied from a final order.
 import test_tabs { BrowserTab, css }
 import server/scenarios { checkpoint, last_as_reply, wait }
-import ./group { rename, with_full_names }
 import ./main { play }
-import ./review { accepting }
-import ./suggestions { agreeing, suggesting }
+import ./testing/group { with_full_names }
+import ./testing/orders { accepting, agreeing, suggesting }
+import ./testing/steps { rename }
 
 fn copied_by(tab: BrowserTab, button: Str) -> Text {
   tab.click(button)

@@ -1,14 +1,15 @@
 import server/scenarios { Checkpoint, checkpoint, kill, last_as_reply, set_peer, start, wait }
 import ./account { joined, signed_in }
-import ./group { Group, gathered, in_review, with_full_names }
 import ./main { play }
 import ./paper { Paper }
-import ./papers { sample_plan }
+import ./papers
 import ./people { invited, set_account_disabled }
-import ./review { accepting, seen_now }
+import ./review
 import ./invitations
 import ./rounds
-import ./suggestions { agreeing, suggesting, with_totals, withdrawing }
+import ./testing/group { gathered, Group, in_review, with_full_names, with_totals }
+import ./testing/orders { accepting, agreeing, seen_now, suggesting, withdrawing }
+import ./testing/samples { sample_plan }
 
 // Returns the names of those in the group who are sent this event's mail because of `step`.
 fn told_of(event: Event, step: fn()) -> List<Text> {

@@ -2,14 +2,15 @@
 import calls { ExportCall }
 import tasks
 import server/scenarios { kill, start }
-import ./group { full_names, Group }
 import ./main { play }
-import ./review { accepting, seen_now }
-import ./suggestions {
-  acceptances, agreeing, key_of, standing, suggesting, SuggestionKey, with_near_tie, withdrawing,
-}
+import ./review
+import ./suggestions { SuggestionKey }
 import ./overview
 import ./authors
+import ./testing/group { full_names, Group, with_near_tie }
+import ./testing/orders {
+  acceptances, accepting, agreeing, key_of, seen_now, standing, suggesting, withdrawing,
+}
 
 type Seat = Int where 0 <= it <= 3
 

@@ -1,10 +1,12 @@
 import test_tabs { css }
 import server/scenarios { TestClient }
-import ./group { gathered, in_review, rename }
 import ./main { play }
-import ./papers { sample_plan }
-import ./review { accepting }
+import ./papers
 import ./invitations
+import ./testing/group { gathered, in_review }
+import ./testing/orders { accepting }
+import ./testing/samples { sample_plan }
+import ./testing/steps { rename }
 
 fn cards(author: TestClient) -> List<Text> { author.open_tab("/").texts(css(".papers li")) }
 

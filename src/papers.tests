@@ -1,20 +1,10 @@
 import test_tabs { css, open_tab }
 import server/scenarios { anonymous, kill, wait }
-import ../share/plan { Part }
 import ./account { join_by_form, joined }
 import ./main { play }
 import ./invitations
 import ./overview
-
-// The weights add up to 10, and near ties are within 2 percentage points.
-pub fn sample_plan(title: Str = "Moss on Mars") -> Plan {
-  parts: List<Part> = [
-    Part { id: 1, name: "Experiments", weight: 7 },
-    Part { id: 2, name: "Writing", weight: 3 },
-  ]
-
-  Plan { title, parts, margin: 20 }
-}
+import ./testing/samples { sample_plan }
 
 test "a paper is started once, even if it's sent again after the server is killed" with scenarios {
   play(() => {

@@ -2,21 +2,14 @@ import calls { Edit, ExportCall, Seen }
 import tasks
 import test_tabs { css }
 import server/scenarios { becomes_true, kill, start, wait }
-import ./group { Group, gathered, hand_in_call, in_review }
 import ./main { play }
-import ./papers { sample_plan }
-import ./ranking { sheet_of }
+import ./papers
 import ../share/sheet { Points }
 import ./authors
-
-pub fn seen_now(group: Group) -> Seen<Terms> {
-  round = copy (group.paper().round else panic("no round is open"))
-  equal_billing = round.proposal?.equal_billing else []
-  Seen.of(Terms { id: group.id, number: round.number, equal_billing })
-}
-
-// The call that accepts the order as it stands now.
-pub fn accepting(group: Group) -> ExportCall<()> { Server.review.accept(seen_now(group)) }
+import ./testing/group { gathered, in_review }
+import ./testing/orders { accepting, seen_now }
+import ./testing/samples { sample_plan, sheet_of }
+import ./testing/steps { hand_in_call }
 
 test "nobody answers before the totals are out" with scenarios {
   play(() => {

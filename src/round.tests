@@ -1,15 +1,17 @@
 // A round keeps the names that its authors had when it opened.
 import test_tabs { css }
 import server/scenarios { kill, start }
-import ./group { Group, gathered, hand_in_call, rename, with_full_names }
 import ./main { play }
-import ./review { accepting, seen_now }
+import ./review
 import ./sheets
 import ./papers
 import ./history
 import ./overview
 import ./authors
 import ./rounds
+import ./testing/group { gathered, Group, with_full_names }
+import ./testing/orders { accepting, seen_now }
+import ./testing/steps { hand_in_call, rename }
 
 test "a final byline has the names that were accepted, whoever renames themselves"
     with scenarios, test_tabs {

@@ -2,12 +2,14 @@ import calls { Edit }
 import test_tabs { css }
 import server/scenarios { becomes_true, wait }
 import ./account { joined }
-import ./group { gathered }
-import ./invitations { bring_in }
+import ./invitations
 import ./main { play }
-import ./papers { sample_plan }
+import ./papers
 import ./authors
 import ./overview
+import ./testing/group { gathered }
+import ./testing/samples { sample_plan }
+import ./testing/steps { bring_in }
 
 test "names are sorted by their last word, whatever its case" {
   names = ["Ann Young", "Zoe de Boer", "Bo adams", "Al Young"]

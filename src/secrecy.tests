@@ -4,14 +4,14 @@
 import server/scenarios { Reply, TestClient }
 import server/two_worlds
 import ../share/sheet { Points }
-import ./access { hand_in_opposites, try_more_calls }
 import ./account { joined }
-import ./group { Group, gathered, hand_in_call }
-import ./invitations { bring_in }
 import ./main { play }
-import ./ranking { sample_sheets, sheet_of }
-import ./review { accepting, seen_now }
-import ./suggestions { agreeing, suggesting, withdrawing }
+import ./review
+import ./testing/group { gathered, Group }
+import ./testing/orders { accepting, agreeing, seen_now, suggesting, withdrawing }
+import ./testing/samples { sample_sheets, sheet_of }
+import ./testing/secrets { hand_in_opposites, try_more_calls }
+import ./testing/steps { bring_in, hand_in_call }
 
 // Reads all that there is about the first two rounds, of which some may be refused.
 fn look_around(reader: TestClient, id: Str) {

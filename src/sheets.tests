@@ -2,15 +2,15 @@ import tasks
 import test_tabs { BrowserTab, css }
 import server/scenarios { becomes_true, kill, start, wait }
 import ../share/plan { Part, Plan }
-import ./group { gathered, hand_in_call, in_review }
 import ./main { play }
-import ./papers { sample_plan }
-import ./ranking { sample_sheets, sheet_of }
+import ./papers
 import ./review
 import ./rounds
 import ./account { joined }
 import ./authors
-import ./invitations { bring_in }
+import ./testing/group { gathered, in_review }
+import ./testing/samples { sample_plan, sample_sheets, sheet_of }
+import ./testing/steps { bring_in, hand_in_call }
 
 test "a sheet is refused, with the reason, unless it gives the others 100 for each part"
     with scenarios {

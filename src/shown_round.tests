@@ -1,15 +1,11 @@
 import calls { Edit, Seen }
 import test_tabs { css }
 import server/scenarios { TestClient, becomes_true }
-import ../share/plan { Part }
-import ../share/sheet { Points, Sheet }
-import ./account { joined }
-import ./group { gathered, hand_in_call, in_review, rename }
-import ./invitations { bring_in }
 import ./main { play }
-import ./ranking { sheet_of }
-import ./papers
-import ./rounds
+import ./testing/group { gathered, in_review }
+import ./testing/large_papers { largest_paper }
+import ./testing/samples { sheet_of }
+import ./testing/steps { hand_in_call, rename }
 
 // The expected figures come from the sums above `sample_sheets`.
 test "the results appear with the last sheet, and every figure is right" with scenarios, test_tabs {
@@ -94,27 +90,6 @@ test "two authors with the same name can tell which of them is first" with scena
     // The byline is what goes on the paper.
     expect tab.texts(css(".byline")) == ["Wei Wang, ann, cy, Wei Wang"]
   })
-}
-
-// Returns the paper's id and its authors, who are named from author00 to author29. Its totals are
-// out.
-pub fn largest_paper() -> (Text, List<TestClient>) {
-  names = List.filled_by(30, seat => "author{seat.zero_pad(2)}")
-  everyone = names.map(name => joined(name))
-  lead = everyone[0]
-  parts = List.filled_by(12, at => Part { id: at, name: "Part {at}", weight: 100 })
-  id = lead.send(Server.papers.start(Plan { title: "Big science", parts, margin: 0 }))
-  for seat in 1..30 { bring_in(lead, id, names[seat], everyone[seat]) }
-  lead.send(Server.rounds.open(Seen.of(lead.send(Server.papers.get(id)).lineup)))
-
-  // Everyone gives all their points to the last author, who gives theirs to the one before.
-  for seat, author in everyone {
-    favorite = if seat == 29 { 28 } else { 29 }
-    row = List.filled_by(30, other => Points(if other == favorite { 100 } else { 0 }))
-    _ = author.send(hand_in_call(author, id, 1, Sheet { points: List.filled(12, row) }))
-  }
-
-  (id, everyone)
 }
 
 test "the largest paper shows all thirty authors and twelve parts" with scenarios, test_tabs {

@@ -3,9 +3,9 @@
 // since another rule that refused it too would hide the loss.
 import ../share/plan { Part, Plan }
 import ../share/sheet { Points }
-import ./papers { sample_plan }
-import ./ranking { rank, sheet_of }
+import ./ranking { rank }
 import ./round { Order, Proposal, Reason, Round, Suggestion }
+import ./testing/samples { sample_plan, sheet_of }
 
 // Returns the first rule that `user_id` would break by this edit, or none if it's allowed. They
 // spend one of each allowance on it.

@@ -6,15 +6,16 @@ import server/scenarios { TestClient, becomes_true, kill, start }
 import ../share/plan { Part, Plan }
 import ../share/sheet { Points, Sheet }
 import ./account { joined }
-import ./group { full_names, gathered, Group, hand_in_call, rename, with_full_names }
-import ./invitations { bring_in }
 import ./main { play }
-import ./ranking { rank, sheet_of }
-import ./review { accepting, Terms }
+import ./ranking { rank }
+import ./review { Terms }
 import ./round { Proposal }
-import ./suggestions { agreeing, suggesting }
 import ./papers
 import ./rounds
+import ./testing/group { full_names, gathered, Group, with_full_names }
+import ./testing/orders { accepting, agreeing, suggesting }
+import ./testing/samples { sheet_of }
+import ./testing/steps { bring_in, hand_in_call, rename }
 
 fn two_parts() -> Plan {
   parts: List<Part> = [

@@ -3,14 +3,16 @@
 import server/scenarios { Reply }
 import server/two_worlds
 import ../share/plan { Part }
-import ./access { try_more_calls }
 import ./account { joined }
-import ./group { Group, gathered, in_review }
-import ./invitations { bring_in }
+import ./invitations
 import ./main { play }
-import ./papers { sample_plan }
-import ./review { accepting, seen_now }
-import ./suggestions { agreeing, suggesting, withdrawing }
+import ./papers
+import ./review
+import ./testing/group { gathered, Group, in_review }
+import ./testing/orders { accepting, agreeing, seen_now, suggesting, withdrawing }
+import ./testing/samples { sample_plan }
+import ./testing/secrets { try_more_calls }
+import ./testing/steps { bring_in }
 
 test "a group that settles its own paper learns nothing of another" with scenarios {
   set_time_limit(5m)

@@ -4,74 +4,16 @@ import test_tabs { BrowserTab, css, open_blank_tab }
 import server/scenarios { TestClient, becomes_true, kill, start, wait }
 import ../share/sheet { Points, Sheet }
 import ./account { joined }
-import ./group { full_names, Group, hand_in_call, rename, with_full_names }
 import ./main { play }
-import ./review { accepting, seen_now }
-import ./shown_round { largest_paper, ShownSuggestion }
+import ./review
 import ./papers
 import ./overview
-
-// Round 1 has proposed Ann, Bo, Cy and Di, with no near tie.
-pub fn with_totals() -> Group {
-  group = with_full_names()
-  group.play_round()
-  group
+import ./testing/group { full_names, Group, with_full_names, with_near_tie, with_totals }
+import ./testing/large_papers { largest_paper }
+import ./testing/orders {
+  acceptances, accepting, agreeing, order_of, seen_now, standing, suggesting, withdrawing,
 }
-
-// The same order, but Bo has 25.5% and Cy has 24.5%, which is a near tie.
-pub fn with_near_tie() -> Group {
-  var group = with_full_names()
-  group.sheets[0] = Sheet { points: [[0, 32, 48, 20]] }
-  group.play_round()
-  group
-}
-
-// `names` are first names, as in "Ann Cy Bo Di". A word that isn't one is taken for an id.
-pub fn order_of(group: Group, names: Str, equal_billing: [Int] = []) -> Order {
-  everyone = group.paper().authors
-  ids = names.words().list().map(name => {
-    everyone.first_where(it => it.email == "{name.lower_ascii()}@example.com")?.id else Text(name)
-  })
-
-  Order { authors: ids, equal_billing: Set.of(equal_billing) }
-}
-
-// The call that suggests this in the paper's latest round.
-pub fn suggesting(
-  group: Group,
-  names: Str = "Ann Cy Bo Di",
-  equal_billing: [Int] = [],
-  reason: Reason = "I ran every experiment alone",
-) -> ExportCall<()> {
-  order = order_of(group, names, equal_billing: equal_billing)
-  Server.suggestions.suggest(group.id, group.paper().lineup.rounds_opened, order, reason)
-}
-
-pub fn standing(group: Group) -> List<ShownSuggestion> {
-  group.paper().round?.proposal?.suggestions else []
-}
-
-// Names the standing suggestion at this position.
-pub fn key_of(group: Group, at: Int = 0) -> SuggestionKey {
-  round = group.paper().lineup.rounds_opened
-  SuggestionKey { id: group.id, round, number: standing(group)[at].number }
-}
-
-pub fn agreeing(group: Group, at: Int = 0) -> ExportCall<()> {
-  Server.suggestions.accept(key_of(group, at: at))
-}
-
-pub fn withdrawing(group: Group, at: Int = 0) -> ExportCall<()> {
-  Server.suggestions.withdraw(key_of(group, at: at))
-}
-
-// The first names of those who have accepted each order on offer, starting with the proposed one.
-pub fn acceptances(group: Group) -> List<Text> {
-  seats = copy (group.paper().round else panic("no round is open")).seats
-  accepted = [seats.filter(seat => seat.accepted is not none)]
-    + standing(group).map(it => seats.filter(seat => it.accepted.has(seat.author.id)))
-  accepted.map(those => those.map(seat => Text(seat.author.name.cut(' ').0)).join(" "))
-}
+import ./testing/steps { hand_in_call, rename }
 
 fn expect_refused(group: Group, caller: TestClient, call: ExportCall<()>, message: Str) {
   before = group.paper()

@@ -1,14 +1,15 @@
 import server/scenarios { TestClient, anonymous, checkpoint, kill, start }
 import ./account { mailed_code, signed_in }
-import ./group { Group, rename }
 import ./main { play_on }
 import ./shown_round { ShownRound }
 import ./reset
 import ./overview
 import ./history
 import ./sheets
-import ./suggestions { acceptances, agreeing, suggesting }
 import ./papers
+import ./testing/group { Group }
+import ./testing/orders { acceptances, agreeing, suggesting }
+import ./testing/steps { rename }
 
 // The last release whose rounds had no names wrote this store. Ann Abel, Bo Diaz, Cy Ng and Di Roy
 // settled "Final" in round 2, after Di had asked for that, and "Collecting" is waiting for Di's

@@ -1,14 +1,13 @@
 // A research group for the scenes to share.
 import calls { Edit, ExportCall, Seen }
 import server/scenarios { TestClient }
-import ../share/plan { Part, Plan }
-import ../share/sheet { Points, Sheet }
-import ./account { joined }
-import ./invitations { bring_in }
-import ./papers { ShownPaper, sample_plan }
-import ./ranking { sample_sheets }
-import ./rounds
-import ./sheets
+import ../../share/plan { Part, Plan }
+import ../../share/sheet { Points, Sheet }
+import ../account { joined }
+import ../papers { ShownPaper }
+import ../rounds
+import ./samples { sample_plan, sample_sheets }
+import ./steps { bring_in, hand_in_call, rename }
 
 // Ann leads the paper `id`, and Bo, Cy and Di are its other authors. `sheets` has what each of them
 // hands in.
@@ -44,10 +43,6 @@ pub fn with_full_names() -> Group {
   Group { ..group, sheets: rows.map(row => Sheet { points: [row] }) }
 }
 
-pub fn rename(author: TestClient, name: Str) {
-  _ = author.send(Server.account.rename(Edit.of(author.send(Server.account.my_name()), name)))
-}
-
 // For when their names will seat them in another order, in which 0 is Ann and 3 is Di.
 pub fn Group.seated_as(self, order: [Int]) -> Group {
   sheets = @sheets.map(it => Sheet { points: it.points.map(row => order.map(at => row[at])) })
@@ -68,11 +63,6 @@ pub fn Group.in_seat(self, seat: Int) -> TestClient {
   copy [copy @ann, copy @bo, copy @cy, copy @di][seat]
 }
 
-pub fn hand_in_call(author: TestClient, id: Str, number: Int, sheet: Sheet) -> ExportCall<Sheet> {
-  shown = author.send(Server.sheets.mine(id, number)).sheet
-  Server.sheets.hand_in(id, number, Edit.of(shown, sheet))
-}
-
 pub fn Group.hand_in(self, seat: Int) {
   (author, number) = (@in_seat(seat), @paper().lineup.rounds_opened)
   _ = author.send(hand_in_call(author, @id, number, @sheets[seat]))
@@ -86,6 +76,21 @@ pub fn Group.play_round(self) {
 // Round 1 has proposed Bo, Ann, Cy and Di, with a near tie between Ann and Cy.
 pub fn in_review() -> Group {
   group = gathered()
+  group.play_round()
+  group
+}
+
+// Round 1 has proposed Ann, Bo, Cy and Di, with no near tie.
+pub fn with_totals() -> Group {
+  group = with_full_names()
+  group.play_round()
+  group
+}
+
+// The same order, but Bo has 25.5% and Cy has 24.5%, which is a near tie.
+pub fn with_near_tie() -> Group {
+  var group = with_full_names()
+  group.sheets[0] = Sheet { points: [[0, 32, 48, 20]] }
   group.play_round()
   group
 }

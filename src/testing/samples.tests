@@ -1,0 +1,31 @@
+// Plans and sheets for the tests to share.
+import ../../share/plan { Part, Plan }
+import ../../share/sheet { Points, Sheet }
+
+// The weights add up to 10, and near ties are within 2 percentage points.
+pub fn sample_plan(title: Str = "Moss on Mars") -> Plan {
+  parts: List<Part> = [
+    Part { id: 1, name: "Experiments", weight: 7 },
+    Part { id: 2, name: "Writing", weight: 3 },
+  ]
+
+  Plan { title, parts, margin: 20 }
+}
+
+pub fn sheet_of(experiments: List<Points>, writing: List<Points>) -> Sheet {
+  Sheet { points: [experiments, writing] }
+}
+
+// With the sample plan's weights of 7 and 3, Ann, Bo, Cy and Di get these, out of 4,000:
+//   Ann  7 × (20 + 10 + 30) + 3 × (80 + 70 + 60) = 1,050
+//   Bo   7 × (60 + 70 + 50) + 3 × (20 + 10 + 10) = 1,380
+//   Cy   7 × (30 + 60 + 20) + 3 × (40 + 10 + 30) = 1,010
+//   Di   7 × (10 + 20 + 20) + 3 × (40 + 10 + 20) =   560
+pub fn sample_sheets() -> List<Sheet> {
+  [
+    sheet_of([0, 60, 30, 10], [0, 20, 40, 40]),
+    sheet_of([20, 0, 60, 20], [80, 0, 10, 10]),
+    sheet_of([10, 70, 0, 20], [70, 10, 0, 20]),
+    sheet_of([30, 50, 20, 0], [60, 10, 30, 0]),
+  ]
+}
