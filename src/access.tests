@@ -2,7 +2,6 @@ import calls { Edit, Seen }
 import server/access_test { Customer }
 import server/scenarios { Reply, TestClient, anonymous }
 import server/two_worlds
-import ../share/sheet { Points }
 import ./account { joined, signed_in }
 import ./invitations
 import ./main { play }
@@ -15,7 +14,7 @@ import ./sheets
 import ./round { Order }
 import ./suggestions { SuggestionKey }
 import ./testing/group { gathered }
-import ./testing/samples { sample_plan, sample_sheets, sheet_of }
+import ./testing/samples { even_sheet, sample_plan, sample_sheets, sheet_of }
 import ./testing/secrets { hand_in_opposites, try_more_calls }
 import ./testing/steps { bring_in, hand_in_call }
 
@@ -196,7 +195,6 @@ fn set_up_rounds(name: Str, ann: TestClient, bo: TestClient, cy: TestClient) {
 fn hand_in_all(id: Str, number: Int, authors: [TestClient]) {
   for author in authors {
     seat = author.send(Server.sheets.mine(id, number)).seat
-    row = List.filled_by(3, other => Points(if other == seat { 0 } else { 50 }))
-    _ = author.send(hand_in_call(author, id, number, sheet_of(row, row)))
+    _ = author.send(hand_in_call(author, id, number, even_sheet(seat)))
   }
 }

@@ -2,7 +2,6 @@ import calls { Edit, Seen }
 import tasks
 import test_tabs { BrowserTab, css }
 import server/scenarios { becomes_true, checkpoint, wait }
-import ../share/sheet { Points }
 import ./main { play }
 import ./papers
 import ./invitations
@@ -11,7 +10,7 @@ import ./review
 import ./history
 import ./testing/group { full_names, gathered, Group, with_full_names }
 import ./testing/orders { accepting, seen_now }
-import ./testing/samples { sample_plan, sheet_of }
+import ./testing/samples { one_sided_sheet, sample_plan }
 import ./testing/steps { hand_in_call, rename }
 
 test "the lead removes one author, hands over to another, and leaves" with scenarios, test_tabs {
@@ -161,8 +160,7 @@ test "no screen of a paper names an author in a way that could mean another"
     for seat in 0..4 {
       author = group.in_seat(seat)
       next = (author.send(Server.sheets.mine(group.id, 1)).seat + 1) % 4
-      row = List.filled_by(4, other => Points(if other == next { 100 } else { 0 }))
-      _ = author.send(hand_in_call(author, group.id, 1, sheet_of(row, row)))
+      _ = author.send(hand_in_call(author, group.id, 1, one_sided_sheet(next)))
     }
 
     group.in_seat(second).send(Server.review.set_billing(seen_now(group), 0, false))

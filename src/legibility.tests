@@ -2,7 +2,6 @@
 import test_tabs { BrowserTab, css }
 import server/scenarios
 import ../share/plan { Part, Plan }
-import ../share/sheet { Points, Sheet }
 import ./main { play }
 import ./review
 import ./round { Order }
@@ -10,21 +9,12 @@ import ./suggestions
 import ./papers
 import ./invitations
 import ./authors
-import ./testing/group { full_names, gathered, Group }
+import ./testing/group { Group, with_full_names }
 import ./testing/orders { accepting, agreeing, seen_now }
+import ./testing/samples { plan_of }
 import ./testing/steps { rename }
 
-const usual_parts: [Str] = ["Experiments", "Writing"]
-
-// For each part, the sheets give Ann 40%, Bo 30%, Cy 20% and Di 10%.
-fn group_of(mailboxes: [Str], parts: [Str] = usual_parts) -> Group {
-  listed = List.filled_by(parts.size, at => Part { id: at, name: parts[at], weight: 1 })
-  plan = Plan { title: "Moss on Mars", parts: listed, margin: 10 }
-  group = gathered(plan: plan, mailboxes: mailboxes)
-  for seat, name in full_names { rename(group.in_seat(seat), name) }
-  rows: List<List<Points>> = [[0, 50, 30, 20], [60, 0, 30, 10], [50, 40, 0, 10], [50, 30, 20, 0]]
-  Group { ..group, sheets: rows.map(row => Sheet { points: List.filled(parts.size, row) }) }
-}
+fn usual_plan() -> Plan { plan_of(["Experiments", "Writing"]) }
 
 // ## Addresses
 
@@ -45,7 +35,7 @@ test "two addresses that differ at their ends are whole at every stage" with sce
   set_time_limit(2m)
   play(() => {
     alike: [Str] = ["alexandra.papadopoulou", "alexandra.papadopoulou+2"]
-    group = group_of(["ann", alike[0], alike[1], "di"])
+    group = with_full_names(plan: usual_plan(), mailboxes: ["ann", alike[0], alike[1], "di"])
     next = group.ann.send(Server.papers.start(group.paper().plan))
     group.ann.send(Server.invitations.invite(next, alike.map(it => Text("{it}@example.com"))))
     tab = group.ann.open_tab("/")
@@ -83,7 +73,7 @@ test "no screen of a paper cuts off a long address, or scrolls sideways for it"
   set_time_limit(3m)
   play(() => {
     mailboxes = List.filled_by(4, seat => Text("{"w".repeat(63)}{seat}"))
-    var group = group_of(mailboxes.map(it => it[..]))
+    var group = with_full_names(plan: usual_plan(), mailboxes: mailboxes.map(it => it[..]))
     for seat in 0..4 { rename(group.in_seat(seat), "Wei Wang") }
     group.sheets[0].points = List.filled(2, [0, 32, 48, 20])  // for a near tie
     group = group.seated_as([0, 3, 1, 2])
@@ -131,7 +121,7 @@ test "a long address is whole while it's being invited, and in a question about 
   set_time_limit(2m)
   play(() => {
     long: Text = "w".repeat(64)
-    group = group_of(["ann", long, "cy", "di"])
+    group = with_full_names(plan: usual_plan(), mailboxes: ["ann", long, "cy", "di"])
     rename(group.bo, "Cy Ng")
     tab = group.ann.open_tab(group.address())
     tab.click("Options for Cy Ng ({long}@example.com)")
@@ -194,7 +184,7 @@ fn rows_read(group: Group) -> List<Text> {
 test "on a phone, a long name covers no figure" with scenarios, test_tabs {
   name = each(Text("María de los Ángeles Fernández Rodríguez de la Vega"), "w".repeat(100))
   play(() => {
-    group = group_of(["ann", "bo", "cy", "di"])
+    group = with_full_names(plan: usual_plan())
     rename(group.di, name)
     group.play_round()
     expect rows_read(group)
@@ -205,7 +195,8 @@ test "on a phone, a long name covers no figure" with scenarios, test_tabs {
 test "on a phone, a namesake's address covers no figure" with scenarios, test_tabs {
   play(() => {
     mailbox = "wei.wang-2.postgrad.chemistry"
-    group = group_of(["ann", "bo", "cy", mailbox]).seated_as([0, 1, 3, 2])
+    group = with_full_names(plan: usual_plan(), mailboxes: ["ann", "bo", "cy", mailbox])
+      .seated_as([0, 1, 3, 2])
     for author in [copy group.cy, copy group.di] { rename(author, "Wei Wang") }
     group.play_round()
     expect rows_read(group)[2..]
@@ -230,7 +221,8 @@ test "on a phone, all twelve parts' figures can be read, whatever the names are 
   play(() => {
     mailboxes = List.filled_by(4, seat => Text("{"w".repeat(63)}{seat}"))
     parts = List.filled_by(12, at => Text("{letters.repeat(count * 58 / 100)}{at}"))
-    group = group_of(mailboxes.map(it => it[..]), parts: parts.map(it => it[..]))
+    plan = plan_of(parts.map(it => it[..]))
+    group = with_full_names(plan: plan, mailboxes: mailboxes.map(it => it[..]))
     for seat in 0..4 { rename(group.in_seat(seat), letters.repeat(count)) }
     group.seated_as([0, 3, 1, 2]).play_round()
     for seat, row in rows_read(group) {

@@ -4,11 +4,10 @@ import test_tabs { css }
 import server/scenarios { becomes_true, kill, start, wait }
 import ./main { play }
 import ./papers
-import ../share/sheet { Points }
 import ./authors
 import ./testing/group { gathered, in_review }
 import ./testing/orders { accepting, seen_now }
-import ./testing/samples { sample_plan, sheet_of }
+import ./testing/samples { one_sided_sheet, sample_plan }
 import ./testing/steps { hand_in_call }
 
 test "nobody answers before the totals are out" with scenarios {
@@ -242,9 +241,8 @@ test "exact ties are alphabetical, and start with equal billing" with scenarios,
     group = gathered()
     group.open_round()
     for seat in 0..4 {
-      row = List.filled_by(4, other => Points(if other == 3 - seat { 100 } else { 0 }))
       _ = group.in_seat(seat)
-        .send(hand_in_call(group.in_seat(seat), group.id, 1, sheet_of(row, row)))
+        .send(hand_in_call(group.in_seat(seat), group.id, 1, one_sided_sheet(3 - seat)))
     }
 
     tab = group.ann.open_tab(group.address())

@@ -7,9 +7,9 @@ import ../share/sheet { Points }
 import ./account { joined }
 import ./main { play }
 import ./review
-import ./testing/group { gathered, Group }
+import ./testing/group { gathered, Group, without_di }
 import ./testing/orders { accepting, agreeing, seen_now, suggesting, withdrawing }
-import ./testing/samples { sample_sheets, sheet_of }
+import ./testing/samples { even_sheet, sample_sheets, sheet_of }
 import ./testing/secrets { hand_in_opposites, try_more_calls }
 import ./testing/steps { bring_in, hand_in_call }
 
@@ -152,13 +152,11 @@ test "a final paper with three authors doesn't tell how one of them divided each
     with scenarios {
   set_time_limit(5m)
   two_worlds.run(play, worlds => {
-    group = gathered()
-    group.di.send(Server.authors.leave(group.id))
+    group = without_di()
     group.open_round()
     for seat in [0, 2] {
-      row = List.filled_by(3, other => Points(if other == seat { 0 } else { 50 }))
       author = group.in_seat(seat)
-      _ = author.send(hand_in_call(author, group.id, 1, sheet_of(row, row)))
+      _ = author.send(hand_in_call(author, group.id, 1, even_sheet(seat)))
     }
 
     // With weights of 7 and 3, both of these give the same totals.

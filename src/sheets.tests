@@ -8,7 +8,7 @@ import ./review
 import ./rounds
 import ./account { joined }
 import ./authors
-import ./testing/group { gathered, in_review }
+import ./testing/group { gathered, in_review, without_di }
 import ./testing/samples { sample_plan, sample_sheets, sheet_of }
 import ./testing/steps { bring_in, hand_in_call }
 
@@ -269,8 +269,7 @@ test "if the last sheet comes in during an edit, the page shows what counted"
 
 test "three authors are warned that two rounds can give away each part" with scenarios, test_tabs {
   play(() => {
-    group = gathered()
-    group.di.send(Server.authors.leave(group.id))
+    group = without_di()
     sheets = [
       sheet_of([0, 50, 50], [0, 50, 50]),
       sheet_of([83, 0, 17], [36, 0, 64]),

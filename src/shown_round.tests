@@ -1,13 +1,11 @@
-import calls { Edit, Seen }
 import test_tabs { css }
 import server/scenarios { TestClient, becomes_true }
 import ./main { play }
-import ./testing/group { gathered, in_review }
+import ./testing/group { gathered, in_review, without_di }
 import ./testing/large_papers { largest_paper }
-import ./testing/samples { sheet_of }
-import ./testing/steps { hand_in_call, rename }
+import ./testing/steps { rename }
 
-// The expected figures come from the sums above `sample_sheets`.
+// The expected figures come from the sums in testing/samples.tests.
 test "the results appear with the last sheet, and every figure is right" with scenarios, test_tabs {
   play(() => {
     group = gathered()
@@ -49,26 +47,14 @@ test "each bar is as long as its share, and is divided by weight" with scenarios
 
 test "three authors are sent only their overall shares" with scenarios, test_tabs {
   play(() => {
-    group = gathered()
-    group.di.send(Server.authors.leave(group.id))
+    group = without_di()
     group.open_round()
     sheet_tab = group.bo.open_tab("{group.address()}/rounds/1/sheet")
     expect sheet_tab.has_text(css(".privacy"), "With only three authors")
-    sheets = [
-      sheet_of([0, 100, 0], [0, 0, 100]),
-      sheet_of([50, 0, 50], [100, 0, 0]),
-      sheet_of([0, 100, 0], [50, 50, 0]),
-    ]
-
-    for seat, sheet in sheets {
-      author = group.in_seat(seat)
-      _ = author.send(hand_in_call(author, group.id, 1, sheet))
-    }
-
+    for seat in 0..3 { group.hand_in(seat) }
     places = copy (group.paper().round?.proposal else never).places
     expect places.all(place => place.part_shares.is_empty())
 
-    // Out of 3,000, Bo has 1,550, Ann has 800 and Cy has 650.
     tab = group.cy.open_tab(group.address())
     expect tab.texts(css(".chart li")) == ["1 bo 51.7%", "2 ann 26.7%", "3 cy 21.7%"]
     expect tab.count(css("table")) == 0

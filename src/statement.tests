@@ -5,17 +5,16 @@ import test_tabs { BrowserTab, css, open_blank_tab }
 import server/scenarios { TestClient, becomes_true, kill, start }
 import ../share/plan { Part, Plan }
 import ../share/sheet { Points, Sheet }
-import ./account { joined }
 import ./main { play }
 import ./ranking { rank }
 import ./review { Terms }
 import ./round { Proposal }
 import ./papers
-import ./rounds
-import ./testing/group { full_names, gathered, Group, with_full_names }
+import ./testing/group { Group, with_full_names, without_di }
+import ./testing/large_papers { with_open_round }
 import ./testing/orders { accepting, agreeing, suggesting }
 import ./testing/samples { sheet_of }
-import ./testing/steps { bring_in, hand_in_call, rename }
+import ./testing/steps { hand_in_call, rename }
 
 fn two_parts() -> Plan {
   parts: List<Part> = [
@@ -26,9 +25,11 @@ fn two_parts() -> Plan {
   Plan { title: "Moss on Mars", parts, margin: 10 }
 }
 
-fn ticket_group(di_writing: List<Points> = [50, 30, 20, 0], plan: Plan = two_parts()) -> Group {
-  group = gathered(plan: plan)
-  for seat, name in full_names { rename(group.in_seat(seat), name) }
+// Cy did most of the experiments, and Ann and Bo most of the writing.
+fn with_divided_work(
+  di_writing: List<Points> = [50, 30, 20, 0],
+  plan: Plan = two_parts(),
+) -> Group {
   sheets: List<Sheet> = [
     sheet_of([0, 10, 80, 10], [0, 50, 30, 20]),
     sheet_of([10, 0, 80, 10], [60, 0, 30, 10]),
@@ -36,7 +37,7 @@ fn ticket_group(di_writing: List<Points> = [50, 30, 20, 0], plan: Plan = two_par
     sheet_of([10, 10, 80, 0], di_writing),
   ]
 
-  Group { ..group, sheets }
+  Group { ..with_full_names(plan: plan), sheets }
 }
 
 // Plays a round, whose proposed order everyone accepts, and opens the paper.
@@ -65,7 +66,7 @@ const usual: List<Text> = [
 test "case 1: the statement comes with the last acceptance, and is always the same for everyone"
     with scenarios, test_tabs {
   play(() => {
-    group = ticket_group()
+    group = with_divided_work()
     group.play_round()
     for seat in 0..3 { group.in_seat(seat).send(accepting(group)) }
     watching = group.ann.open_tab(group.address())
@@ -102,7 +103,7 @@ test "case 2: exactly an even share is enough to be named, and a point less isn'
   )
 
   play(() => {
-    group = ticket_group(di_writing: [to_ann, 30, 70 - to_ann, 0])
+    group = with_divided_work(di_writing: [to_ann, 30, 70 - to_ann, 0])
     expect statement_in(settled(group)) == [usual[0], line, usual[2]]
   })
 }
@@ -110,7 +111,7 @@ test "case 2: exactly an even share is enough to be named, and a point less isn'
 test "case 3: equal points follow a suggestion that's final, without its marks"
     with scenarios, test_tabs {
   play(() => {
-    group = ticket_group(di_writing: [30, 50, 20, 0])
+    group = with_divided_work(di_writing: [30, 50, 20, 0])
     group.play_round()
     group.bo.send(suggesting(group, "Bo Ann Cy Di", [0]))
     for seat in [0, 2, 3] { group.in_seat(seat).send(agreeing(group)) }
@@ -123,7 +124,7 @@ test "case 3: equal points follow a suggestion that's final, without its marks"
 
 test "case 4: a senior author is named by their points" with scenarios, test_tabs {
   play(() => {
-    group = ticket_group()
+    group = with_divided_work()
     group.ann.send(Server.authors.set_senior(group.id, group.id_of("Ann Abel")))
     tab = settled(group)
     expect tab.texts(css(".byline")) == ["Cy Ng, Bo Diaz, Di Roy, Ann Abel"]
@@ -134,7 +135,7 @@ test "case 4: a senior author is named by their points" with scenarios, test_tab
 test "case 5: the figures are the final round's, and an earlier one has no statement"
     with scenarios, test_tabs {
   play(() => {
-    var group = ticket_group()
+    var group = with_divided_work()
     group.play_round()
     group.di.send(Server.review.ask_for_another(group.id, 1, "Once more"))
     group.sheets[2].points[0] = [0, 0, 0, 100]
@@ -156,14 +157,7 @@ test "case 6: a paper with a single part has no statement, and says why" with sc
 
 test "a paper with three authors has no statement, and says why" with scenarios, test_tabs {
   play(() => {
-    sheets: List<Sheet> = [
-      sheet_of([0, 100, 0], [0, 0, 100]),
-      sheet_of([50, 0, 50], [100, 0, 0]),
-      sheet_of([0, 100, 0], [50, 50, 0]),
-    ]
-
-    group = Group { ..gathered(), sheets }
-    group.di.send(Server.authors.leave(group.id))
+    group = without_di()
     group.open_round()
     for seat in 0..3 { group.hand_in(seat) }
     for seat in 0..3 { group.in_seat(seat).send(accepting(group)) }
@@ -179,12 +173,8 @@ test "case 7: among thirty authors, the exact points decide, and it fits a phone
   set_time_limit(2m)
   play(() => {
     names = List.filled_by(30, at => Text("A{at + 1}"))
-    everyone = names.map(name => joined(name))
+    (id, everyone) = with_open_round(two_parts(), names)
     lead = everyone[0]
-    id = lead.send(Server.papers.start(two_parts()))
-    for at in 1..30 { bring_in(lead, id, names[at], everyone[at]) }
-    lead.send(Server.rounds.open(Seen.of(lead.send(Server.papers.get(id)).lineup)))
-
     for at, author in everyone {
       row = names.map(name => Points(match (at, name[..]) {
         (0, "A2") => 99
@@ -212,7 +202,7 @@ test "case 7: among thirty authors, the exact points decide, and it fits a phone
 test "the statement is the same in a browser that writes its numbers another way"
     with scenarios, test_tabs {
   play(() => {
-    group = ticket_group()
+    group = with_divided_work()
     settled(group).close()
     group.bo.open_tab("/", browser: "abroad").close()
     tab = open_blank_tab(browser: "abroad")
@@ -229,7 +219,7 @@ test "namesakes are both named, as in the byline, and a line break adds no line"
     plan.parts[0].name = "Field\nwork "
 
     // Di joined the paper before Cy, and so is seated first once they have the same name.
-    group = ticket_group(plan: plan).seated_as([0, 1, 3, 2])
+    group = with_divided_work(plan: plan).seated_as([0, 1, 3, 2])
     for author in [copy group.cy, copy group.di] { rename(author, "Wei\nWang") }
     expect statement_in(settled(group))
       == ["Field work: Wei Wang (60.0%).", usual[1], "Also contributed: Wei Wang."]
@@ -241,7 +231,7 @@ test "a run of spaces in a name is copied as the one that the screen shows"
   play(() => {
     var plan = two_parts()
     plan.parts[0].name = "Field \twork"
-    group = ticket_group(plan: plan)
+    group = with_divided_work(plan: plan)
     rename(group.di, "Di\n  Roy")
     expect statement_in(settled(group)) == ["Field work: Cy Ng (60.0%).", usual[1], usual[2]]
   })

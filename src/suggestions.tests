@@ -2,7 +2,6 @@
 import calls { ExportCall }
 import test_tabs { BrowserTab, css, open_blank_tab }
 import server/scenarios { TestClient, becomes_true, kill, start, wait }
-import ../share/sheet { Points, Sheet }
 import ./account { joined }
 import ./main { play }
 import ./review
@@ -13,6 +12,7 @@ import ./testing/large_papers { largest_paper }
 import ./testing/orders {
   acceptances, accepting, agreeing, order_of, seen_now, standing, suggesting, withdrawing,
 }
+import ./testing/samples { even_sheet }
 import ./testing/steps { hand_in_call, rename }
 
 fn expect_refused(group: Group, caller: TestClient, call: ExportCall<()>, message: Str) {
@@ -336,9 +336,8 @@ test "case 8: a round that ends keeps its suggestions, and the next has none"
     group.open_round()
     for seat in 0..3 {
       expect_refused(group, group.cy, suggesting(group, "Cy Bo Ann"), "until every sheet is in")
-      row = List.filled_by(3, other => Points(if other == seat { 0 } else { 50 }))
       author = group.in_seat(seat)
-      _ = author.send(hand_in_call(author, group.id, 2, Sheet { points: [row] }))
+      _ = author.send(hand_in_call(author, group.id, 2, even_sheet(seat, parts: 1)))
     }
 
     expect acceptances(group) == [""]

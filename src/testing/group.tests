@@ -4,9 +4,10 @@ import server/scenarios { TestClient }
 import ../../share/plan { Part, Plan }
 import ../../share/sheet { Points, Sheet }
 import ../account { joined }
+import ../authors
 import ../papers { ShownPaper }
 import ../rounds
-import ./samples { sample_plan, sample_sheets }
+import ./samples { plan_of, sample_plan, sample_sheets, sample_sheets_of_three }
 import ./steps { bring_in, hand_in_call, rename }
 
 // Ann leads the paper `id`, and Bo, Cy and Di are its other authors. `sheets` has what each of them
@@ -20,8 +21,10 @@ pub data Group {
   sheets: List<Sheet> = sample_sheets(),
 }
 
+const usual_mailboxes: [Str] = ["ann", "bo", "cy", "di"]
+
 // `mailboxes` has what comes before @example.com in each one's address, which is their name too.
-pub fn gathered(plan: Plan = sample_plan(), mailboxes: [Str] = ["ann", "bo", "cy", "di"]) -> Group {
+pub fn gathered(plan: Plan = sample_plan(), mailboxes: [Str] = usual_mailboxes) -> Group {
   [ann, bo, cy, di] = mailboxes.map(name => joined(name)) else panic("a group has four authors")
   id = ann.send(Server.papers.start(plan))
 
@@ -32,15 +35,24 @@ pub fn gathered(plan: Plan = sample_plan(), mailboxes: [Str] = ["ann", "bo", "cy
   Group { id, ann, bo, cy, di }
 }
 
+// Di has left, and the sheets are for the other three.
+pub fn without_di() -> Group {
+  group = Group { ..gathered(), sheets: sample_sheets_of_three() }
+  group.di.send(Server.authors.leave(group.id))
+  group
+}
+
 pub const full_names: List<Text> = ["Ann Abel", "Bo Diaz", "Cy Ng", "Di Roy"]
 
-// This paper has one part, and its sheets give Ann 40%, Bo 30%, Cy 20% and Di 10%.
-pub fn with_full_names() -> Group {
-  part = Part { id: 1, name: "Everything", weight: 1 }
-  group = gathered(plan: Plan { title: "Moss on Mars", parts: [part], margin: 10 })
+// For each part, the sheets give Ann 40%, Bo 30%, Cy 20% and Di 10%.
+pub fn with_full_names(
+  plan: Plan = plan_of(["Everything"]),
+  mailboxes: [Str] = usual_mailboxes,
+) -> Group {
+  group = gathered(plan: plan, mailboxes: mailboxes)
   for seat, name in full_names { rename(group.in_seat(seat), name) }
   rows: List<List<Points>> = [[0, 50, 30, 20], [60, 0, 30, 10], [50, 40, 0, 10], [50, 30, 20, 0]]
-  Group { ..group, sheets: rows.map(row => Sheet { points: [row] }) }
+  Group { ..group, sheets: rows.map(row => Sheet { points: List.filled(plan.parts.size, row) }) }
 }
 
 // For when their names will seat them in another order, in which 0 is Ann and 3 is Di.

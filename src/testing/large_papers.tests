@@ -2,28 +2,32 @@
 import calls { Seen }
 import server/scenarios { TestClient }
 import ../../share/plan { Part, Plan }
-import ../../share/sheet { Points, Sheet }
 import ../account { joined }
 import ../papers
 import ../rounds
+import ./samples { one_sided_sheet }
 import ./steps { bring_in, hand_in_call }
 
-// Returns the paper's id and its authors, who are named from author00 to author29. Its totals are
-// out.
-pub fn largest_paper() -> (Text, List<TestClient>) {
-  names = List.filled_by(30, seat => "author{seat.zero_pad(2)}")
+// Returns the paper's id and its authors, of whom the first is its lead.
+pub fn with_open_round(plan: Plan, names: [Text]) -> (Text, List<TestClient>) {
   everyone = names.map(name => joined(name))
   lead = everyone[0]
-  parts = List.filled_by(12, at => Part { id: at, name: "Part {at}", weight: 100 })
-  id = lead.send(Server.papers.start(Plan { title: "Big science", parts, margin: 0 }))
-  for seat in 1..30 { bring_in(lead, id, names[seat], everyone[seat]) }
+  id = lead.send(Server.papers.start(plan))
+  for at in 1..names.size { bring_in(lead, id, names[at], everyone[at]) }
   lead.send(Server.rounds.open(Seen.of(lead.send(Server.papers.get(id)).lineup)))
+  (id, everyone)
+}
+
+// The same, with twelve parts and the totals out. The authors are named from author00 to author29.
+pub fn largest_paper() -> (Text, List<TestClient>) {
+  names = List.filled_by(30, seat => "author{seat.zero_pad(2)}")
+  parts = List.filled_by(12, at => Part { id: at, name: "Part {at}", weight: 100 })
+  (id, everyone) = with_open_round(Plan { title: "Big science", parts, margin: 0 }, names)
 
   // Everyone gives all their points to the last author, who gives theirs to the one before.
   for seat, author in everyone {
-    favorite = if seat == 29 { 28 } else { 29 }
-    row = List.filled_by(30, other => Points(if other == favorite { 100 } else { 0 }))
-    _ = author.send(hand_in_call(author, id, 1, Sheet { points: List.filled(12, row) }))
+    sheet = one_sided_sheet(if seat == 29 { 28 } else { 29 }, authors: 30, parts: 12)
+    _ = author.send(hand_in_call(author, id, 1, sheet))
   }
 
   (id, everyone)

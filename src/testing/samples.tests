@@ -12,6 +12,12 @@ pub fn sample_plan(title: Str = "Moss on Mars") -> Plan {
   Plan { title, parts, margin: 20 }
 }
 
+// The parts count the same, and near ties are within 1 percentage point.
+pub fn plan_of(names: [Str]) -> Plan {
+  parts = List.filled_by(names.size, at => Part { id: at, name: names[at], weight: 1 })
+  Plan { title: "Moss on Mars", parts, margin: 10 }
+}
+
 pub fn sheet_of(experiments: List<Points>, writing: List<Points>) -> Sheet {
   Sheet { points: [experiments, writing] }
 }
@@ -28,4 +34,25 @@ pub fn sample_sheets() -> List<Sheet> {
     sheet_of([10, 70, 0, 20], [70, 10, 0, 20]),
     sheet_of([30, 50, 20, 0], [60, 10, 30, 0]),
   ]
+}
+
+// With those weights, Bo gets 1,550 out of 3,000, Ann 800 and Cy 650.
+pub fn sample_sheets_of_three() -> List<Sheet> {
+  [
+    sheet_of([0, 100, 0], [0, 0, 100]),
+    sheet_of([50, 0, 50], [100, 0, 0]),
+    sheet_of([0, 100, 0], [50, 50, 0]),
+  ]
+}
+
+// One of three authors gives the other two 50 each, for every part.
+pub fn even_sheet(own_seat: Int, parts: Int = 2) -> Sheet {
+  row = List.filled_by(3, seat => Points(if seat == own_seat { 0 } else { 50 }))
+  Sheet { points: List.filled(parts, row) }
+}
+
+// Every point goes to the author in the `favorite` seat.
+pub fn one_sided_sheet(favorite: Int, authors: Int = 4, parts: Int = 2) -> Sheet {
+  row = List.filled_by(authors, seat => Points(if seat == favorite { 100 } else { 0 }))
+  Sheet { points: List.filled(parts, row) }
 }
