@@ -9,7 +9,7 @@ import ./sheets
 import ./review
 import ./history
 import ./testing/group { full_names, gathered, Group, with_full_names }
-import ./testing/orders { accepting, seen_now }
+import ./testing/orders { accept_proposed, accepting_proposed, asking_for_another, seen_now }
 import ./testing/samples { one_sided_sheet, sample_plan }
 import ./testing/steps { hand_in_call, rename }
 
@@ -164,9 +164,9 @@ test "no screen of a paper names an author in a way that could mean another"
     }
 
     group.in_seat(second).send(Server.review.set_billing(seen_now(group), 0, false))
-    group.ann.send(accepting(group))
+    group.ann.send(accepting_proposed(group))
     for path in ["", "/rounds/1/sheet"] { expect_told_apart(group, path) }
-    group.in_seat(first).send(Server.review.ask_for_another(group.id, 1, "Once more"))
+    group.in_seat(first).send(asking_for_another(group))
     for path in ["", "/rounds/1"] { expect_told_apart(group, path) }
   })
 }
@@ -189,7 +189,7 @@ test "whoever ended a round is told apart from an author who has since taken the
   play(() => {
     group = with_full_names()
     group.play_round()
-    group.di.send(Server.review.ask_for_another(group.id, 1, "Once more"))
+    group.di.send(asking_for_another(group))
     rename(group.bo, "Di Roy")
     expect group.paper().history[0].by == "Di Roy (di@example.com)"
     rename(group.di, "Di Aaron")
@@ -248,7 +248,7 @@ test "an author leaves a round in which a sheet is missing, and it ends with no 
 fn accepted_by_all_but_di() -> Group {
   group = with_full_names()
   group.play_round()
-  for seat in 0..3 { group.in_seat(seat).send(accepting(group)) }
+  accept_proposed(group, [0, 1, 2])
   group
 }
 
@@ -282,7 +282,7 @@ test "nobody leaves a final order, even from a screen that was opened before"
     tab = group.di.open_tab(group.address())
     tab.click("Leave paper")
     tab.set_network(:offline)
-    group.di.send(accepting(group))
+    group.di.send(accepting_proposed(group))
     tab.click("Leave")
     tab.set_network(:ok)
     expect becomes_true(30s, () => tab.has_text(css("body"), "it's final and nothing can change"))
@@ -297,12 +297,10 @@ test "leaving races the last sheet or the last acceptance, and never brings eith
     group = with_full_names()
     group.open_round()
     for seat in 0..if has_totals { 4 } else { 3 } { group.hand_in(seat) }
-    if has_totals {
-      for seat in 0..3 { group.in_seat(seat).send(accepting(group)) }
-    }
+    if has_totals { accept_proposed(group, [0, 1, 2]) }
 
     last_step = if has_totals {
-      group.di.new_call(accepting(group))
+      group.di.new_call(accepting_proposed(group))
     } else {
       group.di.new_call(hand_in_call(group.di, group.id, 1, group.sheets[3]))
     }

@@ -5,19 +5,18 @@ import ../share/plan { Part, Plan }
 import ./account { joined }
 import ./main { play }
 import ./papers
-import ./review
 import ./rounds
 import ./sheets
 import ./testing/group { gathered, in_review, with_full_names, with_totals }
-import ./testing/orders { accepting }
+import ./testing/orders { accepting_proposed, asking_for_another }
 import ./testing/samples { sample_plan, sheet_of }
 import ./testing/steps { bring_in, hand_in_call }
 
 test "an earlier round keeps its own weights, totals and sheet" with scenarios, test_tabs {
   play(() => {
     group = in_review()
-    group.bo.send(accepting(group))
-    group.cy.send(Server.review.ask_for_another(group.id, 1, "Writing counts too little."))
+    group.bo.send(accepting_proposed(group))
+    group.cy.send(asking_for_another(group, "Writing counts too little."))
     parts = sample_plan().parts.map(part => Part { ..part, weight: 1 })
     _ = group.ann.send(Server.papers.change_plan(group.id, Edit.of(sample_plan(), Plan {
       ..sample_plan(),
@@ -55,7 +54,7 @@ test "a round that was called off never shows totals" with scenarios, test_tabs 
 test "the newest round comes first, and a new sheet starts from it" with scenarios, test_tabs {
   play(() => {
     group = in_review()
-    group.cy.send(Server.review.ask_for_another(group.id, 1, "First"))
+    group.cy.send(asking_for_another(group, "First"))
     group.open_round()
     revised = sheet_of([0, 1, 2, 97], [0, 3, 4, 93])
     _ = group.ann.send(hand_in_call(group.ann, group.id, 2, revised))
@@ -73,7 +72,7 @@ test "someone who joins later sees an earlier round, but has no sheet for it or 
     with scenarios, test_tabs {
   play(() => {
     (group, ed) = (with_totals(), joined("ed"))
-    group.di.send(Server.review.ask_for_another(group.id, 1, "Once more"))
+    group.di.send(asking_for_another(group))
     bring_in(group.ann, group.id, "ed", ed)
     tab = ed.open_tab(group.address())
     tab.click("Round 1")

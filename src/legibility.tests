@@ -10,7 +10,9 @@ import ./papers
 import ./invitations
 import ./authors
 import ./testing/group { Group, with_full_names }
-import ./testing/orders { accepting, agreeing, seen_now }
+import ./testing/orders {
+  accept_proposed, accept_suggestion, accepting_proposed, asking_for_another, seen_now,
+}
 import ./testing/samples { plan_of }
 import ./testing/steps { rename }
 
@@ -45,9 +47,9 @@ test "two addresses that differ at their ends are whole at every stage" with sce
     for seat in 0..3 { group.hand_in(seat) }
     expect_listed_whole(tab, group.address(), alike)
     group.hand_in(3)
-    for seat in [1, 2] { group.in_seat(seat).send(accepting(group)) }
+    accept_proposed(group, [1, 2])
     expect_listed_whole(tab, group.address(), alike)
-    group.di.send(Server.review.ask_for_another(group.id, 1, "Once more"))
+    group.di.send(asking_for_another(group))
     expect_listed_whole(tab, "{group.address()}/rounds/1", alike)
   })
 }
@@ -94,15 +96,15 @@ test "no screen of a paper cuts off a long address, or scrolls sideways for it"
     group.bo.send(Server.review.set_billing(seen_now(group), tie else never, true))
     order = Order { authors: ids[1..] + [ids[0]], equal_billing: Set.of([0]) }
     group.bo.send(Server.suggestions.suggest(group.id, 1, order, "I did more"))
-    group.ann.send(accepting(group))
+    group.ann.send(accepting_proposed(group))
     for path in ["", "/rounds/1/sheet", "/rounds/1/suggest"] { look(group, path) }
 
-    group.di.send(Server.review.ask_for_another(group.id, 1, "Once more"))
+    group.di.send(asking_for_another(group))
     for path in ["", "/rounds/1"] { look(group, path) }
 
     group.play_round()
     group.bo.send(Server.suggestions.suggest(group.id, 2, order, "I did more"))
-    for seat in [0, 2, 3] { group.in_seat(seat).send(agreeing(group)) }
+    accept_suggestion(group, [0, 2, 3])
     look(group, "")
   })
 }

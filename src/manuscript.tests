@@ -3,7 +3,9 @@ import test_tabs { BrowserTab, css }
 import server/scenarios { checkpoint, last_as_reply, wait }
 import ./main { play }
 import ./testing/group { with_full_names }
-import ./testing/orders { accepting, agreeing, suggesting }
+import ./testing/orders {
+  accept_proposed, accept_suggestion, accepting_proposed, all_accept_proposed, suggesting,
+}
 import ./testing/steps { rename }
 
 fn copied_by(tab: BrowserTab, button: Str) -> Text {
@@ -17,7 +19,7 @@ test "a space after a name isn't copied" with scenarios, test_tabs {
     rename(group.bo, "Bo Diaz ")
     group.play_round()
     group.ann.send(suggesting(group, "Bo Ann Cy Di", [0]))
-    for seat in 1..4 { group.in_seat(seat).send(agreeing(group)) }
+    accept_suggestion(group, [1, 2, 3])
     tab = group.cy.open_tab(group.address())
     expect tab.texts(css(".settled .byline")) == ["Bo Diaz*, Ann Abel*, Cy Ng, Di Roy"]
     expect copied_by(tab, "Copy as text")
@@ -35,7 +37,7 @@ test "a line break in a name is copied as one space" with scenarios, test_tabs {
     group = with_full_names()
     rename(group.di, "Di\n  Roy")
     group.play_round()
-    for seat in 0..4 { group.in_seat(seat).send(accepting(group)) }
+    all_accept_proposed(group)
     tab = group.cy.open_tab(group.address())
     expect copied_by(tab, "Copy as text") == "Ann Abel, Bo Diaz, Cy Ng, Di Roy"
     expect copied_by(tab, "Copy as LaTeX")
@@ -50,7 +52,7 @@ test "two groups with equal billing are copied with a mark each, and LaTeX escap
     rename(group.cy, "Cy & Ng")
     group.play_round()
     group.ann.send(suggesting(group, "Ann Bo Cy Di", [0, 2]))
-    for seat in 1..4 { group.in_seat(seat).send(agreeing(group)) }
+    accept_suggestion(group, [1, 2, 3])
     tab = group.di.open_tab(group.address())
     expect tab.texts(css(".eyebrow")) == ["Final author order", "Proposed, but not agreed"]
     expect tab.texts(css(".card:has(.accepted-by)"))
@@ -71,10 +73,10 @@ test "a no-break space in a name is copied as it is, but is a plain one in a mai
     group = with_full_names()
     rename(group.ann, "Ann\u{a0}Abel")
     group.play_round()
-    for seat in 0..3 { group.in_seat(seat).send(accepting(group)) }
+    accept_proposed(group, [0, 1, 2])
     wait(10s)
     since = checkpoint()
-    group.di.send(accepting(group))
+    group.di.send(accepting_proposed(group))
     wait(10s)
     mail = last_as_reply(since.outgoing_calls("MAIL bo@example.com"))
     expect mail.header("subject") == "The author order is final"

@@ -8,7 +8,10 @@ import ./review
 import ./invitations
 import ./rounds
 import ./testing/group { gathered, Group, in_review, with_full_names, with_totals }
-import ./testing/orders { accepting, agreeing, seen_now, suggesting, withdrawing }
+import ./testing/orders {
+  accept_proposed, accept_suggestion, accepting_proposed, accepting_suggestion, asking_for_another,
+  seen_now, suggesting, withdrawing,
+}
 import ./testing/samples { sample_plan }
 
 // Returns the names of those in the group who are sent this event's mail because of `step`.
@@ -55,7 +58,7 @@ test "the others hear when a round opens, and when its last sheet is in" with sc
     }).is_empty()
 
     expect told_of(:proposed, () => group.hand_in(3)) == ["ann", "bo", "cy"]
-    asking = Server.review.ask_for_another(group.id, 1, "Once more")
+    asking = asking_for_another(group)
     expect told_of(:ended, () => group.bo.send(asking)) == ["ann", "cy", "di"]
   })
 }
@@ -63,14 +66,14 @@ test "the others hear when a round opens, and when its last sheet is in" with sc
 test "those who had accepted hear of a change of billing, and all of the end" with scenarios {
   play(() => {
     group = in_review()
-    for seat in 1..3 { group.in_seat(seat).send(accepting(group)) }
+    accept_proposed(group, [1, 2])
     proposing = Server.review.set_billing(seen_now(group), 1, true)
     expect told_of(:rebilled, () => group.cy.send(proposing)) == ["bo"]
     for seat in 1..4 {
-      expect told_of(:settled, () => group.in_seat(seat).send(accepting(group))).is_empty()
+      expect told_of(:settled, () => group.in_seat(seat).send(accepting_proposed(group))).is_empty()
     }
 
-    expect told_of(:settled, () => group.ann.send(accepting(group))) == ["bo", "cy", "di"]
+    expect told_of(:settled, () => group.ann.send(accepting_proposed(group))) == ["bo", "cy", "di"]
   })
 }
 
@@ -90,8 +93,8 @@ test "only the others who had accepted a suggestion hear that it's withdrawn" wi
   play(() => {
     group = with_totals()
     group.cy.send(suggesting(group))
-    for seat in 0..2 { group.in_seat(seat).send(agreeing(group)) }
-    group.di.send(accepting(group))
+    accept_suggestion(group, [0, 1])
+    group.di.send(accepting_proposed(group))
     wait(10s)
     since = checkpoint()
     expect told_of(:withdrawn, () => group.cy.send(withdrawing(group))) == ["ann", "bo"]
@@ -104,10 +107,12 @@ test "the others hear when a suggestion becomes final, and of no acceptance befo
     group = with_totals()
     group.cy.send(suggesting(group))
     for seat in 0..2 {
-      expect told_of(:settled, () => group.in_seat(seat).send(agreeing(group))).is_empty()
+      expect told_of(:settled, () => group.in_seat(seat).send(accepting_suggestion(group)))
+        .is_empty()
     }
 
-    expect told_of(:settled, () => group.di.send(agreeing(group))) == ["ann", "bo", "cy"]
+    expect told_of(:settled, () => group.di.send(accepting_suggestion(group)))
+      == ["ann", "bo", "cy"]
   })
 }
 

@@ -9,7 +9,8 @@ import ./overview
 import ./authors
 import ./testing/group { full_names, Group, with_near_tie }
 import ./testing/orders {
-  acceptances, accepting, agreeing, key_of, seen_now, standing, suggesting, withdrawing,
+  accept_proposed, accept_suggestion, acceptances, accepting_proposed, accepting_suggestion,
+  asking_for_another, key_of, seen_now, standing, suggesting, withdrawing,
 }
 
 type Seat = Int where 0 <= it <= 3
@@ -60,7 +61,7 @@ fn Model.accept(edit self, group: Group, seat: Int, pick: Pick) {
     return
   }
 
-  call = @offers[at].key.map(key => Server.suggestions.accept(key)) else accepting(group)
+  call = @offers[at].key.map(key => Server.suggestions.accept(key)) else accepting_proposed(group)
   if works(group, seat, call, @is_open()) and not @offers[at].accepted.has(seat) {
     @offers[at].accepted.push(seat)
   }
@@ -99,7 +100,7 @@ fn Model.take_step(edit self, group: Group, step: Step) {
       }
     }
     :start_over(seat) => {
-      call = Server.review.ask_for_another(group.id, seen_now(group).value.number, "Again")
+      call = asking_for_another(group, "Again")
       if works(group, seat, call, @is_open()) {
         group.play_round()
         self = Model { gone: @gone + @offers }
@@ -163,15 +164,15 @@ test "if a suggestion's last acceptance races something that would stop it, just
   play(() => {
     group = with_near_tie()
     group.cy.send(suggesting(group))
-    for seat in 0..2 { group.in_seat(seat).send(agreeing(group)) }
-    for seat in [0, 1, 3] { group.in_seat(seat).send(accepting(group)) }
+    accept_suggestion(group, [0, 1])
+    accept_proposed(group, [0, 1, 3])
     by_cy = match rival {
-      :other_order => accepting(group)
+      :other_order => accepting_proposed(group)
       :withdrawal => withdrawing(group)
       :leaving => Server.authors.leave(group.id)
     }
 
-    racing = [(3, agreeing(group)), (2, by_cy)]
+    racing = [(3, accepting_suggestion(group)), (2, by_cy)]
     simulate(only: [], () => {
       is_agreed = first_wins(group, racing)
       expect (group.paper().round?.final_suggestion is not none) == is_agreed

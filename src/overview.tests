@@ -4,7 +4,7 @@ import ./main { play }
 import ./papers
 import ./invitations
 import ./testing/group { gathered, in_review }
-import ./testing/orders { accepting }
+import ./testing/orders { accept_proposed, accepting_proposed }
 import ./testing/samples { sample_plan }
 import ./testing/steps { rename }
 
@@ -22,11 +22,11 @@ test "the list says where a paper has got to, and whose turn it is" with scenari
     expect cards(group.bo) == ["Moss on Mars ann, bo, cy, di Your turn 1 of 4 sheets in"]
 
     for seat in 1..4 { group.hand_in(seat) }
-    for seat in 1..4 { group.in_seat(seat).send(accepting(group)) }
+    accept_proposed(group, [1, 2, 3])
     expect cards(group.ann) == ["Moss on Mars bo, ann, cy, di Your turn 3 of 4 accepted"]
     expect cards(group.bo) == ["Moss on Mars bo, ann, cy, di 3 of 4 accepted"]
 
-    group.ann.send(accepting(group))
+    group.ann.send(accepting_proposed(group))
     expect cards(group.ann) == ["Moss on Mars bo, ann, cy, di Final"]
   })
 }
@@ -37,7 +37,7 @@ test "a paper that needs the user is listed before a newer one that doesn't" wit
     newer = group.bo.send(Server.papers.start(sample_plan("Newer")))
     group.bo.send(Server.invitations.invite(newer, ["ed@example.com"]))
     expect group.bo.send(Server.overview.papers()).map(it => it.title) == ["Moss on Mars", "Newer"]
-    group.bo.send(accepting(group))
+    group.bo.send(accepting_proposed(group))
     expect group.bo.send(Server.overview.papers()).map(it => it.title) == ["Newer", "Moss on Mars"]
   })
 }

@@ -6,7 +6,9 @@ import ./main { play }
 import ./papers
 import ./authors
 import ./testing/group { gathered, in_review }
-import ./testing/orders { accepting, seen_now }
+import ./testing/orders {
+  accept_proposed, accepting_proposed, all_accept_proposed, asking_for_another, seen_now,
+}
 import ./testing/samples { one_sided_sheet, sample_plan }
 import ./testing/steps { hand_in_call }
 
@@ -14,7 +16,7 @@ test "nobody answers before the totals are out" with scenarios {
   play(() => {
     group = gathered()
     group.open_round()
-    for call in [accepting(group), Server.review.ask_for_another(group.id, 1, "Just because")] {
+    for call in [accepting_proposed(group), asking_for_another(group, "Just because")] {
       expect group.bo.send(call) fails e and e.message.contains("until every sheet is in")
     }
   })
@@ -23,15 +25,15 @@ test "nobody answers before the totals are out" with scenarios {
 test "an order is final only when the last author accepts, and then stays" with scenarios {
   play(() => {
     group = in_review()
-    for seat in [0, 1, 1, 2] { group.in_seat(seat).send(accepting(group)) }
+    accept_proposed(group, [0, 1, 1, 2])
     expect group.paper().stage is :review
-    group.di.send(accepting(group))
+    group.di.send(accepting_proposed(group))
     kill()
     start([])
     expect group.paper().stage is :final
 
     for call in [
-      Server.review.ask_for_another(group.id, 1, "Second thoughts"),
+      asking_for_another(group, "Second thoughts"),
       Server.review.set_billing(seen_now(group), 1, true),
       Server.rounds.call_off(group.id, 1, "Second thoughts"),
       Server.rounds.open(Seen.of(group.paper().lineup)),
@@ -49,11 +51,11 @@ test "an order is final only when the last author accepts, and then stays" with 
 test "acceptances of one round don't count for the next" with scenarios {
   play(() => {
     group = in_review()
-    of_round_1 = accepting(group)
+    of_round_1 = accepting_proposed(group)
     for seat in 0..3 { group.in_seat(seat).send(of_round_1) }
-    group.di.send(Server.review.ask_for_another(group.id, 1, "Writing counts too little"))
+    group.di.send(asking_for_another(group, "Writing counts too little"))
     group.play_round()
-    group.di.send(accepting(group))
+    group.di.send(accepting_proposed(group))
     expect group.ann.send(of_round_1) fails e and e.message.contains("Round 1 has ended")
     expect group.paper().round?.seats.count(seat => seat.accepted is not none) == 1
   })
@@ -62,8 +64,8 @@ test "acceptances of one round don't count for the next" with scenarios {
 test "if the last acceptance races a request for another round, just one wins" with scenarios {
   play(() => {
     group = in_review()
-    for seat in 0..3 { group.in_seat(seat).send(accepting(group)) }
-    racing = [Server.review.ask_for_another(group.id, 1, "Second thoughts"), accepting(group)]
+    accept_proposed(group, [0, 1, 2])
+    racing = [asking_for_another(group, "Second thoughts"), accepting_proposed(group)]
     simulate(only: [], () => {
       worked = tasks.map_index(2, at => group.in_seat(2 + at).post_call(racing[at]).status() == 200)
       expect worked[0] != worked[1]
@@ -75,7 +77,7 @@ test "if the last acceptance races a request for another round, just one wins" w
 test "a change of billing takes back every acceptance, and refuses a late one" with scenarios {
   play(() => {
     group = in_review()
-    of_the_plain_order = accepting(group)
+    of_the_plain_order = accepting_proposed(group)
     for seat in 0..3 { group.in_seat(seat).send(of_the_plain_order) }
     proposing = Server.review.set_billing(seen_now(group), 1, true)
     group.cy.send(proposing)
@@ -84,7 +86,7 @@ test "a change of billing takes back every acceptance, and refuses a late one" w
     expect group.paper().round?.seats.count(seat => seat.accepted is not none) == 0
 
     // Ann had the same idea. Her call changes nothing, so Bo's new acceptance stands.
-    group.bo.send(accepting(group))
+    group.bo.send(accepting_proposed(group))
     group.ann.send(proposing)
     expect group.paper().round?.seats.count(seat => seat.accepted is not none) == 1
   })
@@ -94,13 +96,13 @@ test "nobody undoes acceptances more than fifty times in a day" with scenarios {
   play(() => {
     group = in_review()
     for turn in 0..50 {
-      group.bo.send(accepting(group))
+      group.bo.send(accepting_proposed(group))
       group.cy.send(Server.review.set_billing(seen_now(group), 1, turn % 2 == 0))
     }
 
     // With no acceptance to undo, a change mails nobody, and isn't counted.
     group.cy.send(Server.review.set_billing(seen_now(group), 1, true))
-    group.bo.send(accepting(group))
+    group.bo.send(accepting_proposed(group))
     rebilling = Server.review.set_billing(seen_now(group), 1, false)
     expect group.cy.send(rebilling) fails e and e.message.contains("up to 50 times a day")
     expect group.paper().round?.seats.count(seat => seat.accepted is not none) == 1
@@ -128,13 +130,13 @@ test "whatever the authors do, the order is final just when all have accepted th
   set_time_limit(2m)
   play(() => {
     group = in_review()
-    first_terms = accepting(group)
+    first_terms = accepting_proposed(group)
     var agreed = Set<Int>(), is_equal = false, is_first_round = true
     for step in steps {
       was_final = agreed.size == 4
       match step {
         :accept(seat) => {
-          expect (group.in_seat(seat).send(accepting(group)) fails _) == was_final
+          expect (group.in_seat(seat).send(accepting_proposed(group)) fails _) == was_final
           agreed.add(seat)
         }
         :accept_old => {
@@ -148,7 +150,7 @@ test "whatever the authors do, the order is final just when all have accepted th
           if not was_final and wanted != is_equal { (agreed, is_equal) = (Set(), wanted) }
         }
         :start_over(seat) => {
-          asking = Server.review.ask_for_another(group.id, seen_now(group).value.number, "Again")
+          asking = asking_for_another(group, "Again")
           expect (group.in_seat(seat).send(asking) fails _) == was_final
           if was_final { continue }
           group.play_round()
@@ -167,7 +169,7 @@ test "whatever the authors do, the order is final just when all have accepted th
 test "authors see who has accepted, and then that the order is final" with scenarios, test_tabs {
   play(() => {
     group = in_review()
-    group.di.send(accepting(group))
+    group.di.send(accepting_proposed(group))
     wait(48h)
     ann = group.ann.open_tab(group.address())
     ann.click("Accept this order")
@@ -175,7 +177,7 @@ test "authors see who has accepted, and then that the order is final" with scena
     expect ann.is_visible("2 of 4 accepted") and not ann.is_visible("Accept this order")
     expect ann.texts(css(".author .status")) == ["Accepted", "Not yet", "Not yet", "Accepted"]
 
-    group.bo.send(accepting(group))
+    group.bo.send(accepting_proposed(group))
     cy = group.cy.open_tab(group.address())
     expect cy.has_text(css(".next"), "Everyone else has accepted.")
     cy.set_network(:lost_reply(1))
@@ -192,7 +194,7 @@ test "authors see who has accepted, and then that the order is final" with scena
 test "when someone accepted can be read without a mouse" with scenarios, test_tabs {
   play(() => {
     group = in_review()
-    group.di.send(accepting(group))
+    group.di.send(accepting_proposed(group))
     wait(48h)
     tab = group.ann.open_tab(group.address())
     expect tab.texts(css("aside .author")).filter(row => row.contains("Mar 1, 2027")).size == 1
@@ -219,7 +221,7 @@ test "one author proposes equal billing, and another isn't let accept it unread"
     with scenarios, test_tabs {
   play(() => {
     group = in_review()
-    group.di.send(accepting(group))
+    group.di.send(accepting_proposed(group))
     (bo, cy) = (group.bo.open_tab(group.address()), group.cy.open_tab(group.address()))
     expect cy.texts(css(".ties li > div")) == ["ann and cy 26.3% and 25.3%"]
     cy.click("Bill equally: ann and cy")
@@ -258,7 +260,7 @@ test "a final order is copied with its equal billing" with scenarios, test_tabs 
     group = in_review()
     group.cy.send(Server.review.set_billing(seen_now(group), 1, true))
     expect not group.di.open_tab(group.address()).is_visible("Copy as text")
-    for seat in 0..4 { group.in_seat(seat).send(accepting(group)) }
+    all_accept_proposed(group)
     tab = group.di.open_tab(group.address())
     expect not tab.is_visible("Bill separately: ann and cy")
     tab.click("Copy as text")

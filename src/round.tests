@@ -10,7 +10,9 @@ import ./overview
 import ./authors
 import ./rounds
 import ./testing/group { gathered, Group, with_full_names }
-import ./testing/orders { accepting, seen_now }
+import ./testing/orders {
+  accept_proposed, accepting_proposed, all_accept_proposed, asking_for_another, seen_now,
+}
 import ./testing/steps { hand_in_call, rename }
 
 test "a final byline has the names that were accepted, whoever renames themselves"
@@ -18,9 +20,9 @@ test "a final byline has the names that were accepted, whoever renames themselve
   play(() => {
     group = with_full_names()
     group.play_round()
-    for seat in 0..3 { group.in_seat(seat).send(accepting(group)) }
+    accept_proposed(group, [0, 1, 2])
     rename(group.di, "Di Roy, Gift Author")
-    group.di.send(accepting(group))
+    group.di.send(accepting_proposed(group))
     rename(group.bo, "Bo Diaz*")
 
     byline = "Ann Abel, Bo Diaz, Cy Ng, Di Roy"
@@ -45,7 +47,7 @@ test "the next round takes a new name, and the last one keeps the old" with scen
     group = with_full_names()
     group.play_round()
     rename(group.di, "Di Aaron")
-    group.di.send(Server.review.ask_for_another(group.id, 1, "I've changed my name."))
+    group.di.send(asking_for_another(group, "I've changed my name."))
     tab = group.bo.open_tab(group.address())
     expect tab.texts(css(".author .name")) == ["Ann Abel", "Bo Diaz (you)", "Cy Ng", "Di Aaron"]
 
@@ -99,9 +101,9 @@ fn play_until(group: Group, reached: Reached) {
   if reached is :proposed { return }
   group.cy.send(Server.review.set_billing(seen_now(group), 1, true))
   if reached is :asked_for_another {
-    group.bo.send(Server.review.ask_for_another(group.id, 1, "Once more"))
+    group.bo.send(asking_for_another(group))
   } else if reached is :final {
-    for seat in 0..4 { group.in_seat(seat).send(accepting(group)) }
+    all_accept_proposed(group)
   }
 }
 

@@ -8,7 +8,10 @@ import ./account { joined }
 import ./main { play }
 import ./review
 import ./testing/group { gathered, Group, without_di }
-import ./testing/orders { accepting, agreeing, seen_now, suggesting, withdrawing }
+import ./testing/orders {
+  accept_proposed, accepting_proposed, accepting_suggestion, all_accept_proposed,
+  asking_for_another, seen_now, suggesting, withdrawing,
+}
 import ./testing/samples { even_sheet, sample_sheets, sheet_of }
 import ./testing/secrets { hand_in_opposites, try_more_calls }
 import ./testing/steps { bring_in, hand_in_call }
@@ -75,7 +78,7 @@ test "neither an author who has left nor one who joins later can tell who gave w
     )
 
     // Ed takes Di's seat, so there are as many authors as before.
-    group.di.send(Server.review.ask_for_another(group.id, 1, "I'd rather not be on this"))
+    group.di.send(asking_for_another(group, "I'd rather not be on this"))
     group.di.send(Server.authors.leave(group.id))
     bring_in(group.ann, group.id, "ed", ed)
     group.open_round()
@@ -87,7 +90,7 @@ test "neither an author who has left nor one who joins later can tell who gave w
     with_ed = Group { ..group, di: ed }
     for seat in 0..4 { with_ed.hand_in(seat) }
     group.ann.send(Server.review.set_billing(seen_now(group), 1, true))
-    for seat in 0..4 { with_ed.in_seat(seat).send(accepting(group)) }
+    all_accept_proposed(with_ed)
     expect group.paper().stage is :final
   })
 }
@@ -139,9 +142,9 @@ test "changing the billing, suggesting and accepting don't tell who gave which p
 
     for seat in [0, 3] {
       group.in_seat(seat).send(Server.review.set_billing(seen_now(group), 0, seat == 3))
-      group.in_seat(seat).send(accepting(group))
+      group.in_seat(seat).send(accepting_proposed(group))
       group.in_seat(seat).send(suggesting(group))
-      group.in_seat(3 - seat).send(agreeing(group))
+      group.in_seat(3 - seat).send(accepting_suggestion(group))
       look_around(group.in_seat(seat), group.id)
       group.in_seat(seat).send(withdrawing(group))
     }
@@ -168,7 +171,7 @@ test "a final paper with three authors doesn't tell how one of them divided each
       () => hand_in_for_bo(group, sheet_of([29, 0, 71], [99, 0, 1])),
     )
 
-    for seat in 0..3 { group.in_seat(seat).send(accepting(group)) }
+    accept_proposed(group, [0, 1, 2])
     expect group.paper().stage is :final
     for outsider in outsiders { look_around(outsider, group.id) }
   })

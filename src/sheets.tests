@@ -4,11 +4,11 @@ import server/scenarios { becomes_true, kill, start, wait }
 import ../share/plan { Part, Plan }
 import ./main { play }
 import ./papers
-import ./review
 import ./rounds
 import ./account { joined }
 import ./authors
 import ./testing/group { gathered, in_review, without_di }
+import ./testing/orders { asking_for_another }
 import ./testing/samples { sample_plan, sample_sheets, sheet_of }
 import ./testing/steps { bring_in, hand_in_call }
 
@@ -292,7 +292,7 @@ test "three authors are warned that two rounds can give away each part" with sce
 
       places = copy (group.paper().round?.proposal else never).places
       shares.push(places.filter(it => it.author.name == "cy").sum(it => it.share))
-      group.ann.send(Server.review.ask_for_another(group.id, number + 1, "Other weights?"))
+      group.ann.send(asking_for_another(group, "Other weights?"))
     }
 
     // Less her own 50, that tells her what Bo gave Cy for each.
@@ -317,7 +317,7 @@ test "every sheet warns that a very high or low figure can give it away" with sc
 test "in a later round, any author is warned that a change can show" with scenarios, test_tabs {
   play(() => {
     group = in_review()
-    group.cy.send(Server.review.ask_for_another(group.id, 1, "Once more"))
+    group.cy.send(asking_for_another(group))
     group.open_round()
     tab = group.bo.open_tab("{group.address()}/rounds/2/sheet")
     expect tab.has_text(css(".privacy"), "Comparing totals with an earlier round")

@@ -12,7 +12,10 @@ import ./round { Proposal }
 import ./papers
 import ./testing/group { Group, with_full_names, without_di }
 import ./testing/large_papers { with_open_round }
-import ./testing/orders { accepting, agreeing, suggesting }
+import ./testing/orders {
+  accept_proposed, accept_suggestion, accepting_proposed, all_accept_proposed, asking_for_another,
+  suggesting,
+}
 import ./testing/samples { sheet_of }
 import ./testing/steps { hand_in_call, rename }
 
@@ -43,7 +46,7 @@ fn with_divided_work(
 // Plays a round, whose proposed order everyone accepts, and opens the paper.
 fn settled(group: Group) -> BrowserTab {
   group.play_round()
-  for seat in 0..4 { group.in_seat(seat).send(accepting(group)) }
+  all_accept_proposed(group)
   group.ann.open_tab(group.address())
 }
 
@@ -68,11 +71,11 @@ test "case 1: the statement comes with the last acceptance, and is always the sa
   play(() => {
     group = with_divided_work()
     group.play_round()
-    for seat in 0..3 { group.in_seat(seat).send(accepting(group)) }
+    accept_proposed(group, [0, 1, 2])
     watching = group.ann.open_tab(group.address())
     expect watching.count(css(".statement")) == 0 and group.paper().statement is none
 
-    group.di.send(accepting(group))
+    group.di.send(accepting_proposed(group))
     expect becomes_true(15s, () => watching.is_visible(copy_button))
     watching.click("Copy as text")
     expect watching.copied() == "Ann Abel, Cy Ng, Bo Diaz, Di Roy"
@@ -114,7 +117,7 @@ test "case 3: equal points follow a suggestion that's final, without its marks"
     group = with_divided_work(di_writing: [30, 50, 20, 0])
     group.play_round()
     group.bo.send(suggesting(group, "Bo Ann Cy Di", [0]))
-    for seat in [0, 2, 3] { group.in_seat(seat).send(agreeing(group)) }
+    accept_suggestion(group, [0, 2, 3])
     tab = group.di.open_tab(group.address())
     expect statement_in(tab) == [usual[0], "Writing: Bo Diaz (35.0%), Ann Abel (35.0%).", usual[2]]
     expect tab.texts(css(".card h2"))[..3]
@@ -137,7 +140,7 @@ test "case 5: the figures are the final round's, and an earlier one has no state
   play(() => {
     var group = with_divided_work()
     group.play_round()
-    group.di.send(Server.review.ask_for_another(group.id, 1, "Once more"))
+    group.di.send(asking_for_another(group))
     group.sheets[2].points[0] = [0, 0, 0, 100]
     tab = settled(group)
     expect statement_in(tab) == ["Experiments: Cy Ng (60.0%), Di Roy (30.0%).", usual[1]]
@@ -160,7 +163,7 @@ test "a paper with three authors has no statement, and says why" with scenarios,
     group = without_di()
     group.open_round()
     for seat in 0..3 { group.hand_in(seat) }
-    for seat in 0..3 { group.in_seat(seat).send(accepting(group)) }
+    accept_proposed(group, [0, 1, 2])
     tab = group.cy.open_tab(group.address())
     expect tab.texts(css(".statement p"))
       == ["With three authors, a statement would give away your sheets, so there isn't one."]

@@ -9,7 +9,9 @@ import ./main { play }
 import ./papers
 import ./review
 import ./testing/group { gathered, Group, in_review }
-import ./testing/orders { accepting, agreeing, seen_now, suggesting, withdrawing }
+import ./testing/orders {
+  accepting_suggestion, all_accept_proposed, asking_for_another, seen_now, suggesting, withdrawing,
+}
 import ./testing/samples { sample_plan }
 import ./testing/secrets { try_more_calls }
 import ./testing/steps { bring_in }
@@ -54,13 +56,13 @@ fn use_every_write(group: Group) {
   group.open_round()
   ann.send(Server.rounds.call_off(id, 1, "Too soon"))
   group.play_round()
-  bo.send(Server.review.ask_for_another(id, 2, "Once more"))
+  bo.send(asking_for_another(group))
   group.play_round()
   bo.send(Server.review.set_billing(seen_now(group), 1, true))
   bo.send(suggesting(group))
-  ann.send(agreeing(group))
+  ann.send(accepting_suggestion(group))
   bo.send(withdrawing(group))
-  for seat in 0..4 { group.in_seat(seat).send(accepting(group)) }
+  all_accept_proposed(group)
 
   draft = bo.send(Server.papers.start(sample_plan()))
   bo.send(Server.papers.delete(Seen.of(bo.send(Server.papers.get(draft)).lineup)))
@@ -70,7 +72,7 @@ test "someone who has left, or is only invited, can't tell how a paper has chang
   set_time_limit(5m)
   two_worlds.run(play, worlds => {
     (group, ed) = (in_review(), joined("ed"))
-    group.di.send(Server.review.ask_for_another(group.id, 1, "I'd rather not be on this"))
+    group.di.send(asking_for_another(group, "I'd rather not be on this"))
     group.di.send(Server.authors.leave(group.id))
     group.ann.send(Server.invitations.invite(group.id, ["ed@example.com"]))
 

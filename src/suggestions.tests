@@ -10,7 +10,8 @@ import ./overview
 import ./testing/group { full_names, Group, with_full_names, with_near_tie, with_totals }
 import ./testing/large_papers { largest_paper }
 import ./testing/orders {
-  acceptances, accepting, agreeing, order_of, seen_now, standing, suggesting, withdrawing,
+  accept_proposed, accept_suggestion, acceptances, accepting_proposed, accepting_suggestion,
+  all_accept_proposed, asking_for_another, order_of, seen_now, standing, suggesting, withdrawing,
 }
 import ./testing/samples { even_sheet }
 import ./testing/steps { hand_in_call, rename }
@@ -41,7 +42,11 @@ test "case 5: a suggestion is refused if it's malformed, a duplicate or its make
     expect_refused(group, group.di, suggesting(group, "Ann Bo Cy Di"), "the proposed order")
     expect_refused(group, group.di, suggesting(group, reason: "Mine"), "Cy Ng's suggestion")
     expect_refused(group, group.cy, suggesting(group, "Cy Ann Bo Di"), "already have a suggestion")
-    for call in [suggesting(group, "Bo Ann Cy Di"), agreeing(group), withdrawing(group)] {
+    for call in [
+      suggesting(group, "Bo Ann Cy Di"),
+      accepting_suggestion(group),
+      withdrawing(group),
+    ] {
       expect_refused(group, mal, call, "There's no such paper")
     }
   })
@@ -64,7 +69,7 @@ test "a change of billing can't duplicate a suggestion, and undoes none of their
     with scenarios {
   play(() => {
     group = with_near_tie()
-    group.ann.send(accepting(group))
+    group.ann.send(accepting_proposed(group))
     group.cy.send(suggesting(group))
     expect acceptances(group) == ["Ann", "Cy"]
     group.bo.send(Server.review.set_billing(seen_now(group), 1, true))
@@ -94,14 +99,14 @@ test "case 2: acceptances of different orders don't add up, and the first with a
     with scenarios {
   play(() => {
     group = with_totals()
-    for seat in [0, 1, 3] { group.in_seat(seat).send(accepting(group)) }
+    accept_proposed(group, [0, 1, 3])
     group.cy.send(suggesting(group))
     expect group.paper().stage is :review and turns(group) == "3: Cy"
-    for seat in [0, 3] { group.in_seat(seat).send(agreeing(group)) }
+    accept_suggestion(group, [0, 3])
     expect group.paper().stage is :review and turns(group) == "3: Bo Cy"
 
-    seen_earlier = agreeing(group)
-    group.cy.send(accepting(group))
+    seen_earlier = accepting_suggestion(group)
+    group.cy.send(accepting_proposed(group))
     expect group.paper().stage is :final and turns(group) == "4:"
     expect_refused(group, group.bo, seen_earlier, "final")
     expect acceptances(group) == ["Ann Bo Cy Di", "Ann Cy Di"]
@@ -116,9 +121,9 @@ test "a suggestion that everyone accepts is final, and then nothing changes" wit
     group.bo.send(suggesting(group, "Di Cy Bo Ann"))
     group.cy.send(suggesting(group))
     expect turns(group) == "1: Ann Bo Cy Di"
-    for seat in [0, 1, 1] { group.in_seat(seat).send(agreeing(group, at: 1)) }
+    accept_suggestion(group, [0, 1, 1], at: 1)
     expect group.paper().stage is :review and turns(group) == "3: Di"
-    group.di.send(agreeing(group, at: 1))
+    group.di.send(accepting_suggestion(group, at: 1))
     kill()
     start([])
 
@@ -126,13 +131,13 @@ test "a suggestion that everyone accepts is final, and then nothing changes" wit
     expect listed.stage is :final and listed.authors == ["Ann Abel", "Cy Ng", "Bo Diaz", "Di Roy"]
     expect group.paper().round?.proposal?.places == places
     for call in [
-      accepting(group),
-      agreeing(group),
+      accepting_proposed(group),
+      accepting_suggestion(group),
       withdrawing(group),
       withdrawing(group, at: 1),
       suggesting(group, "Bo Ann Cy Di"),
       Server.review.set_billing(seen_now(group), 1, true),
-      Server.review.ask_for_another(group.id, 1, "Second thoughts"),
+      asking_for_another(group, "Second thoughts"),
       Server.authors.leave(group.id),
     ] {
       for seat in 1..4 { expect_refused(group, group.in_seat(seat), call, "final") }
@@ -145,8 +150,8 @@ test "case 4: a withdrawn suggestion takes no acceptance, even if it's been made
   play(() => {
     group = with_totals()
     group.cy.send(suggesting(group))
-    for seat in 0..2 { group.in_seat(seat).send(agreeing(group)) }
-    (of_the_first, withdrawal) = (agreeing(group), withdrawing(group))
+    accept_suggestion(group, [0, 1])
+    (of_the_first, withdrawal) = (accepting_suggestion(group), withdrawing(group))
     expect_refused(group, group.ann, withdrawal, "Only the author who made")
     group.cy.send(withdrawal)
     expect acceptances(group) == [""]
@@ -161,9 +166,9 @@ test "case 4: a withdrawn suggestion takes no acceptance, even if it's been made
 test "case 7: a change of billing is taken once the suggestion in its way has gone" with scenarios {
   play(() => {
     group = with_near_tie()
-    group.ann.send(accepting(group))
+    group.ann.send(accepting_proposed(group))
     group.cy.send(suggesting(group))
-    group.ann.send(agreeing(group))
+    group.ann.send(accepting_suggestion(group))
     group.di.send(suggesting(group, "Ann Bo Cy Di", [1]))
     rebilling = Server.review.set_billing(seen_now(group), 1, true)
     expect_refused(group, group.bo, rebilling, "Di Roy's suggestion")
@@ -204,7 +209,7 @@ test "an account makes fifty suggestions a day, and can still withdraw and accep
     }
 
     expect_refused(group, group.cy, suggesting(group), "up to 50 suggestions a day")
-    for call in [accepting(group), agreeing(group)] { group.cy.send(call) }
+    for call in [accepting_proposed(group), accepting_suggestion(group)] { group.cy.send(call) }
     expect acceptances(group) == ["Cy", "Cy Di"]
     wait(24h)
     group.cy.send(suggesting(group))
@@ -220,7 +225,7 @@ test "case 1: authors read a suggestion and accept it, and then it's the byline"
     with scenarios, test_tabs {
   play(() => {
     group = with_totals()
-    group.bo.send(accepting(group))
+    group.bo.send(accepting_proposed(group))
     group.cy.send(suggesting(group))
     (proposed, agreed) = ("Ann Abel, Bo Diaz, Cy Ng, Di Roy", "Ann Abel, Cy Ng, Bo Diaz, Di Roy")
     di = group.di.open_tab(group.address())
@@ -269,7 +274,7 @@ test "case 3: a suggestion's equal billing is copied, and one that wasn't agreed
     group = with_totals()
     group.di.send(suggesting(group, "Di Ann Bo Cy", [1]))
     group.bo.send(suggesting(group, "Ann Bo Cy Di", [0]))
-    for seat in [0, 2, 3] { group.in_seat(seat).send(agreeing(group, at: 1)) }
+    accept_suggestion(group, [0, 2, 3], at: 1)
     tab = group.di.open_tab(group.address())
     tab.click("Copy as text")
     expect tab.copied()
@@ -287,7 +292,7 @@ test "if the proposed order is final, only that can be copied" with scenarios, t
   play(() => {
     group = with_totals()
     group.cy.send(suggesting(group))
-    for seat in 0..4 { group.in_seat(seat).send(accepting(group)) }
+    all_accept_proposed(group)
     tab = group.cy.open_tab(group.address())
     expect tab.texts(css(".eyebrow")) == ["Final author order", "Suggested, but not agreed"]
     expect tab.count(css(".suggestion button")) == 0
@@ -318,10 +323,10 @@ test "case 8: a round that ends keeps its suggestions, and the next has none"
   play(() => {
     group = with_totals()
     group.cy.send(suggesting(group))
-    of_round_1 = agreeing(group)
+    of_round_1 = accepting_suggestion(group)
     for seat in 0..2 { group.in_seat(seat).send(of_round_1) }
     rename(group.cy, "Cy Zed")
-    asking = Server.review.ask_for_another(group.id, 1, "Once more")
+    asking = asking_for_another(group)
     group.di.send(if is_left { Server.authors.leave(group.id) } else { asking })
     expect group.paper().stage is :setup
 
@@ -409,7 +414,7 @@ test "the form says why it's refused, and keeps what was entered" with scenarios
     expect preview(tab) == "Ann Abel, Cy Ng, Bo Diaz, Di Roy"
     expect tab.value(reason_field) == "Cy did more."
 
-    group.bo.send(Server.review.ask_for_another(group.id, 1, "Once more"))
+    group.bo.send(asking_for_another(group))
     group.play_round()
     expect becomes_true(15s, () => tab.has_text(css("main"), "only takes suggestions"))
   })

@@ -8,7 +8,7 @@ import ./history
 import ./sheets
 import ./papers
 import ./testing/group { Group }
-import ./testing/orders { acceptances, agreeing, suggesting }
+import ./testing/orders { accept_suggestion, acceptances, suggesting }
 import ./testing/steps { rename }
 
 // The last release whose rounds had no names wrote this store. Ann Abel, Bo Diaz, Cy Ng and Di Roy
@@ -76,7 +76,7 @@ test "an earlier release's round that's awaiting acceptances can take a suggesti
     expect acceptances(group) == ["Ann Bo", "Cy"]
     expect group.paper().round?.proposal?.equal_billing == [1]
 
-    for seat in [0, 1, 3] { group.in_seat(seat).send(agreeing(group)) }
+    accept_suggestion(group, [0, 1, 3])
     kill()
     start([])
     expect group.di.send(Server.overview.papers())[0].authors

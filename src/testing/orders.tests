@@ -1,4 +1,5 @@
-// A group's orders on offer. A helper that ends in -ing returns a call, for any author to send.
+// A group's orders on offer. A helper whose name starts with a word such as `accepting` returns a
+// call about the paper's latest round, for any author to send.
 import calls { ExportCall, Seen }
 import ../review { Terms }
 import ../round { Order, Reason }
@@ -6,14 +7,37 @@ import ../shown_round { ShownSuggestion }
 import ../suggestions { SuggestionKey }
 import ./group { Group }
 
+// The first names of those who have accepted each order on offer, starting with the proposed one.
+pub fn acceptances(group: Group) -> List<Text> {
+  seats = copy (group.paper().round else panic("no round is open")).seats
+  accepted = [seats.filter(seat => seat.accepted is not none)]
+    + standing(group).map(it => seats.filter(seat => it.accepted.has(seat.author.id)))
+  accepted.map(those => those.map(seat => Text(seat.author.name.cut(' ').0)).join(" "))
+}
+
+// ## The proposed order
+
 pub fn seen_now(group: Group) -> Seen<Terms> {
   round = copy (group.paper().round else panic("no round is open"))
   equal_billing = round.proposal?.equal_billing else []
   Seen.of(Terms { id: group.id, number: round.number, equal_billing })
 }
 
-// The call that accepts the order as it stands now.
-pub fn accepting(group: Group) -> ExportCall<()> { Server.review.accept(seen_now(group)) }
+// This is for the billing as it stands now.
+pub fn accepting_proposed(group: Group) -> ExportCall<()> { Server.review.accept(seen_now(group)) }
+
+// The authors in these seats each accept it, in turn.
+pub fn accept_proposed(group: Group, seats: [Int]) {
+  for seat in seats { group.in_seat(seat).send(accepting_proposed(group)) }
+}
+
+pub fn all_accept_proposed(group: Group) { accept_proposed(group, [0, 1, 2, 3]) }
+
+pub fn asking_for_another(group: Group, reason: Reason = "Once more") -> ExportCall<()> {
+  Server.review.ask_for_another(group.id, group.paper().lineup.rounds_opened, reason)
+}
+
+// ## Suggestions
 
 // `names` are first names, as in "Ann Cy Bo Di". A word that isn't one is taken for an id.
 pub fn order_of(group: Group, names: Str, equal_billing: [Int] = []) -> Order {
@@ -25,7 +49,6 @@ pub fn order_of(group: Group, names: Str, equal_billing: [Int] = []) -> Order {
   Order { authors: ids, equal_billing: Set.of(equal_billing) }
 }
 
-// The call that suggests this in the paper's latest round.
 pub fn suggesting(
   group: Group,
   names: Str = "Ann Cy Bo Di",
@@ -46,18 +69,16 @@ pub fn key_of(group: Group, at: Int = 0) -> SuggestionKey {
   SuggestionKey { id: group.id, round, number: standing(group)[at].number }
 }
 
-pub fn agreeing(group: Group, at: Int = 0) -> ExportCall<()> {
+pub fn accepting_suggestion(group: Group, at: Int = 0) -> ExportCall<()> {
   Server.suggestions.accept(key_of(group, at: at))
+}
+
+pub fn accept_suggestion(group: Group, seats: [Int], at: Int = 0) {
+  for seat in seats {
+    group.in_seat(seat).send(accepting_suggestion(group, at: at))
+  }
 }
 
 pub fn withdrawing(group: Group, at: Int = 0) -> ExportCall<()> {
   Server.suggestions.withdraw(key_of(group, at: at))
-}
-
-// The first names of those who have accepted each order on offer, starting with the proposed one.
-pub fn acceptances(group: Group) -> List<Text> {
-  seats = copy (group.paper().round else panic("no round is open")).seats
-  accepted = [seats.filter(seat => seat.accepted is not none)]
-    + standing(group).map(it => seats.filter(seat => it.accepted.has(seat.author.id)))
-  accepted.map(those => those.map(seat => Text(seat.author.name.cut(' ').0)).join(" "))
 }
