@@ -16,7 +16,7 @@ import ./suggestions { SuggestionKey }
 import ./testing/group { gathered }
 import ./testing/samples { even_sheet, sample_plan, sample_sheets, sheet_of }
 import ./testing/secrets { hand_in_opposites, try_more_calls }
-import ./testing/steps { bring_in, hand_in_call }
+import ./testing/steps { bring_in, hand_in_call, opening_round, send_sheet }
 
 // This fails if a user can see or change what's another's, or use what's only for staff. It finds
 // each export by itself, so a new one is covered too. If the app is meant to share
@@ -45,7 +45,7 @@ test "only staff can tell what a member's email address is" with scenarios {
     // Inviting the address to a paper doesn't tell Bo whether it has an account.
     id = bo.send(Server.papers.start(sample_plan()))
     bo.send(Server.invitations.invite(id, ["ann@example.com"]))
-    _ = bo.post_call(Server.rounds.open(Seen.of(bo.send(Server.papers.get(id)).lineup)))
+    _ = bo.post_call(opening_round(bo, id))
     _ = bo.post_call(Server.rounds.call_off(id, 1, "No reason"))
     _ = bo.post_call(Server.sheets.hand_in(id, 1, Edit.of(sample_sheets()[0], sample_sheets()[0])))
     try_more_calls(bo, id, "ann@example.com")
@@ -115,7 +115,7 @@ test "once the totals are out, nobody can tell who gave which points" with scena
   two_worlds.run(play, worlds => {
     group = gathered()
     group.open_round()
-    for seat in [0, 3] { group.hand_in(seat) }
+    group.hand_in_each([0, 3])
     _ = worlds.secretly_either(
       owner: group.bo,
       outsiders: [copy group.ann, copy group.di],
@@ -174,13 +174,13 @@ fn set_up_drafts(name: Str, ann: TestClient, bo: TestClient, cy: TestClient) {
 
 fn set_up_rounds(name: Str, ann: TestClient, bo: TestClient, cy: TestClient) {
   id = paper_of_three(name, ann, bo, cy)
-  ann.send(Server.rounds.open(Seen.of(ann.send(Server.papers.get(id)).lineup)))
+  ann.send(opening_round(ann, id))
   ann.send(Server.rounds.call_off(id, 1, "A reason from {name}"))
-  ann.send(Server.rounds.open(Seen.of(ann.send(Server.papers.get(id)).lineup)))
-  hand_in_all(id, 2, [ann, bo, cy])
+  ann.send(opening_round(ann, id))
+  hand_in_evenly(id, 2, [ann, bo, cy])
   bo.send(Server.review.ask_for_another(id, 2, "A request from {name}"))
-  ann.send(Server.rounds.open(Seen.of(ann.send(Server.papers.get(id)).lineup)))
-  hand_in_all(id, 3, [ann, bo, cy])
+  ann.send(opening_round(ann, id))
+  hand_in_evenly(id, 3, [ann, bo, cy])
   ann.send(
     Server.review.set_billing(Seen.of(Terms { id, number: 3, equal_billing: [0, 1] }), 0, false)
   )
@@ -192,9 +192,9 @@ fn set_up_rounds(name: Str, ann: TestClient, bo: TestClient, cy: TestClient) {
   ann.send(Server.suggestions.accept(SuggestionKey { id, round: 3, number: 2 }))
 }
 
-fn hand_in_all(id: Str, number: Int, authors: [TestClient]) {
+fn hand_in_evenly(id: Str, number: Int, authors: [TestClient]) {
   for author in authors {
     seat = author.send(Server.sheets.mine(id, number)).seat
-    _ = author.send(hand_in_call(author, id, number, even_sheet(seat)))
+    send_sheet(author, id, number, even_sheet(seat))
   }
 }

@@ -89,7 +89,7 @@ test "the senior author is announced before the sheets, and listed last" with sc
     group.open_round()
     tab = group.cy.open_tab(group.address())
     expect tab.is_visible("As senior author, bo is listed last whatever the totals.")
-    for seat in 0..4 { group.hand_in(seat) }
+    group.hand_in_all()
     tab.reload()
     expect tab.texts(css(".byline")) == ["ann, cy, di, bo"]
     expect tab.texts(css(".chart .share")) == ["26.3%", "25.3%", "14.0%", "34.5%"]
@@ -158,9 +158,8 @@ test "no screen of a paper names an author in a way that could mean another"
 
     // Everyone gets the same, so every two neighbors are in a tie.
     for seat in 0..4 {
-      author = group.in_seat(seat)
-      next = (author.send(Server.sheets.mine(group.id, 1)).seat + 1) % 4
-      _ = author.send(hand_in_call(author, group.id, 1, one_sided_sheet(next)))
+      next = (group.in_seat(seat).send(Server.sheets.mine(group.id, 1)).seat + 1) % 4
+      group.hand_in_sheet(seat, one_sided_sheet(next))
     }
 
     group.in_seat(second).send(Server.review.set_billing(seen_now(group), 0, false))

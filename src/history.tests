@@ -10,7 +10,7 @@ import ./sheets
 import ./testing/group { gathered, in_review, with_full_names, with_totals }
 import ./testing/orders { accepting_proposed, asking_for_another }
 import ./testing/samples { sample_plan, sheet_of }
-import ./testing/steps { bring_in, hand_in_call }
+import ./testing/steps { bring_in }
 
 test "an earlier round keeps its own weights, totals and sheet" with scenarios, test_tabs {
   play(() => {
@@ -43,7 +43,7 @@ test "a round that was called off never shows totals" with scenarios, test_tabs 
   play(() => {
     group = gathered()
     group.open_round()
-    for seat in 0..3 { group.hand_in(seat) }
+    group.hand_in_each([0, 1, 2])
     group.ann.send(Server.rounds.call_off(group.id, 1, "Di is away."))
     expect group.ann.send(Server.history.get(group.id, 1)).round.proposal is none
     tab = group.di.open_tab("{group.address()}/rounds/1")
@@ -57,7 +57,7 @@ test "the newest round comes first, and a new sheet starts from it" with scenari
     group.cy.send(asking_for_another(group, "First"))
     group.open_round()
     revised = sheet_of([0, 1, 2, 97], [0, 3, 4, 93])
-    _ = group.ann.send(hand_in_call(group.ann, group.id, 2, revised))
+    group.hand_in_sheet(0, revised)
     group.ann.send(Server.rounds.call_off(group.id, 2, "Second"))
 
     tab = group.ann.open_tab(group.address())

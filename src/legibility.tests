@@ -44,7 +44,7 @@ test "two addresses that differ at their ends are whole at every stage" with sce
     expect_listed_whole(tab, "/papers/{next}", alike)
     expect_listed_whole(tab, group.address(), alike)
     group.open_round()
-    for seat in 0..3 { group.hand_in(seat) }
+    group.hand_in_each([0, 1, 2])
     expect_listed_whole(tab, group.address(), alike)
     group.hand_in(3)
     accept_proposed(group, [1, 2])
@@ -88,10 +88,10 @@ test "no screen of a paper cuts off a long address, or scrolls sideways for it"
     group.ann.send(Server.invitations.withdraw(group.id, guest))
 
     group.open_round()
-    for seat in [0, 1] { group.hand_in(seat) }
+    group.hand_in_each([0, 1])
     for path in ["", "/rounds/1/sheet"] { look(group, path) }
 
-    for seat in [2, 3] { group.hand_in(seat) }
+    group.hand_in_each([2, 3])
     tie = group.paper().round?.proposal?.places.find_where(it => it.tie_with_next is not none)
     group.bo.send(Server.review.set_billing(seen_now(group), tie else never, true))
     order = Order { authors: ids[1..] + [ids[0]], equal_billing: Set.of([0]) }

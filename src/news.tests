@@ -53,9 +53,7 @@ test "the others hear when a round opens, and when its last sheet is in" with sc
   play(() => {
     group = gathered()
     expect told_of(:opened, () => group.open_round()) == ["bo", "cy", "di"]
-    expect told_of(:proposed, () => {
-      for seat in 0..3 { group.hand_in(seat) }
-    }).is_empty()
+    expect told_of(:proposed, () => group.hand_in_each([0, 1, 2])).is_empty()
 
     expect told_of(:proposed, () => group.hand_in(3)) == ["ann", "bo", "cy"]
     asking = asking_for_another(group)
@@ -145,7 +143,7 @@ test "a disabled author keeps her seat, and is only mailed what happens once she
     expect subjects("di", since).is_empty()
 
     enabled = Group { ..group, di: signed_in("di") }
-    for seat in [0, 1, 3, 2] { enabled.hand_in(seat) }
+    enabled.hand_in_each([0, 1, 3, 2])
     wait(10s)
     expect subjects("di", since) == ["An author order has been proposed"]
   })

@@ -21,7 +21,7 @@ test "the list says where a paper has got to, and whose turn it is" with scenari
     expect cards(group.ann) == ["Moss on Mars ann, bo, cy, di 1 of 4 sheets in"]
     expect cards(group.bo) == ["Moss on Mars ann, bo, cy, di Your turn 1 of 4 sheets in"]
 
-    for seat in 1..4 { group.hand_in(seat) }
+    group.hand_in_each([1, 2, 3])
     accept_proposed(group, [1, 2, 3])
     expect cards(group.ann) == ["Moss on Mars bo, ann, cy, di Your turn 3 of 4 accepted"]
     expect cards(group.bo) == ["Moss on Mars bo, ann, cy, di 3 of 4 accepted"]

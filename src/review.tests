@@ -10,7 +10,7 @@ import ./testing/orders {
   accept_proposed, accepting_proposed, all_accept_proposed, asking_for_another, seen_now,
 }
 import ./testing/samples { one_sided_sheet, sample_plan }
-import ./testing/steps { hand_in_call }
+import ./testing/steps { opening_round }
 
 test "nobody answers before the totals are out" with scenarios {
   play(() => {
@@ -36,7 +36,7 @@ test "an order is final only when the last author accepts, and then stays" with 
       asking_for_another(group, "Second thoughts"),
       Server.review.set_billing(seen_now(group), 1, true),
       Server.rounds.call_off(group.id, 1, "Second thoughts"),
-      Server.rounds.open(Seen.of(group.paper().lineup)),
+      opening_round(group.ann, group.id),
       Server.papers.delete(Seen.of(group.paper().lineup)),
     ] {
       expect group.ann.send(call) fails e and e.message.contains("final")
@@ -242,11 +242,7 @@ test "exact ties are alphabetical, and start with equal billing" with scenarios,
   play(() => {
     group = gathered()
     group.open_round()
-    for seat in 0..4 {
-      _ = group.in_seat(seat)
-        .send(hand_in_call(group.in_seat(seat), group.id, 1, one_sided_sheet(3 - seat)))
-    }
-
+    for seat in 0..4 { group.hand_in_sheet(seat, one_sided_sheet(3 - seat)) }
     tab = group.ann.open_tab(group.address())
     expect tab.texts(css(".footnote")) == ["* ann, bo, cy, and di contributed equally."]
     expect tab.texts(css(".chart .tie")) == ["Exact tie", "Exact tie", "Exact tie"]

@@ -13,7 +13,7 @@ import ./testing/group { gathered, Group, with_full_names }
 import ./testing/orders {
   accept_proposed, accepting_proposed, all_accept_proposed, asking_for_another, seen_now,
 }
-import ./testing/steps { hand_in_call, rename }
+import ./testing/steps { rename }
 
 test "a final byline has the names that were accepted, whoever renames themselves"
     with scenarios, test_tabs {
@@ -53,10 +53,7 @@ test "the next round takes a new name, and the last one keeps the old" with scen
 
     group.open_round()
     for seat in 0..4 {
-      author = group.in_seat(seat)
-      _ = author.send(
-        hand_in_call(author, group.id, 2, author.send(Server.sheets.mine(group.id, 2)).sheet)
-      )
+      group.hand_in_sheet(seat, group.in_seat(seat).send(Server.sheets.mine(group.id, 2)).sheet)
     }
 
     tab.reload()
@@ -97,7 +94,7 @@ fn play_until(group: Group, reached: Reached) {
   }
 
   if reached is :collecting | :called_off { return }
-  for seat in 0..4 { group.hand_in(seat) }
+  group.hand_in_all()
   if reached is :proposed { return }
   group.cy.send(Server.review.set_billing(seen_now(group), 1, true))
   if reached is :asked_for_another {

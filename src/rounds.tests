@@ -9,7 +9,7 @@ import ./authors
 import ./overview
 import ./testing/group { gathered }
 import ./testing/samples { sample_plan }
-import ./testing/steps { bring_in }
+import ./testing/steps { bring_in, opening_round }
 
 test "names are sorted by their last word, whatever its case" {
   names = ["Ann Young", "Zoe de Boer", "Bo adams", "Al Young"]
@@ -28,12 +28,11 @@ test "a round waits for a third author, and for every invitation" with scenarios
     ann = joined("ann")
     id = ann.send(Server.papers.start(sample_plan()))
     bring_in(ann, id, "bo", joined("bo"))
-    expect ann.send(Server.rounds.open(Seen.of(ann.send(Server.papers.get(id)).lineup))) fails e
-      and e.message.contains("at least three authors")
+    expect ann.send(opening_round(ann, id)) fails e and e.message.contains("at least three authors")
 
     bring_in(ann, id, "cy", joined("cy"))
     ann.send(Server.invitations.invite(id, ["di@example.com"]))
-    opening = Server.rounds.open(Seen.of(ann.send(Server.papers.get(id)).lineup))
+    opening = opening_round(ann, id)
     expect ann.send(opening) fails e and e.message.contains("every invitation")
     ann.send(Server.invitations.withdraw(id, "di@example.com"))
     ann.send(opening)
@@ -43,7 +42,7 @@ test "a round waits for a third author, and for every invitation" with scenarios
 test "a round isn't opened by anyone but the lead, or from an old screen" with scenarios {
   play(() => {
     group = gathered()
-    opening = Server.rounds.open(Seen.of(group.paper().lineup))
+    opening = opening_round(group.ann, group.id)
     expect group.bo.send(opening) fails e and e.kind is :forbidden
     group.di.send(Server.authors.leave(group.id))
     expect group.ann.send(opening) fails e and e.code == "changed_elsewhere"
@@ -84,7 +83,7 @@ test "nobody opens more than fifty rounds in a day" with scenarios {
       group.ann.send(Server.rounds.call_off(group.id, number, "Again"))
     }
 
-    opening = Server.rounds.open(Seen.of(group.paper().lineup))
+    opening = opening_round(group.ann, group.id)
     expect group.ann.send(opening) fails e and e.message.contains("up to 50 rounds a day")
     wait(15h)
     group.ann.send(opening)

@@ -51,8 +51,8 @@ test "a sheet that's carried into a second round stays its author's own" with sc
     for outsider in outsiders { look_around(outsider, group.id) }
 
     carried_over = group.bo.send(Server.sheets.mine(group.id, 2)).sheet
-    _ = group.bo.send(hand_in_call(group.bo, group.id, 2, carried_over))
-    for seat in [0, 2] { group.hand_in(seat) }
+    group.hand_in_sheet(1, carried_over)
+    group.hand_in_each([0, 2])
     for outsider in outsiders {
       look_around(outsider, group.id)
       try_more_calls(outsider, group.id, group.id_of("bo"), number: 2)
@@ -68,7 +68,7 @@ test "neither an author who has left nor one who joins later can tell who gave w
   two_worlds.run(play, worlds => {
     (group, ed) = (gathered(), joined("ed"))
     group.open_round()
-    for seat in [0, 3] { group.hand_in(seat) }
+    group.hand_in_each([0, 3])
     outsiders = [copy group.ann, copy group.di, copy ed]
     _ = worlds.secretly_either(
       owner: group.bo,
@@ -88,7 +88,7 @@ test "neither an author who has left nor one who joins later can tell who gave w
 
     // Round 2 has the same sheets in both worlds, and so has to end the same way.
     with_ed = Group { ..group, di: ed }
-    for seat in 0..4 { with_ed.hand_in(seat) }
+    with_ed.hand_in_all()
     group.ann.send(Server.review.set_billing(seen_now(group), 1, true))
     all_accept_proposed(with_ed)
     expect group.paper().stage is :final
@@ -101,7 +101,7 @@ test "a round that someone leaves tells nothing of its sheets, even if only thei
   two_worlds.run(play, worlds => {
     group = gathered()
     group.open_round()
-    for seat in [0, 2] { group.hand_in(seat) }
+    group.hand_in_each([0, 2])
     outsiders = [copy group.ann, copy group.di]
     _ = worlds.secretly_either(
       owner: group.bo,
@@ -128,10 +128,7 @@ test "changing the billing, suggesting and accepting don't tell who gave which p
 
     // With these, all four authors tie exactly.
     row: List<Points> = [0, 50, 50, 0]
-    for seat in [0, 3] {
-      author = group.in_seat(seat)
-      _ = author.send(hand_in_call(author, group.id, 1, sheet_of(row, row)))
-    }
+    for seat in [0, 3] { group.hand_in_sheet(seat, sheet_of(row, row)) }
 
     _ = worlds.secretly_either(
       owner: group.bo,
@@ -157,10 +154,7 @@ test "a final paper with three authors doesn't tell how one of them divided each
   two_worlds.run(play, worlds => {
     group = without_di()
     group.open_round()
-    for seat in [0, 2] {
-      author = group.in_seat(seat)
-      _ = author.send(hand_in_call(author, group.id, 1, even_sheet(seat)))
-    }
+    for seat in [0, 2] { group.hand_in_sheet(seat, even_sheet(seat)) }
 
     // With weights of 7 and 3, both of these give the same totals.
     outsiders = [copy group.ann, copy group.cy]

@@ -37,8 +37,8 @@ test "a sheet can change until the last one is in, and not after" with scenarios
     group = gathered()
     group.open_round()
     first_try = sheet_of([0, 100, 0, 0], [0, 100, 0, 0])
-    _ = group.ann.send(hand_in_call(group.ann, group.id, 1, first_try))
-    for seat in 0..3 { group.hand_in(seat) }
+    group.hand_in_sheet(0, first_try)
+    group.hand_in_each([0, 1, 2])
     expect group.paper().stage is :sheets
 
     late = hand_in_call(group.ann, group.id, 1, first_try)
@@ -125,7 +125,7 @@ test "the last sheet and its totals are saved together, whatever fails" with sce
   play(() => {
     group = gathered()
     group.open_round()
-    for seat in 0..3 { group.hand_in(seat) }
+    group.hand_in_each([0, 1, 2])
     last = hand_in_call(group.di, group.id, 1, sample_sheets()[3])
     same_call = group.di.with_header("idempotency-key", "last-sheet")
     _ = simulate(() => same_call.post_call(last))
@@ -255,7 +255,7 @@ test "if the last sheet comes in during an edit, the page shows what counted"
   play(() => {
     group = gathered()
     group.open_round()
-    for seat in 0..3 { group.hand_in(seat) }
+    group.hand_in_each([0, 1, 2])
     tab = group.ann.open_tab("{group.address()}/rounds/1/sheet")
     give(tab, "Writing", [("bo", 99)])
     last = group.di.open_tab("{group.address()}/rounds/1/sheet")
@@ -285,10 +285,7 @@ test "three authors are warned that two rounds can give away each part" with sce
       group.open_round()
       tab = group.bo.open_tab("{group.address()}/rounds/{number + 1}/sheet")
       expect tab.has_text(css(".privacy"), "from two rounds with different weights, each part")
-      for seat, sheet in sheets {
-        author = group.in_seat(seat)
-        _ = author.send(hand_in_call(author, group.id, number + 1, sheet))
-      }
+      for seat, sheet in sheets { group.hand_in_sheet(seat, sheet) }
 
       places = copy (group.paper().round?.proposal else never).places
       shares.push(places.filter(it => it.author.name == "cy").sum(it => it.share))

@@ -10,7 +10,7 @@ test "the results appear with the last sheet, and every figure is right" with sc
   play(() => {
     group = gathered()
     group.open_round()
-    for seat in 0..3 { group.hand_in(seat) }
+    group.hand_in_each([0, 1, 2])
     tab = group.ann.open_tab(group.address())
     expect tab.count(css(".chart")) == 0 and group.paper().round?.proposal is none
 
@@ -51,7 +51,7 @@ test "three authors are sent only their overall shares" with scenarios, test_tab
     group.open_round()
     sheet_tab = group.bo.open_tab("{group.address()}/rounds/1/sheet")
     expect sheet_tab.has_text(css(".privacy"), "With only three authors")
-    for seat in 0..3 { group.hand_in(seat) }
+    group.hand_in_each([0, 1, 2])
     places = copy (group.paper().round?.proposal else never).places
     expect places.all(place => place.part_shares.is_empty())
 

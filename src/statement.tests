@@ -17,7 +17,7 @@ import ./testing/orders {
   suggesting,
 }
 import ./testing/samples { sheet_of }
-import ./testing/steps { hand_in_call, rename }
+import ./testing/steps { rename, send_sheet }
 
 fn two_parts() -> Plan {
   parts: List<Part> = [
@@ -162,7 +162,7 @@ test "a paper with three authors has no statement, and says why" with scenarios,
   play(() => {
     group = without_di()
     group.open_round()
-    for seat in 0..3 { group.hand_in(seat) }
+    group.hand_in_each([0, 1, 2])
     accept_proposed(group, [0, 1, 2])
     tab = group.cy.open_tab(group.address())
     expect tab.texts(css(".statement p"))
@@ -185,7 +185,7 @@ test "case 7: among thirty authors, the exact points decide, and it fits a phone
         else => if name == names[(at + 1) % 30] { 100 } else { 0 }
       }))
 
-      _ = author.send(hand_in_call(author, id, 1, sheet_of(row, row)))
+      send_sheet(author, id, 1, sheet_of(row, row))
     }
 
     equal_billing = lead.send(Server.papers.get(id)).round?.proposal?.equal_billing else never

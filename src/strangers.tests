@@ -31,7 +31,7 @@ test "a group that settles its own paper learns nothing of another" with scenari
 
       hidden = Group { id, ann: copy group.di, bo: copy ed, cy: copy fay, di: copy gus }
       ed.send(Server.rounds.open(Seen.of(hidden.paper().lineup)))
-      for seat in 0..4 { hidden.hand_in(seat) }
+      hidden.hand_in_all()
       ed.post_call(Server.review.ask_for_another(id, 1, "A hidden reason"))
     })
 

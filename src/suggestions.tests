@@ -14,7 +14,7 @@ import ./testing/orders {
   all_accept_proposed, asking_for_another, order_of, seen_now, standing, suggesting, withdrawing,
 }
 import ./testing/samples { even_sheet }
-import ./testing/steps { hand_in_call, rename }
+import ./testing/steps { rename }
 
 fn expect_refused(group: Group, caller: TestClient, call: ExportCall<()>, message: Str) {
   before = group.paper()
@@ -341,8 +341,7 @@ test "case 8: a round that ends keeps its suggestions, and the next has none"
     group.open_round()
     for seat in 0..3 {
       expect_refused(group, group.cy, suggesting(group, "Cy Bo Ann"), "until every sheet is in")
-      author = group.in_seat(seat)
-      _ = author.send(hand_in_call(author, group.id, 2, even_sheet(seat, parts: 1)))
+      group.hand_in_sheet(seat, even_sheet(seat, parts: 1))
     }
 
     expect acceptances(group) == [""]

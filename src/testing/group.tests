@@ -6,9 +6,8 @@ import ../../share/sheet { Points, Sheet }
 import ../account { joined }
 import ../authors
 import ../papers { ShownPaper }
-import ../rounds
 import ./samples { plan_of, sample_plan, sample_sheets, sample_sheets_of_three }
-import ./steps { bring_in, hand_in_call, rename }
+import ./steps { bring_in, opening_round, rename, send_sheet }
 
 // Ann leads the paper `id`, and Bo, Cy and Di are its other authors. `sheets` has what each of them
 // hands in.
@@ -69,20 +68,28 @@ pub fn Group.id_of(self, name: Str) -> Text {
   copy (@paper().authors.first_where(author => author.name == name) else panic("not an author")).id
 }
 
-pub fn Group.open_round(self) { @ann.send(Server.rounds.open(Seen.of(@paper().lineup))) }
+pub fn Group.open_round(self) { @ann.send(opening_round(@ann, @id)) }
 
 pub fn Group.in_seat(self, seat: Int) -> TestClient {
   copy [copy @ann, copy @bo, copy @cy, copy @di][seat]
 }
 
-pub fn Group.hand_in(self, seat: Int) {
-  (author, number) = (@in_seat(seat), @paper().lineup.rounds_opened)
-  _ = author.send(hand_in_call(author, @id, number, @sheets[seat]))
+// The author in this seat hands in their usual sheet for the latest round.
+pub fn Group.hand_in(self, seat: Int) { @hand_in_sheet(seat, @sheets[seat]) }
+
+pub fn Group.hand_in_each(self, seats: [Int]) {
+  for seat in seats { @hand_in(seat) }
+}
+
+pub fn Group.hand_in_all(self) { @hand_in_each([0, 1, 2, 3]) }
+
+pub fn Group.hand_in_sheet(self, seat: Int, sheet: Sheet) {
+  send_sheet(@in_seat(seat), @id, @paper().lineup.rounds_opened, sheet)
 }
 
 pub fn Group.play_round(self) {
   @open_round()
-  for seat in 0..4 { @hand_in(seat) }
+  @hand_in_all()
 }
 
 // Round 1 has proposed Bo, Ann, Cy and Di, with a near tie between Ann and Cy.

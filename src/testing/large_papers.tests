@@ -4,9 +4,8 @@ import server/scenarios { TestClient }
 import ../../share/plan { Part, Plan }
 import ../account { joined }
 import ../papers
-import ../rounds
 import ./samples { one_sided_sheet }
-import ./steps { bring_in, hand_in_call }
+import ./steps { bring_in, opening_round, send_sheet }
 
 // Returns the paper's id and its authors, of whom the first is its lead.
 pub fn with_open_round(plan: Plan, names: [Text]) -> (Text, List<TestClient>) {
@@ -14,7 +13,7 @@ pub fn with_open_round(plan: Plan, names: [Text]) -> (Text, List<TestClient>) {
   lead = everyone[0]
   id = lead.send(Server.papers.start(plan))
   for at in 1..names.size { bring_in(lead, id, names[at], everyone[at]) }
-  lead.send(Server.rounds.open(Seen.of(lead.send(Server.papers.get(id)).lineup)))
+  lead.send(opening_round(lead, id))
   (id, everyone)
 }
 
@@ -27,7 +26,7 @@ pub fn largest_paper() -> (Text, List<TestClient>) {
   // Everyone gives all their points to the last author, who gives theirs to the one before.
   for seat, author in everyone {
     sheet = one_sided_sheet(if seat == 29 { 28 } else { 29 }, authors: 30, parts: 12)
-    _ = author.send(hand_in_call(author, id, 1, sheet))
+    send_sheet(author, id, 1, sheet)
   }
 
   (id, everyone)

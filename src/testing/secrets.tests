@@ -12,7 +12,7 @@ import ../sheets
 import ../suggestions { SuggestionKey }
 import ./group { Group }
 import ./samples { sample_plan, sheet_of }
-import ./steps { hand_in_call }
+import ./steps { hand_in_call, send_sheet }
 
 // `two_worlds` can't make up these writes by itself. They may end the round, so this reads first.
 pub fn try_more_calls(caller: TestClient, id: Str, author: Str, number: Int = 1) {
@@ -39,6 +39,6 @@ pub fn try_more_calls(caller: TestClient, id: Str, author: Str, number: Int = 1)
 pub fn hand_in_opposites(group: Group, to_ann: Points) -> Reply {
   by_bo: List<Points> = [to_ann, 0, 0, 100 - to_ann]
   by_cy = by_bo.reversed()
-  _ = group.cy.send(hand_in_call(group.cy, group.id, 1, sheet_of(by_cy, by_cy)))
+  send_sheet(group.cy, group.id, 1, sheet_of(by_cy, by_cy))
   group.bo.post_call(hand_in_call(group.bo, group.id, 1, sheet_of(by_bo, by_bo)))
 }
