@@ -11,23 +11,10 @@ import ./testing/group { Group }
 import ./testing/orders { accept_suggestion, acceptances, suggesting }
 import ./testing/steps { rename }
 
-// The last release whose rounds had no names wrote this store. Ann Abel, Bo Diaz, Cy Ng and Di Roy
-// settled "Final" in round 2, after Di had asked for that, and "Collecting" is waiting for Di's
-// sheet. She then became Di Aaron.
-const state_0: [u8] = embed "../test/without_names/state.0"
-const state_1: [u8] = embed "../test/without_names/state.1"
-const state_end: [u8] = embed "../test/without_names/state.end"
-const state_repeats: [u8] = embed "../test/without_names/state.repeats"
-
-fn play_on_old_data(scene: fn()) {
-  files: [(Str, [u8])] = [
-    ("data/state.0", state_0),
-    ("data/state.1", state_1),
-    ("data/state.end", state_end),
-    ("data/state.repeats", state_repeats),
-  ]
-
-  play_on(files, scene)
+// Starts the server on the files in an embedded folder.
+fn play_on_store(store: [(Str, [u8])], scene: fn()) {
+  paths = store.map(((name, _)) => Text("data/{name}"))
+  play_on(List.filled_by(paths.size, at => (paths[at][..], store[at].1)), scene)
 }
 
 // A scene can't check a password that a real server saved.
@@ -40,9 +27,14 @@ fn with_new_password(name: Str) -> TestClient {
 
 fn names_in(round: ShownRound) -> List<Text> { round.seats.map(seat => seat.author.name) }
 
+// The last release whose rounds had no names wrote this store. Ann Abel, Bo Diaz, Cy Ng and Di Roy
+// settled "Final" in round 2, after Di had asked for that, and "Collecting" is waiting for Di's
+// sheet. She then became Di Aaron.
+const store_without_names = embed "../test/without_names/"
+
 test "an earlier release's rounds keep the names that their authors have at the upgrade"
     with scenarios {
-  play_on_old_data(() => {
+  play_on_store(store_without_names, () => {
     di = with_new_password("di")
     at_upgrade: List<Text> = ["Ann Abel", "Bo Diaz", "Cy Ng", "Di Aaron"]
     for name in ["Di Aaron*", "Di Aaron, Gift Author"] {
@@ -64,12 +56,10 @@ test "an earlier release's rounds keep the names that their authors have at the 
 
 // The last release that had no suggestions wrote this store. Its one paper proposes Ann, Bo, Cy and
 // Di, with Bo and Cy billed equally, and Ann and Bo have accepted that.
-const without_suggestions = embed "../test/without_suggestions/"
+const store_without_suggestions = embed "../test/without_suggestions/"
 
 test "an earlier release's round that's awaiting acceptances can take a suggestion" with scenarios {
-  paths = without_suggestions.map(((name, _)) => Text("data/{name}"))
-  files = List.filled_by(paths.size, at => (paths[at][..], without_suggestions[at].1))
-  play_on(files, () => {
+  play_on_store(store_without_suggestions, () => {
     [ann, bo, cy, di] = ["ann", "bo", "cy", "di"].map(name => with_new_password(name)) else never
     group = Group { id: ann.send(Server.overview.papers())[0].id, ann, bo, cy, di }
     group.cy.send(suggesting(group))
