@@ -1,4 +1,4 @@
-// The numbered cases are those of the ticket that asked for a statement.
+// The contribution statement, on the screen and as copied, and against a plain model.
 import calls { Seen }
 import random
 import test_tabs { BrowserTab, css, open_blank_tab }
@@ -66,7 +66,7 @@ const usual: List<Text> = [
   "Also contributed: Di Roy.",
 ]
 
-test "case 1: the statement comes with the last acceptance, and is always the same for everyone"
+test "the statement comes with the last acceptance, and is always the same for everyone"
     with scenarios, test_tabs {
   play(() => {
     group = with_divided_work()
@@ -98,7 +98,7 @@ test "case 1: the statement comes with the last acceptance, and is always the sa
   })
 }
 
-test "case 2: exactly an even share is enough to be named, and a point less isn't"
+test "exactly an even share is enough to be named, and a point less isn't"
     with scenarios, test_tabs {
   (to_ann, line) = each(
     (30, "Writing: Ann Abel (35.0%), Bo Diaz (30.0%), Cy Ng (25.0%)."),
@@ -111,8 +111,7 @@ test "case 2: exactly an even share is enough to be named, and a point less isn'
   })
 }
 
-test "case 3: equal points follow a suggestion that's final, without its marks"
-    with scenarios, test_tabs {
+test "equal points follow a suggestion that's final, without its marks" with scenarios, test_tabs {
   play(() => {
     group = with_divided_work(di_writing: [30, 50, 20, 0])
     group.play_round()
@@ -125,7 +124,7 @@ test "case 3: equal points follow a suggestion that's final, without its marks"
   })
 }
 
-test "case 4: a senior author is named by their points" with scenarios, test_tabs {
+test "a senior author is named by their points" with scenarios, test_tabs {
   play(() => {
     group = with_divided_work()
     group.ann.send(Server.authors.set_senior(group.id, group.id_of("Ann Abel")))
@@ -135,7 +134,7 @@ test "case 4: a senior author is named by their points" with scenarios, test_tab
   })
 }
 
-test "case 5: the figures are the final round's, and an earlier one has no statement"
+test "the figures are the final round's, and an earlier one has no statement"
     with scenarios, test_tabs {
   play(() => {
     var group = with_divided_work()
@@ -149,7 +148,7 @@ test "case 5: the figures are the final round's, and an earlier one has no state
   })
 }
 
-test "case 6: a paper with a single part has no statement, and says why" with scenarios, test_tabs {
+test "a paper with a single part has no statement, and says why" with scenarios, test_tabs {
   play(() => {
     tab = settled(with_full_names())
     expect tab.texts(css(".statement p"))
@@ -171,7 +170,7 @@ test "a paper with three authors has no statement, and says why" with scenarios,
   })
 }
 
-test "case 7: among thirty authors, the exact points decide, and it fits a phone"
+test "among thirty authors, the exact points decide, and it fits a phone"
     with scenarios, test_tabs {
   set_time_limit(2m)
   play(() => {

@@ -1,4 +1,4 @@
-// The numbered cases are those of the ticket that asked for suggestions.
+// Suggesting, accepting and withdrawing an order, by calls and through the page.
 import calls { ExportCall }
 import test_tabs { BrowserTab, css, open_blank_tab }
 import server/scenarios { TestClient, becomes_true, kill, start, wait }
@@ -22,8 +22,7 @@ fn expect_refused(group: Group, caller: TestClient, call: ExportCall<()>, messag
   expect group.paper() == before
 }
 
-test "case 5: a suggestion is refused if it's malformed, a duplicate or its maker's second"
-    with scenarios {
+test "a suggestion is refused if it's malformed, a duplicate or its maker's second" with scenarios {
   play(() => {
     (group, mal) = (with_totals(), joined("mal"))
     mal_id = mal.send(Server.papers.get(mal.send(Server.papers.start(group.paper().plan)))).lead.id
@@ -52,7 +51,7 @@ test "case 5: a suggestion is refused if it's malformed, a duplicate or its make
   })
 }
 
-test "case 6: a senior author stays last, and is billed equally with nobody" with scenarios {
+test "a senior author stays last, and is billed equally with nobody" with scenarios {
   play(() => {
     group = with_full_names()
     group.ann.send(Server.authors.set_senior(group.id, group.id_of("Ann Abel")))
@@ -95,7 +94,7 @@ fn turns(group: Group) -> Text {
   text
 }
 
-test "case 2: acceptances of different orders don't add up, and the first with all is final"
+test "acceptances of different orders don't add up, and the first with all is final"
     with scenarios {
   play(() => {
     group = with_totals()
@@ -145,8 +144,7 @@ test "a suggestion that everyone accepts is final, and then nothing changes" wit
   })
 }
 
-test "case 4: a withdrawn suggestion takes no acceptance, even if it's been made again"
-    with scenarios {
+test "a withdrawn suggestion takes no acceptance, even if it's been made again" with scenarios {
   play(() => {
     group = with_totals()
     group.cy.send(suggesting(group))
@@ -163,7 +161,7 @@ test "case 4: a withdrawn suggestion takes no acceptance, even if it's been made
   })
 }
 
-test "case 7: a change of billing is taken once the suggestion in its way has gone" with scenarios {
+test "a change of billing is taken once the suggestion in its way has gone" with scenarios {
   play(() => {
     group = with_near_tie()
     group.ann.send(accepting_proposed(group))
@@ -221,8 +219,7 @@ test "an account makes fifty suggestions a day, and can still withdraw and accep
 const warning =
   "Everyone else has accepted. If you do too, this order is final and can't be changed."
 
-test "case 1: authors read a suggestion and accept it, and then it's the byline"
-    with scenarios, test_tabs {
+test "authors read a suggestion and accept it, and then it's the byline" with scenarios, test_tabs {
   play(() => {
     group = with_totals()
     group.bo.send(accepting_proposed(group))
@@ -268,7 +265,7 @@ test "case 1: authors read a suggestion and accept it, and then it's the byline"
   })
 }
 
-test "case 3: a suggestion's equal billing is copied, and one that wasn't agreed is marked so"
+test "a suggestion's equal billing is copied, and one that wasn't agreed is marked so"
     with scenarios, test_tabs {
   play(() => {
     group = with_totals()
@@ -317,8 +314,7 @@ test "a suggestion is only withdrawn once its maker confirms" with scenarios, te
   })
 }
 
-test "case 8: a round that ends keeps its suggestions, and the next has none"
-    with scenarios, test_tabs {
+test "a round that ends keeps its suggestions, and the next has none" with scenarios, test_tabs {
   is_left = each(true, false)
   play(() => {
     group = with_totals()
@@ -419,8 +415,7 @@ test "the form says why it's refused, and keeps what was entered" with scenarios
   })
 }
 
-test "case 5: the form and the server refuse a reason that's blank or too long"
-    with scenarios, test_tabs {
+test "the form and the server refuse a reason that's blank or too long" with scenarios, test_tabs {
   play(() => {
     group = with_totals()
     tab = open_form(group, group.di)
