@@ -61,7 +61,20 @@ test "Enter in the empty field adds nobody" with scenarios, test_tabs {
     lead.tab.click(field)
     expect lead.tab.is_visible(hwang)
     lead.tab.press("enter")
+    expect lead.tab.has_text(css("body"), "Added: nobody")
     expect lead.invite().is_empty()
+  })
+}
+
+test "Enter on an address that's already chosen doesn't pick a coauthor" with scenarios, test_tabs {
+  play(() => {
+    lead = lead_who_knows_hwang()
+    for _ in 0..2 {
+      lead.tab.type(field, "wang@example.com")
+      lead.tab.press("enter")
+    }
+
+    expect lead.invite() == ["wang@example.com"]
   })
 }
 
@@ -115,13 +128,13 @@ test "an earlier coauthor is picked by a click, a tap, or Down and Enter"
 
 test "a coauthor who was passed with the arrows isn't picked once a list is pasted"
     with scenarios, test_tabs {
-  is_repeat = each(false, true)
+  (is_repeat, pastes) = (each(false, true), each(1, 2))
   play(() => {
     lead = lead_who_knows_hwang()
     if is_repeat { lead.tab.paste(field, "bo@example.com, cy@example.com") }
     lead.tab.click(field)
     lead.tab.press("arrowdown")
-    lead.tab.paste(field, "bo@example.com, cy@example.com")
+    for _ in 0..pastes { lead.tab.paste(field, "bo@example.com, cy@example.com") }
     lead.tab.press("enter")
     expect lead.invite() == ["bo@example.com", "cy@example.com"]
   })

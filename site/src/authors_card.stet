@@ -1,13 +1,12 @@
 // A paper's authors and invitations, before a round.
 import avatar { Avatar }
 import icons { Icon }
-import text_search
-import widgets/combobox { MultiSelect, Option }
 import widgets/dialog
 import widgets/menus { Menu, MenuItem }
 import ../../src/authors { Author }
 import ../../src/invitations
 import ../../src/papers { ShownPaper }
+import ./invite_form { InviteForm }
 
 pub view AuthorsCard(paper: ShownPaper) {
   <section class="card stack">
@@ -94,75 +93,4 @@ view InvitedRow(paper: ShownPaper, address: Str) {
       </button>
     }
   </li>
-}
-
-const invite_hint = "Type an address, and press Enter."
-
-view InviteForm(paper: ShownPaper) {
-  var chosen: List<Option> = []
-  var typed = ""
-  live known = Server.authors.known()
-
-  // An option that the arrows have reached stays active for as long as it's unchanged, even once a
-  // list is pasted. So each search adds a space to the labels, which doesn't show.
-  var padding = ""
-  live suggestions = (@known else [])
-    .filter(it => not paper.authors.has(it) and not paper.invited.has(it.email))
-    .map(it => Option { value: it.email, label: "{it.name} ({it.email})" })
-    .filter(option => text_search.contains(option.label, @typed))
-    .map(option => Option { ..option, label: "{option.label}{@padding}" })
-
-  // MultiSelect makes its first option active, and Enter picks that, so it mustn't be a coauthor.
-  live offered = if @suggestions.is_empty() { [] } else { [as_typed(@typed)] + @suggestions }
-
-  <form
-    class="invite"
-    on.submit={
-      await Server.invitations.invite(paper.id, @chosen.map(option => option.value))
-      @chosen = []
-    }
-  >
-    <MultiSelect
-      aria-label="Invite coauthors"
-      placeholder="Type or paste email addresses"
-      no_options={invite_hint}
-      allows_custom={true}
-      options={@offered}
-      chosen={@chosen}
-      on.search={
-        @typed = value
-        @padding += " "
-      }
-      on.change={@chosen = tidied(value)}
-    >
-      view row(option) {
-        if option != as_typed(@typed) {
-          {option.label}
-        } else if @typed.is_blank() {
-          <span class="muted">{invite_hint}</span>
-        } else {
-          "Add “{option.label}”"
-        }
-      }
-    </MultiSelect>
-    <button><Icon name={icons.user_plus}/>"Invite"</button>
-  </form>
-}
-
-// The option that adds what's in the field. MultiSelect leaves out an option whose value is already
-// chosen, so this one's starts with a space. If it's blank, a screen reader says "Added: nobody".
-fn as_typed(text: Str) -> Option {
-  Option { value: " {text}", label: if text.is_blank() { "nobody" } else { text.trim() } }
-}
-
-// Takes off the spaces that were added, and drops what's then blank or a repeat.
-fn tidied(options: [Option]) -> List<Option> {
-  var kept = List<Option>()
-  for option in options {
-    value = option.value.trim()
-    if value.is_empty() or kept.any(other => other.value == value) { continue }
-    kept.push(Option { value, label: option.label.trim() })
-  }
-
-  kept
 }
