@@ -108,170 +108,175 @@ pub State is saved_state.Stored {
   // This runs after every change, whichever mutation, job or sign-up made it. If a rule is broken,
   // nothing is saved. Each `proved require` says that no mutation can break that rule.
   fn rules(before: State, after: State, edit tx: saved_state.Tx) {
-    State { profiles, usage: _, papers: _, past_rounds: _, times_enabled: _, sheets: _ } = after
+    // A new table won't compile until it's listed here, as a reminder to give it rules.
+    State { profiles: _, usage: _, papers: _, past_rounds: _, times_enabled: _, sheets: _ } = after
 
+    // ## rules/upgrade.stet
     // An upgrade does this once to each old round, even one that has ended or is final.
     if rules.only_names_old_rounds(before, after) { return }
 
-    only_own_profile =
-      profiles.all_changes(before.profiles, (member_id, _, _) => member_id == tx.user_id)
+    user = copy tx.user_id
+
+    // ## rules/profiles.stet
     tx.guard_rule(
       "only staff can set someone else's profile",
-      only_own_profile or tx.role >= Role.staff.rank(),
+      rules.profiles_are_own(user, tx.role, before, after),
     )
 
-    same_email = profiles.all_changes(before.profiles, (_, was, now) => {
-      was is none or now is none or now?.email == was?.email
-    })
+    tx.guard_rule("a profile's address never changes", rules.address_stays(before, after))
 
-    tx.guard_rule("a profile's address never changes", same_email)
-
-    user = copy tx.user_id
-    kept_strangers_out =
+    // ## rules/authors.stet
+    only_authors_act =
       tx.keeps_rule("a stranger can't change a paper", rules.only_authors_act(user, before, after))
-    proved require kept_strangers_out
+    proved require only_authors_act
 
-    kept_joining = tx.keeps_rule(
+    joins_by_invitation = tx.keeps_rule(
       "an author was invited, and chose to join",
       rules.joins_by_invitation(user, before, after),
     )
-    proved require kept_joining
+    proved require joins_by_invitation
 
-    kept_seats = tx.keeps_rule("nobody is listed twice", rules.nobody_has_two_seats(before, after))
-    proved require kept_seats
+    nobody_has_two_seats =
+      tx.keeps_rule("nobody is listed twice", rules.nobody_has_two_seats(before, after))
+    proved require nobody_has_two_seats
 
-    kept_authors = tx.keeps_rule(
+    nobody_is_pushed_out = tx.keeps_rule(
       "nobody is taken off a paper after a round",
       rules.nobody_is_pushed_out(user, before, after),
     )
-    proved require kept_authors
+    proved require nobody_is_pushed_out
 
-    kept_lead = tx.keeps_rule(
+    only_lead_decides = tx.keeps_rule(
       "only the lead prepares or opens a round",
       rules.only_lead_decides(user, before, after),
     )
-    proved require kept_lead
+    proved require only_lead_decides
 
-    kept_calling_off = tx.keeps_rule(
+    only_lead_calls_off = tx.keeps_rule(
       "only the lead calls off a round",
       rules.only_lead_calls_off(user, before, after),
     )
-    proved require kept_calling_off
+    proved require only_lead_calls_off
 
-    kept_leaving = tx.keeps_rule(
+    leaving_settles_nothing = tx.keeps_rule(
       "leaving ends the round, and settles nothing",
       rules.leaving_settles_nothing(before, after),
     )
-    proved require kept_leaving
+    proved require leaving_settles_nothing
 
-    kept_round =
+    // ## rules/rounds.stet
+    round_is_fixed =
       tx.keeps_rule("a round's plan and authors don't change", rules.round_is_fixed(before, after))
-    proved require kept_round
+    proved require round_is_fixed
 
-    kept_names = tx.keeps_rule(
+    names_are_kept = tx.keeps_rule(
       "a round keeps the names that it opened with",
       rules.names_are_kept(before, after),
     )
-    proved require kept_names
+    proved require names_are_kept
 
-    kept_record =
+    rounds_stay_on_record =
       tx.keeps_rule("an earlier round stays on record", rules.rounds_stay_on_record(before, after))
-    proved require kept_record
+    proved require rounds_stay_on_record
 
-    kept_endings = tx.keeps_rule(
+    endings_are_own = tx.keeps_rule(
       "the record says who ended a round, when and how",
       rules.endings_are_own(user, tx.now, before, after),
     )
-    proved require kept_endings
+    proved require endings_are_own
 
-    kept_sheets = tx.keeps_rule(
+    // ## rules/sheets.stet
+    sheets_are_own = tx.keeps_rule(
       "only its author changes a sheet, and only in time",
       rules.sheets_are_own(user, before, after),
     )
-    proved require kept_sheets
+    proved require sheets_are_own
 
-    kept_points = tx.keeps_rule(
+    sheets_are_valid = tx.keeps_rule(
       "a sheet gives every point to the others",
       rules.sheets_are_valid(before, after),
     )
-    proved require kept_points
+    proved require sheets_are_valid
 
-    kept_handed_in = tx.keeps_rule(
+    handed_in_means_saved = tx.keeps_rule(
       "a sheet counts as handed in just when it's saved",
       rules.handed_in_means_saved(before, after),
     )
-    proved require kept_handed_in
+    proved require handed_in_means_saved
 
-    kept_totals = tx.keeps_rule(
+    totals_wait_for_all = tx.keeps_rule(
       "totals wait for every sheet, and then stay",
       rules.totals_wait_for_all(before, after),
     )
-    proved require kept_totals
+    proved require totals_wait_for_all
 
-    kept_ranking = tx.keeps_rule(
+    ranking_is_of_sheets = tx.keeps_rule(
       "a proposal ranks its own round's sheets",
       rules.ranking_is_of_sheets(before, after),
     )
-    proved require kept_ranking
+    proved require ranking_is_of_sheets
 
-    kept_acceptances = tx.keeps_rule(
+    // ## rules/orders.stet
+    accepts_for_self = tx.keeps_rule(
       "an acceptance is its author's own, of this billing",
       rules.accepts_for_self(user, tx.now, before, after),
     )
-    proved require kept_acceptances
+    proved require accepts_for_self
 
-    kept_standing = tx.keeps_rule(
+    acceptances_stand = tx.keeps_rule(
       "an acceptance stands until the billing changes",
       rules.acceptances_stand(before, after),
     )
-    proved require kept_standing
+    proved require acceptances_stand
 
-    kept_billing = tx.keeps_rule(
+    billing_is_own = tx.keeps_rule(
       "a round says who last changed its billing",
       rules.billing_is_own(user, before, after),
     )
-    proved require kept_billing
+    proved require billing_is_own
 
-    kept_makers = tx.keeps_rule(
+    suggestions_are_own = tx.keeps_rule(
       "a suggestion and its acceptances are their authors' own, and it's never edited",
       rules.suggestions_are_own(user, tx.now, before, after),
     )
-    proved require kept_makers
+    proved require suggestions_are_own
 
-    kept_suggestions = tx.keeps_rule(
+    suggestions_stand = tx.keeps_rule(
       "a suggestion and its acceptances stand until its maker withdraws it",
       rules.suggestions_stand(user, before, after),
     )
-    proved require kept_suggestions
+    proved require suggestions_stand
 
-    kept_orders = tx.keeps_rule(
+    suggestions_are_valid = tx.keeps_rule(
       "a suggestion lists each author once, with any senior author last and apart",
       rules.suggestions_are_valid(before, after),
     )
-    proved require kept_orders
+    proved require suggestions_are_valid
 
-    kept_offers = tx.keeps_rule(
+    offers_stay_distinct = tx.keeps_rule(
       "no two orders on offer are the same, or by the same author",
       rules.offers_stay_distinct(before, after),
     )
-    proved require kept_offers
+    proved require offers_stay_distinct
 
-    kept_one = tx.keeps_rule("at most one order is final", rules.one_order_is_final(before, after))
-    proved require kept_one
+    one_order_is_final =
+      tx.keeps_rule("at most one order is final", rules.one_order_is_final(before, after))
+    proved require one_order_is_final
 
-    kept_final = tx.keeps_rule("a final order never changes", rules.final_stays(before, after))
-    proved require kept_final
+    final_stays = tx.keeps_rule("a final order never changes", rules.final_stays(before, after))
+    proved require final_stays
 
-    kept_limits = tx.keeps_rule(
+    // ## rules/allowances.stet
+    usage_is_limited = tx.keeps_rule(
       "a day's counts only go up, and stay within their limits",
       rules.usage_is_limited(user, tx.now, before, after),
     )
-    proved require kept_limits
+    proved require usage_is_limited
 
-    kept_counts = tx.keeps_rule(
+    growth_is_counted = tx.keeps_rule(
       "whatever adds a paper, a round or mail is counted",
       rules.growth_is_counted(user, tx.now, before, after),
     )
-    proved require kept_counts
+    proved require growth_is_counted
   }
 }
