@@ -1,8 +1,8 @@
 .byline { font: clamp(1.3rem, 2.4vw, 1.7rem)/1.4 var(--font-heading) }
-.credit { display: inline-block; overflow-wrap: anywhere }
+.marked-name { display: inline-block; overflow-wrap: anywhere }
 
 /* A comma hangs in its box's padding, so it still fits after a long name that fills its last line. */
-.credit:not(:last-child) { padding-inline-end: .33em }
+.marked-name:not(:last-child) { padding-inline-end: .33em }
 .comma { letter-spacing: -.33em }
 
 sup { color: var(--primary-text); line-height: 0 }

@@ -2,13 +2,13 @@
 import icons { Icon }
 import widgets/toasts
 import ../../src/shown_round { ShownRound }
-import ./billing { Credit }
+import ./billing { MarkedName }
 import ./manuscript
 
-pub view Byline(credited: [Credit]) {
+pub view Byline(marked: [MarkedName]) {
   <div>
-    <p class="byline"><Names credited={credited}/></p>
-    for note in billing.footnotes(credited) {
+    <p class="byline"><Names marked={marked}/></p>
+    for note in billing.footnotes(marked) {
       <p class="footnote muted">"{note.mark} {note.text}"</p>
     }
   </div>
@@ -16,23 +16,23 @@ pub view Byline(credited: [Credit]) {
 
 // Each name is in a box with its mark and its comma, so they go to a new line together. The boxes
 // also keep two names that are written from right to left from changing places.
-pub view Names(credited: [Credit]) {
-  for at, credit in credited key at {
+pub view Names(marked: [MarkedName]) {
+  for at, author in marked key at {
     if at > 0 { " " }
-    <span class="credit">
-      <bdi>{credit.name}</bdi>
-      if not credit.mark.is_empty() { <sup>{credit.mark}</sup> }
-      if at < credited.size - 1 { <span class="comma">","</span> }
+    <span class="marked-name">
+      <bdi>{author.name}</bdi>
+      if not author.mark.is_empty() { <sup>{author.mark}</sup> }
+      if at < marked.size - 1 { <span class="comma">","</span> }
     </span>
   }
 }
 
-pub view CopyButtons(credited: [Credit]) {
+pub view CopyButtons(marked: [MarkedName]) {
   <div class="row copy">
-    <button class="primary" on.click={await copy_out(manuscript.as_text(credited))}>
+    <button class="primary" on.click={await copy_out(manuscript.as_text(marked))}>
       <Icon name={icons.clipboard}/>"Copy as text"
     </button>
-    <button on.click={await copy_out(manuscript.as_latex(credited))}>"Copy as LaTeX"</button>
+    <button on.click={await copy_out(manuscript.as_latex(marked))}>"Copy as LaTeX"</button>
   </div>
 }
 

@@ -69,7 +69,7 @@ view PaperCard(paper: ListedPaper) {
   <li class="card">
     <div>
       <h2><a href="/papers/{paper.id}">{paper.title}</a></h2>
-      <p class="muted"><Names credited={billing.credits(paper.authors, [])}/></p>
+      <p class="muted"><Names marked={billing.marked_names(paper.authors, [])}/></p>
     </div>
     <div class="row">
       if paper.is_your_turn { <span class="badge primary">"Your turn"</span> }

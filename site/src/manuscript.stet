@@ -1,20 +1,20 @@
 // A final order, written out to paste into a manuscript.
-import ./billing { Credit, footnotes }
+import ./billing { MarkedName, footnotes }
 
-pub fn as_text(credited: [Credit]) -> Text {
-  var text = credited.map(it => "{it.name}{it.mark}").join(", ")
-  for note in footnotes(credited) { text.add("\n{note.mark} {note.text}") }
+pub fn as_text(marked: [MarkedName]) -> Text {
+  var text = marked.map(it => "{it.name}{it.mark}").join(", ")
+  for note in footnotes(marked) { text.add("\n{note.mark} {note.text}") }
   text
 }
 
 // The first author in a group has its footnote, and the rest refer to that by its number.
-pub fn as_latex(credited: [Credit]) -> Text {
-  notes = footnotes(credited)
+pub fn as_latex(marked: [MarkedName]) -> Text {
+  notes = footnotes(marked)
   var entries = List<Text>()
-  for at, credit in credited {
-    var entry = escaped(credit.name)
-    if notes.find_where(note => note.mark == credit.mark) is some(number) {
-      is_first = at == 0 or credited[at - 1].mark != credit.mark
+  for at, author in marked {
+    var entry = escaped(author.name)
+    if notes.find_where(note => note.mark == author.mark) is some(number) {
+      is_first = at == 0 or marked[at - 1].mark != author.mark
       entry.add(
         if is_first {
           "\\thanks\{{escaped(notes[number].text)}}"

@@ -20,8 +20,8 @@ fn run_of(blanks: [Blank]) -> Text { blanks.map(blank => Text(blank.text)).join(
 
 // Both forms of a byline in which Bo has this name.
 fn copies(name: Str) -> List<Text> {
-  credited = billing.credits([Text(name), "Ann Abel", "Cy Ng"], [0])
-  [as_text(credited), as_latex(credited)]
+  marked = billing.marked_names([Text(name), "Ann Abel", "Cy Ng"], [0])
+  [as_text(marked), as_latex(marked)]
 }
 
 test "however a name is spaced, it's copied with one space between its words and none around them" (

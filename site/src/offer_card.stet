@@ -1,7 +1,7 @@
 // The card for an order on offer. ProposedCard and SuggestionCard add what's theirs alone.
 import locale
 import ../../src/shown_round { ShownRound }
-import ./billing { Credit }
+import ./billing { MarkedName }
 import ./byline { Byline, CopyButtons }
 import ./offers { Kind, Offer, Status }
 
@@ -13,7 +13,7 @@ pub view OfferCard(
   children: view(),
   buttons: view(),
 ) {
-  live credited = offers.credits_in(round, offer.order)
+  live marked = offers.marked_names_in(round, offer.order)
 
   <section
     class="card stack"
@@ -22,10 +22,10 @@ pub view OfferCard(
     class.settled={offer.status is :final}
   >
     <h2 class="eyebrow">{heading(offer.kind, offer.status, round.number)}</h2>
-    <Byline credited={@credited}/>
+    <Byline marked={@marked}/>
     children()
     if offer.status is :final {
-      <Settled round={round} offer={offer} credited={@credited}/>
+      <Settled round={round} offer={offer} marked={@marked}/>
     } else if lists_acceptances {
       <AcceptedBy round={round} offer={offer}/>
     }
@@ -45,12 +45,12 @@ fn heading(kind: Kind, status: Status, number: Int) -> Text {
   }
 }
 
-view Settled(round: ShownRound, offer: Offer, credited: [Credit]) {
+view Settled(round: ShownRound, offer: Offer, marked: [MarkedName]) {
   if offer.accepted.values().max() is some(settled) {
     <p class="muted">
       "All {round.seats.size} authors accepted round {round.number}, the last on {locale.moment_date(settled, :long)}."
     </p>
-    <CopyButtons credited={credited}/>
+    <CopyButtons marked={marked}/>
   }
 }
 

@@ -3,7 +3,7 @@
 import ../../src/authors { Author }
 import ../../src/round { Order }
 import ../../src/shown_round { ShownProposal, ShownRound, ShownSuggestion }
-import ./billing { Credit }
+import ./billing { MarkedName }
 
 pub type Kind = proposed | suggested
 
@@ -43,9 +43,9 @@ pub fn Offer.is_awaiting_me(self, round: ShownRound) -> Bool {
   round.seats.any(seat => seat.author.is_you and not @accepted.has(seat.author.id))
 }
 
-pub fn credits_in(round: ShownRound, order: Order) -> List<Credit> {
+pub fn marked_names_in(round: ShownRound, order: Order) -> List<MarkedName> {
   names = order.authors.map(id => author_in(round, id).name)
-  billing.credits(names, order.equal_billing.keys())
+  billing.marked_names(names, order.equal_billing.keys())
 }
 
 pub fn author_in(round: ShownRound, id: Str) -> Author {

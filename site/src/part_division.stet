@@ -11,15 +11,15 @@ pub view PartDivision(round: ShownRound, at: Int, own_seat: Int, edit row: Draft
   live part = round.plan.parts[at]
 
   fn divide(rough: [Points]) {
-    for seat, share in dividing.scaled(rough, own_seat) { @row[seat].set(share) }
+    for position, share in dividing.scaled(rough, own_seat) { @row[position].set(share) }
   }
 
   <section class="card stack" aria-label={@part.name}>
     <header><PartHeading plan={round.plan} at={at}/><Balance row={@row} role="status"/></header>
-    for seat, place in round.seats if seat != own_seat key seat {
-      name = place.author.label
+    for position, seat in round.seats if position != own_seat key position {
+      name = seat.author.label
       <div class="division">
-        <span class="who"><Avatar name={place.author.name}/><span>{name}</span></span>
+        <span class="who"><Avatar name={seat.author.name}/><span>{name}</span></span>
         // The field beside it does the same job for a keyboard.
         <input
           type="range"
@@ -27,13 +27,13 @@ pub view PartDivision(round: ShownRound, at: Int, own_seat: Int, edit row: Draft
           max="100"
           tabindex="-1"
           aria-label="Slider for {name}, {@part.name}"
-          value={@row[seat].value() else 0}
-          on.input={if Points.of(value) is some(points) { @row[seat].set(points) }}
+          value={@row[position].value() else 0}
+          on.input={if Points.of(value) is some(points) { @row[position].set(points) }}
         />
         <input
           inputmode="numeric"
           aria-label="Points for {name}, {@part.name}"
-          value={edit @row[seat]}
+          value={edit @row[position]}
         />
       </div>
     }

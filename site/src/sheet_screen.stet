@@ -103,10 +103,10 @@ view SheetRecord(own: OwnSheet) {
       <section class="card stack">
         <PartHeading plan={own.round.plan} at={at}/>
         <ul class="checklist">
-          for seat, place in own.round.seats if seat != own.seat key seat {
+          for position, seat in own.round.seats if position != own.seat key position {
             <li>
-              <span>{place.author.label}</span>
-              <span class="number">{own.sheet.points[at][seat]}</span>
+              <span>{seat.author.label}</span>
+              <span class="number">{own.sheet.points[at][position]}</span>
             </li>
           }
         </ul>

@@ -47,7 +47,7 @@ view SuggestionForm(id: Str, round: ShownRound, proposal: ShownProposal) {
     <OrderFields round={round} order={edit @order}/>
     <div class="preview stack">
       <h2 class="eyebrow">"Preview"</h2>
-      <Byline credited={offers.credits_in(round, @order)}/>
+      <Byline marked={offers.marked_names_in(round, @order)}/>
     </div>
     <div>
       <label>
