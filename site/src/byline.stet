@@ -1,8 +1,8 @@
 // The authors in order, as they'd appear under the paper's title.
 import icons { Icon }
-import widgets/toasts
 import ../../src/shown_round { ShownRound }
 import ./billing { MarkedName }
+import ./copying { copy_out }
 import ./manuscript
 
 pub view Byline(marked: [MarkedName]) {
@@ -29,23 +29,11 @@ pub view Names(marked: [MarkedName]) {
 
 pub view CopyButtons(marked: [MarkedName]) {
   <div class="row copy">
-    <button class="primary" on.click={await copy_out(manuscript.as_text(marked))}>
+    <button class="primary" on.click={await copy_out(manuscript.as_text(marked), what: "names")}>
       <Icon name={icons.clipboard}/>"Copy as text"
     </button>
-    <button on.click={await copy_out(manuscript.as_latex(marked))}>"Copy as LaTeX"</button>
+    <button on.click={await copy_out(manuscript.as_latex(marked), what: "names")}>
+      "Copy as LaTeX"
+    </button>
   </div>
-}
-
-pub fn copy_out(text: Str, what: Str = "names") {
-  if await Clipboard.write(text) {
-    toasts.show("Copied.", kind: :success)
-  } else {
-    toasts.show("Your browser didn't allow copying. Select the {what} instead.", kind: :error)
-  }
-}
-
-pub view SeniorNote(round: ShownRound) {
-  if round.senior is some(name) {
-    <small class="muted">"As senior author, {name} is listed last whatever the totals."</small>
-  }
 }

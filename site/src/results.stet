@@ -4,9 +4,9 @@ import icons { Icon }
 import extra/data_table
 import ../../share/plan { Plan }
 import ../../src/shown_round { Place, ShownRound }
-import ./byline { SeniorNote }
 import ./credit_chart { CreditChart }
 import ./figures { percent }
+import ./senior_note { SeniorNote }
 
 pub view CreditCard(round: ShownRound, places: [Place]) {
   <section class="card stack">

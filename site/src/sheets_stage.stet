@@ -4,8 +4,8 @@ import ../../src/papers { ShownPaper }
 import ../../src/rounds
 import ../../src/shown_round { ShownRound }
 import ./authors_card { AuthorRow }
-import ./byline { SeniorNote }
 import ./reason_dialog { ReasonDialog }
+import ./senior_note { SeniorNote }
 
 pub view SheetsStage(paper: ShownPaper, round: ShownRound) {
   live missing = round.seats.filter(seat => not seat.has_handed_in).map(seat => seat.author)

@@ -1,7 +1,7 @@
 // Who did what, below a final order.
 import icons { Icon }
 import ../../src/statement { Contributions, Statement }
-import ./byline { copy_out }
+import ./copying { copy_out }
 import ./statement_lines
 
 // This draws nothing until the order is final.
