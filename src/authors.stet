@@ -3,6 +3,7 @@ import calls
 import unicode
 import server/backend { Tx, User }
 import server/store
+import ../share/spacing
 import ./access
 import ./paper { Paper }
 import ./round { Names }
@@ -62,7 +63,7 @@ fn has_namesake(id: Str, name: Str, among: Names) -> Bool {
   among.any((other, other_name) => other != id and as_read(other_name) == key)
 }
 
-fn as_read(name: Str) -> Text { unicode.name_key(unicode.words(name).join(" ")) }
+fn as_read(name: Str) -> Text { unicode.name_key(spacing.collapsed(name)) }
 
 // Everyone who shares a paper with the user, to suggest for the next one.
 export query known(user: User, db: State) -> List<Author> {

@@ -4,11 +4,11 @@ import error
 import json { Json }
 import logging
 import smtp
-import unicode
 import server/backend { Tx }
 import server/jobs
 import server/mail
 import server/store
+import ../share/spacing { collapsed }
 import ./account
 import ./mail_settings { Mailer }
 import ./state { database, State }
@@ -97,7 +97,7 @@ fn text_of(db: State, site_url: Href, notice: Notice) -> Text? {
 
   link: Href = if is_author { "{site_url}/papers/{notice.paper}" } else { "{site_url}/" }
   heading: Text =
-    "“{one_line(paper.plan.title)}”, led by {one_line(account.name_of(db, paper.lead))}"
+    "“{collapsed(paper.plan.title)}”, led by {collapsed(account.name_of(db, paper.lead))}"
   "{heading}\n\n{notice.event.text}\n\n{link}\n"
 }
 
@@ -119,5 +119,3 @@ pub fn mail_tells_no_results(
   _ = db.papers.update(id, paper => { paper.round = none })
   before == text_of(db, site_url, notice)
 }
-
-fn one_line(text: Str) -> Text { unicode.words(text).join(" ") }

@@ -1,9 +1,9 @@
 // Opening a round, and ending one so that there can be another.
 import calls { Seen }
-import unicode
 import extra/text_order
 import server/backend { Tx, User }
 import ../share/plan { Plan }
+import ../share/spacing
 import ./access
 import ./authors { current_names, name_in }
 import ./news
@@ -88,8 +88,9 @@ fn by_name(ids: [Text], names: Names) -> List<Text> {
 
 // Journals sort by family name, which is most often the last word.
 fn alphabetical_key(name: Str) -> (Text, Text) {
-  words = unicode.words(name)
-  (text_order.sort_key(words.last() else ""), text_order.sort_key(words.join(" ")))
+  whole = spacing.collapsed(name)
+  last_word = whole.cut_last(' ').1 else whole
+  (text_order.sort_key(last_word), text_order.sort_key(whole))
 }
 
 export mutation call_off(

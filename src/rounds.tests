@@ -17,6 +17,11 @@ test "names are sorted by their last word, whatever its case" {
     == ["Bo adams", "Zoe de Boer", "Al Young", "Ann Young"]
 }
 
+test "any kind of space ends a word, and a name may have only one" {
+  names = ["Al\u{a0}Young", "Bo\u{3000}Diaz\n", "Cher", " Ann \t Young"]
+  expect names.sorted_by(name => alphabetical_key(name)) == [names[2], names[1], names[0], names[3]]
+}
+
 test "an accent doesn't move a name to the end of the alphabet" {
   names = ["Wei Zhou", "Ece Özdemir", "Jan Łuczak", "Bo Brown", "Ana Álvarez", "Pia Park"]
   expect names.sorted_by(name => alphabetical_key(name))

@@ -1,6 +1,6 @@
 // Works out the footnote marks for authors who have equal billing.
 import locale
-import ./spacing
+import ../../share/spacing
 
 // `name` is spaced as it's shown and copied. `mark` is "" for an author who shares their billing
 // with nobody.

@@ -1,6 +1,6 @@
 // The wording of a contribution statement, which the screen and the copied text share.
 import ../../src/statement { Contributions }
-import ./spacing
+import ../../share/spacing
 
 pub data Line { heading: Text, entries: List<Entry> }
 
