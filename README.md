@@ -1,113 +1,90 @@
 # Byline
 
-A web app in which coauthors settle the author order of a paper. The lead lists the parts of the work and weights them. Every author privately divides a hundred points per part among the others. When the last sheet is in, Byline proposes an order and points out near ties, for which anyone can propose equal billing. Any author can also suggest another order beside it, or ask for another round. The first order that every author accepts is final. It comes with a statement of who did what, to copy, unless the paper has a single part or only three authors.
+Byline is a web app in which coauthors settle the author order of a paper. The paper's lead lists the parts of the work and gives each a weight. Every author then privately divides a hundred points for each part among the others. When the last sheet of points is in, Byline proposes an order and points out near ties that might deserve equal billing. Any author can accept that order, suggest another or ask for another round. The first order that they all accept is final, and is ready to copy into the manuscript.
 
-SPEC.md is the brief. NOTES.md has who may do what, and the rest of the rules.
+SPEC.md is the brief, and NOTES.md has the rest of the rules. If you're going to change the code, start with AGENTS.md.
 
-## Running it
-    stet run --watch    # serves it at http://127.0.0.1:8081, and needs Node 22.15 or later
-    stet test           # checks the code and runs its tests
-    stet prove          # proves the claims
-    stet accept         # records the saved types, after they change
-    stet release        # writes a release of the server, with the page in it, to out/
+## Settling a paper
+You need Stet, and Node 22.15 or later. Run this in the project's folder, wait until it says to open http://127.0.0.1:8081, and do so.
 
-It starts with no settings and no data, and then prints its mail, including the code to join. A round needs three authors, so to try one, join from three browser profiles.
+    stet run --watch
 
-Anyone can join, unless share/joining.stet says otherwise. An admin is optional. At /people, staff invite members and disable them, and admins give roles and can demote or disable each other. Neither role can see other people's papers.
+The server needs no settings. It saves in data/, and prints its mail in the terminal instead of sending it. A round needs at least three authors, and this example has four. To play them all, use a browser profile for each, or sign out and in between them.
 
-An author is an account, and one person could hold two, such as ann@example.com and ann+2@example.com. They could then give themselves points, so authors should check each other's addresses before they accept an order.
+1. **Ann joins.** She presses "Create an account", enters ann@example.com, the name Ann Abel and the password `a-password`, and presses "Join". The terminal prints a code below "Your code to join". She enters that, and presses "Join" again.
+2. **She starts the paper.** She presses "Start a paper" and enters the title Moss on Mars. She removes the parts "Ideas and design" and "Analysis", gives Experiments a weight of 70 and Writing 30, and presses "Start the paper".
+3. **She invites the others.** She pastes `bo@example.com, cy@example.com, di@example.com` into "Invite coauthors", and presses "Invite". Bo Diaz, Cy Ng and Di Roy create their accounts as she did, and each presses "Join the paper".
+4. **Everyone gives points.** Ann presses "Open round 1". Each author presses "Fill in my sheet" on the paper's screen, enters their two rows from this table, and presses "Hand in my sheet".
 
-To invite several people at once, separate their addresses with commas, as in `bo@example.com, Cy Ng <cy@example.com>`. Semicolons, tabs and line breaks work too, but a space or the word "and" doesn't. If a name has a comma in it, put the name in double quotes. If any entry isn't an address, or has two different ones, nobody in the list is invited and the lead is told why.
+   | From | Part | To Ann | To Bo | To Cy | To Di |
+   |-|-|-|-|-|-|
+   | Ann | Experiments | | 60 | 30 | 10 |
+   | Ann | Writing | | 20 | 40 | 40 |
+   | Bo | Experiments | 20 | | 60 | 20 |
+   | Bo | Writing | 80 | | 10 | 10 |
+   | Cy | Experiments | 10 | 70 | | 20 |
+   | Cy | Writing | 70 | 10 | | 20 |
+   | Di | Experiments | 30 | 50 | 20 | |
+   | Di | Writing | 60 | 10 | 30 | |
 
-An address with letters beyond A to Z, such as josé@example.com, can have an account but can't be invited to a paper. Nor can one with an unusual symbol or domain, such as a!b@example.com or bo@1.2.3.4.
+5. **The shares appear with the last sheet.** Bo has 34.5% of the credit, Ann 26.3%, Cy 25.3% and Di 14.0%, so that's the proposed order. Bo, for one, got 180 of the 400 points for Experiments and 40 of the 400 for Writing, and 0.7 × 45% + 0.3 × 10% is 34.5%.
+6. **They agree.** Ann and Cy are in a near tie, so Di presses "Bill equally". Each author then opens the paper and presses "Accept this order", and it's final. "Copy as text" gives the byline:
 
-## What's proved
-The proofs trust Stet's store and its sign-in, and say nothing about a call that crashes.
+       Bo Diaz, Ann Abel*, Cy Ng*, Di Roy
+       * Ann Abel and Cy Ng contributed equally.
 
-### Saved data
-No call to the server can break these rules, even one that's added later, and they're also checked on every change (src/rules.stet). Their one exception is the upgrade that gives an earlier release's rounds their authors' current names (src/upgrade.stet). They don't vouch for data that was edited outside the server.
-- A saved sheet gives exactly a hundred points for each part, and none to its author. Only that author saves it, and only while its round has no totals. They count as having handed in from then on, and not before.
-- A round has totals only when every author's sheet is saved. Its ranking is the one that those sheets, its weights and its senior author give, and it doesn't change afterward.
-- Nobody accepts for someone else. An acceptance stands until its own order's billing changes, its suggestion is withdrawn or the round ends, and doesn't carry over to another order.
-- A paper counts as final exactly when all its authors have accepted one and the same order on offer. No change makes two orders final, and a final paper never changes.
-- A suggestion lists each of its round's authors exactly once and nobody else, with any senior author last and billed equally with nobody. No change makes two orders on offer the same, or gives an author two suggestions.
-- A suggestion is made after the totals are out, in its maker's own name and with their acceptance alone. Its number is never used again in that round. It's never edited, and only its maker can withdraw it.
-- The proposed order's equal billing starts with just the exact ties, apart from any with the senior author, and the round records who last changed it.
-- A round opens with the names that its authors have then. Those don't change, and nor do its parts, weights and authors. A round that ends stays on record as it stood until its paper is deleted, with who ended it, when, and whether they did so by leaving.
-- When an author leaves, any open round ends, so nobody's leaving brings out totals or makes an order final.
-- A stranger can't change a paper. Only the lead changes its plan, invites people, withdraws someone else's invitation, or opens a round. Before the totals are out, anyone else can only end a round by leaving.
-- Nobody becomes an author of someone else's paper without being invited and joining, or is listed twice. Once its first round has opened, nobody can take someone else off a paper. An author here is an account. Reading the addresses that the lead types, and matching each to the right account, is only tested.
-- Starting a paper, opening a round, making a suggestion, inviting, and undoing an acceptance by changing the billing each count against the caller's daily limit. No count passes its limit, or goes down during its day. A call that changed several papers might count only once, though there's no such call today.
+   "Copy the statement" gives who did what:
 
-### The ranking
-These hold for any complete set of valid sheets (src/ranking.stet), and so for every order that's proposed.
-- An author's points for each part are the sum of what the others gave them, and their total adds those up by weight. Whatever they put on their own sheet, they get the same points and the same total, out of the same whole. Their sheet can still change their place, since it moves the others' totals.
-- The order lists each author exactly once. It runs from the highest total to the lowest, with any senior author last. Equal totals keep the order of the round's list of authors. Putting that list in alphabetical order is only tested.
-- The near ties are exactly the neighbors who are within the margin, apart from the senior author.
+       Experiments: Bo Diaz (45.0%), Cy Ng (27.5%).
+       Writing: Ann Abel (52.5%).
+       Also contributed: Di Roy.
 
-### Requests
-These are claims on today's mutations, so a new one needs its own. An author "may answer" from when a round's totals are out until it's final or has ended.
-- A valid sheet is taken while its round is collecting, unless it's an edit of one that has changed since. What's saved is what was sent, and the last one brings the totals.
-- An acceptance of the proposed order is taken exactly when its author may answer, and the round and the billing that they saw are still the current ones.
-- A change of billing changes only the tie that it names, and only if the rest is as its author saw it. It's refused if it would duplicate a suggestion.
-- A suggestion is taken exactly when its author may answer in the round that it names, has none standing and has some of the day's allowance left, and its order is valid and isn't on offer yet. What's saved is what was sent.
-- Accepting a suggestion works exactly when its author may answer and that very suggestion is standing. Withdrawing it works then too, for its maker alone. Neither touches another order or its acceptances.
-- A round opens exactly when the lead asks, between rounds, with three authors or more, no unanswered invitation, some of the day's allowance left, and the plan and authors that they saw. It's called off, or another is asked for, exactly when NOTES.md allows that.
-- Leaving works for exactly the authors who aren't the lead, whenever the order isn't final, and takes them off the paper.
-- Deleting a paper deletes its rounds and sheets, and no other paper's.
+A list of invitations can also have entries such as `Cy Ng <cy@example.com>`, with double quotes around any name that has a comma. Semicolons, tabs and line breaks separate entries too, but a space or the word "and" doesn't.
 
-### What's sent to the page
-These say that a reply is right if it's sent. It's only tested that an author isn't refused their own paper or sheet, and that their lists leave out no paper, invitation or earlier round.
-- A round is sent as it's saved, whether it's the current one or an earlier one: its order, ties, billing, suggestions and acceptances, which suggestion is final, and its authors' names and addresses.
-- Each share, and the credit for each part, is the saved figure to the nearest tenth of a percent. With three authors, the credit for each part is left out.
-- The list of papers shows the suggestion that's final, or else the proposed order. Once the totals are out, it counts the most acceptances that any order on offer has. It's then an author's turn exactly when an order with that many lacks theirs.
-- That list, and a paper's own list of authors, use the round's names while there is one, and the current names otherwise.
-- A paper has a contribution statement exactly when it's final, with several parts and over three authors. Any other final paper gives the reason (src/statement.stet).
-  - It depends on the saved paper alone, so it's the same for every author and never changes.
-  - It names every author of the final order and nobody else, by the round's names.
-  - Each part's line has just those with at least an even share of its points, each with their share to the nearest tenth of a percent. They run from the most points to the fewest, and equal points follow the final order. Those named for no part come last, in the final order.
-  - Its wording, on the screen and as copied, is only tested.
-- An author is sent the sheet that they handed in. In the current round, it comes with the authors in the same order as its points.
-- A paper's screen is sent its saved plan, and just the actions that the author's role and the paper's stage allow.
+## Known limits
+- **One person can have two seats,** with accounts such as ann@example.com and ann+2@example.com. They can then give themselves points, and nobody is warned. So check each other's addresses before you accept an order.
+- **With three authors, one round can give away each part of a sheet,** though the sheet warns that it takes two. That can happen if the weights are far apart, such as 10 and 1, and someone gives points in tens.
+- **A paper is stuck if its lead has gone.** Nobody else can open a round or take over, so between rounds the others can only look or leave.
+- **Two authors can seem to have the same name, with no addresses to tell them apart,** if one puts an invisible character such as a zero-width space in theirs.
+- **A new sheet's points follow a part's row, whatever it's now called.** If the lead swaps two parts by retyping their names, your earlier points start under the wrong ones, with no warning.
+- **"Scale to 100" can reverse two coauthors who are close.** It turns 2, 75 and 74 into 1, 49 and 50.
+- **A sheet with a blank field can say "All 100 given",** and then be refused with "This is required." Enter 0 there.
+- **A suffix can decide an exact tie,** since names are sorted by their last word. "Ann Abel Jr." follows Bo Diaz, and the screen calls that alphabetical order.
+- **An expired invitation from staff blocks its address.** Until staff act, its owner can't create an account or get a reset link, and so can't join a paper.
+- **Some addresses can have an account but can't be invited to a paper.** They have letters beyond A to Z or an unusual symbol or domain, as josé@example.com, a!b@example.com and bo@1.2.3.4 do.
+- **A very long word in a title,** such as one of 95 letters, makes the sheet and the form for a suggestion scroll sideways on a phone.
 
-### In the page
-Only these two calculations are proved. What the screens put into them, and draw or copy from them, is only tested.
-- Adding marks to a byline keeps its names in order. Just those who are billed equally get a mark, which they share with that neighbor. Each name's spaces are tidied on the way, and that this changes nothing else in it is only tested.
-- "Split evenly" and "Scale to 100" give exactly a hundred points, with none for the author. That they're even, or in proportion, is only tested.
+## What's proved and what's only tested
+`stet prove` checks the proofs, which cover every input, and `stet test` runs the tests. The proofs trust Stet's store and its sign-in. They say nothing about a call that crashes, or about data that was edited outside the server. In all of them, an author is an account.
 
-### Secrets
-- Only three functions can look inside a saved sheet: the one that shows it to its author, the one that works out the totals as a sheet is handed in, and the rules. And only handing one in can make a saved sheet, so no other code can test a guess against someone's. The compiler checks both, even for code that's added later. It doesn't stop code from comparing two saved sheets, which is left to the next two rules.
-- Until the last sheet is in, what's on a sheet makes no difference to any reply or refusal that someone else gets about papers, or to anything else in the app's tables (src/secrecy.stet).
-- After that, it shows only through the saved ranking. That has each author's exact points for each part, which would give away the sheets of three authors. It's proved that their table of parts and their statement are left out, and only tested that nothing else sends those points. NOTES.md says what the totals themselves can give away.
-- A call that names a paper, from anyone who isn't its author, changes nothing and is refused just as if there were no such paper (src/strangers.stet). The one exception is an answer to their own invitation. Their lists have only their own papers, invitations and coauthors.
-- The text of each kind of mail doesn't depend on any round or sheet.
+### The brief's rules are proved
+No call to the server can break these, even one that's added later (src/rules/ and src/ranking.stet). The one exception is the upgrade that gives old rounds their authors' names.
+- **Nobody gives points to themselves.** A saved sheet gives the others exactly a hundred points for each part, and an author's total is the same whatever is on their own sheet. That sheet can still change their place, since it moves the others' totals. The safeguard is that everyone has to accept the order.
+- **Totals appear only when every sheet is in.** They're the weighted sums of that round's sheets, and they don't change afterward.
+- **The proposed order runs from the highest total to the lowest,** with any senior author last. The near ties are exactly the other neighbors who are within the margin. That equal totals are in alphabetical order is only tested.
+- **An order is final exactly when all the authors have accepted that same order in the same round.** Nobody accepts for someone else, no change makes two orders final, and a final paper never changes.
 
-secrecy.stet and strangers.stet have a proof for each of today's calls about papers, so a new call needs its own. src/routes.tests fails if one is missing, unless it lists that call as exempt, as it does those for accounts and staff. It doesn't check that a proof tries every argument.
+### These are proved too
+- **Every call keeps the other rules on saved data** in src/rules/. They say who may change a paper or a sheet, that joining takes an invitation, and that leaving settles nothing. They also cover what a round keeps, its suggestions and acceptances, and the daily limits, though a future call that changed several papers might count only once.
+- **Today's requests are taken when they should be.** That covers opening and ending a round, handing in a valid sheet, suggesting, accepting, withdrawing a suggestion and leaving. A sheet or a suggestion is saved as it was sent, a change of billing changes only its own tie, and deleting a paper deletes just its own rounds and sheets.
+- **What the page is sent matches what's saved.** That covers a paper's plan and the actions on offer, its rounds and shares, an author's own sheet, the order and the count of acceptances in the list of papers, and who is named in a statement, with what figures. It's only tested that an author isn't refused these, and that their lists leave nothing out.
+- **Sheets are private.** Until the last one is in, what's on a sheet makes no difference to what anyone else is sent about papers (src/secrecy.stet). After that, it shows only through the saved points of each author, and NOTES.md says what those can give away. Three authors aren't sent the table of parts or a statement, but it's only tested that nothing else sends their points for each part. A mail's text doesn't depend on any round or sheet.
+- **A stranger can't tell that a paper exists** by any call that names it, apart from answering their own invitation (src/strangers.stet).
+- **The page has two proved calculations.** Adding marks to a byline keeps its names in order and marks just those who are billed equally, and "Split evenly" and "Scale to 100" give the others exactly a hundred points. It's only tested that those points are even or in proportion, that separate groups get different marks, and that tidying a name's spaces changes nothing else in it.
 
-The proofs don't cover how long a reply takes, or which mail goes to whom. Whoever can read the server's data folder can read the sheets.
+The proofs on privacy and strangers are for today's calls. A test fails if a new call has none and isn't listed as exempt, as those for accounts and staff are, but it doesn't check that a proof tries every argument. They don't cover how long a reply takes or which mail goes to whom, and whoever can read the server's data folder can read the sheets.
 
-## What's checked as it runs
-A change that broke one of these would be refused, but it isn't proved that none tries.
-- Only staff set someone else's profile, and a profile's address never changes. Invitations go by that address.
-- The lead is an author. An open round has its paper's plan and authors, and no invitation is waiting. In the proposed order, equal billing is only for near ties. No suggestion's number is above its round's count of them.
+### These are checked on every change, but not proved
+Only staff set someone else's profile, and its address never changes. The lead is an author, and an open round has its paper's plan and authors, with no invitation waiting. In the proposed order, equal billing is only for near ties, and no suggestion's number is above its round's count of them.
 
-## What's only tested
-- That the other requests do what they ask: starting a paper, changing its plan, inviting, joining and changing roles.
-- That the page sends what's on the screen, and draws what it's sent, including the chart, a sheet's balances, telling namesakes apart, different marks for different groups, the form for a suggestion, how far each author moves, the warning before an order is final, where a byline's lines break, and the text that's copied, including a statement's wording and figures.
-- That just those whom the lead typed, pasted or picked are invited (invite_form.tests), and that an entry with two addresses is refused, whatever is between them (invitations.tests).
-- That a name is copied as the screen shows it, however it's spaced, and can't add a line (manuscript.tests, in src/ and site/src/).
-- That addresses are whole, and that each figure in "Part by part" can be read beside its author's name (legibility.tests). That's measured in Chromium alone, at 360 pixels, and for addresses at 1,366 too.
-- That suggestions stay oldest first, and that the refusal of a duplicate names the right order.
-- That what someone is sent about their own papers doesn't depend on anyone else's, and that only staff can tell whether an address has an account.
-- Secrecy through the whole server, over several rounds and changes of authors. Each scene is played with two different secrets and the replies are compared (access.tests, secrecy.tests and strangers.tests). In some scenes, some writes are only reached as refusals.
-- That an upgrade finds every round that has no names, on a store that the earlier release wrote, and that a round from before suggestions can take them.
-- That a disabled account gets no mail about papers, and that a lead can't tell so by inviting it. A mail that the relay is already being handed can't be stopped.
-- Accounts, who else is mailed, the limit on a paper's authors, a new sheet's start from the last, and what happens in races, lost replies and crashes.
+### The rest is only tested
+- Tests cover what the page puts into its calculations, and what it draws, sends and copies, including a statement's wording and the example above. They measure layout in Chromium alone.
+- They cover starting a paper, changing its plan or its roles, and joining it. They also cover reading the addresses that the lead types, and matching each to the right account.
+- They cover privacy through the whole server over several rounds, though some scenes reach some writes only as refusals. That includes that your own papers tell you nothing of anyone else's, and that only staff can tell whether an address has an account.
+- They cover accounts, who is mailed, the limit on authors, the sequence of suggestions, a new sheet's start from the last, upgrades from earlier releases, races, lost replies and crashes. A disabled account's mail can't be stopped once the relay is being handed it.
 
-## Where things are
-- src/ is the server. Start with paper.stet and round.stet for the data, rules.stet for how it may change, access.stet for who may do what, allowance.stet for how much, ranking.stet for the sums, and statement.stet for who did what. routes.stet lists the files that the page calls, upgrade.stet brings an earlier release's data up to date, and secrecy.stet and strangers.stet are only proofs. The .tests files beside them drive the real page too.
-- site/ is the page, which starts in site/src/app.stet. share/ has the types that both sides check.
-- The page uses Stet's look, data table, dialogs, menus, toasts, avatars, drafts and MultiSelect, and extra/sortable for a suggested order. It leaves out the data table's grid, since a sheet needs sliders and a balance for each part, and tabs, since a paper is only ever at one stage and its orders are there to be compared. Stet has no charts here, so the bars are plain CSS.
+## Stet's parts
+The page uses Stet's look, data table, dialogs, menus, toasts, avatars, drafts and MultiSelect, and extra/sortable for a suggested order. It leaves out the data table's grid, since a sheet needs sliders and a balance for each part, and tabs, since a paper is only ever at one stage and its orders are there to be compared. Stet has no charts here, so the bars are plain CSS.
 
 ## Putting it online
 Stet's pages are experimental, and `stet doc KNOWN.pages` lists their known bugs.
@@ -119,7 +96,9 @@ For a hosting service, run `stet release --verify --target x86_64-linux-gnu` and
 - ADMIN_EMAIL and ADMIN_PASSWORD add an admin. Use an address that's yours, since its mail can reset the password. If no admin can sign in, a new address adds another.
 - SMTP is the mail relay's HOST:PORT, and SMTP_LOGIN is user:password@HOST if it needs a login. MAIL_FROM is the sender's address, and SITE_URL is where a mail's links lead.
 
-The first start on data from before rounds kept names adds them to every round, so back it up first: the earlier release won't start on it afterward. If the server stops then because its memory is full, give it more, and the next start does the rest.
+Anyone can join, unless share/joining.stet says otherwise. An admin is optional. At /people, staff invite members and disable them, and admins give roles and can demote or disable each other.
+
+The first start on data from before rounds kept names gives every round its authors' current names, so back it up first: the earlier release won't start on it afterward. If the server stops then because its memory is full, give it more, and the next start does the rest.
 
 Data from before suggestions needs no upgrade, but back it up too, since that release refuses what this one saves. A paper that's still open in a tab from that release asks for a reload.
 
